@@ -1,0 +1,47 @@
+// The layout of a record, and how one field is read a character at a time.
+//
+//     @29980800 T-0215,P101325;W00340
+//
+// Each field has its own first and last character. So a field that has slipped out of place can't
+// be taken for another, and the front of one can't join up with the end of another.
+
+part of weatherlog
+
+// The size of a record in bytes, with its line feed.
+pub const record_size = 32
+
+// A record's fields, in the order that they're written. In a pattern, # stands for a digit, ~ for
+// a plus or a minus, and any other character for itself. A field's value is in its `unit` once the
+// decimal point is moved left by `decimal_places`.
+pub table Field | pattern: Str | decimal_places: Int | unit: Str {
+  time          | "@######## " | 0                   | "minutes since 1970 UTC"
+  temperature   | "T~####,"    | 2                   | "°C"
+  pressure      | "P######;"   | 2                   | "hPa"
+  wind          | "W#####\n"   | 2                   | "km/h"
+}
+
+// What a field holds: a number, or else the offset in the log of its first wrong byte.
+type Content = number(i32) | wrong_at(Size)
+
+fn fits(byte: u8, wanted: u8) -> Bool {
+  match wanted {
+    '#' => byte.is_digit()
+    '~' => byte == '+' or byte == '-'
+    else => byte == wanted
+  }
+}
+
+// Reads the field that should begin at `start`. If the log ends inside it, the end is what's wrong.
+fn read_field(log: [u8], start: Size, field: Field) -> Content {
+  require start <= log.size
+
+  var magnitude = 0, is_negative = false
+  for index, wanted in field.pattern.bytes {
+    at = start + index
+    if at == log.size or not fits(log[at], wanted) { return :wrong_at(at) }
+    if wanted == '#' { magnitude = magnitude * 10 + Int(log[at] - '0') }
+    if wanted == '~' { is_negative = log[at] == '-' }
+  }
+
+  :number(i32(if is_negative { -magnitude } else { magnitude }))
+}
