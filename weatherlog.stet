@@ -3,4 +3,4 @@
 
 pub module
 
-part layout
+part layout, readings, plain

@@ -1,0 +1,45 @@
+// What a parser makes of a log.
+
+part of weatherlog
+
+// Stands in a column for a damaged field. No field is wide enough to spell it.
+pub const missing: i32 = -2_147_483_648
+
+// A damaged field. `row` is its index in the columns, and `offset` is where its first wrong byte
+// is in the log. Both count from 0.
+pub data Damage { row: Size, field: Field, offset: Size }
+
+// A log's numbers, with a row for each record and a column for each field.
+pub type Readings {
+  columns: [List<i32>; 4],
+
+  // The damaged fields, in the order that they come in the log.
+  pub readonly damage: List<Damage> = [],
+
+  // If the log ends partway through a record, the offset at which that record begins. It has no
+  // row, so a program that follows a growing log can go on from here.
+  pub readonly cut_off_at: Size? = none,
+}
+
+pub Readings is Equal
+
+pub fn Readings.row_count(self) -> Size { @columns[0].size }
+
+// Returns one field of one record, or none if that field was damaged.
+pub fn Readings.get(self, row: Size, field: Field) -> i32? {
+  require row < @row_count()
+
+  value = @columns[Int(field)][row]
+  if value == missing { none } else { value }
+}
+
+// Returns one field of every record, with no copying. It has `missing` wherever the field was
+// damaged, so leave those out of a chart or an average.
+pub fn Readings.column(self, field: Field) -> [i32] { @columns[Int(field)] }
+
+// Returns empty columns, with room for the records of a log of this many bytes.
+fn Readings.with_room_for(log_size: Size) -> Readings {
+  var readings = Readings { columns: [[], [], [], []] }
+  for edit column in readings.columns { column.reserve(log_size / record_size) }
+  readings
+}

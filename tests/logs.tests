@@ -1,0 +1,60 @@
+// Writes logs for the tests, and says what they should read as. It uses nothing of the parser's.
+
+import weatherlog { Field, Readings }
+
+pub data Record {
+  time: Int where 0 <= it <= 99_999_999,
+  temperature: Int where -9999 <= it <= 9999,
+  pressure: Int where 0 <= it <= 999_999,
+  wind: Int where 0 <= it <= 99_999,
+}
+
+// A record's four values, with none for one that's damaged.
+pub type Row = List<Int?>
+
+pub fn write(records: [Record]) -> List<u8> {
+  var text = ""
+  for record in records {
+    sign = if record.temperature < 0 { "-" } else { "+" }
+    text.add("@{record.time.zero_pad(8)} T{sign}{record.temperature.abs().zero_pad(4)},")
+    text.add("P{record.pressure.zero_pad(6)};W{record.wind.zero_pad(5)}\n")
+  }
+
+  text.into_bytes()
+}
+
+// Returns records that differ in every field.
+pub fn some_records(count: Size) -> List<Record> {
+  List.filled_by(count, n => Record {
+    time: 12_345_678 + n * 1_010_101 % 80_000_000,
+    temperature: n * 7919 % 19_999 - 9999,
+    pressure: (987_654 + n * 104_729) % 1_000_000,
+    wind: (54_321 + n * 12_347) % 100_000,
+  })
+}
+
+pub fn rows_for(records: [Record]) -> List<Row> {
+  records.map(record => {
+    row: Row = [record.time, record.temperature, record.pressure, record.wind]
+    row
+  })
+}
+
+pub fn rows_in(readings: Readings) -> List<Row> {
+  List.filled_by(readings.row_count(), row => {
+    Field.all.map(field => readings.get(row, field).map(value => Int(value)))
+  })
+}
+
+// The field that a byte of an undamaged log belongs to.
+pub table field_at(column: Int) -> Field {
+  0..=9   => :time
+  10..=16 => :temperature
+  17..=24 => :pressure
+  else    => :wind
+}
+
+// Whether putting one byte in place of another leaves a well-formed field.
+pub fn is_same_kind(a: u8, b: u8) -> Bool {
+  a == b or ["0123456789", "+-"].any(kind => kind.bytes.has(a) and kind.bytes.has(b))
+}
