@@ -10,3 +10,11 @@
 4. A damaged field never spoils the fields beside it.
 5. A log that's cut off partway through a record still yields all its complete records.
 6. No file, however mangled, crashes or hangs the program that reads it.
+
+## Other rules
+- A damaged field ends where the next sound field begins, if that's at most six bytes past its usual end. Otherwise it has its usual width.
+- A field that's absent, as in a record torn by a power cut, is reported at the offset where it should have begun.
+- Stray bytes between two fields, or more than six inside one, count as further damaged fields. So they can split a record over two rows, or make rows with no values, as a blank line does. No sound field is lost by that.
+- A log is cut off if fewer than 32 bytes follow its last record, and they don't end in a line feed. None of those bytes are read or reported as damage.
+- Lines end in a line feed alone. A carriage return before it damages the wind speed.
+- `T-0000,` is 0. A well-formed value is never refused for being unlikely weather.

@@ -13,7 +13,8 @@ pub fn parse_plain(log: [u8]) -> Readings {
 fn Readings.add_record(edit self, log: [u8], start: Size) -> Size {
   require start < log.size
 
-  if log.size - start < record_size {
+  // A short last record that still ends its line has lost bytes, but wasn't cut off.
+  if log.size - start < record_size and not ends_its_line(log) {
     @cut_off_at = start
     return log.size
   }
@@ -22,15 +23,45 @@ fn Readings.add_record(edit self, log: [u8], start: Size) -> Size {
   var at = start
   for field in Field.all {
     match read_field(log, at, field) {
-      :number(value) => @columns[Int(field)].push(value)
+      :number(value) => {
+        @columns[Int(field)].push(value)
+        at += field.pattern.size
+      }
       :wrong_at(offset) => {
         @columns[Int(field)].push(missing)
         @damage.push(Damage { row, field, offset })
+        at = end_of_damage(log, at, field)
       }
     }
-
-    at += field.pattern.size
   }
 
   at
+}
+
+// The most bytes that a damaged field can have gained. It's less than the narrowest field, or two
+// neighbors that were garbled in place would look like one long field.
+const max_added_bytes = 6
+
+// Returns where a damaged field ends. It may have lost or gained bytes, so it ends where a sound
+// field of any kind begins, or at its usual width if none is near. That's `start` itself if the
+// field is absent, as when the logger lost power and began a new record.
+fn end_of_damage(log: [u8], start: Size, field: Field) -> Size {
+  require start <= log.size
+
+  usual_end = start + field.pattern.size
+  latest_end = usual_end + max_added_bytes
+  for at in start..min(latest_end + 1, log.size) {
+    if begins_sound_field(log, at) { return at }
+  }
+
+  if log.size <= latest_end and ends_its_line(log) { log.size } else { min(usual_end, log.size) }
+}
+
+fn ends_its_line(log: [u8]) -> Bool { log.last() == '\n' }
+
+fn begins_sound_field(log: [u8], at: Size) -> Bool {
+  require at < log.size
+
+  // The first test only saves time.
+  Field.all.any(field => log[at] == field.pattern[0] and read_field(log, at, field) is :number(_))
 }

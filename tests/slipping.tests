@@ -1,0 +1,103 @@
+// Logs that have lost or gained bytes, which moves everything after them.
+
+import weatherlog { Damage, Field, Readings, parse_plain }
+import ./logs { Row, field_at, rows_for, rows_in, some_records, write }
+
+// Where each field of a record begins, and then where the record ends.
+const bounds = [0, 10, 17, 25, 32]
+
+fn values_in(readings: Readings, field: Field) -> List<Int> {
+  rows_in(readings).filter_map(row => row[Int(field)])
+}
+
+test "a lost byte costs only its own field" {
+  records = some_records(18)
+  sound = write(records)
+
+  // A log that loses its very last byte is cut off.
+  for offset in 0..sound.size - 1 {
+    (row, field) = (offset / 32, field_at(offset % 32))
+    var expected = rows_for(records)
+    expected[row][Int(field)] = none
+    readings = parse_plain(sound[..offset] + sound[offset + 1..])
+
+    expect readings.cut_off_at is none
+    expect rows_in(readings) == expected
+    expect readings.damage.map(damage => (damage.row, damage.field)) == [(row, field)]
+  }
+}
+
+test "up to six bytes added inside a field cost only that field" {
+  records = some_records(18)
+  sound = write(records)
+  added = each("7", "\r", "@", "123456")
+  for offset in 0..sound.size {
+    if bounds.has(offset % 32) { continue }
+    (row, field) = (offset / 32, field_at(offset % 32))
+    var expected = rows_for(records)
+    var damaged = [field].list()
+    if added == "@" and offset % 32 == 1 {
+      // "@@" is the same as a stray byte before a sound record.
+      expected.insert(row, [none, none, none, none])
+      damaged = copy Field.all
+    } else {
+      expected[row][Int(field)] = none
+    }
+
+    readings = parse_plain(concat([sound[..offset], added, sound[offset..]]))
+    expect rows_in(readings) == expected
+    expect readings.damage.map(damage => (Int(damage.row), damage.field))
+      == damaged.map(lost => (row, lost))
+  }
+}
+
+test "a record that was torn by a power cut doesn't spoil the next one" {
+  records = some_records(18)
+  sound = write(records)
+  kept = each(1..32)
+  var expected = rows_for(records)
+  for index in 0..4 {
+    if kept < bounds[index + 1] { expected[3][index] = none }
+  }
+
+  readings = parse_plain(sound[..3 * 32 + kept] + sound[4 * 32..])
+  expect rows_in(readings) == expected
+
+  // Each field that was lost is reported where the next record breaks in.
+  lost = Field.all.filter(field => expected[3][Int(field)] is none)
+  expect readings.damage == lost.map(field => Damage { row: 3, field, offset: 3 * 32 + kept })
+}
+
+test "stray bytes between records make rows with no values" {
+  records = some_records(18)
+  sound = write(records)
+  count = each(1..80)
+  readings = parse_plain(sound[..64] + List.filled(count, u8(0)) + sound[64..])
+  empty: Row = [none, none, none, none]
+  expect rows_in(readings).filter(row => row != empty) == rows_for(records)
+  expect readings.damage[0] == Damage { row: 2, field: :time, offset: 64 }
+  expect readings.damage.size == 4 * (readings.row_count() - records.size)
+}
+
+test "a gap loses the fields that it touches, keeps the rest and invents none" {
+  records = some_records(6)
+  sound = write(records)
+  first = each(32..64)
+  for length in 1..70 {
+    // Such a gap leaves a well-formed log, with nothing to show that it's there.
+    if length % 32 == 0 { continue }
+    readings = parse_plain(sound[..first] + sound[first + length..])
+    expect not readings.damage.is_empty()
+    for index, field in Field.all {
+      var expected = List<Int>()
+      for row, values in rows_for(records) {
+        (start, end) = (row * 32 + bounds[index], row * 32 + bounds[index + 1])
+        if end <= first or start >= first + length {
+          expected.push(values[index] else panic("a record has every field"))
+        }
+      }
+
+      expect values_in(readings, field) == expected
+    }
+  }
+}
