@@ -3,4 +3,21 @@
 
 pub module
 
-part layout, readings, plain
+import masks
+
+part layout, readings, plain, vector
+
+// Reads a log. It never fails, since whatever is wrong with the log is reported in the result.
+pub fn parse(log: [u8]) -> Readings {
+  tested claim same as parse_plain
+
+  var readings = Readings.with_room_for(log.size), at: Size = 0
+  while at < log.size {
+    at = readings.add_sound_records(log, at)
+
+    // What stopped the vector code is a damaged record, or one of the last few.
+    if at < log.size { at = readings.add_record(log, at) }
+  }
+
+  readings
+}

@@ -1,6 +1,7 @@
-// Writes logs for the tests, and says what they should read as. It uses nothing of the parser's.
+// Writes logs for the tests, and says what they should read as. That part uses nothing of the
+// parser's.
 
-import weatherlog { Field, Readings }
+import weatherlog { Field, Readings, parse, parse_plain }
 
 pub data Record {
   time: Int where 0 <= it <= 99_999_999,
@@ -38,6 +39,13 @@ pub fn rows_for(records: [Record]) -> List<Row> {
     row: Row = [record.time, record.temperature, record.pressure, record.wind]
     row
   })
+}
+
+// Parses a log with the vector parser and the plain one, which have to agree.
+pub fn parse_both(log: [u8]) -> Readings {
+  readings = parse(log)
+  expect readings == parse_plain(log)
+  readings
 }
 
 pub fn rows_in(readings: Readings) -> List<Row> {

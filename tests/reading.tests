@@ -1,11 +1,11 @@
 // Logs that are whole, garbled in place or cut off.
 
-import weatherlog { Damage, missing, parse_plain }
-import ./logs { Record, field_at, is_same_kind, rows_for, rows_in, some_records, write }
+import weatherlog { Damage, missing }
+import ./logs { Record, field_at, is_same_kind, parse_both, rows_for, rows_in, some_records, write }
 
 test "a log becomes columns, with a gap and a report for a damaged field" {
   readings =
-    parse_plain("@29980800 T-0215,P101325;W00340\n@29980801 T+0003,P10x324;W12000\n@29980802 T+00")
+    parse_both("@29980800 T-0215,P101325;W00340\n@29980801 T+0003,P10x324;W12000\n@29980802 T+00")
 
   expect readings.column(:time) == [29_980_800, 29_980_801]
   expect readings.column(:temperature) == [-215, 3]
@@ -17,7 +17,7 @@ test "a log becomes columns, with a gap and a report for a damaged field" {
 }
 
 test "what was written is read back" (records: List<Record>) {
-  readings = parse_plain(write(records))
+  readings = parse_both(write(records))
   expect rows_in(readings) == rows_for(records)
   expect readings.damage.is_empty() and readings.cut_off_at is none
 }
@@ -28,7 +28,7 @@ test "the smallest and largest values are read back" {
     Record { time: 99_999_999, temperature: 9999, pressure: 999_999, wind: 99_999 },
   ].repeat(9)
 
-  expect rows_in(parse_plain(write(records))) == rows_for(records)
+  expect rows_in(parse_both(write(records))) == rows_for(records)
 }
 
 test "any wrong byte, anywhere in a record, costs only its own field" {
@@ -45,7 +45,7 @@ test "any wrong byte, anywhere in a record, costs only its own field" {
       if is_same_kind(u8(byte), sound[offset]) { continue }
       var log = copy sound
       log[offset] = u8(byte)
-      readings = parse_plain(log)
+      readings = parse_both(log)
       expect rows_in(readings) == expected
       expect readings.damage == [Damage { row, field, offset }]
     }
@@ -73,7 +73,7 @@ test "a run of wrong bytes costs only the fields that it touches" (
     log[offset] = byte
   }
 
-  readings = parse_plain(log)
+  readings = parse_both(log)
   expect rows_in(readings) == expected
   expect readings.damage == damage
 }
@@ -82,7 +82,7 @@ test "a log that's cut off anywhere yields its complete records" {
   records = some_records(18)
   log = write(records)
   for size in 0..=log.size {
-    readings = parse_plain(log[..size])
+    readings = parse_both(log[..size])
     expect rows_in(readings) == rows_for(records[..size / 32])
     expect readings.damage.is_empty()
     expect readings.cut_off_at == if size % 32 == 0 { none } else { size / 32 * 32 }

@@ -1,7 +1,7 @@
 // Logs that have lost or gained bytes, which moves everything after them.
 
-import weatherlog { Damage, Field, Readings, parse_plain }
-import ./logs { Row, field_at, rows_for, rows_in, some_records, write }
+import weatherlog { Damage, Field, Readings }
+import ./logs { Row, field_at, parse_both, rows_for, rows_in, some_records, write }
 
 // Where each field of a record begins, and then where the record ends.
 const bounds = [0, 10, 17, 25, 32]
@@ -19,7 +19,7 @@ test "a lost byte costs only its own field" {
     (row, field) = (offset / 32, field_at(offset % 32))
     var expected = rows_for(records)
     expected[row][Int(field)] = none
-    readings = parse_plain(sound[..offset] + sound[offset + 1..])
+    readings = parse_both(sound[..offset] + sound[offset + 1..])
 
     expect readings.cut_off_at is none
     expect rows_in(readings) == expected
@@ -44,7 +44,7 @@ test "up to six bytes added inside a field cost only that field" {
       expected[row][Int(field)] = none
     }
 
-    readings = parse_plain(concat([sound[..offset], added, sound[offset..]]))
+    readings = parse_both(concat([sound[..offset], added, sound[offset..]]))
     expect rows_in(readings) == expected
     expect readings.damage.map(damage => (Int(damage.row), damage.field))
       == damaged.map(lost => (row, lost))
@@ -60,7 +60,7 @@ test "a record that was torn by a power cut doesn't spoil the next one" {
     if kept < bounds[index + 1] { expected[3][index] = none }
   }
 
-  readings = parse_plain(sound[..3 * 32 + kept] + sound[4 * 32..])
+  readings = parse_both(sound[..3 * 32 + kept] + sound[4 * 32..])
   expect rows_in(readings) == expected
 
   // Each field that was lost is reported where the next record breaks in.
@@ -72,7 +72,7 @@ test "stray bytes between records make rows with no values" {
   records = some_records(18)
   sound = write(records)
   count = each(1..80)
-  readings = parse_plain(sound[..64] + List.filled(count, u8(0)) + sound[64..])
+  readings = parse_both(sound[..64] + List.filled(count, u8(0)) + sound[64..])
   empty: Row = [none, none, none, none]
   expect rows_in(readings).filter(row => row != empty) == rows_for(records)
   expect readings.damage[0] == Damage { row: 2, field: :time, offset: 64 }
@@ -86,7 +86,7 @@ test "a gap loses the fields that it touches, keeps the rest and invents none" {
   for length in 1..70 {
     // Such a gap leaves a well-formed log, with nothing to show that it's there.
     if length % 32 == 0 { continue }
-    readings = parse_plain(sound[..first] + sound[first + length..])
+    readings = parse_both(sound[..first] + sound[first + length..])
     expect not readings.damage.is_empty()
     for index, field in Field.all {
       var expected = List<Int>()

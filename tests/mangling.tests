@@ -1,0 +1,82 @@
+// Logs with many kinds of damage at once.
+
+import weatherlog { Field }
+import ./logs { parse_both, some_records, write }
+
+type Mishap =
+  | garble(at: u16, byte: u8)
+  | borrow(at: u16, from: u16)
+  | lose(at: u16, count: u8)
+  | repeat(at: u16, from: u16, count: u8)
+
+fn mangled_log(mishaps: [Mishap]) -> List<u8> {
+  sound = write(some_records(40))
+  var log = copy sound
+  for mishap in mishaps {
+    if log.is_empty() { break }
+    match mishap {
+      :garble(at, byte) => log[at % log.size] = byte
+      :borrow(at, from) => log[at % log.size] = sound[from % sound.size]
+      :lose(at, count) => log.remove_range(at % log.size, min(at % log.size + count, log.size))
+      :repeat(at, from, count) => {
+        log.replace_range(
+          at % log.size,
+          at % log.size,
+          copy sound[from % sound.size..].first_items(count),
+        )
+      }
+    }
+  }
+
+  log
+}
+
+// Finds every well-formed field of one kind, at any offset, with no thought for records.
+fn well_formed(log: [u8], field: Field) -> List<Int> {
+  (first, width, last): (u8, Int, u8) = match field {
+    :time => ('@', 8, ' ')
+    :temperature => ('T', 5, ',')
+    :pressure => ('P', 6, ';')
+    :wind => ('W', 5, '\n')
+  }
+
+  var values = List<Int>()
+  for at in 0..log.size - width - 1 {
+    if log[at] != first or log[at + width + 1] != last { continue }
+    text = log[at + 1..at + width + 1]
+    is_signed = text[0] == '+' or text[0] == '-'
+    if is_signed == (field == :temperature) and text.to_int() is some(value) { values.push(value) }
+  }
+
+  values
+}
+
+fn check(log: [u8]) {
+  readings = parse_both(log)
+  var gaps = List<(Size, Field)>()
+  for row in 0..readings.row_count() {
+    for field in Field.all {
+      if readings.get(row, field) is none { gaps.push((row, field)) }
+    }
+  }
+
+  // There's one report for each gap, and they go through the log in order.
+  expect readings.damage.map(damage => (damage.row, damage.field)) == gaps
+  expect readings.damage.is_sorted_by(damage => damage.offset)
+
+  // Up to a cut-off record, no field is lost and none is invented.
+  end = readings.cut_off_at else log.size
+  expect log.size - end < 32
+  for field in Field.all {
+    values = readings.column(field).filter(value => value != weatherlog.missing)
+    expect values.map(value => Int(value)) == well_formed(log[..end], field)
+  }
+}
+
+test "a mangled log yields just its well-formed fields" (mishaps: List<Mishap>, cut: u8) {
+  log = mangled_log(mishaps)
+  check(log)
+  check(log[..max(log.size - cut, 0)])
+}
+
+test "so do any bytes at all" (log: List<u8>) { check(log) }

@@ -1,0 +1,189 @@
+// The vector code. A record fills one 32-byte vector, and a block of eight records fills one vector
+// for each column. It only reads sound records, and leaves all damage to the plain parser.
+//
+// Each loop over an array here becomes one or a few instructions. Their exact form matters to the
+// compiler, so look at the machine code after changing one.
+
+part of weatherlog
+
+const block_records = 8
+const block_size = block_records * record_size
+
+// How far ahead to ask for the log. On a log that's too large for the cache, this saves a third of
+// the time.
+const prefetch_distance = 4096
+
+type Bytes32 = [u8; 32]
+type Numbers = [i32; 8]
+
+// For each byte of a record, the least that it can be and how much more it can be. Subtracting
+// `lowest` leaves a digit's value, 0 for a plus, 2 for a minus, and 0 for every other byte.
+const lowest = by_pattern(wanted => match wanted {
+  '#' => '0'
+  '~' => '+'
+  else => wanted
+})
+
+const headroom = by_pattern(wanted => match wanted {
+  '#' => 9
+  '~' => 2
+  else => 0
+})
+
+// A comma lies between a plus and a minus, so the sign's lowest bit has to be clear too.
+const forbidden_bits = by_pattern(wanted => if wanted == '~' { 1 } else { 0 })
+
+// Gives each field eight digits, padded on the left with bytes that are 0 in a sound record.
+const digit_order: Bytes32 = [
+  1, 2, 3, 4, 5, 6, 7, 8,
+  10, 10, 10, 11, 12, 13, 14, 15,
+  16, 17, 18, 19, 20, 21, 22, 23,
+  24, 24, 25, 26, 27, 28, 29, 30,
+]
+
+// The sign is merged as a temperature's fifth digit, so a minus adds this much.
+const minus_mark = 20_000
+
+const tens_and_ones: [i8; 32] = [
+  10, 1, 10, 1, 10, 1, 10, 1, 10, 1, 10, 1, 10, 1, 10, 1,
+  10, 1, 10, 1, 10, 1, 10, 1, 10, 1, 10, 1, 10, 1, 10, 1,
+]
+
+fn by_pattern(choose: fn(u8) -> u8) -> Bytes32 {
+  patterns = Field.all.flat_map(field => copy field.pattern.bytes)
+  var bytes = [u8(0); 32]
+  for k in 0..32 { bytes[k] = choose(patterns[k]) }
+  bytes
+}
+
+// Adds the sound records that begin at `start`, and returns where it stopped. That's at a damaged
+// record, or less than a block from the end of the log.
+simd fn Readings.add_sound_records(edit self, log: [u8], start: Size) -> Size {
+  require start <= log.size
+
+  var at = start
+  while at + block_size <= log.size {
+    for line in 0..4 { log.prefetch(at + prefetch_distance + 64 * line) }
+    block = log[at..at + block_size]
+    columns = merge_block(block)
+    if not is_sound_block(block) {
+      count = count_sound_records(block)
+      for field in 0..4 { @columns[field].extend(columns[field][..count]) }
+      return at + count * record_size
+    }
+
+    for field in 0..4 { @columns[field].extend(columns[field]) }
+    at += block_size
+  }
+
+  at
+}
+
+// A byte that's too low wraps around, and so comes out too high.
+inline fn digits_of(block: [u8], record: Size) -> Bytes32 {
+  require block.size == block_size, record < block_records
+
+  var digits = [u8(0); 32]
+  for k in 0..32 { digits[k] = block[record * record_size + k] -% lowest[k] }
+  digits
+}
+
+// Returns a vector that's nonzero wherever the record has a wrong byte.
+inline fn faults_in(digits: Bytes32) -> Bytes32 {
+  var faults = [u8(0); 32]
+  for k in 0..32 {
+    faults[k] = digits[k].saturating_sub(headroom[k]) | (digits[k] & forbidden_bits[k])
+  }
+
+  faults
+}
+
+inline fn is_all_zero(bytes: Bytes32) -> Bool { masks.bitmask_x32(k => bytes[k] != 0) == 0 }
+
+// Checks all of a block's 256 bytes together, with one branch.
+inline fn is_sound_block(block: [u8]) -> Bool {
+  require block.size == block_size
+
+  var all_faults = [u8(0); 32]
+  for record in 0..block_records {
+    faults = faults_in(digits_of(block, record))
+    for k in 0..32 { all_faults[k] |= faults[k] }
+  }
+
+  is_all_zero(all_faults)
+}
+
+// Counts the records before the first damaged one.
+inline fn count_sound_records(block: [u8]) -> Size {
+  require block.size == block_size
+
+  for record in 0..block_records {
+    if not is_all_zero(faults_in(digits_of(block, record))) { return record }
+  }
+
+  block_records
+}
+
+// Merges digits by ten and then by a hundred, which leaves each field as two groups of four.
+inline fn merge_digits(digits: Bytes32) -> Numbers {
+  var ordered = [u8(0); 32], pairs = [i16(0); 16], groups = [i32(0); 8]
+  for k in 0..32 { ordered[k] = digits[Int(digit_order[k])] }
+
+  // The sum always fits. The clamp is there because it's what x86's vpmaddubsw does.
+  for k in 0..16 {
+    tens = i32(ordered[2 * k]) * i32(tens_and_ones[2 * k])
+    ones = i32(ordered[2 * k + 1]) * i32(tens_and_ones[2 * k + 1])
+    pairs[k] = i16((tens + ones).clamp(-32_768, 32_767))
+  }
+
+  for k in 0..8 { groups[k] = i32(pairs[2 * k]) * 100 + i32(pairs[2 * k + 1]) }
+  groups
+}
+
+// Merges the groups of two records by ten thousand. The lanes come out in the order that AVX2 packs
+// them: the time and temperature of each record, and then the pressure and wind of each.
+inline fn merge_groups(first: Numbers, second: Numbers) -> Numbers {
+  var packed = [i16(0); 16], numbers = [i32(0); 8]
+
+  // Only a damaged field's group can wrap, and its number isn't used.
+  for k in 0..16 {
+    group = k / 8 * 4 + k % 4
+    packed[k] = i16.wrap(if k % 8 < 4 { first[group] } else { second[group] })
+  }
+
+  for k in 0..8 {
+    numbers[k] = i32(packed[2 * k]) * 10_000 + i32(packed[2 * k + 1])
+  }
+
+  numbers
+}
+
+// Returns a block's numbers, by field and then by record. Those of a damaged record mean nothing.
+inline fn merge_block(block: [u8]) -> [Numbers; 4] {
+  require block.size == block_size
+
+  var couples = [[i32(0); 8]; 4], columns = [[i32(0); 8]; 4]
+  for couple in 0..4 {
+    first = merge_digits(digits_of(block, 2 * couple))
+    second = merge_digits(digits_of(block, 2 * couple + 1))
+    couples[couple] = merge_groups(first, second)
+  }
+
+  for field in 0..4 {
+    for k in 0..8 {
+      columns[field][k] = couples[k / 2][field / 2 * 4 + k % 2 * 2 + field % 2]
+    }
+  }
+
+  columns[Int(Field.temperature)] = with_signs(columns[Int(Field.temperature)])
+  columns
+}
+
+inline fn with_signs(marked: Numbers) -> Numbers {
+  var signed = [i32(0); 8]
+  for k in 0..8 {
+    signed[k] = if marked[k] >= minus_mark { minus_mark - marked[k] } else { marked[k] }
+  }
+
+  signed
+}
