@@ -34,9 +34,23 @@ fn fits(byte: u8, wanted: u8) -> Bool {
 // Reads the field that should begin at `start`. If the log ends inside it, the end is what's wrong.
 fn read_field(log: [u8], start: Size, field: Field) -> Content {
   require start <= log.size
+  claim never panics
+  claim match result {
+    :number(value) => is_sound(log, start, field) and value == spelled(log, start, field)
+    :wrong_at(at) => not is_sound(log, start, field) and start <= at < start + width(field)
+  }
 
   var magnitude = 0, is_negative = false
   for index, wanted in field.pattern.bytes {
+    invariant start + index <= log.size
+    invariant every k in 0..index { fits(log[start + k], field.pattern[k]) }
+    invariant magnitude == digits_so_far(
+      log,
+      start + first_digit(field),
+      min(index, width(field) - 1) - first_digit(field),
+    )
+    invariant is_negative == (field == :temperature and index > 1 and log[start + 1] == '-')
+
     at = start + index
     if at == log.size or not fits(log[at], wanted) { return :wrong_at(at) }
     if wanted == '#' { magnitude = magnitude * 10 + Int(log[at] - '0') }

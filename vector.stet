@@ -82,6 +82,7 @@ simd fn Readings.add_sound_records(edit self, log: [u8], start: Size) -> Size {
 // A byte that's too low wraps around, and so comes out too high.
 inline fn digits_of(block: [u8], record: Size) -> Bytes32 {
   require block.size == block_size, record < block_records
+  claim every k in 0..32 { result[k] == block[record * record_size + k] -% lowest[k] }
 
   var digits = [u8(0); 32]
   for k in 0..32 { digits[k] = block[record * record_size + k] -% lowest[k] }
@@ -89,7 +90,11 @@ inline fn digits_of(block: [u8], record: Size) -> Bytes32 {
 }
 
 // Returns a vector that's nonzero wherever the record has a wrong byte.
-inline fn faults_in(digits: Bytes32) -> Bytes32 {
+inline fn faults_in(block: [u8], record: Size) -> Bytes32 {
+  require block.size == block_size, record < block_records
+  claim (every k in 0..32 { result[k] == 0 }) == is_sound_record(block, record * record_size)
+
+  digits = digits_of(block, record)
   var faults = [u8(0); 32]
   for k in 0..32 {
     faults[k] = digits[k].saturating_sub(headroom[k]) | (digits[k] & forbidden_bits[k])
@@ -98,16 +103,31 @@ inline fn faults_in(digits: Bytes32) -> Bytes32 {
   faults
 }
 
-inline fn is_all_zero(bytes: Bytes32) -> Bool { masks.bitmask_x32(k => bytes[k] != 0) == 0 }
+inline fn is_all_zero(bytes: Bytes32) -> Bool {
+  claim result == every k in 0..32 { bytes[k] == 0 }
+
+  masks.bitmask_x32(k => bytes[k] != 0) == 0
+}
+
+inline fn union(a: Bytes32, b: Bytes32) -> Bytes32 {
+  claim every k in 0..32 { (result[k] == 0) == (a[k] == 0 and b[k] == 0) }
+
+  var both = [u8(0); 32]
+  for k in 0..32 { both[k] = a[k] | b[k] }
+  both
+}
 
 // Checks all of a block's 256 bytes together, with one branch.
 inline fn is_sound_block(block: [u8]) -> Bool {
   require block.size == block_size
+  claim result == every record in 0..block_records { is_sound_record(block, record * record_size) }
 
   var all_faults = [u8(0); 32]
   for record in 0..block_records {
-    faults = faults_in(digits_of(block, record))
-    for k in 0..32 { all_faults[k] |= faults[k] }
+    invariant (every k in 0..32 { all_faults[k] == 0 })
+      == every done in 0..record { is_sound_record(block, done * record_size) }
+
+    all_faults = union(all_faults, faults_in(block, record))
   }
 
   is_all_zero(all_faults)
@@ -116,9 +136,11 @@ inline fn is_sound_block(block: [u8]) -> Bool {
 // Counts the records before the first damaged one.
 inline fn count_sound_records(block: [u8]) -> Size {
   require block.size == block_size
+  claim result <= block_records
+  claim every record in 0..result { is_sound_record(block, record * record_size) }
 
   for record in 0..block_records {
-    if not is_all_zero(faults_in(digits_of(block, record))) { return record }
+    if not is_all_zero(faults_in(block, record)) { return record }
   }
 
   block_records
@@ -126,6 +148,14 @@ inline fn count_sound_records(block: [u8]) -> Size {
 
 // Merges digits by ten and then by a hundred, which leaves each field as two groups of four.
 inline fn merge_digits(digits: Bytes32) -> Numbers {
+  claim every k in 0..8 {
+    result[k]
+      == 1000 * Int(digits[Int(digit_order[4 * k])])
+        + 100 * Int(digits[Int(digit_order[4 * k + 1])])
+        + 10 * Int(digits[Int(digit_order[4 * k + 2])])
+        + Int(digits[Int(digit_order[4 * k + 3])])
+  }
+
   var ordered = [u8(0); 32], pairs = [i16(0); 16], groups = [i32(0); 8]
   for k in 0..32 { ordered[k] = digits[Int(digit_order[k])] }
 
@@ -143,6 +173,16 @@ inline fn merge_digits(digits: Bytes32) -> Numbers {
 // Merges the groups of two records by ten thousand. The lanes come out in the order that AVX2 packs
 // them: the time and temperature of each record, and then the pressure and wind of each.
 inline fn merge_groups(first: Numbers, second: Numbers) -> Numbers {
+  claim every field in 0..4 {
+    result[lane_of(field, 0)]
+      == 10_000 * Int(i16.wrap(first[2 * field])) + i16.wrap(first[2 * field + 1])
+  }
+
+  claim every field in 0..4 {
+    result[lane_of(field, 1)]
+      == 10_000 * Int(i16.wrap(second[2 * field])) + i16.wrap(second[2 * field + 1])
+  }
+
   var packed = [i16(0); 16], numbers = [i32(0); 8]
 
   // Only a damaged field's group can wrap, and its number isn't used.
@@ -158,31 +198,83 @@ inline fn merge_groups(first: Numbers, second: Numbers) -> Numbers {
   numbers
 }
 
+// The lane of `merge_groups` that has a field of its first record (0) or its second (1).
+inline fn lane_of(field: Int, record: Int) -> Int { field / 2 * 4 + record * 2 + field % 2 }
+
+spec fn marked(block: [u8], record: Int, field: Field) -> Int {
+  at = record * record_size
+  if field == :temperature and block.get(at + 11) == '-' {
+    minus_mark + four_digits(block, at + 12)
+  } else {
+    spelled_in_record(block, at, field)
+  }
+}
+
+spec fn are_groups_of(groups: Numbers, block: [u8], record: Int) -> Bool {
+  if not is_sound_record(block, record * record_size) { return true }
+  every field: Field {
+    (high, low) = (groups[2 * Int(field)], groups[2 * Int(field) + 1])
+    0 <= high <= 9999 and 0 <= low <= 9999 and 10_000 * high + low == marked(block, record, field)
+  }
+}
+
+inline fn groups_of(block: [u8], record: Size) -> Numbers {
+  require block.size == block_size, record < block_records
+  claim are_groups_of(result, block, record)
+
+  merge_digits(digits_of(block, record))
+}
+
+inline fn transpose(couples: [Numbers; 4]) -> [Numbers; 4] {
+  claim every field in 0..4 {
+    every k in 0..8 { result[field][k] == couples[k / 2][lane_of(field, k % 2)] }
+  }
+
+  var columns = [[i32(0); 8]; 4]
+  for field in 0..4 {
+    for k in 0..8 { columns[field][k] = couples[k / 2][lane_of(field, k % 2)] }
+  }
+
+  columns
+}
+
 // Returns a block's numbers, by field and then by record. Those of a damaged record mean nothing.
 inline fn merge_block(block: [u8]) -> [Numbers; 4] {
   require block.size == block_size
-
-  var couples = [[i32(0); 8]; 4], columns = [[i32(0); 8]; 4]
-  for couple in 0..4 {
-    first = merge_digits(digits_of(block, 2 * couple))
-    second = merge_digits(digits_of(block, 2 * couple + 1))
-    couples[couple] = merge_groups(first, second)
-  }
-
-  for field in 0..4 {
-    for k in 0..8 {
-      columns[field][k] = couples[k / 2][field / 2 * 4 + k % 2 * 2 + field % 2]
+  claim every record in 0..block_records {
+    if is_sound_record(block, record * record_size) {
+      every field: Field {
+        result[Int(field)][record] == spelled_in_record(block, record * record_size, field)
+      }
     }
   }
 
+  var couples = [[i32(0); 8]; 4]
+  for couple in 0..4 {
+    invariant every record in 0..2 * couple {
+      if is_sound_record(block, record * record_size) {
+        every field: Field {
+          couples[record / 2][lane_of(Int(field), record % 2)] == marked(block, record, field)
+        }
+      }
+    }
+
+    couples[couple] = merge_groups(groups_of(block, 2 * couple), groups_of(block, 2 * couple + 1))
+  }
+
+  var columns = transpose(couples)
   columns[Int(Field.temperature)] = with_signs(columns[Int(Field.temperature)])
   columns
 }
 
-inline fn with_signs(marked: Numbers) -> Numbers {
+inline fn with_signs(numbers: Numbers) -> Numbers {
+  claim every k in 0..8 {
+    result[k] == if numbers[k] >= minus_mark { minus_mark - numbers[k] } else { numbers[k] }
+  }
+
   var signed = [i32(0); 8]
   for k in 0..8 {
-    signed[k] = if marked[k] >= minus_mark { minus_mark - marked[k] } else { marked[k] }
+    signed[k] = if numbers[k] >= minus_mark { minus_mark - numbers[k] } else { numbers[k] }
   }
 
   signed
