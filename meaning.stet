@@ -86,3 +86,7 @@ spec fn is_sound_record(log: [u8], at: Int) -> Bool {
 spec fn spelled_in_record(log: [u8], at: Int, field: Field) -> Int {
   spelled(log, at + place(field), field)
 }
+
+spec fn are_sound_records(log: [u8], start: Int, count: Int) -> Bool {
+  every record in 0..count { is_sound_record(log, start + 32 * record) }
+}
