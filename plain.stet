@@ -6,11 +6,35 @@ part of weatherlog
 pub fn parse_plain(log: [u8]) -> Readings {
   claim never panics
   claim terminates
+  claim has_rows(result, result.row_count()) and reports_just_gaps(result)
+
+  // Whatever has happened to the log, no value is invented and none is lost.
+  claim has_just_sound_values(result, log, result.cut_off_at else log.size)
+  claim if result.cut_off_at is some(end) { log.size - 32 < end < log.size }
+
+  // If it's only been garbled and cut off, every complete record has its own row.
+  claim if is_in_step(log) {
+    has_rows_in_place(result, log, log.size / 32) and has_reports_in_place(result, log.size / 32)
+  }
+
+  claim if is_in_step(log) and log.size % 32 != 0 and log[log.size - 1] != '\n' {
+    result.cut_off_at == log.size / 32 * 32
+  }
 
   var readings = Readings.with_room_for(log.size), at: Size = 0
   while at < log.size {
-    invariant every field in 0..4 { readings.columns[field].size <= at }
-    invariant readings.damage.size <= 4 * at
+    spec rows = readings.columns[0].size
+
+    invariant has_rows(readings, rows)
+      and rows <= at <= log.size
+      and readings.damage.size <= 4 * rows
+    invariant reports_just_gaps(readings)
+    invariant has_just_sound_values(readings, log, readings.cut_off_at else at)
+    invariant if readings.cut_off_at is some(end) {
+      log.size - 32 < end < log.size and at == log.size
+    }
+
+    invariant if is_in_step(log) { is_read_in_place(readings, log, at) }
     decreases log.size - at
 
     at = readings.add_record(log, at)
@@ -23,6 +47,25 @@ pub fn parse_plain(log: [u8]) -> Readings {
 fn Readings.add_record(edit self, log: [u8], start: Size) -> Size {
   require start < log.size
   claim start < result <= log.size
+  spec is_ready = has_rows(old self, (old @columns)[0].size) and old @cut_off_at is none
+  claim if is_ready and @cut_off_at is some(end) {
+    log.size - 32 < end == start and result == log.size
+  }
+
+  claim if is_ready {
+    has_rows(self, @columns[0].size) and @columns[0].size <= (old @columns)[0].size + 1
+  }
+
+  claim @damage.size - (old @damage).size <= 4 * (@columns[0].size - (old @columns)[0].size)
+  claim if is_ready and reports_just_gaps(old self) { reports_just_gaps(self) }
+  claim if is_ready and has_just_sound_values(old self, log, start) {
+    has_just_sound_values(self, log, @cut_off_at else result)
+  }
+
+  claim if is_ready and is_in_step(log) and is_read_in_place(old self, log, start) {
+    is_read_in_place(self, log, result)
+  }
+
   claim if is_sound_record(log, start) {
     result == start + record_size and has_sound_rows_added(self, old self, log, start, 1)
   }
@@ -43,16 +86,48 @@ fn Readings.add_record(edit self, log: [u8], start: Size) -> Size {
 // Reads the field that should begin at `start`, and returns where the next one begins.
 fn Readings.add_field(edit self, log: [u8], start: Size, row: Size, field: Field) -> Size {
   require start <= log.size
+  claim start <= result <= log.size and @cut_off_at == old @cut_off_at
+  claim every other: Field {
+    @columns[Int(other)]
+      == (old @columns)[Int(other)] + if other == field { [cell_at(log, start, field)] } else { [] }
+  }
+
+  claim if is_sound(log, start, field) {
+    result == start + width(field) and @damage == old @damage
+  } else {
+    @damage.size == (old @damage).size + 1
+      and @damage[..@damage.size - 1] == old @damage
+      and @damage.last() is some(last)
+      and last.row == row
+      and last.field == field
+      and start <= last.offset < start + width(field)
+  }
+
+  claim if result == start < log.size {
+    any other: Field { other != field and is_sound(log, start, other) }
+  }
+
+  claim if row == (old @columns)[Int(field)].size and reports_just_gaps(old self) {
+    reports_just_gaps(self)
+  }
+
+  claim if has_just_sound_values(old self, log, start) { has_just_sound_values(self, log, result) }
+  claim if is_in_step(log) and start % 32 == place(field) {
+    ends_in_place(log, start + width(field), result)
+  }
 
   match read_field(log, start, field) {
     :number(value) => {
       @columns[Int(field)].push(value)
+      proof one_value_in(log, start, field)
       start + field.pattern.size
     }
     :wrong_at(offset) => {
       @columns[Int(field)].push(missing)
       @damage.push(Damage { row, field, offset })
-      end_of_damage(log, start, field)
+      end = end_of_damage(log, start, field)
+      proof no_values_between(log, start, end)
+      end
     }
   }
 }
@@ -69,6 +144,10 @@ fn end_of_damage(log: [u8], start: Size, field: Field) -> Size {
   claim start <= result <= log.size
   claim if result == start < log.size {
     any other: Field { is_sound(log, start, other) }
+  }
+
+  claim if is_in_step(log) and start % 32 == place(field) and not is_sound(log, start, field) {
+    ends_in_place(log, start + width(field), result)
   }
 
   claim every at in start..result {

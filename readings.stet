@@ -28,6 +28,8 @@ pub fn Readings.row_count(self) -> Size { @columns[0].size }
 // Returns one field of one record, or none if that field was damaged.
 pub fn Readings.get(self, row: Size, field: Field) -> i32? {
   require row < @row_count()
+  claim (result is none) == (@column(field)[row] == missing)
+  claim if result is some(number) { number == @column(field)[row] }
 
   value = @columns[Int(field)][row]
   if value == missing { none } else { value }

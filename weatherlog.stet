@@ -5,7 +5,7 @@ pub module
 
 import masks
 
-part layout, meaning, readings, plain, vector, agreement
+part layout, meaning, promises, readings, plain, vector, agreement
 
 // Reads a log. It never fails, since whatever is wrong with the log is reported in the result.
 pub fn parse(log: [u8]) -> Readings {
