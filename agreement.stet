@@ -82,7 +82,6 @@ proof fn plain_reads_sound_records(log: [u8], passes: Int, start: Int, count: In
 
   if count > 0 {
     plain_reads_sound_records(log, passes, start, count - 1)
-    prove is_sound_record(log, start + 32 * (count - 1))
     added_rows_add_up(
       parse_plain.given(log).after(passes + count).readings,
       parse_plain.given(log).after(passes + count - 1).readings,

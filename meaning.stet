@@ -57,6 +57,7 @@ spec fn first_digit(field: Field) -> Int {
   if field == :temperature { 2 } else { 1 }
 }
 
+// The number that `count` digits spell, as `read_field`'s loop builds it up.
 spec fn digits_so_far(log: [u8], at: Int, count: Int) -> Int {
   decreases max(count, 0)
 
@@ -67,6 +68,7 @@ spec fn digits_so_far(log: [u8], at: Int, count: Int) -> Int {
   }
 }
 
+// Where a field begins in its record.
 spec fn place(field: Field) -> Int {
   match field {
     :time => 0

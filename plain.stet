@@ -2,7 +2,8 @@
 
 part of weatherlog
 
-// Reads a log one character at a time.
+// Reads a log one character at a time. `parse` gives the same result, so it keeps these promises
+// too.
 pub fn parse_plain(log: [u8]) -> Readings {
   claim never panics
   claim terminates
@@ -25,10 +26,15 @@ pub fn parse_plain(log: [u8]) -> Readings {
   while at < log.size {
     spec rows = readings.columns[0].size
 
+    // Every row takes at least a byte, so no list outgrows its limit.
     invariant has_rows(readings, rows)
       and rows <= at <= log.size
       and readings.damage.size <= 4 * rows
+
+    // Each gap so far has its report.
     invariant reports_just_gaps(readings)
+
+    // No sound field has been stepped over.
     invariant has_just_sound_values(readings, log, readings.cut_off_at else at)
     invariant if readings.cut_off_at is some(end) {
       log.size - 32 < end < log.size and at == log.size
@@ -47,6 +53,8 @@ pub fn parse_plain(log: [u8]) -> Readings {
 fn Readings.add_record(edit self, log: [u8], start: Size) -> Size {
   require start < log.size
   claim start < result <= log.size
+
+  // Each of `parse_plain`'s promises carries over from one record to the next.
   spec is_ready = has_rows(old self, (old @columns)[0].size) and old @cut_off_at is none
   claim if is_ready and @cut_off_at is some(end) {
     log.size - 32 < end == start and result == log.size
@@ -66,6 +74,7 @@ fn Readings.add_record(edit self, log: [u8], start: Size) -> Size {
     is_read_in_place(self, log, result)
   }
 
+  // This is what the vector code has to match.
   claim if is_sound_record(log, start) {
     result == start + record_size and has_sound_rows_added(self, old self, log, start, 1)
   }

@@ -47,8 +47,6 @@ spec fn is_in_step(log: [u8]) -> Bool {
 pub proof fn a_sound_log_is_in_step(log: [u8]) {
   require log.size % 32 == 0, are_sound_records(log, 0, log.size / 32)
   claim is_in_step(log)
-
-  prove every at in 0..log.size { is_sound_record(log, 32 * (at / 32)) }
 }
 
 // In the first `count` rows, each cell depends only on the bytes in its own place.
@@ -107,6 +105,4 @@ proof fn one_value_in(log: [u8], start: Int, field: Field) {
       == sound_values(log, start, other)
         + if other == field { [spelled(log, start, field)] } else { [] }
   }
-
-  no_values_between(log, start + 1, start + width(field))
 }

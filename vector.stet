@@ -106,7 +106,7 @@ inline fn Readings.add_rows(edit self, columns: [Numbers; 4], count: Size) {
   for field in 0..4 { @columns[field].extend(columns[field][..count]) }
 }
 
-// A byte that's too low wraps around, and so comes out too high.
+// Subtracts `lowest` from a record. A byte that's too low wraps around, and so comes out too high.
 inline fn digits_of(block: [u8], record: Size) -> Bytes32 {
   require block.size == block_size, record < block_records
   claim every k in 0..32 { result[k] == block[record * record_size + k] -% lowest[k] }
@@ -150,12 +150,7 @@ inline fn is_sound_block(block: [u8]) -> Bool {
   claim result == every record in 0..block_records { is_sound_record(block, record * record_size) }
 
   var all_faults = [u8(0); 32]
-  for record in 0..block_records {
-    invariant (every k in 0..32 { all_faults[k] == 0 })
-      == every done in 0..record { is_sound_record(block, done * record_size) }
-
-    all_faults = union(all_faults, faults_in(block, record))
-  }
+  for record in 0..block_records { all_faults = union(all_faults, faults_in(block, record)) }
 
   is_all_zero(all_faults)
 }
@@ -228,6 +223,7 @@ inline fn merge_groups(first: Numbers, second: Numbers) -> Numbers {
 // The lane of `merge_groups` that has a field of its first record (0) or its second (1).
 inline fn lane_of(field: Int, record: Int) -> Int { field / 2 * 4 + record * 2 + field % 2 }
 
+// A field's number as it's first merged, before `with_signs` has been applied.
 spec fn marked(block: [u8], record: Int, field: Field) -> Int {
   at = record * record_size
   if field == :temperature and block.get(at + 11) == '-' {
@@ -237,6 +233,7 @@ spec fn marked(block: [u8], record: Int, field: Field) -> Int {
   }
 }
 
+// If the record is sound, each field's two groups of four digits make up its number.
 spec fn are_groups_of(groups: Numbers, block: [u8], record: Int) -> Bool {
   if not is_sound_record(block, record * record_size) { return true }
   every field: Field {
@@ -252,6 +249,7 @@ inline fn groups_of(block: [u8], record: Size) -> Numbers {
   merge_digits(digits_of(block, record))
 }
 
+// Turns vectors that each hold two records into vectors that each hold one field.
 inline fn transpose(couples: [Numbers; 4]) -> [Numbers; 4] {
   claim every field in 0..4 {
     every k in 0..8 { result[field][k] == couples[k / 2][lane_of(field, k % 2)] }
