@@ -16,6 +16,7 @@ pub fn parse(log: [u8]) -> Readings {
   while at < log.size {
     invariant at == parse_plain.after(passes).at
     invariant identical(readings, parse_plain.after(passes).readings)
+    decreases log.size - at
 
     spec before = readings
     end = readings.add_sound_records(log, at)
