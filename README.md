@@ -45,7 +45,7 @@ If bytes are lost or added, the parser gets back in step at the next sound field
     stet build src/trial/main.stet -o tmp/trial && tmp/trial
     stet build examples/chart.stet -o tmp/chart && tmp/chart
 
-The trial makes up 30 million readings (10 million records, 320 MB), garbles 300 fields, and checks both parsers' answers against what it wrote. On one core of a 2.1 GHz Xeon, `parse` takes about 47 ms and `parse_plain` about 510 ms. Damaged records are read by the plain parser, so 320 MB of pure noise takes about 1.5 s, and its reports take 1 GB.
+The trial makes up 30 million readings (10 million records, 320 MB), garbles 300 fields, and checks both parsers' answers against what it wrote. On one core of a 2.1 GHz Xeon, `parse` takes about 47 ms and `parse_plain` about 510 ms. Damaged records are read by the plain parser, so 320 MB of pure noise takes about 1.5 s, and 1.1 GB of memory in all.
 
 The chart draws each day's temperatures, from a made-up log or from the file that you name.
 
@@ -55,10 +55,10 @@ For any bytes at all:
 - Apart from its gaps, a column holds the number of every sound field of its kind, in order, and nothing else. That leaves out only a cut-off record, which is less than 32 bytes at the end of the log.
 - The columns are equally long. Each gap has one report, with its row and field, and nothing else is reported as damage.
 
-If no sound field is out of its place, as in a log that's only been garbled and cut off:
+If no sound field is out of its place, as in a log that has only been cut off, or garbled with noise that spells no field:
 - Every complete record has its own row, and each value or gap there depends only on that field's own bytes.
 - A report on one of those rows has an offset inside the damaged field.
-- If the log ends partway through a line, `cut_off_at` is where that record begins.
+- If the log ends partway through a record, and not with a line feed, `cut_off_at` is where that record begins.
 
 ## What's only tested
 - Which row a field lands in after bytes were lost or added.
