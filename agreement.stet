@@ -50,46 +50,3 @@ proof fn added_rows_add_up(
   require has_sound_rows_added(last, middle, log, start + 32 * count, more)
   claim has_sound_rows_added(last, first, log, start, count + more)
 }
-
-proof fn added_rows_are_unique(
-  one: Readings,
-  other: Readings,
-  before: Readings,
-  log: [u8],
-  start: Int,
-  count: Int,
-) {
-  require has_sound_rows_added(one, before, log, start, count)
-  require has_sound_rows_added(other, before, log, start, count)
-  claim identical(one, other)
-}
-
-proof fn plain_reads_sound_records(log: [u8], passes: Int, start: Int, count: Int) {
-  require passes >= 0, count >= 0
-  require every pass in passes..passes + count + 1 {
-    parse_plain.given(log).after(pass).at == start + (pass - passes) * record_size
-  }
-
-  require are_sound_records(log, start, count)
-  claim has_sound_rows_added(
-    parse_plain.given(log).after(passes + count).readings,
-    parse_plain.given(log).after(passes).readings,
-    log,
-    start,
-    count,
-  )
-  decreases count
-
-  if count > 0 {
-    plain_reads_sound_records(log, passes, start, count - 1)
-    added_rows_add_up(
-      parse_plain.given(log).after(passes + count).readings,
-      parse_plain.given(log).after(passes + count - 1).readings,
-      parse_plain.given(log).after(passes).readings,
-      log,
-      start,
-      count - 1,
-      1,
-    )
-  }
-}

@@ -1,5 +1,5 @@
 // The vector code. A record fills one 32-byte vector, and a block of eight records fills one vector
-// for each column. It only reads sound records, and leaves all damage to the plain parser.
+// for each column. It only reads sound records, and leaves all damage to record.stet.
 //
 // Each loop over an array here becomes one or a few instructions. Their exact form matters to the
 // compiler, so look at the machine code after changing one.
@@ -33,12 +33,13 @@ const headroom = by_pattern(wanted => match wanted {
 // A comma lies between a plus and a minus, so the sign's lowest bit has to be clear too.
 const forbidden_bits = by_pattern(wanted => if wanted == '~' { 1 } else { 0 })
 
-// Gives each field eight digits, padded on the left with bytes that are 0 in a sound record.
+// Gives each field eight digits, padded on the left with its own letter, which is 0 if the field is
+// sound. So a field's number doesn't depend on the fields beside it.
 const digit_order: Bytes32 = [
   1, 2, 3, 4, 5, 6, 7, 8,
   10, 10, 10, 11, 12, 13, 14, 15,
-  16, 17, 18, 19, 20, 21, 22, 23,
-  24, 24, 25, 26, 27, 28, 29, 30,
+  17, 17, 18, 19, 20, 21, 22, 23,
+  25, 25, 25, 26, 27, 28, 29, 30,
 ]
 
 // The sign is merged as a temperature's fifth digit, so a minus adds this much.
@@ -121,7 +122,14 @@ inline fn faults_in(block: [u8], record: Size) -> Bytes32 {
   require block.size == block_size, record < block_records
   claim (every k in 0..32 { result[k] == 0 }) == is_sound_record(block, record * record_size)
 
-  digits = digits_of(block, record)
+  faults_of(digits_of(block, record))
+}
+
+inline fn faults_of(digits: Bytes32) -> Bytes32 {
+  claim every k in 0..32 {
+    result[k] == digits[k].saturating_sub(headroom[k]) | (digits[k] & forbidden_bits[k])
+  }
+
   var faults = [u8(0); 32]
   for k in 0..32 {
     faults[k] = digits[k].saturating_sub(headroom[k]) | (digits[k] & forbidden_bits[k])

@@ -1,0 +1,165 @@
+// Reads one record with vector instructions, whatever has happened to it. It follows the plain
+// parser's rules, and shares none of its code for reading.
+
+part of weatherlog
+
+// A record as it was found. For a damaged field, `cells` has `missing`, and `wrong_at` has the
+// distance from the record's start to its first wrong byte. A sound field has `nowhere` there.
+type Record { cells: [i32; 4], wrong_at: [u8; 4], size: Size }
+
+// A record that has gained all the bytes that it can is still much shorter than this.
+const nowhere: u8 = 255
+
+// Where each field begins in a sound record, and then where the record ends.
+const places =
+  arrays.map([0, 1, 2, 3, 4], count => Field.all[..count].sum(field => field.pattern.size))
+
+// Which of a record's 32 bytes belong to each field.
+const field_bits =
+  arrays.map([0, 1, 2, 3], field => u32((1 << places[field + 1]) - (1 << places[field])))
+
+const letters = arrays.map([0, 1, 2, 3], field => Field.all[field].pattern[0])
+
+inline fn Record.is_damaged(self) -> Bool { @wrong_at != [nowhere; 4] }
+
+// A short last record that still ends its line has lost bytes, but wasn't cut off.
+inline fn is_cut_off(log: [u8], start: Size) -> Bool {
+  log.size - start < record_size and not ends_its_line(log)
+}
+
+// 32 bytes of the log, checked and merged as if a record began at `origin`.
+type Frame { origin: Int, wrong_bytes: u32, numbers: [i32; 4] }
+
+inline fn Frame.at(log: [u8], origin: Int) -> Frame {
+  digits = digits_at(log, origin)
+  Frame { origin, wrong_bytes: wrong_bytes(digits), numbers: merge_record(digits) }
+}
+
+inline fn read_record(log: [u8], start: Size) -> Record {
+  // A loop here wouldn't be unrolled, and would keep the fields in memory.
+  var frame = Frame.at(log, start)
+  time = frame.take_field(log, start, 0)
+  temperature = frame.take_field(log, start, 1)
+  pressure = frame.take_field(log, start, 2)
+  wind = frame.take_field(log, start, 3)
+  Record {
+    cells: [time.0, temperature.0, pressure.0, wind.0],
+    wrong_at: [time.1, temperature.1, pressure.1, wind.1],
+    size: frame.origin + record_size - start,
+  }
+}
+
+// Returns a field's `cells` and `wrong_at` for the record at `start`. If the field has lost or
+// gained bytes, the frame moves, so as to have the next one in its place.
+inline fn Frame.take_field(edit self, log: [u8], start: Size, field: Int) -> (i32, u8) {
+  wrong = @wrong_bytes & field_bits[field]
+  if wrong == 0 { return (@numbers[field], nowhere) }
+
+  wrong_at = u8(@origin + wrong.trailing_zeros() - start)
+  origin = find_end_of_damage(log, @origin + places[field], field) - places[field + 1]
+  if origin != @origin { self = Frame.at(log, origin) }
+  (missing, wrong_at)
+}
+
+// Does what `end_of_damage` does, but only looks where one of the fields' letters is.
+inline fn find_end_of_damage(log: [u8], start: Int, field: Int) -> Int {
+  width = places[field + 1] - places[field]
+  bytes = bytes_at(log, start)
+  var candidates = u64(masks.bitmask_x32(k => is_letter(bytes[k])))
+  candidates &= (u64(2) << (width + max_added_bytes)) - 1
+
+  // The field itself is known to be damaged.
+  candidates &= ~u64(bytes[0] == letters[field])
+
+  // It makes no difference whether a field that begins at the usual end is sound.
+  is_near_end = log.size <= start + width + max_added_bytes
+  if candidates & ~(u64(1) << width) == 0 and not is_near_end { return start + width }
+
+  while candidates != 0 {
+    at = start + masks.first_set_bit(candidates)
+    other = field_of_letter(log[at])
+    if wrong_bytes(digits_at(log, at - places[other])) & field_bits[other] == 0 { return at }
+    candidates = masks.clear_first_set_bit(candidates)
+  }
+
+  if is_near_end and ends_its_line(log) { log.size } else { min(start + width, log.size) }
+}
+
+inline fn is_letter(byte: u8) -> Bool {
+  (byte == letters[0]) | (byte == letters[1]) | (byte == letters[2]) | (byte == letters[3])
+}
+
+inline fn field_of_letter(letter: u8) -> Int {
+  Int(letter == letters[1]) + 2 * Int(letter == letters[2]) + 3 * Int(letter == letters[3])
+}
+
+// Returns 32 bytes of the log. Any that lie outside it are 0, which is wrong in every field.
+inline fn bytes_at(log: [u8], start: Int) -> Bytes32 {
+  var bytes = [u8(0); 32]
+  if 0 <= start <= log.size - 32 {
+    for k in 0..32 { bytes[k] = log[start + k] }
+  } else {
+    hint.cold_path()
+    bytes = padded_bytes_at(log, start)
+  }
+
+  bytes
+}
+
+fn padded_bytes_at(log: [u8], start: Int) -> Bytes32 {
+  hint.no_inline()
+  var bytes = [u8(0); 32]
+  for at in max(start, 0)..min(start + 32, log.size) { bytes[at - start] = log[at] }
+  bytes
+}
+
+inline fn digits_at(log: [u8], start: Int) -> Bytes32 {
+  bytes = bytes_at(log, start)
+  var digits = [u8(0); 32]
+  for k in 0..32 { digits[k] = bytes[k] -% lowest[k] }
+  digits
+}
+
+// Returns a bit for each wrong byte of a record.
+inline fn wrong_bytes(digits: Bytes32) -> u32 {
+  faults = faults_of(digits)
+  masks.bitmask_x32(k => faults[k] != 0)
+}
+
+// Returns a record's numbers. That of a damaged field means nothing.
+inline fn merge_record(digits: Bytes32) -> [i32; 4] {
+  groups = merge_digits(digits)
+  numbers = merge_groups(groups, groups)
+  temperature = numbers[lane_of(1, 0)]
+  [
+    numbers[lane_of(0, 0)],
+    if temperature >= minus_mark { minus_mark - temperature } else { temperature },
+    numbers[lane_of(2, 0)],
+    numbers[lane_of(3, 0)],
+  ]
+}
+
+// Adds records up to and including the next sound one, and returns where it stopped.
+simd fn Readings.add_damaged_records(edit self, log: [u8], start: Size) -> Size {
+  var at = start
+  while at < log.size {
+    if is_cut_off(log, at) {
+      @cut_off_at = at
+      return log.size
+    }
+
+    record = read_record(log, at)
+    row = @row_count()
+    for index, field in Field.all {
+      @columns[index].push(record.cells[index])
+      if record.wrong_at[index] != nowhere {
+        @damage.push(Damage { row, field, offset: at + record.wrong_at[index] })
+      }
+    }
+
+    at += record.size
+    if not record.is_damaged() and at + block_size <= log.size { break }
+  }
+
+  at
+}
