@@ -2,9 +2,42 @@
 
 part of weatherlog
 
-// Reads a log one character at a time. `parse` gives the same result, so it keeps these promises
-// too.
+// Reads a log one character at a time. `parse` gives the same result.
 pub fn parse_plain(log: [u8]) -> Readings {
+  claim never panics
+  claim terminates
+  claim holds_draft(result, draft_plainly(log))
+
+  draft_plainly(log).finish()
+}
+
+// Readings that are still growing, so that each column needs a list of its own.
+type Draft { columns: [List<i32>; 4], damage: List<Damage> = [], cut_off_at: Size? = none }
+
+// Returns empty columns, with room for the records of a log of this many bytes.
+fn Draft.with_room_for(log_size: Size) -> Draft {
+  var draft = Draft { columns: [[], [], [], []] }
+  for edit column in draft.columns { column.reserve(log_size / record_size) }
+  draft
+}
+
+fn Draft.row_count(self) -> Size { @columns[0].size }
+
+fn Draft.finish(take self) -> Readings {
+  claim if has_rows(self, @row_count()) { holds_draft(result, self) }
+
+  // Each column is freed as soon as it's been copied.
+  Draft { columns, damage, cut_off_at } = take self
+  var rest = columns
+  var cells = rest[0].take()
+  cells.reserve_exact(3 * cells.size)
+  cells.append(rest[1].take())
+  cells.append(rest[2].take())
+  cells.append(rest[3].take())
+  Readings { cells, damage, cut_off_at }
+}
+
+fn draft_plainly(log: [u8]) -> Draft {
   claim never panics
   claim terminates
   claim has_rows(result, result.row_count()) and reports_just_gaps(result)
@@ -22,39 +55,35 @@ pub fn parse_plain(log: [u8]) -> Readings {
     result.cut_off_at == log.size / 32 * 32
   }
 
-  var readings = Readings.with_room_for(log.size), at: Size = 0
+  var draft = Draft.with_room_for(log.size), at: Size = 0
   while at < log.size {
-    spec rows = readings.columns[0].size
+    spec rows = draft.columns[0].size
 
     // Every row takes at least a byte, so no list outgrows its limit.
-    invariant has_rows(readings, rows)
-      and rows <= at <= log.size
-      and readings.damage.size <= 4 * rows
+    invariant has_rows(draft, rows) and rows <= at <= log.size and draft.damage.size <= 4 * rows
 
     // Each gap so far has its report.
-    invariant reports_just_gaps(readings)
+    invariant reports_just_gaps(draft)
 
     // No sound field has been stepped over.
-    invariant has_just_sound_values(readings, log, readings.cut_off_at else at)
-    invariant if readings.cut_off_at is some(end) {
-      log.size - 32 < end < log.size and at == log.size
-    }
+    invariant has_just_sound_values(draft, log, draft.cut_off_at else at)
+    invariant if draft.cut_off_at is some(end) { log.size - 32 < end < log.size and at == log.size }
 
-    invariant if is_in_step(log) { is_read_in_place(readings, log, at) }
+    invariant if is_in_step(log) { is_read_in_place(draft, log, at) }
     decreases log.size - at
 
-    at = readings.add_record(log, at)
+    at = draft.add_record(log, at)
   }
 
-  readings
+  draft
 }
 
 // Reads the record that begins at `start`, and returns where the next one begins.
-fn Readings.add_record(edit self, log: [u8], start: Size) -> Size {
+fn Draft.add_record(edit self, log: [u8], start: Size) -> Size {
   require start < log.size
   claim start < result <= log.size
 
-  // Each of `parse_plain`'s promises carries over from one record to the next.
+  // Each of `draft_plainly`'s promises carries over from one record to the next.
   spec is_ready = has_rows(old self, (old @columns)[0].size) and old @cut_off_at is none
   claim if is_ready and @cut_off_at is some(end) {
     log.size - 32 < end == start and result == log.size
@@ -74,11 +103,6 @@ fn Readings.add_record(edit self, log: [u8], start: Size) -> Size {
     is_read_in_place(self, log, result)
   }
 
-  // This is what the vector code has to match.
-  claim if is_sound_record(log, start) {
-    result == start + record_size and has_sound_rows_added(self, old self, log, start, 1)
-  }
-
   // A short last record that still ends its line has lost bytes, but wasn't cut off.
   if log.size - start < record_size and not ends_its_line(log) {
     @cut_off_at = start
@@ -93,7 +117,7 @@ fn Readings.add_record(edit self, log: [u8], start: Size) -> Size {
 }
 
 // Reads the field that should begin at `start`, and returns where the next one begins.
-fn Readings.add_field(edit self, log: [u8], start: Size, row: Size, field: Field) -> Size {
+fn Draft.add_field(edit self, log: [u8], start: Size, row: Size, field: Field) -> Size {
   require start <= log.size
   claim start <= result <= log.size and @cut_off_at == old @cut_off_at
   claim every other: Field {

@@ -11,7 +11,8 @@ pub data Damage { row: Size, field: Field, offset: Size }
 
 // A log's numbers, with a row for each record and a column for each field.
 pub type Readings {
-  columns: [List<i32>; 4],
+  // The four columns, one after another. The system fills one large list faster than four.
+  cells: List<i32>,
 
   // The damaged fields, in the order that they come in the log.
   pub readonly damage: List<Damage> = [],
@@ -23,7 +24,7 @@ pub type Readings {
 
 pub Readings is Equal
 
-pub fn Readings.row_count(self) -> Size { @columns[0].size }
+pub fn Readings.row_count(self) -> Size { @cells.size / 4 }
 
 // Returns one field of one record, or none if that field was damaged.
 pub fn Readings.get(self, row: Size, field: Field) -> i32? {
@@ -31,17 +32,12 @@ pub fn Readings.get(self, row: Size, field: Field) -> i32? {
   claim (result is none) == (@column(field)[row] == missing)
   claim if result is some(number) { number == @column(field)[row] }
 
-  value = @columns[Int(field)][row]
+  value = @cells[Int(field) * @row_count() + row]
   if value == missing { none } else { value }
 }
 
 // Returns one field of every record, with no copying. It has `missing` wherever the field was
 // damaged, so leave those out of a chart or an average.
-pub fn Readings.column(self, field: Field) -> [i32] { @columns[Int(field)] }
-
-// Returns empty columns, with room for the records of a log of this many bytes.
-fn Readings.with_room_for(log_size: Size) -> Readings {
-  var readings = Readings { columns: [[], [], [], []] }
-  for edit column in readings.columns { column.reserve(log_size / record_size) }
-  readings
+pub fn Readings.column(self, field: Field) -> [i32] {
+  @cells[Int(field) * @row_count()..(Int(field) + 1) * @row_count()]
 }

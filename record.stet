@@ -138,28 +138,3 @@ inline fn merge_record(digits: Bytes32) -> [i32; 4] {
     numbers[lane_of(3, 0)],
   ]
 }
-
-// Adds records up to and including the next sound one, and returns where it stopped.
-simd fn Readings.add_damaged_records(edit self, log: [u8], start: Size) -> Size {
-  var at = start
-  while at < log.size {
-    if is_cut_off(log, at) {
-      @cut_off_at = at
-      return log.size
-    }
-
-    record = read_record(log, at)
-    row = @row_count()
-    for index, field in Field.all {
-      @columns[index].push(record.cells[index])
-      if record.wrong_at[index] != nowhere {
-        @damage.push(Damage { row, field, offset: at + record.wrong_at[index] })
-      }
-    }
-
-    at += record.size
-    if not record.is_damaged() and at + block_size <= log.size { break }
-  }
-
-  at
-}

@@ -7,7 +7,7 @@ test "a record is read as the plain parser reads it, whatever is put in at any p
     for lost in [0, 1, 7, 32 - from] {
       log = concat([before, line[..from], added, line[min(from + lost, 32)..], after])
       if before.size == log.size or is_cut_off(log, before.size) { continue }
-      var plain = Readings.with_room_for(0)
+      var plain = Draft.with_room_for(0)
       record = read_record(log, before.size)
       expect before.size + record.size == plain.add_record(log, before.size)
       expect record.cells.list() == plain.columns.map(column => column[0])

@@ -57,54 +57,8 @@ fn by_pattern(choose: fn(u8) -> u8) -> Bytes32 {
   bytes
 }
 
-// Adds the sound records that begin at `start`, and returns where it stopped. That's at a damaged
-// record, or less than a block from the end of the log.
-simd fn Readings.add_sound_records(edit self, log: [u8], start: Size) -> Size {
-  require start <= log.size
-  claim start <= result <= log.size and (result - start) % record_size == 0
-  claim has_sound_rows_added(self, old self, log, start, (result - start) / record_size)
-
-  var at = start
-  while at + block_size <= log.size {
-    invariant start <= at <= log.size and (at - start) % record_size == 0
-    invariant has_sound_rows_added(self, old self, log, start, (at - start) / record_size)
-
-    for line in 0..4 { log.prefetch(at + prefetch_distance + 64 * line) }
-    spec before = self
-    count = @add_block(log, at)
-    proof added_rows_add_up(self, before, old self, log, start, (at - start) / record_size, count)
-    at += count * record_size
-    if count < block_records { break }
-  }
-
-  at
-}
-
-// Adds a block's records up to the first damaged one, and returns how many that is.
-inline fn Readings.add_block(edit self, log: [u8], start: Size) -> Size {
-  require start + block_size <= log.size
-  claim result <= block_records and has_sound_rows_added(self, old self, log, start, result)
-
-  block = log[start..start + block_size]
-  proof block_reads_as_log(log, start)
-  columns = merge_block(block)
-  if is_sound_block(block) {
-    @add_rows(columns, block_records)
-    return block_records
-  }
-
-  count = count_sound_records(block)
-  @add_rows(columns, count)
-  count
-}
-
-inline fn Readings.add_rows(edit self, columns: [Numbers; 4], count: Size) {
-  require count <= block_records
-  claim every field in 0..4 {
-    @columns[field] == (old @columns)[field] + columns[field][..count]
-  }
-
-  for field in 0..4 { @columns[field].extend(columns[field][..count]) }
+inline fn prefetch_block(log: [u8], at: Size) {
+  for line in 0..4 { log.prefetch(at + prefetch_distance + 64 * line) }
 }
 
 // Subtracts `lowest` from a record. A byte that's too low wraps around, and so comes out too high.
