@@ -16,7 +16,8 @@ test "the guess is right for a log with tears that are far apart, or a cut-off e
 test "a log is read rightly even if two tears hide each other from the survey" {
   log = torn_log(100, [(20, 12), (21, 20)])
   expect guess_rows(log, 0, log.size, 8) == 99
-  expect parse_with(log, 8) == parse_plain(log) and parse_plain(log).row_count() == 100
+  expect parse_with(log, Sizes { leap: 8 }) == parse_plain(log)
+    and parse_plain(log).row_count() == 100
 }
 
 test "a log is read rightly even if added bytes pass for a record" {
@@ -26,7 +27,8 @@ test "a log is read rightly even if added bytes pass for a record" {
   }
 
   expect guess_rows(log, 0, log.size, 16) == 101
-  expect parse_with(log, 16) == parse_plain(log) and parse_plain(log).row_count() == 100
+  expect parse_with(log, Sizes { leap: 16 }) == parse_plain(log)
+    and parse_plain(log).row_count() == 100
 }
 
 test "a log with many tears is counted, and not guessed at" {

@@ -66,3 +66,31 @@ pub table field_at(column: Int) -> Field {
 pub fn is_same_kind(a: u8, b: u8) -> Bool {
   a == b or ["0123456789", "+-"].any(kind => kind.bytes.has(a) and kind.bytes.has(b))
 }
+
+pub type Mishap =
+  | garble(at: u16, byte: u8)
+  | borrow(at: u16, from: u16)
+  | lose(at: u16, count: u8)
+  | repeat(at: u16, from: u16, count: u8)
+
+pub fn mangled_log(mishaps: [Mishap]) -> List<u8> {
+  sound = write(some_records(40))
+  var log = copy sound
+  for mishap in mishaps {
+    if log.is_empty() { break }
+    match mishap {
+      :garble(at, byte) => log[at % log.size] = byte
+      :borrow(at, from) => log[at % log.size] = sound[from % sound.size]
+      :lose(at, count) => log.remove_range(at % log.size, min(at % log.size + count, log.size))
+      :repeat(at, from, count) => {
+        log.replace_range(
+          at % log.size,
+          at % log.size,
+          copy sound[from % sound.size..].first_items(count),
+        )
+      }
+    }
+  }
+
+  log
+}

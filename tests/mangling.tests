@@ -1,35 +1,7 @@
 // Logs with many kinds of damage at once.
 
 import weatherlog { Field }
-import ./logs { parse_both, some_records, write }
-
-type Mishap =
-  | garble(at: u16, byte: u8)
-  | borrow(at: u16, from: u16)
-  | lose(at: u16, count: u8)
-  | repeat(at: u16, from: u16, count: u8)
-
-fn mangled_log(mishaps: [Mishap]) -> List<u8> {
-  sound = write(some_records(40))
-  var log = copy sound
-  for mishap in mishaps {
-    if log.is_empty() { break }
-    match mishap {
-      :garble(at, byte) => log[at % log.size] = byte
-      :borrow(at, from) => log[at % log.size] = sound[from % sound.size]
-      :lose(at, count) => log.remove_range(at % log.size, min(at % log.size + count, log.size))
-      :repeat(at, from, count) => {
-        log.replace_range(
-          at % log.size,
-          at % log.size,
-          copy sound[from % sound.size..].first_items(count),
-        )
-      }
-    }
-  }
-
-  log
-}
+import ./logs { Mishap, mangled_log, parse_both, some_records, write }
 
 // Finds every well-formed field of one kind, at any offset, with no thought for records.
 fn well_formed(log: [u8], field: Field) -> List<Int> {
