@@ -42,11 +42,14 @@ simd fn Section.read_into(
       block = log[at..at + block_size]
 
       // Whatever is written for a damaged record, or for those after it, is written again later.
-      columns = merge_block(block)
-      times[row..row + block_records].copy_from(columns[0])
-      temperatures[row..row + block_records].copy_from(columns[1])
-      pressures[row..row + block_records].copy_from(columns[2])
-      winds[row..row + block_records].copy_from(columns[3])
+      store_block(
+        merge_block(block),
+        row,
+        edit times,
+        edit temperatures,
+        edit pressures,
+        edit winds,
+      )
       if not is_sound_block(block) {
         count = count_sound_records(block)
         (at, row) = (at + count * record_size, row + count)
@@ -66,10 +69,79 @@ simd fn Section.read_into(
     is_after_damage = record.is_damaged()
     if is_after_damage { add_to_runs(edit runs, record, row, at) }
     (at, row) = (at + record.size, row + 1)
+    if not is_after_damage or record.size != record_size or not is_repeated(log, at - record_size) {
+      continue
+    }
+
+    // A dead sensor spoils every record in the same way, and those can be read by the block too.
+    faults = faults_of(digits_at(log, at - record_size))
+    first_row = row
+    while at + block_size + record_size <= end and row + block_records <= times.size {
+      if not all_have_faults(log[at..at + block_size + record_size], faults) { break }
+      prefetch_block(log, at)
+      var columns = merge_block(log[at..at + block_size])
+      for field in 0..4 {
+        for k in 0..8 {
+          columns[field][k] = if record.wrong_at[field] == nowhere {
+            columns[field][k]
+          } else {
+            missing
+          }
+        }
+      }
+
+      store_block(columns, row, edit times, edit temperatures, edit pressures, edit winds)
+      (at, row) = (at + block_size, row + block_records)
+    }
+
+    runs[runs.size - 1].count += row - first_row
   }
 
   (rows_left, rows_end) = count_rows(log, at, end)
   (@rows, @rows_end, @runs) = (row + rows_left, rows_end, runs)
+}
+
+inline fn store_block(
+  columns: [Numbers; 4],
+  row: Size,
+  edit times: [i32],
+  edit temperatures: [i32],
+  edit pressures: [i32],
+  edit winds: [i32],
+) {
+  times[row..row + block_records].copy_from(columns[0])
+  temperatures[row..row + block_records].copy_from(columns[1])
+  pressures[row..row + block_records].copy_from(columns[2])
+  winds[row..row + block_records].copy_from(columns[3])
+}
+
+// Whether the next record has the same wrong bytes as the one at `start`, and none of them is a
+// field's letter. Where that goes on, no field can begin out of its place, so each record but the
+// last is damaged just as the first is.
+inline fn is_repeated(log: [u8], start: Size) -> Bool {
+  bytes = bytes_at(log, start)
+  digits = digits_at(log, start)
+  have_same_faults =
+    is_all_zero(difference(faults_of(digits), faults_of(digits_at(log, start + record_size))))
+  have_same_faults and masks.bitmask_x32(k => is_letter(bytes[k])) & wrong_bytes(digits) == 0
+}
+
+inline fn all_have_faults(records: [u8], faults: Bytes32) -> Bool {
+  require records.size == block_size + record_size
+
+  var differences = [u8(0); 32]
+  for record in 0..block_records + 1 {
+    differences =
+      union(differences, difference(faults, faults_of(digits_at(records, record * record_size))))
+  }
+
+  is_all_zero(differences)
+}
+
+inline fn difference(a: Bytes32, b: Bytes32) -> Bytes32 {
+  var bits = [u8(0); 32]
+  for k in 0..32 { bits[k] = a[k] ^ b[k] }
+  bits
 }
 
 inline fn add_to_runs(edit runs: List<Run>, record: Record, row: Size, start: Size) {
