@@ -111,10 +111,20 @@ inline fn is_sound_block(block: [u8]) -> Bool {
   require block.size == block_size
   claim result == every record in 0..block_records { is_sound_record(block, record * record_size) }
 
-  var all_faults = [u8(0); 32]
-  for record in 0..block_records { all_faults = union(all_faults, faults_in(block, record)) }
+  // It's enough to know the highest byte at each place, and which bits are ever set there.
+  var highest = [u8(0); 32], bits = [u8(0); 32]
+  for record in 0..block_records {
+    digits = digits_of(block, record)
+    for k in 0..32 { highest[k] = max(highest[k], digits[k]) }
+    for k in 0..32 { bits[k] |= digits[k] }
+  }
 
-  is_all_zero(all_faults)
+  var faults = [u8(0); 32]
+  for k in 0..32 {
+    faults[k] = highest[k].saturating_sub(headroom[k]) | (bits[k] & forbidden_bits[k])
+  }
+
+  is_all_zero(faults)
 }
 
 // Counts the records before the first damaged one.
@@ -159,20 +169,20 @@ inline fn merge_digits(digits: Bytes32) -> Numbers {
 inline fn merge_groups(first: Numbers, second: Numbers) -> Numbers {
   claim every field in 0..4 {
     result[lane_of(field, 0)]
-      == 10_000 * Int(i16.wrap(first[2 * field])) + i16.wrap(first[2 * field + 1])
+      == 10_000 * Int(narrow(first[2 * field])) + narrow(first[2 * field + 1])
   }
 
   claim every field in 0..4 {
     result[lane_of(field, 1)]
-      == 10_000 * Int(i16.wrap(second[2 * field])) + i16.wrap(second[2 * field + 1])
+      == 10_000 * Int(narrow(second[2 * field])) + narrow(second[2 * field + 1])
   }
 
   var packed = [i16(0); 16], numbers = [i32(0); 8]
 
-  // Only a damaged field's group can wrap, and its number isn't used.
+  // The clamp is what x86's vpackssdw does. Only a damaged field's group can be out of range.
   for k in 0..16 {
     group = k / 8 * 4 + k % 4
-    packed[k] = i16.wrap(if k % 8 < 4 { first[group] } else { second[group] })
+    packed[k] = narrow(if k % 8 < 4 { first[group] } else { second[group] })
   }
 
   for k in 0..8 {
@@ -181,6 +191,8 @@ inline fn merge_groups(first: Numbers, second: Numbers) -> Numbers {
 
   numbers
 }
+
+inline fn narrow(group: i32) -> i16 { i16(group.clamp(-32_768, 32_767)) }
 
 // The lane of `merge_groups` that has a field of its first record (0) or its second (1).
 inline fn lane_of(field: Int, record: Int) -> Int { field / 2 * 4 + record * 2 + field % 2 }
