@@ -7,8 +7,9 @@ data Sizes {
   // About how many bytes a core reads at a time.
   section: Size where it > 0 = 1 << 20,
 
-  // How many records the survey leaps over at once.
-  leap: Size where it > 0 = 256,
+  // The survey counts a stretch of up to this many records, if it's in doubt, and halves a longer
+  // one.
+  leap: Size where it > 0 = 128,
 }
 
 fn parse_with(log: [u8], sizes: Sizes) -> Readings {

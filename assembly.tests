@@ -1,4 +1,4 @@
-import ./tests/logs { Mishap, mangled_log, some_records, write }
+import ./tests/logs { Mishap, mangled_log, some_records, uneven_records, write }
 
 test "a mangled log reads the same however it's divided" (
   mishaps: List<Mishap>,
@@ -28,7 +28,7 @@ test "a section can begin at any distance from a tear, from noise and from a cut
 }
 
 test "wrong guesses are noticed even if they add up to the right total" {
-  var log = write(some_records(100))
+  var log = write(uneven_records(100))
   for row in reverse 70..78 {
     log.replace_range(row * 32 + 5, row * 32 + 5, copy "????".bytes)
   }

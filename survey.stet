@@ -3,10 +3,6 @@
 
 part of weatherlog
 
-// Once more than one in this many of a section's leaps have met slipped bytes, two slips are too
-// likely to hide each other, and it's quicker to count.
-const leaps_per_slip = 32
-
 // Returns at least one section. Each stretch of `sizes.section` bytes begins one at its first
 // record, or is part of an earlier one if there's no telling where its records begin.
 fn survey(log: [u8], sizes: Sizes) -> List<Section> {
@@ -34,39 +30,56 @@ simd fn find_record(log: [u8], start: Size, end: Size) -> Size {
   var at = start
   while at < end {
     at += log[at..end].find_or_end(letters[0])
-    if at == end or begins_record(log, at) { break }
+    if at == end or time_at(log, at) is not none { break }
     at += 1
   }
 
   at
 }
 
-// Guesses the rows of a section. If a record begins a whole number of records ahead, it supposes
-// that no bytes were lost or added on the way. Otherwise it counts the records in between.
+// Guesses the rows of a section, from the pace of the logger's clock in its first few records.
 simd fn guess_rows(log: [u8], start: Size, end: Size, leap: Size) -> Size {
-  require end <= log.size, leap > 0
+  require start <= end <= log.size, leap > 0
 
-  var at = start, rows: Size = 0
-  var slips_left = (end - start) / record_size / leap / leaps_per_slip + 2
-  while at < end {
-    // The log's end isn't where a record begins, so its last leap falls one short.
-    count = min(leap, (min(end, log.size - record_size) - at) / record_size)
-    if count > 0 and begins_record(log, at + count * record_size) {
-      (at, rows) = (at + count * record_size, rows + count)
-      continue
-    }
-
-    if slips_left == 0 { return count_rows(log, start, end).0 }
-    (counted, counted_end) = count_rows(log, at, min(at + leap * record_size, end))
-    if counted == 0 { break }
-    (at, rows, slips_left) = (counted_end, rows + counted, slips_left - 1)
+  if (end - start) / record_size <= leap { return count_rows(log, start, end).0 }
+  var times = [0; 4]
+  for k in 0..4 {
+    times[k] = time_at(log, start + k * record_size) else return count_rows(log, start, end).0
   }
 
-  rows
+  pace = times[1] - times[0]
+  is_steady = pace > 0 and times[2] - times[1] == pace and times[3] - times[2] == pace
+  guess_by_halves(log, start, end, leap, if is_steady { pace } else { none })
 }
 
-// Whether a sound time begins here, and not in a cut-off record. The plain parser never steps over
-// a sound field, so whatever came before, it begins a record here.
-inline fn begins_record(log: [u8], at: Size) -> Bool {
-  at + record_size <= log.size and wrong_bytes(digits_at(log, at)) & field_bits[0] == 0
+// A stretch that's a whole number of records long has probably lost no bytes, but two tears can add
+// up to a record. So a steady clock has to agree too, and with no steady `pace`, the stretch has to
+// be short. Any other is halved, until it's short enough to count.
+simd fn guess_by_halves(log: [u8], start: Size, end: Size, leap: Size, pace: Int?) -> Size {
+  require start <= end <= log.size, leap > 0
+
+  count = (end - start) / record_size
+  if (end - start) % record_size == 0
+      and time_at(log, start) is some(first)
+      and time_at(log, end) is some(last) {
+    is_likely = if pace is some(minutes) {
+      i128(count) * minutes == last - first
+    } else {
+      count <= leap
+    }
+
+    if is_likely { return count }
+  }
+
+  middle = if count <= leap { end } else { find_record(log, start + count / 2 * record_size, end) }
+  if middle == end { return count_rows(log, start, end).0 }
+  guess_by_halves(log, start, middle, leap, pace) + guess_by_halves(log, middle, end, leap, pace)
+}
+
+// Returns the time that begins here, if it's sound and not in a cut-off record. The plain parser
+// never steps over a sound field, so whatever came before, it then begins a record here.
+inline fn time_at(log: [u8], at: Size) -> Int? {
+  if at + record_size > log.size { return none }
+  frame = Frame.at(log, at)
+  if frame.wrong_bytes & field_bits[0] == 0 { frame.numbers[0] } else { none }
 }

@@ -7,7 +7,7 @@ import weatherlog { record_size }
 
 // The log to parse. `worn` has 300 garbled fields and 200 torn records in ten million, a stretch
 // with a dead wind sensor, and a cut-off end. The rest are unusual ones.
-type Kind = worn | sound | garbled | torn | flickering | crlf | noise
+type Kind = worn | sound | garbled | torn | flickering | uneven | crlf | noise
 
 // Times the weather log parser on a made-up log.
 data Options {
@@ -58,10 +58,11 @@ fn make_log(kind: Kind, records: sample.RecordCount, seed: Int) -> List<u8> {
       log.truncate(max(log.size - 13, 0))
     }
     :torn => tear(edit log, List.filled_by(records / 100, _ => rng.below(records)), edit rng)
-    :flickering => {
-      // The power fails twice in a row, and now and then the two scraps add up to a record's size.
-      cuts = List.filled_by(records / 50_000, _ => rng.below(records - 1))
-      tear(edit log, cuts.flat_map(row => [row, row + 1]), edit rng)
+    :flickering => flicker(edit log, records, edit rng)
+    :uneven => {
+      // The clock's last digit is anyone's guess, and the power flickers as well.
+      for row in 0..records { log[row * record_size + 8] = '0' + u8(rng.below(10)) }
+      flicker(edit log, records, edit rng)
     }
     :crlf => log = log.replace("\n", "\r\n")
     :noise => {
@@ -76,6 +77,12 @@ fn kill_wind_sensor(edit log: [u8], first_row: Size, count: Size) {
   for row in first_row..first_row + count {
     log[row * record_size + 26..row * record_size + 31].fill('-')
   }
+}
+
+// The power fails twice in a row, and now and then the two scraps add up to a record's size.
+fn flicker(edit log: List<u8>, records: Size, edit rng: random.Rng) {
+  cuts = List.filled_by(records / 50_000, _ => rng.below(records - 1))
+  tear(edit log, cuts.flat_map(row => [row, row + 1]), edit rng)
 }
 
 // Drops the end of each of these records. It works in place, so as not to add to the peak memory.

@@ -34,6 +34,13 @@ pub fn some_records(count: Size) -> List<Record> {
   })
 }
 
+// Returns records whose clock doesn't keep a steady pace.
+pub fn uneven_records(count: Size) -> List<Record> {
+  var records = some_records(count)
+  for n, edit record in records { record.time = n * 3 / 2 }
+  records
+}
+
 pub fn rows_for(records: [Record]) -> List<Row> {
   records.map(record => {
     row: Row = [record.time, record.temperature, record.pressure, record.wind]
