@@ -18,8 +18,9 @@ fn parse_with(log: [u8], sizes: Sizes) -> Readings {
   // If a guess was wrong, the first pass finds the right counts for a second.
   loop {
     rows = room_for(sections)
-    var cells = List.filled(4 * rows, i32(0))
-    cells.edit_split(2 * rows, (edit front, edit back) => {
+    margin = margin_for(rows)
+    var cells = List.filled(margin + 4 * rows, i32(0))
+    cells[margin..].edit_split(2 * rows, (edit front, edit back) => {
       read_sections(
         log,
         edit sections,
@@ -33,7 +34,7 @@ fn parse_with(log: [u8], sizes: Sizes) -> Readings {
     if sections.all(section => section.rows == section.room) {
       end = sections[sections.size - 1].rows_end
       cut_off_at: Size? = if end < log.size { end } else { none }
-      return Readings { cells, damage: list_damage(sections), cut_off_at }
+      return Readings { cells, rows, damage: list_damage(sections), cut_off_at }
     }
 
     for edit section in sections { section.room = section.rows }

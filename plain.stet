@@ -26,15 +26,18 @@ fn Draft.row_count(self) -> Size { @columns[0].size }
 fn Draft.finish(take self) -> Readings {
   claim if has_rows(self, @row_count()) { holds_draft(result, self) }
 
+  rows = @row_count()
+  var cells = List.filled(margin_for(rows), i32(0))
+  cells.reserve_exact(4 * rows)
+
   // Each column is freed as soon as it's been copied.
   Draft { columns, damage, cut_off_at } = take self
   var rest = columns
-  var cells = rest[0].take()
-  cells.reserve_exact(3 * cells.size)
+  cells.append(rest[0].take())
   cells.append(rest[1].take())
   cells.append(rest[2].take())
   cells.append(rest[3].take())
-  Readings { cells, damage, cut_off_at }
+  Readings { cells, rows, damage, cut_off_at }
 }
 
 fn draft_plainly(log: [u8]) -> Draft {

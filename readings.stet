@@ -11,8 +11,9 @@ pub data Damage { row: Size, field: Field, offset: Size }
 
 // A log's numbers, with a row for each record and a column for each field.
 pub type Readings {
-  // The four columns, one after another. The system fills one large list faster than four.
+  // A margin, and then the four columns. The system fills one large list faster than four.
   cells: List<i32>,
+  rows: Size,
 
   // The damaged fields, in the order that they come in the log.
   pub readonly damage: List<Damage> = [],
@@ -24,7 +25,7 @@ pub type Readings {
 
 pub Readings is Equal
 
-pub fn Readings.row_count(self) -> Size { @cells.size / 4 }
+pub fn Readings.row_count(self) -> Size { @rows }
 
 // Returns one field of one record, or none if that field was damaged.
 pub fn Readings.get(self, row: Size, field: Field) -> i32? {
@@ -32,12 +33,21 @@ pub fn Readings.get(self, row: Size, field: Field) -> i32? {
   claim (result is none) == (@column(field)[row] == missing)
   claim if result is some(number) { number == @column(field)[row] }
 
-  value = @cells[Int(field) * @row_count() + row]
+  value = @cells[@column_start(field) + row]
   if value == missing { none } else { value }
 }
 
 // Returns one field of every record, with no copying. It has `missing` wherever the field was
 // damaged, so leave those out of a chart or an average.
 pub fn Readings.column(self, field: Field) -> [i32] {
-  @cells[Int(field) * @row_count()..(Int(field) + 1) * @row_count()]
+  start = @column_start(field)
+  @cells[start..start + @rows]
+}
+
+fn Readings.column_start(self, field: Field) -> Int { @cells.size - (4 - Int(field)) * @rows }
+
+// How many unused cells come before the columns. Stet gives a large list huge pages only after its
+// first 2 MB, and the small ones are slow to fill. Left alone, they take neither time nor memory.
+fn margin_for(rows: Size) -> Size {
+  if rows >= 1 << 21 { 1 << 19 } else { 0 }
 }
