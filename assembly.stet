@@ -110,6 +110,8 @@ fn read_halves(
 }
 
 fn list_damage(sections: [Section]) -> List<Damage> {
+  if sections.all(section => section.runs.is_empty()) { return [] }
+
   var bounds: List<Int> = [0], first_rows: List<Size> = [0]
   for k, section in sections {
     bounds.push(bounds[k] + section.damage_count())

@@ -7,7 +7,11 @@ part of weatherlog
 // record, or is part of an earlier one if there's no telling where its records begin.
 fn survey(log: [u8], sizes: Sizes) -> List<Section> {
   size = sizes.section
-  var sections = parallel.filled_by(max(log.size.ceil_div(size), 1), k => {
+  if log.size <= size {
+    return [Section { start: 0, end: log.size, room: guess_rows(log, 0, log.size, sizes.leap) }]
+  }
+
+  var sections = parallel.filled_by(log.size.ceil_div(size), k => {
     end_of_stretch = min((k + 1) * size, log.size)
     start = if k == 0 { 0 } else { find_record(log, k * size, end_of_stretch) }
     end = if k > 0 and start == end_of_stretch {
@@ -19,7 +23,7 @@ fn survey(log: [u8], sizes: Sizes) -> List<Section> {
     Section { start, end, room: guess_rows(log, start, end, sizes.leap) }
   })
 
-  if not log.is_empty() { sections.retain(section => section.start < section.end) }
+  sections.retain(section => section.start < section.end)
   sections
 }
 
