@@ -53,6 +53,8 @@ fn read_sections(
   edit pressures: [i32],
   edit winds: [i32],
 ) {
+  require sections.size > 0
+
   if sections.size == 1 {
     sections[0].read_into(log, edit times, edit temperatures, edit pressures, edit winds)
     return
@@ -60,6 +62,8 @@ fn read_sections(
 
   half = sections.size / 2
   rows = room_for(sections[..half])
+
+  // allow(may-not-terminate): each level has half as many sections.
   read_halves(
     log,
     edit sections[..half],

@@ -21,7 +21,7 @@ pub type Readings {
   // If the log ends partway through a record, the offset at which that record begins. It has no
   // row, so a program that follows a growing log can go on from here.
   pub readonly cut_off_at: Size? = none,
-}
+} where 4 * rows <= cells.size
 
 pub Readings is Equal
 

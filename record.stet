@@ -11,14 +11,18 @@ type Record { cells: [i32; 4], wrong_at: [u8; 4], size: Size }
 const nowhere: u8 = 255
 
 // Where each field begins in a sound record, and then where the record ends.
-const places =
-  arrays.map([0, 1, 2, 3, 4], count => Field.all[..count].sum(field => field.pattern.size))
+const places = array_of<5, Int>(count => Field.all[..count].sum(field => field.pattern.size))
 
 // Which of a record's 32 bytes belong to each field.
-const field_bits =
-  arrays.map([0, 1, 2, 3], field => u32((1 << places[field + 1]) - (1 << places[field])))
+const field_bits = array_of<4, u32>(field => u32((1 << places[field + 1]) - (1 << places[field])))
 
-const letters = arrays.map([0, 1, 2, 3], field => Field.all[field].pattern[0])
+const letters = array_of<4, u8>(field => Field.all[field].pattern[0])
+
+fn array_of<n, T: Plain>(item: fn(Int) -> T) -> [T; n] {
+  var items = [item(0); n]
+  for k in 1..n { items[k] = item(k) }
+  items
+}
 
 inline fn Record.is_damaged(self) -> Bool { @wrong_at != [nowhere; 4] }
 
@@ -99,7 +103,6 @@ inline fn bytes_at(log: [u8], start: Int) -> Bytes32 {
   if 0 <= start <= log.size - 32 {
     for k in 0..32 { bytes[k] = log[start + k] }
   } else {
-    hint.cold_path()
     bytes = padded_bytes_at(log, start)
   }
 
@@ -107,7 +110,6 @@ inline fn bytes_at(log: [u8], start: Int) -> Bytes32 {
 }
 
 fn padded_bytes_at(log: [u8], start: Int) -> Bytes32 {
-  hint.no_inline()
   var bytes = [u8(0); 32]
   for at in max(start, 0)..min(start + 32, log.size) { bytes[at - start] = log[at] }
   bytes

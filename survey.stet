@@ -30,6 +30,7 @@ fn survey(log: [u8], sizes: Sizes) -> List<Section> {
 // Returns the first place from `start` at which a record surely begins, or `end` if there's none.
 simd fn find_record(log: [u8], start: Size, end: Size) -> Size {
   require start <= end <= log.size
+  claim start <= result <= end
 
   var at = start
   while at < end {
@@ -61,6 +62,7 @@ simd fn guess_rows(log: [u8], start: Size, end: Size, leap: Size) -> Size {
 // be short. Any other is halved, until it's short enough to count.
 simd fn guess_by_halves(log: [u8], start: Size, end: Size, leap: Size, pace: Int?) -> Size {
   require start <= end <= log.size, leap > 0
+  decreases end - start
 
   count = (end - start) / record_size
   if (end - start) % record_size == 0
@@ -77,6 +79,8 @@ simd fn guess_by_halves(log: [u8], start: Size, end: Size, leap: Size, pace: Int
 
   middle = if count <= leap { end } else { find_record(log, start + count / 2 * record_size, end) }
   if middle == end { return count_rows(log, start, end).0 }
+
+  // allow(deep-input): a stretch is halved, or else counted, within every two levels.
   guess_by_halves(log, start, middle, leap, pace) + guess_by_halves(log, middle, end, leap, pace)
 }
 

@@ -3,8 +3,6 @@
 
 pub module
 
-import arrays
-import hint
 import masks
 import parallel
 
