@@ -1,5 +1,5 @@
 // Reads one record with vector instructions, whatever has happened to it. It follows the plain
-// parser's rules, and shares none of its code for reading.
+// parser's rules, and has its own code for them, so that tests can compare the two.
 
 part of weatherlog
 

@@ -1,5 +1,6 @@
-// The vector code. A record fills one 32-byte vector, and a block of eight records fills one vector
-// for each column. It only reads sound records, and leaves all damage to record.stet.
+// Checks and merges blocks of eight records. A record fills one 32-byte vector, and a block's
+// numbers fill one vector for each column. Finding where a damaged record ends is left to
+// record.stet.
 //
 // Each loop over an array here becomes one or a few instructions. Their exact form matters to the
 // compiler, so look at the machine code after changing one.
