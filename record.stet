@@ -40,6 +40,8 @@ inline fn Frame.at(log: [u8], origin: Int) -> Frame {
 }
 
 inline fn read_record(log: [u8], start: Size) -> Record {
+  require start < log.size
+
   // A loop here wouldn't be unrolled, and would keep the fields in memory.
   var frame = Frame.at(log, start)
   time = frame.take_field(log, start, 0)
