@@ -21,7 +21,7 @@ fn parse_with(log: [u8], sizes: Sizes) -> Readings {
     margin = margin_for(rows)
     var cells = List.filled(margin + 4 * rows, i32(0))
     cells[margin..].edit_split(2 * rows, (edit front, edit back) => {
-      read_sections(
+      read_sections<max_halvings>(
         log,
         edit sections,
         edit front[..rows],
@@ -43,9 +43,13 @@ fn parse_with(log: [u8], sizes: Sizes) -> Readings {
 
 fn room_for(sections: [Section]) -> Size { sections.sum(section => section.room) }
 
+// That makes up to 1,024 shares of the work, which is plenty for any number of cores.
+const max_halvings = 10
+
 // Reads the sections on all cores. Halving them keeps each core in one part of the columns for as
-// long as it can be, so that two seldom wait for the same new page of memory.
-fn read_sections(
+// long as it can be, so that two seldom wait for the same new page of memory. Each number of
+// `halvings` is built as a function of its own, since a recursion can't be proved not to panic.
+fn read_sections<halvings>(
   log: [u8],
   edit sections: [Section],
   edit times: [i32],
@@ -53,34 +57,43 @@ fn read_sections(
   edit pressures: [i32],
   edit winds: [i32],
 ) {
-  require sections.size > 0
-
-  if sections.size == 1 {
-    sections[0].read_into(log, edit times, edit temperatures, edit pressures, edit winds)
-    return
+  if halvings > 0 {
+    if sections.size > 1 {
+      half = sections.size / 2
+      rows = room_for(sections[..half])
+      read_halves<halvings - 1>(
+        log,
+        edit sections[..half],
+        edit times[..rows],
+        edit temperatures[..rows],
+        edit pressures[..rows],
+        edit winds[..rows],
+        edit sections[half..],
+        edit times[rows..],
+        edit temperatures[rows..],
+        edit pressures[rows..],
+        edit winds[rows..],
+      )
+      return
+    }
   }
 
-  half = sections.size / 2
-  rows = room_for(sections[..half])
-
-  // allow(may-not-terminate): each level has half as many sections.
-  read_halves(
-    log,
-    edit sections[..half],
-    edit times[..rows],
-    edit temperatures[..rows],
-    edit pressures[..rows],
-    edit winds[..rows],
-    edit sections[half..],
-    edit times[rows..],
-    edit temperatures[rows..],
-    edit pressures[rows..],
-    edit winds[rows..],
-  )
+  var row: Size = 0
+  for edit section in sections {
+    end = row + section.room
+    section.read_into(
+      log,
+      edit times[row..end],
+      edit temperatures[row..end],
+      edit pressures[row..end],
+      edit winds[row..end],
+    )
+    row = end
+  }
 }
 
 // Two closures can't edit parts of one slice, so each part needs a name of its own.
-fn read_halves(
+fn read_halves<halvings>(
   log: [u8],
   edit sections: [Section],
   edit times: [i32],
@@ -94,7 +107,7 @@ fn read_halves(
   edit later_winds: [i32],
 ) {
   _ = parallel.both_complete(
-    () => read_sections(
+    () => read_sections<halvings>(
       log,
       edit sections,
       edit times,
@@ -102,7 +115,7 @@ fn read_halves(
       edit pressures,
       edit winds,
     ),
-    () => read_sections(
+    () => read_sections<halvings>(
       log,
       edit later_sections,
       edit later_times,

@@ -40,3 +40,11 @@ test "wrong guesses are noticed even if they add up to the right total" {
   expect survey(log, sizes).map(section => section.room) == [50, 50]
   expect parse_with(log, sizes) == parse_plain(log) and parse_plain(log).row_count() == 100
 }
+
+test "a log with more sections than halving can separate is read rightly" {
+  sound = write(some_records(3 << max_halvings))
+  log = concat([sound[..75], sound[96..50_000], "???", sound[50_000..]])
+  sizes = Sizes { section: 32 }
+  expect survey(log, sizes).size > 2 << max_halvings
+  expect parse_with(log, sizes) == parse_plain(log)
+}

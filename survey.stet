@@ -57,31 +57,41 @@ simd fn guess_rows(log: [u8], start: Size, end: Size, leap: Size) -> Size {
   guess_by_halves(log, start, end, leap, if is_steady { pace } else { none })
 }
 
-// A stretch that's a whole number of records long has probably lost no bytes, but two tears can add
-// up to a record. So a steady clock has to agree too, and with no steady `pace`, the stretch has to
-// be short. Any other is halved, until it's short enough to count.
-simd fn guess_by_halves(log: [u8], start: Size, end: Size, leap: Size, pace: Int?) -> Size {
+// Halves a stretch until each piece has likely lost no bytes, or is short enough to count. It's a
+// loop, since a recursion can't be proved not to panic.
+inline fn guess_by_halves(log: [u8], start: Size, end: Size, leap: Size, pace: Int?) -> Size {
   require start <= end <= log.size, leap > 0
-  decreases end - start
 
-  count = (end - start) / record_size
-  if (end - start) % record_size == 0
-      and time_at(log, start) is some(first)
-      and time_at(log, end) is some(last) {
-    is_likely = if pace is some(minutes) {
-      i128(count) * minutes == last - first
+  var rows: Size = 0, from = start, to = end, later_ends = List<Size>()
+  loop {
+    count = (to - from) / record_size
+    if is_likely_whole(log, from, to, leap, pace) {
+      rows += count
     } else {
-      count <= leap
+      middle = if count <= leap { to } else { find_record(log, from + count / 2 * record_size, to) }
+      if middle < to {
+        later_ends.push(to)
+        to = middle
+        continue
+      }
+
+      rows += count_rows(log, from, to).0
     }
 
-    if is_likely { return count }
+    from = to
+    to = later_ends.pop() else return rows
   }
+}
 
-  middle = if count <= leap { end } else { find_record(log, start + count / 2 * record_size, end) }
-  if middle == end { return count_rows(log, start, end).0 }
-
-  // allow(deep-input): a stretch is halved, or else counted, within every two levels.
-  guess_by_halves(log, start, middle, leap, pace) + guess_by_halves(log, middle, end, leap, pace)
+// A stretch that's a whole number of records long has probably lost no bytes, but two tears can add
+// up to a record. So a steady clock has to agree too, and with no steady `pace`, the stretch has to
+// be short.
+inline fn is_likely_whole(log: [u8], start: Size, end: Size, leap: Size, pace: Int?) -> Bool {
+  if (end - start) % record_size != 0 { return false }
+  first = time_at(log, start) else return false
+  last = time_at(log, end) else return false
+  count = (end - start) / record_size
+  if pace is some(minutes) { i128(count) * minutes == last - first } else { count <= leap }
 }
 
 // Returns the time that begins here, if it's sound and not in a cut-off record. The plain parser
