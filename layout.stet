@@ -37,7 +37,9 @@ fn read_field(log: [u8], start: Size, field: Field) -> Content {
   claim never panics
   claim match result {
     :number(value) => is_sound(log, start, field) and value == spelled(log, start, field)
-    :wrong_at(at) => not is_sound(log, start, field) and start <= at < start + width(field)
+    :wrong_at(at) => not is_sound(log, start, field)
+      and start <= at < start + width(field)
+      and at == first_wrong(log, start, field)
   }
 
   var magnitude = 0, is_negative = false

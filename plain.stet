@@ -6,6 +6,7 @@ part of weatherlog
 pub fn parse_plain(log: [u8]) -> Readings {
   claim never panics
   claim terminates
+  claim is_reading_of(result, log)
   claim holds_draft(result, draft_plainly(log))
 
   draft_plainly(log).finish()
@@ -13,6 +14,14 @@ pub fn parse_plain(log: [u8]) -> Readings {
 
 // Readings that are still growing, so that each column needs a list of its own.
 type Draft { columns: [List<i32>; 4], damage: List<Damage> = [], cut_off_at: Size? = none }
+
+// The draft has just the log's first `rows` rows, and their reports.
+spec fn is_draft_of(draft: Draft, log: [u8], rows: Int) -> Bool {
+  draft.damage == reports(log, 0, rows) and every field: Field {
+    column = draft.columns[Int(field)]
+    column.size == rows and holds_cells(column, field, log, 0, rows)
+  }
+}
 
 // Returns empty columns, with room for the records of a log of this many bytes.
 fn Draft.with_room_for(log_size: Size) -> Draft {
@@ -43,6 +52,9 @@ fn Draft.finish(take self) -> Readings {
 fn draft_plainly(log: [u8]) -> Draft {
   claim never panics
   claim terminates
+  claim is_draft_of(result, log, total_rows(log))
+  claim (result.cut_off_at is none) == (row_start(log, total_rows(log)) == log.size)
+  claim (result.cut_off_at else log.size) == row_start(log, total_rows(log))
   claim has_rows(result, result.row_count()) and reports_just_gaps(result)
 
   // Whatever has happened to the log, no value is invented and none is lost.
@@ -65,6 +77,13 @@ fn draft_plainly(log: [u8]) -> Draft {
     // Every row takes at least a byte, so no list outgrows its limit.
     invariant has_rows(draft, rows) and rows <= at <= log.size and draft.damage.size <= 4 * rows
 
+    invariant is_draft_of(draft, log, rows) and rows <= total_rows(log)
+    invariant if draft.cut_off_at is some(end) {
+      end == row_start(log, rows) and not has_row(log, rows)
+    } else {
+      at == row_start(log, rows)
+    }
+
     // Each gap so far has its report.
     invariant reports_just_gaps(draft)
 
@@ -75,6 +94,7 @@ fn draft_plainly(log: [u8]) -> Draft {
     invariant if is_in_step(log) { is_read_in_place(draft, log, at) }
     decreases log.size - at
 
+    proof rows_come_first(log, rows)
     at = draft.add_record(log, at)
   }
 
@@ -85,6 +105,17 @@ fn draft_plainly(log: [u8]) -> Draft {
 fn Draft.add_record(edit self, log: [u8], start: Size) -> Size {
   require start < log.size
   claim start < result <= log.size
+
+  spec rows = (old @columns)[0].size
+  claim if makes_row(log, start) {
+    result == record_end(log, start) and @cut_off_at == old @cut_off_at
+  } else {
+    result == log.size and @cut_off_at == start
+  }
+
+  claim if is_draft_of(old self, log, rows) and start == row_start(log, rows) {
+    is_draft_of(self, log, rows + Int(makes_row(log, start)))
+  }
 
   // Each of `draft_plainly`'s promises carries over from one record to the next.
   spec is_ready = has_rows(old self, (old @columns)[0].size) and old @cut_off_at is none
@@ -116,13 +147,31 @@ fn Draft.add_record(edit self, log: [u8], start: Size) -> Size {
   var at = @add_field(log, start, row, :time)
   at = @add_field(log, at, row, :temperature)
   at = @add_field(log, at, row, :pressure)
-  @add_field(log, at, row, :wind)
+  at = @add_field(log, at, row, :wind)
+  prove every field: Field {
+    @columns[Int(field)]
+      == (old @columns)[Int(field)] + [cell_at(log, field_start(log, start, field), field)]
+  }
+
+  prove if start == row_start(log, row) { @damage == old @damage + row_reports(log, row) } by {
+    unfold row_reports(log, row)
+  }
+
+  prove if start == row_start(log, row) {
+    every field: Field {
+      @columns[Int(field)] == (old @columns)[Int(field)] + [cell(log, row, field)]
+    }
+  }
+
+  at
 }
 
 // Reads the field that should begin at `start`, and returns where the next one begins.
 fn Draft.add_field(edit self, log: [u8], start: Size, row: Size, field: Field) -> Size {
   require start <= log.size
   claim start <= result <= log.size and @cut_off_at == old @cut_off_at
+  claim result == field_end(log, start, field)
+  claim @damage == old @damage + field_reports(log, start, row, field)
   claim every other: Field {
     @columns[Int(other)]
       == (old @columns)[Int(other)] + if other == field { [cell_at(log, start, field)] } else { [] }
@@ -178,6 +227,7 @@ const max_added_bytes = 6
 fn end_of_damage(log: [u8], start: Size, field: Field) -> Size {
   require start <= log.size
   claim start <= result <= log.size
+  claim if not is_sound(log, start, field) { result == field_end(log, start, field) }
   claim if result == start < log.size {
     any other: Field { is_sound(log, start, other) }
   }

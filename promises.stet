@@ -66,10 +66,6 @@ spec fn has_rows_in_place(draft: Draft, log: [u8], count: Int) -> Bool {
   }
 }
 
-spec fn cell_at(log: [u8], at: Int, field: Field) -> Int {
-  if is_sound(log, at, field) { spelled(log, at, field) } else { missing }
-}
-
 // Each report on the first `count` rows points inside its own field.
 spec fn has_reports_in_place(draft: Draft, count: Int) -> Bool {
   every damage in draft.damage {

@@ -6,7 +6,7 @@ pub module
 import masks
 import parallel
 
-part layout, meaning, promises, readings, plain, vector, record, section, survey, assembly
+part layout, meaning, model, promises, readings, plain, vector, record, section, survey, assembly
 
 // Reads a log, on all cores if it's large. It never fails, since whatever is wrong with the log is
 // reported in the result.
