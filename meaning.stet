@@ -3,7 +3,7 @@
 
 part of weatherlog
 
-spec fn width(field: Field) -> Int {
+pub spec fn width(field: Field) -> Int {
   match field {
     :time => 10
     :temperature | :wind => 7
@@ -17,7 +17,7 @@ spec fn are_digits(log: [u8], from: Int, to: Int) -> Bool {
   every at in from..to { '0' <= log[at] <= '9' }
 }
 
-spec fn is_sound(log: [u8], at: Int, field: Field) -> Bool {
+pub spec fn is_sound(log: [u8], at: Int, field: Field) -> Bool {
   if at < 0 or at + width(field) > log.size { return false }
   match field {
     :time => log[at] == '@' and are_digits(log, at + 1, at + 9) and log[at + 9] == ' '
@@ -39,7 +39,7 @@ spec fn four_digits(log: [u8], at: Int) -> Int {
 }
 
 // The number that a sound field spells.
-spec fn spelled(log: [u8], at: Int, field: Field) -> Int {
+pub spec fn spelled(log: [u8], at: Int, field: Field) -> Int {
   match field {
     :time => 10_000 * four_digits(log, at + 1) + four_digits(log, at + 5)
     :temperature => if log.get(at + 1) == '-' {
@@ -51,6 +51,11 @@ spec fn spelled(log: [u8], at: Int, field: Field) -> Int {
       100_000 * digit(log, at + 1) + 10_000 * digit(log, at + 2) + four_digits(log, at + 3)
     :wind => 10_000 * digit(log, at + 1) + four_digits(log, at + 2)
   }
+}
+
+// What a column should have for a field that begins here.
+pub spec fn cell_at(log: [u8], at: Int, field: Field) -> Int {
+  if is_sound(log, at, field) { spelled(log, at, field) } else { missing }
 }
 
 spec fn first_digit(field: Field) -> Int {
@@ -69,7 +74,7 @@ spec fn digits_so_far(log: [u8], at: Int, count: Int) -> Int {
 }
 
 // Where a field begins in its record.
-spec fn place(field: Field) -> Int {
+pub spec fn place(field: Field) -> Int {
   match field {
     :time => 0
     :temperature => 10
@@ -78,7 +83,7 @@ spec fn place(field: Field) -> Int {
   }
 }
 
-spec fn is_sound_record(log: [u8], at: Int) -> Bool {
+pub spec fn is_sound_record(log: [u8], at: Int) -> Bool {
   is_sound(log, at, :time)
     and is_sound(log, at + 10, :temperature)
     and is_sound(log, at + 17, :pressure)
@@ -89,6 +94,6 @@ spec fn spelled_in_record(log: [u8], at: Int, field: Field) -> Int {
   spelled(log, at + place(field), field)
 }
 
-spec fn are_sound_records(log: [u8], start: Int, count: Int) -> Bool {
+pub spec fn are_sound_records(log: [u8], start: Int, count: Int) -> Bool {
   every record in 0..count { is_sound_record(log, start + 32 * record) }
 }

@@ -126,10 +126,6 @@ spec fn cell_start(log: [u8], row: Int, field: Field) -> Int {
   field_start(log, row_start(log, row), field)
 }
 
-spec fn cell_at(log: [u8], at: Int, field: Field) -> Int {
-  if is_sound(log, at, field) { spelled(log, at, field) } else { missing }
-}
-
 spec fn cell(log: [u8], row: Int, field: Field) -> Int {
   opaque
   cell_at(log, cell_start(log, row, field), field)

@@ -7,7 +7,24 @@ pub fn parse_plain(log: [u8]) -> Readings {
   claim never panics
   claim terminates
   claim is_reading_of(result, log)
-  claim holds_draft(result, draft_plainly(log))
+
+  // Whatever has happened to the log, no value is invented and none is lost.
+  claim has_just_sound_values(result, log) by { reading_has_just_sound_values(result, log) }
+  claim reports_just_gaps(result) by { reading_reports_just_gaps(result, log) }
+  claim if result.cut_off_at is some(end) { log.size - 32 < end < log.size }
+
+  // If it's only been garbled and cut off, every complete record has its own row.
+  claim if is_in_step(log) {
+    has_rows_in_place(result, log) and has_reports_in_place(result, log)
+  } by {
+    reading_is_in_place(result, log)
+  }
+
+  claim if is_in_step(log) and log.size % 32 != 0 and log[log.size - 1] != '\n' {
+    result.cut_off_at == log.size / 32 * 32
+  } by {
+    reading_is_in_place(result, log)
+  }
 
   draft_plainly(log).finish()
 }
@@ -33,7 +50,11 @@ fn Draft.with_room_for(log_size: Size) -> Draft {
 fn Draft.row_count(self) -> Size { @columns[0].size }
 
 fn Draft.finish(take self) -> Readings {
-  claim if has_rows(self, @row_count()) { holds_draft(result, self) }
+  claim result.row_count() == @row_count()
+  claim result.damage == @damage and result.cut_off_at == @cut_off_at
+  claim if every field: Field { @columns[Int(field)].size == @row_count() } {
+    every field: Field { result.column(field) == @columns[Int(field)] }
+  }
 
   rows = @row_count()
   var cells = List.filled(margin_for(rows), i32(0))
@@ -50,48 +71,21 @@ fn Draft.finish(take self) -> Readings {
 }
 
 fn draft_plainly(log: [u8]) -> Draft {
-  claim never panics
-  claim terminates
   claim is_draft_of(result, log, total_rows(log))
   claim (result.cut_off_at is none) == (row_start(log, total_rows(log)) == log.size)
   claim (result.cut_off_at else log.size) == row_start(log, total_rows(log))
-  claim has_rows(result, result.row_count()) and reports_just_gaps(result)
-
-  // Whatever has happened to the log, no value is invented and none is lost.
-  claim has_just_sound_values(result, log, result.cut_off_at else log.size)
-  claim if result.cut_off_at is some(end) { log.size - 32 < end < log.size }
-
-  // If it's only been garbled and cut off, every complete record has its own row.
-  claim if is_in_step(log) {
-    has_rows_in_place(result, log, log.size / 32) and has_reports_in_place(result, log.size / 32)
-  }
-
-  claim if is_in_step(log) and log.size % 32 != 0 and log[log.size - 1] != '\n' {
-    result.cut_off_at == log.size / 32 * 32
-  }
 
   var draft = Draft.with_room_for(log.size), at: Size = 0
   while at < log.size {
     spec rows = draft.columns[0].size
 
-    // Every row takes at least a byte, so no list outgrows its limit.
-    invariant has_rows(draft, rows) and rows <= at <= log.size and draft.damage.size <= 4 * rows
-
     invariant is_draft_of(draft, log, rows) and rows <= total_rows(log)
     invariant if draft.cut_off_at is some(end) {
-      end == row_start(log, rows) and not has_row(log, rows)
+      end == row_start(log, rows) and not has_row(log, rows) and end < at == log.size
     } else {
       at == row_start(log, rows)
     }
 
-    // Each gap so far has its report.
-    invariant reports_just_gaps(draft)
-
-    // No sound field has been stepped over.
-    invariant has_just_sound_values(draft, log, draft.cut_off_at else at)
-    invariant if draft.cut_off_at is some(end) { log.size - 32 < end < log.size and at == log.size }
-
-    invariant if is_in_step(log) { is_read_in_place(draft, log, at) }
     decreases log.size - at
 
     proof rows_come_first(log, rows)
@@ -115,26 +109,6 @@ fn Draft.add_record(edit self, log: [u8], start: Size) -> Size {
 
   claim if is_draft_of(old self, log, rows) and start == row_start(log, rows) {
     is_draft_of(self, log, rows + Int(makes_row(log, start)))
-  }
-
-  // Each of `draft_plainly`'s promises carries over from one record to the next.
-  spec is_ready = has_rows(old self, (old @columns)[0].size) and old @cut_off_at is none
-  claim if is_ready and @cut_off_at is some(end) {
-    log.size - 32 < end == start and result == log.size
-  }
-
-  claim if is_ready {
-    has_rows(self, @columns[0].size) and @columns[0].size <= (old @columns)[0].size + 1
-  }
-
-  claim @damage.size - (old @damage).size <= 4 * (@columns[0].size - (old @columns)[0].size)
-  claim if is_ready and reports_just_gaps(old self) { reports_just_gaps(self) }
-  claim if is_ready and has_just_sound_values(old self, log, start) {
-    has_just_sound_values(self, log, @cut_off_at else result)
-  }
-
-  claim if is_ready and is_in_step(log) and is_read_in_place(old self, log, start) {
-    is_read_in_place(self, log, result)
   }
 
   // A short last record that still ends its line has lost bytes, but wasn't cut off.
@@ -177,42 +151,15 @@ fn Draft.add_field(edit self, log: [u8], start: Size, row: Size, field: Field) -
       == (old @columns)[Int(other)] + if other == field { [cell_at(log, start, field)] } else { [] }
   }
 
-  claim if is_sound(log, start, field) {
-    result == start + width(field) and @damage == old @damage
-  } else {
-    @damage.size == (old @damage).size + 1
-      and @damage[..@damage.size - 1] == old @damage
-      and @damage.last() is some(last)
-      and last.row == row
-      and last.field == field
-      and start <= last.offset < start + width(field)
-  }
-
-  claim if result == start < log.size {
-    any other: Field { other != field and is_sound(log, start, other) }
-  }
-
-  claim if row == (old @columns)[Int(field)].size and reports_just_gaps(old self) {
-    reports_just_gaps(self)
-  }
-
-  claim if has_just_sound_values(old self, log, start) { has_just_sound_values(self, log, result) }
-  claim if is_in_step(log) and start % 32 == place(field) {
-    ends_in_place(log, start + width(field), result)
-  }
-
   match read_field(log, start, field) {
     :number(value) => {
       @columns[Int(field)].push(value)
-      proof one_value_in(log, start, field)
       start + field.pattern.size
     }
     :wrong_at(offset) => {
       @columns[Int(field)].push(missing)
       @damage.push(Damage { row, field, offset })
-      end = end_of_damage(log, start, field)
-      proof no_values_between(log, start, end)
-      end
+      end_of_damage(log, start, field)
     }
   }
 }
@@ -228,17 +175,6 @@ fn end_of_damage(log: [u8], start: Size, field: Field) -> Size {
   require start <= log.size
   claim start <= result <= log.size
   claim if not is_sound(log, start, field) { result == field_end(log, start, field) }
-  claim if result == start < log.size {
-    any other: Field { is_sound(log, start, other) }
-  }
-
-  claim if is_in_step(log) and start % 32 == place(field) and not is_sound(log, start, field) {
-    ends_in_place(log, start + width(field), result)
-  }
-
-  claim every at in start..result {
-    every other: Field { not is_sound(log, at, other) }
-  }
 
   usual_end = start + field.pattern.size
   latest_end = usual_end + max_added_bytes
