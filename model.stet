@@ -36,7 +36,7 @@ spec fn first_wrong_column(log: [u8], origin: Int, from: Int, to: Int) -> Int {
 }
 
 // The offset of the first wrong byte of a field that should begin at `start`.
-spec fn first_wrong(log: [u8], start: Int, field: Field) -> Int {
+pub spec fn first_wrong(log: [u8], start: Int, field: Field) -> Int {
   origin = start - place(field)
   origin + first_wrong_column(log, origin, place(field), place(field) + width(field))
 }
@@ -122,7 +122,7 @@ spec fn rows_before(log: [u8], offset: Int) -> Int {
 spec fn total_rows(log: [u8]) -> Int { rows_before(log, log.size) }
 
 // Where one field of one row begins.
-spec fn cell_start(log: [u8], row: Int, field: Field) -> Int {
+pub spec fn cell_start(log: [u8], row: Int, field: Field) -> Int {
   field_start(log, row_start(log, row), field)
 }
 

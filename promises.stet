@@ -31,6 +31,45 @@ pub spec fn reports_just_gaps(readings: Readings) -> Bool {
   }
 }
 
+// Each report's offset is the first wrong byte from where its field begins, or else the log's end.
+pub spec fn reports_first_wrong_bytes(readings: Readings, log: [u8]) -> Bool {
+  every damage in readings.damage {
+    damage.offset == first_wrong(log, cell_start(log, damage.row, damage.field), damage.field)
+      and damage.offset <= log.size
+  }
+}
+
+// The reports go by row and then by field, and never back in the log.
+pub spec fn are_in_order(damage: [Damage]) -> Bool {
+  every j in 0..damage.size {
+    every i in 0..j { comes_before(damage[i], damage[j]) }
+  }
+}
+
+pub spec fn comes_before(a: Damage, b: Damage) -> Bool {
+  a.offset <= b.offset and (a.row < b.row or (a.row == b.row and Int(a.field) < Int(b.field)))
+}
+
+// A whole sound record has its four values in one row, at whatever offset it begins.
+pub spec fn keeps_records_whole(readings: Readings, log: [u8]) -> Bool {
+  every at in 0..log.size {
+    if is_sound_record(log, at) {
+      any row in 0..readings.row_count() { is_row_of(readings, row, log, at) }
+    }
+  }
+}
+
+// The row has the values of the record at `at`. It comes after just the earlier times, so it isn't
+// the row of another record that's spelled the same.
+pub spec fn is_row_of(readings: Readings, row: Int, log: [u8], at: Int) -> Bool {
+  0 <= row < readings.row_count()
+    and readings.column(:time)[..row].filter(time => time != missing)
+      == sound_values(log, at, :time)
+    and every field: Field {
+      readings.column(field)[row] == spelled(log, at + place(field), field)
+    }
+}
+
 // No sound field is out of its place. That's so of a log that's been garbled but has lost or gained
 // no bytes, unless the noise itself spells a field.
 pub spec fn is_in_step(log: [u8]) -> Bool {
@@ -57,10 +96,12 @@ pub spec fn has_rows_in_place(readings: Readings, log: [u8]) -> Bool {
   }
 }
 
-// Each report on a complete record points inside its own field.
+// Each report on a complete record points inside its own field, at the first wrong byte there.
 pub spec fn has_reports_in_place(readings: Readings, log: [u8]) -> Bool {
   every damage in readings.damage {
     start = 32 * damage.row + place(damage.field)
-    damage.row >= log.size / 32 or start <= damage.offset < start + width(damage.field)
+    damage.row >= log.size / 32
+      or (start <= damage.offset < start + width(damage.field)
+        and damage.offset == first_wrong(log, start, damage.field))
   }
 }

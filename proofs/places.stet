@@ -84,3 +84,65 @@ proof fn field_is_in_place(log: [u8], row: Int, field: Field) {
 
   unfold field_end(log, start, field)
 }
+
+proof fn reading_keeps_records_whole(readings: Readings, log: [u8]) {
+  require is_reading_of(readings, log)
+  claim keeps_records_whole(readings, log)
+
+  prove every at in 0..log.size {
+    if is_sound_record(log, at) { is_row_of(readings, rows_before(log, at), log, at) }
+  } by {
+    record_has_its_row(readings, log, at)
+  }
+}
+
+proof fn record_has_its_row(readings: Readings, log: [u8], at: Int) {
+  require is_reading_of(readings, log), is_sound_record(log, at)
+
+  row = rows_before(log, at)
+  claim is_row_of(readings, row, log, at)
+
+  sound_time_begins_row(log, at)
+  rows_come_first(log, row)
+  values_in_rows(readings.column(:time), :time, log, row)
+  sound_row(log, row)
+}
+
+proof fn sound_row(log: [u8], row: Int) {
+  start = row_start(log, row)
+
+  require 0 <= row, is_sound_record(log, start)
+
+  claim has_row(log, row) and row_start(log, row + 1) == start + 32
+  claim every field: Field {
+    cell(log, row, field) == spelled_in_record(log, start, field)
+  }
+
+  claim row_reports(log, row) == []
+
+  prove every field: Field { cell_start(log, row, field) == start + place(field) }
+  unfold row_reports(log, row)
+}
+
+// Whatever came before it, a sound time begins a row, unless its record is cut off.
+proof fn sound_time_begins_row(log: [u8], at: Int) {
+  require is_sound(log, at, :time), makes_row(log, at)
+
+  row = rows_before(log, at)
+  claim row_start(log, row) == at
+
+  if row > 0 {
+    prove has_row(log, row - 1) and row_start(log, row - 1) < at
+    record_stops_at_time(log, row_start(log, row - 1), at)
+  }
+}
+
+proof fn record_stops_at_time(log: [u8], start: Int, at: Int) {
+  require 0 <= start < at, is_sound(log, at, :time)
+  claim record_end(log, start) <= at
+
+  nothing_sound_inside(log, start, :time)
+  nothing_sound_inside(log, field_start(log, start, :temperature), :temperature)
+  nothing_sound_inside(log, field_start(log, start, :pressure), :pressure)
+  nothing_sound_inside(log, field_start(log, start, :wind), :wind)
+}

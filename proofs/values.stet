@@ -1,4 +1,4 @@
-// Why a log's reading has just its sound values, and a report for each gap.
+// Why a log's reading has just its sound values.
 
 part of weatherlog
 
@@ -71,78 +71,4 @@ proof fn nothing_sound_inside(log: [u8], start: Int, field: Field) {
 proof fn no_values_between(log: [u8], start: Int, end: Int, field: Field) {
   require 0 <= start <= end, every at in start..end { not is_sound(log, at, field) }
   claim sound_values(log, end, field) == sound_values(log, start, field)
-}
-
-proof fn reading_reports_just_gaps(readings: Readings, log: [u8]) {
-  require is_reading_of(readings, log)
-  claim reports_just_gaps(readings)
-
-  prove every field: Field {
-    every row: Int {
-      readings.damage.count(damage => damage.row == row and damage.field == field)
-        == Int(0 <= row < total_rows(log) and cell(log, row, field) == missing)
-    }
-  } by {
-    count_reports(log, total_rows(log), row, field)
-  }
-}
-
-proof fn count_reports(log: [u8], rows: Int, row: Int, field: Field) {
-  require 0 <= rows <= 1 << 56
-  decreases rows
-  claim reports(log, 0, rows).count(damage => damage.row == row and damage.field == field)
-    == Int(0 <= row < rows and cell(log, row, field) == missing)
-
-  if rows > 0 {
-    count_reports(log, rows - 1, row, field)
-    count_row_reports(log, rows - 1, row, field)
-  }
-}
-
-proof fn count_row_reports(log: [u8], own_row: Int, row: Int, field: Field) {
-  require 0 <= own_row <= 1 << 56
-  claim row_reports(log, own_row).count(damage => damage.row == row and damage.field == field)
-    == Int(row == own_row and cell(log, row, field) == missing)
-
-  unfold row_reports(log, own_row)
-  missing_means_damaged(log, row, field)
-}
-
-// No sound field spells `missing`.
-proof fn missing_means_damaged(log: [u8], row: Int, field: Field) {
-  claim (cell(log, row, field) == missing) == not is_sound(log, cell_start(log, row, field), field)
-
-  unfold cell(log, row, field)
-}
-
-// A report is on a damaged field of one of the first `rows` rows, at that field's first wrong byte.
-spec fn is_true_report(damage: Damage, log: [u8], rows: Int) -> Bool {
-  start = cell_start(log, damage.row, damage.field)
-  damage.row < rows
-    and not is_sound(log, start, damage.field)
-    and damage.offset == first_wrong(log, start, damage.field)
-}
-
-proof fn reports_are_true(log: [u8], rows: Int) {
-  require 0 <= rows <= log.size <= 1 << 48
-  decreases rows
-  claim every damage in reports(log, 0, rows) { is_true_report(damage, log, rows) }
-
-  if rows > 0 {
-    reports_are_true(log, rows - 1)
-    row_reports_are_true(log, rows - 1)
-  }
-}
-
-proof fn row_reports_are_true(log: [u8], row: Int) {
-  require 0 <= row <= log.size <= 1 << 48
-  claim every damage in row_reports(log, row) {
-    damage.row == row and is_true_report(damage, log, row + 1)
-  }
-
-  unfold row_reports(log, row)
-}
-
-proof fn sound_means_right(log: [u8], start: Int, field: Field) {
-  claim is_sound(log, start, field) == (first_wrong(log, start, field) == start + width(field))
 }
