@@ -1,5 +1,5 @@
 // Reads one record with vector instructions, whatever has happened to it. It follows the plain
-// parser's rules, and has its own code for them, so that tests can compare the two.
+// parser's rules, and has its own code for them, so that one slip can't change both.
 
 part of weatherlog
 
@@ -35,12 +35,19 @@ inline fn is_cut_off(log: [u8], start: Size) -> Bool {
 type Frame { origin: Int, wrong_bytes: u32, numbers: [i32; 4] }
 
 inline fn Frame.at(log: [u8], origin: Int) -> Frame {
+  proved require -32 <= origin <= log.size
+  claim result.origin == origin and is_frame_of(result, log)
+
   digits = digits_at(log, origin)
+  proof faults_mark_wrong_bytes(digits, log, origin)
+  proof merged_digits_spell(digits, log, origin)
   Frame { origin, wrong_bytes: wrong_bytes(digits), numbers: merge_record(digits) }
 }
 
 inline fn read_record(log: [u8], start: Size) -> Record {
   require start < log.size
+  claim is_record_at(result, log, start)
+  claim 0 < result.size <= 56
 
   // A loop here wouldn't be unrolled, and would keep the fields in memory.
   var frame = Frame.at(log, start)
@@ -58,6 +65,15 @@ inline fn read_record(log: [u8], start: Size) -> Record {
 // Returns a field's `cells` and `wrong_at` for the record at `start`. If the field has lost or
 // gained bytes, the frame moves, so as to have the next one in its place.
 inline fn Frame.take_field(edit self, log: [u8], start: Size, field: Int) -> (i32, u8) {
+  spec kind = nth_field(field)
+  spec at = old @origin + place(kind)
+  proved require 0 <= field < 4 and is_frame_of(self, log)
+  proved require start <= at <= min(start + 16 * field, log.size)
+  claim is_frame_of(self, log) and @origin + place(kind) + width(kind) == field_end(log, at, kind)
+  claim result.0 == cell_at(log, at, kind) and result.1 == wrong_place(log, start, at, kind)
+  claim (result.1 == nowhere) == is_sound(log, at, kind)
+
+  proof field_bits_decide(@wrong_bytes, log, @origin, field)
   wrong = @wrong_bytes & field_bits[field]
   if wrong == 0 { return (@numbers[field], nowhere) }
 
@@ -69,6 +85,10 @@ inline fn Frame.take_field(edit self, log: [u8], start: Size, field: Int) -> (i3
 
 // Does what `end_of_damage` does, but only looks where one of the fields' letters is.
 inline fn find_end_of_damage(log: [u8], start: Int, field: Int) -> Int {
+  spec kind = nth_field(field)
+  proved require 0 <= field < 4 and 0 <= start <= log.size and not is_sound(log, start, kind)
+  claim result == field_end(log, start, kind) by { unfold field_end(log, start, kind) }
+
   width = places[field + 1] - places[field]
   bytes = bytes_at(log, start)
   var candidates = u64(masks.bitmask_x32(k => is_letter(bytes[k])))
@@ -77,18 +97,51 @@ inline fn find_end_of_damage(log: [u8], start: Int, field: Int) -> Int {
   // The field itself is known to be damaged.
   candidates &= ~u64(bytes[0] == letters[field])
 
+  prove every k in 0..64 {
+    has_bit(candidates, k)
+      == (k <= width + 6
+        and is_field_letter(byte_at(log, start + k))
+        and not (k == 0 and byte_at(log, start) == letters[field]))
+  }
+
+  prove every at in start..start + width + 7 {
+    if is_any_sound(log, at) { has_bit(candidates, at - start) }
+  }
+
+  spec next = next_sound(log, start, start + width + 7)
+  prove next > start + width + 6 or has_bit(candidates, next - start)
+
   // It makes no difference whether a field that begins at the usual end is sound.
   is_near_end = log.size <= start + width + max_added_bytes
   if candidates & ~(u64(1) << width) == 0 and not is_near_end { return start + width }
 
   while candidates != 0 {
+    invariant every k in 0..64 {
+      if has_bit(candidates, k) { k <= width + 6 and is_field_letter(byte_at(log, start + k)) }
+    }
+
+    invariant next > start + width + 6 or has_bit(candidates, next - start)
+    decreases candidates
+
     at = start + masks.first_set_bit(candidates)
     other = field_of_letter(log[at])
-    if wrong_bytes(digits_at(log, at - places[other])) & field_bits[other] == 0 { return at }
+    if is_sound_at(log, at, other) { return at }
     candidates = masks.clear_first_set_bit(candidates)
   }
 
   if is_near_end and ends_its_line(log) { log.size } else { min(start + width, log.size) }
+}
+
+inline fn is_sound_at(log: [u8], at: Int, field: Int) -> Bool {
+  proved require 0 <= field < 4 and 0 <= at <= log.size
+  claim result == is_sound(log, at, nth_field(field))
+
+  origin = at - places[field]
+  digits = digits_at(log, origin)
+  wrong = wrong_bytes(digits)
+  proof faults_mark_wrong_bytes(digits, log, origin)
+  proof field_bits_decide(wrong, log, origin, field)
+  wrong & field_bits[field] == 0
 }
 
 inline fn is_letter(byte: u8) -> Bool {
@@ -101,6 +154,8 @@ inline fn field_of_letter(letter: u8) -> Int {
 
 // Returns 32 bytes of the log. Any that lie outside it are 0, which is wrong in every field.
 inline fn bytes_at(log: [u8], start: Int) -> Bytes32 {
+  claim every k in 0..32 { result[k] == byte_at(log, start + k) }
+
   var bytes = [u8(0); 32]
   if 0 <= start <= log.size - 32 {
     for k in 0..32 { bytes[k] = log[start + k] }
@@ -112,12 +167,16 @@ inline fn bytes_at(log: [u8], start: Int) -> Bytes32 {
 }
 
 fn padded_bytes_at(log: [u8], start: Int) -> Bytes32 {
+  claim every k in 0..32 { result[k] == byte_at(log, start + k) }
+
   var bytes = [u8(0); 32]
   for at in max(start, 0)..min(start + 32, log.size) { bytes[at - start] = log[at] }
   bytes
 }
 
 inline fn digits_at(log: [u8], start: Int) -> Bytes32 {
+  claim are_digits_at(result, log, start)
+
   bytes = bytes_at(log, start)
   var digits = [u8(0); 32]
   for k in 0..32 { digits[k] = bytes[k] -% lowest[k] }
@@ -126,12 +185,16 @@ inline fn digits_at(log: [u8], start: Int) -> Bytes32 {
 
 // Returns a bit for each wrong byte of a record.
 inline fn wrong_bytes(digits: Bytes32) -> u32 {
+  claim every k in 0..32 { has_bit(result, k) == (fault(digits[k], k) != 0) }
+
   faults = faults_of(digits)
   masks.bitmask_x32(k => faults[k] != 0)
 }
 
 // Returns a record's numbers. That of a damaged field means nothing.
 inline fn merge_record(digits: Bytes32) -> [i32; 4] {
+  claim every field: Field { result[Int(field)] == merged(digits, field) }
+
   groups = merge_digits(digits)
   numbers = merge_groups(groups, groups)
   temperature = numbers[lane_of(1, 0)]

@@ -81,9 +81,7 @@ inline fn faults_in(block: [u8], record: Size) -> Bytes32 {
 }
 
 inline fn faults_of(digits: Bytes32) -> Bytes32 {
-  claim every k in 0..32 {
-    result[k] == digits[k].saturating_sub(headroom[k]) | (digits[k] & forbidden_bits[k])
-  }
+  claim every k in 0..32 { result[k] == fault(digits[k], k) }
 
   var faults = [u8(0); 32]
   for k in 0..32 {
