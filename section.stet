@@ -160,21 +160,40 @@ inline fn add_to_runs(edit runs: List<Run>, record: Record, row: Size, start: Si
 // record has to begin at `start`.
 simd fn count_rows(log: [u8], start: Size, end: Size) -> (Size, Size) {
   require end <= log.size
+  spec first = rows_before(log, start)
+  spec last = rows_before(log, end)
+  spec is_at_row = begins_row(log, start) and first <= last
+  claim if is_at_row {
+    first + result.0 == last and result.1 == row_start(log, last)
+  }
+
+  claim result.0 <= max(end - start, 0)
 
   var at = start, rows: Size = 0, is_after_damage = false
   loop {
+    invariant rows <= at - start and rows <= max(end - start, 0)
+    invariant if is_at_row { at == row_start(log, first + rows) and first + rows <= last }
+    decreases max(end - at, 0)
+
+    spec before = at
     while not is_after_damage and at + block_size <= end {
+      invariant rows <= at - start and rows <= max(end - start, 0) and before <= at
+      invariant if is_at_row { at == row_start(log, first + rows) and first + rows <= last }
+
       prefetch_block(log, at)
       block = log[at..at + block_size]
       if not is_sound_block(block) {
         count = count_sound_records(block)
+        proof if is_at_row { sound_block(log, first + rows, count, end) }
         (at, rows) = (at + count * record_size, rows + count)
         break
       }
 
+      proof if is_at_row { sound_block(log, first + rows, block_records, end) }
       (at, rows) = (at + block_size, rows + block_records)
     }
 
+    proof rows_before_means(log, first + rows, end)
     if at >= end or is_cut_off(log, at) { return (rows, at) }
     log.prefetch(at + prefetch_distance)
     record = read_record(log, at)

@@ -206,12 +206,13 @@ spec fn marked(block: [u8], record: Int, field: Field) -> Int {
   }
 }
 
-// If the record is sound, each field's two groups of four digits make up its number.
+// Each sound field's two groups of four digits make up its number.
 spec fn are_groups_of(groups: Numbers, block: [u8], record: Int) -> Bool {
-  if not is_sound_record(block, record * record_size) { return true }
   every field: Field {
     (high, low) = (groups[2 * Int(field)], groups[2 * Int(field) + 1])
-    0 <= high <= 9999 and 0 <= low <= 9999 and 10_000 * high + low == marked(block, record, field)
+    if is_sound(block, record * record_size + place(field), field) {
+      0 <= high <= 9999 and 0 <= low <= 9999 and 10_000 * high + low == marked(block, record, field)
+    }
   }
 }
 
@@ -236,12 +237,12 @@ inline fn transpose(couples: [Numbers; 4]) -> [Numbers; 4] {
   columns
 }
 
-// Returns a block's numbers, by field and then by record. Those of a damaged record mean nothing.
+// Returns a block's numbers, by field and then by record. That of a damaged field means nothing.
 inline fn merge_block(block: [u8]) -> [Numbers; 4] {
   require block.size == block_size
   claim every record in 0..block_records {
-    if is_sound_record(block, record * record_size) {
-      every field: Field {
+    every field: Field {
+      if is_sound(block, record * record_size + place(field), field) {
         result[Int(field)][record] == spelled_in_record(block, record * record_size, field)
       }
     }
@@ -250,8 +251,8 @@ inline fn merge_block(block: [u8]) -> [Numbers; 4] {
   var couples = [[i32(0); 8]; 4]
   for couple in 0..4 {
     invariant every record in 0..2 * couple {
-      if is_sound_record(block, record * record_size) {
-        every field: Field {
+      every field: Field {
+        if is_sound(block, record * record_size + place(field), field) {
           couples[record / 2][lane_of(Int(field), record % 2)] == marked(block, record, field)
         }
       }

@@ -1,0 +1,102 @@
+// Why records can be read by the block.
+
+part of weatherlog
+
+spec fn begins_row(log: [u8], at: Int) -> Bool { row_start(log, rows_before(log, at)) == at }
+
+proof fn rows_before_means(log: [u8], row: Int, end: Int) {
+  require 0 <= row
+  claim (row < rows_before(log, end)) == (has_row(log, row) and row_start(log, row) < end)
+
+  if rows_before(log, end) < row { rows_are_in_order(log, rows_before(log, end), row) }
+}
+
+proof fn rows_before_grows(log: [u8], start: Int, end: Int) {
+  require start <= end
+  claim rows_before(log, start) <= rows_before(log, end)
+
+  rows_before_means(log, rows_before(log, end), start)
+}
+
+proof fn rows_before_a_row(log: [u8], row: Int, end: Int) {
+  require 0 <= row <= rows_before(log, end)
+  claim rows_before(log, row_start(log, row)) == row
+
+  rows_before_means(log, row, row_start(log, row))
+  if row > 0 { rows_before_means(log, row - 1, row_start(log, row)) }
+}
+
+proof fn reports_join(log: [u8], from: Int, middle: Int, to: Int) {
+  require from <= middle <= to
+  claim reports(log, from, to) == reports(log, from, middle) + reports(log, middle, to)
+}
+
+// A field of a block is what it is in the log.
+proof fn block_is_in_log(log: [u8], start: Int, record: Int) {
+  require 0 <= start <= log.size - block_size, 0 <= record < block_records
+
+  block = log[start..start + block_size]
+  claim is_sound_record(block, record * 32) == is_sound_record(log, start + 32 * record)
+  claim every field: Field {
+    if is_sound(log, start + 32 * record + place(field), field) {
+      is_sound(block, record * 32 + place(field), field)
+        and spelled_in_record(block, record * 32, field)
+          == spelled_in_record(log, start + 32 * record, field)
+    }
+  } by {
+    cases field
+  }
+}
+
+// Sound records from the start of a row on have a row each.
+proof fn sound_rows(log: [u8], row: Int, count: Int, end: Int) {
+  start = row_start(log, row)
+
+  require 0 <= row <= rows_before(log, end), 0 <= count, start + 32 * count <= end
+  require are_sound_records(log, start, count)
+  decreases count
+
+  claim row_start(log, row + count) == start + 32 * count and row + count <= rows_before(log, end)
+  claim reports(log, row, row + count) == []
+  claim every k in 0..count {
+    every field: Field {
+      cell(log, row + k, field) == spelled_in_record(log, start + 32 * k, field)
+    }
+  }
+
+  if count > 0 {
+    sound_rows(log, row, count - 1, end)
+    prove is_sound_record(log, start + 32 * (count - 1))
+    sound_row(log, row + count - 1)
+    rows_before_means(log, row + count - 1, end)
+  }
+}
+
+// The same, for the first `count` records of a block.
+proof fn sound_block(log: [u8], row: Int, count: Int, end: Int) {
+  start = row_start(log, row)
+
+  require 0 <= row <= rows_before(log, end), 0 <= count <= block_records
+  require start + block_size <= end <= log.size
+
+  block = log[start..start + block_size]
+
+  require every record in 0..count { is_sound_record(block, record * 32) }
+
+  claim row_start(log, row + count) == start + 32 * count and row + count <= rows_before(log, end)
+  claim reports(log, row, row + count) == []
+  claim every k in 0..count {
+    every field: Field {
+      is_sound(block, k * 32 + place(field), field)
+        and cell(log, row + k, field) == spelled_in_record(block, k * 32, field)
+    }
+  } by {
+    block_is_in_log(log, start, k)
+  }
+
+  prove every record in 0..count { is_sound_record(log, start + 32 * record) } by {
+    block_is_in_log(log, start, record)
+  }
+
+  sound_rows(log, row, count, end)
+}
