@@ -22,6 +22,34 @@ type Section {
 // from the start of the section. A dead sensor makes just one of these.
 type Run { row: Size, start: Size, count: Size, size: u8, wrong_at: [u8; 4] }
 
+// The section lies in the log, and begins where a row does.
+spec fn is_stretch_of(section: Section, log: [u8]) -> Bool {
+  section.start <= section.end <= log.size and begins_row(log, section.start)
+}
+
+// The section has its true count of rows, and their damage if they all had room.
+spec fn is_read(section: Section, log: [u8], room: Int) -> Bool {
+  (first, last) = (rows_before(log, section.start), rows_before(log, section.end))
+  section.rows == last - first
+    and section.rows_end == row_start(log, last)
+    and if section.rows <= room { lists_damage(section.runs, log, first, section.rows) }
+}
+
+spec fn has_cells(
+  times: [i32],
+  temperatures: [i32],
+  pressures: [i32],
+  winds: [i32],
+  log: [u8],
+  first: Int,
+  count: Int,
+) -> Bool {
+  holds_cells(times, :time, log, first, count)
+    and holds_cells(temperatures, :temperature, log, first, count)
+    and holds_cells(pressures, :pressure, log, first, count)
+    and holds_cells(winds, :wind, log, first, count)
+}
+
 // Reads as many records as there's room for, and counts the rest.
 simd fn Section.read_into(
   edit self,
@@ -33,11 +61,33 @@ simd fn Section.read_into(
 ) {
   require @end <= log.size
   require temperatures.size == times.size, pressures.size == times.size, winds.size == times.size
+  spec first = rows_before(log, old @start)
+  spec last = rows_before(log, old @end)
+  spec room = old times.size
+  spec is_ready = is_stretch_of(old self, log)
+  proved require is_ready
+  claim @start == old @start
+    and @end == old @end
+    and @room == old @room
+    and is_read(self, log, room)
+  claim has_cells(times, temperatures, pressures, winds, log, first, min(@rows, room))
 
   end = @end
   var at = @start, row: Size = 0, runs = List<Run>(), is_after_damage = false
+  proof rows_before_grows(log, at, end)
+  proof no_runs_yet(log, first)
   loop {
+    invariant at == row_start(log, first + row) and first + row <= last
+    invariant has_cells(times, temperatures, pressures, winds, log, first, row)
+    invariant lists_damage(runs, log, first, row)
+    decreases last - row
+
+    spec row_before = row
     while not is_after_damage and at + block_size <= end and row + block_records <= times.size {
+      invariant at == row_start(log, first + row) and first + row <= last and row_before <= row
+      invariant has_cells(times, temperatures, pressures, winds, log, first, row)
+      invariant lists_damage(runs, log, first, row)
+
       prefetch_block(log, at)
       block = log[at..at + block_size]
 
@@ -52,22 +102,37 @@ simd fn Section.read_into(
       )
       if not is_sound_block(block) {
         count = count_sound_records(block)
+        proof sound_block(log, first + row, count, end)
+        proof sound_rows_need_no_run(runs, log, first, row, count)
+        prove has_cells(times, temperatures, pressures, winds, log, first, row + count)
         (at, row) = (at + count * record_size, row + count)
         break
       }
 
+      proof sound_block(log, first + row, block_records, end)
+      proof sound_rows_need_no_run(runs, log, first, row, block_records)
       (at, row) = (at + block_size, row + block_records)
     }
 
+    proof rows_before_means(log, first + row, end)
     if at >= end or row >= times.size or is_cut_off(log, at) { break }
     log.prefetch(at + prefetch_distance)
     record = read_record(log, at)
+    proof record_is_row(record, log, first + row)
     times[row] = record.cells[0]
     temperatures[row] = record.cells[1]
     pressures[row] = record.cells[2]
     winds[row] = record.cells[3]
+    prove has_cells(times, temperatures, pressures, winds, log, first, row + 1)
     is_after_damage = record.is_damaged()
-    if is_after_damage { add_to_runs(edit runs, record, row, at) }
+    spec earlier_runs = runs
+    if is_after_damage {
+      add_to_runs(edit runs, record, row, at)
+      proof record_is_added(earlier_runs, runs, record, log, first, row)
+    } else {
+      proof sound_rows_need_no_run(runs, log, first, row, 1)
+    }
+
     (at, row) = (at + record.size, row + 1)
     if not is_after_damage or record.size != record_size or not is_repeated(log, at - record_size) {
       continue
@@ -76,29 +141,49 @@ simd fn Section.read_into(
     // A dead sensor spoils every record in the same way, and those can be read by the block too.
     faults = faults_of(digits_at(log, at - record_size))
     first_row = row
+    spec sample = at - record_size
     while at + block_size + record_size <= end and row + block_records <= times.size {
+      invariant at == row_start(log, first + row)
+        and first + row <= last
+        and first_row <= row
+        and sample < at
+      invariant has_cells(times, temperatures, pressures, winds, log, first, row)
+      invariant are_rows_like(log, first + first_row, first + row, record_size, record.wrong_at)
+
       if not all_have_faults(log[at..at + block_size + record_size], faults) { break }
       prefetch_block(log, at)
-      var columns = merge_block(log[at..at + block_size])
-      for field in 0..4 {
-        for k in 0..8 {
-          columns[field][k] = if record.wrong_at[field] == nowhere {
-            columns[field][k]
-          } else {
-            missing
-          }
-        }
-      }
-
+      columns = with_gaps(merge_block(log[at..at + block_size]), record.wrong_at)
+      proof repeated_block(record, faults, columns, log, sample, first + row, end)
       store_block(columns, row, edit times, edit temperatures, edit pressures, edit winds)
       (at, row) = (at + block_size, row + block_records)
     }
 
+    spec short_runs = runs
     runs[runs.size - 1].count += row - first_row
+    proof run_is_lengthened(short_runs, runs, record, log, first, first_row, row - first_row)
   }
 
+  proof rows_before_a_row(log, first + row, end)
   (rows_left, rows_end) = count_rows(log, at, end)
   (@rows, @rows_end, @runs) = (row + rows_left, rows_end, runs)
+}
+
+// Puts `missing` in the columns of the damaged fields.
+inline fn with_gaps(numbers: [Numbers; 4], wrong_at: [u8; 4]) -> [Numbers; 4] {
+  claim every field in 0..4 {
+    every k in 0..8 {
+      result[field][k] == if wrong_at[field] == nowhere { numbers[field][k] } else { missing }
+    }
+  }
+
+  var columns = [[i32(0); 8]; 4]
+  for field in 0..4 {
+    for k in 0..8 {
+      columns[field][k] = if wrong_at[field] == nowhere { numbers[field][k] } else { missing }
+    }
+  }
+
+  columns
 }
 
 inline fn store_block(
@@ -119,18 +204,30 @@ inline fn store_block(
 // field's letter. Where that goes on, no field can begin out of its place, so each record but the
 // last is damaged just as the first is.
 inline fn is_repeated(log: [u8], start: Size) -> Bool {
+  claim if result {
+    has_letters_in_place(log, start) and are_faulted_alike(log, start, start + 32)
+  }
+
   bytes = bytes_at(log, start)
   digits = digits_at(log, start)
   have_same_faults =
     is_all_zero(difference(faults_of(digits), faults_of(digits_at(log, start + record_size))))
+  proof faults_mark_wrong_bytes(digits, log, start)
   have_same_faults and masks.bitmask_x32(k => is_letter(bytes[k])) & wrong_bytes(digits) == 0
 }
 
 inline fn all_have_faults(records: [u8], faults: Bytes32) -> Bool {
   require records.size == block_size + record_size
+  claim if result {
+    every record in 0..block_records + 1 { are_faults_at(faults, records, 32 * record) }
+  }
 
   var differences = [u8(0); 32]
   for record in 0..block_records + 1 {
+    invariant if every k in 0..32 { differences[k] == 0 } {
+      every earlier in 0..record { are_faults_at(faults, records, 32 * earlier) }
+    }
+
     differences =
       union(differences, difference(faults, faults_of(digits_at(records, record * record_size))))
   }
@@ -139,12 +236,17 @@ inline fn all_have_faults(records: [u8], faults: Bytes32) -> Bool {
 }
 
 inline fn difference(a: Bytes32, b: Bytes32) -> Bytes32 {
+  claim every k in 0..32 { (result[k] == 0) == (a[k] == b[k]) }
+
   var bits = [u8(0); 32]
   for k in 0..32 { bits[k] = a[k] ^ b[k] }
   bits
 }
 
 inline fn add_to_runs(edit runs: List<Run>, record: Record, row: Size, start: Size) {
+  proved require record.size <= 56 and row < 1 << 48
+  claim is_added(old runs, runs, record, row, start) and ends_with_run_of(runs, record, row + 1)
+
   if edit runs.last() is some(run)
       and run.row + run.count == row
       and run.size == record.size

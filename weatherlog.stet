@@ -7,7 +7,13 @@ import masks
 import parallel
 
 part layout, meaning, model, promises, readings, plain, vector, record, section, survey, assembly
-part proofs/values, proofs/reports, proofs/places, proofs/lanes, proofs/blocks
+part proofs/values
+part proofs/reports
+part proofs/places
+part proofs/lanes
+part proofs/blocks
+part proofs/runs
+part proofs/repeats
 
 // Reads a log, on all cores if it's large. It never fails, since whatever is wrong with the log is
 // reported in the result.

@@ -1,0 +1,171 @@
+// Which reports a section's runs stand for.
+
+part of weatherlog
+
+spec fn place_reports(wrong_at: u8, row: Int, start: Int, field: Field) -> [Damage] {
+  if wrong_at == nowhere { [] } else { [report(row, field, start + wrong_at)] }
+}
+
+// The reports on the first `fields` fields of the record at `start`.
+spec fn record_reports(wrong_at: [u8; 4], row: Int, start: Int, fields: Int) -> [Damage] {
+  require 0 <= fields <= 4
+  decreases fields
+  claim result.size == wrong_at[..fields].count(at => at != nowhere)
+
+  if fields == 0 { return [] }
+  record_reports(wrong_at, row, start, fields - 1)
+    + place_reports(wrong_at[fields - 1], row, start, nth_field(fields - 1))
+}
+
+// The reports on a run's first `count` records, if its section begins at row `first`.
+spec fn run_reports(run: Run, first: Int, count: Int) -> [Damage] {
+  decreases max(count, 0)
+  claim result.size == max(count, 0) * run.wrong_at.count(at => at != nowhere)
+
+  if count <= 0 { return [] }
+  k = count - 1
+  run_reports(run, first, k)
+    + record_reports(run.wrong_at, first + run.row + k, run.start + k * run.size, 4)
+}
+
+spec fn reports_in(runs: [Run], first: Int) -> [Damage] {
+  claim result.size == runs.sum(run => run.count * run.wrong_at.count(at => at != nowhere))
+
+  last = runs.last() else return []
+  reports_in(runs[..runs.size - 1], first) + run_reports(last, first, last.count)
+}
+
+// The runs have just the damage in `rows` rows, from row `first` on.
+spec fn lists_damage(runs: [Run], log: [u8], first: Int, rows: Int) -> Bool {
+  opaque
+  reports_in(runs, first) == reports(log, first, first + rows) and every run in runs {
+    run.row + run.count <= rows
+      and run.start + run.count * run.size == row_start(log, first + run.row + run.count)
+  }
+}
+
+// Each row in `from..to` has this size, and is wrong in these places.
+spec fn are_rows_like(log: [u8], from: Int, to: Int, size: Int, wrong_at: [u8; 4]) -> Bool {
+  every row in from..to { is_row_like(log, row, size, wrong_at) }
+}
+
+spec fn is_row_like(log: [u8], row: Int, size: Int, wrong_at: [u8; 4]) -> Bool {
+  row_start(log, row + 1) == row_start(log, row) + size
+    and row_reports(log, row) == record_reports(wrong_at, row, row_start(log, row), 4)
+}
+
+proof fn record_is_row(record: Record, log: [u8], row: Int) {
+  require 0 <= row, has_row(log, row), is_record_at(record, log, row_start(log, row))
+  claim is_row_like(log, row, record.size, record.wrong_at)
+  claim every field: Field { record.cells[Int(field)] == cell(log, row, field) }
+  claim if record.wrong_at == [nowhere; 4] { reports(log, row, row + 1) == [] }
+
+  unfold row_reports(log, row)
+  unfold record_reports(record.wrong_at, row, row_start(log, row), 4) 5
+}
+
+proof fn no_runs_yet(log: [u8], first: Int) { claim lists_damage([], log, first, 0) }
+
+proof fn sound_rows_need_no_run(runs: [Run], log: [u8], first: Int, rows: Int, count: Int) {
+  require 0 <= rows, 0 <= count, lists_damage(runs, log, first, rows)
+  require reports(log, first + rows, first + rows + count) == []
+  claim lists_damage(runs, log, first, rows + count)
+
+  unfold lists_damage(runs, log, first, rows)
+  unfold lists_damage(runs, log, first, rows + count)
+  reports_join(log, first, first + rows, first + rows + count)
+}
+
+// `after` is `before` with `count` more records in its last run.
+spec fn is_lengthened(before: [Run], after: [Run], count: Int) -> Bool {
+  last = before.size - 1
+  0 <= last
+    and after.size == before.size
+    and after[..last] == before[..last]
+    and after[last].count == before[last].count + count
+    and after[last] == Run { ..before[last], count: after[last].count }
+}
+
+// The last run ends just before `row`, and has records like this one.
+spec fn ends_with_run_of(runs: [Run], record: Record, row: Int) -> Bool {
+  runs.last() is some(run)
+    and run.row + run.count == row
+    and run.size == record.size
+    and run.wrong_at == record.wrong_at
+}
+
+// What `add_to_runs` does.
+spec fn is_added(before: [Run], after: [Run], record: Record, row: Int, start: Int) -> Bool {
+  run = after.last() else return false
+  if ends_with_run_of(before, record, row) { return is_lengthened(before, after, 1) }
+  after == before + [run] and run.row == row and run.start == start and run.count == 1
+}
+
+proof fn run_is_lengthened(
+  before: [Run],
+  after: [Run],
+  record: Record,
+  log: [u8],
+  first: Int,
+  rows: Int,
+  count: Int,
+) {
+  require 0 <= count, lists_damage(before, log, first, rows), ends_with_run_of(before, record, rows)
+  require is_lengthened(before, after, count)
+  require are_rows_like(log, first + rows, first + rows + count, record.size, record.wrong_at)
+  claim lists_damage(after, log, first, rows + count)
+
+  unfold lists_damage(before, log, first, rows)
+  unfold lists_damage(after, log, first, rows + count)
+  (short, long) = (before[before.size - 1], after[after.size - 1])
+  count_is_ignored(short, long, first, short.count)
+  run_goes_on(long, log, first, short.count, count)
+  reports_join(log, first, first + rows, first + rows + count)
+}
+
+proof fn count_is_ignored(a: Run, b: Run, first: Int, count: Int) {
+  require b == Run { ..a, count: b.count }
+  claim run_reports(a, first, count) == run_reports(b, first, count)
+}
+
+proof fn run_goes_on(run: Run, log: [u8], first: Int, done: Int, count: Int) {
+  row = first + run.row + done
+
+  require 0 <= done, 0 <= count, run.start + done * run.size == row_start(log, row)
+  require are_rows_like(log, row, row + count, run.size, run.wrong_at)
+  decreases count
+
+  claim run.start + (done + count) * run.size == row_start(log, row + count)
+  claim run_reports(run, first, done + count)
+    == run_reports(run, first, done) + reports(log, row, row + count)
+
+  if count > 0 {
+    run_goes_on(run, log, first, done, count - 1)
+    prove is_row_like(log, row + count - 1, run.size, run.wrong_at)
+  }
+}
+
+proof fn record_is_added(
+  before: [Run],
+  after: [Run],
+  record: Record,
+  log: [u8],
+  first: Int,
+  rows: Int,
+) {
+  require 0 <= rows, lists_damage(before, log, first, rows)
+  require is_row_like(log, first + rows, record.size, record.wrong_at)
+  require is_added(before, after, record, rows, row_start(log, first + rows))
+  require ends_with_run_of(after, record, rows + 1)
+  claim lists_damage(after, log, first, rows + 1)
+
+  if ends_with_run_of(before, record, rows) {
+    run_is_lengthened(before, after, record, log, first, rows, 1)
+  } else {
+    unfold lists_damage(before, log, first, rows)
+    unfold lists_damage(after, log, first, rows + 1)
+    run_goes_on(after[before.size], log, first, 0, 1)
+    prove after[..before.size] == before
+    reports_join(log, first, first + rows, first + rows + 1)
+  }
+}
