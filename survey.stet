@@ -6,6 +6,10 @@ part of weatherlog
 // Returns at least one section. Each stretch of `sizes.section` bytes begins one at its first
 // record, or is part of an earlier one if there's no telling where its records begin.
 fn survey(log: [u8], sizes: Sizes) -> List<Section> {
+  claim cover(result, log, log.size)
+  claim never panics
+  claim terminates
+
   size = sizes.section
   if log.size <= size {
     return [Section { start: 0, end: log.size, room: guess_rows(log, 0, log.size, sizes.leap) }]
@@ -23,6 +27,7 @@ fn survey(log: [u8], sizes: Sizes) -> List<Section> {
     Section { start, end, room: guess_rows(log, start, end, sizes.leap) }
   })
 
+  proof sections_cover(sections, log, size, sections.size)
   sections.retain(section => section.start < section.end)
   sections
 }
@@ -31,9 +36,12 @@ fn survey(log: [u8], sizes: Sizes) -> List<Section> {
 simd fn find_record(log: [u8], start: Size, end: Size) -> Size {
   require start <= end <= log.size
   claim start <= result <= end
+  claim result == min(next_sure_start(log, start), end)
 
   var at = start
   while at < end {
+    invariant at <= end and at <= next_sure_start(log, start)
+
     at += log[at..end].find_or_end(letters[0])
     if at == end or time_at(log, at) is not none { break }
     at += 1
@@ -45,6 +53,7 @@ simd fn find_record(log: [u8], start: Size, end: Size) -> Size {
 // Guesses the rows of a section, from the pace of the logger's clock in its first few records.
 simd fn guess_rows(log: [u8], start: Size, end: Size, leap: Size) -> Size {
   require start <= end <= log.size, leap > 0
+  claim result <= end - start
 
   if (end - start) / record_size <= leap { return count_rows(log, start, end).0 }
   var times = [0; 4]
@@ -61,9 +70,18 @@ simd fn guess_rows(log: [u8], start: Size, end: Size, leap: Size) -> Size {
 // loop, since a recursion can't be proved not to panic.
 inline fn guess_by_halves(log: [u8], start: Size, end: Size, leap: Size, pace: Int?) -> Size {
   require start <= end <= log.size, leap > 0
+  claim result <= end - start
 
   var rows: Size = 0, from = start, to = end, later_ends = List<Size>()
   loop {
+    invariant rows <= from - start and from <= to <= end
+    invariant from < to or later_ends.is_empty()
+    invariant every k in 0..later_ends.size {
+      to < later_ends[k] <= end and every earlier in 0..k { later_ends[k] < later_ends[earlier] }
+    }
+
+    decreases (end - from, to - from)
+
     count = (to - from) / record_size
     if is_likely_whole(log, from, to, leap, pace) {
       rows += count
@@ -97,7 +115,11 @@ inline fn is_likely_whole(log: [u8], start: Size, end: Size, leap: Size, pace: I
 // Returns the time that begins here, if it's sound and not in a cut-off record. The plain parser
 // never steps over a sound field, so whatever came before, it then begins a record here.
 inline fn time_at(log: [u8], at: Size) -> Int? {
+  claim (result is not none) == has_sure_start(log, at)
+  claim if result is some(time) { 0 <= time <= 99_999_999 }
+
   if at + record_size > log.size { return none }
   frame = Frame.at(log, at)
+  proof field_bits_decide(frame.wrong_bytes, log, at, 0)
   if frame.wrong_bytes & field_bits[0] == 0 { frame.numbers[0] } else { none }
 }

@@ -13,7 +13,7 @@ part proofs/places
 part proofs/lanes
 part proofs/blocks
 part proofs/runs
-part proofs/repeats
+part proofs/repeats, proofs/sections
 
 // Reads a log, on all cores if it's large. It never fails, since whatever is wrong with the log is
 // reported in the result.
