@@ -13,10 +13,19 @@ data Sizes {
 }
 
 fn parse_with(log: [u8], sizes: Sizes) -> Readings {
+  claim is_reading_of(result, log) and has_blank_margin(result)
+  claim never panics
+  claim terminates
+
   var sections = survey(log, sizes)
 
   // If a guess was wrong, the first pass finds the right counts for a second.
   loop {
+    invariant cover(sections, log, log.size)
+    decreases Int(not have_exact_room(sections, log))
+
+    spec guessed = sections
+    proof rooms_add_up(sections, log, sections.size)
     rows = room_for(sections)
     margin = margin_for(rows)
     var cells = List.filled(margin + 4 * rows, i32(0))
@@ -31,17 +40,30 @@ fn parse_with(log: [u8], sizes: Sizes) -> Readings {
       )
     })
 
+    prove cover(sections, log, log.size)
+    prove have_exact_room(guessed, log) == sections.all(section => section.rows == section.room)
     if sections.all(section => section.rows == section.room) {
       end = sections[sections.size - 1].rows_end
       cut_off_at: Size? = if end < log.size { end } else { none }
-      return Readings { cells, rows, damage: list_damage(sections), cut_off_at }
+      return Readings { cells, rows, damage: list_damage(sections, log), cut_off_at }
+    }
+
+    prove every section in sections { section.rows <= section.end - section.start } by {
+      rows_take_bytes(log, section.start, section.end)
     }
 
     for edit section in sections { section.room = section.rows }
+    prove have_exact_room(sections, log)
   }
 }
 
-fn room_for(sections: [Section]) -> Size { sections.sum(section => section.room) }
+fn room_for(sections: [Section]) -> Size {
+  proved require total_room(sections) <= 1 << 48
+  claim result == total_room(sections)
+  claim never panics
+
+  sections.sum(section => section.room)
+}
 
 // That makes up to 1,024 shares of the work, which is plenty for any number of cores.
 const max_halvings = 10
@@ -57,9 +79,18 @@ fn read_sections<halvings>(
   edit pressures: [i32],
   edit winds: [i32],
 ) {
+  spec before = old sections
+  proved require can_read(sections, log, times, temperatures, pressures, winds)
+  claim are_read(before, sections, log)
+  claim are_filled(before, log, times, temperatures, pressures, winds)
+
+  spec first = rows_before(log, before[0].start)
+  proof rooms_add_up(sections, log, sections.size)
   if halvings > 0 {
     if sections.size > 1 {
       half = sections.size / 2
+      proof rooms_add_up(sections, log, half)
+      prove total_room(sections) == total_room(sections[..half]) + total_room(sections[half..])
       rows = room_for(sections[..half])
       read_halves<halvings - 1>(
         log,
@@ -74,12 +105,27 @@ fn read_sections<halvings>(
         edit pressures[rows..],
         edit winds[rows..],
       )
+      proof if have_exact_room(before, log) {
+        cells_join(times, :time, log, first, rows)
+        cells_join(temperatures, :temperature, log, first, rows)
+        cells_join(pressures, :pressure, log, first, rows)
+        cells_join(winds, :wind, log, first, rows)
+      }
+
       return
     }
   }
 
   var row: Size = 0
-  for edit section in sections {
+  for _done, edit section in sections {
+    invariant row == total_room(before[.._done]) and sections[_done..] == before[_done..]
+    invariant are_read(before[.._done], sections[.._done], log)
+    invariant if have_exact_room(before, log) {
+      has_cells(times, temperatures, pressures, winds, log, first, row)
+    }
+
+    proof rooms_add_up(before, log, _done + 1)
+    prove total_room(before[.._done + 1]) <= total_room(before)
     end = row + section.room
     section.read_into(
       log,
@@ -88,6 +134,13 @@ fn read_sections<halvings>(
       edit pressures[row..end],
       edit winds[row..end],
     )
+    proof if have_exact_room(before, log) {
+      cells_join(times[..end], :time, log, first, row)
+      cells_join(temperatures[..end], :temperature, log, first, row)
+      cells_join(pressures[..end], :pressure, log, first, row)
+      cells_join(winds[..end], :wind, log, first, row)
+    }
+
     row = end
   }
 }
@@ -106,6 +159,21 @@ fn read_halves<halvings>(
   edit later_pressures: [i32],
   edit later_winds: [i32],
 ) {
+  proved require can_read(sections, log, times, temperatures, pressures, winds)
+  proved require can_read(
+    later_sections, log, later_times, later_temperatures, later_pressures, later_winds,
+  )
+  claim are_read(old sections, sections, log) and are_read(old later_sections, later_sections, log)
+  claim are_filled(old sections, log, times, temperatures, pressures, winds)
+  claim are_filled(
+    old later_sections,
+    log,
+    later_times,
+    later_temperatures,
+    later_pressures,
+    later_winds,
+  )
+
   _ = parallel.both_complete(
     () => read_sections<halvings>(
       log,
@@ -126,20 +194,51 @@ fn read_halves<halvings>(
   )
 }
 
-fn list_damage(sections: [Section]) -> List<Damage> {
-  if sections.all(section => section.runs.is_empty()) { return [] }
+fn list_damage(sections: [Section], _log: [u8]) -> List<Damage> {
+  proved require cover(sections, _log, _log.size)
+  proved require every section in sections { is_read(section, _log, section.rows) }
+  claim result == reports_before(_log, _log.size)
+
+  prove every section in sections {
+    first = rows_before(_log, section.start)
+    are_in_range(section.runs, first)
+      and reports_before(_log, section.end)
+        == reports_before(_log, section.start) + reports_in(section.runs, first)
+  } by {
+    damage_is_listed(section, _log)
+  }
+
+  if sections.all(section => section.runs.is_empty()) {
+    prove every k in 0..sections.size { reports_before(_log, sections[k].end) == [] }
+    return []
+  }
 
   var bounds: List<Int> = [0], first_rows: List<Size> = [0]
   for k, section in sections {
+    invariant bounds.size == first_rows.size == k + 1
+    invariant every j in 0..k + 1 {
+      bounds[j] == reports_before(_log, edge(sections, j)).size
+        and first_rows[j] == rows_before(_log, edge(sections, j))
+    }
+
     bounds.push(bounds[k] + section.damage_count())
     first_rows.push(first_rows[k] + section.rows)
   }
 
+  prove every k in 1..bounds.size { bounds[k - 1] <= bounds[k] } by {
+    reports_before_grow(_log, edge(sections, k - 1), edge(sections, k))
+  }
+
+  prove every j in 0..sections.size + 1 { bounds[j] <= bounds[sections.size] } by {
+    reports_before_grow(_log, edge(sections, j), _log.size)
+  }
+
   var damage = List.filled(bounds[sections.size], Damage { row: 0, field: :time, offset: 0 })
-  parallel.parts(
-    edit damage,
-    bounds,
-    (k, edit part) => sections[k].write_damage(first_rows[k], edit part),
-  )
+  parallel.parts(edit damage, bounds, (k, edit part) => {
+    invariant damage[..bounds[k]] == reports_before(_log, edge(sections, k))
+
+    sections[k].write_damage(first_rows[k], edit part)
+  })
+
   damage
 }

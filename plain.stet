@@ -6,7 +6,7 @@ part of weatherlog
 pub fn parse_plain(log: [u8]) -> Readings {
   claim never panics
   claim terminates
-  claim is_reading_of(result, log)
+  claim is_reading_of(result, log) and has_blank_margin(result)
 
   // Whatever has happened to the log, no value is invented and none is lost.
   claim has_just_sound_values(result, log) by { reading_has_just_sound_values(result, log) }
@@ -58,7 +58,7 @@ fn Draft.finish(take self) -> Readings {
   claim result.row_count() == @row_count()
   claim result.damage == @damage and result.cut_off_at == @cut_off_at
   claim if every field: Field { @columns[Int(field)].size == @row_count() } {
-    every field: Field { result.column(field) == @columns[Int(field)] }
+    has_blank_margin(result) and every field: Field { result.column(field) == @columns[Int(field)] }
   }
 
   rows = @row_count()

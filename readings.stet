@@ -51,3 +51,9 @@ fn Readings.column_start(self, field: Field) -> Int { @cells.size - (4 - Int(fie
 fn margin_for(rows: Size) -> Size {
   if rows >= 1 << 21 { 1 << 19 } else { 0 }
 }
+
+spec fn has_blank_margin(readings: Readings) -> Bool {
+  margin = margin_for(readings.rows)
+  readings.cells.size == margin + 4 * readings.rows
+    and every k in 0..margin { readings.cells[k] == 0 }
+}

@@ -64,8 +64,7 @@ simd fn Section.read_into(
   spec first = rows_before(log, old @start)
   spec last = rows_before(log, old @end)
   spec room = old times.size
-  spec is_ready = is_stretch_of(old self, log)
-  proved require is_ready
+  proved require is_stretch_of(self, log)
   claim @start == old @start
     and @end == old @end
     and @room == old @room
@@ -305,16 +304,51 @@ simd fn count_rows(log: [u8], start: Size, end: Size) -> (Size, Size) {
 }
 
 fn Section.damage_count(self) -> Int {
-  @runs.sum(run => run.count * run.wrong_at.count(at => at != nowhere))
+  proved require reports_in(@runs, 0).size <= 1 << 50
+  claim result == reports_in(@runs, 0).size
+  claim never panics
+
+  var total = 0
+  for _done, run in @runs {
+    invariant total == reports_in(@runs[.._done], 0).size
+
+    proof reports_in_grow(@runs, 0, _done + 1)
+    total += run.count * run.wrong_at.count(at => at != nowhere)
+  }
+
+  total
 }
 
 // Writes a report for each damaged field, given the row at which the section begins.
 fn Section.write_damage(self, first_row: Size, edit damage: [Damage]) {
+  proved require are_in_range(@runs, first_row) and damage.size == reports_in(@runs, first_row).size
+  claim damage == reports_in(@runs, first_row)
+
   var written: Size = 0
-  for run in @runs {
+  for _done, run in @runs {
+    invariant written <= damage.size and damage[..written] == reports_in(@runs[.._done], first_row)
+
+    spec earlier = reports_in(@runs[.._done], first_row)
+    prove reports_in(@runs[.._done + 1], first_row)
+        == earlier + run_reports(run, first_row, run.count) by {
+      prove @runs[.._done + 1][.._done] == @runs[.._done]
+    }
+
+    proof reports_in_grow(@runs, first_row, _done + 1)
     for k in 0..run.count {
+      invariant written <= damage.size
+        and damage[..written] == earlier + run_reports(run, first_row, k)
+
+      proof run_reports_grow(run, first_row, k + 1)
       (row, start) = (first_row + run.row + k, run.start + k * run.size)
+      spec so_far = earlier + run_reports(run, first_row, k)
+      prove so_far.size + record_reports(run.wrong_at, row, start, 4).size <= damage.size
       for index, field in Field.all {
+        invariant written <= damage.size
+          and damage[..written] == so_far + record_reports(run.wrong_at, row, start, index)
+
+        prove record_reports(run.wrong_at, row, start, index + 1).size
+          <= record_reports(run.wrong_at, row, start, 4).size
         if run.wrong_at[index] == nowhere { continue }
         damage[written] = Damage { row, field, offset: start + run.wrong_at[index] }
         written += 1

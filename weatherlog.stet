@@ -18,7 +18,9 @@ part proofs/repeats, proofs/sections
 // Reads a log, on all cores if it's large. It never fails, since whatever is wrong with the log is
 // reported in the result.
 pub fn parse(log: [u8]) -> Readings {
-  tested claim same as parse_plain
+  claim same as parse_plain
 
-  parse_with(log, Sizes {})
+  readings = parse_with(log, Sizes {})
+  proof readings_are_identical(readings, parse_plain(log), log)
+  readings
 }

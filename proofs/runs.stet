@@ -169,3 +169,26 @@ proof fn record_is_added(
     reports_join(log, first, first + rows, first + rows + 1)
   }
 }
+
+proof fn run_reports_grow(run: Run, first: Int, count: Int) {
+  require 0 <= count <= run.count
+  claim run_reports(run, first, count).size <= run_reports(run, first, run.count).size
+}
+
+proof fn reports_in_grow(runs: [Run], first: Int, count: Int) {
+  require 0 <= count <= runs.size
+  decreases runs.size
+  claim reports_in(runs[..count], first).size <= reports_in(runs, first).size
+
+  if count < runs.size {
+    reports_in_grow(runs[..runs.size - 1], first, count)
+    prove runs[..runs.size - 1][..count] == runs[..count]
+  }
+}
+
+// No row or offset of these runs is too large for a report.
+spec fn are_in_range(runs: [Run], first: Int) -> Bool {
+  every run in runs {
+    first + run.row + run.count <= 1 << 48 and run.start + run.count * run.size <= 1 << 48
+  }
+}

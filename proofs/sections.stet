@@ -62,3 +62,139 @@ proof fn sections_cover(sections: [Section], log: [u8], size: Int, count: Int) {
     if section.start < section.end { sound_time_begins_row(log, section.start) }
   }
 }
+
+spec fn total_room(sections: [Section]) -> Int { sections.sum(section => section.room) }
+
+// Each section has room for just its rows.
+spec fn have_exact_room(sections: [Section], log: [u8]) -> Bool {
+  every section in sections {
+    section.room == rows_before(log, section.end) - rows_before(log, section.start)
+  }
+}
+
+// The sections are as they were, and have been read.
+spec fn are_read(before: [Section], after: [Section], log: [u8]) -> Bool {
+  after.size == before.size and every k in 0..after.size {
+    after[k].start == before[k].start
+      and after[k].end == before[k].end
+      and after[k].room == before[k].room
+      and is_read(after[k], log, after[k].room)
+  }
+}
+
+// What `read_sections` needs.
+spec fn can_read(
+  sections: [Section],
+  log: [u8],
+  times: [i32],
+  temperatures: [i32],
+  pressures: [i32],
+  winds: [i32],
+) -> Bool {
+  sections.size > 0
+    and are_adjacent(sections, log)
+    and times.size == temperatures.size == pressures.size == winds.size == total_room(sections)
+}
+
+// If the guesses were right, the columns have the sections' rows.
+spec fn are_filled(
+  sections: [Section],
+  log: [u8],
+  times: [i32],
+  temperatures: [i32],
+  pressures: [i32],
+  winds: [i32],
+) -> Bool {
+  if sections.size > 0 and have_exact_room(sections, log) {
+    has_cells(
+      times,
+      temperatures,
+      pressures,
+      winds,
+      log,
+      rows_before(log, sections[0].start),
+      times.size,
+    )
+  } else {
+    true
+  }
+}
+
+proof fn rooms_add_up(sections: [Section], log: [u8], count: Int) {
+  require 0 < count <= sections.size, are_adjacent(sections, log)
+
+  (start, end) = (sections[0].start, sections[count - 1].end)
+
+  decreases count
+
+  claim total_room(sections[..count]) <= end - start
+  claim if have_exact_room(sections, log) {
+    total_room(sections[..count]) == rows_before(log, end) - rows_before(log, start)
+  }
+
+  if count > 1 { rooms_add_up(sections, log, count - 1) }
+}
+
+proof fn cells_join(column: [i32], field: Field, log: [u8], first: Int, middle: Int) {
+  require 0 <= middle <= column.size, holds_cells(column[..middle], field, log, first, middle)
+  require holds_cells(column[middle..], field, log, first + middle, column.size - middle)
+  claim holds_cells(column, field, log, first, column.size)
+
+  prove every row in middle..column.size {
+    column[middle..][row - middle] == cell(log, first + row, field)
+  }
+}
+
+proof fn rows_take_bytes(log: [u8], start: Int, end: Int) {
+  require start <= end
+  claim rows_before(log, end) - rows_before(log, start) <= end - start
+}
+
+// What `list_damage` needs to know of a section.
+proof fn damage_is_listed(section: Section, log: [u8]) {
+  require is_stretch_of(section, log), is_read(section, log, section.rows), log.size <= 1 << 48
+
+  (first, last) = (rows_before(log, section.start), rows_before(log, section.end))
+  claim reports_in(section.runs, first) == reports(log, first, last)
+  claim are_in_range(section.runs, first)
+  claim reports(log, 0, last) == reports(log, 0, first) + reports(log, first, last)
+
+  unfold lists_damage(section.runs, log, first, section.rows)
+  reports_join(log, 0, first, last)
+}
+
+// Where the first `count` sections end.
+spec fn edge(sections: [Section], count: Int) -> Int {
+  if 0 < count <= sections.size { sections[count - 1].end } else { 0 }
+}
+
+spec fn reports_before(log: [u8], offset: Int) -> [Damage] {
+  reports(log, 0, rows_before(log, offset))
+}
+
+proof fn reports_before_grow(log: [u8], start: Int, end: Int) {
+  require start <= end
+  claim reports_before(log, start).size <= reports_before(log, end).size
+
+  rows_before_grows(log, start, end)
+  reports_join(log, 0, rows_before(log, start), rows_before(log, end))
+}
+
+// A log has just one reading.
+proof fn readings_are_identical(a: Readings, b: Readings, log: [u8]) {
+  require is_reading_of(a, log), is_reading_of(b, log), has_blank_margin(a), has_blank_margin(b)
+  claim identical(a, b)
+
+  prove every field: Field { a.column(field) == b.column(field) }
+  prove every readings in [a, b] {
+    readings.cells
+      == readings.cells[..margin_for(readings.rows)]
+        + readings.column(:time)
+        + readings.column(:temperature)
+        + readings.column(:pressure)
+        + readings.column(:wind)
+  }
+
+  prove a.cells[..margin_for(a.rows)] == b.cells[..margin_for(b.rows)]
+  prove a.cells == b.cells
+}
