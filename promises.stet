@@ -105,3 +105,33 @@ pub spec fn has_reports_in_place(readings: Readings, log: [u8]) -> Bool {
         and damage.offset == first_wrong(log, start, damage.field))
   }
 }
+
+// If a log's first `size` bytes are settled, then going on from where they were cut off gives just
+// what one parse of the whole log gives, whatever the rest of it holds.
+pub proof fn going_on_gives_the_same(log: [u8], size: Size) {
+  require size <= log.size
+
+  early = parse(log[..size])
+  from = early.cut_off_at else size
+  claim if early.is_settled() { is_joined_from(parse(log), early, parse(log[from..]), from) } by {
+    readings_join(parse(log), early, parse(log[from..]), log, size)
+  }
+}
+
+// `whole` has what `early` has, and then what `later` has, which was read from offset `from` on.
+pub spec fn is_joined_from(whole: Readings, early: Readings, later: Readings, from: Int) -> Bool {
+  (every field: Field {
+    whole.column(field) == early.column(field) + later.column(field)
+  })
+    and whole.damage
+      == early.damage + later.damage.map(damage => moved(damage, early.row_count(), from))
+    and if later.cut_off_at is some(end) {
+      whole.cut_off_at == from + end
+    } else {
+      whole.cut_off_at is none
+    }
+}
+
+pub spec fn moved(damage: Damage, rows: Int, bytes: Int) -> Damage {
+  report(damage.row + rows, damage.field, damage.offset + bytes)
+}

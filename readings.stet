@@ -19,7 +19,7 @@ pub type Readings {
   pub readonly damage: List<Damage> = [],
 
   // If the log ends partway through a record, the offset at which that record begins. It has no
-  // row, so a program that follows a growing log can go on from here.
+  // row, so a program that follows a growing log can go on from here, if `is_settled()`.
   pub readonly cut_off_at: Size? = none,
 } where 4 * rows <= cells.size
 
@@ -42,6 +42,15 @@ pub fn Readings.get(self, row: Size, field: Field) -> i32? {
 pub fn Readings.column(self, field: Field) -> [i32] {
   start = @column_start(field)
   @cells[start..start + @rows]
+}
+
+// Whether these rows will stay as they are when the log grows. If so, go on from `cut_off_at`, or
+// else from the log's end. If not, the last row is damaged, and where it ends can depend on bytes
+// that are yet to come. So parse from the same place as before, and replace these rows.
+pub fn Readings.is_settled(self) -> Bool {
+  claim result == (@row_count() == 0 or every field: Field { @column(field).last() != missing })
+
+  @rows == 0 or Field.all.all(field => @get(@rows - 1, field) is not none)
 }
 
 fn Readings.column_start(self, field: Field) -> Int { @cells.size - (4 - Int(field)) * @rows }

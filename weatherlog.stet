@@ -13,12 +13,14 @@ part proofs/places
 part proofs/lanes
 part proofs/blocks
 part proofs/runs
-part proofs/repeats, proofs/sections
+part proofs/repeats, proofs/sections, proofs/following
 
 // Reads a log, on all cores if it's large. It never fails, since whatever is wrong with the log is
-// reported in the result.
+// reported in the result. It keeps each promise that's listed on `parse_plain`.
 pub fn parse(log: [u8]) -> Readings {
   claim same as parse_plain
+  claim never panics
+  claim terminates
 
   readings = parse_with(log, Sizes {})
   proof readings_are_identical(readings, parse_plain(log), log)

@@ -1,0 +1,199 @@
+// Why a growing log can be read a piece at a time.
+
+part of weatherlog
+
+proof fn readings_join(whole: Readings, early: Readings, later: Readings, log: [u8], size: Int) {
+  require 0 <= size <= log.size <= 1 << 48
+
+  from = early.cut_off_at else size
+
+  require is_reading_of(whole, log), is_reading_of(early, log[..size])
+  require is_reading_of(later, log[from..]), early.is_settled()
+
+  claim is_joined_from(whole, early, later, from)
+
+  (head, tail) = (log[..size], log[from..])
+  (rows, more) = (total_rows(head), total_rows(tail))
+  if rows > 0 { settled_means_sound(early, head) }
+  early_rows_stay(log, size, rows)
+  later_rows_move(log, rows, more)
+  prove total_rows(log) == rows + more by {
+    rows_come_first(log, rows + more)
+    if rows + more > 0 { rows_come_first(log, rows + more - 1) }
+  }
+
+  reports_join(log, 0, rows, rows + more)
+  prove every field: Field {
+    whole.column(field) == early.column(field) + later.column(field)
+  } by {
+    prove every row in rows..rows + more {
+      whole.column(field)[row] == later.column(field)[row - rows]
+    }
+  }
+}
+
+proof fn settled_means_sound(readings: Readings, log: [u8]) {
+  row = total_rows(log) - 1
+
+  require is_reading_of(readings, log), readings.is_settled(), 0 <= row
+
+  claim is_sound_record(log, row_start(log, row))
+
+  prove every field: Field { is_sound(log, cell_start(log, row, field), field) } by {
+    prove readings.column(field)[row] == cell(log, row, field)
+    missing_means_damaged(log, row, field)
+  }
+}
+
+// A field reads the same in two logs, where the second is `shift` bytes further on.
+spec fn is_field_moved(a: [u8], b: [u8], start: Int, shift: Int, field: Field) -> Bool {
+  is_sound(b, start + shift, field) == is_sound(a, start, field)
+    and cell_at(b, start + shift, field) == cell_at(a, start, field)
+    and first_wrong(b, start + shift, field) == first_wrong(a, start, field) + shift
+    and field_end(b, start + shift, field) == field_end(a, start, field) + shift
+}
+
+// Reading a damaged field looks at most 26 bytes ahead, and a sound one at just its own.
+proof fn early_field_stays(log: [u8], size: Int, start: Int, field: Field) {
+  require 0 <= start <= size <= log.size
+
+  head = log[..size]
+
+  require start + 26 <= size or is_sound(head, start, field)
+
+  claim is_field_moved(head, log, start, 0, field)
+
+  if is_sound(head, start, field) {
+    sound_means_right(head, start, field)
+    sound_means_right(log, start, field)
+  } else {
+    prove every at in start..start + 17 {
+      every other: Field { is_sound(head, at, other) == is_sound(log, at, other) }
+    }
+
+    prove every at in start..start + 17 { is_any_sound(head, at) == is_any_sound(log, at) }
+    unfold field_end(head, start, field)
+    unfold field_end(log, start, field)
+  }
+}
+
+proof fn early_row_stays(log: [u8], size: Int, row: Int) {
+  require 0 <= size <= log.size
+
+  head = log[..size]
+  start = row_start(head, row)
+
+  require start == row_start(log, row)
+  require record_end(head, start) + 26 <= size or is_sound_record(head, start)
+
+  claim record_end(log, start) == record_end(head, start)
+  claim every field: Field { cell(log, row, field) == cell(head, row, field) }
+  claim row_reports(log, row) == row_reports(head, row)
+
+  early_field_stays(log, size, start, :time)
+  early_field_stays(log, size, field_start(head, start, :temperature), :temperature)
+  early_field_stays(log, size, field_start(head, start, :pressure), :pressure)
+  early_field_stays(log, size, field_start(head, start, :wind), :wind)
+  unfold row_reports(log, row)
+  unfold row_reports(head, row)
+}
+
+// If its last row is a sound record, more bytes change none of a log's rows.
+proof fn early_rows_stay(log: [u8], size: Int, rows: Int) {
+  require 0 <= size <= log.size
+
+  head = log[..size]
+  last = total_rows(head) - 1
+
+  require 0 <= rows <= last + 1, rows == 0 or is_sound_record(head, row_start(head, last))
+  decreases rows
+
+  claim row_start(log, rows) == row_start(head, rows) and (rows == 0 or has_row(log, rows - 1))
+  claim every row in 0..rows {
+    every field: Field { cell(log, row, field) == cell(head, row, field) }
+  }
+
+  claim reports(log, 0, rows) == reports(head, 0, rows)
+
+  if rows > 0 {
+    early_rows_stay(log, size, rows - 1)
+    prove has_row(head, rows - 1)
+    if rows - 1 < last { rows_are_in_order(head, rows - 1, last) }
+    early_row_stays(log, size, rows - 1)
+  }
+}
+
+// Reading a field never looks back.
+proof fn later_field_moves(log: [u8], from: Int, start: Int, field: Field) {
+  require 0 <= from < log.size, 0 <= start
+
+  tail = log[from..]
+  claim is_field_moved(tail, log, start, from, field)
+
+  prove every at in start..start + 17 {
+    every other: Field { is_sound(tail, at, other) == is_sound(log, at + from, other) }
+  }
+
+  (near, far) = (
+    next_sound(tail, start, start + width(field) + 7),
+    next_sound(log, start + from, start + from + width(field) + 7),
+  )
+  prove far == near + from by {
+    prove far == start + from + width(field) + 7 or is_any_sound(tail, far - from)
+    prove near == start + width(field) + 7 or is_any_sound(log, near + from)
+  }
+
+  unfold field_end(tail, start, field)
+  unfold field_end(log, start + from, field)
+}
+
+proof fn later_row_moves(log: [u8], first: Int, row: Int) {
+  from = row_start(log, first)
+  tail = log[from..]
+  start = row_start(tail, row)
+
+  require 0 <= first <= log.size <= 1 << 48, 0 <= row <= log.size, has_row(tail, row)
+  require row_start(log, first + row) == start + from
+
+  claim record_end(log, start + from) == record_end(tail, start) + from
+  claim every field: Field { cell(log, first + row, field) == cell(tail, row, field) }
+  claim row_reports(log, first + row)
+    == row_reports(tail, row).map(damage => moved(damage, first, from))
+
+  later_field_moves(log, from, start, :time)
+  later_field_moves(log, from, field_start(tail, start, :temperature), :temperature)
+  later_field_moves(log, from, field_start(tail, start, :pressure), :pressure)
+  later_field_moves(log, from, field_start(tail, start, :wind), :wind)
+  prove every field: Field {
+    field_reports(log, cell_start(log, first + row, field), first + row, field)
+      == field_reports(tail, cell_start(tail, row, field), row, field)
+        .map(damage => moved(damage, first, from))
+  }
+
+  unfold row_reports(log, first + row)
+  unfold row_reports(tail, row)
+}
+
+// From the start of any row, the rest of a log reads as it does in the whole.
+proof fn later_rows_move(log: [u8], first: Int, rows: Int) {
+  from = row_start(log, first)
+  tail = log[from..]
+
+  require 0 <= first <= log.size <= 1 << 48, 0 <= rows <= total_rows(tail)
+  decreases rows
+
+  claim row_start(log, first + rows) == row_start(tail, rows) + from
+  claim rows == 0 or has_row(log, first + rows - 1)
+  claim every row in 0..rows {
+    every field: Field { cell(log, first + row, field) == cell(tail, row, field) }
+  }
+
+  claim reports(log, first, first + rows)
+    == reports(tail, 0, rows).map(damage => moved(damage, first, from))
+
+  if rows > 0 {
+    later_rows_move(log, first, rows - 1)
+    prove has_row(tail, rows - 1)
+    later_row_moves(log, first, rows - 1)
+  }
+}
