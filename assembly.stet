@@ -199,45 +199,57 @@ fn list_damage(sections: [Section], _log: [u8]) -> List<Damage> {
   proved require every section in sections { is_read(section, _log, section.rows) }
   claim result == reports_before(_log, _log.size)
 
-  prove every section in sections {
-    first = rows_before(_log, section.start)
-    are_in_range(section.runs, first)
-      and reports_before(_log, section.end)
-        == reports_before(_log, section.start) + reports_in(section.runs, first)
-  } by {
-    damage_is_listed(section, _log)
-  }
-
   if sections.all(section => section.runs.is_empty()) {
-    prove every k in 0..sections.size { reports_before(_log, sections[k].end) == [] }
+    proof no_runs_no_damage(sections, _log, sections.size)
     return []
   }
 
   var bounds: List<Int> = [0], first_rows: List<Size> = [0]
   for k, section in sections {
-    invariant bounds.size == first_rows.size == k + 1
-    invariant every j in 0..k + 1 {
-      bounds[j] == reports_before(_log, edge(sections, j)).size
-        and first_rows[j] == rows_before(_log, edge(sections, j))
-    }
+    invariant are_edges(bounds, first_rows, sections, _log, k)
 
+    proof damage_is_listed(sections, _log, k)
     bounds.push(bounds[k] + section.damage_count())
     first_rows.push(first_rows[k] + section.rows)
   }
 
-  prove every k in 1..bounds.size { bounds[k - 1] <= bounds[k] } by {
-    reports_before_grow(_log, edge(sections, k - 1), edge(sections, k))
+  spec whole = reports_before(_log, _log.size)
+  prove every k in 0..sections.size {
+    is_part_of(whole, bounds[k], bounds[k + 1], sections[k].runs, first_rows[k])
+  } by {
+    damage_is_listed(sections, _log, k)
   }
 
-  prove every j in 0..sections.size + 1 { bounds[j] <= bounds[sections.size] } by {
-    reports_before_grow(_log, edge(sections, j), _log.size)
+  write_all_damage(sections, bounds, first_rows, proof_only(whole))
+}
+
+// Writes each section's reports between its two `bounds`, on all cores.
+fn write_all_damage(
+  sections: [Section],
+  bounds: [Int],
+  first_rows: [Size],
+  whole: ProofOnly<List<Damage>>,
+) -> List<Damage> {
+  proved require bounds.size == first_rows.size == sections.size + 1
+  proved require bounds[0] == 0 and bounds[sections.size] == whole.size
+  proved require every k in 0..sections.size {
+    is_part_of(whole, bounds[k], bounds[k + 1], sections[k].runs, first_rows[k])
   }
+
+  claim result == whole
+  claim never panics
 
   var damage = List.filled(bounds[sections.size], Damage { row: 0, field: :time, offset: 0 })
-  parallel.parts(edit damage, bounds, (k, edit part) => {
-    invariant damage[..bounds[k]] == reports_before(_log, edge(sections, k))
+  prove every k in 1..bounds.size { 0 <= bounds[k - 1] <= bounds[k] <= damage.size } by {
+    prove is_part_of(whole, bounds[k - 1], bounds[k], sections[k - 1].runs, first_rows[k - 1])
+  }
 
+  parallel.parts(edit damage, bounds, (k, edit part) => {
+    invariant damage.size == whole.size and damage[..bounds[k]] == whole[..bounds[k]]
+
+    prove is_part_of(whole, bounds[k], bounds[k + 1], sections[k].runs, first_rows[k])
     sections[k].write_damage(first_rows[k], edit part)
+    prove whole[..bounds[k + 1]] == whole[..bounds[k]] + part
   })
 
   damage

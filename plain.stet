@@ -183,7 +183,11 @@ fn end_of_damage(log: [u8], start: Size, field: Field) -> Size {
 
   usual_end = start + field.pattern.size
   latest_end = usual_end + max_added_bytes
+  proof unfold field_end(log, start, field)
   for at in start..min(latest_end + 1, log.size) {
+    // An importer proves this again without proofs/found, so it mustn't need a long search.
+    invariant at <= next_sound(log, start, latest_end + 1)
+
     if begins_sound_field(log, at) { return at }
   }
 

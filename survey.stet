@@ -16,6 +16,7 @@ fn survey(log: [u8], sizes: Sizes) -> List<Section> {
   }
 
   var sections = parallel.filled_by(log.size.ceil_div(size), k => {
+    prove k * size < log.size
     end_of_stretch = min((k + 1) * size, log.size)
     start = if k == 0 { 0 } else { find_record(log, k * size, end_of_stretch) }
     end = if k > 0 and start == end_of_stretch {

@@ -113,9 +113,16 @@ inline fn is_sound_block(block: [u8]) -> Bool {
   // It's enough to know the highest byte at each place, and which bits are ever set there.
   var highest = [u8(0); 32], bits = [u8(0); 32]
   for record in 0..block_records {
+    // An importer proves this again without proofs/found, so it mustn't need a long search.
+    invariant shows_no_fault(highest, bits)
+      == every earlier in 0..record { is_sound_record(block, earlier * record_size) }
+
     digits = digits_of(block, record)
+    spec (highest_before, bits_before) = (highest, bits)
     for k in 0..32 { highest[k] = max(highest[k], digits[k]) }
     for k in 0..32 { bits[k] |= digits[k] }
+    proof faults_add_up(highest_before, bits_before, digits, highest, bits)
+    proof faults_decide(digits, block, record * record_size)
   }
 
   var faults = [u8(0); 32]

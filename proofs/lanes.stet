@@ -46,6 +46,55 @@ proof fn faults_mark_wrong_bytes(digits: Bytes32, log: [u8], origin: Int) {
   }
 }
 
+// Neither the highest bytes of some records nor the bits that they set are out of range.
+spec fn shows_no_fault(highest: Bytes32, bits: Bytes32) -> Bool {
+  opaque
+  every k in 0..32 {
+    highest[k] <= headroom[k] and bits[k] & forbidden_bits[k] == 0
+  }
+}
+
+proof fn faults_add_up(
+  highest: Bytes32,
+  bits: Bytes32,
+  digits: Bytes32,
+  new_highest: Bytes32,
+  new_bits: Bytes32,
+) {
+  require every k in 0..32 {
+    new_highest[k] == max(highest[k], digits[k]) and new_bits[k] == bits[k] | digits[k]
+  }
+
+  claim shows_no_fault(new_highest, new_bits)
+    == (shows_no_fault(highest, bits) and shows_no_fault(digits, digits))
+
+  unfold shows_no_fault(new_highest, new_bits)
+  unfold shows_no_fault(highest, bits)
+  unfold shows_no_fault(digits, digits)
+  prove every k in 0..32 {
+    (new_bits[k] & forbidden_bits[k] == 0)
+      == (bits[k] & forbidden_bits[k] == 0 and digits[k] & forbidden_bits[k] == 0)
+  }
+}
+
+proof fn faults_decide(digits: Bytes32, log: [u8], origin: Int) {
+  require are_digits_at(digits, log, origin)
+  claim shows_no_fault(digits, digits) == is_sound_record(log, origin)
+
+  unfold shows_no_fault(digits, digits)
+  faults_mark_wrong_bytes(digits, log, origin)
+  prove every k in 0..32 {
+    (digits[k] <= headroom[k] and digits[k] & forbidden_bits[k] == 0) == is_right(log, origin, k)
+  }
+
+  prove is_sound_record(log, origin) == every k in 0..32 { is_right(log, origin, k) } by {
+    sound_means_right(log, origin, :time)
+    sound_means_right(log, origin + 10, :temperature)
+    sound_means_right(log, origin + 17, :pressure)
+    sound_means_right(log, origin + 25, :wind)
+  }
+}
+
 // A field's share of a record's wrong bytes says whether it's sound, and where it first goes wrong.
 proof fn field_bits_decide(mask: u32, log: [u8], origin: Int, index: Int) {
   require 0 <= index < 4, marks_wrong_bytes(mask, log, origin)

@@ -29,6 +29,8 @@ spec fn run_reports(run: Run, first: Int, count: Int) -> [Damage] {
 }
 
 spec fn reports_in(runs: [Run], first: Int) -> [Damage] {
+  opaque
+
   claim result.size == runs.sum(run => run.count * run.wrong_at.count(at => at != nowhere))
 
   last = runs.last() else return []

@@ -150,17 +150,60 @@ proof fn rows_take_bytes(log: [u8], start: Int, end: Int) {
   claim rows_before(log, end) - rows_before(log, start) <= end - start
 }
 
-// What `list_damage` needs to know of a section.
-proof fn damage_is_listed(section: Section, log: [u8]) {
-  require is_stretch_of(section, log), is_read(section, log, section.rows), log.size <= 1 << 48
+// The runs stand for the reports in `from..to` of the whole list.
+spec fn is_part_of(whole: [Damage], from: Int, to: Int, runs: [Run], first: Int) -> Bool {
+  0 <= from <= to <= whole.size
+    and whole[from..to] == reports_in(runs, first)
+    and are_in_range(runs, first)
+}
 
-  (first, last) = (rows_before(log, section.start), rows_before(log, section.end))
-  claim reports_in(section.runs, first) == reports(log, first, last)
-  claim are_in_range(section.runs, first)
-  claim reports(log, 0, last) == reports(log, 0, first) + reports(log, first, last)
+// For each of the first `count` sections and then for their end, how many reports and rows come
+// before.
+spec fn are_edges(
+  bounds: [Int],
+  first_rows: [Int],
+  sections: [Section],
+  log: [u8],
+  count: Int,
+) -> Bool {
+  bounds.size == first_rows.size == count + 1 and every k in 0..count + 1 {
+    bounds[k] == reports_before(log, edge(sections, k)).size
+      and first_rows[k] == rows_before(log, edge(sections, k))
+  }
+}
+
+// What `list_damage` needs to know of one section.
+proof fn damage_is_listed(sections: [Section], log: [u8], k: Int) {
+  require cover(sections, log, log.size), 0 <= k < sections.size, log.size <= 1 << 48
+
+  section = sections[k]
+
+  require is_read(section, log, section.rows)
+
+  (first, last) = (rows_before(log, edge(sections, k)), rows_before(log, edge(sections, k + 1)))
+  (from, to) = (reports(log, 0, first).size, reports(log, 0, last).size)
+  claim first + section.rows == last and from + reports_in(section.runs, 0).size == to
+  claim is_part_of(reports_before(log, log.size), from, to, section.runs, first)
 
   unfold lists_damage(section.runs, log, first, section.rows)
   reports_join(log, 0, first, last)
+  rows_before_grows(log, section.end, log.size)
+  reports_join(log, 0, last, total_rows(log))
+}
+
+proof fn no_runs_no_damage(sections: [Section], log: [u8], count: Int) {
+  require cover(sections, log, log.size), 0 <= count <= sections.size, log.size <= 1 << 48
+  require every section in sections {
+    is_read(section, log, section.rows) and section.runs.is_empty()
+  }
+
+  decreases count
+  claim reports_before(log, edge(sections, count)).size == 0
+
+  if count > 0 {
+    no_runs_no_damage(sections, log, count - 1)
+    damage_is_listed(sections, log, count - 1)
+  }
 }
 
 // Where the first `count` sections end.
@@ -170,14 +213,6 @@ spec fn edge(sections: [Section], count: Int) -> Int {
 
 spec fn reports_before(log: [u8], offset: Int) -> [Damage] {
   reports(log, 0, rows_before(log, offset))
-}
-
-proof fn reports_before_grow(log: [u8], start: Int, end: Int) {
-  require start <= end
-  claim reports_before(log, start).size <= reports_before(log, end).size
-
-  rows_before_grows(log, start, end)
-  reports_join(log, 0, rows_before(log, start), rows_before(log, end))
 }
 
 // A log has just one reading.
