@@ -7,29 +7,7 @@ pub fn parse_plain(log: [u8]) -> Readings {
   claim never panics
   claim terminates
   claim is_reading_of(result, log) and has_blank_margin(result)
-
-  // Whatever has happened to the log, no value is invented and none is lost.
-  claim has_just_sound_values(result, log) by { reading_has_just_sound_values(result, log) }
-  claim keeps_records_whole(result, log) by { reading_keeps_records_whole(result, log) }
-  claim if result.cut_off_at is some(end) { log.size - 32 < end < log.size }
-
-  // Each gap is reported once, at its first wrong byte and in the log's order.
-  claim reports_just_gaps(result) by { reading_reports_just_gaps(result, log) }
-  claim reports_first_wrong_bytes(result, log) by { reports_are_true(log, total_rows(log)) }
-  claim are_in_order(result.damage) by { reports_are_in_order(log, total_rows(log)) }
-
-  // If it's only been garbled and cut off, every complete record has its own row.
-  claim if is_in_step(log) {
-    has_rows_in_place(result, log) and has_reports_in_place(result, log)
-  } by {
-    reading_is_in_place(result, log)
-  }
-
-  claim if is_in_step(log) and log.size % 32 != 0 and log[log.size - 1] != '\n' {
-    result.cut_off_at == log.size / 32 * 32
-  } by {
-    reading_is_in_place(result, log)
-  }
+  claim keeps_promises(result, log) by { reading_keeps_promises(result, log) }
 
   draft_plainly(log).finish()
 }

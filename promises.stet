@@ -3,6 +3,39 @@
 
 part of weatherlog
 
+pub spec fn keeps_promises(readings: Readings, log: [u8]) -> Bool {
+  // Whatever has happened to the log, no value is invented and none is lost.
+  has_true_values = has_just_sound_values(readings, log)
+    and keeps_records_whole(readings, log)
+    and if readings.cut_off_at is some(end) { log.size - 32 < end < log.size }
+
+  // Each gap is reported once, at its first wrong byte and in the log's order.
+  has_true_reports = reports_just_gaps(readings)
+    and reports_first_wrong_bytes(readings, log)
+    and are_in_order(readings.damage)
+
+  // If it's only been garbled and cut off, every complete record has its own row.
+  is_in_place = has_rows_in_place(readings, log)
+    and has_reports_in_place(readings, log)
+    and if log.size % 32 != 0 and log[log.size - 1] != '\n' {
+      readings.cut_off_at == log.size / 32 * 32
+    }
+
+  has_true_values and has_true_reports and if is_in_step(log) { is_in_place }
+}
+
+proof fn reading_keeps_promises(readings: Readings, log: [u8]) {
+  require is_reading_of(readings, log), log.size <= 1 << 48
+  claim keeps_promises(readings, log)
+
+  reading_has_just_sound_values(readings, log)
+  reading_keeps_records_whole(readings, log)
+  reading_reports_just_gaps(readings, log)
+  reports_are_true(log, total_rows(log))
+  reports_are_in_order(log, total_rows(log))
+  if is_in_step(log) { reading_is_in_place(readings, log) }
+}
+
 // The numbers of all the sound fields of one kind that begin before `end`, at any offset.
 pub spec fn sound_values(log: [u8], end: Int, field: Field) -> [Int] {
   decreases max(end, 0)

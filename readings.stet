@@ -40,6 +40,8 @@ pub fn Readings.get(self, row: Size, field: Field) -> i32? {
 // Returns one field of every record, with no copying. It has `missing` wherever the field was
 // damaged, so leave those out of a chart or an average.
 pub fn Readings.column(self, field: Field) -> [i32] {
+  claim result.size == @row_count()
+
   start = @column_start(field)
   @cells[start..start + @rows]
 }

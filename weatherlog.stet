@@ -16,11 +16,12 @@ part proofs/runs
 part proofs/repeats, proofs/sections, proofs/following
 
 // Reads a log, on all cores if it's large. It never fails, since whatever is wrong with the log is
-// reported in the result. It keeps each promise that's listed on `parse_plain`.
+// reported in the result.
 pub fn parse(log: [u8]) -> Readings {
   claim same as parse_plain
   claim never panics
   claim terminates
+  claim keeps_promises(result, log) by { reading_keeps_promises(result, log) }
 
   readings = parse_with(log, Sizes {})
   proof readings_are_identical(readings, parse_plain(log), log)
