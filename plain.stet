@@ -153,7 +153,8 @@ const max_added_bytes = 6
 
 // Returns where a damaged field ends. It may have lost or gained bytes, so it ends where a sound
 // field of any kind begins, or at its usual width if none is near. That's `start` itself if the
-// field is absent, as when the logger lost power and began a new record.
+// field is absent, as when the logger lost power and began a new record. A line feed that's the
+// log's last byte ends it too, if that's as near, since no field can follow to mark the end.
 fn end_of_damage(log: [u8], start: Size, field: Field) -> Size {
   require start <= log.size
   claim start <= result <= log.size

@@ -101,3 +101,28 @@ test "a gap loses the fields that it touches, keeps the rest and invents none" {
     }
   }
 }
+
+test "a damaged field takes in a last line feed that's at most six bytes past its usual end" {
+  added = each(1..=7)
+  sound = write(some_records(2))
+  readings = parse_both(concat([sound[..63], "?".repeat(added), "\n"]))
+  var expected = rows_for(some_records(2))
+  expected[1][3] = none
+  if added == 7 { expected.push([none, none, none, none]) }
+  expect rows_in(readings) == expected and readings.cut_off_at is none
+  expect readings.damage[0] == Damage { row: 1, field: :wind, offset: 63 }
+}
+
+test "the fields after one that took in the last line feed are reported at the log's end" {
+  readings = parse_both("@29980800 T-02??????\n")
+  expect readings.damage == [
+    Damage { row: 0, field: :temperature, offset: 14 },
+    Damage { row: 0, field: :pressure, offset: 21 },
+    Damage { row: 0, field: :wind, offset: 21 },
+  ]
+}
+
+test "a line feed that isn't the log's last byte doesn't end a damaged field" {
+  expect parse_both("@29980800 T-0215,P101325;W00340\r\n").cut_off_at is none
+  expect parse_both("@29980800 T-0215,P101325;W00340\r\n@").cut_off_at == 32
+}
