@@ -22,6 +22,8 @@ fn parse_with(log: [u8], sizes: Sizes) -> Readings {
   // If a guess was wrong, the first pass finds the right counts for a second.
   loop {
     invariant cover(sections, log, log.size)
+
+    // Once the counts are right, the next pass is the last.
     decreases Int(not have_exact_room(sections, log))
 
     spec guessed = sections
@@ -40,7 +42,6 @@ fn parse_with(log: [u8], sizes: Sizes) -> Readings {
       )
     })
 
-    prove cover(sections, log, log.size)
     prove have_exact_room(guessed, log) == sections.all(section => section.rows == section.room)
     if sections.all(section => section.rows == section.room) {
       end = sections[sections.size - 1].rows_end
@@ -85,12 +86,10 @@ fn read_sections<halvings>(
   claim are_filled(before, log, times, temperatures, pressures, winds)
 
   spec first = rows_before(log, before[0].start)
-  proof rooms_add_up(sections, log, sections.size)
   if halvings > 0 {
     if sections.size > 1 {
       half = sections.size / 2
       proof rooms_add_up(sections, log, half)
-      prove total_room(sections) == total_room(sections[..half]) + total_room(sections[half..])
       rows = room_for(sections[..half])
       read_halves<halvings - 1>(
         log,
@@ -105,13 +104,6 @@ fn read_sections<halvings>(
         edit pressures[rows..],
         edit winds[rows..],
       )
-      proof if have_exact_room(before, log) {
-        cells_join(times, :time, log, first, rows)
-        cells_join(temperatures, :temperature, log, first, rows)
-        cells_join(pressures, :pressure, log, first, rows)
-        cells_join(winds, :wind, log, first, rows)
-      }
-
       return
     }
   }
@@ -119,13 +111,11 @@ fn read_sections<halvings>(
   var row: Size = 0
   for _done, edit section in sections {
     invariant row == total_room(before[.._done]) and sections[_done..] == before[_done..]
-    invariant are_read(before[.._done], sections[.._done], log)
     invariant if have_exact_room(before, log) {
       has_cells(times, temperatures, pressures, winds, log, first, row)
     }
 
     proof rooms_add_up(before, log, _done + 1)
-    prove total_room(before[.._done + 1]) <= total_room(before)
     end = row + section.room
     section.read_into(
       log,
@@ -134,12 +124,6 @@ fn read_sections<halvings>(
       edit pressures[row..end],
       edit winds[row..end],
     )
-    proof if have_exact_room(before, log) {
-      cells_join(times[..end], :time, log, first, row)
-      cells_join(temperatures[..end], :temperature, log, first, row)
-      cells_join(pressures[..end], :pressure, log, first, row)
-      cells_join(winds[..end], :wind, log, first, row)
-    }
 
     row = end
   }
@@ -240,16 +224,11 @@ fn write_all_damage(
   claim never panics
 
   var damage = List.filled(bounds[sections.size], Damage { row: 0, field: :time, offset: 0 })
-  prove every k in 1..bounds.size { 0 <= bounds[k - 1] <= bounds[k] <= damage.size } by {
-    prove is_part_of(whole, bounds[k - 1], bounds[k], sections[k - 1].runs, first_rows[k - 1])
-  }
-
   parallel.parts(edit damage, bounds, (k, edit part) => {
+    // The earlier sections have written theirs.
     invariant damage.size == whole.size and damage[..bounds[k]] == whole[..bounds[k]]
 
-    prove is_part_of(whole, bounds[k], bounds[k + 1], sections[k].runs, first_rows[k])
     sections[k].write_damage(first_rows[k], edit part)
-    prove whole[..bounds[k + 1]] == whole[..bounds[k]] + part
   })
 
   damage

@@ -189,6 +189,4 @@ proof fn rows_are_in_order(log: [u8], earlier: Int, later: Int) {
 proof fn rows_come_first(log: [u8], row: Int) {
   require 0 <= row
   claim has_row(log, row) == (row < total_rows(log))
-
-  if total_rows(log) < row { rows_are_in_order(log, total_rows(log), row) }
 }

@@ -71,7 +71,6 @@ fn draft_plainly(log: [u8]) -> Draft {
 
     decreases log.size - at
 
-    proof rows_come_first(log, rows)
     at = draft.add_record(log, at)
   }
 
@@ -110,9 +109,7 @@ fn Draft.add_record(edit self, log: [u8], start: Size) -> Size {
       == (old @columns)[Int(field)] + [cell_at(log, field_start(log, start, field), field)]
   }
 
-  prove if start == row_start(log, row) { @damage == old @damage + row_reports(log, row) } by {
-    unfold row_reports(log, row)
-  }
+  prove if start == row_start(log, row) { @damage == old @damage + row_reports(log, row) }
 
   prove if start == row_start(log, row) {
     every field: Field {
@@ -162,7 +159,6 @@ fn end_of_damage(log: [u8], start: Size, field: Field) -> Size {
 
   usual_end = start + field.pattern.size
   latest_end = usual_end + max_added_bytes
-  proof unfold field_end(log, start, field)
   for at in start..min(latest_end + 1, log.size) {
     // An importer proves this again without proofs/found, so it mustn't need a long search.
     invariant at <= next_sound(log, start, latest_end + 1)

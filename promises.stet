@@ -3,6 +3,7 @@
 
 part of weatherlog
 
+// `parse` and `parse_plain` both claim this, for any bytes at all.
 pub spec fn keeps_promises(readings: Readings, log: [u8]) -> Bool {
   // Whatever has happened to the log, no value is invented and none is lost.
   has_true_values = has_just_sound_values(readings, log)

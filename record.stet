@@ -139,7 +139,6 @@ inline fn is_sound_at(log: [u8], at: Int, field: Int) -> Bool {
   origin = at - places[field]
   digits = digits_at(log, origin)
   wrong = wrong_bytes(digits)
-  proof faults_mark_wrong_bytes(digits, log, origin)
   proof field_bits_decide(wrong, log, origin, field)
   wrong & field_bits[field] == 0
 }

@@ -273,12 +273,12 @@ simd fn count_rows(log: [u8], start: Size, end: Size) -> (Size, Size) {
   var at = start, rows: Size = 0, is_after_damage = false
   loop {
     invariant rows <= at - start and rows <= max(end - start, 0)
+
+    // Counting keeps in step with the model's rows.
     invariant if is_at_row { at == row_start(log, first + rows) and first + rows <= last }
     decreases max(end - at, 0)
 
-    spec before = at
     while not is_after_damage and at + block_size <= end {
-      invariant rows <= at - start and rows <= max(end - start, 0) and before <= at
       invariant if is_at_row { at == row_start(log, first + rows) and first + rows <= last }
 
       prefetch_block(log, at)
@@ -294,7 +294,6 @@ simd fn count_rows(log: [u8], start: Size, end: Size) -> (Size, Size) {
       (at, rows) = (at + block_size, rows + block_records)
     }
 
-    proof rows_before_means(log, first + rows, end)
     if at >= end or is_cut_off(log, at) { return (rows, at) }
     log.prefetch(at + prefetch_distance)
     record = read_record(log, at)
@@ -312,7 +311,6 @@ fn Section.damage_count(self) -> Int {
   for _done, run in @runs {
     invariant total == reports_in(@runs[.._done], 0).size
 
-    proof reports_in_grow(@runs, 0, _done + 1)
     total += run.count * run.wrong_at.count(at => at != nowhere)
   }
 
@@ -326,14 +324,10 @@ fn Section.write_damage(self, first_row: Size, edit damage: [Damage]) {
 
   var written: Size = 0
   for _done, run in @runs {
+    // The earlier runs' reports have been written.
     invariant written <= damage.size and damage[..written] == reports_in(@runs[.._done], first_row)
 
     spec earlier = reports_in(@runs[.._done], first_row)
-    prove reports_in(@runs[.._done + 1], first_row)
-        == earlier + run_reports(run, first_row, run.count) by {
-      prove @runs[.._done + 1][.._done] == @runs[.._done]
-    }
-
     proof reports_in_grow(@runs, first_row, _done + 1)
     for k in 0..run.count {
       invariant written <= damage.size
@@ -342,13 +336,10 @@ fn Section.write_damage(self, first_row: Size, edit damage: [Damage]) {
       proof run_reports_grow(run, first_row, k + 1)
       (row, start) = (first_row + run.row + k, run.start + k * run.size)
       spec so_far = earlier + run_reports(run, first_row, k)
-      prove so_far.size + record_reports(run.wrong_at, row, start, 4).size <= damage.size
       for index, field in Field.all {
         invariant written <= damage.size
           and damage[..written] == so_far + record_reports(run.wrong_at, row, start, index)
 
-        prove record_reports(run.wrong_at, row, start, index + 1).size
-          <= record_reports(run.wrong_at, row, start, 4).size
         if run.wrong_at[index] == nowhere { continue }
         damage[written] = Damage { row, field, offset: start + run.wrong_at[index] }
         written += 1

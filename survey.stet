@@ -16,7 +16,6 @@ fn survey(log: [u8], sizes: Sizes) -> List<Section> {
   }
 
   var sections = parallel.filled_by(log.size.ceil_div(size), k => {
-    prove k * size < log.size
     end_of_stretch = min((k + 1) * size, log.size)
     start = if k == 0 { 0 } else { find_record(log, k * size, end_of_stretch) }
     end = if k > 0 and start == end_of_stretch {
@@ -41,8 +40,6 @@ simd fn find_record(log: [u8], start: Size, end: Size) -> Size {
 
   var at = start
   while at < end {
-    invariant at <= end and at <= next_sure_start(log, start)
-
     at += log[at..end].find_or_end(letters[0])
     if at == end or time_at(log, at) is not none { break }
     at += 1

@@ -7,13 +7,8 @@ import masks
 import parallel
 
 part layout, meaning, model, promises, readings, plain, vector, record, section, survey, assembly
-part proofs/values
-part proofs/reports
-part proofs/places
-part proofs/lanes
-part proofs/blocks
-part proofs/runs
-part proofs/repeats, proofs/sections, proofs/following
+part proofs/values, proofs/reports, proofs/places, proofs/following
+part proofs/lanes, proofs/blocks, proofs/runs, proofs/repeats, proofs/sections
 
 // Reads a log, on all cores if it's large. It never fails, since whatever is wrong with the log is
 // reported in the result.

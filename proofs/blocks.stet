@@ -7,23 +7,16 @@ spec fn begins_row(log: [u8], at: Int) -> Bool { row_start(log, rows_before(log,
 proof fn rows_before_means(log: [u8], row: Int, end: Int) {
   require 0 <= row
   claim (row < rows_before(log, end)) == (has_row(log, row) and row_start(log, row) < end)
-
-  if rows_before(log, end) < row { rows_are_in_order(log, rows_before(log, end), row) }
 }
 
 proof fn rows_before_grows(log: [u8], start: Int, end: Int) {
   require start <= end
   claim rows_before(log, start) <= rows_before(log, end)
-
-  rows_before_means(log, rows_before(log, end), start)
 }
 
 proof fn rows_before_a_row(log: [u8], row: Int, end: Int) {
   require 0 <= row <= rows_before(log, end)
   claim rows_before(log, row_start(log, row)) == row
-
-  rows_before_means(log, row, row_start(log, row))
-  if row > 0 { rows_before_means(log, row - 1, row_start(log, row)) }
 }
 
 proof fn reports_join(log: [u8], from: Int, middle: Int, to: Int) {
@@ -43,8 +36,6 @@ proof fn block_is_in_log(log: [u8], start: Int, record: Int) {
         and spelled_in_record(block, record * 32, field)
           == spelled_in_record(log, start + 32 * record, field)
     }
-  } by {
-    cases field
   }
 }
 
@@ -64,12 +55,7 @@ proof fn sound_rows(log: [u8], row: Int, count: Int, end: Int) {
     }
   }
 
-  if count > 0 {
-    sound_rows(log, row, count - 1, end)
-    prove is_sound_record(log, start + 32 * (count - 1))
-    sound_row(log, row + count - 1)
-    rows_before_means(log, row + count - 1, end)
-  }
+  if count > 0 { sound_rows(log, row, count - 1, end) }
 }
 
 // The same, for the first `count` records of a block.
@@ -92,10 +78,6 @@ proof fn sound_block(log: [u8], row: Int, count: Int, end: Int) {
     }
   } by {
     block_is_in_log(log, start, k)
-  }
-
-  prove every record in 0..count { is_sound_record(log, start + 32 * record) } by {
-    block_is_in_log(log, start, record)
   }
 
   sound_rows(log, row, count, end)

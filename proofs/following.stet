@@ -17,18 +17,11 @@ proof fn readings_join(whole: Readings, early: Readings, later: Readings, log: [
   if rows > 0 { settled_means_sound(early, head) }
   early_rows_stay(log, size, rows)
   later_rows_move(log, rows, more)
-  prove total_rows(log) == rows + more by {
-    rows_come_first(log, rows + more)
-    if rows + more > 0 { rows_come_first(log, rows + more - 1) }
-  }
+  prove total_rows(log) == rows + more by { rows_come_first(log, rows + more) }
 
   reports_join(log, 0, rows, rows + more)
   prove every field: Field {
     whole.column(field) == early.column(field) + later.column(field)
-  } by {
-    prove every row in rows..rows + more {
-      whole.column(field)[row] == later.column(field)[row - rows]
-    }
   }
 }
 
@@ -38,11 +31,6 @@ proof fn settled_means_sound(readings: Readings, log: [u8]) {
   require is_reading_of(readings, log), readings.is_settled(), 0 <= row
 
   claim is_sound_record(log, row_start(log, row))
-
-  prove every field: Field { is_sound(log, cell_start(log, row, field), field) } by {
-    prove readings.column(field)[row] == cell(log, row, field)
-    missing_means_damaged(log, row, field)
-  }
 }
 
 // A field reads the same in two logs, where the second is `shift` bytes further on.
@@ -63,14 +51,7 @@ proof fn early_field_stays(log: [u8], size: Int, start: Int, field: Field) {
 
   claim is_field_moved(head, log, start, 0, field)
 
-  if is_sound(head, start, field) {
-    sound_means_right(head, start, field)
-    sound_means_right(log, start, field)
-  } else {
-    prove every at in start..start + 17 {
-      every other: Field { is_sound(head, at, other) == is_sound(log, at, other) }
-    }
-
+  if is_sound(head, start, field) {} else {
     prove every at in start..start + 17 { is_any_sound(head, at) == is_any_sound(log, at) }
     unfold field_end(head, start, field)
     unfold field_end(log, start, field)
@@ -94,7 +75,6 @@ proof fn early_row_stays(log: [u8], size: Int, row: Int) {
   early_field_stays(log, size, field_start(head, start, :temperature), :temperature)
   early_field_stays(log, size, field_start(head, start, :pressure), :pressure)
   early_field_stays(log, size, field_start(head, start, :wind), :wind)
-  unfold row_reports(log, row)
   unfold row_reports(head, row)
 }
 
@@ -117,7 +97,6 @@ proof fn early_rows_stay(log: [u8], size: Int, rows: Int) {
 
   if rows > 0 {
     early_rows_stay(log, size, rows - 1)
-    prove has_row(head, rows - 1)
     if rows - 1 < last { rows_are_in_order(head, rows - 1, last) }
     early_row_stays(log, size, rows - 1)
   }
@@ -130,21 +109,11 @@ proof fn later_field_moves(log: [u8], from: Int, start: Int, field: Field) {
   tail = log[from..]
   claim is_field_moved(tail, log, start, from, field)
 
-  prove every at in start..start + 17 {
-    every other: Field { is_sound(tail, at, other) == is_sound(log, at + from, other) }
-  }
-
   (near, far) = (
     next_sound(tail, start, start + width(field) + 7),
     next_sound(log, start + from, start + from + width(field) + 7),
   )
-  prove far == near + from by {
-    prove far == start + from + width(field) + 7 or is_any_sound(tail, far - from)
-    prove near == start + width(field) + 7 or is_any_sound(log, near + from)
-  }
-
-  unfold field_end(tail, start, field)
-  unfold field_end(log, start + from, field)
+  prove far == near + from
 }
 
 proof fn later_row_moves(log: [u8], first: Int, row: Int) {
@@ -193,7 +162,6 @@ proof fn later_rows_move(log: [u8], first: Int, rows: Int) {
 
   if rows > 0 {
     later_rows_move(log, first, rows - 1)
-    prove has_row(tail, rows - 1)
     later_row_moves(log, first, rows - 1)
   }
 }

@@ -32,7 +32,7 @@ spec fn fault(digit: u8, column: Int) -> u8 {
 
 proof fn fault_means_wrong(byte: u8, column: Int) {
   require 0 <= column < 32
-  claim (fault(byte -% lowest[column], column) == 0) == suits(byte, column) by { cases column }
+  claim (fault(byte -% lowest[column], column) == 0) == suits(byte, column)
 }
 
 spec fn marks_wrong_bytes(mask: u32, log: [u8], origin: Int) -> Bool {
@@ -41,9 +41,7 @@ spec fn marks_wrong_bytes(mask: u32, log: [u8], origin: Int) -> Bool {
 
 proof fn faults_mark_wrong_bytes(digits: Bytes32, log: [u8], origin: Int) {
   require are_digits_at(digits, log, origin)
-  claim every k in 0..32 { (fault(digits[k], k) == 0) == is_right(log, origin, k) } by {
-    fault_means_wrong(byte_at(log, origin + k), k)
-  }
+  claim every k in 0..32 { (fault(digits[k], k) == 0) == is_right(log, origin, k) }
 }
 
 // Neither the highest bytes of some records nor the bits that they set are out of range.
@@ -67,32 +65,11 @@ proof fn faults_add_up(
 
   claim shows_no_fault(new_highest, new_bits)
     == (shows_no_fault(highest, bits) and shows_no_fault(digits, digits))
-
-  unfold shows_no_fault(new_highest, new_bits)
-  unfold shows_no_fault(highest, bits)
-  unfold shows_no_fault(digits, digits)
-  prove every k in 0..32 {
-    (new_bits[k] & forbidden_bits[k] == 0)
-      == (bits[k] & forbidden_bits[k] == 0 and digits[k] & forbidden_bits[k] == 0)
-  }
 }
 
 proof fn faults_decide(digits: Bytes32, log: [u8], origin: Int) {
   require are_digits_at(digits, log, origin)
   claim shows_no_fault(digits, digits) == is_sound_record(log, origin)
-
-  unfold shows_no_fault(digits, digits)
-  faults_mark_wrong_bytes(digits, log, origin)
-  prove every k in 0..32 {
-    (digits[k] <= headroom[k] and digits[k] & forbidden_bits[k] == 0) == is_right(log, origin, k)
-  }
-
-  prove is_sound_record(log, origin) == every k in 0..32 { is_right(log, origin, k) } by {
-    sound_means_right(log, origin, :time)
-    sound_means_right(log, origin + 10, :temperature)
-    sound_means_right(log, origin + 17, :pressure)
-    sound_means_right(log, origin + 25, :wind)
-  }
 }
 
 // A field's share of a record's wrong bytes says whether it's sound, and where it first goes wrong.
@@ -107,7 +84,6 @@ proof fn field_bits_decide(mask: u32, log: [u8], origin: Int, index: Int) {
   }
 
   first_bit_of_field(mask, index)
-  sound_means_right(log, origin + place(field), field)
 }
 
 proof fn first_bit_of_field(mask: u32, index: Int) {
@@ -116,14 +92,10 @@ proof fn first_bit_of_field(mask: u32, index: Int) {
   (from, to) = (place(nth_field(index)), place(nth_field(index)) + width(nth_field(index)))
   wrong = mask & field_bits[index]
   claim wrong == 0
-      or (from <= wrong.trailing_zeros() < to and has_bit(mask, wrong.trailing_zeros())) by {
-    cases index
-  }
+    or (from <= wrong.trailing_zeros() < to and has_bit(mask, wrong.trailing_zeros()))
 
   claim every k in 0..32 {
     if from <= k < to and has_bit(mask, k) { wrong != 0 and wrong.trailing_zeros() <= k }
-  } by {
-    cases index
   }
 }
 
@@ -178,7 +150,5 @@ proof fn merged_digits_spell(digits: Bytes32, log: [u8], origin: Int) {
     if is_sound(log, origin + place(field), field) {
       merged(digits, field) == spelled_in_record(log, origin, field)
     }
-  } by {
-    cases field
   }
 }

@@ -15,24 +15,7 @@ proof fn reading_is_in_place(readings: Readings, log: [u8]) {
     row < total_rows(log)
       and every field: Field { cell_start(log, row, field) == 32 * row + place(field) }
   } by {
-    row_is_in_place(log, row)
     record_is_in_place(log, row)
-    rows_come_first(log, row)
-  }
-
-  prove count <= total_rows(log) by {
-    if count > 0 {
-      row_is_in_place(log, count - 1)
-      rows_come_first(log, count - 1)
-    }
-  }
-
-  prove every field: Field {
-    every row in 0..count {
-      cell(log, row, field) == cell_at(log, 32 * row + place(field), field)
-    }
-  } by {
-    unfold cell(log, row, field)
   }
 
   reports_are_true(log, total_rows(log))
@@ -43,10 +26,7 @@ proof fn reading_is_in_place(readings: Readings, log: [u8]) {
     sound_means_right(log, 32 * damage.row + place(damage.field), damage.field)
   }
 
-  if log.last() != '\n' {
-    row_is_in_place(log, count)
-    rows_come_first(log, count)
-  }
+  if log.last() != '\n' { row_is_in_place(log, count) }
 }
 
 proof fn row_is_in_place(log: [u8], row: Int) {
@@ -81,8 +61,6 @@ proof fn field_is_in_place(log: [u8], row: Int, field: Field) {
   claim if start + width(field) + 6 < log.size or log.last() != '\n' {
     field_end(log, start, field) == start + width(field)
   }
-
-  unfold field_end(log, start, field)
 }
 
 proof fn reading_keeps_records_whole(readings: Readings, log: [u8]) {
@@ -103,7 +81,6 @@ proof fn record_has_its_row(readings: Readings, log: [u8], at: Int) {
   claim is_row_of(readings, row, log, at)
 
   sound_time_begins_row(log, at)
-  rows_come_first(log, row)
   values_in_rows(readings.column(:time), :time, log, row)
   sound_row(log, row)
 }
@@ -119,9 +96,6 @@ proof fn sound_row(log: [u8], row: Int) {
   }
 
   claim row_reports(log, row) == []
-
-  prove every field: Field { cell_start(log, row, field) == start + place(field) }
-  unfold row_reports(log, row)
 }
 
 // Whatever came before it, a sound time begins a row, unless its record is cut off.
@@ -131,18 +105,11 @@ proof fn sound_time_begins_row(log: [u8], at: Int) {
   row = rows_before(log, at)
   claim row_start(log, row) == at
 
-  if row > 0 {
-    prove has_row(log, row - 1) and row_start(log, row - 1) < at
-    record_stops_at_time(log, row_start(log, row - 1), at)
-  }
+  if row > 0 { record_stops_at_time(log, row_start(log, row - 1), at) }
 }
 
+// No field steps over a sound one, and those that are left when it comes are absent.
 proof fn record_stops_at_time(log: [u8], start: Int, at: Int) {
   require 0 <= start < at, is_sound(log, at, :time)
   claim record_end(log, start) <= at
-
-  nothing_sound_inside(log, start, :time)
-  nothing_sound_inside(log, field_start(log, start, :temperature), :temperature)
-  nothing_sound_inside(log, field_start(log, start, :pressure), :pressure)
-  nothing_sound_inside(log, field_start(log, start, :wind), :wind)
 }

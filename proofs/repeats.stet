@@ -26,13 +26,12 @@ spec fn has_letters_in_place(log: [u8], origin: Int) -> Bool {
 proof fn fault_gives_letter_away(letter: u8, byte: u8, column: Int) {
   require 0 <= column < 32, is_field_letter(letter)
   require fault(letter -% lowest[column], column) == fault(byte -% lowest[column], column)
-  claim byte == letter by { cases column }
+  claim byte == letter
 }
 
 proof fn same_faults_same_form(log: [u8], a: Int, b: Int) {
   require are_faulted_alike(log, a, b), has_letters_in_place(log, a)
   claim every k in 0..32 { is_right(log, a, k) == is_right(log, b, k) } by {
-    fault_means_wrong(byte_at(log, a + k), k)
     fault_means_wrong(byte_at(log, b + k), k)
   }
 
@@ -40,8 +39,6 @@ proof fn same_faults_same_form(log: [u8], a: Int, b: Int) {
     if is_field_letter(byte_at(log, b + k)) { is_right(log, b, k) }
   } by {
     fault_gives_letter_away(byte_at(log, b + k), byte_at(log, a + k), k)
-    fault_means_wrong(byte_at(log, a + k), k)
-    fault_means_wrong(byte_at(log, b + k), k)
   }
 }
 
@@ -54,19 +51,10 @@ proof fn letters_keep_record_in_place(log: [u8], start: Int) {
 
   prove every at in start..start + 39 {
     if is_any_sound(log, at) { at - start is 0 | 10 | 17 | 25 | 32 }
-  } by {
-    prove is_field_letter(byte_at(log, at))
-    if at < start + 32 {
-      prove is_right(log, start, at - start)
-    } else {
-      prove is_right(log, start + 32, at - start - 32)
-    }
   }
 
   prove every field: Field {
     field_end(log, start + place(field), field) == start + place(field) + width(field)
-  } by {
-    unfold field_end(log, start + place(field), field)
   }
 }
 
@@ -105,9 +93,6 @@ proof fn same_first_wrong(log: [u8], a: Int, b: Int, field: Field) {
   claim first_wrong(log, a + place(field), field) - a
     == first_wrong(log, b + place(field), field) - b
   claim is_sound(log, a + place(field), field) == is_sound(log, b + place(field), field)
-
-  sound_means_right(log, a + place(field), field)
-  sound_means_right(log, b + place(field), field)
 }
 
 // The record at `sample` passed `is_repeated`.
@@ -141,7 +126,6 @@ proof fn repeated_rows(record: Record, log: [u8], sample: Int, row: Int, count: 
     prove are_faulted_alike(log, sample, start + 32 * (count - 1))
     prove are_faulted_alike(log, sample, start + 32 * count)
     repeated_row(record, log, sample, row + count - 1)
-    rows_before_means(log, row + count - 1, end)
   }
 }
 

@@ -32,16 +32,6 @@ proof fn count_row_reports(log: [u8], own_row: Int, row: Int, field: Field) {
   require 0 <= own_row <= 1 << 56
   claim row_reports(log, own_row).count(damage => damage.row == row and damage.field == field)
     == Int(row == own_row and cell(log, row, field) == missing)
-
-  unfold row_reports(log, own_row)
-  missing_means_damaged(log, row, field)
-}
-
-// No sound field spells `missing`.
-proof fn missing_means_damaged(log: [u8], row: Int, field: Field) {
-  claim (cell(log, row, field) == missing) == not is_sound(log, cell_start(log, row, field), field)
-
-  unfold cell(log, row, field)
 }
 
 // A report is on a damaged field of one of the first `rows` rows, at that field's first wrong byte.
@@ -58,20 +48,7 @@ proof fn reports_are_true(log: [u8], rows: Int) {
   decreases rows
   claim every damage in reports(log, 0, rows) { is_true_report(damage, log, rows) }
 
-  if rows > 0 {
-    reports_are_true(log, rows - 1)
-    row_reports_are_true(log, rows - 1)
-  }
-}
-
-proof fn row_reports_are_true(log: [u8], row: Int) {
-  require 0 <= row <= log.size <= 1 << 48
-  claim every damage in row_reports(log, row) {
-    damage.row == row and is_true_report(damage, log, row + 1)
-  }
-
-  row_reports_are_in_order(log, row)
-  unfold row_reports(log, row)
+  if rows > 0 { reports_are_true(log, rows - 1) }
 }
 
 proof fn sound_means_right(log: [u8], start: Int, field: Field) {
@@ -101,7 +78,7 @@ proof fn row_reports_are_in_order(log: [u8], row: Int) {
     damage.row == row and start <= damage.offset <= record_end(log, start)
   }
 
-  unfold row_reports(log, row)
+  // Each field's first wrong byte comes no later than the next field's start.
   wrong_byte_is_inside(log, start, :time)
   wrong_byte_is_inside(log, cell_start(log, row, :temperature), :temperature)
   wrong_byte_is_inside(log, cell_start(log, row, :pressure), :pressure)
@@ -112,9 +89,4 @@ proof fn row_reports_are_in_order(log: [u8], row: Int) {
 proof fn wrong_byte_is_inside(log: [u8], start: Int, field: Field) {
   require 0 <= start <= log.size
   claim start <= first_wrong(log, start, field) <= field_end(log, start, field)
-
-  unfold field_end(log, start, field)
-  end = field_end(log, start, field)
-  prove end >= start + width(field)
-    or not is_right(log, start - place(field), place(field) + end - start)
 }

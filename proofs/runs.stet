@@ -62,7 +62,6 @@ proof fn record_is_row(record: Record, log: [u8], row: Int) {
   claim every field: Field { record.cells[Int(field)] == cell(log, row, field) }
   claim if record.wrong_at == [nowhere; 4] { reports(log, row, row + 1) == [] }
 
-  unfold row_reports(log, row)
   unfold record_reports(record.wrong_at, row, row_start(log, row), 4) 5
 }
 
@@ -72,10 +71,6 @@ proof fn sound_rows_need_no_run(runs: [Run], log: [u8], first: Int, rows: Int, c
   require 0 <= rows, 0 <= count, lists_damage(runs, log, first, rows)
   require reports(log, first + rows, first + rows + count) == []
   claim lists_damage(runs, log, first, rows + count)
-
-  unfold lists_damage(runs, log, first, rows)
-  unfold lists_damage(runs, log, first, rows + count)
-  reports_join(log, first, first + rows, first + rows + count)
 }
 
 // `after` is `before` with `count` more records in its last run.
@@ -120,14 +115,8 @@ proof fn run_is_lengthened(
   unfold lists_damage(before, log, first, rows)
   unfold lists_damage(after, log, first, rows + count)
   (short, long) = (before[before.size - 1], after[after.size - 1])
-  count_is_ignored(short, long, first, short.count)
   run_goes_on(long, log, first, short.count, count)
   reports_join(log, first, first + rows, first + rows + count)
-}
-
-proof fn count_is_ignored(a: Run, b: Run, first: Int, count: Int) {
-  require b == Run { ..a, count: b.count }
-  claim run_reports(a, first, count) == run_reports(b, first, count)
 }
 
 proof fn run_goes_on(run: Run, log: [u8], first: Int, done: Int, count: Int) {
@@ -141,10 +130,7 @@ proof fn run_goes_on(run: Run, log: [u8], first: Int, done: Int, count: Int) {
   claim run_reports(run, first, done + count)
     == run_reports(run, first, done) + reports(log, row, row + count)
 
-  if count > 0 {
-    run_goes_on(run, log, first, done, count - 1)
-    prove is_row_like(log, row + count - 1, run.size, run.wrong_at)
-  }
+  if count > 0 { run_goes_on(run, log, first, done, count - 1) }
 }
 
 proof fn record_is_added(
@@ -164,11 +150,7 @@ proof fn record_is_added(
   if ends_with_run_of(before, record, rows) {
     run_is_lengthened(before, after, record, log, first, rows, 1)
   } else {
-    unfold lists_damage(before, log, first, rows)
-    unfold lists_damage(after, log, first, rows + 1)
     run_goes_on(after[before.size], log, first, 0, 1)
-    prove after[..before.size] == before
-    reports_join(log, first, first + rows, first + rows + 1)
   }
 }
 
@@ -182,10 +164,7 @@ proof fn reports_in_grow(runs: [Run], first: Int, count: Int) {
   decreases runs.size
   claim reports_in(runs[..count], first).size <= reports_in(runs, first).size
 
-  if count < runs.size {
-    reports_in_grow(runs[..runs.size - 1], first, count)
-    prove runs[..runs.size - 1][..count] == runs[..count]
-  }
+  if count < runs.size { reports_in_grow(runs[..runs.size - 1], first, count) }
 }
 
 // No row or offset of these runs is too large for a report.

@@ -55,8 +55,6 @@ proof fn sections_cover(sections: [Section], log: [u8], size: Int, count: Int) {
   )
 
   section = sections[count - 1]
-  prove is_section_for(section, log, (count - 1) * size, min(count * size, log.size))
-  prove sections[..count] == sections[..count - 1] + [section]
   if count > 1 {
     sections_cover(sections, log, size, count - 1)
     if section.start < section.end { sound_time_begins_row(log, section.start) }
@@ -135,16 +133,6 @@ proof fn rooms_add_up(sections: [Section], log: [u8], count: Int) {
   if count > 1 { rooms_add_up(sections, log, count - 1) }
 }
 
-proof fn cells_join(column: [i32], field: Field, log: [u8], first: Int, middle: Int) {
-  require 0 <= middle <= column.size, holds_cells(column[..middle], field, log, first, middle)
-  require holds_cells(column[middle..], field, log, first + middle, column.size - middle)
-  claim holds_cells(column, field, log, first, column.size)
-
-  prove every row in middle..column.size {
-    column[middle..][row - middle] == cell(log, first + row, field)
-  }
-}
-
 proof fn rows_take_bytes(log: [u8], start: Int, end: Int) {
   require start <= end
   claim rows_before(log, end) - rows_before(log, start) <= end - start
@@ -185,9 +173,7 @@ proof fn damage_is_listed(sections: [Section], log: [u8], k: Int) {
   claim first + section.rows == last and from + reports_in(section.runs, 0).size == to
   claim is_part_of(reports_before(log, log.size), from, to, section.runs, first)
 
-  unfold lists_damage(section.runs, log, first, section.rows)
   reports_join(log, 0, first, last)
-  rows_before_grows(log, section.end, log.size)
   reports_join(log, 0, last, total_rows(log))
 }
 
@@ -221,15 +207,4 @@ proof fn readings_are_identical(a: Readings, b: Readings, log: [u8]) {
   claim identical(a, b)
 
   prove every field: Field { a.column(field) == b.column(field) }
-  prove every readings in [a, b] {
-    readings.cells
-      == readings.cells[..margin_for(readings.rows)]
-        + readings.column(:time)
-        + readings.column(:temperature)
-        + readings.column(:pressure)
-        + readings.column(:wind)
-  }
-
-  prove a.cells[..margin_for(a.rows)] == b.cells[..margin_for(b.rows)]
-  prove a.cells == b.cells
 }

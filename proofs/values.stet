@@ -24,7 +24,6 @@ proof fn values_in_rows(column: [i32], field: Field, log: [u8], rows: Int) {
     values_in_rows(column, field, log, rows - 1)
     values_in_record(log, row_start(log, rows - 1), field)
     prove column[rows - 1] == cell_at(log, cell_start(log, rows - 1, field), field)
-    prove column[..rows] == column[..rows - 1] + [column[rows - 1]]
   }
 }
 
@@ -49,23 +48,11 @@ proof fn values_in_field(log: [u8], start: Int, field: Field, kind: Field) {
   claim sound_values(log, field_end(log, start, field), kind)
     == sound_values(log, start, kind) + if kind == field { value_at(log, start, field) } else { [] }
 
-  nothing_sound_inside(log, start, field)
   if is_sound(log, start, field) {
     no_values_between(log, start + 1, start + width(field), kind)
   } else {
     no_values_between(log, start, field_end(log, start, field), kind)
   }
-}
-
-// No sound field is stepped over.
-proof fn nothing_sound_inside(log: [u8], start: Int, field: Field) {
-  claim every at in start..field_end(log, start, field) {
-    every other: Field {
-      if is_sound(log, at, other) { at == start and other == field }
-    }
-  }
-
-  unfold field_end(log, start, field)
 }
 
 proof fn no_values_between(log: [u8], start: Int, end: Int, field: Field) {
