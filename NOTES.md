@@ -2,6 +2,7 @@
 ## Open questions
 - **Should records carry a checksum?** The spec speaks only of decimal text, so they don't. Damage that leaves a field well formed, such as a 3 that became an 8, looks like a real reading to any parser.
 - **Should a record that lost bytes keep its other fields?** It does, since a damaged field mustn't spoil its neighbors. But if one gap swallows the end of a record and the start of a later one, what's left can look like one record, with the later readings under the earlier time. That row has damage reported, unless the gap is a multiple of 32 bytes.
+- **Should it always be safe to go on from `cut_off_at`?** It's only safe if `is_settled()`, since where a damaged last record ends can depend on bytes that haven't arrived. To make it always safe, a parse would have to hold that record back, though it may be complete, and rule 5 forbids that.
 
 ## Rules that must always hold
 1. Every value and every reported error is what a plain parser gives, reading one character at a time.
@@ -10,6 +11,7 @@
 4. A damaged field never spoils the fields beside it.
 5. A log that's cut off partway through a record still yields all its complete records.
 6. No file, however mangled, crashes or hangs the program that reads it.
+7. Going on from a settled result gives what one parse of the whole log gives.
 
 ## Other rules
 - A damaged field ends where the next sound field begins, if that's at most six bytes past its usual end. Failing that, it ends with the log, if the log ends in a line feed no further on than that. Otherwise it has its usual width, or as much of that as the log has.

@@ -41,6 +41,13 @@ A record is a line of 32 bytes, with four fields. A field is *sound* if it has e
 
 If bytes are lost or added, the parser gets back in step at the next sound field. There's no checksum, so a digit that turned into another digit can't be noticed. NOTES.md has the finer rules.
 
+## Following a growing log
+Parse from where you got to, and ask `readings.is_settled()`.
+- If it's true, those rows are final. Next time, go on from `cut_off_at`, or from the end if that's none. Rows and offsets count from the start of the bytes that you passed.
+- If it's false, the last row is damaged, and where it ends can depend on bytes that are yet to come. Next time, parse from the same place, and replace these rows. Going on regardless could lose a sound field, or add an empty row.
+
+While a sensor is dead, or if lines end in CRLF, every row is damaged. So each look then reads that whole stretch again.
+
 ## Try it
     stet build src/trial/main.stet -o tmp/trial && tmp/trial
     stet build bench/load.stet -o tmp/load && tmp/load
@@ -68,25 +75,31 @@ A result takes 16 bytes a record and 24 a damaged field, which is 163 MB for the
 Each core writes its rows straight into the columns, so it has to know how many rows come before its own. `parse` guesses that from a few records' offsets and times, and counts wherever those don't fit. Reading the log then gives the true counts. If a guess was wrong, it reads the log again, which doubles the time and changes no answer.
 
 ## What's proved
-These are proved of `parse_plain`. That `parse` gives the same result is only tested.
+For any bytes at all, `parse` gives exactly the values and reports that `parse_plain` does, whatever it guessed and however the log was divided. Neither panics or hangs, given enough memory. All that follows holds of both.
 
-For any bytes at all:
-- It doesn't panic or hang, given enough memory.
 - Apart from its gaps, a column holds the number of every sound field of its kind, in order, and nothing else. That leaves out only a cut-off record, which is less than 32 bytes at the end of the log.
+- A whole sound record has its four values in one row, whatever was lost or added before it.
 - The columns are equally long. Each gap has one report, with its row and field, and nothing else is reported as damage.
+- A report's offset is the first wrong byte from where its field begins, or the log's size if the log ends first. Reports go by row and then by field, and their offsets never go back.
+- If the start of a log is settled, then going on from there gives the rest of the rows, reports and `cut_off_at` that one parse of the whole log gives, whatever is added. A result is settled unless its last row has a gap.
 
 If no sound field is out of its place, as in a log that has only been cut off, or garbled with noise that spells no field:
 - Every complete record has its own row, and each value or gap there depends only on that field's own bytes.
-- A report on one of those rows has an offset inside the damaged field.
+- A report on one of those rows points inside the damaged field, at its first wrong byte.
 - If the log ends partway through a record, and not with a line feed, `cut_off_at` is where that record begins.
 
-Of `parse`, only the code for one block of eight records is proved: a block passes the check just if all its records are sound, and each sound record is merged into the numbers that it spells.
+promises.stet states these. Your own claims can rest on them, as those in examples/gaps.stet do. Your first `stet prove` then proves the package again, which takes about two minutes.
+
+### Where the proofs stop
+- Where a field begins after bytes were lost or added is defined by model.stet, and both parsers are proved to follow it. That it says what NOTES.md does is only tested.
+- They show that `parse` ends, and not how soon, or how much memory it takes.
+- They take Stet's compiler and library as right, and so that work on several cores gives what it would on one. test/load.sh and test/trial.sh run the real threads and vector instructions on large logs.
 
 ## What's only tested
-- That `parse` gives exactly the values and reports that `parse_plain` does, and never panics or hangs. Tests compare them on generated logs, divided among the cores in many ways, and test/load.sh does so on large ones with real threads.
-- Which row a field lands in after bytes were lost or added.
-- That a report's offset is the *first* wrong byte, and that reports are in the log's order.
-- That the guess at the row count is right for an ordinary log.
-- The made-up logs. The chart has only been run by hand.
+- That a lost byte, up to six added inside a field, or a tear leaves the rest of its own record in one row.
+- That the guess at the row count is right for an ordinary log. A wrong one only costs time.
+- Each field's `decimal_places` and `unit`.
+- The made-up logs, the chart and this page's example.
+- That another project can prove the promises. slow/importer.sh tries that, and has to be run by hand after a change to a proof.
 
 A row that's out of range is checked at run time, and makes `get` panic.

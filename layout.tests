@@ -1,4 +1,6 @@
 expect Field.all.sum(field => field.pattern.size) == record_size
+expect Field.all.map(field => field.decimal_places) == [0, 2, 2, 2]
+expect Field.all.map(field => "{field.unit}") == ["minutes since 1970 UTC", "°C", "hPa", "km/h"]
 
 test read_field {
   "@29980800 ", 0, :time       => :number(29_980_800)
