@@ -8,6 +8,7 @@ pub spec fn keeps_promises(readings: Readings, log: [u8]) -> Bool {
   // Whatever has happened to the log, no value is invented and none is lost.
   has_true_values = has_just_sound_values(readings, log)
     and keeps_records_whole(readings, log)
+    and keeps_ended_lines(readings, log)
     and if readings.cut_off_at is some(end) { log.size - 32 < end < log.size }
 
   // Each gap is reported once, at its first wrong byte and in the log's order.
@@ -51,6 +52,15 @@ pub spec fn has_just_sound_values(readings: Readings, log: [u8]) -> Bool {
   every field: Field {
     readings.column(field).filter(value => value != missing)
       == sound_values(log, readings.cut_off_at else log.size, field)
+  }
+}
+
+// A cut-off costs no sound field of a line that reached its line feed, however short that line is.
+pub spec fn keeps_ended_lines(readings: Readings, log: [u8]) -> Bool {
+  every at in (readings.cut_off_at else log.size)..log.size {
+    every field: Field {
+      if is_sound(log, at, field) { not log[at..].has('\n') }
+    }
   }
 }
 

@@ -10,6 +10,7 @@ fn load(log: [u8]) -> Readings {
   claim identical(result, weatherlog.parse_plain(log))
   claim weatherlog.has_just_sound_values(result, log)
     and weatherlog.keeps_records_whole(result, log)
+    and weatherlog.keeps_ended_lines(result, log)
   claim weatherlog.reports_just_gaps(result) and weatherlog.reports_first_wrong_bytes(result, log)
   claim weatherlog.are_in_order(result.damage)
   claim if result.cut_off_at is some(end) { log.size - 32 < end < log.size }

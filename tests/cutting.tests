@@ -1,7 +1,7 @@
 // Logs that are cut off just after other damage.
 
 import weatherlog { Damage }
-import ./logs { Row, parse_both, rows_in }
+import ./logs { Mishap, Row, mangled_log, parse_both, rows_in, some_records, write }
 
 test "a record that lost bytes is still read if the next one is cut off" {
   short = "@29980800 T-0215,P13;W00340\n"
@@ -17,4 +17,29 @@ test "so are the readings that a stray byte put in a row of their own" {
   expect rows_in(readings).flat_map(row => row.filter_map(value => value))
     == [29_980_800, -215, 101_325, 340]
   expect readings.cut_off_at == 33
+}
+
+fn rows_with_values(log: [u8]) -> List<Row> {
+  rows_in(parse_both(log)).filter(row => row.any(value => value is not none))
+}
+
+// Cuts off one more record, at every length, after lines that have all ended.
+fn check_cutting(lines: [u8]) {
+  expected = rows_with_values(lines)
+  next = write(some_records(1))
+  for size in 1..32 { expect rows_with_values(lines + next[..size]) == expected }
+}
+
+test "a cut-off changes no reading of a mangled log's earlier lines" (
+  mishaps: List<Mishap>,
+  cut: u8,
+) {
+  log = mangled_log(mishaps)
+  check_cutting(log[..max(log.size - cut, 0)] + "\n".bytes)
+}
+
+test "nor of a line that lost any stretch of its bytes" {
+  sound = write(some_records(2))
+  from = each(32..63)
+  for to in from..64 { check_cutting(sound[..from] + sound[to..]) }
 }
