@@ -17,6 +17,6 @@
 - A damaged field ends where the next sound field begins, if that's at most six bytes past its usual end. Failing that, it ends with the log, if the log ends in a line feed no further on than that. Otherwise it has its usual width, or as much of that as the log has.
 - A field that's absent, as in a record torn by a power cut, is reported at the offset where it should have begun. That's the log's size if the log ends before it.
 - Stray bytes between two fields, or more than six inside one, count as further damaged fields. So they can split a record over two rows, or make rows with no values, as a blank line does. No sound field is lost by that.
-- A log is cut off if fewer than 32 bytes follow its last record, and they don't end in a line feed. None of those bytes are read or reported as damage.
+- A log is cut off if fewer than 32 bytes follow its last record, with no line feed at their end or after their first six. None of those bytes are read or reported as damage.
 - Lines end in a line feed alone. A carriage return before it damages the wind speed.
 - `T-0000,` is 0. A well-formed value is never refused for being unlikely weather.

@@ -78,6 +78,7 @@ Each core writes its rows straight into the columns, so it has to know how many 
 For any bytes at all, `parse` gives exactly the values and reports that `parse_plain` does, whatever it guessed and however the log was divided. Neither panics or hangs, given enough memory. All that follows holds of both.
 
 - Apart from its gaps, a column holds the number of every sound field of its kind, in order, and nothing else. That leaves out only a cut-off record, which is less than 32 bytes at the end of the log.
+- A cut-off costs no sound field of a line that reached its line feed, however short that line is.
 - A whole sound record has its four values in one row, whatever was lost or added before it.
 - The columns are equally long. Each gap has one report, with its row and field, and nothing else is reported as damage.
 - A report's offset is the first wrong byte from where its field begins, or the log's size if the log ends first. Reports go by row and then by field, and their offsets never go back.
@@ -86,7 +87,7 @@ For any bytes at all, `parse` gives exactly the values and reports that `parse_p
 If no sound field is out of its place, as in a log that has only been cut off, or garbled with noise that spells no field:
 - Every complete record has its own row, and each value or gap there depends only on that field's own bytes.
 - A report on one of those rows points inside the damaged field, at its first wrong byte.
-- If the log ends partway through a record, and not with a line feed, `cut_off_at` is where that record begins.
+- If the log ends partway through a record that has no line feed in it, `cut_off_at` is where that record begins.
 
 promises.stet states these. Your own claims can rest on them, as those in examples/gaps.stet do. Your first `stet prove` then proves the package again, which takes about two minutes.
 

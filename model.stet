@@ -92,7 +92,12 @@ spec fn record_end(log: [u8], start: Int) -> Int {
 
 // Whether what's left of the log from `start` makes a row. If not, it's nothing or it's cut off.
 spec fn makes_row(log: [u8], start: Int) -> Bool {
-  start < log.size and (start + 32 <= log.size or log.last() == '\n')
+  start < log.size
+    and (start + 32 <= log.size or log.last() == '\n' or has_line_feed_from(log, start + 6))
+}
+
+spec fn has_line_feed_from(log: [u8], from: Int) -> Bool {
+  any at in max(from, 0)..log.size { log[at] == '\n' }
 }
 
 // Where a row's record begins. Past the last row, it's where that one ends.

@@ -93,8 +93,7 @@ fn Draft.add_record(edit self, log: [u8], start: Size) -> Size {
     is_draft_of(self, log, rows + Int(makes_row(log, start)))
   }
 
-  // A short last record that still ends its line has lost bytes, but wasn't cut off.
-  if log.size - start < record_size and not ends_its_line(log) {
+  if log.size - start < record_size and not has_own_line_feed(log, start) {
     @cut_off_at = start
     return log.size
   }
@@ -170,6 +169,13 @@ fn end_of_damage(log: [u8], start: Size, field: Field) -> Size {
 }
 
 fn ends_its_line(log: [u8]) -> Bool { log.last() == '\n' }
+
+// A short record that reached its line feed has lost bytes, but wasn't cut off, even if the next
+// one was. A line feed in its first few bytes may be left over from a field that gained some, as
+// with CRLF, and no sound field fits before it. So that only counts if it ends the log.
+fn has_own_line_feed(log: [u8], start: Size) -> Bool {
+  ends_its_line(log) or log[min(start + max_added_bytes, log.size)..].has('\n')
+}
 
 fn begins_sound_field(log: [u8], at: Size) -> Bool {
   require at < log.size

@@ -19,7 +19,7 @@ pub spec fn keeps_promises(readings: Readings, log: [u8]) -> Bool {
   // If it's only been garbled and cut off, every complete record has its own row.
   is_in_place = has_rows_in_place(readings, log)
     and has_reports_in_place(readings, log)
-    and if log.size % 32 != 0 and log[log.size - 1] != '\n' {
+    and if log.size % 32 != 0 and not log[log.size / 32 * 32..].has('\n') {
       readings.cut_off_at == log.size / 32 * 32
     }
 

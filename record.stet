@@ -26,9 +26,8 @@ fn array_of<n, T: Plain>(item: fn(Int) -> T) -> [T; n] {
 
 inline fn Record.is_damaged(self) -> Bool { @wrong_at != [nowhere; 4] }
 
-// A short last record that still ends its line has lost bytes, but wasn't cut off.
 inline fn is_cut_off(log: [u8], start: Size) -> Bool {
-  log.size - start < record_size and not ends_its_line(log)
+  log.size - start < record_size and not has_own_line_feed(log, start)
 }
 
 // 32 bytes of the log, checked and merged as if a record began at `origin`.

@@ -18,7 +18,9 @@ fn load(log: [u8]) -> Readings {
     weatherlog.has_rows_in_place(result, log) and weatherlog.has_reports_in_place(result, log)
   }
 
-  claim if weatherlog.is_in_step(log) and log.size % 32 != 0 and log[log.size - 1] != '\n' {
+  claim if weatherlog.is_in_step(log)
+      and log.size % 32 != 0
+      and not log[log.size / 32 * 32..].has('\n') {
     result.cut_off_at == log.size / 32 * 32
   }
 

@@ -6,7 +6,7 @@ proof fn reading_is_in_place(readings: Readings, log: [u8]) {
   require is_reading_of(readings, log), is_in_step(log), log.size <= 1 << 48
   claim has_rows_in_place(readings, log)
   claim has_reports_in_place(readings, log)
-  claim if log.size % 32 != 0 and log[log.size - 1] != '\n' {
+  claim if log.size % 32 != 0 and not log[log.size / 32 * 32..].has('\n') {
     readings.cut_off_at == log.size / 32 * 32
   }
 

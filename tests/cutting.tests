@@ -43,3 +43,19 @@ test "nor of a line that lost any stretch of its bytes" {
   from = each(32..63)
   for to in from..64 { check_cutting(sound[..from] + sound[to..]) }
 }
+
+test "a line feed that's left over from a wind speed that gained bytes makes no row" {
+  added = each(1..=7)
+  readings = parse_both(concat(["@29980800 T-0215,P101325;W00340", "?".repeat(added), "\n@2998"]))
+  expect readings.row_count() == if added <= 6 { 1 } else { 2 }
+}
+
+test "a line feed in a cut-off record makes a row of it, unless it's in the first six bytes" {
+  var log = write(some_records(2))
+  log.truncate(32 + 20)
+  column = each(0..19)
+  log[32 + column] = '\n'
+  readings = parse_both(log)
+  expect readings.row_count() == if column < 6 { 1 } else { 2 }
+  expect readings.cut_off_at == if column < 6 { 32 } else { none }
+}
