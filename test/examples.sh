@@ -54,3 +54,9 @@ diff /dev/null "$folder/printed"
 "$folder/chart" > "$folder/printed"
 test "$(grep -c '^2008-01-.*█$' "$folder/printed")" = 14
 test "$(grep -c '^row .* has a damaged' "$folder/printed")" = 3
+
+# Given two logs, as a shell's *.log can, it refuses them and draws nothing.
+status=0
+"$folder/chart" "$folder/log" "$folder/log" > "$folder/printed" 2> /dev/null || status=$?
+diff /dev/null "$folder/printed"
+test "$status" = 2
