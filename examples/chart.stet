@@ -1,5 +1,6 @@
 // Draws each day's range of temperatures, from the log file that it's given or from a made-up one.
 
+import cli
 import io
 import sample
 import weatherlog { Readings }
@@ -9,9 +10,17 @@ const minutes_per_day = 1440
 // A day's lowest and highest temperatures, in hundredths of a degree.
 data Range { low: Int, high: Int }
 
+// Draws each day's range of temperatures in a weather log.
+data Options {
+  file: cli.File?,  // the log to draw, in place of a made-up one
+}
+
+Options is cli.Cli { file as "FILE" }
+
 fn main() {
-  log = if Env.args() is [file] {
-    io.read("{file}")
+  options = cli.read<Options>("chart")
+  log = if options.file is some(file) {
+    io.read(file.path())
   } else {
     sample.make(14 * minutes_per_day, 3).log
   }
