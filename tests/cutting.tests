@@ -59,3 +59,18 @@ test "a line feed in a cut-off record makes a row of it, unless it's in the firs
   expect readings.row_count() == if column < 6 { 1 } else { 2 }
   expect readings.cut_off_at == if column < 6 { 32 } else { none }
 }
+
+test "a damaged last field can take in the first bytes of a cut-off record" {
+  log = "@29980800 T-0215,P101325;W00\n@2998"
+  for size in 30..=log.size {
+    readings = parse_both(log[..size])
+    expect readings.column(:pressure) == [101_325] and not readings.is_settled()
+    expect readings.cut_off_at == if size <= 32 { none } else { 32 }
+  }
+}
+
+test "a torn record is part of the cut-off if fewer than 32 bytes are left" {
+  log = "@29980800 T-0215,P1@29980801 T+0"
+  expect parse_both(log[..31]).row_count() == 0 and parse_both(log[..31]).cut_off_at == 0
+  expect parse_both(log).row_count() == 1 and parse_both(log).cut_off_at == 19
+}

@@ -79,6 +79,19 @@ test "stray bytes between records make rows with no values" {
   expect readings.damage.size == 4 * (readings.row_count() - records.size)
 }
 
+test "a stray byte between two fields splits their record over two rows" {
+  records = some_records(3)
+  sound = write(records)
+  index = each(1..4)
+  at = 32 + bounds[index]
+  var expected = rows_for(records)
+  expected.insert(1, copy expected[1])
+  expected[1][index..].fill(none)
+  expected[2][..index].fill(none)
+  readings = parse_both(concat([sound[..at], "?", sound[at..]]))
+  expect rows_in(readings) == expected and readings.damage.size == 4
+}
+
 test "a gap loses the fields that it touches, keeps the rest and invents none" {
   records = some_records(6)
   sound = write(records)
