@@ -39,7 +39,7 @@ A record is a line of 32 bytes, with four fields. A field is *sound* if it has e
 | `:pressure` | `P101325;` | 101325 | 1013.25 hPa |
 | `:wind` | `W00340` and a line feed | 340 | 3.40 km/h |
 
-If bytes are lost or added, the parser gets back in step at the next sound field. There's no checksum, so a digit that turned into another digit can't be noticed. NOTES.md has the finer rules.
+If bytes are lost or added, the parser gets back in step at the next sound field. That can split a record over two rows, or put the ends of two records in one. There's no checksum, so it can't notice a digit that turned into another digit, or a gap of a multiple of 32 bytes. NOTES.md has the finer rules.
 
 ## Following a growing log
 Parse from where you got to, and ask `readings.is_settled()`.
@@ -93,11 +93,13 @@ promises.stet states these. Your own claims can rest on them, as those in exampl
 
 ### Where the proofs stop
 - Where a field begins after bytes were lost or added is defined by model.stet, and both parsers are proved to follow it. That it says what NOTES.md does is only tested.
+- So after a slip, nothing promises that a damaged record's sound fields share a row, or that a row with a gap comes from just one record. A gap, and its report, may stand for a sound field that's in the row beside it.
 - They show that `parse` ends, and not how soon, or how much memory it takes.
 - They take Stet's compiler and library as right, and so that work on several cores gives what it would on one. test/load.sh and test/trial.sh run the real threads and vector instructions on large logs.
 
 ## What's only tested
 - That a lost byte, up to six added inside a field, or a tear leaves the rest of its own record in one row.
+- That a cut-off leaves the readings of earlier lines in the same rows, after a slip.
 - That the guess at the row count is right for an ordinary log. A wrong one only costs time.
 - Each field's `decimal_places` and `unit`.
 - The made-up logs, the chart and this page's example.

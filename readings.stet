@@ -19,7 +19,8 @@ pub type Readings {
   pub readonly damage: List<Damage> = [],
 
   // If the log ends partway through a record, the offset at which that record begins. It has no
-  // row, so a program that follows a growing log can go on from here, if `is_settled()`.
+  // row, so a program that follows a growing log can go on from here, if `is_settled()`. If not,
+  // the last row's end is a guess, so this can be a few bytes out, or none.
   pub readonly cut_off_at: Size? = none,
 } where 4 * rows <= cells.size
 
