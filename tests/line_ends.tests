@@ -1,7 +1,7 @@
 // Logs whose lines end in a carriage return and a line feed, or in a mix of that and a line feed.
 
 import weatherlog { Damage }
-import ./logs { Row, parse_both, rows_in }
+import ./logs { Record, Row, field_at, parse_both, rows_for, rows_in, write }
 
 const first: Row = [100, -215, 101_325, 340]
 const second: Row = [101, -214, 101_326, 341]
@@ -31,4 +31,67 @@ test "a carriage return with no line feed is a wrong byte" {
   readings = parse_both("@00000100 T-0215,P101325;W00340\r@00000101 T-0214,P101326;W00341\n")
   expect rows_in(readings) == [windless, second] and readings.cut_off_at is none
   expect readings.damage == [Damage { row: 0, field: :wind, offset: 31 }]
+}
+
+// A record, how its line ends, and which of its digits are garbled into what.
+data Line { record: Record, has_return: Bool, garbles: List<(u8, u8)> }
+
+const digit_columns = List
+  .filled_by(32, column => column)
+  .filter(column => "@00000000 T+0000,P000000;W00000\n"[column] == '0')
+
+// Half of all noise is a byte that means something to the parser.
+fn noise(column: Int, drawn: u8) -> u8 {
+  telling = "\r\n\r\n@TPW ,;-"
+  byte = if drawn % 2 == 0 { telling[drawn / 2 % telling.size] } else { drawn }
+
+  // Only a time's first two digits have room after them to spell a field.
+  if byte.is_digit() or (column <= 2 and "TPW".bytes.has(byte)) { '?' } else { byte }
+}
+
+// Returns a line's bytes, and the columns that were garbled, in order.
+fn garble(line: Line) -> (List<u8>, List<Int>) {
+  var bytes = write([line.record]), columns = List<Int>()
+  for (place, drawn) in line.garbles {
+    column = digit_columns[place % digit_columns.size]
+    bytes[column] = noise(column, drawn)
+    columns.push(column)
+  }
+
+  if line.has_return { bytes.insert(31, '\r') }
+  (bytes, columns.sorted())
+}
+
+fn log_of(lines: [Line]) -> List<u8> { lines.flat_map(line => garble(line).0) }
+
+test "however its lines end, a garbled log loses just its garbled fields" (lines: List<Line>) {
+  var log = List<u8>(), expected = rows_for(lines.map(line => line.record)), damage = List<Damage>()
+  for row, line in lines {
+    (bytes, columns) = garble(line)
+    for column in columns {
+      field = field_at(column)
+      if expected[row][Int(field)] is none { continue }
+      expected[row][Int(field)] = none
+      damage.push(Damage { row, field, offset: log.size + column })
+    }
+
+    log.extend(bytes)
+  }
+
+  readings = parse_both(log)
+  expect rows_in(readings) == expected
+  expect readings.damage == damage and readings.cut_off_at is none
+}
+
+test "and it has the rows that it would with line feeds, wherever its last record is cut off" (
+  lines: List<Line>,
+  last: Line,
+) {
+  ended = log_of(lines)
+  plain = log_of(lines.map(line => Line { ..line, has_return: false }))
+  (cut, _) = garble(last)
+  for size in 0..cut.size {
+    expect rows_in(parse_both(ended + cut[..size]))
+      == rows_in(parse_both(plain + cut[..min(size, 31)]))
+  }
 }
