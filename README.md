@@ -30,14 +30,14 @@ cut off at byte 64
 `readings.column(:temperature)` lends a whole column as an `[i32]`. It has `weatherlog.missing` wherever `get` returns none, so leave that out of a chart. `parse_plain` is the parser that reads one character at a time.
 
 ## The log
-A record is a line of 32 bytes, with four fields. A field is *sound* if it has exactly this form, and *damaged* otherwise.
+A record is a line of 32 bytes, with four fields. It ends in a line feed, or in a carriage return and a line feed (CRLF), which makes it 33. One log may mix the two, and offsets count every byte. A field is *sound* if it has exactly this form, and *damaged* otherwise.
 
 | Field | Text | Integer | Meaning |
 |-|-|-:|-|
 | `:time` | `@29980800` and a space | 29980800 | minutes since 1970 UTC |
 | `:temperature` | `T-0215,` or `T+0215,` | -215 or 215 | ∓2.15 °C |
 | `:pressure` | `P101325;` | 101325 | 1013.25 hPa |
-| `:wind` | `W00340` and a line feed | 340 | 3.40 km/h |
+| `:wind` | `W00340` and the line end | 340 | 3.40 km/h |
 
 If bytes are lost or added, the parser gets back in step at the next sound field. That can split a record over two rows, or put the ends of two records in one. There's no checksum, so it can't notice a digit that turned into another digit, or a gap of a multiple of 32 bytes. NOTES.md has the finer rules.
 
@@ -46,7 +46,7 @@ Parse from where you got to, and ask `readings.is_settled()`.
 - If it's true, those rows are final. Next time, go on from `cut_off_at`, or from the end if that's none. Rows and offsets count from the start of the bytes that you passed.
 - If it's false, the last row is damaged, and where it ends can depend on bytes that are yet to come. Next time, parse from the same place, and replace these rows. Going on regardless could lose a sound field, or add an empty row.
 
-While a sensor is dead, or if lines end in CRLF, every row is damaged. So each look then reads that whole stretch again.
+While a sensor is dead, every row is damaged. So each look then reads that whole stretch again.
 
 ## Try it
     stet build src/trial/main.stet -o tmp/trial && tmp/trial

@@ -48,3 +48,10 @@ test "a log with more sections than halving can separate is read rightly" {
   expect survey(log, sizes).size > 2 << max_halvings
   expect parse_with(log, sizes) == parse_plain(log)
 }
+
+test "no section begins at a record that's cut off after its carriage return" {
+  log = write(some_records(3)).replace("\n", "\r\n")[..98]
+  for section in 1..=log.size {
+    expect parse_with(log, Sizes { section, leap: 2 }) == parse_plain(log)
+  }
+}

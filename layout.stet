@@ -7,12 +7,13 @@
 
 part of weatherlog
 
-// The size of a record in bytes, with its line feed.
+// The size of a record in bytes, with its line feed. A carriage return before that adds one.
 pub const record_size = 32
 
 // A record's fields, in the order that they're written. In a pattern, # stands for a digit, ~ for
-// a plus or a minus, and any other character for itself. A field's value is in its `unit` once the
-// decimal point is moved left by `decimal_places`.
+// a plus or a minus, and any other character for itself. The line feed may have a carriage return
+// before it. A field's value is in its `unit` once the decimal point is moved left by
+// `decimal_places`.
 pub table Field | pattern: Str | decimal_places: Int | unit: Str {
   time          | "@######## " | 0                   | "minutes since 1970 UTC"
   temperature   | "T~####,"    | 2                   | "°C"
@@ -29,6 +30,20 @@ fn fits(byte: u8, wanted: u8) -> Bool {
     '~' => byte == '+' or byte == '-'
     else => byte == wanted
   }
+}
+
+inline fn is_crlf_at(log: [u8], at: Int) -> Bool {
+  claim result == has_crlf(log, at)
+
+  0 <= at < log.size - 1 and log[at] == '\r' and log[at + 1] == '\n'
+}
+
+// Where a field that begins at `start` ends, unless it has lost or gained bytes.
+fn usual_end_of(log: [u8], start: Size, field: Field) -> Int {
+  claim result == start + usual_width(log, start, field)
+
+  end = start + field.pattern.size
+  if field == :wind and is_crlf_at(log, end - 1) { end + 1 } else { end }
 }
 
 // Reads the field that should begin at `start`. If the log ends inside it, the end is what's wrong.
@@ -54,7 +69,11 @@ fn read_field(log: [u8], start: Size, field: Field) -> Content {
     invariant is_negative == (field == :temperature and index > 1 and log[start + 1] == '-')
 
     at = start + index
-    if at == log.size or not fits(log[at], wanted) { return :wrong_at(at) }
+    if at == log.size or not fits(log[at], wanted) {
+      if wanted == '\n' and is_crlf_at(log, at) { break }
+      return :wrong_at(at)
+    }
+
     if wanted == '#' { magnitude = magnitude * 10 + Int(log[at] - '0') }
     if wanted == '~' { is_negative = log[at] == '-' }
   }

@@ -10,6 +10,7 @@ test read_field {
   "T-0000,", 0, :temperature   => :number(0)
   "..P101325;..", 2, :pressure => :number(101_325)
   "W00340\n", 0, :wind         => :number(340)
+  "W00340\r\n", 0, :wind       => :number(340)
 }
 
 test "a field is refused at its first wrong byte" {
@@ -20,7 +21,9 @@ test "a field is refused at its first wrong byte" {
   expect read_field("P-01325;", 0, :pressure) == :wrong_at(1)
   expect read_field("W  340\n", 0, :wind) == :wrong_at(1)
   expect read_field("W#####\n", 0, :wind) == :wrong_at(1)
-  expect read_field("W00340\r\n", 0, :wind) == :wrong_at(6)
+  expect read_field(each("W00340\r", "W00340\r\r\n", "W00340\r@"), 0, :wind) == :wrong_at(6)
+  expect read_field("W0034\r\n", 0, :wind) == :wrong_at(5)
+  expect read_field("P101325\r\n", 0, :pressure) == :wrong_at(7)
   expect read_field("P101325;", 0, :wind) == :wrong_at(0)
 }
 

@@ -3,12 +3,28 @@
 
 part of weatherlog
 
+// How wide a field is if its line ends in a line feed alone.
 pub spec fn width(field: Field) -> Int {
   match field {
     :time => 10
     :temperature | :wind => 7
     :pressure => 8
   }
+}
+
+pub spec fn has_crlf(log: [u8], at: Int) -> Bool {
+  0 <= at and at + 2 <= log.size and log[at] == '\r' and log[at + 1] == '\n'
+}
+
+// How wide the field at `at` is, sound or damaged, unless it has lost or gained bytes.
+pub spec fn usual_width(log: [u8], at: Int, field: Field) -> Int {
+  if field == :wind and has_crlf(log, at + 6) { 8 } else { width(field) }
+}
+
+// How many of a log's bytes count toward the 32 that make a row. A carriage return at its end may
+// be half of a line end.
+pub spec fn counted_size(log: [u8]) -> Int {
+  if log.last() == '\r' { log.size - 1 } else { log.size }
 }
 
 spec fn are_digits(log: [u8], from: Int, to: Int) -> Bool {
@@ -26,7 +42,9 @@ pub spec fn is_sound(log: [u8], at: Int, field: Field) -> Bool {
       and are_digits(log, at + 2, at + 6)
       and log[at + 6] == ','
     :pressure => log[at] == 'P' and are_digits(log, at + 1, at + 7) and log[at + 7] == ';'
-    :wind => log[at] == 'W' and are_digits(log, at + 1, at + 6) and log[at + 6] == '\n'
+    :wind => log[at] == 'W'
+      and are_digits(log, at + 1, at + 6)
+      and (log[at + 6] == '\n' or has_crlf(log, at + 6))
   }
 }
 
@@ -94,6 +112,7 @@ spec fn spelled_in_record(log: [u8], at: Int, field: Field) -> Int {
   spelled(log, at + place(field), field)
 }
 
-pub spec fn are_sound_records(log: [u8], start: Int, count: Int) -> Bool {
-  every record in 0..count { is_sound_record(log, start + 32 * record) }
+// A sound record of just 32 bytes, which is what the code for blocks reads.
+spec fn is_block_record(log: [u8], at: Int) -> Bool {
+  is_sound_record(log, at) and log[at + 31] == '\n'
 }

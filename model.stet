@@ -35,7 +35,7 @@ spec fn first_wrong_column(log: [u8], origin: Int, from: Int, to: Int) -> Int {
   first_wrong_column(log, origin, from + 1, to)
 }
 
-// The offset of the first wrong byte of a field that should begin at `start`.
+// The offset of the first wrong byte of a damaged field that should begin at `start`.
 pub spec fn first_wrong(log: [u8], start: Int, field: Field) -> Int {
   origin = start - place(field)
   origin + first_wrong_column(log, origin, place(field), place(field) + width(field))
@@ -61,11 +61,11 @@ spec fn field_end(log: [u8], start: Int, field: Field) -> Int {
   opaque
 
   claim if start <= log.size { start <= result <= log.size }
-  claim result <= start + width(field) + 6
-  claim if is_sound(log, start, field) { result == start + width(field) }
+  claim result <= start + usual_width(log, start, field) + 6
+  claim if is_sound(log, start, field) { result == start + usual_width(log, start, field) }
   claim if result == start < log.size { is_any_sound(log, start) }
 
-  usual_end = start + width(field)
+  usual_end = start + usual_width(log, start, field)
   if is_sound(log, start, field) { return usual_end }
   next = next_sound(log, start, usual_end + 7)
   if next <= usual_end + 6 { return next }
@@ -93,7 +93,9 @@ spec fn record_end(log: [u8], start: Int) -> Int {
 // Whether what's left of the log from `start` makes a row. If not, it's nothing or it's cut off.
 spec fn makes_row(log: [u8], start: Int) -> Bool {
   start < log.size
-    and (start + 32 <= log.size or log.last() == '\n' or has_line_feed_from(log, start + 6))
+    and (start + 32 <= counted_size(log)
+      or log.last() == '\n'
+      or has_line_feed_from(log, start + 6))
 }
 
 spec fn has_line_feed_from(log: [u8], from: Int) -> Bool {

@@ -93,7 +93,7 @@ fn Draft.add_record(edit self, log: [u8], start: Size) -> Size {
     is_draft_of(self, log, rows + Int(makes_row(log, start)))
   }
 
-  if log.size - start < record_size and not has_own_line_feed(log, start) {
+  if not has_record_size(log, start) and not has_own_line_feed(log, start) {
     @cut_off_at = start
     return log.size
   }
@@ -133,7 +133,7 @@ fn Draft.add_field(edit self, log: [u8], start: Size, row: Size, field: Field) -
   match read_field(log, start, field) {
     :number(value) => {
       @columns[Int(field)].push(value)
-      start + field.pattern.size
+      usual_end_of(log, start, field)
     }
     :wrong_at(offset) => {
       @columns[Int(field)].push(missing)
@@ -156,7 +156,7 @@ fn end_of_damage(log: [u8], start: Size, field: Field) -> Size {
   claim start <= result <= log.size
   claim if not is_sound(log, start, field) { result == field_end(log, start, field) }
 
-  usual_end = start + field.pattern.size
+  usual_end = usual_end_of(log, start, field)
   latest_end = usual_end + max_added_bytes
   for at in start..min(latest_end + 1, log.size) {
     // An importer proves this again without proofs/found, so it mustn't need a long search.
@@ -168,11 +168,20 @@ fn end_of_damage(log: [u8], start: Size, field: Field) -> Size {
   if log.size <= latest_end and ends_its_line(log) { log.size } else { min(usual_end, log.size) }
 }
 
+// Whether a record's worth of bytes follows `start`. A carriage return at the log's end doesn't
+// count, since its line feed may be yet to come.
+inline fn has_record_size(log: [u8], start: Size) -> Bool {
+  claim result == (start + 32 <= counted_size(log))
+
+  left = log.size - start
+  left > record_size or (left == record_size and log.last() != '\r')
+}
+
 fn ends_its_line(log: [u8]) -> Bool { log.last() == '\n' }
 
 // A short record that reached its line feed has lost bytes, but wasn't cut off, even if the next
-// one was. A line feed in its first few bytes may be left over from a field that gained some, as
-// with CRLF, and no sound field fits before it. So that only counts if it ends the log.
+// one was. A line feed in its first few bytes may be left over from a field that gained some,
+// and no sound field fits before it. So that only counts if it ends the log.
 fn has_own_line_feed(log: [u8], start: Size) -> Bool {
   ends_its_line(log) or log[min(start + max_added_bytes, log.size)..].has('\n')
 }

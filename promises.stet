@@ -9,7 +9,7 @@ pub spec fn keeps_promises(readings: Readings, log: [u8]) -> Bool {
   has_true_values = has_just_sound_values(readings, log)
     and keeps_records_whole(readings, log)
     and keeps_ended_lines(readings, log)
-    and if readings.cut_off_at is some(end) { log.size - 32 < end < log.size }
+    and if readings.cut_off_at is some(end) { counted_size(log) - 32 < end < log.size }
 
   // Each gap is reported once, at its first wrong byte and in the log's order.
   has_true_reports = reports_just_gaps(readings)
@@ -19,9 +19,7 @@ pub spec fn keeps_promises(readings: Readings, log: [u8]) -> Bool {
   // If it's only been garbled and cut off, every complete record has its own row.
   is_in_place = has_rows_in_place(readings, log)
     and has_reports_in_place(readings, log)
-    and if log.size % 32 != 0 and not log[log.size / 32 * 32..].has('\n') {
-      readings.cut_off_at == log.size / 32 * 32
-    }
+    and has_cut_off_in_place(readings, log)
 
   has_true_values and has_true_reports and if is_in_step(log) { is_in_place }
 }
@@ -114,28 +112,49 @@ pub spec fn is_row_of(readings: Readings, row: Int, log: [u8], at: Int) -> Bool 
     }
 }
 
+// Where a line begins, if the log has lost or gained no bytes. Each has 32, or 33 with a CRLF.
+pub spec fn line_start(log: [u8], line: Int) -> Int {
+  decreases max(line, 0)
+  claim 32 * max(line, 0) <= result <= 33 * max(line, 0)
+
+  if line <= 0 { return 0 }
+  previous = line_start(log, line - 1)
+  previous + if has_crlf(log, previous + 31) { 33 } else { 32 }
+}
+
+pub spec fn is_complete(log: [u8], line: Int) -> Bool {
+  line_start(log, line) + 32 <= counted_size(log)
+}
+
 // No sound field is out of its place. That's so of a log that's been garbled but has lost or gained
-// no bytes, unless the noise itself spells a field.
+// no bytes, unless the noise itself spells a field, or makes or breaks a CRLF at a line's end.
 pub spec fn is_in_step(log: [u8]) -> Bool {
-  every at in 0..log.size {
-    every field: Field {
-      if is_sound(log, at, field) { at % 32 == place(field) }
+  every line in 0..log.size {
+    every at in line_start(log, line)..line_start(log, line + 1) {
+      every field: Field {
+        if is_sound(log, at, field) { at == line_start(log, line) + place(field) }
+      }
     }
   }
 }
 
 // That asks nothing that an undamaged log doesn't meet.
 pub proof fn a_sound_log_is_in_step(log: [u8]) {
-  require log.size % 32 == 0, are_sound_records(log, 0, log.size / 32)
+  require every line in 0..log.size {
+    line_start(log, line) >= log.size or is_sound_record(log, line_start(log, line))
+  }
+
   claim is_in_step(log)
 }
 
 // Every complete record has its own row, where each cell depends only on the bytes in its own
 // place.
 pub spec fn has_rows_in_place(readings: Readings, log: [u8]) -> Bool {
-  log.size / 32 <= readings.row_count() and every field: Field {
-    every row in 0..log.size / 32 {
-      readings.column(field)[row] == cell_at(log, 32 * row + place(field), field)
+  every row in 0..log.size {
+    if is_complete(log, row) {
+      row < readings.row_count() and every field: Field {
+        readings.column(field)[row] == cell_at(log, line_start(log, row) + place(field), field)
+      }
     }
   }
 }
@@ -143,10 +162,20 @@ pub spec fn has_rows_in_place(readings: Readings, log: [u8]) -> Bool {
 // Each report on a complete record points inside its own field, at the first wrong byte there.
 pub spec fn has_reports_in_place(readings: Readings, log: [u8]) -> Bool {
   every damage in readings.damage {
-    start = 32 * damage.row + place(damage.field)
-    damage.row >= log.size / 32
+    start = line_start(log, damage.row) + place(damage.field)
+    not is_complete(log, damage.row)
       or (start <= damage.offset < start + width(damage.field)
         and damage.offset == first_wrong(log, start, damage.field))
+  }
+}
+
+// If the log ends partway through a record that has no line feed, that's where it's cut off.
+pub spec fn has_cut_off_in_place(readings: Readings, log: [u8]) -> Bool {
+  every line in 0..log.size {
+    start = line_start(log, line)
+    if start < log.size and not is_complete(log, line) and not log[start..].has('\n') {
+      readings.cut_off_at == start
+    }
   }
 }
 

@@ -26,8 +26,11 @@ fn array_of<n, T: Plain>(item: fn(Int) -> T) -> [T; n] {
 
 inline fn Record.is_damaged(self) -> Bool { @wrong_at != [nowhere; 4] }
 
+// A block couldn't have held this record, so it isn't worth trying one for the next.
+inline fn Record.is_unusual(self) -> Bool { @is_damaged() or @size != record_size }
+
 inline fn is_cut_off(log: [u8], start: Size) -> Bool {
-  log.size - start < record_size and not has_own_line_feed(log, start)
+  not has_record_size(log, start) and not has_own_line_feed(log, start)
 }
 
 // 32 bytes of the log, checked and merged as if a record began at `origin`.
@@ -46,7 +49,7 @@ inline fn Frame.at(log: [u8], origin: Int) -> Frame {
 inline fn read_record(log: [u8], start: Size) -> Record {
   require start < log.size
   claim is_record_at(result, log, start)
-  claim 0 < result.size <= 56
+  claim 0 < result.size <= 57
 
   // A loop here wouldn't be unrolled, and would keep the fields in memory.
   var frame = Frame.at(log, start)
@@ -54,10 +57,13 @@ inline fn read_record(log: [u8], start: Size) -> Record {
   temperature = frame.take_field(log, start, 1)
   pressure = frame.take_field(log, start, 2)
   wind = frame.take_field(log, start, 3)
+
+  // A damaged wind has moved the frame to its own end. A sound one may have a byte past the frame.
+  has_return = wind.1 == nowhere and log[frame.origin + record_size - 1] == '\r'
   Record {
     cells: [time.0, temperature.0, pressure.0, wind.0],
     wrong_at: [time.1, temperature.1, pressure.1, wind.1],
-    size: frame.origin + record_size - start,
+    size: frame.origin + record_size + Int(has_return) - start,
   }
 }
 
@@ -68,12 +74,17 @@ inline fn Frame.take_field(edit self, log: [u8], start: Size, field: Int) -> (i3
   spec at = old @origin + place(kind)
   proved require 0 <= field < 4 and is_frame_of(self, log)
   proved require start <= at <= min(start + 16 * field, log.size)
-  claim is_frame_of(self, log) and @origin + place(kind) + width(kind) == field_end(log, at, kind)
+  claim is_frame_of(self, log)
+    and if is_sound(log, at, kind) {
+      @origin == old @origin
+    } else {
+      @origin + place(kind) + width(kind) == field_end(log, at, kind)
+    }
+
   claim result.0 == cell_at(log, at, kind) and result.1 == wrong_place(log, start, at, kind)
   claim (result.1 == nowhere) == is_sound(log, at, kind)
 
-  proof field_bits_decide(@wrong_bytes, log, @origin, field)
-  wrong = @wrong_bytes & field_bits[field]
+  wrong = wrong_in_field(@wrong_bytes, log, @origin, field)
   if wrong == 0 { return (@numbers[field], nowhere) }
 
   wrong_at = u8(@origin + wrong.trailing_zeros() - start)
@@ -88,7 +99,8 @@ inline fn find_end_of_damage(log: [u8], start: Int, field: Int) -> Int {
   proved require 0 <= field < 4 and 0 <= start <= log.size and not is_sound(log, start, kind)
   claim result == field_end(log, start, kind) by { unfold field_end(log, start, kind) }
 
-  width = places[field + 1] - places[field]
+  has_return = field == 3 and is_crlf_at(log, start + places[4] - places[3] - 1)
+  width = places[field + 1] - places[field] + Int(has_return)
   bytes = bytes_at(log, start)
   var candidates = u64(masks.bitmask_x32(k => is_letter(bytes[k])))
   candidates &= (u64(2) << (width + max_added_bytes)) - 1
@@ -137,9 +149,26 @@ inline fn is_sound_at(log: [u8], at: Int, field: Int) -> Bool {
 
   origin = at - places[field]
   digits = digits_at(log, origin)
-  wrong = wrong_bytes(digits)
-  proof field_bits_decide(wrong, log, origin, field)
-  wrong & field_bits[field] == 0
+  proof faults_mark_wrong_bytes(digits, log, origin)
+  wrong_in_field(wrong_bytes(digits), log, origin, field) == 0
+}
+
+// Returns one field's share of the wrong bytes of the record at `origin`. A wind speed has none if
+// it only seems wrong because its line ends in CRLF.
+inline fn wrong_in_field(mask: u32, log: [u8], origin: Int, field: Int) -> u32 {
+  spec kind = nth_field(field)
+  spec at = origin + place(kind)
+  proved require 0 <= field < 4 and -32 <= origin <= log.size
+  proved require marks_wrong_bytes(mask, log, origin)
+  claim (result == 0) == is_sound(log, at, kind)
+  claim if result != 0 {
+    origin + result.trailing_zeros() == first_wrong(log, at, kind)
+  }
+
+  proof field_bits_decide(mask, log, origin, field)
+  wrong = mask & field_bits[field]
+  last = record_size - 1
+  if field == 3 and wrong == u32(1) << last and is_crlf_at(log, origin + last) { 0 } else { wrong }
 }
 
 inline fn is_letter(byte: u8) -> Bool {
@@ -181,7 +210,7 @@ inline fn digits_at(log: [u8], start: Int) -> Bytes32 {
   digits
 }
 
-// Returns a bit for each wrong byte of a record.
+// Returns a bit for each wrong byte of a record that should end in a line feed alone.
 inline fn wrong_bytes(digits: Bytes32) -> u32 {
   claim every k in 0..32 { has_bit(result, k) == (fault(digits[k], k) != 0) }
 

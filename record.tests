@@ -1,11 +1,10 @@
-const line = "@29980800 T-0215,P101325;W00340\n"
-
 test "a record is read as the plain parser reads it, whatever is put in at any place" {
-  added = each("", "?", "@", "W", "??????", "???????", "T+0001,", "P000002;", "W00003\n")
+  line = "@29980800 T-0215,P101325;W00340" + each("\n", "\r\n")
+  added = each("", "?", "\r", "@", "W", "??????", "???????", "T+0001,", "P000002;", "W00003\n")
   (before, after) = (each("", line), each("", "\n", line))
-  for from in 0..32 {
-    for lost in [0, 1, 7, 32 - from] {
-      log = concat([before, line[..from], added, line[min(from + lost, 32)..], after])
+  for from in 0..line.size {
+    for lost in [0, 1, 7, line.size - from] {
+      log = concat([before, line[..from], added, line[min(from + lost, line.size)..], after])
       if before.size == log.size or is_cut_off(log, before.size) { continue }
       var plain = Draft.with_room_for(0)
       record = read_record(log, before.size)

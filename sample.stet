@@ -72,10 +72,15 @@ fn write_field(edit log: List<u8>, field: Field, value: Int) {
   }
 }
 
-// It's never a digit or a sign, which could leave the field well formed.
+// It's never a digit or a sign, which could leave the field well formed. Nor is it a carriage
+// return in place of the line feed, which could pass for half of a line end.
 fn wrong_byte(edit rng: random.Rng, original: u8) -> u8 {
   choices = List.filled_by(256, n => u8(n)).filter(byte => {
-    byte != original and not byte.is_digit() and byte != '+' and byte != '-'
+    byte != original
+      and not byte.is_digit()
+      and byte != '+'
+      and byte != '-'
+      and not (original == '\n' and byte == '\r')
   })
 
   choices[rng.below(choices.size)]

@@ -13,3 +13,10 @@ test "a made-up log reads as it says it will" (count: u8, garbled: u8, seed: Int
     }
   }
 }
+
+test "noise never cuts off a made-up log's last record" {
+  for seed in 0..2000 {
+    var rng = random.new(seed)
+    expect wrong_byte(edit rng, '\n') != '\r'
+  }
+}

@@ -72,7 +72,7 @@ simd fn Section.read_into(
   claim has_cells(times, temperatures, pressures, winds, log, first, min(@rows, room))
 
   end = @end
-  var at = @start, row: Size = 0, runs = List<Run>(), is_after_damage = false
+  var at = @start, row: Size = 0, runs = List<Run>(), is_after_unusual = false
   proof rows_before_grows(log, at, end)
   proof no_runs_yet(log, first)
   loop {
@@ -82,7 +82,7 @@ simd fn Section.read_into(
     decreases last - row
 
     spec row_before = row
-    while not is_after_damage and at + block_size <= end and row + block_records <= times.size {
+    while not is_after_unusual and at + block_size <= end and row + block_records <= times.size {
       invariant at == row_start(log, first + row) and first + row <= last and row_before <= row
       invariant has_cells(times, temperatures, pressures, winds, log, first, row)
       invariant lists_damage(runs, log, first, row)
@@ -123,9 +123,9 @@ simd fn Section.read_into(
     pressures[row] = record.cells[2]
     winds[row] = record.cells[3]
     prove has_cells(times, temperatures, pressures, winds, log, first, row + 1)
-    is_after_damage = record.is_damaged()
+    is_after_unusual = record.is_unusual()
     spec earlier_runs = runs
-    if is_after_damage {
+    if record.is_damaged() {
       add_to_runs(edit runs, record, row, at)
       proof record_is_added(earlier_runs, runs, record, log, first, row)
     } else {
@@ -133,7 +133,9 @@ simd fn Section.read_into(
     }
 
     (at, row) = (at + record.size, row + 1)
-    if not is_after_damage or record.size != record_size or not is_repeated(log, at - record_size) {
+    if not record.is_damaged()
+        or record.size != record_size
+        or not is_repeated(log, at - record_size) {
       continue
     }
 
@@ -243,7 +245,7 @@ inline fn difference(a: Bytes32, b: Bytes32) -> Bytes32 {
 }
 
 inline fn add_to_runs(edit runs: List<Run>, record: Record, row: Size, start: Size) {
-  proved require record.size <= 56 and row < 1 << 48
+  proved require record.size <= 57 and row < 1 << 48
   claim is_added(old runs, runs, record, row, start) and ends_with_run_of(runs, record, row + 1)
 
   if edit runs.last() is some(run)
@@ -270,7 +272,7 @@ simd fn count_rows(log: [u8], start: Size, end: Size) -> (Size, Size) {
 
   claim result.0 <= max(end - start, 0)
 
-  var at = start, rows: Size = 0, is_after_damage = false
+  var at = start, rows: Size = 0, is_after_unusual = false
   loop {
     invariant rows <= at - start and rows <= max(end - start, 0)
 
@@ -278,7 +280,7 @@ simd fn count_rows(log: [u8], start: Size, end: Size) -> (Size, Size) {
     invariant if is_at_row { at == row_start(log, first + rows) and first + rows <= last }
     decreases max(end - at, 0)
 
-    while not is_after_damage and at + block_size <= end {
+    while not is_after_unusual and at + block_size <= end {
       invariant if is_at_row { at == row_start(log, first + rows) and first + rows <= last }
 
       prefetch_block(log, at)
@@ -297,7 +299,7 @@ simd fn count_rows(log: [u8], start: Size, end: Size) -> (Size, Size) {
     if at >= end or is_cut_off(log, at) { return (rows, at) }
     log.prefetch(at + prefetch_distance)
     record = read_record(log, at)
-    is_after_damage = record.is_damaged()
+    is_after_unusual = record.is_unusual()
     (at, rows) = (at + record.size, rows + 1)
   }
 }

@@ -18,7 +18,7 @@ test "a dead sensor's records make one run, and pass the check for a block of th
 }
 
 test "the same damage in many records reads as it does in one" {
-  text = each("-----", "\0".repeat(32), "W", "@", "T+0001,", "W00003\n")
+  text = each("-----", "\r\n", "\0".repeat(32), "W", "@", "T+0001,", "W00003\n")
   for column in 0..32 {
     log = stuck_log(column, text, 1, 20)
     expect parse(log) == parse_plain(log)
@@ -42,4 +42,11 @@ test "a byte that has the same fault as a misplaced letter is that letter" {
       for k in 0..32 { expect others[k] != faults[k] }
     }
   }
+}
+
+test "a dead sensor's records are read rightly where their lines start to end in CRLF" {
+  dead = stuck_log(each(0, 26), "-----", 0, 32)
+  at = each(1..24) * 32
+  log = dead[..at] + dead[at..].replace("\n", "\r\n")
+  expect parse(log) == parse_plain(log) and parse(log).row_count() == 32
 }

@@ -116,7 +116,7 @@ inline fn time_at(log: [u8], at: Size) -> Int? {
   claim (result is not none) == has_sure_start(log, at)
   claim if result is some(time) { 0 <= time <= 99_999_999 }
 
-  if at + record_size > log.size { return none }
+  if not has_record_size(log, at) { return none }
   frame = Frame.at(log, at)
   proof field_bits_decide(frame.wrong_bytes, log, at, 0)
   if frame.wrong_bytes & field_bits[0] == 0 { frame.numbers[0] } else { none }

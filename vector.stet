@@ -1,6 +1,6 @@
 // Checks and merges blocks of eight records. A record fills one 32-byte vector, and a block's
-// numbers fill one vector for each column. Finding where a damaged record ends is left to
-// record.stet.
+// numbers fill one vector for each column. A record that's damaged, or isn't just 32 bytes, is left
+// to record.stet.
 //
 // Each loop over an array here becomes one or a few instructions. Their exact form matters to the
 // compiler, so look at the machine code after changing one.
@@ -75,7 +75,7 @@ inline fn digits_of(block: [u8], record: Size) -> Bytes32 {
 // Returns a vector that's nonzero wherever the record has a wrong byte.
 inline fn faults_in(block: [u8], record: Size) -> Bytes32 {
   require block.size == block_size, record < block_records
-  claim (every k in 0..32 { result[k] == 0 }) == is_sound_record(block, record * record_size)
+  claim (every k in 0..32 { result[k] == 0 }) == is_block_record(block, record * record_size)
 
   faults_of(digits_of(block, record))
 }
@@ -108,14 +108,14 @@ inline fn union(a: Bytes32, b: Bytes32) -> Bytes32 {
 // Checks all of a block's 256 bytes together, with one branch.
 inline fn is_sound_block(block: [u8]) -> Bool {
   require block.size == block_size
-  claim result == every record in 0..block_records { is_sound_record(block, record * record_size) }
+  claim result == every record in 0..block_records { is_block_record(block, record * record_size) }
 
   // It's enough to know the highest byte at each place, and which bits are ever set there.
   var highest = [u8(0); 32], bits = [u8(0); 32]
   for record in 0..block_records {
     // An importer proves this again without proofs/found, so it mustn't need a long search.
     invariant shows_no_fault(highest, bits)
-      == every earlier in 0..record { is_sound_record(block, earlier * record_size) }
+      == every earlier in 0..record { is_block_record(block, earlier * record_size) }
 
     digits = digits_of(block, record)
     spec (highest_before, bits_before) = (highest, bits)
@@ -133,11 +133,11 @@ inline fn is_sound_block(block: [u8]) -> Bool {
   is_all_zero(faults)
 }
 
-// Counts the records before the first damaged one.
+// Counts the records before the first that's damaged, or isn't just 32 bytes.
 inline fn count_sound_records(block: [u8]) -> Size {
   require block.size == block_size
   claim result <= block_records
-  claim every record in 0..result { is_sound_record(block, record * record_size) }
+  claim every record in 0..result { is_block_record(block, record * record_size) }
 
   for record in 0..block_records {
     if not is_all_zero(faults_in(block, record)) { return record }

@@ -13,16 +13,12 @@ fn load(log: [u8]) -> Readings {
     and weatherlog.keeps_ended_lines(result, log)
   claim weatherlog.reports_just_gaps(result) and weatherlog.reports_first_wrong_bytes(result, log)
   claim weatherlog.are_in_order(result.damage)
-  claim if result.cut_off_at is some(end) { log.size - 32 < end < log.size }
+  claim if result.cut_off_at is some(end) { weatherlog.counted_size(log) - 32 < end < log.size }
   claim if weatherlog.is_in_step(log) {
     weatherlog.has_rows_in_place(result, log) and weatherlog.has_reports_in_place(result, log)
   }
 
-  claim if weatherlog.is_in_step(log)
-      and log.size % 32 != 0
-      and not log[log.size / 32 * 32..].has('\n') {
-    result.cut_off_at == log.size / 32 * 32
-  }
+  claim if weatherlog.is_in_step(log) { weatherlog.has_cut_off_in_place(result, log) }
 
   weatherlog.parse(log)
 }

@@ -44,7 +44,7 @@ proof fn sound_rows(log: [u8], row: Int, count: Int, end: Int) {
   start = row_start(log, row)
 
   require 0 <= row <= rows_before(log, end), 0 <= count, start + 32 * count <= end
-  require are_sound_records(log, start, count)
+  require every record in 0..count { is_block_record(log, start + 32 * record) }
   decreases count
 
   claim row_start(log, row + count) == start + 32 * count and row + count <= rows_before(log, end)

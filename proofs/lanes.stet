@@ -69,7 +69,7 @@ proof fn faults_add_up(
 
 proof fn faults_decide(digits: Bytes32, log: [u8], origin: Int) {
   require are_digits_at(digits, log, origin)
-  claim shows_no_fault(digits, digits) == is_sound_record(log, origin)
+  claim shows_no_fault(digits, digits) == is_block_record(log, origin)
 }
 
 // A field's share of a record's wrong bytes says whether it's sound, and where it first goes wrong.

@@ -3,7 +3,7 @@
 part of weatherlog
 
 spec fn has_sure_start(log: [u8], at: Int) -> Bool {
-  is_sound(log, at, :time) and at + 32 <= log.size
+  is_sound(log, at, :time) and at + 32 <= counted_size(log)
 }
 
 // The first place from `start` at which a record surely begins, or else the log's end.

@@ -57,8 +57,8 @@ test "going on after a torn record would lose the time that had half arrived" {
   expect parse_both(log).get(1, :time) == 29_980_801
 }
 
-test "going on after a carriage return would add an empty row" {
-  log = "@29980800 T-0215,P101325;W00340\r\n@29980801 T+0003,P101324;W01200\r\n"
+test "going on after a wind speed that gained a byte would add an empty row" {
+  log = "@29980800 T-0215,P101325;W00340x\n@29980801 T+0003,P101324;W01200x\n"
   early = parse_both(log[..36])
   expect early.cut_off_at == 32 and not early.is_settled()
   expect early.row_count() + parse_both(log[32..]).row_count() == 3

@@ -79,6 +79,7 @@ pub type Mishap =
   | borrow(at: u16, from: u16)
   | lose(at: u16, count: u8)
   | repeat(at: u16, from: u16, count: u8)
+  | add_returns(from: u16)
 
 pub fn mangled_log(mishaps: [Mishap]) -> List<u8> {
   sound = write(some_records(40))
@@ -89,6 +90,10 @@ pub fn mangled_log(mishaps: [Mishap]) -> List<u8> {
       :garble(at, byte) => log[at % log.size] = byte
       :borrow(at, from) => log[at % log.size] = sound[from % sound.size]
       :lose(at, count) => log.remove_range(at % log.size, min(at % log.size + count, log.size))
+      :add_returns(from) => {
+        at = from % log.size
+        log = log[..at] + log[at..].replace("\r\n", "\n").replace("\n", "\r\n")
+      }
       :repeat(at, from, count) => {
         log.replace_range(
           at % log.size,

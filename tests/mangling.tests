@@ -14,7 +14,11 @@ fn well_formed(log: [u8], field: Field) -> List<Int> {
 
   var values = List<Int>()
   for at in 0..log.size - width - 1 {
-    if log[at] != first or log[at + width + 1] != last { continue }
+    end = log[at + width + 1..]
+    if log[at] != first or not (end[0] == last or (field == :wind and end.starts_with("\r\n"))) {
+      continue
+    }
+
     text = log[at + 1..at + width + 1]
     is_signed = text[0] == '+' or text[0] == '-'
     if is_signed == (field == :temperature) and text.to_int() is some(value) { values.push(value) }
@@ -38,7 +42,7 @@ fn check(log: [u8]) {
 
   // Up to a cut-off record, no field is lost and none is invented.
   end = readings.cut_off_at else log.size
-  expect log.size - end < 32
+  expect log.size - end < 32 or (log.size - end == 32 and log.last() == '\r')
   for field in Field.all {
     values = readings.column(field).filter(value => value != weatherlog.missing)
     expect values.map(value => Int(value)) == well_formed(log[..end], field)
@@ -56,7 +60,7 @@ test "so do any bytes at all" (log: List<u8>) { check(log) }
 // Short scraps put sound fields, and the beginnings of fields, at every distance from a damaged one
 // and from both ends of the log.
 test "so does a log that's pieced together from scraps of records" (scraps: List<(u8, u8)>) {
-  sound = write(some_records(10))
+  sound = write(some_records(10)).replace("\n", each("\n", "\r\n"))
   log = scraps.flat_map(((from, count)) => copy sound[from..].first_items(count % 20))
   check(log)
   check(log + "\n".bytes)

@@ -40,6 +40,9 @@ test "up to six bytes added inside a field cost only that field" {
       // "@@" is the same as a stray byte before a sound record.
       expected.insert(row, [none, none, none, none])
       damaged = copy Field.all
+    } else if added == "\r" and offset % 32 == 31 {
+      // That's just the other line end.
+      damaged = []
     } else {
       expected[row][Int(field)] = none
     }
@@ -136,6 +139,6 @@ test "the fields after one that took in the last line feed are reported at the l
 }
 
 test "a line feed that isn't the log's last byte doesn't end a damaged field" {
-  expect parse_both("@29980800 T-0215,P101325;W00340\r\n").cut_off_at is none
-  expect parse_both("@29980800 T-0215,P101325;W00340\r\n@").cut_off_at == 32
+  expect parse_both("@29980800 T-0215,P101325;W00340x\n").cut_off_at is none
+  expect parse_both("@29980800 T-0215,P101325;W00340x\n@").cut_off_at == 32
 }
