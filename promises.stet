@@ -92,23 +92,43 @@ pub spec fn comes_before(a: Damage, b: Damage) -> Bool {
   a.offset <= b.offset and (a.row < b.row or (a.row == b.row and Int(a.field) < Int(b.field)))
 }
 
-// A whole sound record has its four values in one row, at whatever offset it begins.
+// Where the four fields of a record begin.
+pub spec data Starts { time: Int, temperature: Int, pressure: Int, wind: Int }
+
+pub spec fn start_of(record: Starts, field: Field) -> Int {
+  match field {
+    :time => record.time
+    :temperature => record.temperature
+    :pressure => record.pressure
+    :wind => record.wind
+  }
+}
+
+// All four fields are sound, with at most six bytes between each and the next.
+pub spec fn is_whole_record(log: [u8], record: Starts) -> Bool {
+  (every field: Field { is_sound(log, start_of(record, field), field) })
+    and 0 <= record.temperature - (record.time + 10) <= 6
+    and 0 <= record.pressure - (record.temperature + 7) <= 6
+    and 0 <= record.wind - (record.pressure + 8) <= 6
+}
+
+// A whole record has its four values in one row, at whatever offset it begins.
 pub spec fn keeps_records_whole(readings: Readings, log: [u8]) -> Bool {
-  every at in 0..log.size {
-    if is_sound_record(log, at) {
-      any row in 0..readings.row_count() { is_row_of(readings, row, log, at) }
+  every record: Starts {
+    if is_whole_record(log, record) {
+      any row in 0..readings.row_count() { is_row_of(readings, row, log, record) }
     }
   }
 }
 
-// The row has the values of the record at `at`. It comes after just the earlier times, so it isn't
-// the row of another record that's spelled the same.
-pub spec fn is_row_of(readings: Readings, row: Int, log: [u8], at: Int) -> Bool {
+// The row has the record's values. It comes after just the earlier times, so it isn't the row of
+// another record that's spelled the same.
+pub spec fn is_row_of(readings: Readings, row: Int, log: [u8], record: Starts) -> Bool {
   0 <= row < readings.row_count()
     and readings.column(:time)[..row].filter(time => time != missing)
-      == sound_values(log, at, :time)
+      == sound_values(log, record.time, :time)
     and every field: Field {
-      readings.column(field)[row] == spelled(log, at + place(field), field)
+      readings.column(field)[row] == spelled(log, start_of(record, field), field)
     }
 }
 

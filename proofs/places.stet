@@ -67,35 +67,25 @@ proof fn reading_keeps_records_whole(readings: Readings, log: [u8]) {
   require is_reading_of(readings, log)
   claim keeps_records_whole(readings, log)
 
-  prove every at in 0..log.size {
-    if is_sound_record(log, at) { is_row_of(readings, rows_before(log, at), log, at) }
+  prove every record: Starts {
+    if is_whole_record(log, record) {
+      is_row_of(readings, rows_before(log, record.time), log, record)
+    }
   } by {
-    record_has_its_row(readings, log, at)
+    record_has_its_row(readings, log, record)
   }
 }
 
-proof fn record_has_its_row(readings: Readings, log: [u8], at: Int) {
-  require is_reading_of(readings, log), is_sound_record(log, at)
+proof fn record_has_its_row(readings: Readings, log: [u8], record: Starts) {
+  require is_reading_of(readings, log), is_whole_record(log, record)
 
+  at = record.time
   row = rows_before(log, at)
-  claim is_row_of(readings, row, log, at)
+  claim is_row_of(readings, row, log, record)
 
   sound_time_begins_row(log, at)
   values_in_rows(readings.column(:time), :time, log, row)
-  sound_row(log, row)
-}
-
-proof fn sound_row(log: [u8], row: Int) {
-  start = row_start(log, row)
-
-  require 0 <= row, is_sound_record(log, start)
-
-  claim has_row(log, row) and row_start(log, row + 1) == start + 32
-  claim every field: Field {
-    cell(log, row, field) == spelled_in_record(log, start, field)
-  }
-
-  claim row_reports(log, row) == []
+  prove every field: Field { cell_start(log, row, field) == start_of(record, field) }
 }
 
 // Whatever came before it, a sound time begins a row, unless its record is cut off.
