@@ -7,7 +7,7 @@ Add it to your program with `stet add PATH/TO/THIS/FOLDER home/weatherlog`.
 import home/weatherlog
 
 fn main() {
-  log = "@29980800 T-0215,P101325;W00340\n@29980801 T+0x03,P101324;W01200\n@29980802 T+00"
+  log = "@29980800 T-0215,P101325;W00340\n@29980801 T+0x03,P101324;?W01200\n@29980802 T+00"
   readings = weatherlog.parse(log)
   for row in 0..readings.row_count() {
     temperature = readings.get(row, :temperature) else continue
@@ -18,13 +18,18 @@ fn main() {
     Console.print("row {damage.row}: damaged {damage.field.name} at byte {damage.offset}")
   }
 
+  for stray in readings.strays {
+    Console.print("row {stray.row}: stray bytes at byte {stray.offset}")
+  }
+
   if readings.cut_off_at is some(offset) { Console.print("cut off at byte {offset}") }
 }
 ```
 ```text
 row 0: -215 hundredths of a degree
 row 1: damaged temperature at byte 45
-cut off at byte 64
+row 1: stray bytes at byte 57
+cut off at byte 65
 ```
 
 `readings.column(:temperature)` lends a whole column as an `[i32]`. It has `weatherlog.missing` wherever `get` returns none, so leave that out of a chart. `parse_plain` is the parser that reads one character at a time.
@@ -39,7 +44,15 @@ A record is a line of 32 bytes, with four fields. It ends in a line feed, or in 
 | `:pressure` | `P101325;` | 101325 | 1013.25 hPa |
 | `:wind` | `W00340` and the line end | 340 | 3.40 km/h |
 
-If bytes are lost or added, the parser gets back in step at the next sound field. That can split a record over two rows, or put the ends of two records in one. There's no checksum, so it can't notice a digit that turned into another digit, or a gap of a multiple of 32 bytes. NOTES.md has the finer rules.
+One to six *stray* bytes between two sound fields of a record cost nothing, and the record keeps its row. Each such run is in `readings.strays`, with its row and the offset of its first byte. `readings.damage` has one report for each gap in the columns, and no others.
+
+If other bytes are lost or added, the parser gets back in step at the next sound field. That can split a record over two rows. NOTES.md has the finer rules.
+
+### Limits
+- **A row's readings can be later than its time.** A record that lost bytes keeps its other fields. So if one gap in the log swallows the end of a record and the start of a later one, what's left can look like one record, with the later readings under the earlier time.
+- Such a gap can leave just the bytes that a stray run does, and the parser doesn't try to tell the two apart. That row has all four values, and its report of stray bytes is the only warning.
+- There's no checksum, since the logger writes none. So the parser can't notice a digit that turned into another digit, or a gap of a whole number of lines' bytes, which can join `T-02` of one record to `07,` of another. Neither is reported.
+- Going on from a cut-off is safe only from a settled result, as below.
 
 ## Following a growing log
 Parse from where you got to, and ask `readings.is_settled()`.

@@ -46,7 +46,8 @@ fn parse_with(log: [u8], sizes: Sizes) -> Readings {
     if sections.all(section => section.rows == section.room) {
       end = sections[sections.size - 1].rows_end
       cut_off_at: Size? = if end < log.size { end } else { none }
-      return Readings { cells, rows, damage: list_damage(sections, log), cut_off_at }
+      (damage, strays) = (list_damage(sections, log), list_strays(sections, log))
+      return Readings { cells, rows, damage, strays, cut_off_at }
     }
 
     prove every section in sections { section.rows <= section.end - section.start } by {
@@ -232,4 +233,18 @@ fn write_all_damage(
   })
 
   damage
+}
+
+fn list_strays(sections: [Section], _log: [u8]) -> List<Stray> {
+  proved require cover(sections, _log, _log.size)
+  proved require every section in sections { is_read(section, _log, section.rows) }
+  claim result == strays_in(_log, 0, total_rows(_log))
+
+  var strays = List<Stray>(), first_row: Size = 0
+  for section in sections {
+    for stray in section.strays { strays.push(Stray { ..stray, row: first_row + stray.row }) }
+    first_row += section.rows
+  }
+
+  strays
 }

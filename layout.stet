@@ -47,7 +47,7 @@ fn usual_end_of(log: [u8], start: Size, field: Field) -> Int {
 }
 
 // Reads the field that should begin at `start`. If the log ends inside it, the end is what's wrong.
-fn read_field(log: [u8], start: Size, field: Field) -> Content {
+inline fn read_field(log: [u8], start: Size, field: Field) -> Content {
   require start <= log.size
   claim never panics
   claim match result {

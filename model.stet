@@ -56,7 +56,7 @@ spec fn next_sound(log: [u8], from: Int, to: Int) -> Int {
   if from == to or is_any_sound(log, from) { from } else { next_sound(log, from + 1, to) }
 }
 
-// Where a field that should begin at `start` ends.
+// Where a field that begins at `start` ends.
 spec fn field_end(log: [u8], start: Int, field: Field) -> Int {
   opaque
 
@@ -72,16 +72,35 @@ spec fn field_end(log: [u8], start: Int, field: Field) -> Int {
   if log.size <= usual_end + 6 and log.last() == '\n' { log.size } else { min(usual_end, log.size) }
 }
 
-// Where a field of the record at `start` begins.
-spec fn field_start(log: [u8], start: Int, field: Field) -> Int {
+// Where a field begins that should begin at `due`. Any bytes between the two are stray.
+spec fn past_strays(log: [u8], due: Int, field: Field) -> Int {
+  opaque
+
+  claim result == due
+    or (field != :time and due < result <= due + 6 and is_sound(log, result, field))
+  claim every at in due..due + 7 {
+    if field != :time and is_sound(log, at, field) { result == at }
+  }
+
+  next = next_sound(log, due, due + 7)
+  if field != :time and next <= due + 6 and is_sound(log, next, field) { next } else { due }
+}
+
+// Where a field of the record at `start` should begin, which is where the one before it ends.
+spec fn field_due(log: [u8], start: Int, field: Field) -> Int {
   temperature = field_end(log, start, :time)
-  pressure = field_end(log, temperature, :temperature)
+  pressure = field_end(log, past_strays(log, temperature, :temperature), :temperature)
   match field {
     :time => start
     :temperature => temperature
     :pressure => pressure
-    :wind => field_end(log, pressure, :pressure)
+    :wind => field_end(log, past_strays(log, pressure, :pressure), :pressure)
   }
+}
+
+// Where it does begin.
+spec fn field_start(log: [u8], start: Int, field: Field) -> Int {
+  past_strays(log, field_due(log, start, field), field)
 }
 
 spec fn record_end(log: [u8], start: Int) -> Int {
@@ -171,6 +190,31 @@ spec fn reports(log: [u8], from: Int, to: Int) -> [Damage] {
   if to <= from { [] } else { reports(log, from, to - 1) + row_reports(log, to - 1) }
 }
 
+spec fn stray_report(row: Int, offset: Int) -> Stray {
+  Stray { row: min(max(row, 0), 1 << 56), offset: min(max(offset, 0), 1 << 56) }
+}
+
+// The report on the stray bytes before a field that should begin at `due`, if there are any.
+spec fn field_strays(log: [u8], due: Int, row: Int, field: Field) -> [Stray] {
+  if past_strays(log, due, field) == due { [] } else { [stray_report(row, due)] }
+}
+
+spec fn row_strays(log: [u8], row: Int) -> [Stray] {
+  opaque
+
+  start = row_start(log, row)
+  field_strays(log, field_due(log, start, :temperature), row, :temperature)
+    + field_strays(log, field_due(log, start, :pressure), row, :pressure)
+    + field_strays(log, field_due(log, start, :wind), row, :wind)
+}
+
+// The reports on the stray bytes of the rows in `from..to`.
+spec fn strays_in(log: [u8], from: Int, to: Int) -> [Stray] {
+  decreases max(to - from, 0)
+
+  if to <= from { [] } else { strays_in(log, from, to - 1) + row_strays(log, to - 1) }
+}
+
 // A column starts with the cells of `count` rows, from row `first` on.
 spec fn holds_cells(column: [i32], field: Field, log: [u8], first: Int, count: Int) -> Bool {
   count <= column.size and every row in 0..count { column[row] == cell(log, first + row, field) }
@@ -181,6 +225,7 @@ spec fn is_reading_of(readings: Readings, log: [u8]) -> Bool {
   readings.row_count() == rows
     and (every field: Field { holds_cells(readings.column(field), field, log, 0, rows) })
     and readings.damage == reports(log, 0, rows)
+    and readings.strays == strays_in(log, 0, rows)
     and (readings.cut_off_at is none) == (row_start(log, rows) == log.size)
     and (readings.cut_off_at else log.size) == row_start(log, rows)
 }

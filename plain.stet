@@ -13,14 +13,21 @@ pub fn parse_plain(log: [u8]) -> Readings {
 }
 
 // Readings that are still growing, so that each column needs a list of its own.
-type Draft { columns: [List<i32>; 4], damage: List<Damage> = [], cut_off_at: Size? = none }
+type Draft {
+  columns: [List<i32>; 4],
+  damage: List<Damage> = [],
+  strays: List<Stray> = [],
+  cut_off_at: Size? = none,
+}
 
 // The draft has just the log's first `rows` rows, and their reports.
 spec fn is_draft_of(draft: Draft, log: [u8], rows: Int) -> Bool {
-  draft.damage == reports(log, 0, rows) and every field: Field {
-    column = draft.columns[Int(field)]
-    column.size == rows and holds_cells(column, field, log, 0, rows)
-  }
+  draft.damage == reports(log, 0, rows)
+    and draft.strays == strays_in(log, 0, rows)
+    and every field: Field {
+      column = draft.columns[Int(field)]
+      column.size == rows and holds_cells(column, field, log, 0, rows)
+    }
 }
 
 // Returns empty columns, with room for the records of a log of this many bytes.
@@ -34,7 +41,7 @@ fn Draft.row_count(self) -> Size { @columns[0].size }
 
 fn Draft.finish(take self) -> Readings {
   claim result.row_count() == @row_count()
-  claim result.damage == @damage and result.cut_off_at == @cut_off_at
+  claim result.damage == @damage and result.strays == @strays and result.cut_off_at == @cut_off_at
   claim if every field: Field { @columns[Int(field)].size == @row_count() } {
     has_blank_margin(result) and every field: Field { result.column(field) == @columns[Int(field)] }
   }
@@ -44,13 +51,13 @@ fn Draft.finish(take self) -> Readings {
   cells.reserve_exact(4 * rows)
 
   // Each column is freed as soon as it's been copied.
-  Draft { columns, damage, cut_off_at } = take self
+  Draft { columns, damage, strays, cut_off_at } = take self
   var rest = columns
   cells.append(rest[0].take())
   cells.append(rest[1].take())
   cells.append(rest[2].take())
   cells.append(rest[3].take())
-  Readings { cells, rows, damage, cut_off_at }
+  Readings { cells, rows, damage, strays, cut_off_at }
 }
 
 fn draft_plainly(log: [u8]) -> Draft {
@@ -109,6 +116,7 @@ fn Draft.add_record(edit self, log: [u8], start: Size) -> Size {
   }
 
   prove if start == row_start(log, row) { @damage == old @damage + row_reports(log, row) }
+  prove if start == row_start(log, row) { @strays == old @strays + row_strays(log, row) }
 
   prove if start == row_start(log, row) {
     every field: Field {
@@ -119,32 +127,46 @@ fn Draft.add_record(edit self, log: [u8], start: Size) -> Size {
   at
 }
 
-// Reads the field that should begin at `start`, and returns where the next one begins.
-fn Draft.add_field(edit self, log: [u8], start: Size, row: Size, field: Field) -> Size {
-  require start <= log.size
-  claim start <= result <= log.size and @cut_off_at == old @cut_off_at
+// Reads the field that should begin at `due`, and returns where the next one should. It's inline,
+// as `read_field` is, so that each call is built for its own field's pattern.
+inline fn Draft.add_field(edit self, log: [u8], due: Size, row: Size, field: Field) -> Size {
+  spec start = past_strays(log, due, field)
+  require due <= log.size
+  claim due <= result <= log.size and @cut_off_at == old @cut_off_at
   claim result == field_end(log, start, field)
   claim @damage == old @damage + field_reports(log, start, row, field)
+  claim @strays == old @strays + field_strays(log, due, row, field)
   claim every other: Field {
     @columns[Int(other)]
       == (old @columns)[Int(other)] + if other == field { [cell_at(log, start, field)] } else { [] }
   }
 
-  match read_field(log, start, field) {
+  match read_field(log, due, field) {
     :number(value) => {
       @columns[Int(field)].push(value)
-      usual_end_of(log, start, field)
+      usual_end_of(log, due, field)
     }
     :wrong_at(offset) => {
+      end = end_of_damage(log, due, field)
+      if can_be_stray(end - due, field) and read_field(log, end, field) is :number(value) {
+        @columns[Int(field)].push(value)
+        @strays.push(Stray { row, offset: due })
+        return usual_end_of(log, end, field)
+      }
+
       @columns[Int(field)].push(missing)
       @damage.push(Damage { row, field, offset })
-      end_of_damage(log, start, field)
+      end
     }
   }
 }
 
-// The most bytes that a damaged field can have gained. It's less than the narrowest field, or two
-// neighbors that were garbled in place would look like one long field.
+// Whether this many bytes are stray, and not a damaged field, if a sound `field` follows them.
+fn can_be_stray(count: Int, field: Field) -> Bool { field != :time and count <= max_added_bytes }
+
+// The most bytes that a damaged field can have gained, or that can be stray before a sound one.
+// It's less than the narrowest field, or two neighbors that were garbled in place would look like
+// one long field.
 const max_added_bytes = 6
 
 // Returns where a damaged field ends. It may have lost or gained bytes, so it ends where a sound
@@ -173,8 +195,8 @@ fn end_of_damage(log: [u8], start: Size, field: Field) -> Size {
 inline fn has_record_size(log: [u8], start: Size) -> Bool {
   claim result == (start + 32 <= counted_size(log))
 
-  left = log.size - start
-  left > record_size or (left == record_size and log.last() != '\r')
+  end = start + record_size
+  end < log.size or (end == log.size and log.last() != '\r')
 }
 
 fn ends_its_line(log: [u8]) -> Bool { log.last() == '\n' }

@@ -218,6 +218,8 @@ pub spec fn is_joined_from(whole: Readings, early: Readings, later: Readings, fr
   })
     and whole.damage
       == early.damage + later.damage.map(damage => moved(damage, early.row_count(), from))
+    and whole.strays
+      == early.strays + later.strays.map(stray => moved_stray(stray, early.row_count(), from))
     and if later.cut_off_at is some(end) {
       whole.cut_off_at == from + end
     } else {
@@ -227,4 +229,8 @@ pub spec fn is_joined_from(whole: Readings, early: Readings, later: Readings, fr
 
 pub spec fn moved(damage: Damage, rows: Int, bytes: Int) -> Damage {
   report(damage.row + rows, damage.field, damage.offset + bytes)
+}
+
+pub spec fn moved_stray(stray: Stray, rows: Int, bytes: Int) -> Stray {
+  stray_report(stray.row + rows, stray.offset + bytes)
 }

@@ -9,6 +9,11 @@ pub const missing: i32 = -2_147_483_648
 // is in the log. Both count from 0.
 pub data Damage { row: Size, field: Field, offset: Size }
 
+// A run of one to six stray bytes between two sound fields of a row. `offset` is where its first
+// byte is in the log. A gap across records can leave the same bytes, and then the readings after
+// them are later than the row's time.
+pub data Stray { row: Size, offset: Size }
+
 // A log's numbers, with a row for each record and a column for each field.
 pub type Readings {
   // A margin, and then the four columns. The system fills one large list faster than four.
@@ -17,6 +22,9 @@ pub type Readings {
 
   // The damaged fields, in the order that they come in the log.
   pub readonly damage: List<Damage> = [],
+
+  // The runs of stray bytes, in the order that they come in the log. They leave no gap.
+  pub readonly strays: List<Stray> = [],
 
   // If the log ends partway through a record, the offset at which that record begins. It has no
   // row, so a program that follows a growing log can go on from here, if `is_settled()`. If not,

@@ -5,7 +5,11 @@ part of weatherlog
 
 // A record as it was found. For a damaged field, `cells` has `missing`, and `wrong_at` has the
 // distance from the record's start to its first wrong byte. A sound field has `nowhere` there.
-type Record { cells: [i32; 4], wrong_at: [u8; 4], size: Size }
+// Likewise, `stray_at` has the distance to any stray bytes before a field.
+type Record { cells: [i32; 4], wrong_at: [u8; 4], stray_at: [u8; 4], size: Size }
+
+// One field's share of a Record, and where that field ends.
+type Found { cell: i32, end: Int, wrong_at: u8 = nowhere, stray_at: u8 = nowhere }
 
 // A record that has gained all the bytes that it can is still much shorter than this.
 const nowhere: u8 = 255
@@ -25,9 +29,6 @@ fn array_of<n, T: Plain>(item: fn(Int) -> T) -> [T; n] {
 }
 
 inline fn Record.is_damaged(self) -> Bool { @wrong_at != [nowhere; 4] }
-
-// A block couldn't have held this record, so it isn't worth trying one for the next.
-inline fn Record.is_unusual(self) -> Bool { @is_damaged() or @size != record_size }
 
 inline fn is_cut_off(log: [u8], start: Size) -> Bool {
   not has_record_size(log, start) and not has_own_line_feed(log, start)
@@ -57,40 +58,52 @@ inline fn read_record(log: [u8], start: Size) -> Record {
   temperature = frame.take_field(log, start, 1)
   pressure = frame.take_field(log, start, 2)
   wind = frame.take_field(log, start, 3)
-
-  // A damaged wind has moved the frame to its own end. A sound one may have a byte past the frame.
-  has_return = wind.1 == nowhere and log[frame.origin + record_size - 1] == '\r'
   Record {
-    cells: [time.0, temperature.0, pressure.0, wind.0],
-    wrong_at: [time.1, temperature.1, pressure.1, wind.1],
-    size: frame.origin + record_size + Int(has_return) - start,
+    cells: [time.cell, temperature.cell, pressure.cell, wind.cell],
+    wrong_at: [time.wrong_at, temperature.wrong_at, pressure.wrong_at, wind.wrong_at],
+    stray_at: [time.stray_at, temperature.stray_at, pressure.stray_at, wind.stray_at],
+    size: wind.end - start,
   }
 }
 
-// Returns a field's `cells` and `wrong_at` for the record at `start`. If the field has lost or
-// gained bytes, the frame moves, so as to have the next one in its place.
-inline fn Frame.take_field(edit self, log: [u8], start: Size, field: Int) -> (i32, u8) {
+// Reads a field of the record at `start`. If stray bytes come first, the frame moves so as to have
+// this field in its place. If the field has lost or gained bytes, it moves so as to have the next.
+inline fn Frame.take_field(edit self, log: [u8], start: Size, field: Int) -> Found {
   spec kind = nth_field(field)
-  spec at = old @origin + place(kind)
+  spec due = old @origin + place(kind)
+  spec at = past_strays(log, due, kind)
   proved require 0 <= field < 4 and is_frame_of(self, log)
-  proved require start <= at <= min(start + 16 * field, log.size)
-  claim is_frame_of(self, log)
-    and if is_sound(log, at, kind) {
-      @origin == old @origin
-    } else {
-      @origin + place(kind) + width(kind) == field_end(log, at, kind)
-    }
-
-  claim result.0 == cell_at(log, at, kind) and result.1 == wrong_place(log, start, at, kind)
-  claim (result.1 == nowhere) == is_sound(log, at, kind)
+  proved require start <= due <= min(start + 16 * field, log.size)
+  claim is_frame_of(self, log) and result.end == field_end(log, at, kind)
+  claim field == 3 or @origin + place(kind) + width(kind) == result.end
+  claim result.cell == cell_at(log, at, kind)
+    and result.wrong_at == wrong_place(log, start, at, kind)
+  claim (result.wrong_at == nowhere) == is_sound(log, at, kind)
+  claim result.stray_at == stray_place(log, start, due, kind)
 
   wrong = wrong_in_field(@wrong_bytes, log, @origin, field)
-  if wrong == 0 { return (@numbers[field], nowhere) }
+  if wrong == 0 {
+    return Found { cell: @numbers[field], end: @end_of_sound(field) }
+  }
 
   wrong_at = u8(@origin + wrong.trailing_zeros() - start)
-  origin = find_end_of_damage(log, @origin + places[field], field) - places[field + 1]
-  if origin != @origin { self = Frame.at(log, origin) }
-  (missing, wrong_at)
+  from = @origin + places[field]
+  end = find_end_of_damage(log, from, field)
+  if end == @origin + places[field + 1] { return Found { cell: missing, end, wrong_at } }
+
+  // Damage only ends this soon at the log's end, or at a sound field, whose letter gives its kind.
+  if field > 0 and end - from <= max_added_bytes and log.get(end) == letters[field] {
+    self = Frame.at(log, end - places[field])
+    return Found { cell: @numbers[field], end: @end_of_sound(field), stray_at: u8(from - start) }
+  }
+
+  self = Frame.at(log, end - places[field + 1])
+  Found { cell: missing, end, wrong_at }
+}
+
+// Where a sound field ends. If a sound wind's last byte seems wrong, it's a carriage return.
+inline fn Frame.end_of_sound(self, field: Int) -> Int {
+  @origin + places[field + 1] + if field == 3 { Int(@wrong_bytes >> (record_size - 1)) } else { 0 }
 }
 
 // Does what `end_of_damage` does, but only looks where one of the fields' letters is.
@@ -99,9 +112,9 @@ inline fn find_end_of_damage(log: [u8], start: Int, field: Int) -> Int {
   proved require 0 <= field < 4 and 0 <= start <= log.size and not is_sound(log, start, kind)
   claim result == field_end(log, start, kind) by { unfold field_end(log, start, kind) }
 
-  has_return = field == 3 and is_crlf_at(log, start + places[4] - places[3] - 1)
-  width = places[field + 1] - places[field] + Int(has_return)
   bytes = bytes_at(log, start)
+  var width = places[field + 1] - places[field]
+  if field == 3 and bytes[width - 1] == '\r' and bytes[width] == '\n' { width += 1 }
   var candidates = u64(masks.bitmask_x32(k => is_letter(bytes[k])))
   candidates &= (u64(2) << (width + max_added_bytes)) - 1
 
@@ -122,9 +135,12 @@ inline fn find_end_of_damage(log: [u8], start: Int, field: Int) -> Int {
   spec next = next_sound(log, start, start + width + 7)
   prove next > start + width + 6 or has_bit(candidates, next - start)
 
-  // It makes no difference whether a field that begins at the usual end is sound.
-  is_near_end = log.size <= start + width + max_added_bytes
-  if candidates & ~(u64(1) << width) == 0 and not is_near_end { return start + width }
+  // It makes no difference whether a field that begins at the usual end is sound. Two `if`s take
+  // fewer instructions here than an `and`.
+  latest_end = start + width + max_added_bytes
+  if candidates & ~(u64(1) << width) == 0 {
+    if latest_end < log.size { return start + width }
+  }
 
   while candidates != 0 {
     invariant every k in 0..64 {
@@ -140,7 +156,11 @@ inline fn find_end_of_damage(log: [u8], start: Int, field: Int) -> Int {
     candidates = masks.clear_first_set_bit(candidates)
   }
 
-  if is_near_end and ends_its_line(log) { log.size } else { min(start + width, log.size) }
+  if log.size <= latest_end and ends_its_line(log) {
+    log.size
+  } else {
+    min(start + width, log.size)
+  }
 }
 
 inline fn is_sound_at(log: [u8], at: Int, field: Int) -> Bool {

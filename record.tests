@@ -12,6 +12,8 @@ test "a record is read as the plain parser reads it, whatever is put in at any p
       expect record.cells.list() == plain.columns.map(column => column[0])
       expect record.wrong_at.filter(at => at != nowhere).map(at => before.size + at)
         == plain.damage.map(damage => Int(damage.offset))
+      expect record.stray_at.filter(at => at != nowhere).map(at => before.size + at)
+        == plain.strays.map(stray => Int(stray.offset))
     }
   }
 }

@@ -16,6 +16,9 @@ type Section {
   rows: Size = 0,
   rows_end: Size = 0,
   runs: List<Run> = [],
+
+  // Their rows count from the start of the section.
+  strays: List<Stray> = [],
 }
 
 // Damaged records in a row that have the same size and are wrong in the same places. `row` counts
@@ -27,12 +30,15 @@ spec fn is_stretch_of(section: Section, log: [u8]) -> Bool {
   section.start <= section.end <= log.size and begins_row(log, section.start)
 }
 
-// The section has its true count of rows, and their damage if they all had room.
+// The section has its true count of rows, and their damage and stray bytes if they all had room.
 spec fn is_read(section: Section, log: [u8], room: Int) -> Bool {
   (first, last) = (rows_before(log, section.start), rows_before(log, section.end))
   section.rows == last - first
     and section.rows_end == row_start(log, last)
-    and if section.rows <= room { lists_damage(section.runs, log, first, section.rows) }
+    and if section.rows <= room {
+      lists_damage(section.runs, log, first, section.rows)
+        and lists_strays(section.strays, log, first, section.rows)
+    }
 }
 
 spec fn has_cells(
@@ -72,20 +78,21 @@ simd fn Section.read_into(
   claim has_cells(times, temperatures, pressures, winds, log, first, min(@rows, room))
 
   end = @end
-  var at = @start, row: Size = 0, runs = List<Run>(), is_after_unusual = false
+  var at = @start, row: Size = 0, is_after_unusual = false
+  var runs = List<Run>(), strays = List<Stray>()
   proof rows_before_grows(log, at, end)
   proof no_runs_yet(log, first)
   loop {
     invariant at == row_start(log, first + row) and first + row <= last
     invariant has_cells(times, temperatures, pressures, winds, log, first, row)
-    invariant lists_damage(runs, log, first, row)
+    invariant lists_damage(runs, log, first, row) and lists_strays(strays, log, first, row)
     decreases last - row
 
     spec row_before = row
     while not is_after_unusual and at + block_size <= end and row + block_records <= times.size {
       invariant at == row_start(log, first + row) and first + row <= last and row_before <= row
       invariant has_cells(times, temperatures, pressures, winds, log, first, row)
-      invariant lists_damage(runs, log, first, row)
+      invariant lists_damage(runs, log, first, row) and lists_strays(strays, log, first, row)
 
       prefetch_block(log, at)
       block = log[at..at + block_size]
@@ -123,9 +130,13 @@ simd fn Section.read_into(
     pressures[row] = record.cells[2]
     winds[row] = record.cells[3]
     prove has_cells(times, temperatures, pressures, winds, log, first, row + 1)
-    is_after_unusual = record.is_unusual()
+    add_strays(edit strays, record, row, at)
+    is_damaged = record.is_damaged()
+
+    // If a block couldn't have held this record, it isn't worth trying one for the next.
+    is_after_unusual = is_damaged or record.size != record_size
     spec earlier_runs = runs
-    if record.is_damaged() {
+    if is_damaged {
       add_to_runs(edit runs, record, row, at)
       proof record_is_added(earlier_runs, runs, record, log, first, row)
     } else {
@@ -133,9 +144,7 @@ simd fn Section.read_into(
     }
 
     (at, row) = (at + record.size, row + 1)
-    if not record.is_damaged()
-        or record.size != record_size
-        or not is_repeated(log, at - record_size) {
+    if not is_damaged or record.size != record_size or not is_repeated(log, at - record_size) {
       continue
     }
 
@@ -166,7 +175,7 @@ simd fn Section.read_into(
 
   proof rows_before_a_row(log, first + row, end)
   (rows_left, rows_end) = count_rows(log, at, end)
-  (@rows, @rows_end, @runs) = (row + rows_left, rows_end, runs)
+  (@rows, @rows_end, @runs, @strays) = (row + rows_left, rows_end, runs, strays)
 }
 
 // Puts `missing` in the columns of the damaged fields.
@@ -259,6 +268,13 @@ inline fn add_to_runs(edit runs: List<Run>, record: Record, row: Size, start: Si
   runs.push(Run { row, start, count: 1, size: u8(record.size), wrong_at: record.wrong_at })
 }
 
+inline fn add_strays(edit strays: List<Stray>, record: Record, row: Size, start: Size) {
+  if record.stray_at == [nowhere; 4] { return }
+  for distance in record.stray_at {
+    if distance != nowhere { strays.push(Stray { row, offset: start + distance }) }
+  }
+}
+
 // Counts the records that begin from `start` up to `end`, and says where the last one ends. A
 // record has to begin at `start`.
 simd fn count_rows(log: [u8], start: Size, end: Size) -> (Size, Size) {
@@ -299,7 +315,7 @@ simd fn count_rows(log: [u8], start: Size, end: Size) -> (Size, Size) {
     if at >= end or is_cut_off(log, at) { return (rows, at) }
     log.prefetch(at + prefetch_distance)
     record = read_record(log, at)
-    is_after_unusual = record.is_unusual()
+    is_after_unusual = record.is_damaged() or record.size != record_size
     (at, rows) = (at + record.size, rows + 1)
   }
 }

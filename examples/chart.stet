@@ -31,6 +31,10 @@ fn main() {
     Console.print("row {damage.row} has a damaged {damage.field.name}, at byte {damage.offset}")
   }
 
+  for stray in readings.strays {
+    Console.print("row {stray.row} has stray bytes, at byte {stray.offset}")
+  }
+
   if readings.cut_off_at is some(offset) { Console.print("the record at byte {offset} is cut off") }
 }
 

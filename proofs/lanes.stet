@@ -118,12 +118,19 @@ spec fn wrong_place(log: [u8], start: Int, at: Int, field: Field) -> Int {
   if is_sound(log, at, field) { nowhere } else { first_wrong(log, at, field) - start }
 }
 
+// What its `stray_at` has for a field that should begin at `due`.
+spec fn stray_place(log: [u8], start: Int, due: Int, field: Field) -> Int {
+  if past_strays(log, due, field) == due { nowhere } else { due - start }
+}
+
 spec fn is_record_at(record: Record, log: [u8], start: Int) -> Bool {
   record.size == record_end(log, start) - start and every field: Field {
     at = field_start(log, start, field)
     record.cells[Int(field)] == cell_at(log, at, field)
       and record.wrong_at[Int(field)] == wrong_place(log, start, at, field)
       and (record.wrong_at[Int(field)] == nowhere) == is_sound(log, at, field)
+      and record.stray_at[Int(field)]
+        == stray_place(log, start, field_due(log, start, field), field)
   }
 }
 

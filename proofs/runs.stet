@@ -173,3 +173,9 @@ spec fn are_in_range(runs: [Run], first: Int) -> Bool {
     first + run.row + run.count <= 1 << 48 and run.start + run.count * run.size <= 1 << 48
   }
 }
+
+// These are just the reports on stray bytes in `rows` rows, which they count from row `first`.
+spec fn lists_strays(strays: [Stray], log: [u8], first: Int, rows: Int) -> Bool {
+  opaque
+  strays.map(stray => moved_stray(stray, first, 0)) == strays_in(log, first, first + rows)
+}

@@ -46,6 +46,17 @@ row 3 has a damaged wind, at byte 122
 the record at byte 160 is cut off
 END
 
+# Stray bytes cost no reading and are reported, and a CRLF is just a line end.
+printf '%s\r\n' \
+  '@29980800 T-0215,P101325;W00340' \
+  '@29980801 ?T-0010,P101324;??W01200' > "$folder/log"
+"$folder/chart" "$folder/log" > "$folder/printed"
+diff - "$folder/printed" << 'END'
+2027-01-02  -2.15 to  -0.10 °C  █████
+row 1 has stray bytes, at byte 43
+row 1 has stray bytes, at byte 59
+END
+
 : > "$folder/log"
 "$folder/chart" "$folder/log" > "$folder/printed"
 diff /dev/null "$folder/printed"

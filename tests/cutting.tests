@@ -12,11 +12,11 @@ test "a record that lost bytes is still read if the next one is cut off" {
   expect readings.cut_off_at == short.size
 }
 
-test "so are the readings that a stray byte put in a row of their own" {
-  readings = parse_both("@29980800 ?T-0215,P101325;W00340\n@2998")
+test "so are the readings that seven stray bytes put in a row of their own" {
+  readings = parse_both("@29980800 ???????T-0215,P101325;W00340\n@2998")
   expect rows_in(readings).flat_map(row => row.filter_map(value => value))
     == [29_980_800, -215, 101_325, 340]
-  expect readings.cut_off_at == 33
+  expect readings.cut_off_at == 39
 }
 
 fn rows_with_values(log: [u8]) -> List<Row> {

@@ -1,11 +1,11 @@
 // Logs that are read while they grow.
 
-import weatherlog { Damage }
+import weatherlog { Damage, Stray }
 import ./logs { Mishap, Row, mangled_log, parse_both, rows_in, some_records, write }
 
 // Follows a log as README.md says to, looking at it when it has each of these sizes.
 fn check_following(log: [u8], sizes: [Int]) {
-  var from = 0, kept_rows = List<Row>(), kept_damage = List<Damage>()
+  var from = 0, kept_rows = List<Row>(), kept_damage = List<Damage>(), kept_strays = List<Stray>()
   for size in sizes {
     readings = parse_both(log[from..size])
     rows = kept_rows + rows_in(readings)
@@ -15,11 +15,16 @@ fn check_following(log: [u8], sizes: [Int]) {
       offset: from + report.offset,
     })
 
+    strays = kept_strays + readings.strays.map(stray => Stray {
+      row: kept_rows.size + stray.row,
+      offset: from + stray.offset,
+    })
+
     whole = parse_both(log[..size])
-    expect rows == rows_in(whole) and damage == whole.damage
+    expect rows == rows_in(whole) and damage == whole.damage and strays == whole.strays
     expect readings.cut_off_at.map(offset => from + offset) == whole.cut_off_at
     if readings.is_settled() {
-      (kept_rows, kept_damage) = (rows, damage)
+      (kept_rows, kept_damage, kept_strays) = (rows, damage, strays)
       from += readings.cut_off_at else size - from
     }
   }
@@ -35,6 +40,12 @@ test "following a mangled log gives what one parse does" (mishaps: List<Mishap>,
 test "so does following it a byte at a time, past a tear, a stray byte or a carriage return" {
   sound = write(some_records(5))
   log = concat([sound[..each(32, 45, 59, 63)], each("", "?", "\r\n", "x\n"), sound[64..]])
+  check_following(log, List.filled_by(log.size + 1, size => size))
+}
+
+test "and past stray bytes between fields, however the lines end" {
+  sound = write(some_records(3)).replace("\n", each("\n", "\r\n"))
+  log = sound.replace("P", each("?P", "\nP", "PPPPPPP")).replace("W", each("W", "\r\nW"))
   check_following(log, List.filled_by(log.size + 1, size => size))
 }
 

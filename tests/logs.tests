@@ -80,6 +80,7 @@ pub type Mishap =
   | lose(at: u16, count: u8)
   | repeat(at: u16, from: u16, count: u8)
   | add_returns(from: u16)
+  | stray(near: u16, count: u8, byte: u8)
 
 pub fn mangled_log(mishaps: [Mishap]) -> List<u8> {
   sound = write(some_records(40))
@@ -93,6 +94,11 @@ pub fn mangled_log(mishaps: [Mishap]) -> List<u8> {
       :add_returns(from) => {
         at = from % log.size
         log = log[..at] + log[at..].replace("\r\n", "\n").replace("\n", "\r\n")
+      }
+      :stray(near, count, byte) => {
+        from = near % log.size
+        at = from + (log[from..].find_in(ascii_set("TPW")) else 0)
+        log.replace_range(at, at, List.filled(1 + count % 7, byte))
       }
       :repeat(at, from, count) => {
         log.replace_range(

@@ -3,8 +3,10 @@
 import weatherlog { Field }
 import ./logs { Mishap, mangled_log, parse_both, some_records, write }
 
+data WellFormed { at: Int, value: Int }
+
 // Finds every well-formed field of one kind, at any offset, with no thought for records.
-fn well_formed(log: [u8], field: Field) -> List<Int> {
+fn well_formed(log: [u8], field: Field) -> List<WellFormed> {
   (first, width, last): (u8, Int, u8) = match field {
     :time => ('@', 8, ' ')
     :temperature => ('T', 5, ',')
@@ -12,7 +14,7 @@ fn well_formed(log: [u8], field: Field) -> List<Int> {
     :wind => ('W', 5, '\n')
   }
 
-  var values = List<Int>()
+  var found = List<WellFormed>()
   for at in 0..log.size - width - 1 {
     end = log[at + width + 1..]
     if log[at] != first or not (end[0] == last or (field == :wind and end.starts_with("\r\n"))) {
@@ -21,10 +23,26 @@ fn well_formed(log: [u8], field: Field) -> List<Int> {
 
     text = log[at + 1..at + width + 1]
     is_signed = text[0] == '+' or text[0] == '-'
-    if is_signed == (field == :temperature) and text.to_int() is some(value) { values.push(value) }
+    if is_signed == (field == :temperature) and text.to_int() is some(value) {
+      found.push(WellFormed { at, value })
+    }
   }
 
-  values
+  found
+}
+
+// Finds every run of one to six bytes between a well-formed field and one of the next kind.
+fn stray_runs(log: [u8]) -> List<Int> {
+  var offsets = List<Int>()
+  for k in 0..3 {
+    next = well_formed(log, Field.all[k + 1])
+    for field in well_formed(log, Field.all[k]) {
+      end = field.at + Field.all[k].pattern.size
+      if next.any(other => 1 <= other.at - end <= 6) { offsets.push(end) }
+    }
+  }
+
+  offsets.sorted()
 }
 
 fn check(log: [u8]) {
@@ -45,8 +63,11 @@ fn check(log: [u8]) {
   expect log.size - end < 32 or (log.size - end == 32 and log.last() == '\r')
   for field in Field.all {
     values = readings.column(field).filter(value => value != weatherlog.missing)
-    expect values.map(value => Int(value)) == well_formed(log[..end], field)
+    expect values.map(value => Int(value))
+      == well_formed(log[..end], field).map(found => found.value)
   }
+
+  expect readings.strays.map(stray => Int(stray.offset)) == stray_runs(log[..end])
 }
 
 test "a mangled log yields just its well-formed fields" (mishaps: List<Mishap>, cut: u8) {

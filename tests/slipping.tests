@@ -1,6 +1,6 @@
 // Logs that have lost or gained bytes, which moves everything after them.
 
-import weatherlog { Damage, Field, Readings }
+import weatherlog { Damage, Field, Readings, Stray }
 import ./logs { Row, field_at, parse_both, rows_for, rows_in, some_records, write }
 
 // Where each field of a record begins, and then where the record ends.
@@ -82,7 +82,7 @@ test "stray bytes between records make rows with no values" {
   expect readings.damage.size == 4 * (readings.row_count() - records.size)
 }
 
-test "a stray byte between two fields splits their record over two rows" {
+test "seven stray bytes between two fields split their record over two rows" {
   records = some_records(3)
   sound = write(records)
   index = each(1..4)
@@ -91,7 +91,7 @@ test "a stray byte between two fields splits their record over two rows" {
   expected.insert(1, copy expected[1])
   expected[1][index..].fill(none)
   expected[2][..index].fill(none)
-  readings = parse_both(concat([sound[..at], "?", sound[at..]]))
+  readings = parse_both(concat([sound[..at], "???????", sound[at..]]))
   expect rows_in(readings) == expected and readings.damage.size == 4
 }
 
@@ -103,7 +103,15 @@ test "a gap loses the fields that it touches, keeps the rest and invents none" {
     // Such a gap leaves a well-formed log, with nothing to show that it's there.
     if length % 32 == 0 { continue }
     readings = parse_both(sound[..first] + sound[first + length..])
-    expect not readings.damage.is_empty()
+
+    // A few bytes that are left on the two sides of a field's start pass for stray ones.
+    (left, right) = (first % 32, (first + length) % 32)
+    if bounds[1..4].first_where(at => right <= at <= left and left - right <= 6) is some(at) {
+      expect readings.damage.is_empty() and readings.strays == [Stray { row: 1, offset: 32 + at }]
+    } else {
+      expect not readings.damage.is_empty()
+    }
+
     for index, field in Field.all {
       var expected = List<Int>()
       for row, values in rows_for(records) {

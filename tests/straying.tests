@@ -1,26 +1,27 @@
 // Logs with stray bytes between the fields of a record.
 
-import weatherlog { Damage }
+import weatherlog { Damage, Stray }
 import ./logs { Mishap, Record, Row, mangled_log, parse_both, rows_for, rows_in, write }
 
 const whole: Row = [100, -215, 101_325, 340]
 
 test "a stray byte between two fields doesn't split their record" {
   readings = parse_both("@00000100 ?T-0215,P101325;W00340\n")
-  expect rows_in(readings) == [whole]
+  expect rows_in(readings) == [whole] and readings.strays == [Stray { row: 0, offset: 10 }]
   expect readings.damage.is_empty() and readings.cut_off_at is none
 }
 
 test "nor do six, or a field's own letter" {
   readings = parse_both("@00000100 T-0215,??????P101325;WW00340\r\n@0")
   expect rows_in(readings) == [whole] and readings.damage.is_empty()
+  expect readings.strays == [Stray { row: 0, offset: 17 }, Stray { row: 0, offset: 31 }]
   expect readings.cut_off_at == 40 and readings.is_settled()
 }
 
 test "seven are a damaged field, and do" {
   readings = parse_both("@00000100 ???????T-0215,P101325;W00340\n")
   halves: List<Row> = [[100, none, none, none], [none, -215, 101_325, 340]]
-  expect rows_in(readings) == halves and readings.cut_off_at is none
+  expect rows_in(readings) == halves and readings.strays.is_empty() and readings.cut_off_at is none
   expect readings.damage == [
     Damage { row: 0, field: :temperature, offset: 10 },
     Damage { row: 0, field: :pressure, offset: 17 },
@@ -32,7 +33,7 @@ test "seven are a damaged field, and do" {
 test "a byte beside a damaged field is part of that field" {
   readings = parse_both("@00000100 T-0x15,?P101325;W00340\n")
   row: Row = [100, none, 101_325, 340]
-  expect rows_in(readings) == [row] and readings.cut_off_at is none
+  expect rows_in(readings) == [row] and readings.strays.is_empty() and readings.cut_off_at is none
   expect readings.damage == [Damage { row: 0, field: :temperature, offset: 13 }]
 }
 
@@ -45,29 +46,55 @@ fn stray_run(drawn: [u8]) -> List<u8> {
   drawn[..drawn.size % 7].map(byte => if byte < 192 { telling[byte % telling.size] } else { byte })
 }
 
-fn add_line(edit log: List<u8>, line: Line) {
+// Returns the reports that the line should get, if it's in this row.
+fn add_line(edit log: List<u8>, line: Line, row: Size) -> List<Stray> {
   sound = write([line.record])
+  var strays = List<Stray>()
   log.extend(sound[..10])
   for k, (from, to) in [(10, 17), (17, 25), (25, 31)] {
-    log.extend(stray_run(line.before[k]))
-    log.extend(sound[from..to])
+    run = stray_run(line.before[k])
+    if not run.is_empty() { strays.push(Stray { row, offset: log.size }) }
+    log.extend(run + sound[from..to])
   }
 
   log.extend(if line.has_return { "\r\n" } else { "\n" })
+  strays
 }
 
-test "up to six stray bytes between any fields cost nothing" (lines: List<Line>) {
-  var log = List<u8>()
-  for line in lines { add_line(edit log, line) }
+test "up to six stray bytes between any fields cost nothing, and are reported" (lines: List<Line>) {
+  var log = List<u8>(), strays = List<Stray>()
+  for row, line in lines { strays.append(add_line(edit log, line, row)) }
   readings = parse_both(log)
-  expect rows_in(readings) == rows_for(lines.map(line => line.record))
+  expect rows_in(readings) == rows_for(lines.map(line => line.record)) and readings.strays == strays
   expect readings.damage.is_empty() and readings.cut_off_at is none
 }
 
 test "whatever has happened to the log before them" (mishaps: List<Mishap>, cut: u8, line: Line) {
   var log = mangled_log(mishaps)
   log.truncate(max(log.size - cut, 0))
-  add_line(edit log, line)
+  strays = add_line(edit log, line, 0)
   readings = parse_both(log)
   expect rows_in(readings).last() == rows_for([line.record])[0] and readings.is_settled()
+
+  row = readings.row_count() - 1
+  expect readings.strays.filter(stray => stray.row == row)
+    == strays.map(stray => Stray { ..stray, row })
+}
+
+test "a gap across records can pass for stray bytes, and put later readings under an earlier time" {
+  log = "@00000100 T-0215,P101325;W00340\n@00000101 T-0214,P101326;W00341\n"
+  readings = parse_both(log[..14] + log[42..])
+  row: Row = [100, -214, 101_326, 341]
+  expect rows_in(readings) == [row] and readings.damage.is_empty()
+  expect readings.strays == [Stray { row: 0, offset: 10 }]
+}
+
+test "stray bytes count toward the 32 that make a row of a record that's cut off" {
+  log = "@00000100 ?T-0215,P101325;W00340\r\n"
+  expect parse_both(log[..31]).cut_off_at == 0 and parse_both(log[..31]).strays.is_empty()
+
+  readings = parse_both(log[..each(32, 33)])
+  row: Row = [100, -215, 101_325, none]
+  expect rows_in(readings) == [row] and not readings.is_settled()
+  expect readings.strays == [Stray { row: 0, offset: 10 }]
 }

@@ -55,6 +55,7 @@ fn timed(name: Str, log: [u8], parse: fn([u8]) -> Readings) -> Readings {
 fn is_faithful(readings: Readings, made_up: Sample) -> Bool {
   if readings.row_count() * weatherlog.record_size != made_up.log.size { return false }
   if readings.damage != made_up.garbled or readings.cut_off_at is not none { return false }
+  if not readings.strays.is_empty() { return false }
 
   var gaps = 0
   for field in Field.all {
