@@ -241,8 +241,19 @@ fn list_strays(sections: [Section], _log: [u8]) -> List<Stray> {
   claim result == strays_in(_log, 0, total_rows(_log))
 
   var strays = List<Stray>(), first_row: Size = 0
-  for section in sections {
-    for stray in section.strays { strays.push(Stray { ..stray, row: first_row + stray.row }) }
+  for _done, section in sections {
+    invariant first_row == rows_before(_log, edge(sections, _done))
+    invariant strays == strays_in(_log, 0, first_row)
+
+    proof strays_are_listed(sections, _log, _done)
+    spec earlier = strays
+    for _count, stray in section.strays {
+      invariant strays
+        == earlier + section.strays[.._count].map(own => moved_stray(own, first_row, 0))
+
+      strays.push(Stray { ..stray, row: first_row + stray.row })
+    }
+
     first_row += section.rows
   }
 

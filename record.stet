@@ -83,7 +83,7 @@ inline fn Frame.take_field(edit self, log: [u8], start: Size, field: Int) -> Fou
 
   wrong = wrong_in_field(@wrong_bytes, log, @origin, field)
   if wrong == 0 {
-    return Found { cell: @numbers[field], end: @end_of_sound(field) }
+    return Found { cell: @numbers[field], end: @end_of_sound(log, field) }
   }
 
   wrong_at = u8(@origin + wrong.trailing_zeros() - start)
@@ -94,7 +94,11 @@ inline fn Frame.take_field(edit self, log: [u8], start: Size, field: Int) -> Fou
   // Damage only ends this soon at the log's end, or at a sound field, whose letter gives its kind.
   if field > 0 and end - from <= max_added_bytes and log.get(end) == letters[field] {
     self = Frame.at(log, end - places[field])
-    return Found { cell: @numbers[field], end: @end_of_sound(field), stray_at: u8(from - start) }
+    return Found {
+      cell: @numbers[field],
+      end: @end_of_sound(log, field),
+      stray_at: u8(from - start),
+    }
   }
 
   self = Frame.at(log, end - places[field + 1])
@@ -102,7 +106,13 @@ inline fn Frame.take_field(edit self, log: [u8], start: Size, field: Int) -> Fou
 }
 
 // Where a sound field ends. If a sound wind's last byte seems wrong, it's a carriage return.
-inline fn Frame.end_of_sound(self, field: Int) -> Int {
+inline fn Frame.end_of_sound(self, _log: [u8], field: Int) -> Int {
+  spec kind = nth_field(field)
+  spec at = @origin + place(kind)
+  proved require 0 <= field < 4 and is_frame_of(self, _log) and is_sound(_log, at, kind)
+  claim result == at + usual_width(_log, at, kind)
+
+  prove has_bit(@wrong_bytes, 31) == (@wrong_bytes >> 31 == 1)
   @origin + places[field + 1] + if field == 3 { Int(@wrong_bytes >> (record_size - 1)) } else { 0 }
 }
 

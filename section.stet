@@ -110,6 +110,7 @@ simd fn Section.read_into(
         count = count_sound_records(block)
         proof sound_block(log, first + row, count, end)
         proof sound_rows_need_no_run(runs, log, first, row, count)
+        proof rows_add_no_strays(strays, log, first, row, count)
         prove has_cells(times, temperatures, pressures, winds, log, first, row + count)
         (at, row) = (at + count * record_size, row + count)
         break
@@ -117,6 +118,7 @@ simd fn Section.read_into(
 
       proof sound_block(log, first + row, block_records, end)
       proof sound_rows_need_no_run(runs, log, first, row, block_records)
+      proof rows_add_no_strays(strays, log, first, row, block_records)
       (at, row) = (at + block_size, row + block_records)
     }
 
@@ -130,7 +132,9 @@ simd fn Section.read_into(
     pressures[row] = record.cells[2]
     winds[row] = record.cells[3]
     prove has_cells(times, temperatures, pressures, winds, log, first, row + 1)
+    spec earlier_strays = strays
     add_strays(edit strays, record, row, at)
+    proof strays_are_added(earlier_strays, strays, record, log, first, row)
     is_damaged = record.is_damaged()
 
     // If a block couldn't have held this record, it isn't worth trying one for the next.
@@ -159,11 +163,13 @@ simd fn Section.read_into(
         and sample < at
       invariant has_cells(times, temperatures, pressures, winds, log, first, row)
       invariant are_rows_like(log, first + first_row, first + row, record_size, record.wrong_at)
+      invariant lists_strays(strays, log, first, row)
 
       if not all_have_faults(log[at..at + block_size + record_size], faults) { break }
       prefetch_block(log, at)
       columns = with_gaps(merge_block(log[at..at + block_size]), record.wrong_at)
       proof repeated_block(record, faults, columns, log, sample, first + row, end)
+      proof rows_add_no_strays(strays, log, first, row, block_records)
       store_block(columns, row, edit times, edit temperatures, edit pressures, edit winds)
       (at, row) = (at + block_size, row + block_records)
     }
@@ -269,8 +275,14 @@ inline fn add_to_runs(edit runs: List<Run>, record: Record, row: Size, start: Si
 }
 
 inline fn add_strays(edit strays: List<Stray>, record: Record, row: Size, start: Size) {
+  proved require row < 1 << 48 and start < 1 << 48
+  claim strays == old strays + record_strays(record.stray_at, row, start)
+
   if record.stray_at == [nowhere; 4] { return }
-  for distance in record.stray_at {
+
+  // Bytes before a time are never stray.
+  for field in 1..4 {
+    distance = record.stray_at[field]
     if distance != nowhere { strays.push(Stray { row, offset: start + distance }) }
   }
 }

@@ -20,6 +20,7 @@ proof fn readings_join(whole: Readings, early: Readings, later: Readings, log: [
   prove total_rows(log) == rows + more by { rows_come_first(log, rows + more) }
 
   reports_join(log, 0, rows, rows + more)
+  strays_join(log, 0, rows, rows + more)
   prove every field: Field {
     whole.column(field) == early.column(field) + later.column(field)
   }
@@ -30,7 +31,11 @@ proof fn settled_means_sound(readings: Readings, log: [u8]) {
 
   require is_reading_of(readings, log), readings.is_settled(), 0 <= row
 
-  claim is_sound_record(log, row_start(log, row))
+  claim has_sound_fields(log, row_start(log, row))
+}
+
+spec fn has_sound_fields(log: [u8], start: Int) -> Bool {
+  every field: Field { is_sound(log, field_start(log, start, field), field) }
 }
 
 // A field reads the same in two logs, where the second is `shift` bytes further on.
@@ -58,6 +63,16 @@ proof fn early_field_stays(log: [u8], size: Int, start: Int, field: Field) {
   }
 }
 
+proof fn early_strays_stay(log: [u8], size: Int, due: Int, field: Field) {
+  require 0 <= due <= size <= log.size
+
+  head = log[..size]
+
+  require due + 26 <= size or is_sound(head, past_strays(head, due, field), field)
+
+  claim past_strays(log, due, field) == past_strays(head, due, field)
+}
+
 proof fn early_row_stays(log: [u8], size: Int, row: Int) {
   require 0 <= size <= log.size
 
@@ -65,27 +80,38 @@ proof fn early_row_stays(log: [u8], size: Int, row: Int) {
   start = row_start(head, row)
 
   require start == row_start(log, row)
-  require record_end(head, start) + 26 <= size or is_sound_record(head, start)
+  require record_end(head, start) + 26 <= size or has_sound_fields(head, start)
 
   claim record_end(log, start) == record_end(head, start)
   claim every field: Field { cell(log, row, field) == cell(head, row, field) }
   claim row_reports(log, row) == row_reports(head, row)
+  claim row_strays(log, row) == row_strays(head, row)
 
   early_field_stays(log, size, start, :time)
+  early_strays_stay(log, size, field_due(head, start, :temperature), :temperature)
   early_field_stays(log, size, field_start(head, start, :temperature), :temperature)
+  early_strays_stay(log, size, field_due(head, start, :pressure), :pressure)
   early_field_stays(log, size, field_start(head, start, :pressure), :pressure)
+  early_strays_stay(log, size, field_due(head, start, :wind), :wind)
   early_field_stays(log, size, field_start(head, start, :wind), :wind)
+  prove every field: Field {
+    field_due(log, start, field) == field_due(head, start, field)
+      and field_start(log, start, field) == field_start(head, start, field)
+  }
+
   unfold row_reports(head, row)
+  unfold row_strays(head, row)
+  unfold row_strays(log, row)
 }
 
-// If its last row is a sound record, more bytes change none of a log's rows.
+// If its last row's fields are sound, more bytes change none of a log's rows.
 proof fn early_rows_stay(log: [u8], size: Int, rows: Int) {
   require 0 <= size <= log.size
 
   head = log[..size]
   last = total_rows(head) - 1
 
-  require 0 <= rows <= last + 1, rows == 0 or is_sound_record(head, row_start(head, last))
+  require 0 <= rows <= last + 1, rows == 0 or has_sound_fields(head, row_start(head, last))
   decreases rows
 
   claim row_start(log, rows) == row_start(head, rows) and (rows == 0 or has_row(log, rows - 1))
@@ -94,6 +120,7 @@ proof fn early_rows_stay(log: [u8], size: Int, rows: Int) {
   }
 
   claim reports(log, 0, rows) == reports(head, 0, rows)
+  claim strays_in(log, 0, rows) == strays_in(head, 0, rows)
 
   if rows > 0 {
     early_rows_stay(log, size, rows - 1)
@@ -109,11 +136,18 @@ proof fn later_field_moves(log: [u8], from: Int, start: Int, field: Field) {
   tail = log[from..]
   claim is_field_moved(tail, log, start, from, field)
 
+  usual = usual_width(tail, start, field)
+  prove usual_width(log, start + from, field) == usual
   (near, far) = (
-    next_sound(tail, start, start + width(field) + 7),
-    next_sound(log, start + from, start + from + width(field) + 7),
+    next_sound(tail, start, start + usual + 7),
+    next_sound(log, start + from, start + from + usual + 7),
   )
   prove far == near + from
+}
+
+proof fn later_strays_move(log: [u8], from: Int, due: Int, field: Field) {
+  require 0 <= from < log.size, 0 <= due
+  claim past_strays(log, due + from, field) == past_strays(log[from..], due, field) + from
 }
 
 proof fn later_row_moves(log: [u8], first: Int, row: Int) {
@@ -128,11 +162,27 @@ proof fn later_row_moves(log: [u8], first: Int, row: Int) {
   claim every field: Field { cell(log, first + row, field) == cell(tail, row, field) }
   claim row_reports(log, first + row)
     == row_reports(tail, row).map(damage => moved(damage, first, from))
+  claim row_strays(log, first + row)
+    == row_strays(tail, row).map(stray => moved_stray(stray, first, from))
 
   later_field_moves(log, from, start, :time)
+  later_strays_move(log, from, field_due(tail, start, :temperature), :temperature)
   later_field_moves(log, from, field_start(tail, start, :temperature), :temperature)
+  later_strays_move(log, from, field_due(tail, start, :pressure), :pressure)
   later_field_moves(log, from, field_start(tail, start, :pressure), :pressure)
+  later_strays_move(log, from, field_due(tail, start, :wind), :wind)
   later_field_moves(log, from, field_start(tail, start, :wind), :wind)
+  prove every field: Field {
+    field_due(log, start + from, field) == field_due(tail, start, field) + from
+      and field_start(log, start + from, field) == field_start(tail, start, field) + from
+  }
+
+  prove every field: Field {
+    field_strays(log, field_due(log, start + from, field), first + row, field)
+      == field_strays(tail, field_due(tail, start, field), row, field)
+        .map(stray => moved_stray(stray, first, from))
+  }
+
   prove every field: Field {
     field_reports(log, cell_start(log, first + row, field), first + row, field)
       == field_reports(tail, cell_start(tail, row, field), row, field)
@@ -141,6 +191,8 @@ proof fn later_row_moves(log: [u8], first: Int, row: Int) {
 
   unfold row_reports(log, first + row)
   unfold row_reports(tail, row)
+  unfold row_strays(log, first + row)
+  unfold row_strays(tail, row)
 }
 
 // From the start of any row, the rest of a log reads as it does in the whole.
@@ -159,6 +211,8 @@ proof fn later_rows_move(log: [u8], first: Int, rows: Int) {
 
   claim reports(log, first, first + rows)
     == reports(tail, 0, rows).map(damage => moved(damage, first, from))
+  claim strays_in(log, first, first + rows)
+    == strays_in(tail, 0, rows).map(stray => moved_stray(stray, first, from))
 
   if rows > 0 {
     later_rows_move(log, first, rows - 1)

@@ -78,7 +78,10 @@ proof fn field_bits_decide(mask: u32, log: [u8], origin: Int, index: Int) {
 
   field = nth_field(index)
   wrong = mask & field_bits[index]
-  claim (wrong == 0) == is_sound(log, origin + place(field), field)
+  has_return = index == 3 and has_crlf(log, origin + 31)
+  claim is_sound(log, origin + place(field), field)
+    == (wrong == if has_return { 1 << 31 } else { 0 })
+  claim if has_return { wrong != 0 }
   claim if wrong != 0 {
     origin + wrong.trailing_zeros() == first_wrong(log, origin + place(field), field)
   }
@@ -94,6 +97,7 @@ proof fn first_bit_of_field(mask: u32, index: Int) {
   claim wrong == 0
     or (from <= wrong.trailing_zeros() < to and has_bit(mask, wrong.trailing_zeros()))
 
+  claim (wrong == 1 << 31) == (wrong != 0 and wrong.trailing_zeros() == 31)
   claim every k in 0..32 {
     if from <= k < to and has_bit(mask, k) { wrong != 0 and wrong.trailing_zeros() <= k }
   }

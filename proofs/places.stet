@@ -6,34 +6,76 @@ proof fn reading_is_in_place(readings: Readings, log: [u8]) {
   require is_reading_of(readings, log), is_in_step(log), log.size <= 1 << 48
   claim has_rows_in_place(readings, log)
   claim has_reports_in_place(readings, log)
-  claim if log.size % 32 != 0 and not log[log.size / 32 * 32..].has('\n') {
-    readings.cut_off_at == log.size / 32 * 32
-  }
+  claim has_cut_off_in_place(readings, log)
 
-  count = log.size / 32
-  prove every row in 0..count {
-    row < total_rows(log)
-      and every field: Field { cell_start(log, row, field) == 32 * row + place(field) }
+  prove every row in 0..log.size {
+    if is_complete(log, row) {
+      row < total_rows(log) and every field: Field {
+        cell_start(log, row, field) == line_start(log, row) + place(field)
+          and cell(log, row, field) == cell_at(log, line_start(log, row) + place(field), field)
+      }
+    }
   } by {
-    record_is_in_place(log, row)
+    line_has_its_row(log, row)
   }
 
   reports_are_true(log, total_rows(log))
   prove every damage in readings.damage {
-    start = 32 * damage.row + place(damage.field)
-    damage.row >= count or start <= damage.offset < start + width(damage.field)
+    start = line_start(log, damage.row) + place(damage.field)
+    not is_complete(log, damage.row) or start <= damage.offset < start + width(damage.field)
   } by {
-    sound_means_right(log, 32 * damage.row + place(damage.field), damage.field)
+    damaged_means_wrong(log, line_start(log, damage.row) + place(damage.field), damage.field)
   }
 
-  if log.last() != '\n' { row_is_in_place(log, count) }
+  prove every line in 0..log.size {
+    start = line_start(log, line)
+    if start < log.size and not is_complete(log, line) and not log[start..].has('\n') {
+      row_start(log, total_rows(log)) == start
+    }
+  } by {
+    rows_end_with_lines(log, line)
+  }
+}
+
+proof fn line_has_its_row(log: [u8], row: Int) {
+  require is_in_step(log), 0 <= row, is_complete(log, row)
+  claim row < total_rows(log)
+  claim every field: Field {
+    cell_start(log, row, field) == line_start(log, row) + place(field)
+  }
+
+  row_is_in_place(log, row)
+  record_is_in_place(log, row)
+  rows_come_first(log, row)
+}
+
+// What follows the last complete line makes no row, if it has no line feed.
+proof fn rows_end_with_lines(log: [u8], lines: Int) {
+  start = line_start(log, lines)
+
+  require is_in_step(log),
+    0 <= lines,
+    start < log.size or (start == log.size and log.last() != '\r')
+  require not is_complete(log, lines), not log[start..].has('\n')
+
+  claim row_start(log, total_rows(log)) == start and total_rows(log) <= lines
+
+  row_is_in_place(log, lines)
+  prove not has_row(log, lines)
+  rows_come_first(log, lines)
+  if total_rows(log) < lines { rows_are_in_order(log, total_rows(log), lines) }
+}
+
+// A damaged field that usually ends here won't take in the log's last line feed.
+spec fn is_clear_of_end(log: [u8], at: Int) -> Bool {
+  at + 6 < log.size or at == log.size or (at < log.size and log.last() != '\n')
 }
 
 proof fn row_is_in_place(log: [u8], row: Int) {
-  require is_in_step(log), 0 <= row
-  require 32 * row + 32 <= log.size or (32 * row <= log.size and log.last() != '\n')
+  require is_in_step(log), 0 <= row, is_clear_of_end(log, line_start(log, row))
+  require line_start(log, row) < log.size or log.last() != '\r'
   decreases row
-  claim row_start(log, row) == 32 * row
+  claim row_start(log, row) == line_start(log, row)
 
   if row > 0 {
     row_is_in_place(log, row - 1)
@@ -42,10 +84,13 @@ proof fn row_is_in_place(log: [u8], row: Int) {
 }
 
 proof fn record_is_in_place(log: [u8], row: Int) {
-  require is_in_step(log), 0 <= 32 * row <= log.size - 32
-  claim every field: Field { field_start(log, 32 * row, field) == 32 * row + place(field) }
-  claim if 32 * row + 38 < log.size or log.last() != '\n' {
-    record_end(log, 32 * row) == 32 * row + 32
+  start = line_start(log, row)
+
+  require is_in_step(log), 0 <= row, start + 32 <= log.size
+
+  claim every field: Field { field_start(log, start, field) == start + place(field) }
+  claim if is_clear_of_end(log, line_start(log, row + 1)) {
+    record_end(log, start) == line_start(log, row + 1)
   }
 
   field_is_in_place(log, row, :time)
@@ -55,12 +100,23 @@ proof fn record_is_in_place(log: [u8], row: Int) {
 }
 
 proof fn field_is_in_place(log: [u8], row: Int, field: Field) {
-  require is_in_step(log), 0 <= 32 * row <= log.size - 32
+  require is_in_step(log), 0 <= row, line_start(log, row) + 32 <= log.size
 
-  start = 32 * row + place(field)
-  claim if start + width(field) + 6 < log.size or log.last() != '\n' {
-    field_end(log, start, field) == start + width(field)
+  start = line_start(log, row) + place(field)
+  end = start + usual_width(log, start, field)
+  claim past_strays(log, start, field) == start
+  claim if is_clear_of_end(log, end) { field_end(log, start, field) == end }
+
+  prove every at in start..end + 7 {
+    every other: Field {
+      if is_sound(log, at, other) { at == end or (at == start and other == field) }
+    }
+  } by {
+    prove line_start(log, row + 1) + 32 <= line_start(log, row + 2)
+    cases at < line_start(log, row + 1)
   }
+
+  unfold field_end(log, start, field)
 }
 
 proof fn reading_keeps_records_whole(readings: Readings, log: [u8]) {

@@ -46,16 +46,35 @@ proof fn same_faults_same_form(log: [u8], a: Int, b: Int) {
 proof fn letters_keep_record_in_place(log: [u8], start: Int) {
   require 0 <= start <= log.size - 64
   require has_letters_in_place(log, start), has_letters_in_place(log, start + 32)
-  claim every field: Field { field_start(log, start, field) == start + place(field) }
-  claim record_end(log, start) == start + 32
+  claim every field: Field {
+    field_due(log, start, field) == start + place(field) == field_start(log, start, field)
+  }
 
-  prove every at in start..start + 39 {
+  claim record_end(log, start) == start + 25 + usual_width(log, start + 25, :wind)
+
+  prove every at in start..start + 40 {
     if is_any_sound(log, at) { at - start is 0 | 10 | 17 | 25 | 32 }
   }
 
   prove every field: Field {
-    field_end(log, start + place(field), field) == start + place(field) + width(field)
+    past_strays(log, start + place(field), field) == start + place(field)
   }
+
+  prove every field: Field {
+    at = start + place(field)
+    field_end(log, at, field) == at + usual_width(log, at, field)
+  }
+}
+
+// A CRLF is the last byte of one record and the first of the next.
+proof fn same_faults_same_line_end(log: [u8], a: Int, b: Int) {
+  require are_faulted_alike(log, a, b), are_faulted_alike(log, a + 32, b + 32)
+  claim has_crlf(log, a + 31) == has_crlf(log, b + 31)
+
+  prove fault_at(log, a, 31) == fault_at(log, b, 31)
+  prove fault_at(log, a + 32, 0) == fault_at(log, b + 32, 0)
+  prove byte_at(log, a + 31) == byte_at(log, b + 31)
+    and byte_at(log, a + 32) == byte_at(log, b + 32)
 }
 
 // A record is damaged just as `sample` is, if it and the next have the same faults.
@@ -65,7 +84,8 @@ proof fn repeated_row(record: Record, log: [u8], sample: Int, row: Int) {
   require is_sample(record, log, sample), 0 <= row, sample < start <= log.size - 64
   require are_faulted_alike(log, sample, start), are_faulted_alike(log, sample, start + 32)
 
-  claim is_row_like(log, row, 32, record.wrong_at)
+  claim is_row_like(log, row, 32, record.wrong_at) and row_strays(log, row) == []
+  claim not has_crlf(log, start + 31)
   claim every field: Field {
     cell(log, row, field) == cell_at(log, start + place(field), field)
       and is_sound(log, start + place(field), field) == (record.wrong_at[Int(field)] == nowhere)
@@ -76,6 +96,8 @@ proof fn repeated_row(record: Record, log: [u8], sample: Int, row: Int) {
   same_faults_same_form(log, sample, start + 32)
   letters_keep_record_in_place(log, sample)
   letters_keep_record_in_place(log, start)
+  same_faults_same_line_end(log, sample, start)
+  prove not has_crlf(log, sample + 31) and not has_crlf(log, start + 31)
   prove every field: Field {
     at = start + place(field)
     record.wrong_at[Int(field)] == wrong_place(log, start, at, field)
@@ -84,12 +106,14 @@ proof fn repeated_row(record: Record, log: [u8], sample: Int, row: Int) {
     same_first_wrong(log, sample, start, field)
   }
 
+  unfold row_strays(log, row)
   unfold row_reports(log, row)
   unfold record_reports(record.wrong_at, row, start, 4) 5
 }
 
 proof fn same_first_wrong(log: [u8], a: Int, b: Int, field: Field) {
   require every k in 0..32 { is_right(log, a, k) == is_right(log, b, k) }
+  require not has_crlf(log, a + 31), not has_crlf(log, b + 31)
   claim first_wrong(log, a + place(field), field) - a
     == first_wrong(log, b + place(field), field) - b
   claim is_sound(log, a + place(field), field) == is_sound(log, b + place(field), field)
@@ -99,6 +123,7 @@ proof fn same_first_wrong(log: [u8], a: Int, b: Int, field: Field) {
 spec fn is_sample(record: Record, log: [u8], sample: Int) -> Bool {
   0 <= sample
     and is_record_at(record, log, sample)
+    and record.size == 32
     and has_letters_in_place(log, sample)
     and are_faulted_alike(log, sample, sample + 32)
 }
@@ -113,6 +138,8 @@ proof fn repeated_rows(record: Record, log: [u8], sample: Int, row: Int, count: 
 
   claim row_start(log, row + count) == start + 32 * count and row + count <= rows_before(log, end)
   claim are_rows_like(log, row, row + count, 32, record.wrong_at)
+  claim strays_in(log, row, row + count) == []
+  claim every k in 0..count { not has_crlf(log, start + 32 * k + 31) }
   claim every k in 0..count {
     every field: Field {
       at = start + 32 * k + place(field)
@@ -166,6 +193,7 @@ proof fn repeated_block(
   claim row_start(log, row + block_records) == start + block_size
     and row + block_records <= rows_before(log, end)
   claim are_rows_like(log, row, row + block_records, 32, record.wrong_at)
+  claim strays_in(log, row, row + block_records) == []
   claim every k in 0..block_records {
     every field: Field { columns[Int(field)][k] == cell(log, row + k, field) }
   } by {

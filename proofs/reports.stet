@@ -51,8 +51,8 @@ proof fn reports_are_true(log: [u8], rows: Int) {
   if rows > 0 { reports_are_true(log, rows - 1) }
 }
 
-proof fn sound_means_right(log: [u8], start: Int, field: Field) {
-  claim is_sound(log, start, field) == (first_wrong(log, start, field) == start + width(field))
+proof fn damaged_means_wrong(log: [u8], start: Int, field: Field) {
+  claim is_sound(log, start, field) or first_wrong(log, start, field) < start + width(field)
 }
 
 proof fn reports_are_in_order(log: [u8], rows: Int) {

@@ -1,4 +1,4 @@
-// Which reports a section's runs stand for.
+// Which reports a section's runs and stray bytes stand for.
 
 part of weatherlog
 
@@ -65,7 +65,9 @@ proof fn record_is_row(record: Record, log: [u8], row: Int) {
   unfold record_reports(record.wrong_at, row, row_start(log, row), 4) 5
 }
 
-proof fn no_runs_yet(log: [u8], first: Int) { claim lists_damage([], log, first, 0) }
+proof fn no_runs_yet(log: [u8], first: Int) {
+  claim lists_damage([], log, first, 0) and lists_strays([], log, first, 0)
+}
 
 proof fn sound_rows_need_no_run(runs: [Run], log: [u8], first: Int, rows: Int, count: Int) {
   require 0 <= rows, 0 <= count, lists_damage(runs, log, first, rows)
@@ -178,4 +180,50 @@ spec fn are_in_range(runs: [Run], first: Int) -> Bool {
 spec fn lists_strays(strays: [Stray], log: [u8], first: Int, rows: Int) -> Bool {
   opaque
   strays.map(stray => moved_stray(stray, first, 0)) == strays_in(log, first, first + rows)
+    and every stray in strays { stray.row < rows }
+}
+
+spec fn place_strays(stray_at: u8, row: Int, start: Int) -> [Stray] {
+  if stray_at == nowhere { [] } else { [stray_report(row, start + stray_at)] }
+}
+
+// The reports on the stray bytes of the record at `start`.
+spec fn record_strays(stray_at: [u8; 4], row: Int, start: Int) -> [Stray] {
+  place_strays(stray_at[1], row, start)
+    + place_strays(stray_at[2], row, start)
+    + place_strays(stray_at[3], row, start)
+}
+
+proof fn strays_are_added(
+  before: [Stray],
+  after: [Stray],
+  record: Record,
+  log: [u8],
+  first: Int,
+  rows: Int,
+) {
+  start = row_start(log, first + rows)
+
+  require 0 <= first, 0 <= rows <= 1 << 48, lists_strays(before, log, first, rows)
+  require is_record_at(record, log, start)
+  require after == before + record_strays(record.stray_at, rows, start)
+
+  claim lists_strays(after, log, first, rows + 1)
+
+  prove row_strays(log, first + rows) == record_strays(record.stray_at, first + rows, start) by {
+    unfold row_strays(log, first + rows)
+  }
+
+  prove record_strays(record.stray_at, rows, start).map(stray => moved_stray(stray, first, 0))
+    == record_strays(record.stray_at, first + rows, start)
+  unfold lists_strays(before, log, first, rows)
+  unfold lists_strays(after, log, first, rows + 1)
+}
+
+proof fn rows_add_no_strays(strays: [Stray], log: [u8], first: Int, rows: Int, count: Int) {
+  require 0 <= rows, 0 <= count, lists_strays(strays, log, first, rows)
+  require strays_in(log, first + rows, first + rows + count) == []
+  claim lists_strays(strays, log, first, rows + count)
+
+  strays_join(log, first, first + rows, first + rows + count)
 }

@@ -177,6 +177,24 @@ proof fn damage_is_listed(sections: [Section], log: [u8], k: Int) {
   reports_join(log, 0, last, total_rows(log))
 }
 
+// What `list_strays` needs to know of one section.
+proof fn strays_are_listed(sections: [Section], log: [u8], k: Int) {
+  require cover(sections, log, log.size), 0 <= k < sections.size, log.size <= 1 << 48
+
+  section = sections[k]
+
+  require is_read(section, log, section.rows)
+
+  (first, last) = (rows_before(log, edge(sections, k)), rows_before(log, edge(sections, k + 1)))
+  claim first + section.rows == last <= 1 << 48
+  claim every stray in section.strays { stray.row < section.rows }
+  claim strays_in(log, 0, last)
+    == strays_in(log, 0, first) + section.strays.map(stray => moved_stray(stray, first, 0))
+
+  unfold lists_strays(section.strays, log, first, section.rows)
+  strays_join(log, 0, first, last)
+}
+
 proof fn no_runs_no_damage(sections: [Section], log: [u8], count: Int) {
   require cover(sections, log, log.size), 0 <= count <= sections.size, log.size <= 1 << 48
   require every section in sections {

@@ -37,22 +37,38 @@ proof fn values_in_record(log: [u8], start: Int, field: Field) {
     == sound_values(log, start, field) + value_at(log, field_start(log, start, field), field)
 
   values_in_field(log, start, :time, field)
-  values_in_field(log, field_start(log, start, :temperature), :temperature, field)
-  values_in_field(log, field_start(log, start, :pressure), :pressure, field)
-  values_in_field(log, field_start(log, start, :wind), :wind, field)
+  values_in_field(log, field_due(log, start, :temperature), :temperature, field)
+  values_in_field(log, field_due(log, start, :pressure), :pressure, field)
+  values_in_field(log, field_due(log, start, :wind), :wind, field)
 }
 
 // Stepping over a field passes just its own value, if it has one.
-proof fn values_in_field(log: [u8], start: Int, field: Field, kind: Field) {
-  require 0 <= start <= log.size
-  claim sound_values(log, field_end(log, start, field), kind)
-    == sound_values(log, start, kind) + if kind == field { value_at(log, start, field) } else { [] }
+proof fn values_in_field(log: [u8], due: Int, field: Field, kind: Field) {
+  require 0 <= due <= log.size
 
+  start = past_strays(log, due, field)
+  claim sound_values(log, field_end(log, start, field), kind)
+    == sound_values(log, due, kind) + if kind == field { value_at(log, start, field) } else { [] }
+
+  step_passes_one_field(log, due, field)
+  no_values_between(log, due, start, kind)
   if is_sound(log, start, field) {
-    no_values_between(log, start + 1, start + width(field), kind)
+    no_values_between(log, start + 1, field_end(log, start, field), kind)
   } else {
     no_values_between(log, start, field_end(log, start, field), kind)
   }
+}
+
+// No other sound field begins among a field's bytes, or the stray ones before it.
+proof fn step_passes_one_field(log: [u8], due: Int, field: Field) {
+  start = past_strays(log, due, field)
+  claim every at in due..field_end(log, start, field) {
+    every other: Field {
+      if is_sound(log, at, other) { at == start and other == field }
+    }
+  }
+
+  unfold field_end(log, start, field)
 }
 
 proof fn no_values_between(log: [u8], start: Int, end: Int, field: Field) {
