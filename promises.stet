@@ -16,12 +16,15 @@ pub spec fn keeps_promises(readings: Readings, log: [u8]) -> Bool {
     and reports_first_wrong_bytes(readings, log)
     and are_in_order(readings.damage)
 
+  // So is each run of stray bytes.
+  has_true_strays = reports_just_strays(readings, log) and has_strays_in_their_rows(readings, log)
+
   // If it's only been garbled and cut off, every complete record has its own row.
   is_in_place = has_rows_in_place(readings, log)
     and has_reports_in_place(readings, log)
     and has_cut_off_in_place(readings, log)
 
-  has_true_values and has_true_reports and if is_in_step(log) { is_in_place }
+  has_true_values and has_true_reports and has_true_strays and if is_in_step(log) { is_in_place }
 }
 
 proof fn reading_keeps_promises(readings: Readings, log: [u8]) {
@@ -33,6 +36,7 @@ proof fn reading_keeps_promises(readings: Readings, log: [u8]) {
   reading_reports_just_gaps(readings, log)
   reports_are_true(log, total_rows(log))
   reports_are_in_order(log, total_rows(log))
+  reading_reports_just_strays(readings, log)
   if is_in_step(log) { reading_is_in_place(readings, log) }
 }
 
@@ -92,6 +96,41 @@ pub spec fn comes_before(a: Damage, b: Damage) -> Bool {
   a.offset <= b.offset and (a.row < b.row or (a.row == b.row and Int(a.field) < Int(b.field)))
 }
 
+// A sound `field` begins at `at`, and then one to six bytes come before a sound `next`.
+pub spec fn has_strays_after(log: [u8], at: Int, field: Field, next: Field) -> Bool {
+  end = at + width(field)
+  is_sound(log, at, field) and any later in end + 1..end + 7 { is_sound(log, later, next) }
+}
+
+// Where the stray bytes after a sound field at `at` begin, if there are any.
+pub spec fn stray_run_after(log: [u8], at: Int) -> [Int] {
+  if has_strays_after(log, at, :time, :temperature) { return [at + 10] }
+  if has_strays_after(log, at, :temperature, :pressure) { return [at + 7] }
+  if has_strays_after(log, at, :pressure, :wind) { [at + 8] } else { [] }
+}
+
+// The same for all the sound fields that begin before `end`, at any offset.
+pub spec fn stray_runs(log: [u8], end: Int) -> [Int] {
+  decreases max(end, 0)
+
+  if end <= 0 { [] } else { stray_runs(log, end - 1) + stray_run_after(log, end - 1) }
+}
+
+// Each run before a cut-off record is reported once, at its first byte and in the log's order, and
+// nothing else is reported as stray.
+pub spec fn reports_just_strays(readings: Readings, log: [u8]) -> Bool {
+  readings.strays.map(stray => Int(stray.offset))
+    == stray_runs(log, readings.cut_off_at else log.size)
+}
+
+// Each of those reports has the row whose fields the bytes lie between.
+pub spec fn has_strays_in_their_rows(readings: Readings, log: [u8]) -> Bool {
+  every stray in readings.strays {
+    stray.row < readings.row_count()
+      and cell_start(log, stray.row, :time) < stray.offset < cell_start(log, stray.row, :wind)
+  }
+}
+
 // Where the four fields of a record begin.
 pub spec data Starts { time: Int, temperature: Int, pressure: Int, wind: Int }
 
@@ -112,7 +151,8 @@ pub spec fn is_whole_record(log: [u8], record: Starts) -> Bool {
     and 0 <= record.wind - (record.pressure + 8) <= 6
 }
 
-// A whole record has its four values in one row, at whatever offset it begins.
+// A whole record has its four values in one row, at whatever offset it begins, and that row has a
+// report for any bytes between them.
 pub spec fn keeps_records_whole(readings: Readings, log: [u8]) -> Bool {
   every record: Starts {
     if is_whole_record(log, record) {
@@ -130,6 +170,13 @@ pub spec fn is_row_of(readings: Readings, row: Int, log: [u8], record: Starts) -
     and every field: Field {
       readings.column(field)[row] == spelled(log, start_of(record, field), field)
     }
+    and reports_between(readings, row, record.time + 10, record.temperature)
+    and reports_between(readings, row, record.temperature + 7, record.pressure)
+    and reports_between(readings, row, record.pressure + 8, record.wind)
+}
+
+pub spec fn reports_between(readings: Readings, row: Int, from: Int, to: Int) -> Bool {
+  from == to or readings.strays.has(stray_report(row, from))
 }
 
 // Where a line begins, if the log has lost or gained no bytes. Each has 32, or 33 with a CRLF.

@@ -7,7 +7,7 @@ import masks
 import parallel
 
 part layout, meaning, model, promises, readings, plain, vector, record, section, survey, assembly
-part proofs/values, proofs/reports, proofs/places, proofs/following
+part proofs/values, proofs/reports, proofs/strays, proofs/places, proofs/following
 part proofs/lanes, proofs/blocks, proofs/runs, proofs/repeats, proofs/sections
 
 // Reads a log, on all cores if it's large. It never fails, since whatever is wrong with the log is

@@ -142,6 +142,11 @@ proof fn record_has_its_row(readings: Readings, log: [u8], record: Starts) {
   sound_time_begins_row(log, at)
   values_in_rows(readings.column(:time), :time, log, row)
   prove every field: Field { cell_start(log, row, field) == start_of(record, field) }
+  prove every stray in row_strays(log, row) { readings.strays.has(stray) } by {
+    row_strays_are_listed(log, row, total_rows(log))
+  }
+
+  unfold row_strays(log, row)
 }
 
 // Whatever came before it, a sound time begins a row, unless its record is cut off.

@@ -1,0 +1,104 @@
+// Why a log's reading has a true report for each run of stray bytes, in order.
+
+part of weatherlog
+
+proof fn reading_reports_just_strays(readings: Readings, log: [u8]) {
+  require is_reading_of(readings, log), log.size <= 1 << 48
+  claim reports_just_strays(readings, log) and has_strays_in_their_rows(readings, log)
+
+  strays_are_true(log, total_rows(log))
+}
+
+spec fn is_in_its_row(stray: Stray, log: [u8]) -> Bool {
+  cell_start(log, stray.row, :time) < stray.offset < cell_start(log, stray.row, :wind)
+}
+
+proof fn strays_are_true(log: [u8], rows: Int) {
+  require 0 <= rows <= total_rows(log), log.size <= 1 << 48
+  decreases rows
+  claim strays_in(log, 0, rows).map(stray => Int(stray.offset))
+    == stray_runs(log, row_start(log, rows))
+  claim every stray in strays_in(log, 0, rows) { stray.row < rows and is_in_its_row(stray, log) }
+
+  if rows > 0 {
+    strays_are_true(log, rows - 1)
+    row_strays_are_true(log, rows - 1)
+    runs_in_record(log, row_start(log, rows - 1))
+  }
+}
+
+// The offsets of the stray runs in the record at `start`.
+spec fn record_runs(log: [u8], start: Int) -> [Int] {
+  opaque
+  run_at(log, field_due(log, start, :temperature), :temperature)
+    + run_at(log, field_due(log, start, :pressure), :pressure)
+    + run_at(log, field_due(log, start, :wind), :wind)
+}
+
+spec fn run_at(log: [u8], due: Int, field: Field) -> [Int] {
+  if past_strays(log, due, field) == due { [] } else { [due] }
+}
+
+proof fn row_strays_are_true(log: [u8], row: Int) {
+  require 0 <= row <= log.size <= 1 << 48
+  claim row_strays(log, row).map(stray => Int(stray.offset))
+    == record_runs(log, row_start(log, row))
+  claim every stray in row_strays(log, row) { stray.row == row and is_in_its_row(stray, log) }
+
+  start = row_start(log, row)
+  strays_follow_field(log, start, :time, :temperature)
+  unfold row_strays(log, row)
+  unfold record_runs(log, start)
+}
+
+proof fn runs_in_record(log: [u8], start: Int) {
+  require 0 <= start <= log.size
+  claim stray_runs(log, record_end(log, start)) == stray_runs(log, start) + record_runs(log, start)
+
+  runs_in_field(log, start, :time)
+  runs_in_field(log, field_due(log, start, :temperature), :temperature)
+  runs_in_field(log, field_due(log, start, :pressure), :pressure)
+  runs_in_field(log, field_due(log, start, :wind), :wind)
+  unfold record_runs(log, start)
+}
+
+spec fn field_after(field: Field) -> Field { nth_field((Int(field) + 1) % 4) }
+
+// Stepping over a field passes just the run that follows it, if there is one.
+proof fn runs_in_field(log: [u8], due: Int, field: Field) {
+  require 0 <= due <= log.size
+
+  start = past_strays(log, due, field)
+  end = field_end(log, start, field)
+  claim stray_runs(log, end) == stray_runs(log, due) + run_at(log, end, field_after(field))
+
+  step_passes_one_field(log, due, field)
+  strays_follow_field(log, start, field, field_after(field))
+  no_runs_between(log, due, start)
+  if is_sound(log, start, field) {
+    prove stray_run_after(log, start) == run_at(log, end, field_after(field)) by { cases field }
+    no_runs_between(log, start + 1, end)
+  } else {
+    no_runs_between(log, start, end)
+  }
+}
+
+// A damaged field takes in any bytes that would otherwise be stray after it.
+proof fn strays_follow_field(log: [u8], start: Int, field: Field, next: Field) {
+  require 0 <= start <= log.size
+
+  end = field_end(log, start, field)
+  claim is_sound(log, start, field) or past_strays(log, end, next) == end
+
+  unfold field_end(log, start, field)
+}
+
+proof fn no_runs_between(log: [u8], start: Int, end: Int) {
+  require 0 <= start <= end, every at in start..end { not is_any_sound(log, at) }
+  claim stray_runs(log, end) == stray_runs(log, start)
+}
+
+proof fn row_strays_are_listed(log: [u8], row: Int, rows: Int) {
+  require 0 <= row < rows
+  claim every stray in row_strays(log, row) { strays_in(log, 0, rows).has(stray) }
+}
