@@ -246,6 +246,34 @@ pub spec fn has_cut_off_in_place(readings: Readings, log: [u8]) -> Bool {
   }
 }
 
+// Two logs that are in step, and differ only in how their complete lines end, have the same rows
+// of values and gaps. Each may then be cut off in a record that has no line feed.
+pub proof fn line_ends_make_no_difference(a: [u8], b: [u8], lines: Size) {
+  require is_in_step(a), has_ended_lines(a, lines)
+  require is_in_step(b), has_ended_lines(b, lines)
+  require every line in 0..lines { are_lines_alike(a, b, line) }
+
+  claim every field: Field { parse(a).column(field) == parse(b).column(field) } by {
+    readings_are_alike(parse(a), parse(b), a, b, lines)
+  }
+}
+
+// The log has this many lines that end either way, and then at most a record that's cut off.
+pub spec fn has_ended_lines(log: [u8], lines: Int) -> Bool {
+  end = line_start(log, lines)
+  end <= log.size
+    and not is_complete(log, lines)
+    and not log[end..].has('\n')
+    and every line in 0..lines { log.get(line_start(log, line + 1) - 1) == '\n' }
+}
+
+// A line has the same bytes in both logs, up to its line end.
+pub spec fn are_lines_alike(a: [u8], b: [u8], line: Int) -> Bool {
+  every k in 0..31 {
+    a.get(line_start(a, line) + k) == b.get(line_start(b, line) + k)
+  }
+}
+
 // If a log's first `size` bytes are settled, then going on from where they were cut off gives just
 // what one parse of the whole log gives, whatever the rest of it holds.
 pub proof fn going_on_gives_the_same(log: [u8], size: Size) {

@@ -119,6 +119,60 @@ proof fn field_is_in_place(log: [u8], row: Int, field: Field) {
   unfold field_end(log, start, field)
 }
 
+proof fn readings_are_alike(first: Readings, second: Readings, a: [u8], b: [u8], lines: Int) {
+  require 0 <= lines, is_reading_of(first, a), is_reading_of(second, b)
+  require is_in_step(a), has_ended_lines(a, lines), is_in_step(b), has_ended_lines(b, lines)
+  require every line in 0..lines { are_lines_alike(a, b, line) }
+  claim every field: Field { first.column(field) == second.column(field) }
+
+  ended_lines_are_rows(a, lines)
+  ended_lines_are_rows(b, lines)
+  prove every row in 0..lines {
+    every field: Field { cell(a, row, field) == cell(b, row, field) }
+  } by {
+    alike_lines_read_alike(a, b, row, field)
+  }
+}
+
+proof fn ended_lines_are_rows(log: [u8], lines: Int) {
+  require 0 <= lines, is_in_step(log), has_ended_lines(log, lines)
+  claim total_rows(log) == lines
+  claim every row in 0..lines { is_complete(log, row) and has_line_end(log, row) }
+
+  prove lines == 0 or log[line_start(log, lines) - 1] == '\n'
+  prove every row in 0..lines { line_start(log, row + 1) <= line_start(log, lines) } by {
+    lines_are_in_order(log, row + 1, lines)
+  }
+
+  rows_end_with_lines(log, lines)
+  if lines > 0 { line_has_its_row(log, lines - 1) }
+}
+
+proof fn lines_are_in_order(log: [u8], earlier: Int, later: Int) {
+  require 0 <= earlier <= later
+  claim line_start(log, earlier) <= line_start(log, later)
+}
+
+spec fn has_line_end(log: [u8], line: Int) -> Bool {
+  at = line_start(log, line) + 31
+  log.get(at) == '\n' or has_crlf(log, at)
+}
+
+proof fn alike_lines_read_alike(a: [u8], b: [u8], row: Int, field: Field) {
+  require 0 <= row, are_lines_alike(a, b, row)
+  require is_in_step(a), is_complete(a, row), has_line_end(a, row)
+  require is_in_step(b), is_complete(b, row), has_line_end(b, row)
+  claim cell(a, row, field) == cell(b, row, field)
+
+  line_has_its_row(a, row)
+  line_has_its_row(b, row)
+  (from, to) = (line_start(a, row), line_start(b, row))
+  prove every k in 0..31 { a[from + k] == b[to + k] }
+  prove cell_at(a, from + place(field), field) == cell_at(b, to + place(field), field) by {
+    cases field
+  }
+}
+
 proof fn reading_keeps_records_whole(readings: Readings, log: [u8]) {
   require is_reading_of(readings, log)
   claim keeps_records_whole(readings, log)
