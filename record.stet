@@ -112,7 +112,6 @@ inline fn Frame.end_of_sound(self, _log: [u8], field: Int) -> Int {
   proved require 0 <= field < 4 and is_frame_of(self, _log) and is_sound(_log, at, kind)
   claim result == at + usual_width(_log, at, kind)
 
-  prove has_bit(@wrong_bytes, 31) == (@wrong_bytes >> 31 == 1)
   @origin + places[field + 1] + if field == 3 { Int(@wrong_bytes >> (record_size - 1)) } else { 0 }
 }
 
@@ -120,7 +119,7 @@ inline fn Frame.end_of_sound(self, _log: [u8], field: Int) -> Int {
 inline fn find_end_of_damage(log: [u8], start: Int, field: Int) -> Int {
   spec kind = nth_field(field)
   proved require 0 <= field < 4 and 0 <= start <= log.size and not is_sound(log, start, kind)
-  claim result == field_end(log, start, kind) by { unfold field_end(log, start, kind) }
+  claim result == field_end(log, start, kind)
 
   bytes = bytes_at(log, start)
   var width = places[field + 1] - places[field]

@@ -363,7 +363,6 @@ fn Section.write_damage(self, first_row: Size, edit damage: [Damage]) {
       invariant written <= damage.size
         and damage[..written] == earlier + run_reports(run, first_row, k)
 
-      proof run_reports_grow(run, first_row, k + 1)
       (row, start) = (first_row + run.row + k, run.start + k * run.size)
       spec so_far = earlier + run_reports(run, first_row, k)
       for index, field in Field.all {

@@ -118,6 +118,5 @@ inline fn time_at(log: [u8], at: Size) -> Int? {
 
   if not has_record_size(log, at) { return none }
   frame = Frame.at(log, at)
-  proof field_bits_decide(frame.wrong_bytes, log, at, 0)
   if frame.wrong_bytes & field_bits[0] == 0 { frame.numbers[0] } else { none }
 }

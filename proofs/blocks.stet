@@ -82,9 +82,6 @@ proof fn sound_row(log: [u8], row: Int) {
   prove every field: Field {
     field_due(log, start, field) == start + place(field) == field_start(log, start, field)
   }
-
-  unfold row_reports(log, row)
-  unfold row_strays(log, row)
 }
 
 // The same, for the first `count` records of a block.

@@ -58,8 +58,6 @@ proof fn early_field_stays(log: [u8], size: Int, start: Int, field: Field) {
 
   if is_sound(head, start, field) {} else {
     prove every at in start..start + 17 { is_any_sound(head, at) == is_any_sound(log, at) }
-    unfold field_end(head, start, field)
-    unfold field_end(log, start, field)
   }
 }
 

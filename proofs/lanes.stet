@@ -30,11 +30,6 @@ spec fn fault(digit: u8, column: Int) -> u8 {
   digit.saturating_sub(headroom[column]) | (digit & forbidden_bits[column])
 }
 
-proof fn fault_means_wrong(byte: u8, column: Int) {
-  require 0 <= column < 32
-  claim (fault(byte -% lowest[column], column) == 0) == suits(byte, column)
-}
-
 spec fn marks_wrong_bytes(mask: u32, log: [u8], origin: Int) -> Bool {
   every k in 0..32 { has_bit(mask, k) == not is_right(log, origin, k) }
 }

@@ -27,6 +27,7 @@ proof fn reading_is_in_place(readings: Readings, log: [u8]) {
     damaged_means_wrong(log, line_start(log, damage.row) + place(damage.field), damage.field)
   }
 
+  // The rows end where the first incomplete line begins.
   prove every line in 0..log.size {
     start = line_start(log, line)
     if start < log.size and not is_complete(log, line) and not log[start..].has('\n') {
@@ -46,7 +47,6 @@ proof fn line_has_its_row(log: [u8], row: Int) {
 
   row_is_in_place(log, row)
   record_is_in_place(log, row)
-  rows_come_first(log, row)
 }
 
 // What follows the last complete line makes no row, if it has no line feed.
@@ -61,8 +61,6 @@ proof fn rows_end_with_lines(log: [u8], lines: Int) {
   claim row_start(log, total_rows(log)) == start and total_rows(log) <= lines
 
   row_is_in_place(log, lines)
-  prove not has_row(log, lines)
-  rows_come_first(log, lines)
   if total_rows(log) < lines { rows_are_in_order(log, total_rows(log), lines) }
 }
 
@@ -107,6 +105,7 @@ proof fn field_is_in_place(log: [u8], row: Int, field: Field) {
   claim past_strays(log, start, field) == start
   claim if is_clear_of_end(log, end) { field_end(log, start, field) == end }
 
+  // The only sound fields within reach are this one and the next, each in its place.
   prove every at in start..end + 7 {
     every other: Field {
       if is_sound(log, at, other) { at == end or (at == start and other == field) }
@@ -115,8 +114,6 @@ proof fn field_is_in_place(log: [u8], row: Int, field: Field) {
     prove line_start(log, row + 1) + 32 <= line_start(log, row + 2)
     cases at < line_start(log, row + 1)
   }
-
-  unfold field_end(log, start, field)
 }
 
 proof fn readings_are_alike(first: Readings, second: Readings, a: [u8], b: [u8], lines: Int) {
@@ -139,18 +136,8 @@ proof fn ended_lines_are_rows(log: [u8], lines: Int) {
   claim total_rows(log) == lines
   claim every row in 0..lines { is_complete(log, row) and has_line_end(log, row) }
 
-  prove lines == 0 or log[line_start(log, lines) - 1] == '\n'
-  prove every row in 0..lines { line_start(log, row + 1) <= line_start(log, lines) } by {
-    lines_are_in_order(log, row + 1, lines)
-  }
-
   rows_end_with_lines(log, lines)
   if lines > 0 { line_has_its_row(log, lines - 1) }
-}
-
-proof fn lines_are_in_order(log: [u8], earlier: Int, later: Int) {
-  require 0 <= earlier <= later
-  claim line_start(log, earlier) <= line_start(log, later)
 }
 
 spec fn has_line_end(log: [u8], line: Int) -> Bool {
@@ -167,10 +154,7 @@ proof fn alike_lines_read_alike(a: [u8], b: [u8], row: Int, field: Field) {
   line_has_its_row(a, row)
   line_has_its_row(b, row)
   (from, to) = (line_start(a, row), line_start(b, row))
-  prove every k in 0..31 { a[from + k] == b[to + k] }
-  prove cell_at(a, from + place(field), field) == cell_at(b, to + place(field), field) by {
-    cases field
-  }
+  prove cell_at(a, from + place(field), field) == cell_at(b, to + place(field), field)
 }
 
 proof fn reading_keeps_records_whole(readings: Readings, log: [u8]) {

@@ -31,9 +31,7 @@ proof fn fault_gives_letter_away(letter: u8, byte: u8, column: Int) {
 
 proof fn same_faults_same_form(log: [u8], a: Int, b: Int) {
   require are_faulted_alike(log, a, b), has_letters_in_place(log, a)
-  claim every k in 0..32 { is_right(log, a, k) == is_right(log, b, k) } by {
-    fault_means_wrong(byte_at(log, b + k), k)
-  }
+  claim every k in 0..32 { is_right(log, a, k) == is_right(log, b, k) }
 
   claim every k in 0..32 {
     if is_field_letter(byte_at(log, b + k)) { is_right(log, b, k) }
@@ -57,10 +55,6 @@ proof fn letters_keep_record_in_place(log: [u8], start: Int) {
   }
 
   prove every field: Field {
-    past_strays(log, start + place(field), field) == start + place(field)
-  }
-
-  prove every field: Field {
     at = start + place(field)
     field_end(log, at, field) == at + usual_width(log, at, field)
   }
@@ -70,11 +64,6 @@ proof fn letters_keep_record_in_place(log: [u8], start: Int) {
 proof fn same_faults_same_line_end(log: [u8], a: Int, b: Int) {
   require are_faulted_alike(log, a, b), are_faulted_alike(log, a + 32, b + 32)
   claim has_crlf(log, a + 31) == has_crlf(log, b + 31)
-
-  prove fault_at(log, a, 31) == fault_at(log, b, 31)
-  prove fault_at(log, a + 32, 0) == fault_at(log, b + 32, 0)
-  prove byte_at(log, a + 31) == byte_at(log, b + 31)
-    and byte_at(log, a + 32) == byte_at(log, b + 32)
 }
 
 // A record is damaged just as `sample` is, if it and the next have the same faults.

@@ -156,11 +156,6 @@ proof fn record_is_added(
   }
 }
 
-proof fn run_reports_grow(run: Run, first: Int, count: Int) {
-  require 0 <= count <= run.count
-  claim run_reports(run, first, count).size <= run_reports(run, first, run.count).size
-}
-
 proof fn reports_in_grow(runs: [Run], first: Int, count: Int) {
   require 0 <= count <= runs.size
   decreases runs.size
@@ -224,6 +219,4 @@ proof fn rows_add_no_strays(strays: [Stray], log: [u8], first: Int, rows: Int, c
   require 0 <= rows, 0 <= count, lists_strays(strays, log, first, rows)
   require strays_in(log, first + rows, first + rows + count) == []
   claim lists_strays(strays, log, first, rows + count)
-
-  strays_join(log, first, first + rows, first + rows + count)
 }

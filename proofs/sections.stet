@@ -191,7 +191,6 @@ proof fn strays_are_listed(sections: [Section], log: [u8], k: Int) {
   claim strays_in(log, 0, last)
     == strays_in(log, 0, first) + section.strays.map(stray => moved_stray(stray, first, 0))
 
-  unfold lists_strays(section.strays, log, first, section.rows)
   strays_join(log, 0, first, last)
 }
 
@@ -223,6 +222,4 @@ spec fn reports_before(log: [u8], offset: Int) -> [Damage] {
 proof fn readings_are_identical(a: Readings, b: Readings, log: [u8]) {
   require is_reading_of(a, log), is_reading_of(b, log), has_blank_margin(a), has_blank_margin(b)
   claim identical(a, b)
-
-  prove every field: Field { a.column(field) == b.column(field) }
 }

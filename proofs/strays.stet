@@ -44,11 +44,6 @@ proof fn row_strays_are_true(log: [u8], row: Int) {
   claim row_strays(log, row).map(stray => Int(stray.offset))
     == record_runs(log, row_start(log, row))
   claim every stray in row_strays(log, row) { stray.row == row and is_in_its_row(stray, log) }
-
-  start = row_start(log, row)
-  strays_follow_field(log, start, :time, :temperature)
-  unfold row_strays(log, row)
-  unfold record_runs(log, start)
 }
 
 proof fn runs_in_record(log: [u8], start: Int) {
@@ -59,7 +54,6 @@ proof fn runs_in_record(log: [u8], start: Int) {
   runs_in_field(log, field_due(log, start, :temperature), :temperature)
   runs_in_field(log, field_due(log, start, :pressure), :pressure)
   runs_in_field(log, field_due(log, start, :wind), :wind)
-  unfold record_runs(log, start)
 }
 
 spec fn field_after(field: Field) -> Field { nth_field((Int(field) + 1) % 4) }
@@ -72,25 +66,17 @@ proof fn runs_in_field(log: [u8], due: Int, field: Field) {
   end = field_end(log, start, field)
   claim stray_runs(log, end) == stray_runs(log, due) + run_at(log, end, field_after(field))
 
-  step_passes_one_field(log, due, field)
-  strays_follow_field(log, start, field, field_after(field))
+  // A damaged field takes in any bytes that would otherwise be stray after it.
+  prove is_sound(log, start, field) or past_strays(log, end, field_after(field)) == end by {
+    unfold field_end(log, start, field)
+  }
+
   no_runs_between(log, due, start)
   if is_sound(log, start, field) {
-    prove stray_run_after(log, start) == run_at(log, end, field_after(field)) by { cases field }
     no_runs_between(log, start + 1, end)
   } else {
     no_runs_between(log, start, end)
   }
-}
-
-// A damaged field takes in any bytes that would otherwise be stray after it.
-proof fn strays_follow_field(log: [u8], start: Int, field: Field, next: Field) {
-  require 0 <= start <= log.size
-
-  end = field_end(log, start, field)
-  claim is_sound(log, start, field) or past_strays(log, end, next) == end
-
-  unfold field_end(log, start, field)
 }
 
 proof fn no_runs_between(log: [u8], start: Int, end: Int) {

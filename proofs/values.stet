@@ -50,6 +50,7 @@ proof fn values_in_field(log: [u8], due: Int, field: Field, kind: Field) {
   claim sound_values(log, field_end(log, start, field), kind)
     == sound_values(log, due, kind) + if kind == field { value_at(log, start, field) } else { [] }
 
+  // There are no values before the field, and none after its first byte.
   step_passes_one_field(log, due, field)
   no_values_between(log, due, start, kind)
   if is_sound(log, start, field) {
@@ -67,8 +68,6 @@ proof fn step_passes_one_field(log: [u8], due: Int, field: Field) {
       if is_sound(log, at, other) { at == start and other == field }
     }
   }
-
-  unfold field_end(log, start, field)
 }
 
 proof fn no_values_between(log: [u8], start: Int, end: Int, field: Field) {
