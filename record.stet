@@ -81,9 +81,16 @@ inline fn Frame.take_field(edit self, log: [u8], start: Size, field: Int) -> Fou
   claim (result.wrong_at == nowhere) == is_sound(log, at, kind)
   claim result.stray_at == stray_place(log, start, due, kind)
 
-  wrong = wrong_in_field(@wrong_bytes, log, @origin, field)
+  // Each usual end is returned from a branch of its own. If it were worked out from the bytes, the
+  // next record would have to wait for them.
+  proof field_bits_decide(@wrong_bytes, log, @origin, field)
+  wrong = @wrong_bytes & field_bits[field]
   if wrong == 0 {
-    return Found { cell: @numbers[field], end: @end_of_sound(log, field) }
+    return Found { cell: @numbers[field], end: @origin + places[field + 1] }
+  }
+
+  if is_just_return(wrong, log, @origin, field) {
+    return Found { cell: @numbers[field], end: @origin + record_size + 1 }
   }
 
   wrong_at = u8(@origin + wrong.trailing_zeros() - start)
@@ -94,25 +101,12 @@ inline fn Frame.take_field(edit self, log: [u8], start: Size, field: Int) -> Fou
   // Damage only ends this soon at the log's end, or at a sound field, whose letter gives its kind.
   if field > 0 and end - from <= max_added_bytes and log.get(end) == letters[field] {
     self = Frame.at(log, end - places[field])
-    return Found {
-      cell: @numbers[field],
-      end: @end_of_sound(log, field),
-      stray_at: u8(from - start),
-    }
+    sound_end = usual_end_of(log, end, Field.all[field])
+    return Found { cell: @numbers[field], end: sound_end, stray_at: u8(from - start) }
   }
 
   self = Frame.at(log, end - places[field + 1])
   Found { cell: missing, end, wrong_at }
-}
-
-// Where a sound field ends. If a sound wind's last byte seems wrong, it's a carriage return.
-inline fn Frame.end_of_sound(self, _log: [u8], field: Int) -> Int {
-  spec kind = nth_field(field)
-  spec at = @origin + place(kind)
-  proved require 0 <= field < 4 and is_frame_of(self, _log) and is_sound(_log, at, kind)
-  claim result == at + usual_width(_log, at, kind)
-
-  @origin + places[field + 1] + if field == 3 { Int(@wrong_bytes >> (record_size - 1)) } else { 0 }
 }
 
 // Does what `end_of_damage` does, but only looks where one of the fields' letters is.
@@ -122,8 +116,9 @@ inline fn find_end_of_damage(log: [u8], start: Int, field: Int) -> Int {
   claim result == field_end(log, start, kind)
 
   bytes = bytes_at(log, start)
-  var width = places[field + 1] - places[field]
-  if field == 3 and bytes[width - 1] == '\r' and bytes[width] == '\n' { width += 1 }
+  plain_width = places[field + 1] - places[field]
+  has_return = field == 3 and bytes[plain_width - 1] == '\r' and bytes[plain_width] == '\n'
+  width = plain_width + Int(has_return)
   var candidates = u64(masks.bitmask_x32(k => is_letter(bytes[k])))
   candidates &= (u64(2) << (width + max_added_bytes)) - 1
 
@@ -146,9 +141,8 @@ inline fn find_end_of_damage(log: [u8], start: Int, field: Int) -> Int {
 
   // It makes no difference whether a field that begins at the usual end is sound. Two `if`s take
   // fewer instructions here than an `and`.
-  latest_end = start + width + max_added_bytes
-  if candidates & ~(u64(1) << width) == 0 {
-    if latest_end < log.size { return start + width }
+  if not has_return and candidates & ~(u64(1) << plain_width) == 0 {
+    if start + plain_width + max_added_bytes < log.size { return start + plain_width }
   }
 
   while candidates != 0 {
@@ -165,11 +159,8 @@ inline fn find_end_of_damage(log: [u8], start: Int, field: Int) -> Int {
     candidates = masks.clear_first_set_bit(candidates)
   }
 
-  if log.size <= latest_end and ends_its_line(log) {
-    log.size
-  } else {
-    min(start + width, log.size)
-  }
+  is_near_end = log.size <= start + width + max_added_bytes
+  if is_near_end and ends_its_line(log) { log.size } else { min(start + width, log.size) }
 }
 
 inline fn is_sound_at(log: [u8], at: Int, field: Int) -> Bool {
@@ -178,26 +169,20 @@ inline fn is_sound_at(log: [u8], at: Int, field: Int) -> Bool {
 
   origin = at - places[field]
   digits = digits_at(log, origin)
+  mask = wrong_bytes(digits)
   proof faults_mark_wrong_bytes(digits, log, origin)
-  wrong_in_field(wrong_bytes(digits), log, origin, field) == 0
-}
-
-// Returns one field's share of the wrong bytes of the record at `origin`. A wind speed has none if
-// it only seems wrong because its line ends in CRLF.
-inline fn wrong_in_field(mask: u32, log: [u8], origin: Int, field: Int) -> u32 {
-  spec kind = nth_field(field)
-  spec at = origin + place(kind)
-  proved require 0 <= field < 4 and -32 <= origin <= log.size
-  proved require marks_wrong_bytes(mask, log, origin)
-  claim (result == 0) == is_sound(log, at, kind)
-  claim if result != 0 {
-    origin + result.trailing_zeros() == first_wrong(log, at, kind)
-  }
-
   proof field_bits_decide(mask, log, origin, field)
   wrong = mask & field_bits[field]
+  wrong == 0 or is_just_return(wrong, log, origin, field)
+}
+
+// Whether a field of the record at `origin` is a sound wind speed, whose one `wrong` byte is the
+// carriage return of a CRLF.
+inline fn is_just_return(wrong: u32, log: [u8], origin: Int, field: Int) -> Bool {
   last = record_size - 1
-  if field == 3 and wrong == u32(1) << last and is_crlf_at(log, origin + last) { 0 } else { wrong }
+
+  // In noise, `field` is anyone's guess, so the test that nearly always fails comes first.
+  wrong == u32(1) << last and field == 3 and is_crlf_at(log, origin + last)
 }
 
 inline fn is_letter(byte: u8) -> Bool {
