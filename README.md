@@ -73,34 +73,37 @@ The load parses a worn log of that size 100 times over. It has 300 garbled field
 The chart draws each day's temperatures, from a made-up log or from the file that you name.
 
 ## Speed
-These are for ten million records on a shared 2.1 GHz Xeon. The four-core times depend on how busy its memory is, and the worn log's has ranged from 11 to 19 ms. `parse_plain` takes about 520 ms.
+These are for ten million records on a shared 2.1 GHz Xeon. The four-core times depend on how busy its memory is, and the worn log's has ranged from 11 to 19 ms. `parse_plain` takes about 500 ms.
 
 | Log | `--kind` | Four cores | One core |
 |-|-|-:|-:|
-| Worn, or sound | `worn`, `sound` | 14 ms | 50 ms |
-| One record in a hundred torn | `torn` | 27 ms | 90 ms |
-| An unsteady clock, and tears that hide each other | `uneven` | 28 ms | 110 ms |
-| CRLF line ends | `crlf` | 100 ms | 420 ms |
-| Pure noise | `noise` | 850 ms | 900 ms |
+| Worn, or sound | `worn`, `sound` | 15 ms | 52 ms |
+| One record in a hundred torn | `torn` | 30 ms | 105 ms |
+| An unsteady clock, and tears that hide each other | `uneven` | 32 ms | 115 ms |
+| A stray byte in one record in ten | `strays` | 72 ms | 225 ms |
+| CRLF line ends, which are read a record at a time | `crlf` | 130 ms | 470 ms |
+| Pure noise | `noise` | 1100 ms | 1250 ms |
 
-A result takes 16 bytes a record and 24 a damaged field, which is 163 MB for the worn log and 1.1 GB for noise. Parsing the worn log needs little more than that.
+A result takes 16 bytes a record, 24 a damaged field and 16 a run of stray bytes, which is 163 MB for the worn log and 1.1 GB for noise. Parsing the worn log needs little more than that.
 
 Each core writes its rows straight into the columns, so it has to know how many rows come before its own. `parse` guesses that from a few records' offsets and times, and counts wherever those don't fit. Reading the log then gives the true counts. If a guess was wrong, it reads the log again, which doubles the time and changes no answer.
 
 ## What's proved
 For any bytes at all, `parse` gives exactly the values and reports that `parse_plain` does, whatever it guessed and however the log was divided. Neither panics or hangs, given enough memory. All that follows holds of both.
 
-- Apart from its gaps, a column holds the number of every sound field of its kind, in order, and nothing else. That leaves out only a cut-off record, which is less than 32 bytes at the end of the log.
+- Apart from its gaps, a column holds the number of every sound field of its kind, in order, and nothing else. That leaves out only a cut-off record, which is less than 32 bytes at the end of the log, not counting a last carriage return.
 - A cut-off costs no sound field of a line that reached its line feed, however short that line is.
-- A whole sound record has its four values in one row, whatever was lost or added before it.
+- A whole sound record has its four values in one row, with either line end, whatever was lost or added before it. That holds with up to six stray bytes between any of its fields, and then that row has a report for each run.
+- The reports of stray bytes are just the runs of one to six bytes between a sound field and a sound one of the next kind, up to a cut-off record. Each is there once, in order, with its first byte and the row whose fields it lies between.
 - The columns are equally long. Each gap has one report, with its row and field, and nothing else is reported as damage.
-- A report's offset is the first wrong byte from where its field begins, or the log's size if the log ends first. Reports go by row and then by field, and their offsets never go back.
-- If the start of a log is settled, then going on from there gives the rest of the rows, reports and `cut_off_at` that one parse of the whole log gives, whatever is added. A result is settled unless its last row has a gap.
+- Such a report's offset is the first wrong byte from where its field begins, or the log's size if the log ends first. Reports go by row and then by field, and their offsets never go back.
+- If the start of a log is settled, then going on from there gives the rest of the rows, both kinds of report and the `cut_off_at` that one parse of the whole log gives, whatever is added. A result is settled unless its last row has a gap.
 
-If no sound field is out of its place, as in a log that has only been cut off, or garbled with noise that spells no field:
+If no sound field is out of its place, as in a log that has only been cut off, or garbled with noise that spells no field and doesn't make or break a CRLF at a line's end:
 - Every complete record has its own row, and each value or gap there depends only on that field's own bytes.
 - A report on one of those rows points inside the damaged field, at its first wrong byte.
 - If the log ends partway through a record that has no line feed in it, `cut_off_at` is where that record begins.
+- Two such logs whose complete lines differ only in how they end have the same rows of values and gaps, if any cut-off record has no line feed in it.
 
 promises.stet states these. Your own claims can rest on them, as those in examples/gaps.stet do. Your first `stet prove` then proves the package again, which takes about two minutes.
 
@@ -112,6 +115,7 @@ promises.stet states these. Your own claims can rest on them, as those in exampl
 
 ## What's only tested
 - That a lost byte, up to six added inside a field, or a tear leaves the rest of its own record in one row.
+- That line ends make no difference to the rows where noise has put a line feed in a cut-off record.
 - That a cut-off leaves the readings of earlier lines in the same rows, after a slip.
 - That the guess at the row count is right for an ordinary log. A wrong one only costs time.
 - Each field's `decimal_places` and `unit`.
