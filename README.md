@@ -103,7 +103,7 @@ If no sound field is out of its place, as in a log that has only been cut off, o
 - Every complete record has its own row, and each value or gap there depends only on that field's own bytes.
 - A report on one of those rows points inside the damaged field, at its first wrong byte.
 - If the log ends partway through a record that has no line feed in it, `cut_off_at` is where that record begins.
-- Two such logs whose complete lines differ only in how they end have the same rows of values and gaps, if any cut-off record has no line feed in it.
+- Two such logs whose complete lines all have their line feed, and differ only in the carriage return before it, have the same rows of values and gaps, if any cut-off record has no line feed in it.
 
 promises.stet states these. Your own claims can rest on them, as those in examples/gaps.stet do. Your first `stet prove` then proves the package again, which takes about two minutes.
 
