@@ -26,6 +26,8 @@ type Shift = Int where -minutes_per_day <= it <= minutes_per_day
 // local midnight starting 1 January 1970, and those before it have negative numbers.
 type Calendar { length: PeriodLength, shift: Shift } where is_allowed(length)
 
+Calendar is Equal
+
 // There are no more periods than minutes, and a column's time is an i32.
 type PeriodNumber = Int where -(1 << 32) <= it <= 1 << 32
 

@@ -1,0 +1,126 @@
+// Says what a summary should be, slowly and from the rules alone. That part uses nothing of the
+// package's, and takes its dates from std.
+
+import time
+import weatherlog { Figures, PeriodLength, Summary }
+import ./logs { Record, Row, write }
+
+// A low or a high is a value and its time.
+pub data PlainFigures {
+  count: Int,
+  gaps: Int,
+  sum: i128,
+  mean: Int?,
+  low: (Int, Int)?,
+  high: (Int, Int)?,
+}
+
+pub fn plain(figures: Figures) -> PlainFigures {
+  PlainFigures {
+    count: figures.count,
+    gaps: figures.gaps,
+    sum: figures.sum,
+    mean: figures.mean().map(mean => Int(mean)),
+    low: figures.low.map(low => (Int(low.value), Int(low.time))),
+    high: figures.high.map(high => (Int(high.value), Int(high.time))),
+  }
+}
+
+// Each period's start, end and number of rows.
+pub fn outline(summary: Summary) -> List<(Int, Int, Int)> {
+  summary.periods.map(period => (period.start, period.end, Int(period.rows)))
+}
+
+pub fn log_at(times: [Int]) -> List<u8> {
+  write(times.map(minute => Record { time: minute, temperature: 1, pressure: 2, wind: 3 }))
+}
+
+// Expects `summary` to be the summary of these rows.
+pub fn check_summary(summary: Summary, rows: [Row], length: PeriodLength, shift: Int) {
+  var spans = rows.filter_map(row => span_of(try row[0], length, shift)).sorted()
+  spans.dedup()
+  expect summary.periods.map(period => (period.start, period.end)) == spans
+  for period in summary.periods {
+    own = rows.filter(row => row[0] is some(minute) and period.start <= minute < period.end)
+    expect period.rows == own.size
+    expect plain(period.temperature) == figures_for(own, 1)
+    expect plain(period.pressure) == figures_for(own, 2)
+    expect plain(period.wind) == figures_for(own, 3)
+  }
+
+  undated = rows.filter(row => row[0] is none)
+  expect summary.rows == rows.size and summary.undated.rows == undated.size
+  expect summary.undated.temperatures == undated.count(row => row[1] is not none)
+  expect summary.undated.pressures == undated.count(row => row[2] is not none)
+  expect summary.undated.winds == undated.count(row => row[3] is not none)
+}
+
+fn span_of(minute: Int, length: PeriodLength, shift: Int) -> (Int, Int) {
+  local = minute + shift
+  if length is :minutes(count) {
+    start = minute - local.floor_mod(count)
+    return (start, start + count)
+  }
+
+  date = time.Date.from_day_number(local.floor_div(1440))
+  first = time.Date {
+    year: date.year,
+    month: if length is :years { 1 } else { date.month },
+    day: 1,
+  }
+
+  next = first.plus_months(if length is :years { 12 } else { 1 }) else panic("it's before 2200")
+  (first.day_number() * 1440 - shift, next.day_number() * 1440 - shift)
+}
+
+fn figures_for(rows: [Row], column: Int) -> PlainFigures {
+  sound = rows.filter_map(row => (try row[column], try row[0]))
+  sum = sound.sum(((value, _)) => value)
+  magnitude = if sound.is_empty() { none } else { (2 * sum.abs() + sound.size) / (2 * sound.size) }
+  PlainFigures {
+    count: sound.size,
+    gaps: rows.size - sound.size,
+    sum,
+    mean: magnitude.map(mean => sum.sign() * mean),
+    low: sound.min_by(((value, minute)) => (value, minute)),
+    high: sound.min_by(((value, minute)) => (-value, minute)),
+  }
+}
+
+pub type Shift = Int where -1440 <= it <= 1440
+pub type Minutes = Int where 1 <= it <= 1_000_000
+pub type Length = minutes(Minutes) | hours | days | months | years
+
+pub fn period_length(length: Length) -> PeriodLength {
+  match length {
+    :minutes(count) => :minutes(count)
+    :hours => :minutes(60)
+    :days => :minutes(1440)
+    :months => :months
+    :years => :years
+  }
+}
+
+// A record to write. Its time is near the start or the end of time, or of a year or a February,
+// and its values are few. So rows share periods, lie across their edges, and tie.
+pub data Jotting { near: u8, minutes: u8, values: (u8, u8, u8), damaged: u8 }
+
+pub fn jotted_log(jottings: [Jotting]) -> List<u8> {
+  edges = [0, 1380, 29_979_300, 30_591_300, 68_459_000, 99_999_744]
+  jottings.flat_map(jotting => {
+    var line = write([
+      Record {
+        time: edges[jotting.near % edges.size] + jotting.minutes,
+        temperature: [-9999, -1, 0, 2][jotting.values.0 % 4],
+        pressure: [0, 1, 999_999][jotting.values.1 % 3],
+        wind: [0, 1, 99_999][jotting.values.2 % 3],
+      },
+    ])
+
+    for field, at in [3, 13, 20, 28] {
+      if (jotting.damaged >> (2 * field)) % 4 == 3 { line[at] = 'x' }
+    }
+
+    line
+  })
+}
