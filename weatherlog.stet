@@ -7,7 +7,7 @@ import masks
 import parallel
 
 part layout, meaning, model, promises, readings, plain, vector, record, section, survey, assembly
-part calendar, figures, summary
+part calendar, figures, summary, combining
 part proofs/values, proofs/reports, proofs/strays, proofs/places, proofs/following
 part proofs/lanes, proofs/blocks, proofs/runs, proofs/repeats, proofs/sections
 

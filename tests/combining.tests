@@ -1,0 +1,71 @@
+// Summaries of several logs, and of a growing one.
+
+import weatherlog { PeriodLength, Summary, parse }
+import ./logs { Mishap, mangled_log, rows_in }
+import ./summaries {
+  Jotting, Length, PlainFigures, Shift, check_summary, jotted_log, log_at, outline, period_length,
+  plain,
+}
+
+fn empty(length: PeriodLength, shift: Int = 0) -> Summary { parse("").summarize(length, shift) }
+
+test "two logs that share a period combine the same either way round" {
+  a = parse("@00000005 T+0001,P101325;W00340\n@00000006 T+0002,P101325;W00340\n")
+  b = parse("@00000003 T+0001,P101325;W00340\n@00000010 T+0009,P101325;W00340\n")
+  both = a.summarize(:minutes(10)).combine(b.summarize(:minutes(10)))
+  expect both == b.summarize(:minutes(10)).combine(a.summarize(:minutes(10)))
+  expect outline(both) == [(0, 10, 3), (10, 20, 1)]
+  expect plain(both.periods[0].temperature)
+    == PlainFigures { count: 3, gaps: 0, sum: 4, mean: 1, low: (1, 3), high: (2, 6) }
+}
+
+test "an empty log's summary changes nothing" {
+  summary = parse(log_at([5, 70]) + "@0000006x T-9000,P10x325;W00500\n".bytes).summarize(:months)
+  expect summary.combine(empty(:months)) == summary == empty(:months).combine(summary)
+}
+
+test "summaries that weren't asked for alike are refused, even if they're empty" {
+  expect empty(:minutes(60)).combine(empty(:minutes(1440))) fails :different_periods
+  expect empty(:months).combine(empty(:years)) fails :different_periods
+  expect empty(:minutes(60), 0).combine(empty(:minutes(60), 60)) fails :different_periods
+}
+
+test "doubling a summary over and over stays exact, until it's refused" {
+  var summary = parse("@99999999 T-9999,P999999;W99999\n").summarize(:years)
+  for _ in 0..56 { summary = summary.combine(summary) }
+
+  pressure = summary.periods[0].pressure
+  expect pressure.count == 1 << 56 and pressure.sum == i128(1 << 56) * 999_999
+  expect pressure.mean() == 999_999
+  expect summary.combine(summary) fails :too_many_rows
+}
+
+test "three logs combine to the summary of all their rows, in any order" (
+  jottings: (List<Jotting>, List<Jotting>, List<Jotting>),
+  length: Length,
+  shift: Shift,
+) {
+  logs = [jotted_log(jottings.0), jotted_log(jottings.1), jotted_log(jottings.2)]
+  parts = logs.map(log => parse(log).summarize(period_length(length), shift))
+  whole = parts[0].combine(parts[1]).combine(parts[2])
+  check_summary(whole, logs.flat_map(log => rows_in(parse(log))), period_length(length), shift)
+  expect whole == parts[2].combine(parts[0].combine(parts[1]))
+  expect whole == parts[1].combine(parts[2]).combine(parts[0])
+  expect whole == parse(logs[2] + logs[0] + logs[1]).summarize(period_length(length), shift)
+}
+
+// This follows a log as README.md says to.
+test "a growing log's summary counts no row twice" (mishaps: List<Mishap>, steps: List<u8>) {
+  log = mangled_log(mishaps)
+  var settled = empty(:years), from = 0, size = 0
+  for step in steps {
+    size = min(size + step, log.size)
+    readings = parse(log[from..size])
+    latest = settled.combine(readings.summarize(:years))
+    expect latest == parse(log[..size]).summarize(:years)
+    if readings.is_settled() {
+      settled = latest
+      from += readings.cut_off_at else size - from
+    }
+  }
+}
