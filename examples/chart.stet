@@ -1,21 +1,29 @@
-// Draws each day's range of temperatures, from the log file that it's given or from a made-up one.
+// Draws each period's range of temperatures, from the log file that it's given or from a made-up
+// one.
 
 import cli
 import io
 import sample
-import weatherlog { Readings }
+import weatherlog { Period, PeriodLength, Summary }
 
 const minutes_per_day = 1440
 
-// A day's lowest and highest temperatures, in hundredths of a degree.
-data Range { low: Int, high: Int }
-
-// Draws each day's range of temperatures in a weather log.
-data Options {
-  file: cli.File?,  // the log to draw, in place of a made-up one
+// What a line stands for. Its label is that much of a time such as 2027-01-02 05:00.
+table Unit | length: PeriodLength      | label_size: Size {
+  hours    | :minutes(60)              | 16
+  days     | :minutes(minutes_per_day) | 10
+  months   | :months                   | 7
+  years    | :years                    | 4
 }
 
-Options is cli.Cli { file as "FILE" }
+// Draws each period's range of temperatures in a weather log.
+data Options {
+  unit: Unit = :days,  // how long a period is
+  shift: Int = 0,      // how many minutes local time is ahead of UTC, from -1440 to 1440
+  file: cli.File?,     // the log to draw, in place of a made-up one
+}
+
+Options is cli.Cli { unit as "--by", shift as "--shift MINUTES", file as "FILE" }
 
 fn main() {
   options = cli.read<Options>("chart")
@@ -26,7 +34,15 @@ fn main() {
   }
 
   readings = weatherlog.parse(log)
-  draw(daily_ranges(readings))
+  summary = readings.summarize(options.unit.length, options.shift) catch e {
+    fail cli.invalid("chart", "{e}")
+  }
+
+  draw(summary, options)
+  if summary.undated.rows > 0 {
+    Console.print(summary.undated.rows.with_noun("undated row", "undated rows"))
+  }
+
   for damage in readings.damage {
     Console.print("row {damage.row} has a damaged {damage.field.name}, at byte {damage.offset}")
   }
@@ -38,30 +54,35 @@ fn main() {
   if readings.cut_off_at is some(offset) { Console.print("the record at byte {offset} is cut off") }
 }
 
-fn daily_ranges(readings: Readings) -> Map<Int, Range> {
-  var ranges = Map<Int, Range>()
-  for row in 0..readings.row_count() {
-    minute = readings.get(row, :time) else continue
-    temperature = readings.get(row, :temperature) else continue
-    edit range =
-      ranges.get_or_insert(minute / minutes_per_day, Range { low: temperature, high: temperature })
-    range.low = min(range.low, temperature)
-    range.high = max(range.high, temperature)
-  }
+fn draw(summary: Summary, options: Options) {
+  coldest = summary.periods.filter_map(period => period.temperature.low?.value).min()
+  most = summary.periods.map(period => period.temperature.count).max() else return
+  for period in summary.periods {
+    figures = period.temperature
+    (some(low), some(high), some(mean), some(edge)) = (
+      figures.low,
+      figures.high,
+      figures.mean(),
+      coldest,
+    ) else {
+      Console.print("{label(period, options)} no sound temperature")
+      continue
+    }
 
-  ranges
-}
-
-fn draw(ranges: Map<Int, Range>) {
-  coldest = ranges.values().map(range => range.low).min() else return
-  for day, range in ranges {
-    date = "{Moment.from_seconds(day * minutes_per_day * 60)}".first_bytes(10)
+    range = "{degrees(low.value)} to {degrees(high.value)} °C"
+    count = "{figures.count}".pad_start("{most}".size)
 
     // Each character is half a degree.
-    (left, right) = ((range.low - coldest) / 50, (range.high - coldest) / 50)
+    (left, right) = ((low.value - edge) / 50, (high.value - edge) / 50)
     bar = " ".repeat(left) + "█".repeat(right - left + 1)
-    Console.print("{date} {degrees(range.low)} to {degrees(range.high)} °C  {bar}")
+    Console.print("{label(period, options)} {range}, mean {degrees(mean)} of {count}  {bar}")
   }
+}
+
+// Returns when a period starts, in local time.
+fn label(period: Period, options: Options) -> Text {
+  local = Moment.from_seconds((period.start + options.shift) * 60)
+  "{local}".first_bytes(options.unit.label_size).replace("T", " ")
 }
 
 fn degrees(hundredths: Int) -> Text { (F64(hundredths) / 100.0).to_fixed(2).pad_start(6) }

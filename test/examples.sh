@@ -38,8 +38,9 @@ printf '%s\n' \
 printf '@29982241 T+5000,P10' >> "$folder/log"
 "$folder/chart" "$folder/log" > "$folder/printed"
 diff - "$folder/printed" << 'END'
-2027-01-02  -2.15 to  -0.10 °C  █████
-2027-01-03   1.00 to   1.00 °C        █
+2027-01-02  -2.15 to  -0.10 °C, mean  -1.13 of 2  █████
+2027-01-03   1.00 to   1.00 °C, mean   1.00 of 1        █
+1 undated row
 row 1 has a damaged temperature, at byte 45
 row 2 has a damaged time, at byte 72
 row 3 has a damaged wind, at byte 122
@@ -52,9 +53,42 @@ printf '%s\r\n' \
   '@29980801 ?T-0010,P101324;??W01200' > "$folder/log"
 "$folder/chart" "$folder/log" > "$folder/printed"
 diff - "$folder/printed" << 'END'
-2027-01-02  -2.15 to  -0.10 °C  █████
+2027-01-02  -2.15 to  -0.10 °C, mean  -1.13 of 2  █████
 row 1 has stray bytes, at byte 43
 row 1 has stray bytes, at byte 59
+END
+
+# The clock resets, and the sensor is dead for an hour. Lines go earliest first, in local time.
+printf '%s\n' \
+  '@29981099 T+0100,P101325;W00340' \
+  '@29981100 T-----,P101325;W00340' \
+  '@00000000 T+0000,P101325;W00340' \
+  '@00000001 T+0051,P101325;W00340' > "$folder/log"
+{
+  "$folder/chart" "$folder/log" --by hours --shift -300
+  "$folder/chart" "$folder/log" --shift -300
+  "$folder/chart" "$folder/log" --by months --shift -300
+  "$folder/chart" "$folder/log" --by years --shift 60
+} | grep -v '^row 1 has a damaged temperature' > "$folder/printed"
+diff - "$folder/printed" << 'END'
+1969-12-31 19:00   0.00 to   0.51 °C, mean   0.26 of 2  ██
+2027-01-01 23:00   1.00 to   1.00 °C, mean   1.00 of 1    █
+2027-01-02 00:00 no sound temperature
+1969-12-31   0.00 to   0.51 °C, mean   0.26 of 2  ██
+2027-01-01   1.00 to   1.00 °C, mean   1.00 of 1    █
+2027-01-02 no sound temperature
+1969-12   0.00 to   0.51 °C, mean   0.26 of 2  ██
+2027-01   1.00 to   1.00 °C, mean   1.00 of 1    █
+1970   0.00 to   0.51 °C, mean   0.26 of 2  ██
+2027   1.00 to   1.00 °C, mean   1.00 of 1    █
+END
+
+# A period gets its line even if the whole log has no sound temperature.
+printf '%s\n' '@29980800 T-----,P101325;W00340' > "$folder/log"
+"$folder/chart" "$folder/log" > "$folder/printed"
+diff - "$folder/printed" << 'END'
+2027-01-02 no sound temperature
+row 0 has a damaged temperature, at byte 12
 END
 
 : > "$folder/log"
@@ -71,3 +105,11 @@ status=0
 "$folder/chart" "$folder/log" "$folder/log" > "$folder/printed" 2> /dev/null || status=$?
 diff /dev/null "$folder/printed"
 test "$status" = 2
+
+# So it does with a shift or a period that isn't allowed.
+for option in '--shift 1441' '--shift -1441' '--by weeks'; do
+  status=0
+  "$folder/chart" $option > "$folder/printed" 2> /dev/null || status=$?
+  diff /dev/null "$folder/printed"
+  test "$status" = 2
+done
