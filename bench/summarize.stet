@@ -1,0 +1,91 @@
+// Times a summary against the parse that comes before it, and checks that it adds up.
+
+import cli
+import random
+import sample
+import weatherlog { Figures, PeriodLength, Readings, Summary, missing, record_size }
+
+// How the records come. With `calm` they're in time order, and the weather barely changes, so
+// lows and highs tie all the time.
+type Kind = ordered | calm | reversed | shuffled
+
+table Unit | length: PeriodLength {
+  minutes  | :minutes(1)
+  hours    | :minutes(60)
+  days     | :minutes(1440)
+  months   | :months
+  years    | :years
+}
+
+// Times summaries of a made-up log.
+data Options {
+  kind: Kind = :ordered,                     // how the records come
+  unit: Unit = :days,                        // how long a period is
+  records: sample.RecordCount = 10_000_000,  // records to make up
+  rounds: Size where it > 0 = 20,            // how many times to parse and summarize it
+}
+
+Options is cli.Cli { kind as "--kind", unit as "--by" }
+
+fn main() -> u8 {
+  options = cli.read<Options>("summarize") catch e { return cli.report(e) }
+  log = make_log(options.kind, options.records)
+
+  var parsing = 0s, summarizing = 0s
+  for round in 0..options.rounds {
+    start = Clock.monotonic()
+    readings = weatherlog.parse(log)
+    parsed = Clock.monotonic()
+    summary = readings.summarize(options.unit.length)
+    parsing += parsed - start
+    summarizing += Clock.monotonic() - parsed
+    if round > 0 { continue }
+
+    Console.print(
+      "{summary.rows} rows, {summary.periods.size} periods, {summary.undated.rows} undated"
+    )
+    if not adds_up(summary, readings) {
+      Log.line("the summary doesn't add up")
+      return 1
+    }
+  }
+
+  Console.print("{parsing / options.rounds} a parse, {summarizing / options.rounds} a summary")
+  0
+}
+
+fn make_log(kind: Kind, records: sample.RecordCount) -> List<u8> {
+  var log = sample.make(records, records * 3 / 100_000).log, rng = random.new(1)
+  match kind {
+    :ordered => {}
+    :calm => for row in 0..records {
+      edit values = log[row * record_size + 10..(row + 1) * record_size]
+      values.copy_from("T+0900,P101320;W00000\n")
+      for last_digit in [5, 13, 20] { values[last_digit] += u8(rng.below(3)) }
+    }
+    :reversed => for row in 0..records / 2 { swap_records(edit log, row, records - 1 - row) }
+    :shuffled => for row in 1..records { swap_records(edit log, row, rng.below(row + 1)) }
+  }
+
+  log
+}
+
+fn swap_records(edit log: [u8], a: Int, b: Int) {
+  for k in 0..record_size { log.swap(a * record_size + k, b * record_size + k) }
+}
+
+// Whether the periods are in order, and hold just the rows and temperatures of the dated rows.
+fn adds_up(summary: Summary, readings: Readings) -> Bool {
+  var rows = 0, count = 0, sum = 0
+  for row, temperature in readings.column(:temperature) {
+    if readings.get(row, :time) is none { continue }
+    rows += 1
+    if temperature != missing { (count, sum) = (count + 1, sum + temperature) }
+  }
+
+  periods = summary.periods
+  periods.is_sorted_by(period => period.start)
+    and periods.sum(period => period.rows) == rows
+    and periods.sum(period => period.temperature.count) == count
+    and periods.sum(period => Int(period.temperature.sum)) == sum
+}
