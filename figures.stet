@@ -23,20 +23,42 @@ pub Figures is Equal
 // zero, or none if there aren't any.
 pub fn Figures.mean(self) -> i32? { i32(try @sum.div_round(@count, :half_up)) }
 
-// Returns the figures for part of a column, given the same part of the times.
-fn Figures.of(values: [i32], times: [i32]) -> Figures {
-  require values.size == times.size
+// The most rows that `Figures.of` takes at once. They stay in the cache between its two passes, and
+// their sum fits in a vector's lane.
+const max_stretch_rows = 4096
 
-  var count: Size = 0, sum: i128 = 0, low: Extreme? = none, high: Extreme? = none
+// Returns the figures for part of a column, given the same part of the times. Neither loop has a
+// branch, so both become vector instructions. One loop with branches took three times as long.
+simd fn Figures.of(values: [i32], times: [i32]) -> Figures {
+  require values.size == times.size <= max_stretch_rows
+
+  var count = 0, sum = 0, low = i32.max_value(), high = missing
   for row, value in values {
-    if value == missing { continue }
-    count += 1
-    sum += value
-    low = lower_of(low, Extreme { value, time: times[row] })
-    high = higher_of(high, Extreme { value, time: times[row] })
+    invariant 0 <= count <= row and -(row << 31) <= sum <= row << 31
+
+    is_reading = value != missing
+    count += Int(is_reading)
+    sum += if is_reading { value } else { 0 }
+    low = min(low, if is_reading { value } else { i32.max_value() })
+    high = max(high, value)  // `missing` is below every reading.
   }
 
-  Figures { count, gaps: values.size - count, sum, low, high }
+  if count == 0 { return Figures { gaps: values.size } }
+
+  var low_time = i32.max_value(), high_time = i32.max_value()
+  for row, value in values {
+    time = times[row]
+    low_time = min(low_time, if value == low { time } else { i32.max_value() })
+    high_time = min(high_time, if value == high { time } else { i32.max_value() })
+  }
+
+  Figures {
+    count,
+    gaps: values.size - count,
+    sum,
+    low: Extreme { value: low, time: low_time },
+    high: Extreme { value: high, time: high_time },
+  }
 }
 
 // Returns the figures for the readings of both.

@@ -39,8 +39,8 @@ pub fn Readings.summarize(self, length: PeriodLength, shift: Int = 0) -> Summary
   Summary { calendar, rows: @rows, periods, undated: @count_undated() }
 }
 
-// The rows in `from..to`, which are all in one period. A log in time order has about one stretch
-// for each period, so there's little to sort.
+// The rows in `from..to`, which are all in one period. A log in time order has few stretches, so
+// there's little to sort.
 data Stretch { period: PeriodNumber, from: Size, to: Size }
 
 // Divides the rows that have a sound time into stretches.
@@ -54,8 +54,9 @@ fn find_stretches(times: [i32], calendar: Calendar) -> List<Stretch> {
 
     period = calendar.period_at(times[from])
     (start, end) = (calendar.start_of(period), calendar.start_of(period + 1))
+    limit = min(from + max_stretch_rows, times.size)
     var to = from + 1
-    while to < times.size and times[to] != missing and start <= times[to] < end { to += 1 }
+    while to < limit and times[to] != missing and start <= times[to] < end { to += 1 }
     stretches.push(Stretch { period, from, to })
     from = to
   }

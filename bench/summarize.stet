@@ -3,7 +3,7 @@
 import cli
 import random
 import sample
-import weatherlog { Figures, PeriodLength, Readings, Summary, missing, record_size }
+import weatherlog { PeriodLength, Readings, Summary, missing, record_size }
 
 // How the records come. With `calm` they're in time order, and the weather barely changes, so
 // lows and highs tie all the time.

@@ -118,3 +118,14 @@ test "a summary follows the rules" (jottings: List<Jotting>, length: Length, shi
 test "so does a mangled log's" (mishaps: List<Mishap>, length: Length, shift: Shift) {
   check(mangled_log(mishaps), length, shift)
 }
+
+test "so does that of a period with too many rows to take at once" {
+  jottings = List.filled_by(9000, n => Jotting {
+    near: 2,
+    minutes: u8(200 - n / 50),
+    values: (u8(n % 5), u8(n % 7), u8(n / 4096)),
+    damaged: if n % 1000 == 999 { 0b1111_1100 } else { 0 },
+  })
+
+  check(jotted_log(jottings), :years, 0)
+}

@@ -1,0 +1,15 @@
+#!/bin/sh
+# Summarizes large logs in a built program, and so with the real threads and vector instructions.
+# It exits with 1 if a summary doesn't add up.
+set -e
+
+folder=$(mktemp -d)
+trap 'rm -rf "$folder"' EXIT
+stet build bench/summarize.stet --quiet -o "$folder/summarize"
+
+"$folder/summarize" --rounds 1 | grep '^10000000 rows, 6945 periods, 94 undated$'
+for kind in ordered calm reversed shuffled; do
+  for unit in minutes days months; do
+    "$folder/summarize" --kind $kind --by $unit --records 1000003 --rounds 1
+  done
+done
