@@ -27,10 +27,7 @@ None.
 - Stray bytes count toward the 32 too, so a cut-off record that has some can make a row, which isn't settled.
 - If the last row's last field is damaged, it can take in the first bytes of a cut-off record, or leave some of its own. `cut_off_at` is then a few bytes out, or none.
 - `T-0000,` is 0. A well-formed value is never refused for being unlikely weather.
-- A summary's periods are 1 to 1,000,000 minutes long, or Gregorian months or years. They follow local time, which is UTC plus a shift of -1,440 to 1,440 minutes. Any other length or shift is refused.
-- Periods of fixed length are counted from local midnight starting 1 January 1970. A period includes its start and excludes its end, and all of a summary's times are in UTC.
-- A summary lists just the periods that have a row, each once, earliest first. A row belongs to the period of its own time, wherever it is in the log, and is undated if its time is damaged.
-- A low or a high has the earliest time on a tie. A mean is rounded to the nearest integer, with halves away from zero. With no sound reading, the sum is 0, and there's no low, high or mean.
-- Combining is refused unless both summaries were asked for with the same length and shift. That goes even for two shifts that give the same periods, as 0 and 60 do for hours.
+- Combining is refused even for two shifts that give the same periods, as 0 and 60 do for hours.
+- It's also refused, with `:too_many_rows`, if the rows would number over 2^56 and so not fit a `Size`. Only combining the same rows over and over can reach that.
+- If a summary's length and shift are both out of range, it's the length that's refused.
 - A daily summary of ten million rows in time order takes at most about three times as long as parsing them with plain line feeds. Rows in any order, even with a period each, take seconds at worst.
-- The chart draws a line for each period that has a row, earliest first, labeled in local time. It says so if a period has no sound temperature, and says how many rows are undated if any are.

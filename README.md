@@ -61,16 +61,94 @@ Parse from where you got to, and ask `readings.is_settled()`.
 
 While a sensor is dead, every row is damaged. So each look then reads that whole stretch again.
 
+## Summaries
+`readings.summarize(length, shift)` gives the lows, highs and means of each period, and `a.combine(b)` joins two summaries without their logs.
+
+```stet
+import home/weatherlog
+
+fn main() {
+  first = weatherlog.parse("@29981099 T-0215,P101325;W00340\n@29981100 T+0100,P101324;W-----\n")
+  second = weatherlog.parse("@29981101 T+0051,P101324;W01200\n@2998110x T+0049,P101323;W01200\n")
+
+  // These are days in a place that's five hours behind UTC.
+  day: weatherlog.PeriodLength = :minutes(1440)
+  summary = first.summarize(day, shift: -300).combine(second.summarize(day, shift: -300))
+  for period in summary.periods {
+    low = period.temperature.low else continue
+    mean = period.temperature.mean() else continue
+    Console.print("from {period.start}: mean {mean}, low {low.value} at {low.time}")
+  }
+
+  Console.print("undated rows: {summary.undated.rows}")
+}
+```
+```text
+from 29979660: mean -215, low -215 at 29981099
+from 29981100: mean 76, low 51 at 29981101
+undated rows: 1
+```
+
+- The length is `:minutes(n)` with n from 1 to 1,000,000, or Gregorian `:months` or `:years`. The shift is -1,440 to 1,440 minutes, and 0 by default. Anything else fails with a `PeriodError`.
+- Periods follow local time, which is UTC plus the shift. Those of fixed length are counted from local midnight starting 1 January 1970.
+- `summary.periods` lists just the periods that have a row, each once, earliest first. Each has a `start`, which it includes, an `end`, which it doesn't, and its number of `rows`. Every time in a summary is in minutes since 1970 UTC, so a start can be negative.
+- A row belongs to the period of its own time, wherever it is in the log. Rows with equal times all count, and so do rows with stray bytes. A cut-off record counts nowhere.
+- A row whose time is damaged is in no period. `summary.undated` counts those `rows`, and their sound `temperatures`, `pressures` and `winds`. `summary.rows` counts all the rows.
+- `combine` fails with a `CombineError` unless both summaries were asked for with the same length and shift. The order makes no difference, and they may share periods.
+
+A period's `temperature`, `pressure` and `wind` each have these figures, in the column's own units.
+
+| Figure | What it is | With no sound reading |
+|-|-|-|
+| `count`, `gaps` | How many readings are sound, and how many are damaged | |
+| `sum` | The exact sum of the sound ones, as an i128 | 0 |
+| `low`, `high` | A `value` and its `time`, which is the earliest on a tie | none |
+| `mean()` | Rounded to the nearest integer, with halves away from zero | none |
+
+### Keeping a growing log's summary up to date
+Keep a summary of just the settled rows. Show it combined with the rest, but keep that only once the rest is settled too, since until then those rows will be read again.
+
+```stet
+import home/weatherlog
+
+fn main() {
+  log = "@29980800 T-0215,P101325;W00340\n@29980801 T+0003,P101324;W-----\n@29980802 T+0004,P101324;W01200\n"
+  var settled = weatherlog.parse("").summarize(:months), from = 0
+  for size in [40, 64, 96] {  // The log has this many bytes at each look.
+    readings = weatherlog.parse(log.bytes[from..size])
+    latest = settled.combine(readings.summarize(:months))
+    Console.print("rows: {latest.rows}")
+    if readings.is_settled() {
+      settled = latest
+      from += readings.cut_off_at else size - from
+    }
+  }
+}
+```
+```text
+rows: 1
+rows: 2
+rows: 3
+```
+
+### Limits of summaries
+- There's no daylight saving. One shift holds all year round.
+- A summary doesn't know which log a row came from. If you combine two summaries of the same rows, those count twice.
+- A time that's well formed but wrong, as after the clock resets, is believed.
+
 ## Try it
     stet build src/trial/main.stet -o tmp/trial && tmp/trial
     stet build bench/load.stet -o tmp/load && tmp/load
+    stet build bench/summarize.stet -o tmp/summarize && tmp/summarize
     stet build examples/chart.stet -o tmp/chart && tmp/chart
 
 The trial makes up 30 million readings (10 million records, 320 MB), garbles 300 fields, and checks both parsers' answers against what it wrote.
 
 The load parses a worn log of that size 100 times over. It has 300 garbled fields, 200 torn records, 130,000 records from a dead wind sensor and a cut-off end. `--kind` picks another log.
 
-The chart draws each day's temperatures, from a made-up log or from the file that you name.
+tmp/summarize times a daily summary of ten million records against their parse. `--kind` picks another order, and `--by` another period.
+
+The chart draws each day's temperatures, from a made-up log or from the file that you name. `--by` picks `hours`, `days`, `months` or `years`, and `--shift` sets local time, which the labels are in. Lines go earliest first, and end with the mean, how many sound temperatures it's of, and a bar from the low to the high. The chart says so if a period has rows but no sound temperature, and says how many rows are undated if any are.
 
 ## Speed
 These are for ten million records on a shared 2.1 GHz Xeon. The four-core times depend on how busy its memory is, and the worn log's has ranged from 11 to 19 ms. `parse_plain` takes about 500 ms.

@@ -1,5 +1,5 @@
 #!/bin/sh
-# Runs README.md's example as a user would, and the programs in examples/. It exits with 1 if one
+# Runs README.md's examples as a user would, and the programs in examples/. It exits with 1 if one
 # prints anything else than it should.
 set -e
 
@@ -7,20 +7,24 @@ package=$PWD
 folder=$(mktemp -d)
 trap 'rm -rf "$folder"' EXIT
 
-# Prints README.md's first block of code in this language.
+# Prints README.md's block of code in this language that has this number, counting from 1.
 readme_block() {
-  awk -v fence="\`\`\`$1" '$0 == fence { inside = 1; next } inside && /^```/ { exit } inside' \
-    "$package/README.md"
+  awk -v fence="\`\`\`$1" -v wanted="$2" '
+    $0 == fence { inside = (++seen == wanted); next }
+    inside && /^```/ { exit }
+    inside' "$package/README.md"
 }
 
 mkdir "$folder/user"
 cd "$folder/user"
 stet new . tool empty > /dev/null
 stet add "$package" home/weatherlog > /dev/null
-readme_block stet > src/main.stet
-stet build src/main.stet --dev --quiet -o "$folder/readme"
-"$folder/readme" > "$folder/printed"
-readme_block text | diff - "$folder/printed"
+for number in 1 2 3; do
+  readme_block stet $number > src/main.stet
+  stet build src/main.stet --dev --quiet -o "$folder/readme"
+  "$folder/readme" > "$folder/printed"
+  readme_block text $number | diff - "$folder/printed"
+done
 
 cd "$package"
 stet build examples/gaps.stet --dev --quiet -o "$folder/gaps"
