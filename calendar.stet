@@ -36,13 +36,22 @@ fn is_allowed(length: PeriodLength) -> Bool {
 }
 
 fn Calendar.new(length: PeriodLength, shift: Int) -> Calendar fails PeriodError {
+  claim never panics
+
   if not is_allowed(length) { fail :bad_length }
   Calendar { length, shift: Shift.of(shift) else fail :bad_shift }
 }
 
 // Returns the number of the period that has this UTC time.
 fn Calendar.period_at(self, time: i32) -> PeriodNumber {
+  claim period_start(@length, @shift, result) <= time < period_start(@length, @shift, result + 1)
+  claim result < 1 << 32
+  claim never panics
+
   local = Int(time) + @shift
+  spec month = month_with_day(local.floor_div(minutes_per_day))
+  proof periods_are_in_order(:months, 0, month, 12 * month.floor_div(12))
+  proof periods_are_in_order(:months, 0, 12 * month.floor_div(12) + 12, month + 1)
   match @length {
     :minutes(count) => local.floor_div(count)
     :months => month_with_day(local.floor_div(minutes_per_day))
@@ -52,6 +61,9 @@ fn Calendar.period_at(self, time: i32) -> PeriodNumber {
 
 // Returns the UTC time at which a period starts, and the one before it ends.
 fn Calendar.start_of(self, period: PeriodNumber) -> Int {
+  claim result == period_start(@length, @shift, period)
+  claim never panics
+
   local = match @length {
     :minutes(count) => period * count
     :months => first_day_of(period) * minutes_per_day
@@ -65,6 +77,10 @@ const days_before_month = [0, 31, 59, 90, 120, 151, 181, 212, 243, 273, 304, 334
 
 // Returns the day on which a month begins. Days and months both count from the start of 1970.
 fn first_day_of(month: Int) -> Int {
+  require -(1 << 36) <= month <= 1 << 36
+  claim result == month_start(month) by { formula_is_right(month) }
+  claim never panics
+
   (year, month_of_year) = (1970 + month.floor_div(12), month.floor_mod(12))
   last_february = if month_of_year < 2 { year - 1 } else { year }
   leap_days = leap_years_through(last_february) - leap_years_through(1969)
@@ -76,8 +92,14 @@ fn leap_years_through(year: Int) -> Int {
 }
 
 fn month_with_day(day: Int) -> Int {
+  require -(1 << 32) <= day <= 1 << 32
+  claim month_start(result) <= day < month_start(result + 1)
+  claim never panics
+
   // 400 years have 4,800 months and 146,097 days. Going by that average is at most one month out.
   guess = (day * 4800).floor_div(146_097)
+  proof months_stay_near_average(guess - 1)
+  proof months_stay_near_average(guess + 2)
   if day < first_day_of(guess) { return guess - 1 }
   if day < first_day_of(guess + 1) { guess } else { guess + 1 }
 }
