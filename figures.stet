@@ -16,12 +16,23 @@ pub type Figures {
   pub readonly low: Extreme? = none,
   pub readonly high: Extreme? = none,
 }
+  claim @count * i32.min_value() <= @sum <= @count * i32.max_value()
 
 pub Figures is Equal
 
 // Returns the mean of the sound readings, rounded to the nearest integer with halves away from
 // zero, or none if there aren't any.
-pub fn Figures.mean(self) -> i32? { i32(try @sum.div_round(@count, :half_up)) }
+pub fn Figures.mean(self) -> i32? {
+  claim (result is none) == (@count == 0)
+  claim if result is some(mean) {
+    error = 2 * (mean * @count - @sum)
+    if @sum < 0 { -@count <= error < @count } else { -@count < error <= @count }
+  }
+
+  claim never panics
+
+  i32(try @sum.div_round(@count, :half_up))
+}
 
 // The most rows that `Figures.of` takes at once. They stay in the cache between its two passes, and
 // their sum fits in a vector's lane.
@@ -31,10 +42,23 @@ const max_stretch_rows = 4096
 // branch, so both become vector instructions. One loop with branches took three times as long.
 simd fn Figures.of(values: [i32], times: [i32]) -> Figures {
   require values.size == times.size <= max_stretch_rows
+  claim are_column_figures(result, values, times)
+  claim never panics
 
   var count = 0, sum = 0, low = i32.max_value(), high = missing
   for row, value in values {
-    invariant 0 <= count <= row and -(row << 31) <= sum <= row << 31
+    invariant 0 <= count <= row and count * i32.min_value() <= sum <= count * i32.max_value()
+    invariant count == values[..row].count(each => each != missing)
+    invariant sum == values[..row].sum(each => if each == missing { 0 } else { Int(each) })
+    invariant every k in 0..row {
+      values[k] == missing or (count > 0 and low <= values[k] <= high)
+    }
+
+    invariant if count == 0 {
+      low == i32.max_value() and high == missing
+    } else {
+      low != missing and values[..row].has(low) and values[..row].has(high)
+    }
 
     is_reading = value != missing
     count += Int(is_reading)
@@ -47,6 +71,9 @@ simd fn Figures.of(values: [i32], times: [i32]) -> Figures {
 
   var low_time = i32.max_value(), high_time = i32.max_value()
   for row, value in values {
+    invariant is_earliest(low_time, low, values, times, row)
+    invariant is_earliest(high_time, high, values, times, row)
+
     time = times[row]
     low_time = min(low_time, if value == low { time } else { i32.max_value() })
     high_time = min(high_time, if value == high { time } else { i32.max_value() })
@@ -61,8 +88,15 @@ simd fn Figures.of(values: [i32], times: [i32]) -> Figures {
   }
 }
 
+// The most that a `Size` can count.
+const max_rows = 1 << 56
+
 // Returns the figures for the readings of both.
 fn Figures.plus(self, other: Figures) -> Figures {
+  require @count + @gaps + other.count + other.gaps <= max_rows
+  claim is_sum_of_figures(result, self, other)
+  claim never panics
+
   Figures {
     count: @count + other.count,
     gaps: @gaps + other.gaps,

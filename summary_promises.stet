@@ -34,3 +34,51 @@ pub spec fn period_start(length: PeriodLength, shift: Int, number: Int) -> Int {
     :years => 1440 * month_start(12 * number) - shift
   }
 }
+
+// One row of the columns, with `missing` for a damaged field.
+pub spec data Row { time: Int, temperature: Int, pressure: Int, wind: Int }
+
+pub spec fn value_in(row: Row, field: Field) -> Int {
+  match field {
+    :time => row.time
+    :temperature => row.temperature
+    :pressure => row.pressure
+    :wind => row.wind
+  }
+}
+
+pub spec fn count_sound(rows: [Row], field: Field) -> Int {
+  rows.count(row => value_in(row, field) != missing)
+}
+
+pub spec fn sum_sound(rows: [Row], field: Field) -> Int {
+  rows.sum(row => if value_in(row, field) == missing { 0 } else { value_in(row, field) })
+}
+
+// The figures are those of one field of just these rows.
+pub spec fn are_figures_of(figures: Figures, rows: [Row], field: Field) -> Bool {
+  figures.count == count_sound(rows, field)
+    and figures.count + figures.gaps == rows.size
+    and figures.sum == sum_sound(rows, field)
+    and is_extreme_of(figures.low, rows, field, :low)
+    and is_extreme_of(figures.high, rows, field, :high)
+}
+
+pub spec type End = low | high
+
+// It's a sound reading that no other beats, or none if there's no sound reading.
+pub spec fn is_extreme_of(extreme: Extreme?, rows: [Row], field: Field, end: End) -> Bool {
+  if extreme is some(best) {
+    best.value != missing
+      and (any row in rows { value_in(row, field) == best.value and row.time == best.time })
+      and every row in rows { not beats(value_in(row, field), row.time, best, end) }
+  } else {
+    every row in rows { value_in(row, field) == missing }
+  }
+}
+
+// A sound reading beats another if it's further toward that end, or is the same and earlier.
+pub spec fn beats(value: Int, time: Int, best: Extreme, end: End) -> Bool {
+  is_further = if end is :low { value < best.value } else { value > best.value }
+  value != missing and (is_further or (value == best.value and time < best.time))
+}

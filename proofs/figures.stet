@@ -1,0 +1,116 @@
+// Why figures are right for a stretch of rows, and stay so when they're added up.
+
+part of weatherlog
+
+// What `are_figures_of` says, of the columns themselves.
+spec fn are_column_figures(figures: Figures, values: [i32], times: [i32]) -> Bool {
+  figures.count == values.count(value => value != missing)
+    and figures.count + figures.gaps == values.size
+    and figures.sum == values.sum(value => if value == missing { 0 } else { Int(value) })
+    and is_column_extreme(figures.low, values, times, :low)
+    and is_column_extreme(figures.high, values, times, :high)
+}
+
+spec fn is_column_extreme(extreme: Extreme?, values: [i32], times: [i32], end: End) -> Bool {
+  values.size == times.size
+    and if extreme is some(best) {
+      best.value != missing
+        and (any k in 0..values.size { values[k] == best.value and times[k] == best.time })
+        and every k in 0..values.size { not beats(values[k], times[k], best, end) }
+    } else {
+      every k in 0..values.size { values[k] == missing }
+    }
+}
+
+// `time` is the earliest at which the first `count` values have `value`, if they have it.
+spec fn is_earliest(time: i32, value: i32, values: [i32], times: [i32], count: Int) -> Bool {
+  count <= values.size == times.size
+    and (every k in 0..count {
+      if values[k] == value { time <= times[k] }
+    })
+    and (time == i32.max_value() or any k in 0..count { values[k] == value and times[k] == time })
+}
+
+proof fn columns_are_rows(
+  figures: Figures,
+  values: [i32],
+  times: [i32],
+  rows: [Row],
+  field: Field,
+) {
+  require rows.size == values.size == times.size
+  require every k in 0..rows.size {
+    value_in(rows[k], field) == values[k] and rows[k].time == times[k]
+  }
+
+  require are_column_figures(figures, values, times)
+  claim are_figures_of(figures, rows, field)
+
+  column_totals(values, rows, field)
+}
+
+proof fn column_totals(values: [i32], rows: [Row], field: Field) {
+  require rows.size == values.size
+  require every k in 0..rows.size { value_in(rows[k], field) == values[k] }
+  decreases rows.size
+  claim count_sound(rows, field) == values.count(value => value != missing)
+  claim sum_sound(rows, field) == values.sum(value => if value == missing { 0 } else { Int(value) })
+
+  if rows.size > 0 {
+    column_totals(values[..rows.size - 1], rows[..rows.size - 1], field)
+  }
+}
+
+// `both` is what `Figures.plus` makes of `a` and `b`.
+spec fn is_sum_of_figures(both: Figures, a: Figures, b: Figures) -> Bool {
+  both.count == a.count + b.count
+    and both.gaps == a.gaps + b.gaps
+    and both.sum == a.sum + b.sum
+    and both.low == better_of(a.low, b.low, :low)
+    and both.high == better_of(a.high, b.high, :high)
+}
+
+spec fn better_of(first: Extreme?, second: Extreme?, end: End) -> Extreme? {
+  a = first else return second
+  b = second else return first
+  is_further = if end is :low { b.value < a.value } else { b.value > a.value }
+  if is_further or (b.value == a.value and b.time < a.time) { b } else { a }
+}
+
+proof fn extremes_join(
+  a: Extreme?,
+  b: Extreme?,
+  front: [Row],
+  back: [Row],
+  field: Field,
+  end: End,
+) {
+  require is_extreme_of(a, front, field, end), is_extreme_of(b, back, field, end)
+  claim is_extreme_of(better_of(a, b, end), front + back, field, end)
+}
+
+proof fn figures_join(
+  both: Figures,
+  a: Figures,
+  b: Figures,
+  front: [Row],
+  back: [Row],
+  field: Field,
+) {
+  require is_sum_of_figures(both, a, b)
+  require are_figures_of(a, front, field), are_figures_of(b, back, field)
+  claim are_figures_of(both, front + back, field)
+
+  extremes_join(a.low, b.low, front, back, field, :low)
+  extremes_join(a.high, b.high, front, back, field, :high)
+}
+
+proof fn figures_ignore_order(figures: Figures, a: [Row], b: [Row], field: Field) {
+  require is_permutation(a, b), are_figures_of(figures, a, field)
+  claim are_figures_of(figures, b, field)
+}
+
+proof fn figures_are_unique(a: Figures, b: Figures, rows: [Row], field: Field) {
+  require are_figures_of(a, rows, field), are_figures_of(b, rows, field)
+  claim a == b
+}
