@@ -25,17 +25,35 @@ pub type Summary {
   pub readonly periods: List<Period>,
   pub readonly undated: Undated,
 }
+  // So if two summaries' rows can be counted together, then so can all else in them.
+  claim every period in @periods { has_whole_rows(period) and period.rows <= @rows }
+  claim max(@undated.temperatures, max(@undated.pressures, @undated.winds))
+    <= @undated.rows
+    <= @rows
 
 pub Summary is Equal
 
 // Summarizes the rows by periods of local time, which is UTC plus `shift` minutes. It fails unless
 // a length in minutes is 1 to 1,000,000, and the shift is -1,440 to 1,440.
 pub fn Readings.summarize(self, length: PeriodLength, shift: Int = 0) -> Summary fails PeriodError {
+  claim succeeds
+    == (-1440 <= shift <= 1440 and if length is :minutes(count) { 1 <= count <= 1_000_000 })
+  claim if succeeds { is_summary_of(result, rows_of(self), length, shift) }
+  claim never panics
+  claim terminates
+
   calendar = Calendar(length, shift)
-  var stretches = find_stretches(@column(:time), calendar)
+  var stretches = @find_stretches(calendar)
+  spec found = stretches
   stretches.sort_by_int(stretch => stretch.period)
   groups = stretches.chunks_by(stretch => stretch.period)
+  proof chunks_are_groups(stretches)
+  prove every group in groups { is_group_of(group, rows_of(self), calendar) } by {
+    group_has_its_rows(group, stretches, found, rows_of(self), calendar)
+  }
+
   periods = parallel.map(groups, group => @summarize_period(group, calendar))
+  proof groups_make_periods(periods, groups, stretches, found, self, calendar)
   Summary { calendar, rows: @rows, periods, undated: @count_undated() }
 }
 
@@ -44,10 +62,19 @@ pub fn Readings.summarize(self, length: PeriodLength, shift: Int = 0) -> Summary
 data Stretch { period: PeriodNumber, from: Size, to: Size }
 
 // Divides the rows that have a sound time into stretches.
-fn find_stretches(times: [i32], calendar: Calendar) -> List<Stretch> {
+fn Readings.find_stretches(self, calendar: Calendar) -> List<Stretch> {
+  spec rows = rows_of(self)
+  claim are_stretches_of(result, rows, rows.size, calendar)
+  claim never panics
+  claim terminates
+
+  times = @column(:time)
   var stretches = List<Stretch>(), from: Size = 0
   while from < times.size {
+    invariant are_stretches_of(stretches, rows, from, calendar) and stretches.size <= from
+
     if times[from] == missing {
+      proof undated_row_is_passed(stretches, rows, from, calendar)
       from += 1
       continue
     }
@@ -56,7 +83,13 @@ fn find_stretches(times: [i32], calendar: Calendar) -> List<Stretch> {
     (start, end) = (calendar.start_of(period), calendar.start_of(period + 1))
     limit = min(from + max_stretch_rows, times.size)
     var to = from + 1
-    while to < limit and times[to] != missing and start <= times[to] < end { to += 1 }
+    while to < limit and times[to] != missing and start <= times[to] < end {
+      invariant every k in from..to { is_between(rows[k], start, end) }
+
+      to += 1
+    }
+
+    proof stretch_is_added(stretches, Stretch { period, from, to }, rows, calendar)
     stretches.push(Stretch { period, from, to })
     from = to
   }
@@ -66,28 +99,63 @@ fn find_stretches(times: [i32], calendar: Calendar) -> List<Stretch> {
 
 // Summarizes one period, given all of its stretches.
 fn Readings.summarize_period(self, stretches: [Stretch], calendar: Calendar) -> Period {
+  spec rows = rows_of(self)
+  proved require is_group_of(stretches, rows, calendar)
+  claim is_period_numbered(result, stretches[0].period, rows, calendar)
+  claim never panics
+
   number = stretches[0].period
-  var period = Period { start: calendar.start_of(number), end: calendar.start_of(number + 1) }
-  for stretch in stretches {
-    period = period.plus(Period {
-      start: period.start,
-      end: period.end,
+  (start, end) = (calendar.start_of(number), calendar.start_of(number + 1))
+  var period = Period { start, end }
+  for _done, stretch in stretches {
+    spec earlier = stretch_rows(stretches[.._done], rows)
+
+    invariant period.start == start and period.end == end and holds_rows(period, earlier)
+
+    more = Period {
+      start,
+      end,
       rows: stretch.to - stretch.from,
       temperature: @figures_in(stretch, :temperature),
       pressure: @figures_in(stretch, :pressure),
       wind: @figures_in(stretch, :wind),
-    })
+    }
+
+    prove stretch_rows(stretches[.._done + 1], rows) == earlier + own_rows(stretch, rows)
+    prove stretch_rows(stretches[.._done + 1], rows).size <= stretch_rows(stretches, rows).size
+    spec before = period
+    period = period.plus(more)
+    proof periods_join(period, before, more, earlier, own_rows(stretch, rows))
   }
 
+  proof period_ignores_order(period, stretch_rows(stretches, rows), calendar.rows_in(number, rows))
   period
 }
 
 fn Readings.figures_in(self, stretch: Stretch, field: Field) -> Figures {
+  spec rows = own_rows(stretch, rows_of(self))
+  proved require lies_within(stretch, rows_of(self))
+  claim are_figures_of(result, rows, field) by {
+    columns_are_rows(
+      result,
+      @column(field)[stretch.from..stretch.to],
+      @column(:time)[stretch.from..stretch.to],
+      rows,
+      field,
+    )
+  }
+
+  claim never panics
+
   Figures.of(@column(field)[stretch.from..stretch.to], @column(:time)[stretch.from..stretch.to])
 }
 
 // Returns the same period, with the rows of both.
 fn Period.plus(self, other: Period) -> Period {
+  proved require has_whole_rows(self) and has_whole_rows(other) and @rows + other.rows <= max_rows
+  claim is_sum_of_periods(result, self, other)
+  claim never panics
+
   Period {
     start: @start,
     end: @end,
@@ -99,8 +167,17 @@ fn Period.plus(self, other: Period) -> Period {
 }
 
 fn Readings.count_undated(self) -> Undated {
+  claim counts_undated(result, rows_of(self))
+  claim max(result.temperatures, max(result.pressures, result.winds)) <= result.rows <= @rows
+  claim never panics
+
   var undated = Undated {}
   for row, time in @column(:time) {
+    invariant counts_undated(undated, rows_of(self)[..row])
+    invariant max(undated.temperatures, max(undated.pressures, undated.winds))
+      <= undated.rows
+      <= row
+
     if time != missing { continue }
     undated.rows += 1
     undated.temperatures += Int(@column(:temperature)[row] != missing)

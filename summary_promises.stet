@@ -82,3 +82,80 @@ pub spec fn beats(value: Int, time: Int, best: Extreme, end: End) -> Bool {
   is_further = if end is :low { value < best.value } else { value > best.value }
   value != missing and (is_further or (value == best.value and time < best.time))
 }
+
+pub spec fn rows_of(readings: Readings) -> [Row] {
+  claim result.size == readings.row_count()
+
+  range_list(0, readings.row_count()).map(row => row_at(readings, row))
+}
+
+pub spec fn row_at(readings: Readings, row: Int) -> Row {
+  Row {
+    time: readings.column(:time).get(row) else missing,
+    temperature: readings.column(:temperature).get(row) else missing,
+    pressure: readings.column(:pressure).get(row) else missing,
+    wind: readings.column(:wind).get(row) else missing,
+  }
+}
+
+pub spec fn is_between(row: Row, start: Int, end: Int) -> Bool {
+  row.time != missing and start <= row.time < end
+}
+
+pub spec fn rows_between(rows: [Row], start: Int, end: Int) -> [Row] {
+  rows.filter(row => is_between(row, start, end))
+}
+
+// The period has the count and the figures of just these rows.
+pub spec fn holds_rows(period: Period, rows: [Row]) -> Bool {
+  period.rows == rows.size
+    and are_figures_of(period.temperature, rows, :temperature)
+    and are_figures_of(period.pressure, rows, :pressure)
+    and are_figures_of(period.wind, rows, :wind)
+}
+
+pub spec fn is_on_calendar(period: Period, length: PeriodLength, shift: Int) -> Bool {
+  any number: Int {
+    period.start == period_start(length, shift, number)
+      and period.end == period_start(length, shift, number + 1)
+  }
+}
+
+// It's one of the periods that were asked for, isn't empty, and holds just the rows of its times.
+pub spec fn is_period_of(period: Period, rows: [Row], length: PeriodLength, shift: Int) -> Bool {
+  is_on_calendar(period, length, shift)
+    and period.rows > 0
+    and holds_rows(period, rows_between(rows, period.start, period.end))
+}
+
+// They go earliest first and don't overlap, so no row is in two.
+pub spec fn are_apart(periods: [Period]) -> Bool {
+  every j in 0..periods.size {
+    every i in 0..j { periods[i].end <= periods[j].start }
+  }
+}
+
+pub spec fn has_every_dated_row(periods: [Period], rows: [Row]) -> Bool {
+  every row in rows {
+    row.time == missing or any period in periods { period.start <= row.time < period.end }
+  }
+}
+
+pub spec fn counts_undated(undated: Undated, rows: [Row]) -> Bool {
+  undated.rows == rows.count(row => row.time == missing)
+    and undated.temperatures
+      == rows.count(row => row.time == missing and row.temperature != missing)
+    and undated.pressures == rows.count(row => row.time == missing and row.pressure != missing)
+    and undated.winds == rows.count(row => row.time == missing and row.wind != missing)
+}
+
+// `summarize` claims this, for any readings at all.
+pub spec fn is_summary_of(summary: Summary, rows: [Row], length: PeriodLength, shift: Int) -> Bool {
+  summary.calendar.length == length
+    and summary.calendar.shift == shift
+    and summary.rows == rows.size
+    and (every period in summary.periods { is_period_of(period, rows, length, shift) })
+    and are_apart(summary.periods)
+    and has_every_dated_row(summary.periods, rows)
+    and counts_undated(summary.undated, rows)
+}
