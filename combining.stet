@@ -18,6 +18,11 @@ CombineError is Shown {
 // Returns the summary of the rows of both, so a row that's in both counts twice. It fails unless
 // they were asked for with the same length and shift.
 pub fn Summary.combine(self, other: Summary) -> Summary fails CombineError {
+  claim succeeds == (@calendar == other.calendar and @rows + other.rows <= 1 << 56)
+  claim if succeeds { is_merge_of(result.periods, @periods, other.periods) }
+  claim never panics
+  claim terminates
+
   if @calendar != other.calendar { fail :different_periods }
   rows = Size.of(@rows + other.rows) else fail :too_many_rows
   Summary {
@@ -35,8 +40,31 @@ pub fn Summary.combine(self, other: Summary) -> Summary fails CombineError {
 
 // Merges two lists that are each earliest first, and adds up any period that's in both.
 fn merge_periods(a: [Period], b: [Period]) -> List<Period> {
+  proved require are_ascending(a) and are_ascending(b)
+  proved require every x in a {
+    every y in b {
+      has_whole_rows(x) and has_whole_rows(y) and x.rows + y.rows <= max_rows
+    }
+  }
+
+  claim is_merge_of(result, a, b)
+  claim never panics
+  claim terminates
+
   var merged = List<Period>(), i: Size = 0, j: Size = 0
   while i < a.size or j < b.size {
+    invariant i <= a.size and j <= b.size and are_ascending(merged)
+    invariant every period in merged { is_merged_from(period, a, b) }
+    invariant every k in 0..i { has_start(merged, a[k].start) }
+    invariant every k in 0..j { has_start(merged, b[k].start) }
+
+    // What's been merged is earlier than all that's left.
+    invariant every period in merged {
+      (i == a.size or period.start < a[i].start) and (j == b.size or period.start < b[j].start)
+    }
+
+    decreases a.size - i + b.size - j
+
     if j == b.size or (i < a.size and a[i].start < b[j].start) {
       merged.push(a[i])
       i += 1

@@ -25,8 +25,10 @@ pub type Summary {
   pub readonly periods: List<Period>,
   pub readonly undated: Undated,
 }
-  // So if two summaries' rows can be counted together, then so can all else in them.
-  claim every period in @periods { has_whole_rows(period) and period.rows <= @rows }
+  claim are_ascending(@periods)
+
+  // If two summaries' rows can be counted together, then so can all else in them.
+  claim are_countable(@periods, @rows)
   claim max(@undated.temperatures, max(@undated.pressures, @undated.winds))
     <= @undated.rows
     <= @rows

@@ -159,3 +159,37 @@ pub spec fn is_summary_of(summary: Summary, rows: [Row], length: PeriodLength, s
     and has_every_dated_row(summary.periods, rows)
     and counts_undated(summary.undated, rows)
 }
+
+// Combining two summaries gives a summary of all their rows. It can't be refused, short of more
+// rows than can be counted.
+pub proof fn combining_keeps_every_row(
+  a: Summary,
+  b: Summary,
+  a_rows: [Row],
+  b_rows: [Row],
+  length: PeriodLength,
+  shift: Int,
+) {
+  require is_summary_of(a, a_rows, length, shift), is_summary_of(b, b_rows, length, shift)
+  require a_rows.size + b_rows.size <= 1 << 56
+  claim is_summary_of(a.combine(b), a_rows + b_rows, length, shift) by {
+    merging_keeps_rows(a.combine(b).periods, a.periods, b.periods, a_rows, b_rows, a.calendar)
+  }
+}
+
+// The same rows have just one summary, in whatever order they come. So however summaries are
+// combined, the result equals what `summarize` gives for all their rows at once.
+pub proof fn same_rows_have_one_summary(
+  a: Summary,
+  b: Summary,
+  a_rows: [Row],
+  b_rows: [Row],
+  length: PeriodLength,
+  shift: Int,
+) {
+  require is_summary_of(a, a_rows, length, shift), is_summary_of(b, b_rows, length, shift)
+  require is_permutation(a_rows, b_rows)
+  claim a == b by {
+    periods_are_unique(a.periods, b.periods, a_rows, b_rows, a.calendar)
+  }
+}

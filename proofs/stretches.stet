@@ -241,7 +241,7 @@ proof fn groups_make_periods(
   }
 
   claim every period in periods { is_period_of(period, rows, calendar.length, calendar.shift) }
-  claim are_apart(periods)
+  claim are_apart(periods) and are_ascending(periods)
   claim has_every_dated_row(periods, rows)
 
   prove every j in 0..periods.size {
