@@ -54,7 +54,16 @@ pub fn Readings.summarize(self, length: PeriodLength, shift: Int = 0) -> Summary
     group_has_its_rows(group, stretches, found, rows_of(self), calendar)
   }
 
-  periods = parallel.map(groups, group => @summarize_period(group, calendar))
+  // `parallel.map` would hold the periods twice over, since Figures has a claim.
+  var periods = List.filled(groups.size, Period { start: 0, end: 0 })
+  periods.parallel_each((k, edit period) => {
+    invariant periods.size == groups.size and every done in 0..k {
+      is_period_numbered(periods[done], groups[done][0].period, rows_of(self), calendar)
+    }
+
+    period = @summarize_period(groups[k], calendar)
+  })
+
   proof groups_make_periods(periods, groups, stretches, found, self, calendar)
   Summary { calendar, rows: @rows, periods, undated: @count_undated() }
 }
