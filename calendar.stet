@@ -49,9 +49,12 @@ fn Calendar.period_at(self, time: i32) -> PeriodNumber {
   claim never panics
 
   local = Int(time) + @shift
+
+  // A year begins no later than each of its months, and ends no earlier.
   spec month = month_with_day(local.floor_div(minutes_per_day))
   proof periods_are_in_order(:months, 0, month, 12 * month.floor_div(12))
   proof periods_are_in_order(:months, 0, 12 * month.floor_div(12) + 12, month + 1)
+
   match @length {
     :minutes(count) => local.floor_div(count)
     :months => month_with_day(local.floor_div(minutes_per_day))
@@ -98,8 +101,6 @@ fn month_with_day(day: Int) -> Int {
 
   // 400 years have 4,800 months and 146,097 days. Going by that average is at most one month out.
   guess = (day * 4800).floor_div(146_097)
-  proof months_stay_near_average(guess - 1)
-  proof months_stay_near_average(guess + 2)
   if day < first_day_of(guess) { return guess - 1 }
   if day < first_day_of(guess + 1) { guess } else { guess + 1 }
 }

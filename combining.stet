@@ -53,6 +53,7 @@ fn merge_periods(a: [Period], b: [Period]) -> List<Period> {
 
   var merged = List<Period>(), i: Size = 0, j: Size = 0
   while i < a.size or j < b.size {
+    // `merged` is the merge of the first i and j periods.
     invariant i <= a.size and j <= b.size and are_ascending(merged)
     invariant every period in merged { is_merged_from(period, a, b) }
     invariant every k in 0..i { has_start(merged, a[k].start) }

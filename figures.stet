@@ -47,7 +47,9 @@ simd fn Figures.of(values: [i32], times: [i32]) -> Figures {
 
   var count = 0, sum = 0, low = i32.max_value(), high = missing
   for row, value in values {
+    // This leaves the sums with no test for overflow, which would keep them out of vectors.
     invariant 0 <= count <= row and count * i32.min_value() <= sum <= count * i32.max_value()
+
     invariant count == values[..row].count(each => each != missing)
     invariant sum == values[..row].sum(each => if each == missing { 0 } else { Int(each) })
     invariant every k in 0..row {

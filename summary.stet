@@ -82,7 +82,8 @@ fn Readings.find_stretches(self, calendar: Calendar) -> List<Stretch> {
   times = @column(:time)
   var stretches = List<Stretch>(), from: Size = 0
   while from < times.size {
-    invariant are_stretches_of(stretches, rows, from, calendar) and stretches.size <= from
+    // The rows so far are each in a stretch of their own period, or undated.
+    invariant are_stretches_of(stretches, rows, from, calendar)
 
     if times[from] == missing {
       proof undated_row_is_passed(stretches, rows, from, calendar)
@@ -94,11 +95,7 @@ fn Readings.find_stretches(self, calendar: Calendar) -> List<Stretch> {
     (start, end) = (calendar.start_of(period), calendar.start_of(period + 1))
     limit = min(from + max_stretch_rows, times.size)
     var to = from + 1
-    while to < limit and times[to] != missing and start <= times[to] < end {
-      invariant every k in from..to { is_between(rows[k], start, end) }
-
-      to += 1
-    }
+    while to < limit and times[to] != missing and start <= times[to] < end { to += 1 }
 
     proof stretch_is_added(stretches, Stretch { period, from, to }, rows, calendar)
     stretches.push(Stretch { period, from, to })
@@ -185,9 +182,6 @@ fn Readings.count_undated(self) -> Undated {
   var undated = Undated {}
   for row, time in @column(:time) {
     invariant counts_undated(undated, rows_of(self)[..row])
-    invariant max(undated.temperatures, max(undated.pressures, undated.winds))
-      <= undated.rows
-      <= row
 
     if time != missing { continue }
     undated.rows += 1

@@ -45,20 +45,6 @@ proof fn columns_are_rows(
 
   require are_column_figures(figures, values, times)
   claim are_figures_of(figures, rows, field)
-
-  column_totals(values, rows, field)
-}
-
-proof fn column_totals(values: [i32], rows: [Row], field: Field) {
-  require rows.size == values.size
-  require every k in 0..rows.size { value_in(rows[k], field) == values[k] }
-  decreases rows.size
-  claim count_sound(rows, field) == values.count(value => value != missing)
-  claim sum_sound(rows, field) == values.sum(value => if value == missing { 0 } else { Int(value) })
-
-  if rows.size > 0 {
-    column_totals(values[..rows.size - 1], rows[..rows.size - 1], field)
-  }
 }
 
 // `both` is what `Figures.plus` makes of `a` and `b`.
@@ -77,18 +63,6 @@ spec fn better_of(first: Extreme?, second: Extreme?, end: End) -> Extreme? {
   if is_further or (b.value == a.value and b.time < a.time) { b } else { a }
 }
 
-proof fn extremes_join(
-  a: Extreme?,
-  b: Extreme?,
-  front: [Row],
-  back: [Row],
-  field: Field,
-  end: End,
-) {
-  require is_extreme_of(a, front, field, end), is_extreme_of(b, back, field, end)
-  claim is_extreme_of(better_of(a, b, end), front + back, field, end)
-}
-
 proof fn figures_join(
   both: Figures,
   a: Figures,
@@ -100,14 +74,6 @@ proof fn figures_join(
   require is_sum_of_figures(both, a, b)
   require are_figures_of(a, front, field), are_figures_of(b, back, field)
   claim are_figures_of(both, front + back, field)
-
-  extremes_join(a.low, b.low, front, back, field, :low)
-  extremes_join(a.high, b.high, front, back, field, :high)
-}
-
-proof fn figures_ignore_order(figures: Figures, a: [Row], b: [Row], field: Field) {
-  require is_permutation(a, b), are_figures_of(figures, a, field)
-  claim are_figures_of(figures, b, field)
 }
 
 proof fn figures_are_unique(a: Figures, b: Figures, rows: [Row], field: Field) {

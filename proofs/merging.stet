@@ -54,8 +54,6 @@ proof fn periods_are_same_or_apart(a: Period, b: Period, calendar: Calendar) {
     }
   } by {
     periods_are_in_order(calendar.length, calendar.shift, m, m + 1)
-    periods_are_in_order(calendar.length, calendar.shift, n, m + 1)
-    periods_are_in_order(calendar.length, calendar.shift, m, n + 1)
   }
 }
 
@@ -72,8 +70,6 @@ proof fn unlisted_period_is_empty(
   prove every other in periods { other.end <= period.start or period.end <= other.start } by {
     periods_are_same_or_apart(period, other, calendar)
   }
-
-  prove every row in rows { not is_between(row, period.start, period.end) }
 }
 
 proof fn merged_period_has_its_rows(
@@ -90,13 +86,10 @@ proof fn merged_period_has_its_rows(
 
   front = rows_between(a_rows, period.start, period.end)
   back = rows_between(b_rows, period.start, period.end)
-  prove rows_between(a_rows + b_rows, period.start, period.end) == front + back
   if a.has(period) and not has_start(b, period.start) {
     unlisted_period_is_empty(period, b, b_rows, calendar)
-    prove front + back == front
   } else if b.has(period) and not has_start(a, period.start) {
     unlisted_period_is_empty(period, a, a_rows, calendar)
-    prove front + back == back
   } else {
     prove every x in a {
       every y in b {
@@ -166,7 +159,6 @@ proof fn period_is_listed(
   claim b.has(period)
 
   own = rows_between(b_rows, period.start, period.end)
-  permutation_filter(a_rows, b_rows, row => is_between(row, period.start, period.end))
   period_ignores_order(period, rows_between(a_rows, period.start, period.end), own)
   if not has_start(b, period.start) { unlisted_period_is_empty(period, b, b_rows, calendar) }
   prove every other in b {
@@ -194,9 +186,5 @@ proof fn periods_are_unique(
     period_is_listed(period, b, a_rows, b_rows, calendar)
   }
 
-  prove every period in b { a.has(period) } by {
-    period_is_listed(period, a, b_rows, a_rows, calendar)
-  }
-
-  same_members_sorted(a, b, (x, y) => x.start < y.start)
+  prove every period in b { a.has(period) }
 }

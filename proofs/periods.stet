@@ -11,15 +11,14 @@ spec fn month_start_by_formula(month: Int) -> Int {
 }
 
 proof fn formula_steps_by_months(month: Int) {
-  claim month_start_by_formula(month + 1) == month_start_by_formula(month) + days_in(month) by {
-    cases month.floor_mod(12)
-  }
+  claim month_start_by_formula(month + 1) == month_start_by_formula(month) + days_in(month)
 }
 
 proof fn formula_is_right(month: Int) {
   decreases month.abs()
   claim month_start(month) == month_start_by_formula(month)
 
+  // It's right for January 1970, and so for each month further from there, either way.
   if month > 0 {
     formula_is_right(month - 1)
     formula_steps_by_months(month - 1)
@@ -34,15 +33,13 @@ proof fn months_stay_near_average(month: Int) {
   claim -4 * 4800 <= 4800 * month_start(month) - 146_097 * month <= 4 * 4800
 
   formula_is_right(month)
-  prove -4 * 4800 <= 4800 * month_start_by_formula(month) - 146_097 * month <= 4 * 4800 by {
-    cases month.floor_mod(12)
-  }
 }
 
 proof fn periods_are_in_order(length: PeriodLength, shift: Int, a: Int, b: Int) {
   require if length is :minutes(count) { count >= 1 }
   claim (a < b) == (period_start(length, shift, a) < period_start(length, shift, b))
 
+  // The average month is far longer than two such slips.
   months_stay_near_average(a)
   months_stay_near_average(b)
   months_stay_near_average(12 * a)

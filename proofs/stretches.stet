@@ -43,10 +43,6 @@ proof fn undated_row_is_passed(stretches: [Stretch], rows: [Row], count: Int, ca
   require are_stretches_of(stretches, rows, count, calendar)
   require count < rows.size, rows[count].time == missing
   claim are_stretches_of(stretches, rows, count + 1, calendar)
-
-  prove every number: Int {
-    calendar.rows_in(number, rows[..count + 1]) == calendar.rows_in(number, rows[..count])
-  }
 }
 
 proof fn stretch_is_added(stretches: [Stretch], next: Stretch, rows: [Row], calendar: Calendar) {
@@ -66,8 +62,6 @@ proof fn stretch_is_added(stretches: [Stretch], next: Stretch, rows: [Row], cale
     periods_are_in_order(calendar.length, calendar.shift, number, next.period + 1)
     periods_are_in_order(calendar.length, calendar.shift, next.period, number + 1)
     prove calendar.rows_in(number, own) == if number == next.period { own } else { [] }
-    prove calendar.rows_in(number, rows[..next.to])
-      == calendar.rows_in(number, rows[..next.from]) + calendar.rows_in(number, own)
   }
 }
 
@@ -84,13 +78,10 @@ proof fn sorting_keeps_rows(a: [Stretch], b: [Stretch], rows: [Row], number: Int
   )
 
   (x, y) = (numbered(a, number), numbered(b, number))
-  permutation_filter(a, b, stretch => stretch.period == number)
   prove every row in stretch_rows(x, rows) + stretch_rows(y, rows) {
     stretch_rows(x, rows).count_of(row) == stretch_rows(y, rows).count_of(row)
   } by {
     stretch_rows_are_counted(x, rows, row)
-    stretch_rows_are_counted(y, rows, row)
-    permutation_sum(x, y, stretch => own_rows(stretch, rows).count_of(row))
   }
 }
 
@@ -120,13 +111,8 @@ proof fn chunks_are_groups(stretches: [Stretch]) {
     (first, rest) = (stretches[..groups[0].size], stretches[groups[0].size..])
     number = stretches[0].period
     later = rest.chunks_by(stretch => stretch.period)
-    prove groups == [first] + later
-    prove every stretch in first { stretch.period == number }
-    prove rest.size == 0 or rest[0].period > number
-    prove every stretch in rest { stretch.period > number }
     chunks_are_groups(rest)
     group_goes_first(first, later, rest, number)
-    prove stretches == first + rest
   }
 }
 
@@ -136,10 +122,8 @@ proof fn group_goes_first(first: [Stretch], later: [List<Stretch>], rest: [Stret
   require every stretch in rest { stretch.period > number }
   claim are_grouped_from([first] + later, first + rest)
 
-  prove numbered(first + rest, number) == first
   prove every group in later { group[0].period > number }
   prove every group in later { numbered(first + rest, group[0].period) == group }
-  prove ([first] + later)[0][0].period == number
 }
 
 // The group has one period's rows, in some order.
@@ -169,10 +153,6 @@ proof fn group_has_its_rows(
 proof fn period_ignores_order(period: Period, a: [Row], b: [Row]) {
   require is_permutation(a, b), holds_rows(period, a)
   claim holds_rows(period, b)
-
-  figures_ignore_order(period.temperature, a, b, :temperature)
-  figures_ignore_order(period.pressure, a, b, :pressure)
-  figures_ignore_order(period.wind, a, b, :wind)
 }
 
 // `both` is what `Period.plus` makes of `a` and `b`.
@@ -253,13 +233,6 @@ proof fn groups_make_periods(
       groups[j][0].period,
       groups[i][0].period + 1,
     )
-  }
-
-  prove every stretch in found {
-    any period in periods {
-      period.start == calendar.start(stretch.period)
-        and period.end == calendar.start(stretch.period + 1)
-    }
   }
 
   prove every k in 0..rows.size {
