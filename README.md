@@ -1,5 +1,5 @@
 # weatherlog
-A Stet package that turns a homemade weather logger's fixed-width text into columns of integers, and says which readings were damaged. It checks 256 bytes at a time with vector instructions, and merges their digits the same way, by ten, a hundred and ten thousand. A log of over a megabyte is read on all cores.
+A Stet package that turns a homemade weather logger's fixed-width text into columns of integers, and says which readings were damaged. It can then summarize them by hour, day, month or year. It checks 256 bytes at a time with vector instructions, and merges their digits the same way, by ten, a hundred and ten thousand. A log of over a megabyte is read on all cores.
 
 Add it to your program with `stet add PATH/TO/THIS/FOLDER home/weatherlog`.
 
@@ -166,6 +166,17 @@ A result takes 16 bytes a record, 24 a damaged field and 16 a run of stray bytes
 
 Each core writes its rows straight into the columns, so it has to know how many rows come before its own. `parse` guesses that from a few records' offsets and times, and counts wherever those don't fit. Reading the log then gives the true counts. If a guess was wrong, it reads the log again, which doubles the time and changes no answer.
 
+These are for a summary of ten million rows, timed on a day when their parse took 18 ms on four cores and 52 ms on one.
+
+| Rows and periods | Options | Four cores | One core |
+|-|-|-:|-:|
+| In time order, by days | | 29 ms | 46 ms |
+| In time order, by hours | `--by hours` | 35 ms | 100 ms |
+| Shuffled, by days | `--kind shuffled` | 1.3 s | 2.9 s |
+| Shuffled, with a period each | `--kind shuffled --by minutes` | 1.7 s | 3.5 s |
+
+A summary takes about 170 bytes a period. Making one from shuffled rows needs about 50 bytes a row more, for a while.
+
 ## What's proved
 For any bytes at all, `parse` gives exactly the values and reports that `parse_plain` does, whatever it guessed and however the log was divided. Neither panics or hangs, given enough memory. All that follows holds of both.
 
@@ -185,11 +196,19 @@ If no sound field is out of its place, as in a log that has only been cut off, o
 
 promises.stet states these. Your own claims can rest on them, as those in examples/gaps.stet do. Your first `stet prove` then proves the package again, which takes about two minutes.
 
+### Of summaries
+These hold for whatever a parser returned, and summary_promises.stet states them.
+- `summarize` refuses just the lengths and shifts that are out of range, and `combine` just summaries that weren't asked for alike, or that have over 2^56 rows between them. Neither panics, overflows or hangs, given enough memory.
+- Each period starts and ends where the length and shift say, by the Gregorian calendar. The periods go earliest first and don't overlap, none is empty, and every row with a sound time is in one.
+- A period's number of rows, counts, gaps, sums, lows and highs are those of just the rows with a time in it, and the undated counts are those of just the rest. So each sound reading counts exactly once, and no damaged field enters a figure.
+- A low or a high is a sound reading of that period, with the earliest time on a tie. A mean is the sum over the count, rounded to the nearest integer with halves away from zero. Each is none just when there's no sound reading.
+- Combining two summaries gives a summary of all their rows, and the same rows in any order have just one summary. So any order of combining gives exactly what summarizing all those rows would.
+
 ### Where the proofs stop
 - Where a field begins after bytes were lost or added is defined by model.stet, and both parsers are proved to follow it. That it says what NOTES.md does is only tested.
 - So after a slip, nothing promises that a damaged record's sound fields share a row, or that a row with a gap comes from just one record. A gap, and its report, may stand for a sound field that's in the row beside it.
-- They show that `parse` ends, and not how soon, or how much memory it takes.
-- They take Stet's compiler and library as right, and so that work on several cores gives what it would on one. test/load.sh and test/trial.sh run the real threads and vector instructions on large logs.
+- They show that `parse`, `summarize` and `combine` end, and not how soon, or how much memory they take.
+- They take Stet's compiler and library as right, and so that work on several cores gives what it would on one. test/load.sh, test/trial.sh and test/summarize.sh run the real threads and vector instructions on large logs.
 
 ## What's only tested
 - That a lost byte, up to six added inside a field, or a tear leaves the rest of its own record in one row.
@@ -197,7 +216,8 @@ promises.stet states these. Your own claims can rest on them, as those in exampl
 - That a cut-off leaves the readings of earlier lines in the same rows, after a slip.
 - That the guess at the row count is right for an ordinary log. A wrong one only costs time.
 - Each field's `decimal_places` and `unit`.
-- The made-up logs, the chart and this page's example.
+- That this page's way to keep a growing log's summary gives what one summary of the whole log does.
+- The made-up logs, the chart and this page's examples.
 - That another project can prove the promises. slow/importer.sh tries that, and has to be run by hand after a change to a proof.
 
 A row that's out of range is checked at run time, and makes `get` panic.
