@@ -12,9 +12,11 @@ None.
 7. Going on from a settled result gives what one parse of the whole log gives, with its reports of stray bytes.
 8. A log gives the same rows of values and gaps whichever way its lines end, if its only damage is digits garbled into noise that spells no field, or a last record cut off.
 9. Up to six stray bytes between two fields of a sound record cost no reading, never split its row, and never go unreported.
-10. A summary counts every sound temperature, pressure and wind exactly once, in its row's period or as undated. A damaged field never enters a low, high, sum or mean.
+10. A summary counts every sound temperature, pressure and wind exactly once: in its row's period, as believable or as an outlier, or else as undated. A damaged field never enters a low, high, sum or mean.
 11. Combining summaries, in any order, gives exactly the summary of all their rows together.
 12. No log, however mangled, makes summarizing crash, hang or overflow.
+13. An outlier never enters a low, high, sum or mean, and a reading inside its range is never taken for an outlier.
+14. With no range given, there are no outliers, and every figure is that of all the sound readings.
 
 ## Other rules
 - A wind field, sound or damaged, has a usual width of eight where its seventh and eighth bytes are a carriage return and a line feed. Any other carriage return in a field is a wrong byte. So if a wind field has gained other bytes, its line's carriage return counts as one more.
@@ -26,8 +28,9 @@ None.
 - So a torn record, which has no line feed, is part of the cut-off if it begins fewer than 32 bytes from the log's end.
 - Stray bytes count toward the 32 too, so a cut-off record that has some can make a row, which isn't settled.
 - If the last row's last field is damaged, it can take in the first bytes of a cut-off record, or leave some of its own. `cut_off_at` is then a few bytes out, or none.
-- `T-0000,` is 0. A well-formed value is never refused for being unlikely weather.
+- `T-0000,` is 0. Parsing never refuses a well-formed value for being unlikely weather.
 - Combining is refused even for two shifts that give the same periods, as 0 and 60 do for hours.
+- Combining is refused, with `:different_ranges`, unless both summaries were asked for with the same ranges, since rule 11 couldn't hold otherwise. That's so even if neither has an outlier. If their periods differ too, the refusal is `:different_periods`.
 - It's also refused, with `:too_many_rows`, if the rows would number over 2^56 and so not fit a `Size`. Only combining the same rows over and over can reach that.
-- If a summary's length and shift are both out of range, it's the length that's refused.
-- A daily summary of ten million rows in time order takes at most about three times as long as parsing them with plain line feeds. Rows in any order, even with a period each, take seconds at worst.
+- If a summary's length and shift are both out of range, it's the length that's refused. Both come before a backward range, and of several such ranges it's the first in a record's order that's named.
+- A daily summary of ten million rows in time order, with or without ranges, takes at most about three times as long as parsing them with plain line feeds. Rows in any order, even with a period each, take seconds at worst.
