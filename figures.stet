@@ -7,12 +7,16 @@ pub data Extreme { value: i32, time: i32 }
 
 // Some temperatures, pressures or winds, in their column's own units.
 pub type Figures {
-  // How many sound readings there are. Only those enter the sum, the low and the high.
+  // How many believable readings there are, which are the sound ones inside their field's range.
+  // Only those enter the sum, the low and the high.
   pub readonly count: Size = 0,
   pub readonly gaps: Size = 0,
+
+  // How many sound readings are outside the range.
+  pub readonly outliers: Size = 0,
   pub readonly sum: i128 = 0,
 
-  // These are none if there's no sound reading.
+  // These are none if there's no believable reading.
   pub readonly low: Extreme? = none,
   pub readonly high: Extreme? = none,
 }
@@ -20,7 +24,7 @@ pub type Figures {
 
 pub Figures is Equal
 
-// Returns the mean of the sound readings, rounded to the nearest integer with halves away from
+// Returns the mean of the believable readings, rounded to the nearest integer with halves away from
 // zero, or none if there aren't any.
 pub fn Figures.mean(self) -> i32? {
   claim (result is none) == (@count == 0)
@@ -40,15 +44,17 @@ const max_stretch_rows = 4096
 
 // Returns the figures for part of a column, given the same part of the times. Neither loop has a
 // branch, so both become vector instructions. One loop with branches took three times as long.
-simd fn Figures.of(values: [i32], times: [i32]) -> Figures {
+simd fn Figures.of(values: [i32], times: [i32], range: Range = Range {}) -> Figures {
   require values.size == times.size <= max_stretch_rows
   claim are_column_figures(result, values, times)
   claim never panics
 
-  var count = 0, sum = 0, low = i32.max_value(), high = missing
+  (bottom, top) = range.column_ends()
+  var count: i32 = 0, gaps: i32 = 0, sum = 0, low = i32.max_value(), high = missing
   for row, value in values {
     // This leaves the sums with no test for overflow, which would keep them out of vectors.
-    invariant 0 <= count <= row and count * i32.min_value() <= sum <= count * i32.max_value()
+    invariant 0 <= count and 0 <= gaps and count + gaps <= row
+    invariant Int(count) * i32.min_value() <= sum <= Int(count) * i32.max_value()
 
     invariant count == values[..row].count(each => each != missing)
     invariant sum == values[..row].sum(each => if each == missing { 0 } else { Int(each) })
@@ -62,14 +68,16 @@ simd fn Figures.of(values: [i32], times: [i32]) -> Figures {
       low != missing and values[..row].has(low) and values[..row].has(high)
     }
 
-    is_reading = value != missing
-    count += Int(is_reading)
-    sum += if is_reading { value } else { 0 }
-    low = min(low, if is_reading { value } else { i32.max_value() })
-    high = max(high, value)  // `missing` is below every reading.
+    is_believed = bottom <= value <= top
+    count += i32(is_believed)
+    gaps += i32(value == missing)
+    sum += if is_believed { value } else { 0 }
+    low = min(low, if is_believed { value } else { i32.max_value() })
+    high = max(high, if is_believed { value } else { missing })  // That's below every reading.
   }
 
-  if count == 0 { return Figures { gaps: values.size } }
+  outliers = values.size - count - gaps
+  if count == 0 { return Figures { gaps, outliers } }
 
   var low_time = i32.max_value(), high_time = i32.max_value()
   for row, value in values {
@@ -83,7 +91,8 @@ simd fn Figures.of(values: [i32], times: [i32]) -> Figures {
 
   Figures {
     count,
-    gaps: values.size - count,
+    gaps,
+    outliers,
     sum,
     low: Extreme { value: low, time: low_time },
     high: Extreme { value: high, time: high_time },
@@ -95,13 +104,14 @@ const max_rows = 1 << 56
 
 // Returns the figures for the readings of both.
 fn Figures.plus(self, other: Figures) -> Figures {
-  require @count + @gaps + other.count + other.gaps <= max_rows
+  require @count + @gaps + @outliers + other.count + other.gaps + other.outliers <= max_rows
   claim is_sum_of_figures(result, self, other)
   claim never panics
 
   Figures {
     count: @count + other.count,
     gaps: @gaps + other.gaps,
+    outliers: @outliers + other.outliers,
     sum: @sum + other.sum,
     low: lower_of(@low, other.low),
     high: higher_of(@high, other.high),

@@ -7,7 +7,7 @@ import masks
 import parallel
 
 part layout, meaning, model, promises, readings, plain, vector, record, section, survey, assembly
-part calendar, figures, summary, combining, summary_promises
+part calendar, ranges, figures, summary, combining, summary_promises
 part proofs/values, proofs/reports, proofs/strays, proofs/places, proofs/following
 part proofs/lanes, proofs/blocks, proofs/runs, proofs/repeats, proofs/sections
 part proofs/periods, proofs/figures, proofs/stretches, proofs/merging

@@ -51,6 +51,7 @@ proof fn columns_are_rows(
 spec fn is_sum_of_figures(both: Figures, a: Figures, b: Figures) -> Bool {
   both.count == a.count + b.count
     and both.gaps == a.gaps + b.gaps
+    and both.outliers == a.outliers + b.outliers
     and both.sum == a.sum + b.sum
     and both.low == better_of(a.low, b.low, :low)
     and both.high == better_of(a.high, b.high, :high)

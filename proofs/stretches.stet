@@ -174,11 +174,11 @@ proof fn periods_join(both: Period, a: Period, b: Period, front: [Row], back: [R
   figures_join(both.wind, a.wind, b.wind, front, back, :wind)
 }
 
-// Each of the period's rows is a sound reading or a gap in each column.
+// Each of the period's rows is a believable reading, a gap or an outlier in each column.
 spec fn has_whole_rows(period: Period) -> Bool {
-  period.temperature.count + period.temperature.gaps == period.rows
-    and period.pressure.count + period.pressure.gaps == period.rows
-    and period.wind.count + period.wind.gaps == period.rows
+  period.temperature.count + period.temperature.gaps + period.temperature.outliers == period.rows
+    and period.pressure.count + period.pressure.gaps + period.pressure.outliers == period.rows
+    and period.wind.count + period.wind.gaps + period.wind.outliers == period.rows
 }
 
 spec fn is_period_numbered(period: Period, number: Int, rows: [Row], calendar: Calendar) -> Bool {
