@@ -4,29 +4,33 @@ part of weatherlog
 
 // Why `combine` refused two summaries. Only combining the same rows over and over can make too
 // many to count.
-pub type CombineError = different_periods | too_many_rows
+pub type CombineError = different_periods | different_ranges | too_many_rows
 
 CombineError is Shown {
   fn text(self) -> LogLine {
     match self {
       :different_periods => "the summaries weren't asked for with the same periods and shift"
+      :different_ranges => "the summaries weren't asked for with the same believable ranges"
       :too_many_rows => "the summaries have too many rows to count"
     }
   }
 }
 
 // Returns the summary of the rows of both, so a row that's in both counts twice. It fails unless
-// they were asked for with the same length and shift.
+// they were asked for with the same length, shift and ranges.
 pub fn Summary.combine(self, other: Summary) -> Summary fails CombineError {
-  claim succeeds == (@calendar == other.calendar and @rows + other.rows <= 1 << 56)
+  claim succeeds
+    == (@calendar == other.calendar and @ranges == other.ranges and @rows + other.rows <= 1 << 56)
   claim if succeeds { is_merge_of(result.periods, @periods, other.periods) }
   claim never panics
   claim terminates
 
   if @calendar != other.calendar { fail :different_periods }
+  if @ranges != other.ranges { fail :different_ranges }
   rows = Size.of(@rows + other.rows) else fail :too_many_rows
   Summary {
     calendar: @calendar,
+    ranges: @ranges,
     rows,
     periods: merge_periods(@periods, other.periods),
     undated: Undated {

@@ -6,6 +6,34 @@ part of weatherlog
 // that's none rules nothing out. A sound reading outside the range is an outlier.
 pub data Range { lowest: Int? = none, highest: Int? = none }
 
+// A range for each field. By default, every sound reading is believed.
+pub data Ranges {
+  temperature: Range = Range {},
+  pressure: Range = Range {},
+  wind: Range = Range {},
+}
+
+// `summarize` refused this field's range, since its lowest is above its highest.
+pub data RangeError { field: Field }
+
+RangeError is Shown {
+  fn text(self) -> LogLine {
+    "the lowest believable {@field.name} can't be above the highest"
+  }
+}
+
+fn Ranges.check(self) fails RangeError {
+  claim never panics
+
+  if @temperature.is_backward() { fail RangeError { field: :temperature } }
+  if @pressure.is_backward() { fail RangeError { field: :pressure } }
+  if @wind.is_backward() { fail RangeError { field: :wind } }
+}
+
+fn Range.is_backward(self) -> Bool {
+  @lowest is some(bottom) and @highest is some(top) and bottom > top
+}
+
 // Returns the lowest and the highest believable value that a column can hold. `missing` is never
 // between them. With wider ends than these, `Figures.of` would go a row at a time.
 fn Range.column_ends(self) -> (i32, i32) {

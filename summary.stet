@@ -17,6 +17,7 @@ pub data Undated { rows: Size = 0, temperatures: Size = 0, pressures: Size = 0, 
 
 pub type Summary {
   calendar: Calendar,
+  ranges: Ranges,
 
   // How many rows were summarized, with the undated ones.
   pub readonly rows: Size,
@@ -35,16 +36,27 @@ pub type Summary {
 
 pub Summary is Equal
 
-// Summarizes the rows by periods of local time, which is UTC plus `shift` minutes. It fails unless
-// a length in minutes is 1 to 1,000,000, and the shift is -1,440 to 1,440.
-pub fn Readings.summarize(self, length: PeriodLength, shift: Int = 0) -> Summary fails PeriodError {
+// Summarizes the rows by periods of local time, which is UTC plus `shift` minutes. A sound reading
+// outside its field's range is only counted, as an outlier. It fails unless a length in minutes is
+// 1 to 1,000,000, the shift is -1,440 to 1,440, and no range's lowest is above its highest.
+pub fn Readings.summarize(
+  self,
+  length: PeriodLength,
+  shift: Int = 0,
+  ranges: Ranges = Ranges {},
+) -> Summary fails PeriodError | RangeError {
   claim succeeds
-    == (-1440 <= shift <= 1440 and if length is :minutes(count) { 1 <= count <= 1_000_000 })
+    == (-1440 <= shift <= 1440
+      and (if length is :minutes(count) { 1 <= count <= 1_000_000 })
+      and is_in_order(ranges.temperature)
+      and is_in_order(ranges.pressure)
+      and is_in_order(ranges.wind))
   claim if succeeds { is_summary_of(result, rows_of(self), length, shift) }
   claim never panics
   claim terminates
 
   calendar = Calendar(length, shift)
+  ranges.check()
   var stretches = @find_stretches(calendar)
   spec found = stretches
   stretches.sort_by_int(stretch => stretch.period)
@@ -61,11 +73,11 @@ pub fn Readings.summarize(self, length: PeriodLength, shift: Int = 0) -> Summary
       is_period_numbered(periods[done], groups[done][0].period, rows_of(self), calendar)
     }
 
-    period = @summarize_period(groups[k], calendar)
+    period = @summarize_period(groups[k], calendar, ranges)
   })
 
   proof groups_make_periods(periods, groups, stretches, found, self, calendar)
-  Summary { calendar, rows: @rows, periods, undated: @count_undated() }
+  Summary { calendar, ranges, rows: @rows, periods, undated: @count_undated() }
 }
 
 // The rows in `from..to`, which are all in one period. A log in time order has few stretches, so
@@ -106,7 +118,12 @@ fn Readings.find_stretches(self, calendar: Calendar) -> List<Stretch> {
 }
 
 // Summarizes one period, given all of its stretches.
-fn Readings.summarize_period(self, stretches: [Stretch], calendar: Calendar) -> Period {
+fn Readings.summarize_period(
+  self,
+  stretches: [Stretch],
+  calendar: Calendar,
+  ranges: Ranges,
+) -> Period {
   spec rows = rows_of(self)
   proved require is_group_of(stretches, rows, calendar)
   claim is_period_numbered(result, stretches[0].period, rows, calendar)
@@ -124,9 +141,9 @@ fn Readings.summarize_period(self, stretches: [Stretch], calendar: Calendar) -> 
       start,
       end,
       rows: stretch.to - stretch.from,
-      temperature: @figures_in(stretch, :temperature),
-      pressure: @figures_in(stretch, :pressure),
-      wind: @figures_in(stretch, :wind),
+      temperature: @figures_in(stretch, :temperature, ranges.temperature),
+      pressure: @figures_in(stretch, :pressure, ranges.pressure),
+      wind: @figures_in(stretch, :wind, ranges.wind),
     }
 
     prove stretch_rows(stretches[.._done + 1], rows) == earlier + own_rows(stretch, rows)
@@ -140,7 +157,7 @@ fn Readings.summarize_period(self, stretches: [Stretch], calendar: Calendar) -> 
   period
 }
 
-fn Readings.figures_in(self, stretch: Stretch, field: Field) -> Figures {
+fn Readings.figures_in(self, stretch: Stretch, field: Field, range: Range) -> Figures {
   spec rows = own_rows(stretch, rows_of(self))
   proved require lies_within(stretch, rows_of(self))
   claim are_figures_of(result, rows, field) by {
@@ -155,7 +172,11 @@ fn Readings.figures_in(self, stretch: Stretch, field: Field) -> Figures {
 
   claim never panics
 
-  Figures.of(@column(field)[stretch.from..stretch.to], @column(:time)[stretch.from..stretch.to])
+  Figures.of(
+    @column(field)[stretch.from..stretch.to],
+    @column(:time)[stretch.from..stretch.to],
+    range,
+  )
 }
 
 // Returns the same period, with the rows of both.

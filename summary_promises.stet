@@ -35,6 +35,14 @@ pub spec fn period_start(length: PeriodLength, shift: Int, number: Int) -> Int {
   }
 }
 
+// Its lowest isn't above its highest.
+pub spec fn is_in_order(range: Range) -> Bool {
+  match (range.lowest, range.highest) {
+    (some(bottom), some(top)) => bottom <= top
+    else => true
+  }
+}
+
 // One row of the columns, with `missing` for a damaged field.
 pub spec data Row { time: Int, temperature: Int, pressure: Int, wind: Int }
 

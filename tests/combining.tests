@@ -1,13 +1,15 @@
 // Summaries of several logs, and of a growing one.
 
-import weatherlog { PeriodLength, Summary, parse }
+import weatherlog { PeriodLength, Range, Ranges, Summary, parse }
 import ./logs { Mishap, mangled_log, rows_in }
 import ./summaries {
-  Jotting, Length, PlainFigures, Shift, check_summary, jotted_log, log_at, outline, period_length,
-  plain,
+  Jotting, Length, Picks, PlainFigures, Shift, check_summary, jotted_log, log_at, outline,
+  period_length, picked_ranges, plain,
 }
 
-fn empty(length: PeriodLength, shift: Int = 0) -> Summary { parse("").summarize(length, shift) }
+fn empty(length: PeriodLength, shift: Int = 0, ranges: Ranges = Ranges {}) -> Summary {
+  parse("").summarize(length, shift, ranges)
+}
 
 test "two logs that share a period combine the same either way round" {
   a = parse("@00000005 T+0001,P101325;W00340\n@00000006 T+0002,P101325;W00340\n")
@@ -30,6 +32,26 @@ test "summaries that weren't asked for alike are refused, even if they're empty"
   expect empty(:minutes(60), 0).combine(empty(:minutes(60), 60)) fails :different_periods
 }
 
+test "so are summaries with different ranges, either way round" {
+  range = Range { lowest: 0, highest: 9 }
+  other = each(
+    Range {},
+    Range { lowest: 0 },
+    Range { lowest: 1, highest: 9 },
+    Range { lowest: 0, highest: 8 },
+  )
+  ranges = Ranges { temperature: range, pressure: range, wind: range }
+  changed = each(
+    Ranges { ..ranges, temperature: other },
+    Ranges { ..ranges, pressure: other },
+    Ranges { ..ranges, wind: other },
+  )
+  (a, b) = (empty(:years, 0, ranges), empty(:years, 0, changed))
+  expect a.combine(b) fails :different_ranges
+  expect b.combine(a) fails :different_ranges
+  expect a.combine(empty(:months, 0, changed)) fails :different_periods
+}
+
 test "doubling a summary over and over stays exact, until it's refused" {
   var summary = parse("@99999999 T-9999,P999999;W99999\n").summarize(:years)
   for _ in 0..56 { summary = summary.combine(summary) }
@@ -40,18 +62,35 @@ test "doubling a summary over and over stays exact, until it's refused" {
   expect summary.combine(summary) fails :too_many_rows
 }
 
+test "so does doubling its outliers" {
+  ranges = Ranges { wind: Range { highest: 25_000 } }
+  var summary = parse("@99999999 T-9999,P999999;W99999\n").summarize(:years, 0, ranges)
+  for _ in 0..56 { summary = summary.combine(summary) }
+
+  expect summary.periods[0].wind.outliers == 1 << 56
+  expect summary.combine(summary) fails :too_many_rows
+}
+
 test "three logs combine to the summary of all their rows, in any order" (
   jottings: (List<Jotting>, List<Jotting>, List<Jotting>),
   length: Length,
   shift: Shift,
+  picks: Picks,
 ) {
+  ranges = each(Ranges {}, picked_ranges(picks))
   logs = [jotted_log(jottings.0), jotted_log(jottings.1), jotted_log(jottings.2)]
-  parts = logs.map(log => parse(log).summarize(period_length(length), shift))
+  parts = logs.map(log => parse(log).summarize(period_length(length), shift, ranges))
   whole = parts[0].combine(parts[1]).combine(parts[2])
-  check_summary(whole, logs.flat_map(log => rows_in(parse(log))), period_length(length), shift)
+  check_summary(
+    whole,
+    logs.flat_map(log => rows_in(parse(log))),
+    period_length(length),
+    shift,
+    ranges,
+  )
   expect whole == parts[2].combine(parts[0].combine(parts[1]))
   expect whole == parts[1].combine(parts[2]).combine(parts[0])
-  expect whole == parse(logs[2] + logs[0] + logs[1]).summarize(period_length(length), shift)
+  expect whole == parse(logs[2] + logs[0] + logs[1]).summarize(period_length(length), shift, ranges)
 }
 
 // This follows a log as README.md says to.

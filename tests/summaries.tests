@@ -2,13 +2,14 @@
 // package's, and takes its dates from std.
 
 import time
-import weatherlog { Figures, PeriodLength, Summary }
+import weatherlog { Figures, PeriodLength, Range, Ranges, Summary }
 import ./logs { Record, Row, write }
 
 // A low or a high is a value and its time.
 pub data PlainFigures {
   count: Int,
   gaps: Int,
+  outliers: Int = 0,
   sum: i128,
   mean: Int?,
   low: (Int, Int)?,
@@ -19,6 +20,7 @@ pub fn plain(figures: Figures) -> PlainFigures {
   PlainFigures {
     count: figures.count,
     gaps: figures.gaps,
+    outliers: figures.outliers,
     sum: figures.sum,
     mean: figures.mean().map(mean => Int(mean)),
     low: figures.low.map(low => (Int(low.value), Int(low.time))),
@@ -36,16 +38,22 @@ pub fn log_at(times: [Int]) -> List<u8> {
 }
 
 // Expects `summary` to be the summary of these rows.
-pub fn check_summary(summary: Summary, rows: [Row], length: PeriodLength, shift: Int) {
+pub fn check_summary(
+  summary: Summary,
+  rows: [Row],
+  length: PeriodLength,
+  shift: Int,
+  ranges: Ranges,
+) {
   var spans = rows.filter_map(row => span_of(try row[0], length, shift)).sorted()
   spans.dedup()
   expect summary.periods.map(period => (period.start, period.end)) == spans
   for period in summary.periods {
     own = rows.filter(row => row[0] is some(minute) and period.start <= minute < period.end)
     expect period.rows == own.size
-    expect plain(period.temperature) == figures_for(own, 1)
-    expect plain(period.pressure) == figures_for(own, 2)
-    expect plain(period.wind) == figures_for(own, 3)
+    expect plain(period.temperature) == figures_for(own, 1, ranges.temperature)
+    expect plain(period.pressure) == figures_for(own, 2, ranges.pressure)
+    expect plain(period.wind) == figures_for(own, 3, ranges.wind)
   }
 
   undated = rows.filter(row => row[0] is none)
@@ -73,17 +81,20 @@ fn span_of(minute: Int, length: PeriodLength, shift: Int) -> (Int, Int) {
   (first.day_number() * 1440 - shift, next.day_number() * 1440 - shift)
 }
 
-fn figures_for(rows: [Row], column: Int) -> PlainFigures {
+fn figures_for(rows: [Row], column: Int, range: Range) -> PlainFigures {
   sound = rows.filter_map(row => (try row[column], try row[0]))
-  sum = sound.sum(((value, _)) => value)
-  magnitude = if sound.is_empty() { none } else { (2 * sum.abs() + sound.size) / (2 * sound.size) }
+  kept =
+    sound.filter(((value, _)) => (range.lowest else value) <= value <= (range.highest else value))
+  sum = kept.sum(((value, _)) => value)
+  magnitude = if kept.is_empty() { none } else { (2 * sum.abs() + kept.size) / (2 * kept.size) }
   PlainFigures {
-    count: sound.size,
+    count: kept.size,
     gaps: rows.size - sound.size,
+    outliers: sound.size - kept.size,
     sum,
     mean: magnitude.map(mean => sum.sign() * mean),
-    low: sound.min_by(((value, minute)) => (value, minute)),
-    high: sound.min_by(((value, minute)) => (-value, minute)),
+    low: kept.min_by(((value, minute)) => (value, minute)),
+    high: kept.min_by(((value, minute)) => (-value, minute)),
   }
 }
 
@@ -98,6 +109,40 @@ pub fn period_length(length: Length) -> PeriodLength {
     :days => :minutes(1440)
     :months => :months
     :years => :years
+  }
+}
+
+// Picks each end of each range. An end is absent, or on or beside a value that `jotted_log` writes,
+// or beyond all that a column can hold.
+pub data Picks { temperature: (u8, u8), pressure: (u8, u8), wind: (u8, u8) }
+
+pub fn picked_ranges(picks: Picks) -> Ranges {
+  Ranges {
+    temperature: picked_range(picks.temperature),
+    pressure: picked_range(picks.pressure),
+    wind: picked_range(picks.wind),
+  }
+}
+
+fn picked_range(picks: (u8, u8)) -> Range {
+  ends: List<Int?> = [
+    none,
+    0,
+    1,
+    2,
+    -1,
+    -9999,
+    -9998,
+    99_998,
+    999_999,
+    Int.min_value(),
+    Int.max_value(),
+  ]
+  (a, b) = (ends[picks.0 % ends.size], ends[picks.1 % ends.size])
+  if a is some(first) and b is some(second) and first > second {
+    Range { lowest: b, highest: a }
+  } else {
+    Range { lowest: a, highest: b }
   }
 }
 

@@ -1,10 +1,10 @@
 // Summaries of one log.
 
-import weatherlog { Undated, parse }
+import weatherlog { Range, Ranges, Undated, parse }
 import ./logs { Mishap, mangled_log, rows_in }
 import ./summaries {
-  Jotting, Length, PlainFigures, Shift, check_summary, jotted_log, log_at, outline, period_length,
-  plain,
+  Jotting, Length, Picks, PlainFigures, Shift, check_summary, jotted_log, log_at, outline,
+  period_length, picked_ranges, plain,
 }
 
 test "a day has the figures of its own rows, in whatever order they come" {
@@ -105,18 +105,23 @@ test "a length or a shift that's out of range is refused, even for an empty log"
   expect readings.summarize(each(:minutes(60), :years), each(1441, -1441)) fails :bad_shift
 }
 
-fn check(log: [u8], length: Length, shift: Shift) {
+fn check(log: [u8], length: Length, shift: Shift, ranges: Ranges) {
   readings = parse(log)
-  summary = readings.summarize(period_length(length), shift)
-  check_summary(summary, rows_in(readings), period_length(length), shift)
+  summary = readings.summarize(period_length(length), shift, ranges)
+  check_summary(summary, rows_in(readings), period_length(length), shift, ranges)
 }
 
-test "a summary follows the rules" (jottings: List<Jotting>, length: Length, shift: Shift) {
-  check(jotted_log(jottings), length, shift)
+test "a summary follows the rules" (
+  jottings: List<Jotting>,
+  length: Length,
+  shift: Shift,
+  picks: Picks,
+) {
+  check(jotted_log(jottings), length, shift, each(Ranges {}, picked_ranges(picks)))
 }
 
-test "so does a mangled log's" (mishaps: List<Mishap>, length: Length, shift: Shift) {
-  check(mangled_log(mishaps), length, shift)
+test "so does a mangled log's" (mishaps: List<Mishap>, length: Length, shift: Shift, picks: Picks) {
+  check(mangled_log(mishaps), length, shift, each(Ranges {}, picked_ranges(picks)))
 }
 
 test "so does that of a period with too many rows to take at once" {
@@ -127,5 +132,10 @@ test "so does that of a period with too many rows to take at once" {
     damaged: if n % 1000 == 999 { 0b1111_1100 } else { 0 },
   })
 
-  check(jotted_log(jottings), :years, 0)
+  range = each(Range {}, Range { lowest: 0, highest: 1 })
+  check(jotted_log(jottings), :years, 0, Ranges {
+    temperature: range,
+    pressure: range,
+    wind: range,
+  })
 }
