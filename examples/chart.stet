@@ -4,7 +4,7 @@
 import cli
 import io
 import sample
-import weatherlog { Period, PeriodLength, Summary }
+import weatherlog { Period, PeriodLength, Range, Ranges, Summary }
 
 const minutes_per_day = 1440
 
@@ -20,10 +20,18 @@ table Unit | length: PeriodLength      | label_size: Size {
 data Options {
   unit: Unit = :days,  // how long a period is
   shift: Int = 0,      // how many minutes local time is ahead of UTC, from -1440 to 1440
+  lowest: i32?,        // the lowest believable temperature, in whole degrees
+  highest: i32?,       // the highest believable temperature, in whole degrees
   file: cli.File?,     // the log to draw, in place of a made-up one
 }
 
-Options is cli.Cli { unit as "--by", shift as "--shift MINUTES", file as "FILE" }
+Options is cli.Cli {
+  unit as "--by",
+  shift as "--shift MINUTES",
+  lowest as "--lowest DEGREES",
+  highest as "--highest DEGREES",
+  file as "FILE"
+}
 
 fn main() {
   options = cli.read<Options>("chart")
@@ -34,7 +42,12 @@ fn main() {
   }
 
   readings = weatherlog.parse(log)
-  summary = readings.summarize(options.unit.length, options.shift) catch e {
+  temperature = Range {
+    lowest: in_hundredths(options.lowest),
+    highest: in_hundredths(options.highest),
+  }
+
+  summary = readings.summarize(options.unit.length, options.shift, Ranges { temperature }) catch e {
     fail cli.invalid("chart", "{e}")
   }
 
@@ -54,18 +67,27 @@ fn main() {
   if readings.cut_off_at is some(offset) { Console.print("the record at byte {offset} is cut off") }
 }
 
+fn in_hundredths(whole_degrees: i32?) -> Int? { 100 * Int(try whole_degrees) }
+
 fn draw(summary: Summary, options: Options) {
   coldest = summary.periods.filter_map(period => period.temperature.low?.value).min()
   most = summary.periods.map(period => period.temperature.count).max() else return
   for period in summary.periods {
     figures = period.temperature
+    outliers = figures.outliers.with_noun("outlier", "outliers")
     (some(low), some(high), some(mean), some(edge)) = (
       figures.low,
       figures.high,
       figures.mean(),
       coldest,
     ) else {
-      Console.print("{label(period, options)} no sound temperature")
+      reason = if figures.outliers > 0 {
+        "no believable temperature, {outliers}"
+      } else {
+        "no sound temperature"
+      }
+
+      Console.print("{label(period, options)} {reason}")
       continue
     }
 
@@ -75,7 +97,10 @@ fn draw(summary: Summary, options: Options) {
     // Each character is half a degree.
     (left, right) = ((low.value - edge) / 50, (high.value - edge) / 50)
     bar = " ".repeat(left) + "█".repeat(right - left + 1)
-    Console.print("{label(period, options)} {range}, mean {degrees(mean)} of {count}  {bar}")
+
+    // This comes last, so that the bars stay lined up.
+    note = if figures.outliers > 0 { "  {outliers}" } else { "" }
+    Console.print("{label(period, options)} {range}, mean {degrees(mean)} of {count}  {bar}{note}")
   }
 }
 

@@ -95,6 +95,44 @@ diff - "$folder/printed" << 'END'
 row 0 has a damaged temperature, at byte 12
 END
 
+# A line says how many outliers it leaves out, even if that's all of its temperatures.
+printf '%s\n' \
+  '@00000060 T+0210,P101325;W00340' \
+  '@00000061 T+8500,P101326;W00350' \
+  '@00000062 T+0215,P101327;W00360' > "$folder/log"
+{
+  "$folder/chart" "$folder/log" --by hours --highest 50
+  "$folder/chart" "$folder/log" --by hours --lowest 90
+  "$folder/chart" "$folder/log" --by hours --lowest 85 --highest 85
+  "$folder/chart" "$folder/log" --by hours --lowest 2147483647
+  "$folder/chart" "$folder/log" --by hours --highest -2147483648
+} > "$folder/printed"
+diff - "$folder/printed" << 'END'
+1970-01-01 01:00   2.10 to   2.15 °C, mean   2.13 of 2  █  1 outlier
+1970-01-01 01:00 no believable temperature, 3 outliers
+1970-01-01 01:00  85.00 to  85.00 °C, mean  85.00 of 1  █  2 outliers
+1970-01-01 01:00 no believable temperature, 3 outliers
+1970-01-01 01:00 no believable temperature, 3 outliers
+END
+
+# An outlier moves no bar, and lines without one don't mention them.
+printf '%s\n' \
+  '@00000000 T-9999,P101325;W00340' \
+  '@00000001 T+0100,P101325;W00340' \
+  '@00000060 T+0000,P101325;W00340' \
+  '@00000120 T-----,P101325;W00340' \
+  '@00000180 T-----,P101325;W00340' \
+  '@00000181 T-4001,P101325;W00340' > "$folder/log"
+"$folder/chart" "$folder/log" --by hours --lowest -40 --highest 50 > "$folder/printed"
+diff - "$folder/printed" << 'END'
+1970-01-01 00:00   1.00 to   1.00 °C, mean   1.00 of 1    █  1 outlier
+1970-01-01 01:00   0.00 to   0.00 °C, mean   0.00 of 1  █
+1970-01-01 02:00 no sound temperature
+1970-01-01 03:00 no believable temperature, 1 outlier
+row 3 has a damaged temperature, at byte 108
+row 4 has a damaged temperature, at byte 140
+END
+
 : > "$folder/log"
 "$folder/chart" "$folder/log" > "$folder/printed"
 diff /dev/null "$folder/printed"
@@ -110,8 +148,8 @@ status=0
 diff /dev/null "$folder/printed"
 test "$status" = 2
 
-# So it does with a shift or a period that isn't allowed.
-for option in '--shift 1441' '--shift -1441' '--by weeks'; do
+# So it does with a shift, a period or a range that isn't allowed.
+for option in '--shift 1441' '--shift -1441' '--by weeks' '--lowest 10 --highest 5' '--lowest 1.5'; do
   status=0
   "$folder/chart" $option > "$folder/printed" 2> /dev/null || status=$?
   diff /dev/null "$folder/printed"
