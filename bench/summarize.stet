@@ -3,7 +3,7 @@
 import cli
 import random
 import sample
-import weatherlog { PeriodLength, Readings, Summary, missing, record_size }
+import weatherlog { PeriodLength, Range, Ranges, Readings, Summary, missing, record_size }
 
 // How the records come. With `calm` they're in time order, and the weather barely changes, so
 // lows and highs tie all the time.
@@ -17,10 +17,18 @@ table Unit | length: PeriodLength {
   years    | :years
 }
 
+// The made-up weather goes past both ends of each of these.
+const narrow_ranges = Ranges {
+  temperature: Range { lowest: -500, highest: 2500 },
+  pressure: Range { lowest: 100_000, highest: 103_000 },
+  wind: Range { lowest: 500, highest: 3000 },
+}
+
 // Times summaries of a made-up log.
 data Options {
   kind: Kind = :ordered,                     // how the records come
   unit: Unit = :days,                        // how long a period is
+  ranges: Bool,                              // give each field a range that leaves outliers
   records: sample.RecordCount = 10_000_000,  // records to make up
   rounds: Size where it > 0 = 20,            // how many times to parse and summarize it
 }
@@ -30,13 +38,14 @@ Options is cli.Cli { kind as "--kind", unit as "--by" }
 fn main() -> u8 {
   options = cli.read<Options>("summarize") catch e { return cli.report(e) }
   log = make_log(options.kind, options.records)
+  ranges = if options.ranges { narrow_ranges } else { Ranges {} }
 
   var parsing = 0s, summarizing = 0s
   for round in 0..options.rounds {
     start = Clock.monotonic()
     readings = weatherlog.parse(log)
     parsed = Clock.monotonic()
-    summary = readings.summarize(options.unit.length)
+    summary = readings.summarize(options.unit.length, 0, ranges)
     parsing += parsed - start
     summarizing += Clock.monotonic() - parsed
     if round > 0 { continue }
@@ -44,7 +53,7 @@ fn main() -> u8 {
     Console.print(
       "{summary.rows} rows, {summary.periods.size} periods, {summary.undated.rows} undated"
     )
-    if not adds_up(summary, readings) {
+    if not adds_up(summary, readings, ranges.temperature) {
       Log.line("the summary doesn't add up")
       return 1
     }
@@ -75,17 +84,23 @@ fn swap_records(edit log: [u8], a: Int, b: Int) {
 }
 
 // Whether the periods are in order, and hold just the rows and temperatures of the dated rows.
-fn adds_up(summary: Summary, readings: Readings) -> Bool {
-  var rows = 0, count = 0, sum = 0
+fn adds_up(summary: Summary, readings: Readings, range: Range) -> Bool {
+  var rows = 0, count = 0, outliers = 0, sum = 0
   for row, temperature in readings.column(:temperature) {
     if readings.get(row, :time) is none { continue }
     rows += 1
-    if temperature != missing { (count, sum) = (count + 1, sum + temperature) }
+    if temperature == missing { continue }
+    if (range.lowest else temperature) <= temperature <= (range.highest else temperature) {
+      (count, sum) = (count + 1, sum + temperature)
+    } else {
+      outliers += 1
+    }
   }
 
   periods = summary.periods
   periods.is_sorted_by(period => period.start)
     and periods.sum(period => period.rows) == rows
     and periods.sum(period => period.temperature.count) == count
+    and periods.sum(period => period.temperature.outliers) == outliers
     and periods.sum(period => Int(period.temperature.sum)) == sum
 }

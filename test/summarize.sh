@@ -8,8 +8,10 @@ trap 'rm -rf "$folder"' EXIT
 stet build bench/summarize.stet --quiet -o "$folder/summarize"
 
 "$folder/summarize" --rounds 1 | grep '^10000000 rows, 6945 periods, 94 undated$'
+"$folder/summarize" --rounds 1 --ranges
 for kind in ordered calm reversed shuffled; do
   for unit in minutes days months; do
     "$folder/summarize" --kind $kind --by $unit --records 1000003 --rounds 1
+    "$folder/summarize" --kind $kind --by $unit --records 1000003 --rounds 1 --ranges
   done
 done
