@@ -44,17 +44,15 @@ const max_stretch_rows = 4096
 
 // Returns the figures for part of a column, given the same part of the times. Neither loop has a
 // branch, so both become vector instructions. One loop with branches took three times as long.
-simd fn Figures.of(values: [i32], times: [i32], range: Range = Range {}) -> Figures {
+simd fn Figures.of(values: [i32], times: [i32]) -> Figures {
   require values.size == times.size <= max_stretch_rows
   claim are_column_figures(result, values, times)
   claim never panics
 
-  (bottom, top) = range.column_ends()
-  var count: i32 = 0, gaps: i32 = 0, sum = 0, low = i32.max_value(), high = missing
+  var count = 0, sum = 0, low = i32.max_value(), high = missing
   for row, value in values {
     // This leaves the sums with no test for overflow, which would keep them out of vectors.
-    invariant 0 <= count and 0 <= gaps and count + gaps <= row
-    invariant Int(count) * i32.min_value() <= sum <= Int(count) * i32.max_value()
+    invariant 0 <= count <= row and count * i32.min_value() <= sum <= count * i32.max_value()
 
     invariant count == values[..row].count(each => each != missing)
     invariant sum == values[..row].sum(each => if each == missing { 0 } else { Int(each) })
@@ -68,16 +66,14 @@ simd fn Figures.of(values: [i32], times: [i32], range: Range = Range {}) -> Figu
       low != missing and values[..row].has(low) and values[..row].has(high)
     }
 
-    is_believed = bottom <= value <= top
-    count += i32(is_believed)
-    gaps += i32(value == missing)
-    sum += if is_believed { value } else { 0 }
-    low = min(low, if is_believed { value } else { i32.max_value() })
-    high = max(high, if is_believed { value } else { missing })  // That's below every reading.
+    is_reading = value != missing
+    count += Int(is_reading)
+    sum += if is_reading { value } else { 0 }
+    low = min(low, if is_reading { value } else { i32.max_value() })
+    high = max(high, value)  // `missing` is below every reading.
   }
 
-  outliers = values.size - count - gaps
-  if count == 0 { return Figures { gaps, outliers } }
+  if count == 0 { return Figures { gaps: values.size } }
 
   var low_time = i32.max_value(), high_time = i32.max_value()
   for row, value in values {
@@ -91,12 +87,26 @@ simd fn Figures.of(values: [i32], times: [i32], range: Range = Range {}) -> Figu
 
   Figures {
     count,
-    gaps,
-    outliers,
+    gaps: values.size - count,
     sum,
     low: Extreme { value: low, time: low_time },
     high: Extreme { value: high, time: high_time },
   }
+}
+
+// Returns those figures with the outliers left out. Most stretches have none, and their low and
+// high show that. Testing each value in `Figures.of` made a summary a tenth slower, even with no
+// range.
+inline fn Figures.within(values: [i32], times: [i32], range: Range) -> Figures {
+  require values.size == times.size <= max_stretch_rows
+  claim never panics
+
+  sound = Figures.of(values, times)
+  (some(low), some(high)) = (sound.low, sound.high) else return sound
+  if range.has(low.value) and range.has(high.value) { return sound }
+
+  believed = Figures.of(range.blank_outliers(values), times)
+  Figures { ..believed, gaps: sound.gaps, outliers: sound.count - believed.count }
 }
 
 // The most that a `Size` can count.

@@ -25,8 +25,8 @@ test "a gap is counted, and enters nothing else" {
 
 test "an outlier is counted apart from the gaps, and enters nothing else" {
   range = Range { lowest: 5, highest: 7 }
-  expect Figures.of([4, missing, 8], [1, 2, 3], range) == Figures { gaps: 1, outliers: 2 }
-  expect Figures.of([4, 5, missing, 7, 8], [1, 2, 3, 4, 5], range) == Figures {
+  expect Figures.within([4, missing, 8], [1, 2, 3], range) == Figures { gaps: 1, outliers: 2 }
+  expect Figures.within([4, 5, missing, 7, 8], [1, 2, 3, 4, 5], range) == Figures {
     count: 2,
     gaps: 1,
     outliers: 2,
@@ -38,7 +38,7 @@ test "an outlier is counted apart from the gaps, and enters nothing else" {
 
 // The count, the gaps and the outliers.
 fn tally(range: Range) -> (Size, Size, Size) {
-  figures = Figures.of([missing + 1, -1, missing, 0, i32.max_value()], [1, 2, 3, 4, 5], range)
+  figures = Figures.within([missing + 1, -1, missing, 0, i32.max_value()], [1, 2, 3, 4, 5], range)
   (figures.count, figures.gaps, figures.outliers)
 }
 
@@ -63,7 +63,7 @@ test "two parts of a column add up to the whole, either way round" (rows: List<(
   times = rows.map(((_, time)) => i32(time))
   at = cut % (rows.size + 1)
   range = each(Range {}, Range { lowest: 0 }, Range { lowest: 0, highest: 0 })
-  front = Figures.of(values[..at], times[..at], range)
-  back = Figures.of(values[at..], times[at..], range)
-  expect front.plus(back) == Figures.of(values, times, range) == back.plus(front)
+  front = Figures.within(values[..at], times[..at], range)
+  back = Figures.within(values[at..], times[at..], range)
+  expect front.plus(back) == Figures.within(values, times, range) == back.plus(front)
 }

@@ -34,10 +34,11 @@ fn Range.is_backward(self) -> Bool {
   @lowest is some(bottom) and @highest is some(top) and bottom > top
 }
 
-// Returns the lowest and the highest believable value that a column can hold. `missing` is never
-// between them. With wider ends than these, `Figures.of` would go a row at a time.
-fn Range.column_ends(self) -> (i32, i32) {
-  bottom = max(@lowest else Int.min_value(), Int(missing) + 1)
-  top = min(@highest else Int.max_value(), Int(i32.max_value()))
-  if bottom <= top { (i32(bottom), i32(top)) } else { (i32.max_value(), missing) }
+fn Range.has(self, value: i32) -> Bool {
+  (@lowest else Int.min_value()) <= value <= (@highest else Int.max_value())
+}
+
+// Returns a copy of the values, with `missing` in place of each outlier.
+simd fn Range.blank_outliers(self, values: [i32]) -> List<i32> {
+  values.map(value => if @has(value) { value } else { missing })
 }

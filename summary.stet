@@ -172,7 +172,7 @@ fn Readings.figures_in(self, stretch: Stretch, field: Field, range: Range) -> Fi
 
   claim never panics
 
-  Figures.of(
+  Figures.within(
     @column(field)[stretch.from..stretch.to],
     @column(:time)[stretch.from..stretch.to],
     range,

@@ -17,11 +17,12 @@ table Unit | length: PeriodLength {
   years    | :years
 }
 
-// The made-up weather goes past both ends of each of these.
+// These leave outliers in each field on most days of the made-up weather, which is the slowest
+// case.
 const narrow_ranges = Ranges {
-  temperature: Range { lowest: -500, highest: 2500 },
-  pressure: Range { lowest: 100_000, highest: 103_000 },
-  wind: Range { lowest: 500, highest: 3000 },
+  temperature: Range { lowest: 700, highest: 1100 },
+  pressure: Range { lowest: 102_500 },
+  wind: Range { highest: 1000 },
 }
 
 // Times summaries of a made-up log.
