@@ -46,7 +46,7 @@ const max_stretch_rows = 4096
 // branch, so both become vector instructions. One loop with branches took three times as long.
 simd fn Figures.of(values: [i32], times: [i32]) -> Figures {
   require values.size == times.size <= max_stretch_rows
-  claim are_column_figures(result, values, times)
+  claim are_column_figures(result, values, times) and result.outliers == 0
   claim never panics
 
   var count = 0, sum = 0, low = i32.max_value(), high = missing
@@ -99,6 +99,7 @@ simd fn Figures.of(values: [i32], times: [i32]) -> Figures {
 // range.
 inline fn Figures.within(values: [i32], times: [i32], range: Range) -> Figures {
   require values.size == times.size <= max_stretch_rows
+  claim are_column_figures_within(result, values, times, range)
   claim never panics
 
   sound = Figures.of(values, times)
@@ -106,6 +107,7 @@ inline fn Figures.within(values: [i32], times: [i32], range: Range) -> Figures {
   if range.has(low.value) and range.has(high.value) { return sound }
 
   believed = Figures.of(range.blank_outliers(values), times)
+  proof blanking_removes_outliers(values, range)
   Figures { ..believed, gaps: sound.gaps, outliers: sound.count - believed.count }
 }
 

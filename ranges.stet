@@ -40,5 +40,8 @@ fn Range.has(self, value: i32) -> Bool {
 
 // Returns a copy of the values, with `missing` in place of each outlier.
 simd fn Range.blank_outliers(self, values: [i32]) -> List<i32> {
+  claim result == blanked(values, self)
+  claim never panics
+
   values.map(value => if @has(value) { value } else { missing })
 }

@@ -51,7 +51,7 @@ pub fn Readings.summarize(
       and is_in_order(ranges.temperature)
       and is_in_order(ranges.pressure)
       and is_in_order(ranges.wind))
-  claim if succeeds { is_summary_of(result, rows_of(self), length, shift) }
+  claim if succeeds { is_summary_of(result, rows_of(self), length, shift, ranges) }
   claim never panics
   claim terminates
 
@@ -70,13 +70,13 @@ pub fn Readings.summarize(
   var periods = List.filled(groups.size, Period { start: 0, end: 0 })
   periods.parallel_each((k, edit period) => {
     invariant periods.size == groups.size and every done in 0..k {
-      is_period_numbered(periods[done], groups[done][0].period, rows_of(self), calendar)
+      is_period_numbered(periods[done], groups[done][0].period, rows_of(self), calendar, ranges)
     }
 
     period = @summarize_period(groups[k], calendar, ranges)
   })
 
-  proof groups_make_periods(periods, groups, stretches, found, self, calendar)
+  proof groups_make_periods(periods, groups, stretches, found, self, calendar, ranges)
   Summary { calendar, ranges, rows: @rows, periods, undated: @count_undated() }
 }
 
@@ -126,7 +126,7 @@ fn Readings.summarize_period(
 ) -> Period {
   spec rows = rows_of(self)
   proved require is_group_of(stretches, rows, calendar)
-  claim is_period_numbered(result, stretches[0].period, rows, calendar)
+  claim is_period_numbered(result, stretches[0].period, rows, calendar, ranges)
   claim never panics
 
   number = stretches[0].period
@@ -135,7 +135,7 @@ fn Readings.summarize_period(
   for _done, stretch in stretches {
     spec earlier = stretch_rows(stretches[.._done], rows)
 
-    invariant period.start == start and period.end == end and holds_rows(period, earlier)
+    invariant period.start == start and period.end == end and holds_rows(period, earlier, ranges)
 
     more = Period {
       start,
@@ -150,23 +150,29 @@ fn Readings.summarize_period(
     prove stretch_rows(stretches[.._done + 1], rows).size <= stretch_rows(stretches, rows).size
     spec before = period
     period = period.plus(more)
-    proof periods_join(period, before, more, earlier, own_rows(stretch, rows))
+    proof periods_join(period, before, more, earlier, own_rows(stretch, rows), ranges)
   }
 
-  proof period_ignores_order(period, stretch_rows(stretches, rows), calendar.rows_in(number, rows))
+  proof period_ignores_order(
+    period,
+    stretch_rows(stretches, rows),
+    calendar.rows_in(number, rows),
+    ranges,
+  )
   period
 }
 
 fn Readings.figures_in(self, stretch: Stretch, field: Field, range: Range) -> Figures {
   spec rows = own_rows(stretch, rows_of(self))
   proved require lies_within(stretch, rows_of(self))
-  claim are_figures_of(result, rows, field) by {
+  claim are_figures_within(result, rows, field, range) by {
     columns_are_rows(
       result,
       @column(field)[stretch.from..stretch.to],
       @column(:time)[stretch.from..stretch.to],
       rows,
       field,
+      range,
     )
   }
 

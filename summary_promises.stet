@@ -63,7 +63,7 @@ pub spec fn sum_sound(rows: [Row], field: Field) -> Int {
   rows.sum(row => if value_in(row, field) == missing { 0 } else { value_in(row, field) })
 }
 
-// The figures are those of one field of just these rows.
+// The count, gaps, sum, low and high are those of one field of just these rows.
 pub spec fn are_figures_of(figures: Figures, rows: [Row], field: Field) -> Bool {
   figures.count == count_sound(rows, field)
     and figures.count + figures.gaps == rows.size
@@ -91,6 +91,24 @@ pub spec fn beats(value: Int, time: Int, best: Extreme, end: End) -> Bool {
   value != missing and (is_further or (value == best.value and time < best.time))
 }
 
+// It's a sound reading that's below the range's lowest or above its highest.
+pub spec fn is_outlier(value: Int, range: Range) -> Bool {
+  is_below = range.lowest is some(bottom) and value < bottom
+  is_above = range.highest is some(top) and value > top
+  value != missing and (is_below or is_above)
+}
+
+pub spec fn without_outliers(rows: [Row], field: Field, range: Range) -> [Row] {
+  rows.filter(row => not is_outlier(value_in(row, field), range))
+}
+
+// The figures count one field's outliers, and are otherwise those of just the other rows.
+pub spec fn are_figures_within(figures: Figures, rows: [Row], field: Field, range: Range) -> Bool {
+  figures.outliers == rows.count(row => is_outlier(value_in(row, field), range))
+    and figures.count + figures.gaps + figures.outliers == rows.size
+    and are_figures_of(figures, without_outliers(rows, field, range), field)
+}
+
 pub spec fn rows_of(readings: Readings) -> [Row] {
   claim result.size == readings.row_count()
 
@@ -115,11 +133,11 @@ pub spec fn rows_between(rows: [Row], start: Int, end: Int) -> [Row] {
 }
 
 // The period has the count and the figures of just these rows.
-pub spec fn holds_rows(period: Period, rows: [Row]) -> Bool {
+pub spec fn holds_rows(period: Period, rows: [Row], ranges: Ranges) -> Bool {
   period.rows == rows.size
-    and are_figures_of(period.temperature, rows, :temperature)
-    and are_figures_of(period.pressure, rows, :pressure)
-    and are_figures_of(period.wind, rows, :wind)
+    and are_figures_within(period.temperature, rows, :temperature, ranges.temperature)
+    and are_figures_within(period.pressure, rows, :pressure, ranges.pressure)
+    and are_figures_within(period.wind, rows, :wind, ranges.wind)
 }
 
 pub spec fn is_on_calendar(period: Period, length: PeriodLength, shift: Int) -> Bool {
@@ -130,10 +148,16 @@ pub spec fn is_on_calendar(period: Period, length: PeriodLength, shift: Int) -> 
 }
 
 // It's one of the periods that were asked for, isn't empty, and holds just the rows of its times.
-pub spec fn is_period_of(period: Period, rows: [Row], length: PeriodLength, shift: Int) -> Bool {
+pub spec fn is_period_of(
+  period: Period,
+  rows: [Row],
+  length: PeriodLength,
+  shift: Int,
+  ranges: Ranges,
+) -> Bool {
   is_on_calendar(period, length, shift)
     and period.rows > 0
-    and holds_rows(period, rows_between(rows, period.start, period.end))
+    and holds_rows(period, rows_between(rows, period.start, period.end), ranges)
 }
 
 // They go earliest first and don't overlap, so no row is in two.
@@ -158,11 +182,18 @@ pub spec fn counts_undated(undated: Undated, rows: [Row]) -> Bool {
 }
 
 // `summarize` claims this, for any readings at all.
-pub spec fn is_summary_of(summary: Summary, rows: [Row], length: PeriodLength, shift: Int) -> Bool {
+pub spec fn is_summary_of(
+  summary: Summary,
+  rows: [Row],
+  length: PeriodLength,
+  shift: Int,
+  ranges: Ranges,
+) -> Bool {
   summary.calendar.length == length
     and summary.calendar.shift == shift
+    and summary.ranges == ranges
     and summary.rows == rows.size
-    and (every period in summary.periods { is_period_of(period, rows, length, shift) })
+    and (every period in summary.periods { is_period_of(period, rows, length, shift, ranges) })
     and are_apart(summary.periods)
     and has_every_dated_row(summary.periods, rows)
     and counts_undated(summary.undated, rows)
@@ -177,11 +208,21 @@ pub proof fn combining_keeps_every_row(
   b_rows: [Row],
   length: PeriodLength,
   shift: Int,
+  ranges: Ranges,
 ) {
-  require is_summary_of(a, a_rows, length, shift), is_summary_of(b, b_rows, length, shift)
+  require is_summary_of(a, a_rows, length, shift, ranges),
+    is_summary_of(b, b_rows, length, shift, ranges)
   require a_rows.size + b_rows.size <= 1 << 56
-  claim is_summary_of(a.combine(b), a_rows + b_rows, length, shift) by {
-    merging_keeps_rows(a.combine(b).periods, a.periods, b.periods, a_rows, b_rows, a.calendar)
+  claim is_summary_of(a.combine(b), a_rows + b_rows, length, shift, ranges) by {
+    merging_keeps_rows(
+      a.combine(b).periods,
+      a.periods,
+      b.periods,
+      a_rows,
+      b_rows,
+      a.calendar,
+      ranges,
+    )
   }
 }
 
@@ -194,10 +235,12 @@ pub proof fn same_rows_have_one_summary(
   b_rows: [Row],
   length: PeriodLength,
   shift: Int,
+  ranges: Ranges,
 ) {
-  require is_summary_of(a, a_rows, length, shift), is_summary_of(b, b_rows, length, shift)
+  require is_summary_of(a, a_rows, length, shift, ranges),
+    is_summary_of(b, b_rows, length, shift, ranges)
   require is_permutation(a_rows, b_rows)
   claim a == b by {
-    periods_are_unique(a.periods, b.periods, a_rows, b_rows, a.calendar)
+    periods_are_unique(a.periods, b.periods, a_rows, b_rows, a.calendar, ranges)
   }
 }

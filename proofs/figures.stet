@@ -11,6 +11,32 @@ spec fn are_column_figures(figures: Figures, values: [i32], times: [i32]) -> Boo
     and is_column_extreme(figures.high, values, times, :high)
 }
 
+spec fn blanked(values: [i32], range: Range) -> [i32] {
+  values.map(value => if is_outlier(value, range) { missing } else { value })
+}
+
+proof fn blanking_removes_outliers(values: [i32], range: Range) {
+  claim blanked(values, range).count(value => value != missing)
+      + values.count(value => is_outlier(value, range))
+    == values.count(value => value != missing)
+}
+
+// What `are_figures_within` says, of the columns themselves.
+spec fn are_column_figures_within(
+  figures: Figures,
+  values: [i32],
+  times: [i32],
+  range: Range,
+) -> Bool {
+  kept = blanked(values, range)
+  figures.count == kept.count(value => value != missing)
+    and figures.outliers == values.count(value => is_outlier(value, range))
+    and figures.count + figures.gaps + figures.outliers == values.size
+    and figures.sum == kept.sum(value => if value == missing { 0 } else { Int(value) })
+    and is_column_extreme(figures.low, kept, times, :low)
+    and is_column_extreme(figures.high, kept, times, :high)
+}
+
 spec fn is_column_extreme(extreme: Extreme?, values: [i32], times: [i32], end: End) -> Bool {
   values.size == times.size
     and if extreme is some(best) {
@@ -37,14 +63,22 @@ proof fn columns_are_rows(
   times: [i32],
   rows: [Row],
   field: Field,
+  range: Range,
 ) {
   require rows.size == values.size == times.size
   require every k in 0..rows.size {
     value_in(rows[k], field) == values[k] and rows[k].time == times[k]
   }
 
-  require are_column_figures(figures, values, times)
-  claim are_figures_of(figures, rows, field)
+  require are_column_figures_within(figures, values, times, range)
+  claim are_figures_within(figures, rows, field, range)
+
+  // A blanked outlier adds nothing, just as a row that's left out doesn't.
+  kept = without_outliers(rows, field, range)
+  prove figures.count == count_sound(kept, field)
+  prove figures.sum == sum_sound(kept, field)
+  prove is_extreme_of(figures.low, kept, field, :low)
+  prove is_extreme_of(figures.high, kept, field, :high)
 }
 
 // `both` is what `Figures.plus` makes of `a` and `b`.
@@ -71,13 +105,21 @@ proof fn figures_join(
   front: [Row],
   back: [Row],
   field: Field,
+  range: Range,
 ) {
   require is_sum_of_figures(both, a, b)
-  require are_figures_of(a, front, field), are_figures_of(b, back, field)
-  claim are_figures_of(both, front + back, field)
+  require are_figures_within(a, front, field, range), are_figures_within(b, back, field, range)
+  claim are_figures_within(both, front + back, field, range)
 }
 
-proof fn figures_are_unique(a: Figures, b: Figures, rows: [Row], field: Field) {
-  require are_figures_of(a, rows, field), are_figures_of(b, rows, field)
+proof fn figures_ignore_order(figures: Figures, a: [Row], b: [Row], field: Field, range: Range) {
+  require is_permutation(a, b), are_figures_within(figures, a, field, range)
+  claim are_figures_within(figures, b, field, range)
+
+  prove is_permutation(without_outliers(a, field, range), without_outliers(b, field, range))
+}
+
+proof fn figures_are_unique(a: Figures, b: Figures, rows: [Row], field: Field, range: Range) {
+  require are_figures_within(a, rows, field, range), are_figures_within(b, rows, field, range)
   claim a == b
 }

@@ -34,8 +34,10 @@ spec fn is_merge_of(merged: [Period], a: [Period], b: [Period]) -> Bool {
 
 spec fn Calendar.has(self, period: Period) -> Bool { is_on_calendar(period, @length, @shift) }
 
-spec fn are_periods_of(periods: [Period], rows: [Row], calendar: Calendar) -> Bool {
-  (every period in periods { is_period_of(period, rows, calendar.length, calendar.shift) })
+spec fn are_periods_of(periods: [Period], rows: [Row], calendar: Calendar, ranges: Ranges) -> Bool {
+  (every period in periods {
+    is_period_of(period, rows, calendar.length, calendar.shift, ranges)
+  })
     and are_apart(periods)
     and has_every_dated_row(periods, rows)
 }
@@ -62,8 +64,9 @@ proof fn unlisted_period_is_empty(
   periods: [Period],
   rows: [Row],
   calendar: Calendar,
+  ranges: Ranges,
 ) {
-  require calendar.has(period), are_periods_of(periods, rows, calendar)
+  require calendar.has(period), are_periods_of(periods, rows, calendar, ranges)
   require not has_start(periods, period.start)
   claim rows_between(rows, period.start, period.end) == []
 
@@ -79,27 +82,28 @@ proof fn merged_period_has_its_rows(
   a_rows: [Row],
   b_rows: [Row],
   calendar: Calendar,
+  ranges: Ranges,
 ) {
-  require are_periods_of(a, a_rows, calendar), are_periods_of(b, b_rows, calendar)
+  require are_periods_of(a, a_rows, calendar, ranges), are_periods_of(b, b_rows, calendar, ranges)
   require is_merged_from(period, a, b)
-  claim is_period_of(period, a_rows + b_rows, calendar.length, calendar.shift)
+  claim is_period_of(period, a_rows + b_rows, calendar.length, calendar.shift, ranges)
 
   front = rows_between(a_rows, period.start, period.end)
   back = rows_between(b_rows, period.start, period.end)
   if a.has(period) and not has_start(b, period.start) {
-    unlisted_period_is_empty(period, b, b_rows, calendar)
+    unlisted_period_is_empty(period, b, b_rows, calendar, ranges)
   } else if b.has(period) and not has_start(a, period.start) {
-    unlisted_period_is_empty(period, a, a_rows, calendar)
+    unlisted_period_is_empty(period, a, a_rows, calendar, ranges)
   } else {
     prove every x in a {
       every y in b {
         if x.start == y.start and is_sum_of_periods(period, x, y) {
-          calendar.has(period) and period.rows > 0 and holds_rows(period, front + back)
+          calendar.has(period) and period.rows > 0 and holds_rows(period, front + back, ranges)
         }
       }
     } by {
       periods_are_same_or_apart(x, y, calendar)
-      periods_join(period, x, y, front, back)
+      periods_join(period, x, y, front, back, ranges)
     }
   }
 }
@@ -111,15 +115,16 @@ proof fn merging_keeps_rows(
   a_rows: [Row],
   b_rows: [Row],
   calendar: Calendar,
+  ranges: Ranges,
 ) {
-  require are_periods_of(a, a_rows, calendar), are_periods_of(b, b_rows, calendar)
+  require are_periods_of(a, a_rows, calendar, ranges), are_periods_of(b, b_rows, calendar, ranges)
   require is_merge_of(merged, a, b)
-  claim are_periods_of(merged, a_rows + b_rows, calendar)
+  claim are_periods_of(merged, a_rows + b_rows, calendar, ranges)
 
   prove every period in merged {
-    is_period_of(period, a_rows + b_rows, calendar.length, calendar.shift)
+    is_period_of(period, a_rows + b_rows, calendar.length, calendar.shift, ranges)
   } by {
-    merged_period_has_its_rows(period, a, b, a_rows, b_rows, calendar)
+    merged_period_has_its_rows(period, a, b, a_rows, b_rows, calendar, ranges)
   }
 
   prove every j in 0..merged.size {
@@ -153,21 +158,25 @@ proof fn period_is_listed(
   a_rows: [Row],
   b_rows: [Row],
   calendar: Calendar,
+  ranges: Ranges,
 ) {
-  require is_period_of(period, a_rows, calendar.length, calendar.shift)
-  require are_periods_of(b, b_rows, calendar), is_permutation(a_rows, b_rows)
+  require is_period_of(period, a_rows, calendar.length, calendar.shift, ranges)
+  require are_periods_of(b, b_rows, calendar, ranges), is_permutation(a_rows, b_rows)
   claim b.has(period)
 
   own = rows_between(b_rows, period.start, period.end)
-  period_ignores_order(period, rows_between(a_rows, period.start, period.end), own)
-  if not has_start(b, period.start) { unlisted_period_is_empty(period, b, b_rows, calendar) }
+  period_ignores_order(period, rows_between(a_rows, period.start, period.end), own, ranges)
+  if not has_start(b, period.start) {
+    unlisted_period_is_empty(period, b, b_rows, calendar, ranges)
+  }
+
   prove every other in b {
     if other.start == period.start { other == period }
   } by {
     periods_are_same_or_apart(period, other, calendar)
-    figures_are_unique(period.temperature, other.temperature, own, :temperature)
-    figures_are_unique(period.pressure, other.pressure, own, :pressure)
-    figures_are_unique(period.wind, other.wind, own, :wind)
+    figures_are_unique(period.temperature, other.temperature, own, :temperature, ranges.temperature)
+    figures_are_unique(period.pressure, other.pressure, own, :pressure, ranges.pressure)
+    figures_are_unique(period.wind, other.wind, own, :wind, ranges.wind)
   }
 }
 
@@ -177,13 +186,14 @@ proof fn periods_are_unique(
   a_rows: [Row],
   b_rows: [Row],
   calendar: Calendar,
+  ranges: Ranges,
 ) {
-  require are_periods_of(a, a_rows, calendar), are_periods_of(b, b_rows, calendar)
+  require are_periods_of(a, a_rows, calendar, ranges), are_periods_of(b, b_rows, calendar, ranges)
   require are_ascending(a), are_ascending(b), is_permutation(a_rows, b_rows)
   claim a == b
 
   prove every period in a { b.has(period) } by {
-    period_is_listed(period, b, a_rows, b_rows, calendar)
+    period_is_listed(period, b, a_rows, b_rows, calendar, ranges)
   }
 
   prove every period in b { a.has(period) }

@@ -150,9 +150,13 @@ proof fn group_has_its_rows(
   prove every stretch in group { lies_within(stretch, rows) }
 }
 
-proof fn period_ignores_order(period: Period, a: [Row], b: [Row]) {
-  require is_permutation(a, b), holds_rows(period, a)
-  claim holds_rows(period, b)
+proof fn period_ignores_order(period: Period, a: [Row], b: [Row], ranges: Ranges) {
+  require is_permutation(a, b), holds_rows(period, a, ranges)
+  claim holds_rows(period, b, ranges)
+
+  figures_ignore_order(period.temperature, a, b, :temperature, ranges.temperature)
+  figures_ignore_order(period.pressure, a, b, :pressure, ranges.pressure)
+  figures_ignore_order(period.wind, a, b, :wind, ranges.wind)
 }
 
 // `both` is what `Period.plus` makes of `a` and `b`.
@@ -165,13 +169,22 @@ spec fn is_sum_of_periods(both: Period, a: Period, b: Period) -> Bool {
     and is_sum_of_figures(both.wind, a.wind, b.wind)
 }
 
-proof fn periods_join(both: Period, a: Period, b: Period, front: [Row], back: [Row]) {
-  require is_sum_of_periods(both, a, b), holds_rows(a, front), holds_rows(b, back)
-  claim holds_rows(both, front + back)
+proof fn periods_join(
+  both: Period,
+  a: Period,
+  b: Period,
+  front: [Row],
+  back: [Row],
+  ranges: Ranges,
+) {
+  require is_sum_of_periods(both, a, b), holds_rows(a, front, ranges), holds_rows(b, back, ranges)
+  claim holds_rows(both, front + back, ranges)
 
-  figures_join(both.temperature, a.temperature, b.temperature, front, back, :temperature)
-  figures_join(both.pressure, a.pressure, b.pressure, front, back, :pressure)
-  figures_join(both.wind, a.wind, b.wind, front, back, :wind)
+  figures_join(
+    both.temperature, a.temperature, b.temperature, front, back, :temperature, ranges.temperature,
+  )
+  figures_join(both.pressure, a.pressure, b.pressure, front, back, :pressure, ranges.pressure)
+  figures_join(both.wind, a.wind, b.wind, front, back, :wind, ranges.wind)
 }
 
 // Each of the period's rows is a believable reading, a gap or an outlier in each column.
@@ -181,11 +194,17 @@ spec fn has_whole_rows(period: Period) -> Bool {
     and period.wind.count + period.wind.gaps + period.wind.outliers == period.rows
 }
 
-spec fn is_period_numbered(period: Period, number: Int, rows: [Row], calendar: Calendar) -> Bool {
+spec fn is_period_numbered(
+  period: Period,
+  number: Int,
+  rows: [Row],
+  calendar: Calendar,
+  ranges: Ranges,
+) -> Bool {
   period.start == calendar.start(number)
     and period.end == calendar.start(number + 1)
     and 0 < period.rows <= rows.size
-    and holds_rows(period, calendar.rows_in(number, rows))
+    and holds_rows(period, calendar.rows_in(number, rows), ranges)
 }
 
 proof fn dated_row_has_a_stretch(found: [Stretch], readings: Readings, k: Int, calendar: Calendar) {
@@ -211,16 +230,20 @@ proof fn groups_make_periods(
   found: [Stretch],
   readings: Readings,
   calendar: Calendar,
+  ranges: Ranges,
 ) {
   rows = rows_of(readings)
 
   require are_stretches_of(found, rows, rows.size, calendar), is_permutation(sorted, found)
   require are_grouped_from(groups, sorted), periods.size == groups.size
   require every k in 0..groups.size {
-    is_period_numbered(periods[k], groups[k][0].period, rows, calendar)
+    is_period_numbered(periods[k], groups[k][0].period, rows, calendar, ranges)
   }
 
-  claim every period in periods { is_period_of(period, rows, calendar.length, calendar.shift) }
+  claim every period in periods {
+    is_period_of(period, rows, calendar.length, calendar.shift, ranges)
+  }
+
   claim are_apart(periods) and are_ascending(periods)
   claim has_every_dated_row(periods, rows)
 

@@ -13,14 +13,16 @@ stet add "$package" home/weatherlog > /dev/null
 sed 's|^import weatherlog|import home/weatherlog|' "$package/examples/gaps.stet" > src/main.stet
 cat >> src/main.stet << 'END'
 
-pub fn summarize_both(a: Readings, b: Readings) -> weatherlog.Summary {
+pub fn summarize_both(a: Readings, b: Readings, highest: Int) -> weatherlog.Summary {
   spec a_rows = weatherlog.rows_of(a)
   spec b_rows = weatherlog.rows_of(b)
-  claim succeeds and weatherlog.is_summary_of(result, a_rows + b_rows, :months, 60)
+  spec asked = weatherlog.Ranges { wind: weatherlog.Range { highest } }
+  claim succeeds and weatherlog.is_summary_of(result, a_rows + b_rows, :months, 60, asked)
   claim never panics
 
-  (first, second) = (a.summarize(:months, 60), b.summarize(:months, 60))
-  proof weatherlog.combining_keeps_every_row(first, second, a_rows, b_rows, :months, 60)
+  ranges = weatherlog.Ranges { wind: weatherlog.Range { highest } }
+  (first, second) = (a.summarize(:months, 60, ranges), b.summarize(:months, 60, ranges))
+  proof weatherlog.combining_keeps_every_row(first, second, a_rows, b_rows, :months, 60, ranges)
   first.combine(second)
 }
 END
