@@ -244,3 +244,43 @@ pub proof fn same_rows_have_one_summary(
     periods_are_unique(a.periods, b.periods, a_rows, b_rows, a.calendar, ranges)
   }
 }
+
+// Whatever the log holds, a low, a high and a mean are believable, and the sum is one that so many
+// believable readings could have.
+pub proof fn figures_stay_in_range(figures: Figures, rows: [Row], field: Field, range: Range) {
+  require are_figures_within(figures, rows, field, range)
+  claim if range.lowest is some(bottom) {
+    figures.sum >= figures.count * bottom
+      and (if figures.low is some(low) { low.value >= bottom })
+      and (if figures.high is some(high) { high.value >= bottom })
+      and if figures.mean() is some(mean) { mean >= bottom }
+  }
+
+  claim if range.highest is some(top) {
+    figures.sum <= figures.count * top
+      and (if figures.low is some(low) { low.value <= top })
+      and (if figures.high is some(high) { high.value <= top })
+      and if figures.mean() is some(mean) { mean <= top }
+  }
+
+  kept = without_outliers(rows, field, range)
+  if range.lowest is some(bottom) { sum_is_bounded(kept, field, bottom) }
+  if range.highest is some(top) { sum_is_bounded(kept, field, top) }
+}
+
+// Every sound reading from the lowest to the highest is counted, and the gaps are just the damaged
+// fields. So neither is ever taken for an outlier.
+pub proof fn nothing_else_is_an_outlier(figures: Figures, rows: [Row], field: Field, range: Range) {
+  require are_figures_within(figures, rows, field, range)
+  claim figures.gaps == rows.count(row => value_in(row, field) == missing)
+  claim figures.count == rows.count(row => {
+    value = value_in(row, field)
+    value != missing and (range.lowest else value) <= value <= (range.highest else value)
+  })
+}
+
+// With no range, there are no outliers, and the figures are those of all the rows.
+pub proof fn no_range_leaves_nothing_out(figures: Figures, rows: [Row], field: Field) {
+  require are_figures_within(figures, rows, field, Range {})
+  claim figures.outliers == 0 and are_figures_of(figures, rows, field)
+}

@@ -123,3 +123,20 @@ proof fn figures_are_unique(a: Figures, b: Figures, rows: [Row], field: Field, r
   require are_figures_within(a, rows, field, range), are_figures_within(b, rows, field, range)
   claim a == b
 }
+
+proof fn sum_is_bounded(rows: [Row], field: Field, bound: Int) {
+  decreases rows.size
+  claim if every row in rows {
+    value_in(row, field) == missing or value_in(row, field) >= bound
+  } {
+    sum_sound(rows, field) >= count_sound(rows, field) * bound
+  }
+
+  claim if every row in rows {
+    value_in(row, field) == missing or value_in(row, field) <= bound
+  } {
+    sum_sound(rows, field) <= count_sound(rows, field) * bound
+  }
+
+  if rows.size > 0 { sum_is_bounded(rows[..rows.size - 1], field, bound) }
+}
