@@ -154,6 +154,7 @@ proof fn period_ignores_order(period: Period, a: [Row], b: [Row], ranges: Ranges
   require is_permutation(a, b), holds_rows(period, a, ranges)
   claim holds_rows(period, b, ranges)
 
+  // Each field leaves out its own outliers, so each has its own rows to reorder.
   figures_ignore_order(period.temperature, a, b, :temperature, ranges.temperature)
   figures_ignore_order(period.pressure, a, b, :pressure, ranges.pressure)
   figures_ignore_order(period.wind, a, b, :wind, ranges.wind)
