@@ -1,5 +1,5 @@
 # weatherlog
-A Stet package that turns a homemade weather logger's fixed-width text into columns of integers, and says which readings were damaged. It can then summarize them by hour, day, month or year. It checks 256 bytes at a time with vector instructions, and merges their digits the same way, by ten, a hundred and ten thousand. A log of over a megabyte is read on all cores.
+A Stet package that turns a homemade weather logger's fixed-width text into columns of integers, and says which readings were damaged. It can then summarize them by hour, day, month or year, leaving out any that are unbelievable. It checks 256 bytes at a time with vector instructions, and merges their digits the same way, by ten, a hundred and ten thousand. A log of over a megabyte is read on all cores.
 
 Add it to your program with `stet add PATH/TO/THIS/FOLDER home/weatherlog`.
 
@@ -94,19 +94,48 @@ undated rows: 1
 - `summary.periods` lists just the periods that have a row, each once, earliest first. Each has a `start`, which it includes, an `end`, which it doesn't, and its number of `rows`. Every time in a summary is in minutes since 1970 UTC, so a start can be negative.
 - A row belongs to the period of its own time, wherever it is in the log. Rows with equal times all count, and so do rows with stray bytes. A cut-off record counts nowhere.
 - A row whose time is damaged is in no period. `summary.undated` counts those `rows`, and their sound `temperatures`, `pressures` and `winds`. `summary.rows` counts all the rows.
-- `combine` fails with a `CombineError` unless both summaries were asked for with the same length and shift. The order makes no difference, and they may share periods.
+- `combine` fails with a `CombineError` unless both summaries were asked for with the same length, shift and ranges. The order makes no difference, and they may share periods.
 
-A period's `temperature`, `pressure` and `wind` each have these figures, in the column's own units.
+A period's `temperature`, `pressure` and `wind` each have these figures, in the column's own units. Every sound reading is *believable*, unless you give its field a range.
 
-| Figure | What it is | With no sound reading |
+| Figure | What it is | With no believable reading |
 |-|-|-|
-| `count`, `gaps` | How many readings are sound, and how many are damaged | |
-| `sum` | The exact sum of the sound ones, as an i128 | 0 |
+| `count`, `gaps`, `outliers` | How many readings are believable, how many are damaged, and how many are sound but out of range. They add up to the period's `rows` | |
+| `sum` | The exact sum of the believable ones, as an i128 | 0 |
 | `low`, `high` | A `value` and its `time`, which is the earliest on a tie | none |
 | `mean()` | Rounded to the nearest integer, with halves away from zero | none |
 
+### Leaving out unbelievable readings
+A sensor that glitches can write a well-formed value, such as `T+8500,`. Give its field a range, and that becomes an *outlier*, which stays out of the count, sum, low, high and mean.
+
+```stet
+import home/weatherlog { Range, Ranges }
+
+fn main() {
+  log = "@00000060 T+0210,P101325;W00340\n@00000061 T+8500,P101326;W00350\n@00000062 T+0215,P101327;W00360\n"
+  ranges = Ranges {
+    temperature: Range { lowest: -4000, highest: 5000 },
+    wind: Range { highest: 25_000 },
+  }
+
+  for period in weatherlog.parse(log).summarize(:minutes(60), ranges: ranges).periods {
+    figures = period.temperature
+    mean = figures.mean() else continue
+    Console.print("mean {mean} of {figures.count}, outliers: {figures.outliers}")
+  }
+}
+```
+```text
+mean 213 of 2, outliers: 1
+```
+
+- `Ranges` has a `temperature`, a `pressure` and a `wind`, each in its column's own units. A `Range` includes both its ends. You can leave out any field, or either end.
+- A range whose lowest is above its highest fails with a `RangeError`, which names the `field`.
+- An outlier's row still counts, and so do that row's other fields. A period with nothing but outliers is still listed. Undated rows are counted whatever their values.
+- An outlier stays in its column, and isn't a gap or damage.
+
 ### Keeping a growing log's summary up to date
-Keep a summary of just the settled rows. Show it combined with the rest, but keep that only once the rest is settled too, since until then those rows will be read again.
+Keep a summary of just the settled rows. Show it combined with the rest, but keep that only once the rest is settled too, since until then those rows will be read again. If you use ranges, give the same ones every time, including for the first, empty summary.
 
 ```stet
 import home/weatherlog
@@ -146,9 +175,11 @@ The trial makes up 30 million readings (10 million records, 320 MB), garbles 300
 
 The load parses a worn log of that size 100 times over. It has 300 garbled fields, 200 torn records, 130,000 records from a dead wind sensor and a cut-off end. `--kind` picks another log.
 
-tmp/summarize times a daily summary of ten million records against their parse. `--kind` picks another order, and `--by` another period.
+tmp/summarize times a daily summary of ten million records against their parse. `--kind` picks another order, and `--by` another period. `--ranges` gives each field a range that leaves outliers on most days.
 
-The chart draws each day's temperatures, from a made-up log or from the file that you name. `--by` picks `hours`, `days`, `months` or `years`, and `--shift` sets local time, which the labels are in. Lines go earliest first, and end with the mean, how many sound temperatures it's of, and a bar from the low to the high. The chart says so if a period has rows but no sound temperature, and says how many rows are undated if any are.
+The chart draws each day's temperatures, from a made-up log or from the file that you name. `--by` picks `hours`, `days`, `months` or `years`, and `--shift` sets local time, which the labels are in. Lines go earliest first, and end with the mean, how many temperatures it's of, and a bar from the low to the high. The chart says so if a period has rows but no sound temperature, and says how many rows are undated if any are.
+
+`--lowest` and `--highest` give the believable temperatures, in whole degrees, and either can be given alone. If a period has outliers, its line says how many, after the bar or in place of its figures.
 
 ## Speed
 These are for ten million records on a shared 2.1 GHz Xeon. The four-core times depend on how busy its memory is, and the worn log's has ranged from 11 to 19 ms. `parse_plain` takes about 500 ms.
@@ -166,16 +197,17 @@ A result takes 16 bytes a record, 24 a damaged field and 16 a run of stray bytes
 
 Each core writes its rows straight into the columns, so it has to know how many rows come before its own. `parse` guesses that from a few records' offsets and times, and counts wherever those don't fit. Reading the log then gives the true counts. If a guess was wrong, it reads the log again, which doubles the time and changes no answer.
 
-These are for a summary of ten million rows, timed on a day when their parse took 18 ms on four cores and 52 ms on one.
+These are for a summary of ten million rows, timed on a day when their parse took 19 ms on four cores and 62 ms on one.
 
 | Rows and periods | Options | Four cores | One core |
 |-|-|-:|-:|
-| In time order, by days | | 29 ms | 46 ms |
-| In time order, by hours | `--by hours` | 35 ms | 100 ms |
-| Shuffled, by days | `--kind shuffled` | 1.3 s | 2.9 s |
-| Shuffled, with a period each | `--kind shuffled --by minutes` | 1.7 s | 3.5 s |
+| In time order, by days | | 29 ms | 55 ms |
+| The same, with outliers on most days | `--ranges` | 35 ms | 77 ms |
+| In time order, by hours | `--by hours` | 41 ms | 82 ms |
+| Shuffled, by days | `--kind shuffled` | 1.4 s | 3.3 s |
+| Shuffled, with a period each | `--kind shuffled --by minutes` | 1.8 s | 4.1 s |
 
-A summary takes about 170 bytes a period. Making one from shuffled rows needs about 50 bytes a row more, for a while.
+A summary takes about 195 bytes a period. Making one from shuffled rows needs about 50 bytes a row more, for a while.
 
 ## What's proved
 For any bytes at all, `parse` gives exactly the values and reports that `parse_plain` does, whatever it guessed and however the log was divided. Neither panics or hangs, given enough memory. All that follows holds of both.
@@ -198,10 +230,12 @@ promises.stet states these. Your own claims can rest on them, as those in exampl
 
 ### Of summaries
 These hold for whatever a parser returned, and summary_promises.stet states them.
-- `summarize` refuses just the lengths and shifts that are out of range, and `combine` just summaries that weren't asked for alike, or that have over 2^56 rows between them. Neither panics, overflows or hangs, given enough memory.
+- `summarize` refuses just the lengths and shifts that aren't allowed and the ranges whose lowest is above their highest, and `combine` just summaries that weren't asked for alike, or that have over 2^56 rows between them. Neither panics, overflows or hangs, given enough memory.
 - Each period starts and ends where the length and shift say, by the Gregorian calendar. The periods go earliest first and don't overlap, none is empty, and every row with a sound time is in one.
-- A period's number of rows, counts, gaps, sums, lows and highs are those of just the rows with a time in it, and the undated counts are those of just the rest. So each sound reading counts exactly once, and no damaged field enters a figure.
-- A low or a high is a sound reading of that period, with the earliest time on a tie. A mean is the sum over the count, rounded to the nearest integer with halves away from zero. Each is none just when there's no sound reading.
+- A period's number of rows, counts, gaps, outliers, sums, lows and highs are those of just the rows with a time in it, and the undated counts are those of just the rest. So each sound reading counts exactly once, and no damaged field enters a figure.
+- A field's outliers are just its sound readings outside its range, and its other figures are those of the period's rows without them. So its count, gaps and outliers add up to the rows, and its low, high and mean are inside the range.
+- With no range, a field has no outliers, and its figures are those of all its sound readings.
+- A low or a high is a believable reading of that period, with the earliest time on a tie. A mean is the sum over the count, rounded to the nearest integer with halves away from zero. Each is none just when there's no believable reading.
 - Combining two summaries gives a summary of all their rows, and the same rows in any order have just one summary. So any order of combining gives exactly what summarizing all those rows would.
 
 ### Where the proofs stop
@@ -215,6 +249,7 @@ These hold for whatever a parser returned, and summary_promises.stet states them
 - That line ends make no difference to the rows where noise has put a line feed in a cut-off record.
 - That a cut-off leaves the readings of earlier lines in the same rows, after a slip.
 - That the guess at the row count is right for an ordinary log. A wrong one only costs time.
+- Which error a refusal gives, and which field a `RangeError` names.
 - Each field's `decimal_places` and `unit`.
 - That this page's way to keep a growing log's summary gives what one summary of the whole log does.
 - The made-up logs, the chart and this page's examples.

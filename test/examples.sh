@@ -19,7 +19,7 @@ mkdir "$folder/user"
 cd "$folder/user"
 stet new . tool empty > /dev/null
 stet add "$package" home/weatherlog > /dev/null
-for number in 1 2 3; do
+for number in 1 2 3 4; do
   readme_block stet $number > src/main.stet
   stet build src/main.stet --dev --quiet -o "$folder/readme"
   "$folder/readme" > "$folder/printed"
