@@ -212,43 +212,48 @@ A summary takes about 195 bytes a period. Making one from shuffled rows needs ab
 ## What's proved
 For any bytes at all, `parse` gives exactly the values and reports that `parse_plain` does, whatever it guessed and however the log was divided. Neither panics or hangs, given enough memory. All that follows holds of both.
 
+*Sound* only means that a field has the right form. Nothing here promises that the logger wrote that value, or that a row's fields all come from one record (see [Limits](#limits)). A summary takes each row as it is, and doesn't say which had stray bytes.
+
 - Apart from its gaps, a column holds the number of every sound field of its kind, in order, and nothing else. That leaves out only a cut-off record, which is less than 32 bytes at the end of the log, not counting a last carriage return.
 - A cut-off costs no sound field of a line that reached its line feed, however short that line is.
-- A whole sound record has its four values in one row, with either line end, whatever was lost or added before it. That holds with up to six stray bytes between any of its fields, and then that row has a report for each run.
-- The reports of stray bytes are just the runs of one to six bytes between a sound field and a sound one of the next kind, up to a cut-off record. Each is there once, in order, with its first byte and the row whose fields it lies between.
+- A whole sound record has its four values in one row, with either line end, whatever was lost or added before it. That holds with up to six stray bytes between any two of its fields, and then that row has a report for each run.
+- One to six bytes are reported as stray just when they lie between a sound field and a sound one that comes next in a record, and aren't in a cut-off record. So bytes before a time never are. Each run is reported once, in order, with its first byte and its row.
 - The columns are equally long. Each gap has one report, with its row and field, and nothing else is reported as damage.
-- Such a report's offset is the first wrong byte from where its field begins, or the log's size if the log ends first. Reports go by row and then by field, and their offsets never go back.
-- If the start of a log is settled, then going on from there gives the rest of the rows, both kinds of report and the `cut_off_at` that one parse of the whole log gives, whatever is added. A result is settled unless its last row has a gap.
+- Such a report's offset is the first wrong byte from where the parser takes its field to begin, or the log's size if the log ends first. Reports go by row and then by field, and their offsets never go back.
+- A result is settled unless its last row has a gap. Whatever is then added to the log, going on from a settled result gives the same rows, reports and cut-off as one parse of the whole log.
 
-If no sound field is out of its place, as in a log that has only been cut off, or garbled with noise that spells no field and doesn't make or break a CRLF at a line's end:
-- Every complete record has its own row, and each value or gap there depends only on that field's own bytes.
+More is proved of a log in which no sound field is out of its place. That includes one that has only been cut off or garbled, so long as the noise spells no field, and doesn't make or break a CRLF at a line's end.
+- Every complete record has its own row, and each value or gap there depends only on that field's own bytes. A last record whose line feed became a carriage return counts as cut off.
 - A report on one of those rows points inside the damaged field, at its first wrong byte.
 - If the log ends partway through a record that has no line feed in it, `cut_off_at` is where that record begins.
-- Two such logs whose complete lines all have their line feed, and differ only in the carriage return before it, have the same rows of values and gaps, if any cut-off record has no line feed in it.
+- Two such logs that differ only in which lines end in CRLF have the same rows of values and gaps. That's proved if every complete line has its line feed, and a cut-off record has none.
 
 promises.stet states these. Your own claims can rest on them, as those in examples/gaps.stet do. Your first `stet prove` then proves the package again, which takes about two minutes.
 
 ### Of summaries
 These hold for whatever a parser returned, and summary_promises.stet states them.
-- `summarize` refuses just the lengths and shifts that aren't allowed and the ranges whose lowest is above their highest, and `combine` just summaries that weren't asked for alike, or that have over 2^56 rows between them. Neither panics, overflows or hangs, given enough memory.
+- `summarize` refuses just a length or shift that isn't allowed, or a range whose lowest is above its highest.
+- `combine` refuses just two summaries whose lengths, shifts or ranges differ, or that have over 2^56 rows between them.
+- Neither panics, overflows or hangs, given enough memory.
 - Each period starts and ends where the length and shift say, by the Gregorian calendar. The periods go earliest first and don't overlap, none is empty, and every row with a sound time is in one.
-- A period's number of rows, counts, gaps, outliers, sums, lows and highs are those of just the rows with a time in it, and the undated counts are those of just the rest. So each sound reading counts exactly once, and no damaged field enters a figure.
+- A period's number of rows, counts, gaps, outliers, sums, lows and highs come from just the rows with a time in it. The undated counts come from just the rows whose time is damaged. So each reading in the columns counts exactly once, and no damaged field enters a sum, low, high or mean.
 - A field's outliers are just its sound readings outside its range, and its other figures are those of the period's rows without them. So its count, gaps and outliers add up to the rows, and its low, high and mean are inside the range.
 - With no range, a field has no outliers, and its figures are those of all its sound readings.
 - A low or a high is a believable reading of that period, with the earliest time on a tie. A mean is the sum over the count, rounded to the nearest integer with halves away from zero. Each is none just when there's no believable reading.
 - Combining two summaries gives a summary of all their rows, and the same rows in any order have just one summary. So any order of combining gives exactly what summarizing all those rows would.
 
 ### Where the proofs stop
-- Where a field begins after bytes were lost or added is defined by model.stet, and both parsers are proved to follow it. That it says what NOTES.md does is only tested.
-- So after a slip, nothing promises that a damaged record's sound fields share a row, or that a row with a gap comes from just one record. A gap, and its report, may stand for a sound field that's in the row beside it.
-- They show that `parse`, `summarize` and `combine` end, and not how soon, or how much memory they take.
+- After bytes were lost or added, both parsers are proved to follow model.stet's rules for where a field begins. That those are the rules in NOTES.md is only tested.
+- So in such a log, a damaged record's sound fields may be split over two rows, and a summary then counts those in the later row as undated. A gap, and its report, may stand for a sound field that's in the row beside it, and a report's offset may lie in a later field.
+- The proofs show that `parse`, `summarize` and `combine` end, and not how soon, or how much memory they take.
 - They take Stet's compiler and library as right, and so that work on several cores gives what it would on one. test/load.sh, test/trial.sh and test/summarize.sh run the real threads and vector instructions on large logs.
 
 ## What's only tested
 - That a lost byte, up to six added inside a field, or a tear leaves the rest of its own record in one row.
 - That line ends make no difference to the rows where noise has put a line feed in a cut-off record.
-- That a cut-off leaves the readings of earlier lines in the same rows, after a slip.
+- That a cut-off leaves the readings of earlier lines in the same rows, where bytes were also lost or added.
 - That the guess at the row count is right for an ordinary log. A wrong one only costs time.
+- That `summarize` uses no shift and no ranges if you leave them out.
 - Which error a refusal gives, and which field a `RangeError` names.
 - Each field's `decimal_places` and `unit`.
 - That this page's way to keep a growing log's summary gives what one summary of the whole log does.
