@@ -20,3 +20,25 @@ README.md or NOTES.md allows each of these, but they could hurt a user. `\n` is 
 5. **Bytes between records make a row.** A byte order mark, a blank line or one byte of noise each adds an undated row and four reports of damage, though no reading was hurt. Seven stray bytes after a time leave that record's readings undated, and so out of their period.
 6. **After lost bytes, a report can point at a sound field.** In `@29980800 T-021,P10132;W00340\n` the pressure is reported at byte 23, which is the sound wind's `W`.
 7. **A daily summary with ranges took four times as long as the parse** (about 80 ms against 20) when all ten million rows fell on one day, as with a stuck clock. NOTES.md says about three. With a row each second, minute, five or ten minutes, it was under three.
+
+## 2027-01-07, of 476f3fc
+No bug was found. The code is the same as in the review above, so this one looked elsewhere.
+
+### What was tried
+- Other builds of one importing program: release, `--dev`, `--min`, JavaScript, Wasm, with AVX2 hidden from it, and with `STET_CORES` from 1 to 64. All gave the same values, reports and summaries for 606 damaged logs of up to 74 MB. A build for arm64 couldn't be made here.
+- Parsing and summarizing in a canceled task, in eight tasks, inside a parallel loop, and after 128 calls were stopped partway by a limit on time or memory. Every answer was right, and memory didn't grow in 1,500 more rounds.
+- What README.md says is only tested of damaged records, against the values that were written. Each of 550,308 logs had a lost byte, a tear or up to six added bytes at some place in a record, either line end, and a cut-off at some length. No record beside it was spoiled, and the rest of its own stayed in one row, unless NOTES.md counts it as cut off. Gap 8 came from these.
+- From another project: each refusal and its message, combining until the rows reach 2^56, and building a false `Figures` or `Summary`, which doesn't compile.
+- `sample.make` with 0 to 69 records and 300 seeds, the chart with repeated and empty options, and `stet release` of the package.
+- The daily summary's time with ties and with reversed and shuffled rows, which meets NOTES.md. A wind sensor that's dead for ten million rows costs a growing log only 65 ms a look.
+
+### For the owner to decide
+These follow on from the seven above, which are still open. Nothing in the documents rules them out, but they could hurt a user.
+
+8. **A few added bytes can make a reading that was never taken.** If `T+0562,` gains `T-` after its sign, `@29980800 T+T-0562,P101325;W00340\n` is read as -5.62 °C and not 5.62. If it gains `99,`, then `T+0599,62,` is read as 5.99. The only report is of stray bytes, which README.md says cost nothing, and its Limits warn of this only for lost bytes. A parser can't tell these from real strays, so this is one more reason to decide gap 2.
+9. **A wrong time is believed, and a time can't be given a range.** Take `@29980800 T-0215,…` from January and `@30240000 T+3177,…` from July. If the clock then resets and the logger writes `@29980800 T+3180,…`, January's high is 31.80 °C and its mean is 14.83. One changed digit, as in `@89980801`, gives the chart a line in 2141. Neither is reported. Should a summary say when time went backward?
+10. **A record that's there twice counts twice, with no sign.** A log of -2.15 and 5.00 °C with its second line repeated has a mean of 2.62 of 3, and not 1.43 of 2. Joining two downloads that overlap would do that.
+11. **Putting `#` before a record doesn't take it out.** `#@29980801 T+3000,P101325;W00340\n` still enters its day's figures, and so does the temperature in a note such as `# sensor test: @29980802 T+4000, ignore\n`. The first is reported as four damaged fields, which could make a user think that it was left out.
+12. **README.md's way to follow a log assumes that the file is never replaced.** After a look at a one-record log, a new log of two records shows 2 rows in all and not 3, with no report. If the new file is shorter, the example's `log.bytes[from..size]` panics. README.md doesn't warn of either, and callers will copy it.
+13. **A summary can't be saved and read back.** `Summary` and `Figures` have no JSON or bytes, and a caller can't build either. So summaries combine "without their logs" only within one run, and a user who deletes old logs can't combine those years again.
+14. **Built as JavaScript, `parse` is slower than `parse_plain`.** For a year of records it took 2.7 s the first time and 0.76 s the second, against about 0.23 s. As Wasm it took 6 to 17 ms. README.md gives only native times, and a chart in a web page would want to know.
