@@ -87,6 +87,26 @@ diff - "$folder/printed" << 'END'
 2027   1.00 to   1.00 °C, mean   1.00 of 1    █
 END
 
+# One line tells of the rows whose time doesn't go forward. They still count.
+a='@29980800 T-0215,P101325;W00340'
+b='@29980801 T+0500,P101324;W01200'
+c='@30240000 T+3177,P098761;W01289'
+{
+  printf '%s\n' "$a" "$c" '@2998080x T+0500,P101324;W01200' "$a" "$b" "$b" > "$folder/log"
+  "$folder/chart" "$folder/log" --by months
+  printf '%s\n' "$a" "$b" "$c" > "$folder/log"
+  "$folder/chart" "$folder/log" --by months
+} | sed 's/  *\(█\)\{1,\}/ BAR/' > "$folder/printed"
+diff - "$folder/printed" << 'END'
+2027-01  -2.15 to   5.00 °C, mean   1.43 of 4 BAR
+2027-07  31.77 to  31.77 °C, mean  31.77 of 1 BAR
+1 undated row
+the time doesn't go forward in 2 rows, first in row 3
+row 2 has a damaged time, at byte 72
+2027-01  -2.15 to   5.00 °C, mean   1.43 of 2 BAR
+2027-07  31.77 to  31.77 °C, mean  31.77 of 1 BAR
+END
+
 # A period gets its line even if the whole log has no sound temperature.
 printf '%s\n' '@29980800 T-----,P101325;W00340' > "$folder/log"
 "$folder/chart" "$folder/log" > "$folder/printed"
