@@ -309,3 +309,23 @@ pub spec fn moved(damage: Damage, rows: Int, bytes: Int) -> Damage {
 pub spec fn moved_stray(stray: Stray, rows: Int, bytes: Int) -> Stray {
   stray_report(stray.row + rows, stray.offset + bytes)
 }
+
+// The row's time is sound, and is no later than the nearest sound time before it.
+pub spec fn fails_to_go_forward(times: [i32], row: Int) -> Bool {
+  0 <= row < times.size and times[row] != missing and any earlier in 0..row {
+    times[earlier] != missing
+      and times[row] <= times[earlier]
+      and every between in earlier + 1..row { times[between] == missing }
+  }
+}
+
+// `rows` has just those of the first `count` rows, each once and in order.
+pub spec fn lists_rows_not_going_forward(rows: [Size], times: [i32], count: Int) -> Bool {
+  (every row in rows { row < count and fails_to_go_forward(times, row) })
+    and (every row in 0..count {
+      if fails_to_go_forward(times, row) { rows.has(row) }
+    })
+    and every j in 0..rows.size {
+      every i in 0..j { rows[i] < rows[j] }
+    }
+}

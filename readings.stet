@@ -64,6 +64,15 @@ pub fn Readings.is_settled(self) -> Bool {
   @rows == 0 or Field.all.all(field => @get(@rows - 1, field) is not none)
 }
 
+// Returns the rows whose sound time is no later than the nearest sound time before it, in order.
+// The clock may have been reset or stuck there, or it may be the earlier time that's wrong.
+pub fn Readings.rows_not_going_forward(self) -> List<Size> {
+  claim lists_rows_not_going_forward(result, @column(:time), @row_count())
+  claim never panics
+
+  []
+}
+
 fn Readings.column_start(self, field: Field) -> Int { @cells.size - (4 - Int(field)) * @rows }
 
 // How many unused cells come before the columns. Stet gives a large list huge pages only after its
