@@ -54,6 +54,12 @@ If other bytes are lost or added, the parser gets back in step at the next sound
 - There's no checksum, since the logger writes none. So the parser can't notice a digit that turned into another digit, or a gap of a whole number of lines' bytes, which can join `T-02` of one record to `07,` of another. Neither is reported.
 - Going on from a cut-off is safe only from a settled result, as below.
 
+## A clock that goes back
+`readings.rows_not_going_forward()` lists the rows whose sound time is no later than the nearest sound time before it, in order. Damaged times are skipped. So a clock that resets lists one row, and a stuck one lists each row after its first. These rows aren't damage, and summaries still count them.
+- It doesn't say which of the two times is wrong. If one time jumps forward, it's the row after it that's listed.
+- It misses a jump forward that never comes back.
+- It looks only within one parse. So if you read a log in pieces, a piece's first time isn't compared with the piece before.
+
 ## Following a growing log
 Parse from where you got to, and ask `readings.is_settled()`.
 - If it's true, those rows are final. Next time, go on from `cut_off_at`, or from the end if that's none. Rows and offsets count from the start of the bytes that you passed.
@@ -163,7 +169,7 @@ rows: 3
 ### Limits of summaries
 - There's no daylight saving. One shift holds all year round.
 - A summary doesn't know which log a row came from. If you combine two summaries of the same rows, those count twice.
-- A time that's well formed but wrong, as after the clock resets, is believed.
+- A time that's well formed but wrong, as after the clock resets, is believed. Ask the readings for their `rows_not_going_forward()`.
 
 ## Try it
     stet build src/trial/main.stet -o tmp/trial && tmp/trial
@@ -177,7 +183,7 @@ The load parses a worn log of that size 100 times over. It has 300 garbled field
 
 tmp/summarize times a daily summary of ten million records against their parse. `--kind` picks another order, and `--by` another period. `--ranges` gives each field a range that leaves outliers on most days.
 
-The chart draws each day's temperatures, from a made-up log or from the file that you name. `--by` picks `hours`, `days`, `months` or `years`, and `--shift` sets local time, which the labels are in. Lines go earliest first, and end with the mean, how many temperatures it's of, and a bar from the low to the high. The chart says so if a period has rows but no sound temperature, and says how many rows are undated if any are.
+The chart draws each day's temperatures, from a made-up log or from the file that you name. `--by` picks `hours`, `days`, `months` or `years`, and `--shift` sets local time, which the labels are in. Lines go earliest first, and end with the mean, how many temperatures it's of, and a bar from the low to the high. The chart says so if a period has rows but no sound temperature, and says how many rows are undated if any are. If some rows' times don't go forward, one line gives how many, and the first of them.
 
 `--lowest` and `--highest` give the believable temperatures, in whole degrees, and either can be given alone. If a period has outliers, its line says how many, after the bar or in place of its figures.
 
@@ -227,6 +233,8 @@ More is proved of a log in which no sound field is out of its place. That includ
 - A report on one of those rows points inside the damaged field, at its first wrong byte.
 - If the log ends partway through a record that has no line feed in it, `cut_off_at` is where that record begins.
 - Two such logs that differ only in which lines end in CRLF have the same rows of values and gaps. That's proved if every complete line has its line feed, and a cut-off record has none.
+
+For any readings, `rows_not_going_forward` lists just the rows whose sound time is no later than the nearest sound time before it, each once and in order.
 
 promises.stet states these. Your own claims can rest on them, as those in examples/gaps.stet do. Your first `stet prove` then proves the package again, which takes about two minutes.
 

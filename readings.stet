@@ -70,7 +70,24 @@ pub fn Readings.rows_not_going_forward(self) -> List<Size> {
   claim lists_rows_not_going_forward(result, @column(:time), @row_count())
   claim never panics
 
-  []
+  times = @column(:time)
+  var rows = List<Size>(), previous = missing
+  spec var previous_row = -1
+  for row, time in times {
+    invariant lists_rows_not_going_forward(rows, times, row)
+
+    // `previous` is the nearest sound time so far, if there is one.
+    invariant -1 <= previous_row < row and every k in previous_row + 1..row { times[k] == missing }
+    invariant previous == (times.get(previous_row) else missing)
+    invariant previous_row < 0 or previous != missing
+
+    if time == missing { continue }
+    if time <= previous { rows.push(row) }  // `missing` is below every time.
+    previous = time
+    spec previous_row = row
+  }
+
+  rows
 }
 
 fn Readings.column_start(self, field: Field) -> Int { @cells.size - (4 - Int(field)) * @rows }

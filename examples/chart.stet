@@ -56,6 +56,12 @@ fn main() {
     Console.print(summary.undated.rows.with_noun("undated row", "undated rows"))
   }
 
+  not_forward = readings.rows_not_going_forward()
+  if not_forward.first() is some(first) {
+    rows = not_forward.size.with_noun("row", "rows")
+    Console.print("the time doesn't go forward in {rows}, first in row {first}")
+  }
+
   for damage in readings.damage {
     Console.print("row {damage.row} has a damaged {damage.field.name}, at byte {damage.offset}")
   }

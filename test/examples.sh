@@ -78,13 +78,17 @@ diff - "$folder/printed" << 'END'
 1969-12-31 19:00   0.00 to   0.51 °C, mean   0.26 of 2  ██
 2027-01-01 23:00   1.00 to   1.00 °C, mean   1.00 of 1    █
 2027-01-02 00:00 no sound temperature
+the time doesn't go forward in 1 row, first in row 2
 1969-12-31   0.00 to   0.51 °C, mean   0.26 of 2  ██
 2027-01-01   1.00 to   1.00 °C, mean   1.00 of 1    █
 2027-01-02 no sound temperature
+the time doesn't go forward in 1 row, first in row 2
 1969-12   0.00 to   0.51 °C, mean   0.26 of 2  ██
 2027-01   1.00 to   1.00 °C, mean   1.00 of 1    █
+the time doesn't go forward in 1 row, first in row 2
 1970   0.00 to   0.51 °C, mean   0.26 of 2  ██
 2027   1.00 to   1.00 °C, mean   1.00 of 1    █
+the time doesn't go forward in 1 row, first in row 2
 END
 
 # One line tells of the rows whose time doesn't go forward. They still count.
