@@ -57,7 +57,7 @@ printf '%s\r\n' \
   '@29980801 ?T-0010,P101324;??W01200' > "$folder/log"
 "$folder/chart" "$folder/log" > "$folder/printed"
 diff - "$folder/printed" << 'END'
-2027-01-02  -2.15 to  -0.10 °C, mean  -1.13 of 2  █████
+2027-01-02  -2.15 to  -0.10 °C, mean  -1.13 of 2  █████  1 row with stray bytes
 row 1 has stray bytes, at byte 43
 row 1 has stray bytes, at byte 59
 END
@@ -110,6 +110,34 @@ row 2 has a damaged time, at byte 72
 2027-01  -2.15 to   5.00 °C, mean   1.43 of 2 BAR
 2027-07  31.77 to  31.77 °C, mean  31.77 of 1 BAR
 END
+
+# A period's line ends with how many of its rows have stray bytes, if any do.
+printf '%s\n' \
+  '@29980800 0000 T+3177,P098761;W01289' \
+  '@29980801 ?T+0500,?P101324;W01200' \
+  "$a" \
+  "$c" \
+  '@2998080x T+0500,?P101324;W01200' > "$folder/log"
+{
+  "$folder/chart" "$folder/log" --by months
+  "$folder/chart" "$folder/log" --by months --highest 30
+  "$folder/chart" "$folder/log" --by months --lowest 40
+} | grep -v -e '^row ' -e '^the time ' | sed 's/  *\(█\)\{1,\}/ BAR/' > "$folder/printed"
+diff - "$folder/printed" << 'END'
+2027-01  -2.15 to  31.77 °C, mean  11.54 of 3 BAR  2 rows with stray bytes
+2027-07  31.77 to  31.77 °C, mean  31.77 of 1 BAR
+1 undated row
+2027-01  -2.15 to   5.00 °C, mean   1.43 of 2 BAR  1 outlier, 2 rows with stray bytes
+2027-07 no believable temperature, 1 outlier
+1 undated row
+2027-01 no believable temperature, 3 outliers, 2 rows with stray bytes
+2027-07 no believable temperature, 1 outlier
+1 undated row
+END
+
+printf '%s\n' '@29980800 T-----,P101325;?W00340' > "$folder/log"
+"$folder/chart" "$folder/log" | grep -v '^row ' > "$folder/printed"
+echo '2027-01-02 no sound temperature, 1 row with stray bytes' | diff - "$folder/printed"
 
 # A period gets its line even if the whole log has no sound temperature.
 printf '%s\n' '@29980800 T-----,P101325;W00340' > "$folder/log"
