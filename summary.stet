@@ -7,13 +7,23 @@ pub data Period {
   start: Int,
   end: Int,
   rows: Size = 0,
+
+  // How many of those have stray bytes. Their readings count, but may not be the logger's.
+  rows_with_strays: Size = 0,
   temperature: Figures = Figures {},
   pressure: Figures = Figures {},
   wind: Figures = Figures {},
 }
 
-// How many rows have a damaged time, and so no period, and how many sound readings they hold.
-pub data Undated { rows: Size = 0, temperatures: Size = 0, pressures: Size = 0, winds: Size = 0 }
+// How many rows have a damaged time, and so no period, how many of those have stray bytes, and how
+// many sound readings they hold.
+pub data Undated {
+  rows: Size = 0,
+  rows_with_strays: Size = 0,
+  temperatures: Size = 0,
+  pressures: Size = 0,
+  winds: Size = 0,
+}
 
 pub type Summary {
   calendar: Calendar,

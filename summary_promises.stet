@@ -43,8 +43,8 @@ pub spec fn is_in_order(range: Range) -> Bool {
   }
 }
 
-// One row of the columns, with `missing` for a damaged field.
-pub spec data Row { time: Int, temperature: Int, pressure: Int, wind: Int }
+// One row of the columns, with `missing` for a damaged field, and whether it has stray bytes.
+pub spec data Row { time: Int, temperature: Int, pressure: Int, wind: Int, has_strays: Bool }
 
 pub spec fn value_in(row: Row, field: Field) -> Int {
   match field {
@@ -121,7 +121,12 @@ pub spec fn row_at(readings: Readings, row: Int) -> Row {
     temperature: readings.column(:temperature).get(row) else missing,
     pressure: readings.column(:pressure).get(row) else missing,
     wind: readings.column(:wind).get(row) else missing,
+    has_strays: has_strays_in(readings, row),
   }
+}
+
+pub spec fn has_strays_in(readings: Readings, row: Int) -> Bool {
+  any stray in readings.strays { stray.row == row }
 }
 
 pub spec fn is_between(row: Row, start: Int, end: Int) -> Bool {
@@ -132,9 +137,10 @@ pub spec fn rows_between(rows: [Row], start: Int, end: Int) -> [Row] {
   rows.filter(row => is_between(row, start, end))
 }
 
-// The period has the count and the figures of just these rows.
+// The period has the counts and the figures of just these rows.
 pub spec fn holds_rows(period: Period, rows: [Row], ranges: Ranges) -> Bool {
   period.rows == rows.size
+    and period.rows_with_strays == rows.count(row => row.has_strays)
     and are_figures_within(period.temperature, rows, :temperature, ranges.temperature)
     and are_figures_within(period.pressure, rows, :pressure, ranges.pressure)
     and are_figures_within(period.wind, rows, :wind, ranges.wind)
@@ -175,6 +181,7 @@ pub spec fn has_every_dated_row(periods: [Period], rows: [Row]) -> Bool {
 
 pub spec fn counts_undated(undated: Undated, rows: [Row]) -> Bool {
   undated.rows == rows.count(row => row.time == missing)
+    and undated.rows_with_strays == rows.count(row => row.time == missing and row.has_strays)
     and undated.temperatures
       == rows.count(row => row.time == missing and row.temperature != missing)
     and undated.pressures == rows.count(row => row.time == missing and row.pressure != missing)

@@ -1,7 +1,7 @@
 // Summaries of several logs, and of a growing one.
 
 import weatherlog { PeriodLength, Range, Ranges, Summary, parse }
-import ./logs { Mishap, mangled_log, rows_in }
+import ./logs { Mishap, mangled_log }
 import ./summaries {
   Jotting, Length, Picks, PlainFigures, Shift, check_summary, jotted_log, log_at, outline,
   period_length, picked_ranges, plain,
@@ -19,6 +19,25 @@ test "two logs that share a period combine the same either way round" {
   expect outline(both) == [(0, 10, 3), (10, 20, 1)]
   expect plain(both.periods[0].temperature)
     == PlainFigures { count: 3, gaps: 0, sum: 4, mean: 1, low: (1, 3), high: (2, 6) }
+}
+
+test "a row with stray bytes is counted once as such, however its log is divided" {
+  first = "@29980800 0000 T+3177,P098761;W01289\n"
+  rest = concat([
+    "@29980801 ?T+0500,?P101324;W01200\n@29980800 T-0215,P101325;W00340\n",
+    "@30240000 T+3177,P098761;W01289\n@2998080x T+0500,?P101324;W01200\n",
+  ])
+
+  readings = parse(concat([first, rest]))
+  expect readings.strays.map(stray => stray.offset) == [10, 47, 55, 152]
+
+  whole = readings.summarize(:months)
+  expect whole.periods.map(period => (period.rows, period.rows_with_strays)) == [(3, 2), (1, 0)]
+  expect whole.periods[0].temperature.count == 3 and whole.periods[0].temperature.sum == 3462
+  expect whole.undated.rows == 1 and whole.undated.rows_with_strays == 1
+
+  (a, b) = (parse(first).summarize(:months), parse(rest).summarize(:months))
+  expect a.combine(b) == whole == b.combine(a)
 }
 
 test "an empty log's summary changes nothing" {
@@ -81,13 +100,7 @@ test "three logs combine to the summary of all their rows, in any order" (
   logs = [jotted_log(jottings.0), jotted_log(jottings.1), jotted_log(jottings.2)]
   parts = logs.map(log => parse(log).summarize(period_length(length), shift, ranges))
   whole = parts[0].combine(parts[1]).combine(parts[2])
-  check_summary(
-    whole,
-    logs.flat_map(log => rows_in(parse(log))),
-    period_length(length),
-    shift,
-    ranges,
-  )
+  check_summary(whole, logs.map(log => parse(log)), period_length(length), shift, ranges)
   expect whole == parts[2].combine(parts[0].combine(parts[1]))
   expect whole == parts[1].combine(parts[2]).combine(parts[0])
   expect whole == parse(logs[2] + logs[0] + logs[1]).summarize(period_length(length), shift, ranges)

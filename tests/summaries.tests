@@ -2,8 +2,8 @@
 // package's, and takes its dates from std.
 
 import time
-import weatherlog { Figures, PeriodLength, Range, Ranges, Summary }
-import ./logs { Record, Row, write }
+import weatherlog { Figures, PeriodLength, Range, Ranges, Readings, Summary }
+import ./logs { Record, Row, rows_in, write }
 
 // A low or a high is a value and its time.
 pub data PlainFigures {
@@ -37,20 +37,27 @@ pub fn log_at(times: [Int]) -> List<u8> {
   write(times.map(minute => Record { time: minute, temperature: 1, pressure: 2, wind: 3 }))
 }
 
-// Expects `summary` to be the summary of these rows.
+// Expects `summary` to be the summary of the rows of all these readings.
 pub fn check_summary(
   summary: Summary,
-  rows: [Row],
+  parts: [Readings],
   length: PeriodLength,
   shift: Int,
   ranges: Ranges,
 ) {
+  rows = parts.flat_map(rows_in)
+  times_with_strays = parts.flat_map(readings => {
+    Set.of(readings.strays.map(stray => stray.row)).keys().map(row => readings.get(row, :time))
+  })
+
   var spans = rows.filter_map(row => span_of(try row[0], length, shift)).sorted()
   spans.dedup()
   expect summary.periods.map(period => (period.start, period.end)) == spans
   for period in summary.periods {
     own = rows.filter(row => row[0] is some(minute) and period.start <= minute < period.end)
     expect period.rows == own.size
+    expect period.rows_with_strays
+      == times_with_strays.count(at => at is some(minute) and period.start <= minute < period.end)
     expect plain(period.temperature) == figures_for(own, 1, ranges.temperature)
     expect plain(period.pressure) == figures_for(own, 2, ranges.pressure)
     expect plain(period.wind) == figures_for(own, 3, ranges.wind)
@@ -58,6 +65,7 @@ pub fn check_summary(
 
   undated = rows.filter(row => row[0] is none)
   expect summary.rows == rows.size and summary.undated.rows == undated.size
+  expect summary.undated.rows_with_strays == times_with_strays.count(at => at is none)
   expect summary.undated.temperatures == undated.count(row => row[1] is not none)
   expect summary.undated.pressures == undated.count(row => row[2] is not none)
   expect summary.undated.winds == undated.count(row => row[3] is not none)
@@ -148,7 +156,7 @@ fn picked_range(picks: (u8, u8)) -> Range {
 
 // A record to write. Its time is near the start or the end of time, or of a year or a February,
 // and its values are few. So rows share periods, lie across their edges, and tie.
-pub data Jotting { near: u8, minutes: u8, values: (u8, u8, u8), damaged: u8 }
+pub data Jotting { near: u8, minutes: u8, values: (u8, u8, u8), damaged: u8, strays: u8 = 0 }
 
 pub fn jotted_log(jottings: [Jotting]) -> List<u8> {
   edges = [0, 1380, 29_979_300, 30_591_300, 68_459_000, 99_999_744]
@@ -164,6 +172,10 @@ pub fn jotted_log(jottings: [Jotting]) -> List<u8> {
 
     for field, at in [3, 13, 20, 28] {
       if (jotting.damaged >> (2 * field)) % 4 == 3 { line[at] = 'x' }
+    }
+
+    for k, at in [25, 17, 10] {
+      if (jotting.strays >> (2 * k)) % 4 == 3 { line.insert(at, '?') }
     }
 
     line

@@ -1,7 +1,7 @@
 // Summaries of one log.
 
 import weatherlog { Range, Ranges, Undated, parse }
-import ./logs { Mishap, mangled_log, rows_in }
+import ./logs { Mishap, mangled_log }
 import ./summaries {
   Jotting, Length, Picks, PlainFigures, Shift, check_summary, jotted_log, log_at, outline,
   period_length, picked_ranges, plain,
@@ -108,7 +108,7 @@ test "a length or a shift that's out of range is refused, even for an empty log"
 fn check(log: [u8], length: Length, shift: Shift, ranges: Ranges) {
   readings = parse(log)
   summary = readings.summarize(period_length(length), shift, ranges)
-  check_summary(summary, rows_in(readings), period_length(length), shift, ranges)
+  check_summary(summary, [readings], period_length(length), shift, ranges)
 }
 
 test "a summary follows the rules" (
@@ -130,6 +130,7 @@ test "so does that of a period with too many rows to take at once" {
     minutes: u8(200 - n / 50),
     values: (u8(n % 5), u8(n % 7), u8(n / 4096)),
     damaged: if n % 1000 == 999 { 0b1111_1100 } else { 0 },
+    strays: if n % 3 == 0 { 0b11_1111 } else { 0 },
   })
 
   range = each(Range {}, Range { lowest: 0, highest: 1 })
