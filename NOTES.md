@@ -18,6 +18,7 @@ None.
 13. An outlier never enters a low, high, sum or mean, and a reading inside its range is never taken for an outlier.
 14. With no range given, there are no outliers, and every figure is that of all the sound readings.
 15. Just the rows whose time fails to go forward are listed as such.
+16. Every row with stray bytes is counted exactly once as such in a summary, however summaries are combined.
 
 ## Other rules
 - A wind field, sound or damaged, has a usual width of eight where its seventh and eighth bytes are a carriage return and a line feed. Any other carriage return in a field is a wrong byte. So if a wind field has gained other bytes, its line's carriage return counts as one more.

@@ -44,13 +44,14 @@ A record is a line of 32 bytes, with four fields. It ends in a line feed, or in 
 | `:pressure` | `P101325;` | 101325 | 1013.25 hPa |
 | `:wind` | `W00340` and the line end | 340 | 3.40 km/h |
 
-One to six *stray* bytes between two sound fields of a record cost nothing, and the record keeps its row. Each such run is in `readings.strays`, with its row and the offset of its first byte. `readings.damage` has one report for each gap in the columns, and no others.
+One to six *stray* bytes between two sound fields of a record leave no gap, and the record keeps its row. Each such run is in `readings.strays`, with its row and the offset of its first byte. `readings.damage` has one report for each gap in the columns, and no others.
 
 If other bytes are lost or added, the parser gets back in step at the next sound field. That can split a record over two rows. NOTES.md has the finer rules.
 
 ### Limits
 - **A row's readings can be later than its time.** A record that lost bytes keeps its other fields. So if one gap in the log swallows the end of a record and the start of a later one, what's left can look like one record, with the later readings under the earlier time.
 - Such a gap can leave just the bytes that a stray run does, and the parser doesn't try to tell the two apart. That row has all four values, and its report of stray bytes is the only warning.
+- **Stray bytes can change a value.** `T+T-0562,` is read as two stray bytes and -5.62 °C, but it may have been `T+0562,`. There too, the report is the only warning.
 - There's no checksum, since the logger writes none. So the parser can't notice a digit that turned into another digit, or a gap of a whole number of lines' bytes, which can join `T-02` of one record to `07,` of another. Neither is reported.
 - Going on from a cut-off is safe only from a settled result, as below.
 
@@ -98,8 +99,9 @@ undated rows: 1
 - The length is `:minutes(n)` with n from 1 to 1,000,000, or Gregorian `:months` or `:years`. The shift is -1,440 to 1,440 minutes, and 0 by default. Anything else fails with a `PeriodError`.
 - Periods follow local time, which is UTC plus the shift. Those of fixed length are counted from local midnight starting 1 January 1970.
 - `summary.periods` lists just the periods that have a row, each once, earliest first. Each has a `start`, which it includes, an `end`, which it doesn't, and its number of `rows`. Every time in a summary is in minutes since 1970 UTC, so a start can be negative.
-- A row belongs to the period of its own time, wherever it is in the log. Rows with equal times all count, and so do rows with stray bytes. A cut-off record counts nowhere.
+- A row belongs to the period of its own time, wherever it is in the log. Rows with equal times all count. A cut-off record counts nowhere.
 - A row whose time is damaged is in no period. `summary.undated` counts those `rows`, and their sound `temperatures`, `pressures` and `winds`. `summary.rows` counts all the rows.
+- Each period, and `summary.undated`, has a number of `rows_with_strays`. A row with several runs of stray bytes counts once. Its readings still count, but they may not be what the logger measured then (see [Limits](#limits)).
 - `combine` fails with a `CombineError` unless both summaries were asked for with the same length, shift and ranges. The order makes no difference, and they may share periods.
 
 A period's `temperature`, `pressure` and `wind` each have these figures, in the column's own units. Every sound reading is *believable*, unless you give its field a range.
@@ -185,7 +187,7 @@ tmp/summarize times a daily summary of ten million records against their parse. 
 
 The chart draws each day's temperatures, from a made-up log or from the file that you name. `--by` picks `hours`, `days`, `months` or `years`, and `--shift` sets local time, which the labels are in. Lines go earliest first, and end with the mean, how many temperatures it's of, and a bar from the low to the high. The chart says so if a period has rows but no sound temperature, and says how many rows are undated if any are. If some rows' times don't go forward, one line gives how many, and the first of them.
 
-`--lowest` and `--highest` give the believable temperatures, in whole degrees, and either can be given alone. If a period has outliers, its line says how many, after the bar or in place of its figures.
+`--lowest` and `--highest` give the believable temperatures, in whole degrees, and either can be given alone. If a period has outliers, its line says how many, after the bar or in place of its figures. If it has rows with stray bytes, its line ends by saying how many.
 
 ## Speed
 These are for ten million records on a shared 2.1 GHz Xeon. The four-core times depend on how busy its memory is, and the worn log's has ranged from 11 to 19 ms. `parse_plain` takes about 500 ms.
@@ -218,7 +220,7 @@ A summary takes about 195 bytes a period. Making one from shuffled rows needs ab
 ## What's proved
 For any bytes at all, `parse` gives exactly the values and reports that `parse_plain` does, whatever it guessed and however the log was divided. Neither panics or hangs, given enough memory. All that follows holds of both.
 
-*Sound* only means that a field has the right form. Nothing here promises that the logger wrote that value, or that a row's fields all come from one record (see [Limits](#limits)). A summary takes each row as it is, and doesn't say which had stray bytes.
+*Sound* only means that a field has the right form. Nothing here promises that the logger wrote that value, or that a row's fields all come from one record (see [Limits](#limits)). A summary takes each row as it is.
 
 - Apart from its gaps, a column holds the number of every sound field of its kind, in order, and nothing else. That leaves out only a cut-off record, which is less than 32 bytes at the end of the log, not counting a last carriage return.
 - A cut-off costs no sound field of a line that reached its line feed, however short that line is.
@@ -245,6 +247,7 @@ These hold for whatever a parser returned, and summary_promises.stet states them
 - Neither panics, overflows or hangs, given enough memory.
 - Each period starts and ends where the length and shift say, by the Gregorian calendar. The periods go earliest first and don't overlap, none is empty, and every row with a sound time is in one.
 - A period's number of rows, counts, gaps, outliers, sums, lows and highs come from just the rows with a time in it. The undated counts come from just the rows whose time is damaged. So each reading in the columns counts exactly once, and no damaged field enters a sum, low, high or mean.
+- Each row that has a report of stray bytes counts once in `rows_with_strays`, for its period or as undated, and no other row does.
 - A field's outliers are just its sound readings outside its range, and its other figures are those of the period's rows without them. So its count, gaps and outliers add up to the rows, and its low, high and mean are inside the range.
 - With no range, a field has no outliers, and its figures are those of all its sound readings.
 - A low or a high is a believable reading of that period, with the earliest time on a tie. A mean is the sum over the count, rounded to the nearest integer with halves away from zero. Each is none just when there's no believable reading.

@@ -47,6 +47,7 @@ fn parse_with(log: [u8], sizes: Sizes) -> Readings {
       end = sections[sections.size - 1].rows_end
       cut_off_at: Size? = if end < log.size { end } else { none }
       (damage, strays) = (list_damage(sections, log), list_strays(sections, log))
+      proof strays_are_true(log, total_rows(log))
       return Readings { cells, rows, damage, strays, cut_off_at }
     }
 

@@ -9,6 +9,7 @@ pub fn parse_plain(log: [u8]) -> Readings {
   claim is_reading_of(result, log) and has_blank_margin(result)
   claim keeps_promises(result, log) by { reading_keeps_promises(result, log) }
 
+  proof strays_are_true(log, total_rows(log))
   draft_plainly(log).finish()
 }
 
@@ -40,6 +41,7 @@ fn Draft.with_room_for(log_size: Size) -> Draft {
 fn Draft.row_count(self) -> Size { @columns[0].size }
 
 fn Draft.finish(take self) -> Readings {
+  proved require every stray in @strays { stray.row < @row_count() }
   claim result.row_count() == @row_count()
   claim result.damage == @damage and result.strays == @strays and result.cut_off_at == @cut_off_at
   claim if every field: Field { @columns[Int(field)].size == @row_count() } {

@@ -31,6 +31,7 @@ pub type Readings {
   // the last row's end is a guess, so this can be a few bytes out, or none.
   pub readonly cut_off_at: Size? = none,
 } where 4 * rows <= cells.size
+  claim every stray in @strays { stray.row < @rows }
 
 pub Readings is Equal
 

@@ -40,9 +40,7 @@ pub type Summary {
 
   // If two summaries' rows can be counted together, then so can all else in them.
   claim are_countable(@periods, @rows)
-  claim max(@undated.temperatures, max(@undated.pressures, @undated.winds))
-    <= @undated.rows
-    <= @rows
+  claim is_countable(@undated, @rows)
 
 pub Summary is Equal
 
@@ -76,6 +74,8 @@ pub fn Readings.summarize(
     group_has_its_rows(group, stretches, found, rows_of(self), calendar)
   }
 
+  has_strays = @mark_strays()
+
   // `parallel.map` would hold the periods twice over, since Figures has a claim.
   var periods = List.filled(groups.size, Period { start: 0, end: 0 })
   periods.parallel_each((k, edit period) => {
@@ -83,11 +83,28 @@ pub fn Readings.summarize(
       is_period_numbered(periods[done], groups[done][0].period, rows_of(self), calendar, ranges)
     }
 
-    period = @summarize_period(groups[k], calendar, ranges)
+    period = @summarize_period(groups[k], has_strays, calendar, ranges)
   })
 
   proof groups_make_periods(periods, groups, stretches, found, self, calendar, ranges)
-  Summary { calendar, ranges, rows: @rows, periods, undated: @count_undated() }
+  Summary { calendar, ranges, rows: @rows, periods, undated: @count_undated(has_strays) }
+}
+
+// Returns whether each row has stray bytes.
+fn Readings.mark_strays(self) -> List<Bool> {
+  claim marks_strays(result, rows_of(self))
+  claim never panics
+
+  var has_strays = List.filled(@rows, false)
+  for _done, stray in @strays {
+    invariant has_strays.size == @rows and every row in 0..@rows {
+      has_strays[row] == any earlier in @strays[.._done] { earlier.row == row }
+    }
+
+    has_strays[stray.row] = true
+  }
+
+  has_strays
 }
 
 // The rows in `from..to`, which are all in one period. A log in time order has few stretches, so
@@ -131,11 +148,12 @@ fn Readings.find_stretches(self, calendar: Calendar) -> List<Stretch> {
 fn Readings.summarize_period(
   self,
   stretches: [Stretch],
+  has_strays: [Bool],
   calendar: Calendar,
   ranges: Ranges,
 ) -> Period {
   spec rows = rows_of(self)
-  proved require is_group_of(stretches, rows, calendar)
+  proved require is_group_of(stretches, rows, calendar) and marks_strays(has_strays, rows)
   claim is_period_numbered(result, stretches[0].period, rows, calendar, ranges)
   claim never panics
 
@@ -151,6 +169,7 @@ fn Readings.summarize_period(
       start,
       end,
       rows: stretch.to - stretch.from,
+      rows_with_strays: has_strays[stretch.from..stretch.to].count(is_marked => is_marked),
       temperature: @figures_in(stretch, :temperature, ranges.temperature),
       pressure: @figures_in(stretch, :pressure, ranges.pressure),
       wind: @figures_in(stretch, :wind, ranges.wind),
@@ -205,15 +224,17 @@ fn Period.plus(self, other: Period) -> Period {
     start: @start,
     end: @end,
     rows: @rows + other.rows,
+    rows_with_strays: @rows_with_strays + other.rows_with_strays,
     temperature: @temperature.plus(other.temperature),
     pressure: @pressure.plus(other.pressure),
     wind: @wind.plus(other.wind),
   }
 }
 
-fn Readings.count_undated(self) -> Undated {
+fn Readings.count_undated(self, has_strays: [Bool]) -> Undated {
+  proved require marks_strays(has_strays, rows_of(self))
   claim counts_undated(result, rows_of(self))
-  claim max(result.temperatures, max(result.pressures, result.winds)) <= result.rows <= @rows
+  claim is_countable(result, @rows)
   claim never panics
 
   var undated = Undated {}
@@ -222,6 +243,7 @@ fn Readings.count_undated(self) -> Undated {
 
     if time != missing { continue }
     undated.rows += 1
+    undated.rows_with_strays += Int(has_strays[row])
     undated.temperatures += Int(@column(:temperature)[row] != missing)
     undated.pressures += Int(@column(:pressure)[row] != missing)
     undated.winds += Int(@column(:wind)[row] != missing)

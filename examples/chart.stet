@@ -80,20 +80,16 @@ fn draw(summary: Summary, options: Options) {
   most = summary.periods.map(period => period.temperature.count).max() else return
   for period in summary.periods {
     figures = period.temperature
-    outliers = figures.outliers.with_noun("outlier", "outliers")
+    notes = notes_on(period)
     (some(low), some(high), some(mean), some(edge)) = (
       figures.low,
       figures.high,
       figures.mean(),
       coldest,
     ) else {
-      reason = if figures.outliers > 0 {
-        "no believable temperature, {outliers}"
-      } else {
-        "no sound temperature"
-      }
-
-      Console.print("{label(period, options)} {reason}")
+      kind = if figures.outliers > 0 { "believable" } else { "sound" }
+      note = if notes.is_empty() { "" } else { ", {notes}" }
+      Console.print("{label(period, options)} no {kind} temperature{note}")
       continue
     }
 
@@ -105,9 +101,21 @@ fn draw(summary: Summary, options: Options) {
     bar = " ".repeat(left) + "█".repeat(right - left + 1)
 
     // This comes last, so that the bars stay lined up.
-    note = if figures.outliers > 0 { "  {outliers}" } else { "" }
+    note = if notes.is_empty() { "" } else { "  {notes}" }
     Console.print("{label(period, options)} {range}, mean {degrees(mean)} of {count}  {bar}{note}")
   }
+}
+
+// Says how many outliers a period has, and how many rows with stray bytes, if it has any.
+fn notes_on(period: Period) -> Text {
+  (outliers, strays) = (period.temperature.outliers, period.rows_with_strays)
+  var notes = List<Text>()
+  if outliers > 0 { notes.push(outliers.with_noun("outlier", "outliers")) }
+  if strays > 0 {
+    notes.push("{strays.with_noun("row", "rows")} with stray bytes")
+  }
+
+  notes.join(", ")
 }
 
 // Returns when a period starts, in local time.

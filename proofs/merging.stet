@@ -12,6 +12,11 @@ spec fn are_countable(periods: [Period], rows: Int) -> Bool {
   every period in periods { has_whole_rows(period) and period.rows <= rows }
 }
 
+spec fn is_countable(undated: Undated, rows: Int) -> Bool {
+  undated.rows_with_strays <= undated.rows <= rows
+    and max(undated.temperatures, max(undated.pressures, undated.winds)) <= undated.rows
+}
+
 spec fn has_start(periods: [Period], start: Int) -> Bool {
   any period in periods { period.start == start }
 }

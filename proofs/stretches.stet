@@ -15,6 +15,10 @@ spec fn stretch_rows(stretches: [Stretch], rows: [Row]) -> [Row] {
   stretches.flat_map(stretch => own_rows(stretch, rows))
 }
 
+spec fn marks_strays(has_strays: [Bool], rows: [Row]) -> Bool {
+  has_strays.size == rows.size and every k in 0..rows.size { has_strays[k] == rows[k].has_strays }
+}
+
 spec fn numbered(stretches: [Stretch], number: Int) -> [Stretch] {
   stretches.filter(stretch => stretch.period == number)
 }
@@ -165,6 +169,7 @@ spec fn is_sum_of_periods(both: Period, a: Period, b: Period) -> Bool {
   both.start == a.start
     and both.end == a.end
     and both.rows == a.rows + b.rows
+    and both.rows_with_strays == a.rows_with_strays + b.rows_with_strays
     and is_sum_of_figures(both.temperature, a.temperature, b.temperature)
     and is_sum_of_figures(both.pressure, a.pressure, b.pressure)
     and is_sum_of_figures(both.wind, a.wind, b.wind)
@@ -188,9 +193,12 @@ proof fn periods_join(
   figures_join(both.wind, a.wind, b.wind, front, back, :wind, ranges.wind)
 }
 
-// Each of the period's rows is a believable reading, a gap or an outlier in each column.
+// Each of the period's rows is a believable reading, a gap or an outlier in each column, and counts
+// at most once as having stray bytes.
 spec fn has_whole_rows(period: Period) -> Bool {
-  period.temperature.count + period.temperature.gaps + period.temperature.outliers == period.rows
+  period.rows_with_strays <= period.rows
+    and period.temperature.count + period.temperature.gaps + period.temperature.outliers
+      == period.rows
     and period.pressure.count + period.pressure.gaps + period.pressure.outliers == period.rows
     and period.wind.count + period.wind.gaps + period.wind.outliers == period.rows
 }
