@@ -146,19 +146,32 @@ mean 213 of 2, outliers: 1
 Keep a summary of just the settled rows. Show it combined with the rest, but keep that only once the rest is settled too, since until then those rows will be read again. If you use ranges, give the same ones every time, including for the first, empty summary.
 
 ```stet
-import home/weatherlog
+import home/weatherlog { Summary }
+
+type Follower {
+  settled: Summary,  // of the rows that won't be read again
+  from: Size = 0,    // where the rest begin
+}
+
+fn Follower.new() -> Follower { Follower { settled: weatherlog.parse("").summarize(:months) } }
+
+// Returns the summary to show, given all that the file holds now.
+fn Follower.look(edit self, log: [u8]) -> Summary {
+  readings = weatherlog.parse(log[@from..])
+  latest = @settled.combine(readings.summarize(:months))
+  if readings.is_settled() {
+    @settled = latest
+    @from += readings.cut_off_at else log.size - @from
+  }
+
+  latest
+}
 
 fn main() {
   log = "@29980800 T-0215,P101325;W00340\n@29980801 T+0003,P101324;W-----\n@29980802 T+0004,P101324;W01200\n"
-  var settled = weatherlog.parse("").summarize(:months), from = 0
-  for size in [40, 64, 96] {  // The log has this many bytes at each look.
-    readings = weatherlog.parse(log.bytes[from..size])
-    latest = settled.combine(readings.summarize(:months))
-    Console.print("rows: {latest.rows}")
-    if readings.is_settled() {
-      settled = latest
-      from += readings.cut_off_at else size - from
-    }
+  var follower = Follower()
+  for file in [log[..40], log[..64], log[..96]] {
+    Console.print("rows: {follower.look(file).rows}")
   }
 }
 ```
