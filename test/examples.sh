@@ -26,6 +26,30 @@ for number in 1 2 3 4; do
   readme_block text $number | diff - "$folder/printed"
 done
 
+# The last of those follows a file, and users copy it.
+cat > src/main.tests << 'END'
+const a = "@29980800 T-0215,P101325;W00340\n"
+const b = "@29980801 T+0500,P101324;W01200\n"
+const c = "@30240000 T+3177,P098761;W01289\n"
+const unsettled = "@29980800 T-0215,P101325;W-----\n"
+
+fn rows_shown(files: [Text]) -> List<Size> {
+  var follower = Follower()
+  files.map(file => follower.look(file).rows)
+}
+
+test rows_shown {
+  [a, b + c, a, a + b] => [1, 3, 4, 5]
+  [unsettled, b]       => [1, 2]
+  [a[..20], a]         => [0, 1]
+  [a + b, a]           => [2, 3]
+  [a + b[..20], a]     => [1, 2]
+  [a, "", a]           => [1, 1, 2]
+  [a, a, a]            => [1, 1, 1]
+}
+END
+stet test src/main.stet
+
 cd "$package"
 stet build examples/gaps.stet --dev --quiet -o "$folder/gaps"
 "$folder/gaps" > "$folder/printed"
