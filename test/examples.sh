@@ -47,6 +47,32 @@ test rows_shown {
   [a, "", a]           => [1, 1, 2]
   [a, a, a]            => [1, 1, 1]
 }
+
+test "a file is new if any of its first 32 bytes changes, even one that came after the first look" {
+  at = each(0..=32)
+  changed = (a + b)[..at] + "?" + (a + b)[at + 1..]
+  expect rows_shown([a[..20], a + b, changed]) == [0, 2, if at < 32 { 4 } else { 2 }]
+}
+
+// Scraps of records, and how many of their bytes have been written at each look.
+data File { scraps: List<(u8, u8)>, growth: List<u8> }
+
+test "each look shows all that each file had at its last look" (files: List<File>) {
+  var follower = Follower(), earlier = weatherlog.parse("").summarize(:months)
+  for number, file in files {
+    // Each file begins with a time of its own, so it can be told from the one before.
+    rest = file.scraps.flat_map(((from, count)) => copy (b + c).bytes[from % 64..].first_items(count))
+    log = concat(["@{number.zero_pad(8)}", a[9..], rest])
+    var size = 9, shown = earlier
+    for step in file.growth {
+      size = min(size + step, log.size)
+      shown = follower.look(log[..size])
+      expect shown == earlier.combine(weatherlog.parse(log[..size]).summarize(:months))
+    }
+
+    earlier = shown
+  }
+}
 END
 stet test src/main.stet
 
