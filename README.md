@@ -68,6 +68,8 @@ Parse from where you got to, and ask `readings.is_settled()`.
 
 While a sensor is dead, every row is damaged. So each look then reads that whole stretch again.
 
+If the file is replaced, start again from its first byte. [The example below](#keeping-a-growing-logs-summary-up-to-date) shows how to tell.
+
 ## Summaries
 `readings.summarize(length, shift)` gives the lows, highs and means of each period, and `a.combine(b)` joins two summaries without their logs.
 
@@ -145,32 +147,47 @@ mean 213 of 2, outliers: 1
 ### Keeping a growing log's summary up to date
 Keep a summary of just the settled rows. Show it combined with the rest, but keep that only once the rest is settled too, since until then those rows will be read again. If you use ranges, give the same ones every time, including for the first, empty summary.
 
+The file may be replaced. Take it as new if it's shorter than at the last look, or if any of the first 32 bytes that it had then has changed. Then keep all that you last showed, settled or not, and read the new file from its start.
+
 ```stet
 import home/weatherlog { Summary }
 
 type Follower {
   settled: Summary,  // of the rows that won't be read again
   from: Size = 0,    // where the rest begin
+
+  // What the last look showed, and the file's size and first bytes then.
+  shown: Summary,
+  size: Size = 0,
+  head: List<u8> = [],
 }
 
-fn Follower.new() -> Follower { Follower { settled: weatherlog.parse("").summarize(:months) } }
+fn Follower.new() -> Follower {
+  empty = weatherlog.parse("").summarize(:months)
+  Follower { settled: empty, shown: empty }
+}
 
 // Returns the summary to show, given all that the file holds now.
 fn Follower.look(edit self, log: [u8]) -> Summary {
+  is_new_file = log.size < @size or not log.starts_with(@head)
+  if is_new_file { (@settled, @from) = (@shown, 0) }
+  (@size, @head) = (log.size, log.first_items(32))
+
   readings = weatherlog.parse(log[@from..])
-  latest = @settled.combine(readings.summarize(:months))
+  @shown = @settled.combine(readings.summarize(:months))
   if readings.is_settled() {
-    @settled = latest
+    @settled = @shown
     @from += readings.cut_off_at else log.size - @from
   }
 
-  latest
+  @shown
 }
 
 fn main() {
   log = "@29980800 T-0215,P101325;W00340\n@29980801 T+0003,P101324;W-----\n@29980802 T+0004,P101324;W01200\n"
+  new_log = "@29980803 T+0005,P101324;W01200\n"
   var follower = Follower()
-  for file in [log[..40], log[..64], log[..96]] {
+  for file in [log[..40], log[..64], log[..96], new_log[..32]] {
     Console.print("rows: {follower.look(file).rows}")
   }
 }
@@ -179,7 +196,11 @@ fn main() {
 rows: 1
 rows: 2
 rows: 3
+rows: 4
 ```
+
+- A change further in than the first 32 bytes isn't noticed, unless the file is shorter.
+- Rows that a new file repeats count twice.
 
 ### Limits of summaries
 - There's no daylight saving. One shift holds all year round.
@@ -280,7 +301,7 @@ These hold for whatever a parser returned, and summary_promises.stet states them
 - That `summarize` uses no shift and no ranges if you leave them out.
 - Which error a refusal gives, and which field a `RangeError` names.
 - Each field's `decimal_places` and `unit`.
-- That this page's way to keep a growing log's summary gives what one summary of the whole log does.
+- That this page's way to keep a growing log's summary gives what one summary of the whole log does, and keeps what it showed of a file that's been replaced.
 - The made-up logs, the chart and this page's examples.
 - That another project can prove the promises. slow/importer.sh tries that, and has to be run by hand after a change to a proof.
 
