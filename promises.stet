@@ -17,7 +17,9 @@ pub spec fn keeps_promises(readings: Readings, log: [u8]) -> Bool {
     and are_in_order(readings.damage)
 
   // So is each run of stray bytes.
-  has_true_strays = reports_just_strays(readings, log) and has_strays_in_their_rows(readings, log)
+  has_true_strays = reports_just_strays(readings, log)
+    and has_strays_in_their_rows(readings, log)
+    and makes_no_row_of_strays(readings, log)
 
   // If it's only been garbled and cut off, every complete record has its own row.
   is_in_place = has_rows_in_place(readings, log)
@@ -37,6 +39,7 @@ proof fn reading_keeps_promises(readings: Readings, log: [u8]) {
   reports_are_true(log, total_rows(log))
   reports_are_in_order(log, total_rows(log))
   reading_reports_just_strays(readings, log)
+  reading_makes_no_row_of_strays(readings, log)
   if is_in_step(log) { reading_is_in_place(readings, log) }
 }
 
@@ -177,6 +180,32 @@ pub spec fn is_row_of(readings: Readings, row: Int, log: [u8], record: Starts) -
 
 pub spec fn reports_between(readings: Readings, row: Int, from: Int, to: Int) -> Bool {
   from == to or readings.strays.has(stray_report(row, from))
+}
+
+// At the log's start and after each whole record, a few bytes that don't begin with @ make no row.
+pub spec fn makes_no_row_of_strays(readings: Readings, log: [u8]) -> Bool {
+  opaque
+  passes_strays_at(readings, 0, log, 0) and every record: Starts {
+    if is_whole_record(log, record) {
+      end = record.wind + usual_width(log, record.wind, :wind)
+      any row in 0..readings.row_count() {
+        is_row_of(readings, row, log, record) and passes_strays_at(readings, row + 1, log, end)
+      }
+    }
+  }
+}
+
+// The record for `row` should begin at `due`. If a whole one begins one to six bytes later, it has
+// that very row, with a report of those bytes. If the log ends that soon, they're its cut-off.
+pub spec fn passes_strays_at(readings: Readings, row: Int, log: [u8], due: Int) -> Bool {
+  is_reported = every record: Starts {
+    if is_whole_record(log, record) and due < record.time <= due + 6 {
+      is_row_of(readings, row, log, record) and readings.strays.has(stray_report(row, due))
+    }
+  }
+
+  is_cut_off = readings.row_count() == row and readings.cut_off_at == due
+  log.get(due) == '@' or (is_reported and if due < log.size <= due + 6 { is_cut_off })
 }
 
 // Where a line begins, if the log has lost or gained no bytes. Each has 32, or 33 with a CRLF.

@@ -15,6 +15,7 @@ fn load(log: [u8]) -> Readings {
   claim weatherlog.are_in_order(result.damage)
   claim weatherlog.reports_just_strays(result, log)
     and weatherlog.has_strays_in_their_rows(result, log)
+    and weatherlog.makes_no_row_of_strays(result, log)
   claim if result.cut_off_at is some(end) { weatherlog.counted_size(log) - 32 < end < log.size }
   claim if weatherlog.is_in_step(log) {
     weatherlog.has_rows_in_place(result, log) and weatherlog.has_reports_in_place(result, log)

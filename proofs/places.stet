@@ -187,6 +187,11 @@ proof fn record_has_its_row(readings: Readings, log: [u8], record: Starts) {
   unfold row_strays(log, row)
 }
 
+proof fn reading_makes_no_row_of_strays(readings: Readings, log: [u8]) {
+  require is_reading_of(readings, log), log.size <= 1 << 48
+  claim makes_no_row_of_strays(readings, log)
+}
+
 // Whatever came before it, a sound time begins a row, unless its record is cut off.
 proof fn sound_time_begins_row(log: [u8], at: Int) {
   require is_sound(log, at, :time), makes_row(log, at)

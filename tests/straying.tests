@@ -1,4 +1,4 @@
-// Logs with stray bytes between the fields of a record.
+// Logs with stray bytes between their fields.
 
 import weatherlog { Damage, Stray }
 import ./logs { Mishap, Record, Row, mangled_log, parse_both, rows_for, rows_in, write }
@@ -79,6 +79,29 @@ test "whatever has happened to the log before them" (mishaps: List<Mishap>, cut:
   row = readings.row_count() - 1
   expect readings.strays.filter(stray => stray.row == row)
     == strays.map(stray => Stray { ..stray, row })
+}
+
+// A run that's between records can't begin with @.
+fn run_between(drawn: [u8]) -> List<u8> {
+  run = stray_run(drawn)
+  if run.first() == '@' { [] } else { run }
+}
+
+test "up to six bytes between records, or at either end, make no row" (
+  lines: List<(List<u8>, Line)>,
+  last: List<u8>,
+) {
+  var log = List<u8>(), strays = List<Stray>()
+  for row, (before, line) in lines {
+    if not run_between(before).is_empty() { strays.push(Stray { row, offset: log.size }) }
+    log.extend(run_between(before))
+    strays.append(add_line(edit log, line, row))
+  }
+
+  readings = parse_both(log + run_between(last))
+  expect rows_in(readings) == rows_for(lines.map(((_, line)) => line.record))
+  expect readings.strays == strays and readings.damage.is_empty()
+  expect readings.cut_off_at == if run_between(last).is_empty() { none } else { log.size }
 }
 
 test "a gap across records can pass for stray bytes, and put later readings under an earlier time" {
