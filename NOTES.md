@@ -19,16 +19,18 @@ None.
 14. With no range given, there are no outliers, and every figure is that of all the sound readings.
 15. Just the rows whose time fails to go forward are listed as such.
 16. Every row with stray bytes is counted exactly once as such in a summary, however summaries are combined.
+17. Up to six bytes between sound records, not beginning with `@`, never make a row or go unreported.
 
 ## Other rules
 - A wind field, sound or damaged, has a usual width of eight where its seventh and eighth bytes are a carriage return and a line feed. Any other carriage return in a field is a wrong byte. So if a wind field has gained other bytes, its line's carriage return counts as one more.
 - A damaged field ends where the next sound field begins, if that's at most six bytes past its usual end. Failing that, it ends with the log, if the log ends in a line feed no further on than that. Otherwise it has its usual width, or as much of that as the log has.
 - A field that's absent, as in a record torn by a power cut, is reported at the offset where it should have begun. That's the log's size if the log ends before it.
-- Where a temperature, pressure or wind field should begin, and a sound one of that same kind begins one to six bytes later, the bytes between are stray, whatever they are. Bytes beside a damaged field are part of that field.
-- Longer runs between two fields, bytes before a time, and more than six added inside a field count as further damaged fields. So they can split a record over two rows, or make rows with no values, as a blank line does. No sound field is lost by that.
-- A log is cut off if fewer than 32 bytes follow its last record, with no line feed at their end or after their first six. None of those bytes are read or reported. A carriage return that's the log's last byte doesn't count toward the 32, even if it's a garbled line feed.
+- Where a temperature, pressure or wind field should begin, and a sound one of that same kind begins one to six bytes later, the bytes between are stray, whatever they are. So are those before a sound time, where a record should begin, unless they begin with `@`. Bytes beside a damaged field are part of that field.
+- Longer runs between two fields or records, and more than six bytes added inside a field, count as further damaged fields. So they can split a record over two rows, or make rows with no values, as seven blank lines do. No sound field is lost by that.
+- If a gap leaves just the last one to six bytes of a record, between two sound ones, those are stray too. The lost record then has no row.
+- A log is cut off if fewer than 32 bytes follow its last record, with no line feed after their first six. If they begin with `@` and end in a line feed, they make a row however few they are. None of a cut-off's bytes are read or reported. A carriage return that's the log's last byte doesn't count toward the 32, even if it's a garbled line feed.
 - So a torn record, which has no line feed, is part of the cut-off if it begins fewer than 32 bytes from the log's end.
-- Stray bytes count toward the 32 too, so a cut-off record that has some can make a row, which isn't settled.
+- Stray bytes count toward the 32 too, even those before a time, so a cut-off record that has some can make a row, which isn't settled.
 - If the last row's last field is damaged, it can take in the first bytes of a cut-off record, or leave some of its own. `cut_off_at` is then a few bytes out, or none.
 - `T-0000,` is 0. Parsing never refuses a well-formed value for being unlikely weather.
 - Combining is refused even for two shifts that give the same periods, as 0 and 60 do for hours.

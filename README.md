@@ -46,6 +46,8 @@ A record is a line of 32 bytes, with four fields. It ends in a line feed, or in 
 
 One to six *stray* bytes between two sound fields of a record leave no gap, and the record keeps its row. Each such run is in `readings.strays`, with its row and the offset of its first byte. `readings.damage` has one report for each gap in the columns, and no others.
 
+One to six bytes between two sound records, or before the first, are stray too, as a blank line or a byte order mark is. They're reported with the row that follows. If that few follow the last record, or are the whole log, they make no row and are given as a cut-off, even if they end in a line feed. Neither applies to bytes that begin with `@`, which are a torn record.
+
 If other bytes are lost or added, the parser gets back in step at the next sound field. That can split a record over two rows. NOTES.md has the finer rules.
 
 ### Limits
@@ -64,7 +66,7 @@ If other bytes are lost or added, the parser gets back in step at the next sound
 ## Following a growing log
 Parse from where you got to, and ask `readings.is_settled()`.
 - If it's true, those rows are final. Next time, go on from `cut_off_at`, or from the end if that's none. Rows and offsets count from the start of the bytes that you passed.
-- If it's false, the last row is damaged, and where it ends can depend on bytes that are yet to come. Next time, parse from the same place, and replace these rows. Going on regardless could lose a sound field, or add an empty row.
+- If it's false, the last row is damaged, and where it ends can depend on bytes that are yet to come. Next time, parse from the same place, and replace these rows. Going on regardless could lose a sound field, or add an empty row or a report of stray bytes.
 
 While a sensor is dead, every row is damaged. So each look then reads that whole stretch again.
 
@@ -232,6 +234,7 @@ These are for ten million records on a shared 2.1 GHz Xeon. The four-core times 
 | One record in a hundred torn | `torn` | 30 ms | 105 ms |
 | An unsteady clock, and tears that hide each other | `uneven` | 32 ms | 115 ms |
 | A stray byte in one record in ten | `strays` | 72 ms | 225 ms |
+| A blank line after one record in ten | `blank` | 75 ms | 235 ms |
 | CRLF line ends, which are read a record at a time | `crlf` | 130 ms | 470 ms |
 | Pure noise | `noise` | 1100 ms | 1250 ms |
 
@@ -259,7 +262,8 @@ For any bytes at all, `parse` gives exactly the values and reports that `parse_p
 - Apart from its gaps, a column holds the number of every sound field of its kind, in order, and nothing else. That leaves out only a cut-off record, which is less than 32 bytes at the end of the log, not counting a last carriage return.
 - A cut-off costs no sound field of a line that reached its line feed, however short that line is.
 - A whole sound record has its four values in one row, with either line end, whatever was lost or added before it. That holds with up to six stray bytes between any two of its fields, and then that row has a report for each run.
-- One to six bytes are reported as stray just when they lie between a sound field and a sound one that comes next in a record, and aren't in a cut-off record. So bytes before a time never are. Each run is reported once, in order, with its first byte and its row.
+- One to six bytes that don't begin with `@` make no row between two whole sound records, or before the first, and the row that follows has their report. After the last such record, or as the whole log, they're the cut-off.
+- One to six bytes are reported as stray just when they lie between a sound field and a sound one of the next kind, and aren't in the cut-off. Before a time, they have to follow a sound wind or be at the log's start, and not begin with `@`. Each run is reported once, in order, with its first byte and its row.
 - The columns are equally long. Each gap has one report, with its row and field, and nothing else is reported as damage.
 - Such a report's offset is the first wrong byte from where the parser takes its field to begin, or the log's size if the log ends first. Reports go by row and then by field, and their offsets never go back.
 - A result is settled unless its last row has a gap. Whatever is then added to the log, going on from a settled result gives the same rows, reports and cut-off as one parse of the whole log.

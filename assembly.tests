@@ -27,6 +27,15 @@ test "a section can begin at any distance from a tear, from noise and from a cut
   }
 }
 
+test "and from bytes between records" {
+  between = each("\n", "??????", "???????", "@", "?@")
+  log = concat([between, write(some_records(6)).replace("\n", "\n{between}")])
+  expected = parse_plain(log)
+  for section in 1..=log.size {
+    expect parse_with(log, Sizes { section, leap: 2 }) == expected
+  }
+}
+
 test "wrong guesses are noticed even if they add up to the right total" {
   var log = write(uneven_records(100))
   for row in reverse 70..78 {
@@ -37,7 +46,7 @@ test "wrong guesses are noticed even if they add up to the right total" {
   log.remove_range(20 * 32 + 12, 21 * 32)
 
   sizes = Sizes { section: 50 * 32, leap: 16 }
-  expect survey(log, sizes).map(section => section.room) == [50, 50]
+  expect survey(log, sizes).map(section => section.room) == [51, 49]
   expect parse_with(log, sizes) == parse_plain(log) and parse_plain(log).row_count() == 100
 }
 

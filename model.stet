@@ -72,23 +72,32 @@ spec fn field_end(log: [u8], start: Int, field: Field) -> Int {
   if log.size <= usual_end + 6 and log.last() == '\n' { log.size } else { min(usual_end, log.size) }
 }
 
+// Bytes where a record should begin are a torn one if they begin with @, so they aren't stray.
+spec fn may_be_stray(log: [u8], due: Int, field: Field) -> Bool {
+  field != :time or byte_at(log, due) != '@'
+}
+
 // Where a field begins that should begin at `due`. Any bytes between the two are stray.
 spec fn past_strays(log: [u8], due: Int, field: Field) -> Int {
   opaque
 
   claim result == due
-    or (field != :time and due < result <= due + 6 and is_sound(log, result, field))
+    or (may_be_stray(log, due, field) and due < result <= due + 6 and is_sound(log, result, field))
   claim every at in due..due + 7 {
-    if field != :time and is_sound(log, at, field) { result == at }
+    if may_be_stray(log, due, field) and is_sound(log, at, field) { result == at }
   }
 
   next = next_sound(log, due, due + 7)
-  if field != :time and next <= due + 6 and is_sound(log, next, field) { next } else { due }
+  if may_be_stray(log, due, field) and next <= due + 6 and is_sound(log, next, field) {
+    next
+  } else {
+    due
+  }
 }
 
 // Where a field of the record at `start` should begin, which is where the one before it ends.
 spec fn field_due(log: [u8], start: Int, field: Field) -> Int {
-  temperature = field_end(log, start, :time)
+  temperature = field_end(log, past_strays(log, start, :time), :time)
   pressure = field_end(log, past_strays(log, temperature, :temperature), :temperature)
   match field {
     :time => start
@@ -113,7 +122,7 @@ spec fn record_end(log: [u8], start: Int) -> Int {
 spec fn makes_row(log: [u8], start: Int) -> Bool {
   start < log.size
     and (start + 32 <= counted_size(log)
-      or log.last() == '\n'
+      or (byte_at(log, start) == '@' and log.last() == '\n')
       or has_line_feed_from(log, start + 6))
 }
 
@@ -203,7 +212,8 @@ spec fn row_strays(log: [u8], row: Int) -> [Stray] {
   opaque
 
   start = row_start(log, row)
-  field_strays(log, field_due(log, start, :temperature), row, :temperature)
+  field_strays(log, start, row, :time)
+    + field_strays(log, field_due(log, start, :temperature), row, :temperature)
     + field_strays(log, field_due(log, start, :pressure), row, :pressure)
     + field_strays(log, field_due(log, start, :wind), row, :wind)
 }

@@ -150,7 +150,7 @@ inline fn Draft.add_field(edit self, log: [u8], due: Size, row: Size, field: Fie
     }
     :wrong_at(offset) => {
       end = end_of_damage(log, due, field)
-      if can_be_stray(end - due, field) and read_field(log, end, field) is :number(value) {
+      if can_be_stray(log[due..end], field) and read_field(log, end, field) is :number(value) {
         @columns[Int(field)].push(value)
         @strays.push(Stray { row, offset: due })
         return usual_end_of(log, end, field)
@@ -163,8 +163,13 @@ inline fn Draft.add_field(edit self, log: [u8], due: Size, row: Size, field: Fie
   }
 }
 
-// Whether this many bytes are stray, and not a damaged field, if a sound `field` follows them.
-fn can_be_stray(count: Int, field: Field) -> Bool { field != :time and count <= max_added_bytes }
+// Whether these bytes are stray, and not a damaged field, if a sound `field` follows them.
+fn can_be_stray(bytes: [u8], field: Field) -> Bool {
+  bytes.size <= max_added_bytes and not (field == :time and begins_as_record(bytes))
+}
+
+// However few such bytes there are, they're a torn record.
+fn begins_as_record(bytes: [u8]) -> Bool { bytes.first() == '@' }
 
 // The most bytes that a damaged field can have gained, or that can be stray before a sound one.
 // It's less than the narrowest field, or two neighbors that were garbled in place would look like
@@ -204,10 +209,13 @@ inline fn has_record_size(log: [u8], start: Size) -> Bool {
 fn ends_its_line(log: [u8]) -> Bool { log.last() == '\n' }
 
 // A short record that reached its line feed has lost bytes, but wasn't cut off, even if the next
-// one was. A line feed in its first few bytes may be left over from a field that gained some,
-// and no sound field fits before it. So that only counts if it ends the log.
+// one was. A line feed in its first few bytes may be stray, or left over from a field that gained
+// some, and no sound field fits before it. So that only counts if it ends the log in a torn record.
 fn has_own_line_feed(log: [u8], start: Size) -> Bool {
-  ends_its_line(log) or log[min(start + max_added_bytes, log.size)..].has('\n')
+  require start <= log.size
+
+  is_torn = begins_as_record(log[start..])
+  (is_torn and ends_its_line(log)) or log[min(start + max_added_bytes, log.size)..].has('\n')
 }
 
 fn begins_sound_field(log: [u8], at: Size) -> Bool {

@@ -105,33 +105,51 @@ pub spec fn has_strays_after(log: [u8], at: Int, field: Field, next: Field) -> B
   is_sound(log, at, field) and any later in end + 1..end + 7 { is_sound(log, later, next) }
 }
 
+// One to six bytes that don't begin with @ come before a sound time.
+pub spec fn has_strays_before_time(log: [u8], at: Int) -> Bool {
+  log.get(at) != '@' and any later in at + 1..at + 7 { is_sound(log, later, :time) }
+}
+
 // Where the stray bytes after a sound field at `at` begin, if there are any.
 pub spec fn stray_run_after(log: [u8], at: Int) -> [Int] {
   if has_strays_after(log, at, :time, :temperature) { return [at + 10] }
   if has_strays_after(log, at, :temperature, :pressure) { return [at + 7] }
-  if has_strays_after(log, at, :pressure, :wind) { [at + 8] } else { [] }
+  if has_strays_after(log, at, :pressure, :wind) { return [at + 8] }
+  line_end = at + usual_width(log, at, :wind)
+  if is_sound(log, at, :wind) and has_strays_before_time(log, line_end) { [line_end] } else { [] }
 }
 
-// The same for all the sound fields that begin before `end`, at any offset.
+// The same for the log's start, and for all the sound fields that begin before `end`, at any
+// offset.
 pub spec fn stray_runs(log: [u8], end: Int) -> [Int] {
   decreases max(end, 0)
 
-  if end <= 0 { [] } else { stray_runs(log, end - 1) + stray_run_after(log, end - 1) }
+  if end > 0 {
+    return stray_runs(log, end - 1) + stray_run_after(log, end - 1)
+  }
+
+  if has_strays_before_time(log, 0) { [0] } else { [] }
 }
 
 // Each run before a cut-off record is reported once, at its first byte and in the log's order, and
 // nothing else is reported as stray.
 pub spec fn reports_just_strays(readings: Readings, log: [u8]) -> Bool {
-  readings.strays.map(stray => Int(stray.offset))
-    == stray_runs(log, readings.cut_off_at else log.size)
+  end = readings.cut_off_at else log.size
+  readings.strays.map(stray => Int(stray.offset)) == stray_runs(log, end).filter(at => at < end)
 }
 
-// Each of those reports has the row whose fields the bytes lie between.
+// Each of those reports has the row whose fields the bytes lie between, or whose time they're
+// just before.
 pub spec fn has_strays_in_their_rows(readings: Readings, log: [u8]) -> Bool {
   every stray in readings.strays {
-    stray.row < readings.row_count()
-      and cell_start(log, stray.row, :time) < stray.offset < cell_start(log, stray.row, :wind)
+    stray.row < readings.row_count() and is_in_its_row(stray, log)
   }
+}
+
+pub spec fn is_in_its_row(stray: Stray, log: [u8]) -> Bool {
+  time = cell_start(log, stray.row, :time)
+  time < stray.offset < cell_start(log, stray.row, :wind)
+    or (time - 6 <= stray.offset < time and is_sound(log, time, :time))
 }
 
 // Where the four fields of a record begin.

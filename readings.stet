@@ -9,9 +9,9 @@ pub const missing: i32 = -2_147_483_648
 // is in the log. Both count from 0.
 pub data Damage { row: Size, field: Field, offset: Size }
 
-// A run of one to six stray bytes between two sound fields of a row. `offset` is where its first
-// byte is in the log. A gap across records can leave the same bytes, and then the readings after
-// them are later than the row's time.
+// A run of one to six stray bytes before a sound field of a row. `offset` is where its first byte
+// is in the log. A gap across records can leave the same bytes, and then the readings after them
+// can be later than the row's time.
 pub data Stray { row: Size, offset: Size }
 
 // A log's numbers, with a row for each record and a column for each field.
@@ -26,9 +26,10 @@ pub type Readings {
   // The runs of stray bytes, in the order that they come in the log. They leave no gap.
   pub readonly strays: List<Stray> = [],
 
-  // If the log ends partway through a record, the offset at which that record begins. It has no
-  // row, so a program that follows a growing log can go on from here, if `is_settled()`. If not,
-  // the last row's end is a guess, so this can be a few bytes out, or none.
+  // If the log ends partway through a record, or in a few bytes that may be stray before one, the
+  // offset at which those bytes begin. They have no row, so a program that follows a growing log
+  // can go on from here, if `is_settled()`. If not, the last row's end is a guess, so this can be a
+  // few bytes out, or none.
   pub readonly cut_off_at: Size? = none,
 } where 4 * rows <= cells.size
   claim every stray in @strays { stray.row < @rows }

@@ -99,7 +99,8 @@ inline fn Frame.take_field(edit self, log: [u8], start: Size, field: Int) -> Fou
   if end == @origin + places[field + 1] { return Found { cell: missing, end, wrong_at } }
 
   // Damage only ends this soon at the log's end, or at a sound field, whose letter gives its kind.
-  if field > 0 and end - from <= max_added_bytes and log.get(end) == letters[field] {
+  is_torn = field == 0 and log.get(from) == letters[0]
+  if end - from <= max_added_bytes and log.get(end) == letters[field] and not is_torn {
     self = Frame.at(log, end - places[field])
     sound_end = usual_end_of(log, end, Field.all[field])
     return Found { cell: @numbers[field], end: sound_end, stray_at: u8(from - start) }

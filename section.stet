@@ -280,8 +280,7 @@ inline fn add_strays(edit strays: List<Stray>, record: Record, row: Size, start:
 
   if record.stray_at == [nowhere; 4] { return }
 
-  // Bytes before a time are never stray.
-  for field in 1..4 {
+  for field in 0..4 {
     distance = record.stray_at[field]
     if distance != nowhere { strays.push(Stray { row, offset: start + distance }) }
   }

@@ -3,8 +3,8 @@
 
 part of weatherlog
 
-// Returns at least one section. Each stretch of `sizes.section` bytes begins one at its first
-// record, or is part of an earlier one if there's no telling where its records begin.
+// Returns at least one section. Each stretch of `sizes.section` bytes begins one after its first
+// record with a sound time, or is part of an earlier one if it has none.
 fn survey(log: [u8], sizes: Sizes) -> List<Section> {
   claim cover(result, log, log.size)
   claim never panics
@@ -17,11 +17,13 @@ fn survey(log: [u8], sizes: Sizes) -> List<Section> {
 
   var sections = parallel.filled_by(log.size.ceil_div(size), k => {
     end_of_stretch = min((k + 1) * size, log.size)
-    start = if k == 0 { 0 } else { find_record(log, k * size, end_of_stretch) }
-    end = if k > 0 and start == end_of_stretch {
-      start
-    } else {
-      find_record(log, end_of_stretch, log.size)
+    time = if k == 0 { 0 } else { find_time(log, k * size, end_of_stretch) }
+    if k > 0 and time == end_of_stretch { return Section { start: time, end: time, room: 0 } }
+
+    start = if k == 0 { 0 } else { end_of_record(log, time) }
+    end = end_of_record(log, find_time(log, end_of_stretch, log.size))
+    proof if k > 0 {
+      records_end_in_order(log, time, next_sure_time(log, end_of_stretch))
     }
 
     Section { start, end, room: guess_rows(log, start, end, sizes.leap) }
@@ -32,11 +34,11 @@ fn survey(log: [u8], sizes: Sizes) -> List<Section> {
   sections
 }
 
-// Returns the first place from `start` at which a record surely begins, or `end` if there's none.
-simd fn find_record(log: [u8], start: Size, end: Size) -> Size {
+// Returns the first place from `start` at which a row's time surely begins, or else `end`.
+simd fn find_time(log: [u8], start: Size, end: Size) -> Size {
   require start <= end <= log.size
   claim start <= result <= end
-  claim result == min(next_sure_start(log, start), end)
+  claim result == min(next_sure_time(log, start), end)
 
   var at = start
   while at < end {
@@ -46,6 +48,15 @@ simd fn find_record(log: [u8], start: Size, end: Size) -> Size {
   }
 
   at
+}
+
+// Returns where the record ends whose time is at `time`, and so where the next one begins. Its own
+// start isn't known from there, since stray bytes may come before its time.
+simd fn end_of_record(log: [u8], time: Size) -> Size {
+  require time <= log.size
+  claim result == end_after(log, time) and time <= result <= log.size
+
+  if time == log.size { time } else { time + read_record(log, time).size }
 }
 
 // Guesses the rows of a section, from the pace of the logger's clock in its first few records.
@@ -84,7 +95,13 @@ inline fn guess_by_halves(log: [u8], start: Size, end: Size, leap: Size, pace: I
     if is_likely_whole(log, from, to, leap, pace) {
       rows += count
     } else {
-      middle = if count <= leap { to } else { find_record(log, from + count / 2 * record_size, to) }
+      // The record before the middle gives its place.
+      middle = if count <= leap {
+        to
+      } else {
+        end_of_record(log, find_time(log, from + (count / 2 - 1) * record_size, to))
+      }
+
       if middle < to {
         later_ends.push(to)
         to = middle
@@ -111,9 +128,9 @@ inline fn is_likely_whole(log: [u8], start: Size, end: Size, leap: Size, pace: I
 }
 
 // Returns the time that begins here, if it's sound and not in a cut-off record. The plain parser
-// never steps over a sound field, so whatever came before, it then begins a record here.
+// never steps over a sound field, so whatever came before, this is then a row's time.
 inline fn time_at(log: [u8], at: Size) -> Int? {
-  claim (result is not none) == has_sure_start(log, at)
+  claim (result is not none) == has_sure_time(log, at)
   claim if result is some(time) { 0 <= time <= 99_999_999 }
 
   if not has_record_size(log, at) { return none }

@@ -13,6 +13,13 @@ test "the guess is right for a log with tears that are far apart, or a cut-off e
   expect guess_rows(log[..log.size - cut], 0, log.size - cut, 8) == if cut == 0 { 100 } else { 99 }
 }
 
+test "and for one with a blank line anywhere" {
+  (sound, at) = (write(some_records(100)), each(0..=100) * 32)
+  log = concat([sound[..at], "\n", sound[at..]])
+  expect guess_rows(log, 0, log.size, 8) == 100
+  expect survey(log, Sizes { section: 500, leap: 8 }).sum(section => section.room) == 100
+}
+
 test "a log is read rightly even if two tears hide each other from the survey" {
   log = torn_log(uneven_records(100), [(20, 12), (21, 20)])
   expect guess_rows(log, 0, log.size, 16) == 99

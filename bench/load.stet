@@ -7,7 +7,7 @@ import weatherlog { record_size }
 
 // The log to parse. `worn` has 300 garbled fields and 200 torn records in ten million, a stretch
 // with a dead wind sensor, and a cut-off end. The rest are unusual ones.
-type Kind = worn | sound | garbled | torn | flickering | uneven | crlf | strays | noise
+type Kind = worn | sound | garbled | torn | flickering | uneven | crlf | strays | blank | noise
 
 // Times the weather log parser on a made-up log.
 data Options {
@@ -66,6 +66,7 @@ fn make_log(kind: Kind, records: sample.RecordCount, seed: Int) -> List<u8> {
     }
     :crlf => log = log.replace("\n", "\r\n")
     :strays => log = log.replace("0,P", "0,?P")
+    :blank => log = log.replace("0\n", "0\n\n")
     :noise => {
       for edit byte in log { byte = u8(rng.below(256)) }
     }

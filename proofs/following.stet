@@ -85,7 +85,8 @@ proof fn early_row_stays(log: [u8], size: Int, row: Int) {
   claim row_reports(log, row) == row_reports(head, row)
   claim row_strays(log, row) == row_strays(head, row)
 
-  early_field_stays(log, size, start, :time)
+  early_strays_stay(log, size, start, :time)
+  early_field_stays(log, size, field_start(head, start, :time), :time)
   early_strays_stay(log, size, field_due(head, start, :temperature), :temperature)
   early_field_stays(log, size, field_start(head, start, :temperature), :temperature)
   early_strays_stay(log, size, field_due(head, start, :pressure), :pressure)
@@ -163,7 +164,8 @@ proof fn later_row_moves(log: [u8], first: Int, row: Int) {
   claim row_strays(log, first + row)
     == row_strays(tail, row).map(stray => moved_stray(stray, first, from))
 
-  later_field_moves(log, from, start, :time)
+  later_strays_move(log, from, start, :time)
+  later_field_moves(log, from, field_start(tail, start, :time), :time)
   later_strays_move(log, from, field_due(tail, start, :temperature), :temperature)
   later_field_moves(log, from, field_start(tail, start, :temperature), :temperature)
   later_strays_move(log, from, field_due(tail, start, :pressure), :pressure)

@@ -163,7 +163,7 @@ proof fn reading_keeps_records_whole(readings: Readings, log: [u8]) {
 
   prove every record: Starts {
     if is_whole_record(log, record) {
-      is_row_of(readings, rows_before(log, record.time), log, record)
+      is_row_of(readings, row_of_time(log, record.time), log, record)
     }
   } by {
     record_has_its_row(readings, log, record)
@@ -174,11 +174,12 @@ proof fn record_has_its_row(readings: Readings, log: [u8], record: Starts) {
   require is_reading_of(readings, log), is_whole_record(log, record)
 
   at = record.time
-  row = rows_before(log, at)
+  row = row_of_time(log, at)
   claim is_row_of(readings, row, log, record)
 
-  sound_time_begins_row(log, at)
+  sound_time_has_row(log, at)
   values_in_rows(readings.column(:time), :time, log, row)
+  no_values_between(log, row_start(log, row), at, :time)
   prove every field: Field { cell_start(log, row, field) == start_of(record, field) }
   prove every stray in row_strays(log, row) { readings.strays.has(stray) } by {
     row_strays_are_listed(log, row, total_rows(log))
@@ -190,20 +191,74 @@ proof fn record_has_its_row(readings: Readings, log: [u8], record: Starts) {
 proof fn reading_makes_no_row_of_strays(readings: Readings, log: [u8]) {
   require is_reading_of(readings, log), log.size <= 1 << 48
   claim makes_no_row_of_strays(readings, log)
+
+  row_passes_strays(readings, log, 0)
+  prove every record: Starts {
+    if is_whole_record(log, record) {
+      row = row_of_time(log, record.time)
+      end = record.wind + usual_width(log, record.wind, :wind)
+      is_row_of(readings, row, log, record) and passes_strays_at(readings, row + 1, log, end)
+    }
+  } by {
+    record_has_its_row(readings, log, record)
+    sound_time_has_row(log, record.time)
+    row_passes_strays(readings, log, row_of_time(log, record.time) + 1)
+  }
+
+  unfold makes_no_row_of_strays(readings, log)
 }
 
-// Whatever came before it, a sound time begins a row, unless its record is cut off.
-proof fn sound_time_begins_row(log: [u8], at: Int) {
+proof fn row_passes_strays(readings: Readings, log: [u8], row: Int) {
+  require is_reading_of(readings, log), log.size <= 1 << 48, 0 <= row <= total_rows(log)
+
+  due = row_start(log, row)
+  claim passes_strays_at(readings, row, log, due)
+
+  rows_come_first(log, row)
+  prove every record: Starts {
+    if log.get(due) != '@' and is_whole_record(log, record) and due < record.time <= due + 6 {
+      is_row_of(readings, row, log, record) and readings.strays.has(stray_report(row, due))
+    }
+  } by {
+    record_follows_strays(readings, log, row, record)
+  }
+}
+
+proof fn record_follows_strays(readings: Readings, log: [u8], row: Int, record: Starts) {
+  due = row_start(log, row)
+
+  require is_reading_of(readings, log), 0 <= row, is_whole_record(log, record)
+  require log.get(due) != '@', due < record.time <= due + 6
+
+  claim is_row_of(readings, row, log, record) and readings.strays.has(stray_report(row, due))
+
+  prove has_row(log, row) and record.time < row_start(log, row + 1)
+  rows_before_means(log, row, record.time + 1)
+  rows_before_means(log, row + 1, record.time + 1)
+  rows_come_first(log, row)
+  record_has_its_row(readings, log, record)
+  row_strays_are_listed(log, row, total_rows(log))
+  prove row_strays(log, row).has(stray_report(row, due)) by { unfold row_strays(log, row) }
+}
+
+// The last row that begins at or before a time.
+spec fn row_of_time(log: [u8], at: Int) -> Int { rows_before(log, at + 1) - 1 }
+
+// Whatever came before it, a sound time is a row's time, unless its record is cut off.
+proof fn sound_time_has_row(log: [u8], at: Int) {
   require is_sound(log, at, :time), makes_row(log, at)
 
-  row = rows_before(log, at)
-  claim row_start(log, row) == at
+  row = row_of_time(log, at)
+  claim 0 <= row < total_rows(log) and cell_start(log, row, :time) == at
+  claim row_start(log, row + 1) == record_end(log, at)
 
-  if row > 0 { record_stops_at_time(log, row_start(log, row - 1), at) }
+  prove makes_row(log, 0)
+  prove at < row_start(log, row + 1)
+  if cell_start(log, row, :time) != at { record_stops_at_time(log, row_start(log, row), at) }
 }
 
 // No field steps over a sound one, and those that are left when it comes are absent.
 proof fn record_stops_at_time(log: [u8], start: Int, at: Int) {
-  require 0 <= start < at, is_sound(log, at, :time)
+  require 0 <= start < at, is_sound(log, at, :time), past_strays(log, start, :time) != at
   claim record_end(log, start) <= at
 }

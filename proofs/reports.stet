@@ -79,7 +79,7 @@ proof fn row_reports_are_in_order(log: [u8], row: Int) {
   }
 
   // Each field's first wrong byte comes no later than the next field's start.
-  wrong_byte_is_inside(log, start, :time)
+  wrong_byte_is_inside(log, cell_start(log, row, :time), :time)
   wrong_byte_is_inside(log, cell_start(log, row, :temperature), :temperature)
   wrong_byte_is_inside(log, cell_start(log, row, :pressure), :pressure)
   wrong_byte_is_inside(log, cell_start(log, row, :wind), :wind)

@@ -184,7 +184,8 @@ spec fn place_strays(stray_at: u8, row: Int, start: Int) -> [Stray] {
 
 // The reports on the stray bytes of the record at `start`.
 spec fn record_strays(stray_at: [u8; 4], row: Int, start: Int) -> [Stray] {
-  place_strays(stray_at[1], row, start)
+  place_strays(stray_at[0], row, start)
+    + place_strays(stray_at[1], row, start)
     + place_strays(stray_at[2], row, start)
     + place_strays(stray_at[3], row, start)
 }

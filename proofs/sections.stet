@@ -2,19 +2,31 @@
 
 part of weatherlog
 
-spec fn has_sure_start(log: [u8], at: Int) -> Bool {
+spec fn has_sure_time(log: [u8], at: Int) -> Bool {
   is_sound(log, at, :time) and at + 32 <= counted_size(log)
 }
 
-// The first place from `start` at which a record surely begins, or else the log's end.
-spec fn next_sure_start(log: [u8], start: Int) -> Int {
+// The first place from `start` at which a row's time surely begins, or else the log's end.
+spec fn next_sure_time(log: [u8], start: Int) -> Int {
   decreases max(log.size - start, 0)
   claim min(start, log.size) <= result <= log.size
-  claim result == log.size or has_sure_start(log, result)
-  claim every at in start..result { not has_sure_start(log, at) }
+  claim result == log.size or has_sure_time(log, result)
+  claim every at in start..result { not has_sure_time(log, at) }
 
   if start >= log.size { return log.size }
-  if has_sure_start(log, start) { start } else { next_sure_start(log, start + 1) }
+  if has_sure_time(log, start) { start } else { next_sure_time(log, start + 1) }
+}
+
+spec fn end_after(log: [u8], time: Int) -> Int {
+  if time >= log.size { log.size } else { record_end(log, time) }
+}
+
+proof fn records_end_in_order(log: [u8], time: Int, later: Int) {
+  require has_sure_time(log, time), time < later <= log.size
+  require later == log.size or has_sure_time(log, later)
+  claim end_after(log, time) <= end_after(log, later)
+
+  if later < log.size { record_stops_at_time(log, time, later) }
 }
 
 // The sections follow each other with no gap or overlap, and none has more room than bytes.
@@ -32,12 +44,12 @@ spec fn cover(sections: [Section], log: [u8], end: Int) -> Bool {
     and are_adjacent(sections, log)
 }
 
-// What the survey makes of the stretch `from..to`. It's empty if no record surely begins there.
+// What the survey makes of the stretch `from..to`. It's empty if no time surely begins there.
 spec fn is_section_for(section: Section, log: [u8], from: Int, to: Int) -> Bool {
-  start = if from == 0 { 0 } else { next_sure_start(log, from) }
-  if start >= to { return section.start == section.end }
-  section.start == start
-    and section.end == next_sure_start(log, to)
+  time = next_sure_time(log, from)
+  if from > 0 and time >= to { return section.start == section.end }
+  section.start == (if from == 0 { 0 } else { end_after(log, time) })
+    and section.start <= section.end == end_after(log, next_sure_time(log, to))
     and section.room <= section.end - section.start
 }
 
@@ -51,14 +63,24 @@ proof fn sections_cover(sections: [Section], log: [u8], size: Int, count: Int) {
   claim cover(
     sections[..count].filter(section => section.start < section.end),
     log,
-    next_sure_start(log, min(count * size, log.size)),
+    end_after(log, next_sure_time(log, min(count * size, log.size))),
   )
 
   section = sections[count - 1]
   if count > 1 {
     sections_cover(sections, log, size, count - 1)
-    if section.start < section.end { sound_time_begins_row(log, section.start) }
+    if section.start < section.end {
+      record_ends_at_row(log, next_sure_time(log, (count - 1) * size))
+    }
   }
+}
+
+proof fn record_ends_at_row(log: [u8], time: Int) {
+  require has_sure_time(log, time)
+  claim begins_row(log, record_end(log, time))
+
+  sound_time_has_row(log, time)
+  rows_before_a_row(log, row_of_time(log, time) + 1, log.size)
 }
 
 spec fn total_room(sections: [Section]) -> Int { sections.sum(section => section.room) }

@@ -9,30 +9,40 @@ proof fn reading_reports_just_strays(readings: Readings, log: [u8]) {
   strays_are_true(log, total_rows(log))
 }
 
-spec fn is_in_its_row(stray: Stray, log: [u8]) -> Bool {
-  cell_start(log, stray.row, :time) < stray.offset < cell_start(log, stray.row, :wind)
-}
-
 proof fn strays_are_true(log: [u8], rows: Int) {
   require 0 <= rows <= total_rows(log), log.size <= 1 << 48
   decreases rows
-  claim strays_in(log, 0, rows).map(stray => Int(stray.offset))
-    == stray_runs(log, row_start(log, rows))
-  claim every stray in strays_in(log, 0, rows) { stray.row < rows and is_in_its_row(stray, log) }
+
+  end = row_start(log, rows)
+  claim strays_in(log, 0, rows).map(stray => Int(stray.offset)) + run_at(log, end, :time)
+    == stray_runs(log, end)
+  claim every stray in strays_in(log, 0, rows) {
+    stray.row < rows and stray.offset < end and is_in_its_row(stray, log)
+  }
 
   if rows > 0 {
     strays_are_true(log, rows - 1)
     row_strays_are_true(log, rows - 1)
     runs_in_record(log, row_start(log, rows - 1))
+    unfold record_runs(log, row_start(log, rows - 1))
   }
 }
 
 // The offsets of the stray runs in the record at `start`.
 spec fn record_runs(log: [u8], start: Int) -> [Int] {
   opaque
+  run_at(log, start, :time)
+    + run_at(log, field_due(log, start, :temperature), :temperature)
+    + run_at(log, field_due(log, start, :pressure), :pressure)
+    + run_at(log, field_due(log, start, :wind), :wind)
+}
+
+// The runs after each of its fields. The last is the next record's.
+spec fn runs_after_fields(log: [u8], start: Int) -> [Int] {
   run_at(log, field_due(log, start, :temperature), :temperature)
     + run_at(log, field_due(log, start, :pressure), :pressure)
     + run_at(log, field_due(log, start, :wind), :wind)
+    + run_at(log, record_end(log, start), :time)
 }
 
 spec fn run_at(log: [u8], due: Int, field: Field) -> [Int] {
@@ -43,12 +53,17 @@ proof fn row_strays_are_true(log: [u8], row: Int) {
   require 0 <= row <= log.size <= 1 << 48
   claim row_strays(log, row).map(stray => Int(stray.offset))
     == record_runs(log, row_start(log, row))
-  claim every stray in row_strays(log, row) { stray.row == row and is_in_its_row(stray, log) }
+  claim every stray in row_strays(log, row) {
+    stray.row == row
+      and stray.offset < record_end(log, row_start(log, row))
+      and is_in_its_row(stray, log)
+  }
 }
 
 proof fn runs_in_record(log: [u8], start: Int) {
   require 0 <= start <= log.size
-  claim stray_runs(log, record_end(log, start)) == stray_runs(log, start) + record_runs(log, start)
+  claim stray_runs(log, record_end(log, start))
+    == stray_runs(log, start) + runs_after_fields(log, start)
 
   runs_in_field(log, start, :time)
   runs_in_field(log, field_due(log, start, :temperature), :temperature)

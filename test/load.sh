@@ -8,7 +8,7 @@ trap 'rm -rf "$folder"' EXIT
 stet build bench/load.stet --quiet -o "$folder/load"
 
 "$folder/load" --parses 3 --check | grep '^319996699 bytes, 9999997 rows, 130817 damaged fields$'
-for kind in worn sound garbled torn flickering uneven crlf strays noise; do
+for kind in worn sound garbled torn flickering uneven crlf strays blank noise; do
   "$folder/load" --kind $kind --records 1000003 --seed 1 --parses 3 --check
 done
 

@@ -27,7 +27,14 @@ fn rows_with_values(log: [u8]) -> List<Row> {
 fn check_cutting(lines: [u8]) {
   expected = rows_with_values(lines)
   next = write(some_records(1))
-  for size in 1..32 { expect rows_with_values(lines + next[..size]) == expected }
+
+  // Stray bytes at the end of those lines count toward the next record's 32.
+  strays = lines.size - (parse_both(lines).cut_off_at else lines.size)
+  windless: Row = [12_345_678, -9999, 987_654, none]
+  for size in 1..32 {
+    expect rows_with_values(lines + next[..size])
+      == if strays + size < 32 { expected } else { expected + [windless] }
+  }
 }
 
 test "a cut-off changes no reading of a mangled log's earlier lines" (

@@ -49,6 +49,12 @@ test "and past stray bytes between fields, however the lines end" {
   check_following(log, List.filled_by(log.size + 1, size => size))
 }
 
+test "and past bytes between records, and at either end" {
+  between = each("\n", "\r\n", "?????\n", "??????\n", "@\n", "?@")
+  log = concat([between, write(some_records(3)).replace("\n", "\n{between}")])
+  check_following(log, List.filled_by(log.size + 1, size => size))
+}
+
 test "a log is settled unless its last row is damaged" {
   sound = write(some_records(3))
   for size in 0..=sound.size { expect parse_both(sound[..size]).is_settled() }
@@ -68,10 +74,11 @@ test "going on after a torn record would lose the time that had half arrived" {
   expect parse_both(log).get(1, :time) == 29_980_801
 }
 
-test "going on after a wind speed that gained a byte would add an empty row" {
-  log = "@29980800 T-0215,P101325;W00340x\n@29980801 T+0003,P101324;W01200x\n"
-  early = parse_both(log[..36])
+test "going on after a wind speed that gained bytes would add stray ones, or an empty row" {
+  (added, rows, strays) = each(("x", 2, 1), ("x@", 3, 0))
+  log = "@29980800 T-0215,P101325;W00340{added}\n@29980801 T+0003,P101324;W01200x\n"
+  (early, later) = (parse_both(log[..36]), parse_both(log[32..]))
   expect early.cut_off_at == 32 and not early.is_settled()
-  expect early.row_count() + parse_both(log[32..]).row_count() == 3
-  expect parse_both(log).row_count() == 2
+  expect early.row_count() + later.row_count() == rows and later.strays.size == strays
+  expect parse_both(log).row_count() == 2 and parse_both(log).strays.is_empty()
 }

@@ -97,7 +97,7 @@ pub fn mangled_log(mishaps: [Mishap]) -> List<u8> {
       }
       :stray(near, count, byte) => {
         from = near % log.size
-        at = from + (log[from..].find_in(ascii_set("TPW")) else 0)
+        at = from + (log[from..].find_in(ascii_set("@TPW")) else 0)
         log.replace_range(at, at, List.filled(1 + count % 7, byte))
       }
       :repeat(at, from, count) => {

@@ -31,7 +31,8 @@ fn well_formed(log: [u8], field: Field) -> List<WellFormed> {
   found
 }
 
-// Finds every run of one to six bytes between a well-formed field and one of the next kind.
+// Finds every run of one to six bytes between a well-formed field and one of the next kind. Before
+// a time, it may be at the log's start instead, and can't begin with @.
 fn stray_runs(log: [u8]) -> List<Int> {
   var offsets = List<Int>()
   for k in 0..3 {
@@ -40,6 +41,12 @@ fn stray_runs(log: [u8]) -> List<Int> {
       end = field.at + Field.all[k].pattern.size
       if next.any(other => 1 <= other.at - end <= 6) { offsets.push(end) }
     }
+  }
+
+  times = well_formed(log, :time)
+  line_ends = well_formed(log, :wind).map(wind => wind.at + log[wind.at..].find_or_end('\n') + 1)
+  for end in [0] + line_ends {
+    if times.any(time => 1 <= time.at - end <= 6) and log[end] != '@' { offsets.push(end) }
   }
 
   offsets.sorted()

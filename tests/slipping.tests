@@ -37,7 +37,7 @@ test "up to six bytes added inside a field cost only that field" {
     var expected = rows_for(records)
     var damaged = [field].list()
     if added == "@" and offset % 32 == 1 {
-      // "@@" is the same as a stray byte before a sound record.
+      // "@@" is the same as a torn record before a sound record.
       expected.insert(row, [none, none, none, none])
       damaged = copy Field.all
     } else if added == "\r" and offset % 32 == 31 {
@@ -71,10 +71,10 @@ test "a record that was torn by a power cut doesn't spoil the next one" {
   expect readings.damage == lost.map(field => Damage { row: 3, field, offset: 3 * 32 + kept })
 }
 
-test "stray bytes between records make rows with no values" {
+test "seven or more bytes between records make rows with no values" {
   records = some_records(18)
   sound = write(records)
-  count = each(1..80)
+  count = each(7..80)
   readings = parse_both(sound[..64] + List.filled(count, u8(0)) + sound[64..])
   empty: Row = [none, none, none, none]
   expect rows_in(readings).filter(row => row != empty) == rows_for(records)
@@ -108,6 +108,9 @@ test "a gap loses the fields that it touches, keeps the rest and invents none" {
     (left, right) = (first % 32, (first + length) % 32)
     if bounds[1..4].first_where(at => right <= at <= left and left - right <= 6) is some(at) {
       expect readings.damage.is_empty() and readings.strays == [Stray { row: 1, offset: 32 + at }]
+    } else if left == 0 and right >= 26 {
+      // So do a record's last few bytes, if they're all that's left of it.
+      expect readings.damage.is_empty() and readings.strays == [Stray { row: 1, offset: 32 }]
     } else {
       expect not readings.damage.is_empty()
     }

@@ -72,7 +72,19 @@ test "up to six stray bytes between any fields cost nothing, and are reported" (
 test "whatever has happened to the log before them" (mishaps: List<Mishap>, cut: u8, line: Line) {
   var log = mangled_log(mishaps)
   log.truncate(max(log.size - cut, 0))
-  strays = add_line(edit log, line, 0)
+
+  // If a few bytes follow the last sound line end, they become stray too.
+  before = parse_both(log)
+  has_line_end = before.column(:wind).last() != weatherlog.missing
+  var strays = List<Stray>()
+  if has_line_end
+      and before.cut_off_at is some(offset)
+      and log.size - offset <= 6
+      and log[offset] != '@' {
+    strays.push(Stray { row: 0, offset })
+  }
+
+  strays.append(add_line(edit log, line, 0))
   readings = parse_both(log)
   expect rows_in(readings).last() == rows_for([line.record])[0] and readings.is_settled()
 
