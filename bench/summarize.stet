@@ -6,8 +6,8 @@ import sample
 import weatherlog { PeriodLength, Range, Ranges, Readings, Summary, missing, record_size }
 
 // How the records come. With `calm` they're in time order, and the weather barely changes, so
-// lows and highs tie all the time.
-type Kind = ordered | calm | reversed | shuffled
+// lows and highs tie all the time. With `stuck` they all have one time, and drawn readings.
+type Kind = ordered | calm | reversed | shuffled | stuck
 
 table Unit | length: PeriodLength {
   minutes  | :minutes(1)
@@ -25,11 +25,19 @@ const narrow_ranges = Ranges {
   wind: Range { highest: 1000 },
 }
 
+// These leave out just the glitches in the drawn readings.
+const wide_ranges = Ranges {
+  temperature: Range { lowest: -4000, highest: 5000 },
+  pressure: Range { lowest: 87_000, highest: 108_500 },
+  wind: Range { lowest: 0, highest: 8990 },
+}
+
 // Times summaries of a made-up log.
 data Options {
   kind: Kind = :ordered,                     // how the records come
   unit: Unit = :days,                        // how long a period is
   ranges: Bool,                              // give each field a range that leaves outliers
+  check: Bool,                               // fail if a summary takes over three times a parse
   records: sample.RecordCount = 10_000_000,  // records to make up
   rounds: Size where it > 0 = 20,            // how many times to parse and summarize it
 }
@@ -39,7 +47,11 @@ Options is cli.Cli { kind as "--kind", unit as "--by" }
 fn main() -> u8 {
   options = cli.read<Options>("summarize") catch e { return cli.report(e) }
   log = make_log(options.kind, options.records)
-  ranges = if options.ranges { narrow_ranges } else { Ranges {} }
+  ranges = match (options.ranges, options.kind) {
+    (false, _) => Ranges {}
+    (true, :stuck) => wide_ranges
+    (true, _) => narrow_ranges
+  }
 
   var parsing = 0s, summarizing = 0s
   for round in 0..options.rounds {
@@ -54,6 +66,7 @@ fn main() -> u8 {
     Console.print(
       "{summary.rows} rows, {summary.periods.size} periods, {summary.undated.rows} undated"
     )
+    Console.print("{readings.rows_not_going_forward().size} rows don't go forward")
     if not adds_up(summary, readings, ranges.temperature) {
       Log.line("the summary doesn't add up")
       return 1
@@ -61,6 +74,11 @@ fn main() -> u8 {
   }
 
   Console.print("{parsing / options.rounds} a parse, {summarizing / options.rounds} a summary")
+  if options.check and summarizing > parsing * 3 {
+    Log.line("the summary is too slow")
+    return 1
+  }
+
   0
 }
 
@@ -75,9 +93,20 @@ fn make_log(kind: Kind, records: sample.RecordCount) -> List<u8> {
     }
     :reversed => for row in 0..records / 2 { swap_records(edit log, row, records - 1 - row) }
     :shuffled => for row in 1..records { swap_records(edit log, row, rng.below(row + 1)) }
+    :stuck => for row in 0..records {
+      log[row * record_size..(row + 1) * record_size].copy_from(stuck_record(edit rng))
+    }
   }
 
   log
+}
+
+// One temperature in a thousand is a glitch.
+fn stuck_record(edit rng: random.Rng) -> Text {
+  temperature = if rng.below(1000) == 0 { 8500 } else { rng.below(9001) - 4000 }
+  sign = if temperature < 0 { "-" } else { "+" }
+  (pressure, wind) = ((87_000 + rng.below(21_501)).zero_pad(6), rng.below(8991).zero_pad(5))
+  "@29980800 T{sign}{temperature.abs().zero_pad(4)},P{pressure};W{wind}\n"
 }
 
 fn swap_records(edit log: [u8], a: Int, b: Int) {

@@ -1,6 +1,6 @@
 #!/bin/sh
 # Summarizes large logs in a built program, and so with the real threads and vector instructions.
-# It exits with 1 if a summary doesn't add up.
+# It exits with 1 if a summary doesn't add up, or is too slow.
 set -e
 
 folder=$(mktemp -d)
@@ -15,3 +15,8 @@ for kind in ordered calm reversed shuffled; do
     "$folder/summarize" --kind $kind --by $unit --records 1000003 --rounds 1 --ranges
   done
 done
+
+"$folder/summarize" --kind stuck --ranges --check > "$folder/printed"
+cat "$folder/printed"
+grep -q '^10000000 rows, 1 periods, 0 undated$' "$folder/printed"
+grep -q "^9999999 rows don't go forward$" "$folder/printed"
