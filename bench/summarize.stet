@@ -3,11 +3,12 @@
 import cli
 import random
 import sample
-import weatherlog { PeriodLength, Range, Ranges, Readings, Summary, missing, record_size }
+import weatherlog { Field, PeriodLength, Range, Ranges, Readings, Summary, missing, record_size }
 
 // How the records come. With `calm` they're in time order, and the weather barely changes, so
-// lows and highs tie all the time. With `stuck` they all have one time, and drawn readings.
-type Kind = ordered | calm | reversed | shuffled | stuck
+// lows and highs tie all the time. With `stuck` they all have one time, and drawn readings. With
+// `sticking` the clock runs for the first tenth of the log, and then stops.
+type Kind = ordered | calm | reversed | shuffled | stuck | sticking
 
 table Unit | length: PeriodLength {
   minutes  | :minutes(1)
@@ -95,6 +96,9 @@ fn make_log(kind: Kind, records: sample.RecordCount) -> List<u8> {
     :shuffled => for row in 1..records { swap_records(edit log, row, rng.below(row + 1)) }
     :stuck => for row in 0..records {
       log[row * record_size..(row + 1) * record_size].copy_from(stuck_record(edit rng))
+    }
+    :sticking => for row in records / 10 + 1..records {
+      log.copy_items((row - 1) * record_size, row * record_size, Field.time.pattern.size)
     }
   }
 

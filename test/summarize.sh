@@ -20,3 +20,10 @@ done
 cat "$folder/printed"
 grep -q '^10000000 rows, 1 periods, 0 undated$' "$folder/printed"
 grep -q "^9999999 rows don't go forward$" "$folder/printed"
+
+# Rows in time order are as quick, however they're shared among their periods.
+for kind in ordered sticking stuck; do
+  for unit in days years; do
+    "$folder/summarize" --kind $kind --by $unit --ranges --check
+  done
+done
