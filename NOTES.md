@@ -38,4 +38,4 @@ None.
 - It's also refused, with `:too_many_rows`, if the rows would number over 2^56 and so not fit a `Size`. Only combining the same rows over and over can reach that.
 - If a summary's length and shift are both out of range, it's the length that's refused. Both come before a backward range, and of several such ranges it's the first in a record's order that's named.
 - The chart's `--lowest` and `--highest` each take any whole number that fits an i32.
-- A daily summary of ten million rows in time order, with or without ranges, takes at most about three times as long as parsing them with plain line feeds. Rows in any order, even with a period each, take seconds at worst.
+- A daily summary of ten million rows in time order, with or without ranges and even if the clock is stuck, takes at most about three times as long as parsing them with plain line feeds. Rows in any order, even with a period each, take seconds at worst.

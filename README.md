@@ -219,7 +219,7 @@ The trial makes up 30 million readings (10 million records, 320 MB), garbles 300
 
 The load parses a worn log of that size 100 times over. It has 300 garbled fields, 200 torn records, 130,000 records from a dead wind sensor and a cut-off end. `--kind` picks another log.
 
-tmp/summarize times a daily summary of ten million records against their parse. `--kind` picks another order, and `--by` another period. `--ranges` gives each field a range that leaves outliers on most days.
+tmp/summarize times a daily summary of ten million records against their parse. `--kind` picks another order, and `--by` another period. `--ranges` gives each field a range that leaves outliers on most days. With `--check`, it fails if the summary takes over three times as long as the parse.
 
 The chart draws each day's temperatures, from a made-up log or from the file that you name. `--by` picks `hours`, `days`, `months` or `years`, and `--shift` sets local time, which the labels are in. Lines go earliest first, and end with the mean, how many temperatures it's of, and a bar from the low to the high. The chart says so if a period has rows but no sound temperature, and says how many rows are undated if any are. If some rows' times don't go forward, one line gives how many, and the first of them.
 
@@ -248,11 +248,12 @@ These are for a summary of ten million rows, timed on a day when their parse too
 |-|-|-:|-:|
 | In time order, by days | | 29 ms | 55 ms |
 | The same, with outliers on most days | `--ranges` | 35 ms | 77 ms |
+| All at one time, with outliers | `--kind stuck --ranges` | 39 ms | 70 ms |
 | In time order, by hours | `--by hours` | 41 ms | 82 ms |
 | Shuffled, by days | `--kind shuffled` | 1.4 s | 3.3 s |
 | Shuffled, with a period each | `--kind shuffled --by minutes` | 1.8 s | 4.1 s |
 
-A summary takes about 195 bytes a period. Making one from shuffled rows needs about 50 bytes a row more, for a while.
+A summary takes about 200 bytes a period. Making one needs up to a byte a row more for a while, or about 50 if the rows are shuffled.
 
 ## What's proved
 For any bytes at all, `parse` gives exactly the values and reports that `parse_plain` does, whatever it guessed and however the log was divided. Neither panics or hangs, given enough memory. All that follows holds of both.
@@ -302,6 +303,7 @@ These hold for whatever a parser returned, and summary_promises.stet states them
 - That line ends make no difference to the rows where noise has put a line feed in a cut-off record.
 - That a cut-off leaves the readings of earlier lines in the same rows, where bytes were also lost or added.
 - That the guess at the row count is right for an ordinary log. A wrong one only costs time.
+- That a summary of rows in time order takes at most three times as long as their parse, even if the clock is stuck.
 - That `summarize` uses no shift and no ranges if you leave them out.
 - Which error a refusal gives, and which field a `RangeError` names.
 - Each field's `decimal_places` and `unit`.

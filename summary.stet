@@ -144,7 +144,11 @@ fn Readings.find_stretches(self, calendar: Calendar) -> List<Stretch> {
   stretches
 }
 
-// Summarizes one period, given all of its stretches.
+// How many of a period's stretches a core takes at a time.
+const batch_size = 64
+
+// Summarizes one period, given all of its stretches. A stuck clock can put a whole log in one
+// period, so the cores share those that are large.
 fn Readings.summarize_period(
   self,
   stretches: [Stretch],
@@ -154,11 +158,58 @@ fn Readings.summarize_period(
 ) -> Period {
   spec rows = rows_of(self)
   proved require is_group_of(stretches, rows, calendar) and marks_strays(has_strays, rows)
-  claim is_period_numbered(result, stretches[0].period, rows, calendar, ranges)
+  claim is_period_numbered(result, stretches[0].period, rows, calendar, ranges) by {
+    period_ignores_order(
+      result,
+      stretch_rows(stretches, rows),
+      calendar.rows_in(stretches[0].period, rows),
+      ranges,
+    )
+  }
+
   claim never panics
 
   number = stretches[0].period
   (start, end) = (calendar.start_of(number), calendar.start_of(number + 1))
+  if stretches.size <= batch_size { return @add_up(stretches, start, end, has_strays, ranges) }
+
+  batches = parallel.filled_by(stretches.size.ceil_div(batch_size), k => {
+    (from, to) = (k * batch_size, min((k + 1) * batch_size, stretches.size))
+    proof batch_is_added(stretches, rows, k)
+    @add_up(stretches[from..to], start, end, has_strays, ranges)
+  })
+
+  var period = Period { start, end }
+  for _done, batch in batches {
+    spec earlier = stretch_rows(stretches[..batch_start(stretches, _done)], rows)
+
+    invariant period.start == start and period.end == end and holds_rows(period, earlier, ranges)
+
+    proof batch_is_added(stretches, rows, _done)
+    spec before = period
+    period = period.plus(batch)
+    proof periods_join(period, before, batch, earlier, batch_rows(stretches, rows, _done), ranges)
+  }
+
+  period
+}
+
+// Summarizes some stretches of the period from `start` to `end`.
+fn Readings.add_up(
+  self,
+  stretches: [Stretch],
+  start: Int,
+  end: Int,
+  has_strays: [Bool],
+  ranges: Ranges,
+) -> Period {
+  spec rows = rows_of(self)
+  proved require every stretch in stretches { lies_within(stretch, rows) }
+  proved require stretch_rows(stretches, rows).size <= rows.size and marks_strays(has_strays, rows)
+  claim result.start == start and result.end == end
+  claim holds_rows(result, stretch_rows(stretches, rows), ranges)
+  claim never panics
+
   var period = Period { start, end }
   for _done, stretch in stretches {
     spec earlier = stretch_rows(stretches[.._done], rows)
@@ -182,12 +233,6 @@ fn Readings.summarize_period(
     proof periods_join(period, before, more, earlier, own_rows(stretch, rows), ranges)
   }
 
-  proof period_ignores_order(
-    period,
-    stretch_rows(stretches, rows),
-    calendar.rows_in(number, rows),
-    ranges,
-  )
   period
 }
 
@@ -214,8 +259,8 @@ fn Readings.figures_in(self, stretch: Stretch, field: Field, range: Range) -> Fi
   )
 }
 
-// Returns the same period, with the rows of both.
-fn Period.plus(self, other: Period) -> Period {
+// Returns the same period, with the rows of both. Shuffled rows each need a call, so it's inline.
+inline fn Period.plus(self, other: Period) -> Period {
   proved require has_whole_rows(self) and has_whole_rows(other) and @rows + other.rows <= max_rows
   claim is_sum_of_periods(result, self, other)
   claim never panics

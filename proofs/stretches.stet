@@ -69,6 +69,21 @@ proof fn stretch_is_added(stretches: [Stretch], next: Stretch, rows: [Row], cale
   }
 }
 
+spec fn batch_start(stretches: [Stretch], k: Int) -> Int {
+  min(max(k, 0) * batch_size, stretches.size)
+}
+
+spec fn batch_rows(stretches: [Stretch], rows: [Row], k: Int) -> [Row] {
+  stretch_rows(stretches[batch_start(stretches, k)..batch_start(stretches, k + 1)], rows)
+}
+
+proof fn batch_is_added(stretches: [Stretch], rows: [Row], k: Int) {
+  so_far = stretch_rows(stretches[..batch_start(stretches, k + 1)], rows)
+  claim so_far
+    == stretch_rows(stretches[..batch_start(stretches, k)], rows) + batch_rows(stretches, rows, k)
+  claim so_far.size <= stretch_rows(stretches, rows).size
+}
+
 proof fn stretch_rows_are_counted(stretches: [Stretch], rows: [Row], row: Row) {
   claim stretch_rows(stretches, rows).count_of(row)
     == stretches.sum(stretch => own_rows(stretch, rows).count_of(row))

@@ -140,3 +140,17 @@ test "so does that of a period with too many rows to take at once" {
     wind: range,
   })
 }
+
+test "and that of a period that the cores share" {
+  // Two years take turns, so each has a stretch for each of its rows.
+  count = each(127, 128, 129, 130, 256, 258, 600)
+  jottings = List.filled_by(count, n => Jotting {
+    near: u8(2 + n % 2 * 2),
+    minutes: u8(200 - n / 3),
+    values: (u8(n % 5), u8(n % 7), u8(n / 128)),
+    damaged: if n % 11 == 0 { 0b1111_1100 } else { 0 },
+    strays: if n % 3 == 0 { 0b11_1111 } else { 0 },
+  })
+
+  check(jotted_log(jottings), :years, 0, Ranges { temperature: Range { lowest: -1 } })
+}
