@@ -76,6 +76,7 @@ pub fn Readings.rows_not_going_forward(self) -> List<Size> {
   var rows = List<Size>(), previous = missing
   spec var previous_row = -1
   for row, time in times {
+    // The earlier rows have been listed.
     invariant lists_rows_not_going_forward(rows, times, row)
 
     // `previous` is the nearest sound time so far, if there is one.

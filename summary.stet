@@ -96,13 +96,7 @@ fn Readings.mark_strays(self) -> List<Bool> {
   claim never panics
 
   var has_strays = List.filled(@rows, false)
-  for _done, stray in @strays {
-    invariant has_strays.size == @rows and every row in 0..@rows {
-      has_strays[row] == any earlier in @strays[.._done] { earlier.row == row }
-    }
-
-    has_strays[stray.row] = true
-  }
+  for stray in @strays { has_strays[stray.row] = true }
 
   has_strays
 }

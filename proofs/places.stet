@@ -34,6 +34,7 @@ proof fn reading_is_in_place(readings: Readings, log: [u8]) {
       row_start(log, total_rows(log)) == start
     }
   } by {
+    // Every earlier line has its row, and this one makes none.
     rows_end_with_lines(log, line)
   }
 }
@@ -111,6 +112,7 @@ proof fn field_is_in_place(log: [u8], row: Int, field: Field) {
       if is_sound(log, at, other) { at == end or (at == start and other == field) }
     }
   } by {
+    // That reach is in this line or the next.
     prove line_start(log, row + 1) + 32 <= line_start(log, row + 2)
     cases at < line_start(log, row + 1)
   }
@@ -214,7 +216,6 @@ proof fn row_passes_strays(readings: Readings, log: [u8], row: Int) {
   due = row_start(log, row)
   claim passes_strays_at(readings, row, log, due)
 
-  rows_come_first(log, row)
   prove every record: Starts {
     if log.get(due) != '@' and is_whole_record(log, record) and due < record.time <= due + 6 {
       is_row_of(readings, row, log, record) and readings.strays.has(stray_report(row, due))
@@ -252,8 +253,6 @@ proof fn sound_time_has_row(log: [u8], at: Int) {
   claim 0 <= row < total_rows(log) and cell_start(log, row, :time) == at
   claim row_start(log, row + 1) == record_end(log, at)
 
-  prove makes_row(log, 0)
-  prove at < row_start(log, row + 1)
   if cell_start(log, row, :time) != at { record_stops_at_time(log, row_start(log, row), at) }
 }
 

@@ -80,7 +80,6 @@ proof fn record_ends_at_row(log: [u8], time: Int) {
   claim begins_row(log, record_end(log, time))
 
   sound_time_has_row(log, time)
-  rows_before_a_row(log, row_of_time(log, time) + 1, log.size)
 }
 
 spec fn total_room(sections: [Section]) -> Int { sections.sum(section => section.room) }
