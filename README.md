@@ -277,7 +277,7 @@ More is proved of a log in which no sound field is out of its place. That includ
 
 For any readings, `rows_not_going_forward` lists just the rows whose sound time is no later than the nearest sound time before it, each once and in order.
 
-promises.stet states these. Your own claims can rest on them, as those in examples/gaps.stet do. Your first `stet prove` then proves the package again, which takes about two minutes.
+promises.stet states these. Your own claims can rest on them, as those in examples/gaps.stet do. Your first `stet prove` then proves the package again, which takes two or three minutes.
 
 ### Of summaries
 These hold for whatever a parser returned, and summary_promises.stet states them.

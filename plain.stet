@@ -41,7 +41,8 @@ fn Draft.with_room_for(log_size: Size) -> Draft {
 fn Draft.row_count(self) -> Size { @columns[0].size }
 
 fn Draft.finish(take self) -> Readings {
-  proved require every stray in @strays { stray.row < @row_count() }
+  // As a `proved require`, this would stop an importer's claims from naming `parse_plain`.
+  require every stray in @strays { stray.row < @row_count() }
   claim result.row_count() == @row_count()
   claim result.damage == @damage and result.strays == @strays and result.cut_off_at == @cut_off_at
   claim if every field: Field { @columns[Int(field)].size == @row_count() } {
