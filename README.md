@@ -242,7 +242,7 @@ A result takes 16 bytes a record, 24 a damaged field and 16 a run of stray bytes
 
 Each core writes its rows straight into the columns, so it has to know how many rows come before its own. `parse` guesses that from a few records' offsets and times, and counts wherever those don't fit. Reading the log then gives the true counts. If a guess was wrong, it reads the log again, which doubles the time and changes no answer.
 
-These are for a summary of ten million rows, timed on a day when their parse took 19 ms on four cores and 62 ms on one.
+These are for a summary of ten million rows, timed on a day when their parse took 19 ms on four cores and 62 ms on one. The log that's all at one time took 27 and 80.
 
 | Rows and periods | Options | Four cores | One core |
 |-|-|-:|-:|
