@@ -1,4 +1,4 @@
-import ./tests/logs { Mishap, mangled_log, some_records, uneven_records, write }
+import ./tests/helpers/logs { Mishap, mangled_log, some_records, uneven_records, write }
 
 test "a mangled log reads the same however it's divided" (
   mishaps: List<Mishap>,

@@ -1,4 +1,4 @@
-import ./tests/logs { some_records, write }
+import ./tests/helpers/logs { some_records, write }
 
 // Writes `text` at one place in each of some rows.
 fn stuck_log(column: Int, text: Str, first_row: Int, count: Int) -> List<u8> {

@@ -1,4 +1,4 @@
-import ./tests/logs { some_records, uneven_records, write }
+import ./tests/helpers/logs { some_records, uneven_records, write }
 
 // Keeps just the first few bytes of each of these rows.
 fn torn_log(records: [logs.Record], tears: [(Int, Int)]) -> List<u8> {

@@ -1,21 +1,25 @@
 // Logs whose clock goes back or sticks.
 
 import weatherlog { Damage, parse }
-import ./logs { parse_both }
-import ./summaries { Jotting, jotted_log, log_at }
-
-const a = "@29980800 T-0215,P101325;W00340\n"
-const b = "@29980801 T+0500,P101324;W01200\n"
-const c = "@30240000 T+3177,P098761;W01289\n"
+import ./helpers/logs { parse_both }
+import ./helpers/samples { record_a, record_b, record_c }
+import ./helpers/summaries { Jotting, jotted_log, log_at }
 
 test "rows whose time doesn't go forward are listed, and are neither damage nor left out" {
-  readings = parse_both(concat([a, c, "@2998080x T+0500,P101324;W01200\n", a, b, b]))
+  readings = parse_both(concat([
+    record_a,
+    record_c,
+    "@2998080x T+0500,P101324;W01200\n",
+    record_a,
+    record_b,
+    record_b,
+  ]))
   expect readings.rows_not_going_forward() == [3, 5]
   expect readings.damage == [Damage { row: 2, field: :time, offset: 72 }]
 
   january = readings.summarize(:months).periods[0]
   expect january.rows == 4 and january.temperature.sum == 570
-  expect parse_both(concat([a, b, c])).rows_not_going_forward().is_empty()
+  expect parse_both(concat([record_a, record_b, record_c])).rows_not_going_forward().is_empty()
 }
 
 fn listed(times: [Int]) -> List<Size> { parse(log_at(times)).rows_not_going_forward() }

@@ -1,8 +1,8 @@
 // Summaries of several logs, and of a growing one.
 
 import weatherlog { PeriodLength, Range, Ranges, Summary, parse }
-import ./logs { Mishap, mangled_log }
-import ./summaries {
+import ./helpers/logs { Mishap, mangled_log }
+import ./helpers/summaries {
   Jotting, Length, Picks, PlainFigures, Shift, check_summary, jotted_log, log_at, outline,
   period_length, picked_ranges, plain,
 }

@@ -1,7 +1,7 @@
 // Logs that are cut off just after other damage.
 
 import weatherlog { Damage }
-import ./logs { Mishap, Row, mangled_log, parse_both, rows_in, some_records, write }
+import ./helpers/logs { Mishap, Row, mangled_log, parse_both, rows_in, some_records, write }
 
 test "a record that lost bytes is still read if the next one is cut off" {
   short = "@29980800 T-0215,P13;W00340\n"

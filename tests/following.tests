@@ -1,7 +1,7 @@
 // Logs that are read while they grow.
 
 import weatherlog { Damage, Stray }
-import ./logs { Mishap, Row, mangled_log, parse_both, rows_in, some_records, write }
+import ./helpers/logs { Mishap, Row, mangled_log, parse_both, rows_in, some_records, write }
 
 // Follows a log as README.md says to, looking at it when it has each of these sizes.
 fn check_following(log: [u8], sizes: [Int]) {

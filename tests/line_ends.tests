@@ -1,7 +1,7 @@
 // Logs whose lines end in a carriage return and a line feed, or in a mix of that and a line feed.
 
 import weatherlog { Damage }
-import ./logs { Record, Row, field_at, parse_both, rows_for, rows_in, write }
+import ./helpers/logs { Record, Row, field_at, parse_both, rows_for, rows_in, write }
 
 const first: Row = [100, -215, 101_325, 340]
 const second: Row = [101, -214, 101_326, 341]

@@ -1,7 +1,7 @@
 // Logs with many kinds of damage at once.
 
 import weatherlog { Field }
-import ./logs { Mishap, mangled_log, parse_both, some_records, write }
+import ./helpers/logs { Mishap, mangled_log, parse_both, some_records, write }
 
 data WellFormed { at: Int, value: Int }
 

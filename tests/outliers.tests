@@ -1,8 +1,8 @@
 // Summaries with believable ranges.
 
 import weatherlog { Field, Range, RangeError, Ranges, Undated, parse }
-import ./logs { Record, write }
-import ./summaries { PlainFigures, outline, plain }
+import ./helpers/logs { Record, write }
+import ./helpers/summaries { PlainFigures, outline, plain }
 
 const glitched = "@00000060 T+0210,P101325;W00340\n@00000061 T+8500,P101326;W00350\n@00000062 T+0215,P101327;W00360\n"
 const earthly = Ranges { temperature: Range { lowest: -4000, highest: 5000 } }

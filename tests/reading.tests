@@ -1,7 +1,9 @@
 // Logs that are whole, garbled in place or cut off.
 
 import weatherlog { Damage, missing }
-import ./logs { Record, field_at, is_same_kind, parse_both, rows_for, rows_in, some_records, write }
+import ./helpers/logs {
+  Record, field_at, is_same_kind, parse_both, rows_for, rows_in, some_records, write,
+}
 
 test "a log becomes columns, with a gap and a report for a damaged field" {
   readings =

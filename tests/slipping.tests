@@ -1,7 +1,7 @@
 // Logs that have lost or gained bytes, which moves everything after them.
 
 import weatherlog { Damage, Field, Readings, Stray }
-import ./logs { Row, field_at, parse_both, rows_for, rows_in, some_records, write }
+import ./helpers/logs { Row, field_at, parse_both, rows_for, rows_in, some_records, write }
 
 // Where each field of a record begins, and then where the record ends.
 const bounds = [0, 10, 17, 25, 32]

@@ -1,7 +1,7 @@
 // Logs with stray bytes between their fields.
 
 import weatherlog { Damage, Stray }
-import ./logs { Mishap, Record, Row, mangled_log, parse_both, rows_for, rows_in, write }
+import ./helpers/logs { Mishap, Record, Row, mangled_log, parse_both, rows_for, rows_in, write }
 
 const whole: Row = [100, -215, 101_325, 340]
 

@@ -1,8 +1,8 @@
 // Summaries of one log.
 
 import weatherlog { Range, Ranges, Undated, parse }
-import ./logs { Mishap, mangled_log }
-import ./summaries {
+import ./helpers/logs { Mishap, mangled_log }
+import ./helpers/summaries {
   Jotting, Length, Picks, PlainFigures, Shift, check_summary, jotted_log, log_at, outline,
   period_length, picked_ranges, plain,
 }
