@@ -59,3 +59,24 @@ test "bytes before a time count toward its record's 32" {
   expect rows_in(later) == [row_a, windless] and not later.is_settled()
   expect later.strays == [Stray { row: 1, offset: 32 }]
 }
+
+test "a # before a record is a stray byte, and the record still counts" {
+  readings = parse_both(record_a + "#" + record_b)
+  expect rows_in(readings) == [row_a, row_b] and readings.damage.is_empty()
+  expect readings.strays == [Stray { row: 1, offset: 32 }]
+
+  january = readings.summarize(:months).periods[0]
+  expect january.temperature.count == 2 and january.temperature.sum == 285
+  expect january.rows_with_strays == 1
+}
+
+test "a header line makes an undated row with no values" {
+  readings = parse_both("time,temp,pressure,wind\n" + record_a + record_b)
+  empty: Row = [none, none, none, none]
+  expect rows_in(readings) == [empty, row_a, row_b] and readings.strays.is_empty()
+  expect readings.damage.map(damage => (damage.row, damage.offset))
+    == [(0, 0), (0, 10), (0, 17), (0, 24)]
+
+  summary = readings.summarize(:months)
+  expect summary.periods.map(period => period.rows) == [2] and summary.undated.rows == 1
+}

@@ -46,3 +46,16 @@ test "just those rows are listed, whatever the clock does" (jottings: List<Jotti
 
   expect readings.rows_not_going_forward() == expected
 }
+
+test "a record that's there twice counts twice, and is listed only if one parse has both" {
+  whole = parse_both(concat([record_a, record_b, record_b]))
+  expect whole.rows_not_going_forward() == [2]
+
+  summary = whole.summarize(:months)
+  january = summary.periods[0].temperature
+  expect january.count == 3 and january.sum == 785 and january.mean() == 262
+
+  (first, second) = (parse_both(record_a + record_b), parse_both(record_b))
+  expect first.rows_not_going_forward().is_empty() and second.rows_not_going_forward().is_empty()
+  expect first.summarize(:months).combine(second.summarize(:months)) == summary
+}

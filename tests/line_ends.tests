@@ -2,6 +2,7 @@
 
 import weatherlog { Damage }
 import ./helpers/logs { Record, Row, field_at, parse_both, rows_for, rows_in, write }
+import ./helpers/samples { record_a, record_b, record_c, row_c }
 
 const first: Row = [100, -215, 101_325, 340]
 const second: Row = [101, -214, 101_326, 341]
@@ -31,6 +32,16 @@ test "a carriage return with no line feed is a wrong byte" {
   readings = parse_both("@00000100 T-0215,P101325;W00340\r@00000101 T-0214,P101326;W00341\n")
   expect rows_in(readings) == [windless, second] and readings.cut_off_at is none
   expect readings.damage == [Damage { row: 0, field: :wind, offset: 31 }]
+}
+
+test "a space or a second carriage return before the line feed costs the wind speed" {
+  readings = parse_both(record_a.replace("\n", " \n") + record_b.replace("\n", "\r\r\n") + record_c)
+  expected: List<Row> = [[29_980_800, -215, 101_325, none], [29_980_801, 500, 101_324, none], row_c]
+  expect rows_in(readings) == expected
+    and readings.strays.is_empty()
+    and readings.cut_off_at is none
+  expect readings.damage
+    == [Damage { row: 0, field: :wind, offset: 31 }, Damage { row: 1, field: :wind, offset: 64 }]
 }
 
 // A record, how its line ends, and which of its digits are garbled into what.

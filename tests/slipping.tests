@@ -153,3 +153,13 @@ test "a line feed that isn't the log's last byte doesn't end a damaged field" {
   expect parse_both("@29980800 T-0215,P101325;W00340x\n").cut_off_at is none
   expect parse_both("@29980800 T-0215,P101325;W00340x\n@").cut_off_at == 32
 }
+
+test "after lost bytes, a report can point at the next sound field" {
+  readings = parse_both("@29980800 T-021,P10132;W00340\n")
+  row: Row = [29_980_800, none, none, 340]
+  expect rows_in(readings) == [row]
+  expect readings.damage == [
+    Damage { row: 0, field: :temperature, offset: 15 },
+    Damage { row: 0, field: :pressure, offset: 23 },
+  ]
+}

@@ -133,3 +133,11 @@ test "stray bytes count toward the 32 that make a row of a record that's cut off
   expect rows_in(readings) == [row] and not readings.is_settled()
   expect readings.strays == [Stray { row: 0, offset: 10 }]
 }
+
+test "bytes that are added inside a field can pass for stray ones, and change its value" {
+  (field, value, offset) = each(("T+T-0562,", -562, 10), ("T+0599,62,", 599, 17))
+  readings = parse_both("@29980800 {field}P101325;W00340\n")
+  row: Row = [29_980_800, value, 101_325, 340]
+  expect rows_in(readings) == [row] and readings.damage.is_empty()
+  expect readings.strays == [Stray { row: 0, offset }]
+}

@@ -12,3 +12,4 @@ pub const record_c = "@30240000 T+3177,P098761;W01289\n"
 
 pub const row_a: Row = [29_980_800, -215, 101_325, 340]
 pub const row_b: Row = [29_980_801, 500, 101_324, 1200]
+pub const row_c: Row = [30_240_000, 3177, 98_761, 1289]
