@@ -28,7 +28,17 @@ fn array_of<n, T: Plain>(item: fn(Int) -> T) -> [T; n] {
   items
 }
 
-inline fn Record.is_damaged(self) -> Bool { @wrong_at != [nowhere; 4] }
+inline fn Record.is_damaged(self) -> Bool { is_anywhere(@wrong_at) }
+
+inline fn Record.has_strays(self) -> Bool { is_anywhere(@stray_at) }
+
+// `nowhere` has every bit set. Comparing whole arrays would send them through memory, which is
+// slow.
+inline fn is_anywhere(distances: [u8; 4]) -> Bool {
+  claim result == (distances != [nowhere; 4])
+
+  distances[0] & distances[1] & distances[2] & distances[3] != nowhere
+}
 
 inline fn is_cut_off(log: [u8], start: Size) -> Bool {
   not has_record_size(log, start) and not has_own_line_feed(log, start)

@@ -21,10 +21,6 @@ type Section {
   strays: List<Stray> = [],
 }
 
-// Damaged records in a row that have the same size and are wrong in the same places. `row` counts
-// from the start of the section. A dead sensor makes just one of these.
-type Run { row: Size, start: Size, count: Size, size: u8, wrong_at: [u8; 4] }
-
 // The section lies in the log, and begins where a row does.
 spec fn is_stretch_of(section: Section, log: [u8]) -> Bool {
   section.start <= section.end <= log.size and begins_row(log, section.start)
@@ -56,7 +52,8 @@ spec fn has_cells(
     and holds_cells(winds, :wind, log, first, count)
 }
 
-// Reads as many records as there's room for, and counts the rest.
+// Reads as many records as there's room for, and counts the rest. It takes sound blocks while it
+// can, then one record whatever it's like, and then blocks of the same if a sensor is dead.
 simd fn Section.read_into(
   edit self,
   log: [u8],
@@ -77,129 +74,52 @@ simd fn Section.read_into(
     and is_read(self, log, room)
   claim has_cells(times, temperatures, pressures, winds, log, first, min(@rows, room))
 
-  end = @end
-  var at = @start, row: Size = 0, is_after_unusual = false
-  var runs = List<Run>(), strays = List<Stray>()
-  proof rows_before_grows(log, at, end)
+  var cursor = Cursor { start: @start, end: @end, at: @start }, findings = Findings {}
+  proof rows_before_grows(log, @start, @end)
   proof no_runs_yet(log, first)
   loop {
-    invariant at == row_start(log, first + row) and first + row <= last
-    invariant has_cells(times, temperatures, pressures, winds, log, first, row)
-    invariant lists_damage(runs, log, first, row) and lists_strays(strays, log, first, row)
-    decreases last - row
+    invariant cursor.is_in(self, log) and findings.are_of(log, first, cursor.rows)
+    invariant has_cells(times, temperatures, pressures, winds, log, first, cursor.rows)
+    decreases last - cursor.rows
 
-    spec row_before = row
-    while not is_after_unusual and at + block_size <= end and row + block_records <= times.size {
-      invariant at == row_start(log, first + row) and first + row <= last and row_before <= row
-      invariant has_cells(times, temperatures, pressures, winds, log, first, row)
-      invariant lists_damage(runs, log, first, row) and lists_strays(strays, log, first, row)
-
-      prefetch_block(log, at)
-      block = log[at..at + block_size]
+    spec rows_so_far = cursor.rows
+    while cursor.has_block() and cursor.rows + block_records <= times.size {
+      invariant cursor.is_in(self, log) and findings.are_of(log, first, cursor.rows)
+      invariant has_cells(times, temperatures, pressures, winds, log, first, cursor.rows)
+      invariant rows_so_far <= cursor.rows
+      decreases @end - cursor.at + Int(not cursor.is_near_damage)
 
       // Whatever is written for a damaged record, or for those after it, is written again later.
-      store_block(
-        merge_block(block),
-        row,
-        edit times,
-        edit temperatures,
-        edit pressures,
-        edit winds,
-      )
-      if not is_sound_block(block) {
-        count = count_sound_records(block)
-        proof sound_block(log, first + row, count, end)
-        proof sound_rows_need_no_run(runs, log, first, row, count)
-        proof rows_add_no_strays(strays, log, first, row, count)
-        prove has_cells(times, temperatures, pressures, winds, log, first, row + count)
-        (at, row) = (at + count * record_size, row + count)
-        break
-      }
-
-      proof sound_block(log, first + row, block_records, end)
-      proof sound_rows_need_no_run(runs, log, first, row, block_records)
-      proof rows_add_no_strays(strays, log, first, row, block_records)
-      (at, row) = (at + block_size, row + block_records)
+      (row, cells) = (cursor.rows, merge_block(cursor.block(log)))
+      store_block(cells, row, edit times, edit temperatures, edit pressures, edit winds)
+      cursor.pass_block(log)
+      proof sound_rows_add_nothing(findings, log, first, row, cursor.rows)
     }
 
-    proof rows_before_means(log, first + row, end)
-    if at >= end or row >= times.size or is_cut_off(log, at) { break }
-    log.prefetch(at + prefetch_distance)
-    record = read_record(log, at)
-    proof record_is_row(record, log, first + row)
-    times[row] = record.cells[0]
-    temperatures[row] = record.cells[1]
-    pressures[row] = record.cells[2]
-    winds[row] = record.cells[3]
-    prove has_cells(times, temperatures, pressures, winds, log, first, row + 1)
-    spec earlier_strays = strays
-    add_strays(edit strays, record, row, at)
-    proof strays_are_added(earlier_strays, strays, record, log, first, row)
-    is_damaged = record.is_damaged()
+    if cursor.rows >= times.size or not cursor.has_record(log) { break }
+    before = cursor
+    record = cursor.read_record(log)
+    (times[before.rows], temperatures[before.rows]) = (record.cells[0], record.cells[1])
+    (pressures[before.rows], winds[before.rows]) = (record.cells[2], record.cells[3])
+    findings.add_record(record, before, log)
 
-    // If a block couldn't have held this record, it isn't worth trying one for the next.
-    is_after_unusual = is_damaged or record.size != record_size
-    spec earlier_runs = runs
-    if is_damaged {
-      add_to_runs(edit runs, record, row, at)
-      proof record_is_added(earlier_runs, runs, record, log, first, row)
-    } else {
-      proof sound_rows_need_no_run(runs, log, first, row, 1)
+    outage = before.find_outage(record, log) else continue
+    while cursor.rows + block_records <= times.size and cursor.has_block_of(outage, log) {
+      invariant cursor.is_in(self, log) and cursor.is_in_outage(outage, log)
+      invariant has_cells(times, temperatures, pressures, winds, log, first, cursor.rows)
+      decreases @end - cursor.at
+
+      (row, cells) = (cursor.rows, cursor.read_block_of(outage, log))
+      store_block(cells, row, edit times, edit temperatures, edit pressures, edit winds)
     }
 
-    (at, row) = (at + record.size, row + 1)
-    if not is_damaged or record.size != record_size or not is_repeated(log, at - record_size) {
-      continue
-    }
-
-    // A dead sensor spoils every record in the same way, and those can be read by the block too.
-    faults = faults_of(digits_at(log, at - record_size))
-    first_row = row
-    spec sample = at - record_size
-    while at + block_size + record_size <= end and row + block_records <= times.size {
-      invariant at == row_start(log, first + row)
-        and first + row <= last
-        and first_row <= row
-        and sample < at
-      invariant has_cells(times, temperatures, pressures, winds, log, first, row)
-      invariant are_rows_like(log, first + first_row, first + row, record_size, record.wrong_at)
-      invariant lists_strays(strays, log, first, row)
-
-      if not all_have_faults(log[at..at + block_size + record_size], faults) { break }
-      prefetch_block(log, at)
-      columns = with_gaps(merge_block(log[at..at + block_size]), record.wrong_at)
-      proof repeated_block(record, faults, columns, log, sample, first + row, end)
-      proof rows_add_no_strays(strays, log, first, row, block_records)
-      store_block(columns, row, edit times, edit temperatures, edit pressures, edit winds)
-      (at, row) = (at + block_size, row + block_records)
-    }
-
-    spec short_runs = runs
-    runs[runs.size - 1].count += row - first_row
-    proof run_is_lengthened(short_runs, runs, record, log, first, first_row, row - first_row)
+    findings.add_outage(outage, cursor, log)
   }
 
-  proof rows_before_a_row(log, first + row, end)
-  (rows_left, rows_end) = count_rows(log, at, end)
-  (@rows, @rows_end, @runs, @strays) = (row + rows_left, rows_end, runs, strays)
-}
-
-// Puts `missing` in the columns of the damaged fields.
-inline fn with_gaps(numbers: [Numbers; 4], wrong_at: [u8; 4]) -> [Numbers; 4] {
-  claim every field in 0..4 {
-    every k in 0..8 {
-      result[field][k] == if wrong_at[field] == nowhere { numbers[field][k] } else { missing }
-    }
-  }
-
-  var columns = [[i32(0); 8]; 4]
-  for field in 0..4 {
-    for k in 0..8 {
-      columns[field][k] = if wrong_at[field] == nowhere { numbers[field][k] } else { missing }
-    }
-  }
-
-  columns
+  proof rows_before_a_row(log, first + cursor.rows, @end)
+  (rows_left, rows_end) = count_rows(log, cursor.at, @end)
+  (@rows, @rows_end) = (cursor.rows + rows_left, rows_end)
+  (@runs, @strays) = (findings.runs, findings.strays)
 }
 
 inline fn store_block(
@@ -214,121 +134,6 @@ inline fn store_block(
   temperatures[row..row + block_records].copy_from(columns[1])
   pressures[row..row + block_records].copy_from(columns[2])
   winds[row..row + block_records].copy_from(columns[3])
-}
-
-// Whether the next record has the same wrong bytes as the one at `start`, and none of them is a
-// field's letter. Where that goes on, no field can begin out of its place, so each record but the
-// last is damaged just as the first is.
-inline fn is_repeated(log: [u8], start: Size) -> Bool {
-  claim if result {
-    has_letters_in_place(log, start) and are_faulted_alike(log, start, start + 32)
-  }
-
-  bytes = bytes_at(log, start)
-  digits = digits_at(log, start)
-  have_same_faults =
-    is_all_zero(difference(faults_of(digits), faults_of(digits_at(log, start + record_size))))
-  proof faults_mark_wrong_bytes(digits, log, start)
-  have_same_faults and masks.bitmask_x32(k => is_letter(bytes[k])) & wrong_bytes(digits) == 0
-}
-
-inline fn all_have_faults(records: [u8], faults: Bytes32) -> Bool {
-  require records.size == block_size + record_size
-  claim if result {
-    every record in 0..block_records + 1 { are_faults_at(faults, records, 32 * record) }
-  }
-
-  var differences = [u8(0); 32]
-  for record in 0..block_records + 1 {
-    invariant if every k in 0..32 { differences[k] == 0 } {
-      every earlier in 0..record { are_faults_at(faults, records, 32 * earlier) }
-    }
-
-    differences =
-      union(differences, difference(faults, faults_of(digits_at(records, record * record_size))))
-  }
-
-  is_all_zero(differences)
-}
-
-inline fn difference(a: Bytes32, b: Bytes32) -> Bytes32 {
-  claim every k in 0..32 { (result[k] == 0) == (a[k] == b[k]) }
-
-  var bits = [u8(0); 32]
-  for k in 0..32 { bits[k] = a[k] ^ b[k] }
-  bits
-}
-
-inline fn add_to_runs(edit runs: List<Run>, record: Record, row: Size, start: Size) {
-  proved require record.size <= 57 and row < 1 << 48
-  claim is_added(old runs, runs, record, row, start) and ends_with_run_of(runs, record, row + 1)
-
-  if edit runs.last() is some(run)
-      and run.row + run.count == row
-      and run.size == record.size
-      and run.wrong_at == record.wrong_at {
-    run.count += 1
-    return
-  }
-
-  runs.push(Run { row, start, count: 1, size: u8(record.size), wrong_at: record.wrong_at })
-}
-
-inline fn add_strays(edit strays: List<Stray>, record: Record, row: Size, start: Size) {
-  proved require row < 1 << 48 and start < 1 << 48
-  claim strays == old strays + record_strays(record.stray_at, row, start)
-
-  if record.stray_at == [nowhere; 4] { return }
-
-  for field in 0..4 {
-    distance = record.stray_at[field]
-    if distance != nowhere { strays.push(Stray { row, offset: start + distance }) }
-  }
-}
-
-// Counts the records that begin from `start` up to `end`, and says where the last one ends. A
-// record has to begin at `start`.
-simd fn count_rows(log: [u8], start: Size, end: Size) -> (Size, Size) {
-  require end <= log.size
-  spec first = rows_before(log, start)
-  spec last = rows_before(log, end)
-  spec is_at_row = begins_row(log, start) and first <= last
-  claim if is_at_row {
-    first + result.0 == last and result.1 == row_start(log, last)
-  }
-
-  claim result.0 <= max(end - start, 0)
-
-  var at = start, rows: Size = 0, is_after_unusual = false
-  loop {
-    invariant rows <= at - start and rows <= max(end - start, 0)
-
-    // Counting keeps in step with the model's rows.
-    invariant if is_at_row { at == row_start(log, first + rows) and first + rows <= last }
-    decreases max(end - at, 0)
-
-    while not is_after_unusual and at + block_size <= end {
-      invariant if is_at_row { at == row_start(log, first + rows) and first + rows <= last }
-
-      prefetch_block(log, at)
-      block = log[at..at + block_size]
-      if not is_sound_block(block) {
-        count = count_sound_records(block)
-        proof if is_at_row { sound_block(log, first + rows, count, end) }
-        (at, rows) = (at + count * record_size, rows + count)
-        break
-      }
-
-      proof if is_at_row { sound_block(log, first + rows, block_records, end) }
-      (at, rows) = (at + block_size, rows + block_records)
-    }
-
-    if at >= end or is_cut_off(log, at) { return (rows, at) }
-    log.prefetch(at + prefetch_distance)
-    record = read_record(log, at)
-    is_after_unusual = record.is_damaged() or record.size != record_size
-    (at, rows) = (at + record.size, rows + 1)
-  }
 }
 
 fn Section.damage_count(self) -> Int {

@@ -6,7 +6,8 @@ pub module
 import masks
 import parallel
 
-part layout, meaning, model, promises, readings, plain, vector, record, section, survey, assembly
+part layout, meaning, model, promises, readings, plain
+part vector, record, cursor, outage, findings, section, survey, assembly
 part calendar, ranges, figures, summary, combining, summary_promises
 part proofs/values, proofs/reports, proofs/strays, proofs/places, proofs/following
 part proofs/lanes, proofs/blocks, proofs/runs, proofs/repeats, proofs/sections

@@ -221,3 +221,13 @@ proof fn rows_add_no_strays(strays: [Stray], log: [u8], first: Int, rows: Int, c
   require strays_in(log, first + rows, first + rows + count) == []
   claim lists_strays(strays, log, first, rows + count)
 }
+
+proof fn sound_rows_add_nothing(findings: Findings, log: [u8], first: Int, from: Int, to: Int) {
+  require 0 <= from <= to, findings.are_of(log, first, from)
+  require reports(log, first + from, first + to) == [],
+    strays_in(log, first + from, first + to) == []
+  claim findings.are_of(log, first, to)
+
+  sound_rows_need_no_run(findings.runs, log, first, from, to - from)
+  rows_add_no_strays(findings.strays, log, first, from, to - from)
+}
