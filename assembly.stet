@@ -74,6 +74,9 @@ const max_halvings = 10
 // Reads the sections on all cores. Halving them keeps each core in one part of the columns for as
 // long as it can be, so that two seldom wait for the same new page of memory. Each number of
 // `halvings` is built as a function of its own, since a recursion can't be proved not to panic.
+//
+// The columns go as four parameters from here on. Each core edits its own part of all four, and a
+// record can't hold an `edit` slice. Rows that a section kept to itself would have to be copied.
 fn read_sections<halvings>(
   log: [u8],
   edit sections: [Section],
@@ -83,9 +86,9 @@ fn read_sections<halvings>(
   edit winds: [i32],
 ) {
   spec before = old sections
-  proved require can_read(sections, log, times, temperatures, pressures, winds)
+  proved require can_read(sections, log, [times, temperatures, pressures, winds])
   claim are_read(before, sections, log)
-  claim are_filled(before, log, times, temperatures, pressures, winds)
+  claim are_filled(before, log, [times, temperatures, pressures, winds])
 
   spec first = rows_before(log, before[0].start)
   if halvings > 0 {
@@ -114,7 +117,7 @@ fn read_sections<halvings>(
   for _done, edit section in sections {
     invariant row == total_room(before[.._done]) and sections[_done..] == before[_done..]
     invariant if have_exact_room(before, log) {
-      has_cells(times, temperatures, pressures, winds, log, first, row)
+      has_cells([times, temperatures, pressures, winds], log, first, row)
     }
 
     proof rooms_add_up(before, log, _done + 1)
@@ -131,7 +134,8 @@ fn read_sections<halvings>(
   }
 }
 
-// Two closures can't edit parts of one slice, so each part needs a name of its own.
+// Reads two sets of sections at once. Two closures can't edit parts of one slice, so this is only
+// here to give each part a name of its own.
 fn read_halves<halvings>(
   log: [u8],
   edit sections: [Section],
@@ -145,20 +149,21 @@ fn read_halves<halvings>(
   edit later_pressures: [i32],
   edit later_winds: [i32],
 ) {
-  proved require can_read(sections, log, times, temperatures, pressures, winds)
-  proved require can_read(
-    later_sections, log, later_times, later_temperatures, later_pressures, later_winds,
-  )
-  claim are_read(old sections, sections, log) and are_read(old later_sections, later_sections, log)
-  claim are_filled(old sections, log, times, temperatures, pressures, winds)
-  claim are_filled(
-    old later_sections,
-    log,
+  proved require can_read(sections, log, [times, temperatures, pressures, winds])
+  proved require can_read(later_sections, log, [
     later_times,
     later_temperatures,
     later_pressures,
     later_winds,
-  )
+  ])
+  claim are_read(old sections, sections, log) and are_read(old later_sections, later_sections, log)
+  claim are_filled(old sections, log, [times, temperatures, pressures, winds])
+  claim are_filled(old later_sections, log, [
+    later_times,
+    later_temperatures,
+    later_pressures,
+    later_winds,
+  ])
 
   _ = parallel.both_complete(
     () => read_sections<halvings>(

@@ -11,6 +11,10 @@ spec fn Outage.is_in(self, log: [u8]) -> Bool {
 
 // The cursor has passed the outage's first record, and since then only records that are like it.
 spec fn Cursor.is_in_outage(self, outage: Outage, log: [u8]) -> Bool {
+  opaque
+
+  claim if result { outage.row < @rows }
+
   (from, to) = (rows_before(log, @start) + outage.row + 1, @next_row(log))
   outage.is_in(log)
     and outage.row < @rows

@@ -37,19 +37,12 @@ spec fn is_read(section: Section, log: [u8], room: Int) -> Bool {
     }
 }
 
-spec fn has_cells(
-  times: [i32],
-  temperatures: [i32],
-  pressures: [i32],
-  winds: [i32],
-  log: [u8],
-  first: Int,
-  count: Int,
-) -> Bool {
-  holds_cells(times, :time, log, first, count)
-    and holds_cells(temperatures, :temperature, log, first, count)
-    and holds_cells(pressures, :pressure, log, first, count)
-    and holds_cells(winds, :wind, log, first, count)
+// Four columns, in a record's order, start with the cells of `count` rows from row `first` on.
+spec fn has_cells(columns: [[i32]; 4], log: [u8], first: Int, count: Int) -> Bool {
+  holds_cells(columns[0], :time, log, first, count)
+    and holds_cells(columns[1], :temperature, log, first, count)
+    and holds_cells(columns[2], :pressure, log, first, count)
+    and holds_cells(columns[3], :wind, log, first, count)
 }
 
 // Reads as many records as there's room for, and counts the rest. It takes sound blocks while it
@@ -72,20 +65,20 @@ simd fn Section.read_into(
     and @end == old @end
     and @room == old @room
     and is_read(self, log, room)
-  claim has_cells(times, temperatures, pressures, winds, log, first, min(@rows, room))
+  claim has_cells([times, temperatures, pressures, winds], log, first, min(@rows, room))
 
   var cursor = Cursor { start: @start, end: @end, at: @start }, findings = Findings {}
   proof rows_before_grows(log, @start, @end)
   proof no_runs_yet(log, first)
   loop {
     invariant cursor.is_in(self, log) and findings.are_of(log, first, cursor.rows)
-    invariant has_cells(times, temperatures, pressures, winds, log, first, cursor.rows)
+    invariant has_cells([times, temperatures, pressures, winds], log, first, cursor.rows)
     decreases last - cursor.rows
 
     spec rows_so_far = cursor.rows
     while cursor.has_block() and cursor.rows + block_records <= times.size {
       invariant cursor.is_in(self, log) and findings.are_of(log, first, cursor.rows)
-      invariant has_cells(times, temperatures, pressures, winds, log, first, cursor.rows)
+      invariant has_cells([times, temperatures, pressures, winds], log, first, cursor.rows)
       invariant rows_so_far <= cursor.rows
       decreases @end - cursor.at + Int(not cursor.is_near_damage)
 
@@ -106,7 +99,7 @@ simd fn Section.read_into(
     outage = before.find_outage(record, log) else continue
     while cursor.rows + block_records <= times.size and cursor.has_block_of(outage, log) {
       invariant cursor.is_in(self, log) and cursor.is_in_outage(outage, log)
-      invariant has_cells(times, temperatures, pressures, winds, log, first, cursor.rows)
+      invariant has_cells([times, temperatures, pressures, winds], log, first, cursor.rows)
       decreases @end - cursor.at
 
       (row, cells) = (cursor.rows, cursor.read_block_of(outage, log))

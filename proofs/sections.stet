@@ -102,40 +102,20 @@ spec fn are_read(before: [Section], after: [Section], log: [u8]) -> Bool {
 }
 
 // What `read_sections` needs.
-spec fn can_read(
-  sections: [Section],
-  log: [u8],
-  times: [i32],
-  temperatures: [i32],
-  pressures: [i32],
-  winds: [i32],
-) -> Bool {
+spec fn can_read(sections: [Section], log: [u8], columns: [[i32]; 4]) -> Bool {
   sections.size > 0
     and are_adjacent(sections, log)
-    and times.size == temperatures.size == pressures.size == winds.size == total_room(sections)
+    and columns[0].size
+      == columns[1].size
+      == columns[2].size
+      == columns[3].size
+      == total_room(sections)
 }
 
 // If the guesses were right, the columns have the sections' rows.
-spec fn are_filled(
-  sections: [Section],
-  log: [u8],
-  times: [i32],
-  temperatures: [i32],
-  pressures: [i32],
-  winds: [i32],
-) -> Bool {
+spec fn are_filled(sections: [Section], log: [u8], columns: [[i32]; 4]) -> Bool {
   if sections.size > 0 and have_exact_room(sections, log) {
-    has_cells(
-      times,
-      temperatures,
-      pressures,
-      winds,
-      log,
-      rows_before(log, sections[0].start),
-      times.size,
-    )
-  } else {
-    true
+    has_cells(columns, log, rows_before(log, sections[0].start), columns[0].size)
   }
 }
 
