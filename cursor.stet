@@ -56,7 +56,7 @@ inline fn Cursor.pass_block(edit self, log: [u8]) {
   }
 }
 
-inline fn Cursor.has_record(self, log: [u8]) -> Bool { @at < @end and not is_cut_off(log, @at) }
+inline fn Cursor.has_record(self, log: [u8]) -> Bool { @at < @end and has_row_at(log, @at) }
 
 // Passes one record, whatever has happened to it, and returns it.
 inline fn Cursor.read_record(edit self, log: [u8]) -> Record {

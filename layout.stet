@@ -10,6 +10,11 @@ part of weatherlog
 // The size of a record in bytes, with its line feed. A carriage return before that adds one.
 pub const record_size = 32
 
+// The most bytes that a damaged field can have gained, or that can be stray before a sound one.
+// It's less than the narrowest field, or two neighbors that were garbled in place would look like
+// one long field.
+const max_added_bytes = 6
+
 // A record's fields, in the order that they're written. In a pattern, # stands for a digit, ~ for
 // a plus or a minus, and any other character for itself. The line feed may have a carriage return
 // before it. A field's value is in its `unit` once the decimal point is moved left by

@@ -1,4 +1,5 @@
 expect Field.all.sum(field => field.pattern.size) == record_size
+expect Field.all.all(field => max_added_bytes < field.pattern.size)
 expect Field.all.map(field => field.decimal_places) == [0, 2, 2, 2]
 expect Field.all.map(field => "{field.unit}") == ["minutes since 1970 UTC", "°C", "hPa", "km/h"]
 

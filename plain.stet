@@ -103,7 +103,7 @@ fn Draft.add_record(edit self, log: [u8], start: Size) -> Size {
     is_draft_of(self, log, rows + Int(makes_row(log, start)))
   }
 
-  if not has_record_size(log, start) and not has_own_line_feed(log, start) {
+  if is_cut_off(log, start) {
     @cut_off_at = start
     return log.size
   }
@@ -166,16 +166,12 @@ inline fn Draft.add_field(edit self, log: [u8], due: Size, row: Size, field: Fie
 
 // Whether these bytes are stray, and not a damaged field, if a sound `field` follows them.
 fn can_be_stray(bytes: [u8], field: Field) -> Bool {
-  bytes.size <= max_added_bytes and not (field == :time and begins_as_record(bytes))
+  bytes.size <= max_added_bytes and not (field == :time and is_torn_record(bytes))
 }
 
-// However few such bytes there are, they're a torn record.
-fn begins_as_record(bytes: [u8]) -> Bool { bytes.first() == '@' }
-
-// The most bytes that a damaged field can have gained, or that can be stray before a sound one.
-// It's less than the narrowest field, or two neighbors that were garbled in place would look like
-// one long field.
-const max_added_bytes = 6
+// Bytes that come where a record should, and aren't a whole one, are a torn record if they begin as
+// one does. That's so however few they are.
+fn is_torn_record(bytes: [u8]) -> Bool { bytes.first() == '@' }
 
 // Returns where a damaged field ends. It may have lost or gained bytes, so it ends where a sound
 // field of any kind begins, or at its usual width if none is near. That's `start` itself if the
@@ -198,26 +194,31 @@ fn end_of_damage(log: [u8], start: Size, field: Field) -> Size {
   if log.size <= latest_end and ends_its_line(log) { log.size } else { min(usual_end, log.size) }
 }
 
-// Whether a record's worth of bytes follows `start`. A carriage return at the log's end doesn't
-// count, since its line feed may be yet to come.
-inline fn has_record_size(log: [u8], start: Size) -> Bool {
-  claim result == (start + 32 <= counted_size(log))
+// Whether the rest of the log, from `start`, may be a record that's still being written. If so, it
+// makes no row.
+inline fn is_cut_off(log: [u8], start: Size) -> Bool {
+  require start < log.size
+  claim result == not makes_row(log, start)
 
-  end = start + record_size
-  end < log.size or (end == log.size and log.last() != '\r')
+  rest = log[start..]
+  if has_record_size(rest) or has_own_line_feed(rest) { return false }
+  not (is_torn_record(rest) and ends_its_line(rest))
 }
 
-fn ends_its_line(log: [u8]) -> Bool { log.last() == '\n' }
+// Whether these are a record's worth of bytes. A carriage return at the log's end doesn't count,
+// since its line feed may be yet to come.
+inline fn has_record_size(rest: [u8]) -> Bool {
+  claim result == (32 <= counted_size(rest))
+
+  rest.size > record_size or (rest.size == record_size and rest.last() != '\r')
+}
 
 // A short record that reached its line feed has lost bytes, but wasn't cut off, even if the next
-// one was. A line feed in its first few bytes may be stray, or left over from a field that gained
-// some, and no sound field fits before it. So that only counts if it ends the log in a torn record.
-fn has_own_line_feed(log: [u8], start: Size) -> Bool {
-  require start <= log.size
+// one was. A line feed in its first few bytes doesn't count. That one may be stray, or left over
+// from a field that gained some, and no sound field fits before it.
+fn has_own_line_feed(rest: [u8]) -> Bool { rest[min(max_added_bytes, rest.size)..].has('\n') }
 
-  is_torn = begins_as_record(log[start..])
-  (is_torn and ends_its_line(log)) or log[min(start + max_added_bytes, log.size)..].has('\n')
-}
+fn ends_its_line(bytes: [u8]) -> Bool { bytes.last() == '\n' }
 
 fn begins_sound_field(log: [u8], at: Size) -> Bool {
   require at < log.size

@@ -1,5 +1,6 @@
 // Reads one record with vector instructions, whatever has happened to it. It follows the plain
-// parser's rules, and has its own code for them, so that one slip can't change both.
+// parser's rules, and has its own code for them, so that one slip can't change both. The two share
+// only the widths and line ends in layout.stet.
 
 part of weatherlog
 
@@ -40,8 +41,27 @@ inline fn is_anywhere(distances: [u8; 4]) -> Bool {
   distances[0] & distances[1] & distances[2] & distances[3] != nowhere
 }
 
-inline fn is_cut_off(log: [u8], start: Size) -> Bool {
-  not has_record_size(log, start) and not has_own_line_feed(log, start)
+// Whether the bytes from `start` make a row. If not, they're the log's cut-off.
+inline fn has_row_at(log: [u8], start: Size) -> Bool {
+  require start < log.size
+  claim result == makes_row(log, start)
+
+  fits_record(log, start) or is_short_line(log[start..])
+}
+
+// Whether a whole record fits from `start`, without a carriage return that ends the log.
+inline fn fits_record(log: [u8], start: Size) -> Bool {
+  claim result == (start + 32 <= counted_size(log))
+
+  end = start + record_size
+  end < log.size or (end == log.size and log[end - 1] != '\r')
+}
+
+// The log's last few bytes make a row if they have a line feed that's too far in to be stray, or if
+// they're a torn record that ends in one.
+fn is_short_line(rest: [u8]) -> Bool {
+  line_feed = rest.find_last('\n') else return false
+  line_feed >= max_added_bytes or (rest[0] == letters[0] and line_feed == rest.size - 1)
 }
 
 // 32 bytes of the log, checked and merged as if a record began at `origin`.
@@ -171,7 +191,7 @@ inline fn find_end_of_damage(log: [u8], start: Int, field: Int) -> Int {
   }
 
   is_near_end = log.size <= start + width + max_added_bytes
-  if is_near_end and ends_its_line(log) { log.size } else { min(start + width, log.size) }
+  if is_near_end and log.last() == '\n' { log.size } else { min(start + width, log.size) }
 }
 
 inline fn is_sound_at(log: [u8], at: Int, field: Int) -> Bool {

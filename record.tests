@@ -5,7 +5,9 @@ test "a record is read as the plain parser reads it, whatever is put in at any p
   for from in 0..line.size {
     for lost in [0, 1, 7, line.size - from] {
       log = concat([before, line[..from], added, line[min(from + lost, line.size)..], after])
-      if before.size == log.size or is_cut_off(log, before.size) { continue }
+      if before.size == log.size { continue }
+      expect has_row_at(log, before.size) == not is_cut_off(log, before.size)
+      if is_cut_off(log, before.size) { continue }
       var plain = Draft.with_room_for(0)
       record = read_record(log, before.size)
       expect before.size + record.size == plain.add_record(log, before.size)

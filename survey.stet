@@ -133,7 +133,7 @@ inline fn time_at(log: [u8], at: Size) -> Int? {
   claim (result is not none) == has_sure_time(log, at)
   claim if result is some(time) { 0 <= time <= 99_999_999 }
 
-  if not has_record_size(log, at) { return none }
+  if not fits_record(log, at) { return none }
   frame = Frame.at(log, at)
   if frame.wrong_bytes & field_bits[0] == 0 { frame.numbers[0] } else { none }
 }

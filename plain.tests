@@ -1,1 +1,0 @@
-expect Field.all.all(field => max_added_bytes < field.pattern.size)
