@@ -23,6 +23,15 @@ const field_bits = array_of<4, u32>(field => u32((1 << places[field + 1]) - (1 <
 
 const letters = array_of<4, u8>(field => Field.all[field].pattern[0])
 
+inline fn Field.letter(self) -> u8 { letters[Int(self)] }
+
+inline fn Field.bits(self) -> u32 { field_bits[Int(self)] }
+
+// Where the field begins in a sound record of 32 bytes, and where it ends.
+inline fn Field.start(self) -> Int { places[Int(self)] }
+
+inline fn Field.end(self) -> Int { places[Int(self) + 1] }
+
 fn array_of<n, T: Plain>(item: fn(Int) -> T) -> [T; n] {
   var items = [item(0); n]
   for k in 1..n { items[k] = item(k) }
@@ -61,7 +70,7 @@ inline fn fits_record(log: [u8], start: Size) -> Bool {
 // they're a torn record that ends in one.
 fn is_short_line(rest: [u8]) -> Bool {
   line_feed = rest.find_last('\n') else return false
-  line_feed >= max_added_bytes or (rest[0] == letters[0] and line_feed == rest.size - 1)
+  line_feed >= max_added_bytes or (rest[0] == Field.time.letter() and line_feed == rest.size - 1)
 }
 
 // 32 bytes of the log, checked and merged as if a record began at `origin`.
@@ -84,10 +93,10 @@ inline fn read_record(log: [u8], start: Size) -> Record {
 
   // A loop here wouldn't be unrolled, and would keep the fields in memory.
   var frame = Frame.at(log, start)
-  time = frame.take_field(log, start, 0)
-  temperature = frame.take_field(log, start, 1)
-  pressure = frame.take_field(log, start, 2)
-  wind = frame.take_field(log, start, 3)
+  time = frame.take_field(log, start, :time)
+  temperature = frame.take_field(log, start, :temperature)
+  pressure = frame.take_field(log, start, :pressure)
+  wind = frame.take_field(log, start, :wind)
   Record {
     cells: [time.cell, temperature.cell, pressure.cell, wind.cell],
     wrong_at: [time.wrong_at, temperature.wrong_at, pressure.wrong_at, wind.wrong_at],
@@ -98,69 +107,75 @@ inline fn read_record(log: [u8], start: Size) -> Record {
 
 // Reads a field of the record at `start`. If stray bytes come first, the frame moves so as to have
 // this field in its place. If the field has lost or gained bytes, it moves so as to have the next.
-inline fn Frame.take_field(edit self, log: [u8], start: Size, field: Int) -> Found {
-  spec kind = nth_field(field)
-  spec due = old @origin + place(kind)
-  spec at = past_strays(log, due, kind)
-  proved require 0 <= field < 4 and is_frame_of(self, log)
-  proved require start <= due <= min(start + 16 * field, log.size)
-  claim is_frame_of(self, log) and result.end == field_end(log, at, kind)
-  claim field == 3 or @origin + place(kind) + width(kind) == result.end
-  claim result.cell == cell_at(log, at, kind)
-    and result.wrong_at == wrong_place(log, start, at, kind)
-  claim (result.wrong_at == nowhere) == is_sound(log, at, kind)
-  claim result.stray_at == stray_place(log, start, due, kind)
+inline fn Frame.take_field(edit self, log: [u8], start: Size, field: Field) -> Found {
+  spec due = old @origin + place(field)
+  spec at = past_strays(log, due, field)
+  proved require is_frame_of(self, log)
+  proved require start <= due <= min(start + 16 * Int(field), log.size)
+  claim is_frame_of(self, log) and result.end == field_end(log, at, field)
+  claim field == :wind or @origin + place(field) + width(field) == result.end
+  claim result.cell == cell_at(log, at, field)
+    and result.wrong_at == wrong_place(log, start, at, field)
+  claim (result.wrong_at == nowhere) == is_sound(log, at, field)
+  claim result.stray_at == stray_place(log, start, due, field)
 
   // Each usual end is returned from a branch of its own. If it were worked out from the bytes, the
   // next record would have to wait for them.
   proof field_bits_decide(@wrong_bytes, log, @origin, field)
-  wrong = @wrong_bytes & field_bits[field]
+  wrong = @wrong_bytes & field.bits()
   if wrong == 0 {
-    return Found { cell: @numbers[field], end: @origin + places[field + 1] }
+    return Found { cell: @numbers[Int(field)], end: @origin + field.end() }
   }
 
   if is_just_return(wrong, log, @origin, field) {
-    return Found { cell: @numbers[field], end: @origin + record_size + 1 }
+    return Found { cell: @numbers[Int(field)], end: @origin + record_size + 1 }
   }
 
   wrong_at = u8(@origin + wrong.trailing_zeros() - start)
-  from = @origin + places[field]
+  from = @origin + field.start()
   end = find_end_of_damage(log, from, field)
-  if end == @origin + places[field + 1] { return Found { cell: missing, end, wrong_at } }
+  if end == @origin + field.end() { return Found { cell: missing, end, wrong_at } }
 
-  // Damage only ends this soon at the log's end, or at a sound field, whose letter gives its kind.
-  is_torn = field == 0 and log.get(from) == letters[0]
-  if end - from <= max_added_bytes and log.get(end) == letters[field] and not is_torn {
-    self = Frame.at(log, end - places[field])
-    sound_end = usual_end_of(log, end, Field.all[field])
-    return Found { cell: @numbers[field], end: sound_end, stray_at: u8(from - start) }
+  if are_stray(log, from, end, field) {
+    self = Frame.at(log, end - field.start())
+    sound_end = usual_end_of(log, end, field)
+    return Found { cell: @numbers[Int(field)], end: sound_end, stray_at: u8(from - start) }
   }
 
-  self = Frame.at(log, end - places[field + 1])
+  self = Frame.at(log, end - field.end())
   Found { cell: missing, end, wrong_at }
 }
 
+// Whether the bytes in `from..to`, which were taken for a damaged `field`, are stray ones before a
+// sound one.
+inline fn are_stray(log: [u8], from: Int, to: Int, field: Field) -> Bool {
+  // Damage only ends this soon at the log's end, or at a sound field, whose letter gives its kind.
+  is_before_field = to - from <= max_added_bytes and log.get(to) == field.letter()
+
+  // Bytes that begin as a record does are a torn one, however few they are.
+  is_before_field and not (field == :time and log.get(from) == Field.time.letter())
+}
+
 // Does what `end_of_damage` does, but only looks where one of the fields' letters is.
-inline fn find_end_of_damage(log: [u8], start: Int, field: Int) -> Int {
-  spec kind = nth_field(field)
-  proved require 0 <= field < 4 and 0 <= start <= log.size and not is_sound(log, start, kind)
-  claim result == field_end(log, start, kind)
+inline fn find_end_of_damage(log: [u8], start: Int, field: Field) -> Int {
+  proved require 0 <= start <= log.size and not is_sound(log, start, field)
+  claim result == field_end(log, start, field)
 
   bytes = bytes_at(log, start)
-  plain_width = places[field + 1] - places[field]
-  has_return = field == 3 and bytes[plain_width - 1] == '\r' and bytes[plain_width] == '\n'
+  plain_width = field.end() - field.start()
+  has_return = field == :wind and bytes[plain_width - 1] == '\r' and bytes[plain_width] == '\n'
   width = plain_width + Int(has_return)
   var candidates = u64(masks.bitmask_x32(k => is_letter(bytes[k])))
   candidates &= (u64(2) << (width + max_added_bytes)) - 1
 
   // The field itself is known to be damaged.
-  candidates &= ~u64(bytes[0] == letters[field])
+  candidates &= ~u64(bytes[0] == field.letter())
 
   prove every k in 0..64 {
     has_bit(candidates, k)
       == (k <= width + 6
         and is_field_letter(byte_at(log, start + k))
-        and not (k == 0 and byte_at(log, start) == letters[field]))
+        and not (k == 0 and byte_at(log, start) == field.letter()))
   }
 
   prove every at in start..start + width + 7 {
@@ -194,34 +209,37 @@ inline fn find_end_of_damage(log: [u8], start: Int, field: Int) -> Int {
   if is_near_end and log.last() == '\n' { log.size } else { min(start + width, log.size) }
 }
 
-inline fn is_sound_at(log: [u8], at: Int, field: Int) -> Bool {
-  proved require 0 <= field < 4 and 0 <= at <= log.size
-  claim result == is_sound(log, at, nth_field(field))
+inline fn is_sound_at(log: [u8], at: Int, field: Field) -> Bool {
+  proved require 0 <= at <= log.size
+  claim result == is_sound(log, at, field)
 
-  origin = at - places[field]
+  origin = at - field.start()
   digits = digits_at(log, origin)
   mask = wrong_bytes(digits)
   proof faults_mark_wrong_bytes(digits, log, origin)
   proof field_bits_decide(mask, log, origin, field)
-  wrong = mask & field_bits[field]
+  wrong = mask & field.bits()
   wrong == 0 or is_just_return(wrong, log, origin, field)
 }
 
 // Whether a field of the record at `origin` is a sound wind speed, whose one `wrong` byte is the
 // carriage return of a CRLF.
-inline fn is_just_return(wrong: u32, log: [u8], origin: Int, field: Int) -> Bool {
+inline fn is_just_return(wrong: u32, log: [u8], origin: Int, field: Field) -> Bool {
   last = record_size - 1
 
   // In noise, `field` is anyone's guess, so the test that nearly always fails comes first.
-  wrong == u32(1) << last and field == 3 and is_crlf_at(log, origin + last)
+  wrong == u32(1) << last and field == :wind and is_crlf_at(log, origin + last)
 }
 
+// These two have no branches, so that one runs in a vector's lanes, and noise can't slow the other.
 inline fn is_letter(byte: u8) -> Bool {
   (byte == letters[0]) | (byte == letters[1]) | (byte == letters[2]) | (byte == letters[3])
 }
 
-inline fn field_of_letter(letter: u8) -> Int {
-  Int(letter == letters[1]) + 2 * Int(letter == letters[2]) + 3 * Int(letter == letters[3])
+inline fn field_of_letter(letter: u8) -> Field {
+  Field.all[
+    Int(letter == letters[1]) + 2 * Int(letter == letters[2]) + 3 * Int(letter == letters[3])
+  ]
 }
 
 // Returns 32 bytes of the log. Any that lie outside it are 0, which is wrong in every field.
@@ -269,11 +287,13 @@ inline fn merge_record(digits: Bytes32) -> [i32; 4] {
 
   groups = merge_digits(digits)
   numbers = merge_groups(groups, groups)
-  temperature = numbers[lane_of(1, 0)]
+  temperature = number_of(numbers, :temperature)
   [
-    numbers[lane_of(0, 0)],
+    number_of(numbers, :time),
     if temperature >= minus_mark { minus_mark - temperature } else { temperature },
-    numbers[lane_of(2, 0)],
-    numbers[lane_of(3, 0)],
+    number_of(numbers, :pressure),
+    number_of(numbers, :wind),
   ]
 }
+
+inline fn number_of(lanes: Numbers, field: Field) -> i32 { lanes[lane_of(Int(field), 0)] }

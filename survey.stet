@@ -42,7 +42,7 @@ simd fn find_time(log: [u8], start: Size, end: Size) -> Size {
 
   var at = start
   while at < end {
-    at += log[at..end].find_or_end(letters[0])
+    at += log[at..end].find_or_end(Field.time.letter())
     if at == end or time_at(log, at) is not none { break }
     at += 1
   }
@@ -135,5 +135,5 @@ inline fn time_at(log: [u8], at: Size) -> Int? {
 
   if not fits_record(log, at) { return none }
   frame = Frame.at(log, at)
-  if frame.wrong_bytes & field_bits[0] == 0 { frame.numbers[0] } else { none }
+  if frame.wrong_bytes & Field.time.bits() == 0 { frame.numbers[Int(Field.time)] } else { none }
 }

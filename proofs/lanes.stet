@@ -68,12 +68,11 @@ proof fn faults_decide(digits: Bytes32, log: [u8], origin: Int) {
 }
 
 // A field's share of a record's wrong bytes says whether it's sound, and where it first goes wrong.
-proof fn field_bits_decide(mask: u32, log: [u8], origin: Int, index: Int) {
-  require 0 <= index < 4, marks_wrong_bytes(mask, log, origin)
+proof fn field_bits_decide(mask: u32, log: [u8], origin: Int, field: Field) {
+  require marks_wrong_bytes(mask, log, origin)
 
-  field = nth_field(index)
-  wrong = mask & field_bits[index]
-  has_return = index == 3 and has_crlf(log, origin + 31)
+  wrong = mask & field_bits[Int(field)]
+  has_return = field == :wind and has_crlf(log, origin + 31)
   claim is_sound(log, origin + place(field), field)
     == (wrong == if has_return { 1 << 31 } else { 0 })
   claim if has_return { wrong != 0 }
@@ -81,14 +80,12 @@ proof fn field_bits_decide(mask: u32, log: [u8], origin: Int, index: Int) {
     origin + wrong.trailing_zeros() == first_wrong(log, origin + place(field), field)
   }
 
-  first_bit_of_field(mask, index)
+  first_bit_of_field(mask, field)
 }
 
-proof fn first_bit_of_field(mask: u32, index: Int) {
-  require 0 <= index < 4
-
-  (from, to) = (place(nth_field(index)), place(nth_field(index)) + width(nth_field(index)))
-  wrong = mask & field_bits[index]
+proof fn first_bit_of_field(mask: u32, field: Field) {
+  (from, to) = (place(field), place(field) + width(field))
+  wrong = mask & field_bits[Int(field)]
   claim wrong == 0
     or (from <= wrong.trailing_zeros() < to and has_bit(mask, wrong.trailing_zeros()))
 
