@@ -190,8 +190,8 @@ fn list_damage(sections: [Section], _log: [u8]) -> List<Damage> {
   proved require every section in sections { is_read(section, _log, section.rows) }
   claim result == reports_before(_log, _log.size)
 
-  if sections.all(section => section.runs.is_empty()) {
-    proof no_runs_no_damage(sections, _log, sections.size)
+  if sections.all(section => section.streaks.is_empty()) {
+    proof no_streaks_no_damage(sections, _log, sections.size)
     return []
   }
 
@@ -206,7 +206,7 @@ fn list_damage(sections: [Section], _log: [u8]) -> List<Damage> {
 
   spec whole = reports_before(_log, _log.size)
   prove every k in 0..sections.size {
-    is_part_of(whole, bounds[k], bounds[k + 1], sections[k].runs, first_rows[k])
+    is_part_of(whole, bounds[k], bounds[k + 1], sections[k].streaks, first_rows[k])
   } by {
     damage_is_listed(sections, _log, k)
   }
@@ -224,7 +224,7 @@ fn write_all_damage(
   proved require bounds.size == first_rows.size == sections.size + 1
   proved require bounds[0] == 0 and bounds[sections.size] == whole.size
   proved require every k in 0..sections.size {
-    is_part_of(whole, bounds[k], bounds[k + 1], sections[k].runs, first_rows[k])
+    is_part_of(whole, bounds[k], bounds[k + 1], sections[k].streaks, first_rows[k])
   }
 
   claim result == whole

@@ -4,15 +4,15 @@ part of weatherlog
 
 // Its rows count from the start of the section. It's kept apart from the cursor, since a record
 // with a growing list in it can't stay in registers.
-type Findings { runs: List<Run> = [], strays: List<Stray> = [] }
+type Findings { streaks: List<Streak> = [], strays: List<Stray> = [] }
 
-// Damaged records in a row that have the same size and are wrong in the same places. `row` counts
-// from the start of the section. A dead sensor makes just one of these.
-type Run { row: Size, start: Size, count: Size, size: u8, wrong_at: [u8; 4] }
+// Consecutive damaged records that have the same size and are wrong in the same places. `row`
+// counts from the start of the section. A dead sensor makes just one of these.
+type Streak { row: Size, start: Size, count: Size, size: u8, wrong_at: [u8; 4] }
 
 // They're just those of `rows` rows, from row `first` on.
 spec fn Findings.are_of(self, log: [u8], first: Int, rows: Int) -> Bool {
-  lists_damage(@runs, log, first, rows) and lists_strays(@strays, log, first, rows)
+  lists_damage(@streaks, log, first, rows) and lists_strays(@strays, log, first, rows)
 }
 
 // Adds whatever is wrong with the record at the cursor.
@@ -22,17 +22,17 @@ inline fn Findings.add_record(edit self, record: Record, cursor: Cursor, _log: [
   proved require is_record_at(record, _log, cursor.at) and record.size <= 57
   proved require @are_of(_log, first, cursor.rows)
   claim @are_of(_log, first, cursor.rows + 1)
-  claim if record.is_damaged() { ends_with_run_of(@runs, record, cursor.rows + 1) }
+  claim if record.is_damaged() { ends_with_streak_of(@streaks, record, cursor.rows + 1) }
 
   proof rows_come_first(_log, first + cursor.rows)
   proof record_is_row(record, _log, first + cursor.rows)
   add_strays(edit @strays, record, cursor.rows, cursor.at)
   proof strays_are_added(old @strays, @strays, record, _log, first, cursor.rows)
   if record.is_damaged() {
-    add_to_runs(edit @runs, record, cursor.rows, cursor.at)
-    proof record_is_added(old @runs, @runs, record, _log, first, cursor.rows)
+    add_to_streaks(edit @streaks, record, cursor.rows, cursor.at)
+    proof record_is_added(old @streaks, @streaks, record, _log, first, cursor.rows)
   } else {
-    proof sound_rows_need_no_run(@runs, _log, first, cursor.rows, 1)
+    proof sound_rows_need_no_streak(@streaks, _log, first, cursor.rows, 1)
   }
 }
 
@@ -41,28 +41,29 @@ inline fn Findings.add_outage(edit self, outage: Outage, cursor: Cursor, _log: [
   spec first = rows_before(_log, cursor.start)
   spec from = outage.row + 1
   proved require cursor.is_in_outage(outage, _log)
-  proved require @are_of(_log, first, from) and ends_with_run_of(@runs, outage.record, from)
+  proved require @are_of(_log, first, from) and ends_with_streak_of(@streaks, outage.record, from)
   claim @are_of(_log, first, cursor.rows)
 
   count = cursor.rows - (outage.row + 1)
-  @runs[@runs.size - 1].count += count
-  proof run_is_lengthened(old @runs, @runs, outage.record, _log, first, from, count)
+  @streaks[@streaks.size - 1].count += count
+  proof streak_is_lengthened(old @streaks, @streaks, outage.record, _log, first, from, count)
   proof rows_add_no_strays(@strays, _log, first, from, count)
 }
 
-inline fn add_to_runs(edit runs: List<Run>, record: Record, row: Size, start: Size) {
+inline fn add_to_streaks(edit streaks: List<Streak>, record: Record, row: Size, start: Size) {
   proved require record.size <= 57 and row < 1 << 48
-  claim is_added(old runs, runs, record, row, start) and ends_with_run_of(runs, record, row + 1)
+  claim is_added(old streaks, streaks, record, row, start)
+    and ends_with_streak_of(streaks, record, row + 1)
 
-  if edit runs.last() is some(run)
-      and run.row + run.count == row
-      and run.size == record.size
-      and run.wrong_at == record.wrong_at {
-    run.count += 1
+  if edit streaks.last() is some(streak)
+      and streak.row + streak.count == row
+      and streak.size == record.size
+      and streak.wrong_at == record.wrong_at {
+    streak.count += 1
     return
   }
 
-  runs.push(Run { row, start, count: 1, size: u8(record.size), wrong_at: record.wrong_at })
+  streaks.push(Streak { row, start, count: 1, size: u8(record.size), wrong_at: record.wrong_at })
 }
 
 inline fn add_strays(edit strays: List<Stray>, record: Record, row: Size, start: Size) {

@@ -15,7 +15,7 @@ type Section {
   // last of them ends.
   rows: Size = 0,
   rows_end: Size = 0,
-  runs: List<Run> = [],
+  streaks: List<Streak> = [],
 
   // Their rows count from the start of the section.
   strays: List<Stray> = [],
@@ -32,7 +32,7 @@ spec fn is_read(section: Section, log: [u8], room: Int) -> Bool {
   section.rows == last - first
     and section.rows_end == row_start(log, last)
     and if section.rows <= room {
-      lists_damage(section.runs, log, first, section.rows)
+      lists_damage(section.streaks, log, first, section.rows)
         and lists_strays(section.strays, log, first, section.rows)
     }
 }
@@ -69,7 +69,7 @@ simd fn Section.read_into(
 
   var cursor = Cursor { start: @start, end: @end, at: @start }, findings = Findings {}
   proof rows_before_grows(log, @start, @end)
-  proof no_runs_yet(log, first)
+  proof no_streaks_yet(log, first)
   loop {
     invariant cursor.is_in(self, log) and findings.are_of(log, first, cursor.rows)
     invariant has_cells([times, temperatures, pressures, winds], log, first, cursor.rows)
@@ -112,7 +112,7 @@ simd fn Section.read_into(
   proof rows_before_a_row(log, first + cursor.rows, @end)
   (rows_left, rows_end) = count_rows(log, cursor.at, @end)
   (@rows, @rows_end) = (cursor.rows + rows_left, rows_end)
-  (@runs, @strays) = (findings.runs, findings.strays)
+  (@streaks, @strays) = (findings.streaks, findings.strays)
 }
 
 inline fn store_block(
@@ -130,15 +130,15 @@ inline fn store_block(
 }
 
 fn Section.damage_count(self) -> Int {
-  proved require reports_in(@runs, 0).size <= 1 << 50
-  claim result == reports_in(@runs, 0).size
+  proved require reports_in(@streaks, 0).size <= 1 << 50
+  claim result == reports_in(@streaks, 0).size
   claim never panics
 
   var total = 0
-  for _done, run in @runs {
-    invariant total == reports_in(@runs[.._done], 0).size
+  for _done, streak in @streaks {
+    invariant total == reports_in(@streaks[.._done], 0).size
 
-    total += run.count * run.wrong_at.count(at => at != nowhere)
+    total += streak.count * streak.wrong_at.count(at => at != nowhere)
   }
 
   total
@@ -146,28 +146,30 @@ fn Section.damage_count(self) -> Int {
 
 // Writes a report for each damaged field, given the row at which the section begins.
 fn Section.write_damage(self, first_row: Size, edit damage: [Damage]) {
-  proved require are_in_range(@runs, first_row) and damage.size == reports_in(@runs, first_row).size
-  claim damage == reports_in(@runs, first_row)
+  proved require are_in_range(@streaks, first_row)
+    and damage.size == reports_in(@streaks, first_row).size
+  claim damage == reports_in(@streaks, first_row)
 
   var written: Size = 0
-  for _done, run in @runs {
-    // The earlier runs' reports have been written.
-    invariant written <= damage.size and damage[..written] == reports_in(@runs[.._done], first_row)
+  for _done, streak in @streaks {
+    // The earlier streaks' reports have been written.
+    invariant written <= damage.size
+      and damage[..written] == reports_in(@streaks[.._done], first_row)
 
-    spec earlier = reports_in(@runs[.._done], first_row)
-    proof reports_in_grow(@runs, first_row, _done + 1)
-    for k in 0..run.count {
+    spec earlier = reports_in(@streaks[.._done], first_row)
+    proof reports_in_grow(@streaks, first_row, _done + 1)
+    for k in 0..streak.count {
       invariant written <= damage.size
-        and damage[..written] == earlier + run_reports(run, first_row, k)
+        and damage[..written] == earlier + streak_reports(streak, first_row, k)
 
-      (row, start) = (first_row + run.row + k, run.start + k * run.size)
-      spec so_far = earlier + run_reports(run, first_row, k)
+      (row, start) = (first_row + streak.row + k, streak.start + k * streak.size)
+      spec so_far = earlier + streak_reports(streak, first_row, k)
       for index, field in Field.all {
         invariant written <= damage.size
-          and damage[..written] == so_far + record_reports(run.wrong_at, row, start, index)
+          and damage[..written] == so_far + record_reports(streak.wrong_at, row, start, index)
 
-        if run.wrong_at[index] == nowhere { continue }
-        damage[written] = Damage { row, field, offset: start + run.wrong_at[index] }
+        if streak.wrong_at[index] == nowhere { continue }
+        damage[written] = Damage { row, field, offset: start + streak.wrong_at[index] }
         written += 1
       }
     }

@@ -7,13 +7,14 @@ fn stuck_log(column: Int, text: Str, first_row: Int, count: Int) -> List<u8> {
   log
 }
 
-test "a dead sensor's records make one run, and pass the check for a block of them" {
+test "a dead sensor's records make one streak, and pass the check for a block of them" {
   log = stuck_log(26, "-----", 3, 20)
   var section = Section { start: 0, end: log.size, room: 32 }
   var a = [i32(0); 32], b = copy a, c = copy a, d = copy a
   section.read_into(log, edit a, edit b, edit c, edit d)
-  expect section.runs
-    == [Run { row: 3, start: 96, count: 20, size: 32, wrong_at: [nowhere, nowhere, nowhere, 26] }]
+  expect section.streaks == [
+    Streak { row: 3, start: 96, count: 20, size: 32, wrong_at: [nowhere, nowhere, nowhere, 26] },
+  ]
   expect is_repeated(log, 96) and all_have_faults(log[128..416], faults_of(digits_at(log, 96)))
 }
 

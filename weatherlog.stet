@@ -10,7 +10,7 @@ part layout, meaning, model, promises, readings, plain
 part vector, record, cursor, outage, findings, section, survey, assembly
 part calendar, ranges, figures, summary, combining, summary_promises
 part proofs/values, proofs/reports, proofs/strays, proofs/places, proofs/following
-part proofs/lanes, proofs/blocks, proofs/runs, proofs/repeats, proofs/sections
+part proofs/lanes, proofs/blocks, proofs/findings, proofs/repeats, proofs/sections
 part proofs/periods, proofs/figures, proofs/stretches, proofs/merging
 
 // Reads a log, on all cores if it's large. It never fails, since whatever is wrong with the log is

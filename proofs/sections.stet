@@ -139,11 +139,11 @@ proof fn rows_take_bytes(log: [u8], start: Int, end: Int) {
   claim rows_before(log, end) - rows_before(log, start) <= end - start
 }
 
-// The runs stand for the reports in `from..to` of the whole list.
-spec fn is_part_of(whole: [Damage], from: Int, to: Int, runs: [Run], first: Int) -> Bool {
+// The streaks stand for the reports in `from..to` of the whole list.
+spec fn is_part_of(whole: [Damage], from: Int, to: Int, streaks: [Streak], first: Int) -> Bool {
   0 <= from <= to <= whole.size
-    and whole[from..to] == reports_in(runs, first)
-    and are_in_range(runs, first)
+    and whole[from..to] == reports_in(streaks, first)
+    and are_in_range(streaks, first)
 }
 
 // For each of the first `count` sections and then for their end, how many reports and rows come
@@ -171,8 +171,8 @@ proof fn damage_is_listed(sections: [Section], log: [u8], k: Int) {
 
   (first, last) = (rows_before(log, edge(sections, k)), rows_before(log, edge(sections, k + 1)))
   (from, to) = (reports(log, 0, first).size, reports(log, 0, last).size)
-  claim first + section.rows == last and from + reports_in(section.runs, 0).size == to
-  claim is_part_of(reports_before(log, log.size), from, to, section.runs, first)
+  claim first + section.rows == last and from + reports_in(section.streaks, 0).size == to
+  claim is_part_of(reports_before(log, log.size), from, to, section.streaks, first)
 
   reports_join(log, 0, first, last)
   reports_join(log, 0, last, total_rows(log))
@@ -195,17 +195,17 @@ proof fn strays_are_listed(sections: [Section], log: [u8], k: Int) {
   strays_join(log, 0, first, last)
 }
 
-proof fn no_runs_no_damage(sections: [Section], log: [u8], count: Int) {
+proof fn no_streaks_no_damage(sections: [Section], log: [u8], count: Int) {
   require cover(sections, log, log.size), 0 <= count <= sections.size, log.size <= 1 << 48
   require every section in sections {
-    is_read(section, log, section.rows) and section.runs.is_empty()
+    is_read(section, log, section.rows) and section.streaks.is_empty()
   }
 
   decreases count
   claim reports_before(log, edge(sections, count)).size == 0
 
   if count > 0 {
-    no_runs_no_damage(sections, log, count - 1)
+    no_streaks_no_damage(sections, log, count - 1)
     damage_is_listed(sections, log, count - 1)
   }
 }

@@ -14,7 +14,7 @@ proof fn strays_are_true(log: [u8], rows: Int) {
   decreases rows
 
   end = row_start(log, rows)
-  claim strays_in(log, 0, rows).map(stray => Int(stray.offset)) + run_at(log, end, :time)
+  claim strays_in(log, 0, rows).map(stray => Int(stray.offset)) + stray_run_at(log, end, :time)
     == stray_runs(log, end)
   claim every stray in strays_in(log, 0, rows) {
     stray.row < rows and stray.offset < end and is_in_its_row(stray, log)
@@ -23,36 +23,36 @@ proof fn strays_are_true(log: [u8], rows: Int) {
   if rows > 0 {
     strays_are_true(log, rows - 1)
     row_strays_are_true(log, rows - 1)
-    runs_in_record(log, row_start(log, rows - 1))
-    unfold record_runs(log, row_start(log, rows - 1))
+    record_passes_stray_runs(log, row_start(log, rows - 1))
+    unfold stray_runs_in_record(log, row_start(log, rows - 1))
   }
 }
 
 // The offsets of the stray runs in the record at `start`.
-spec fn record_runs(log: [u8], start: Int) -> [Int] {
+spec fn stray_runs_in_record(log: [u8], start: Int) -> [Int] {
   opaque
-  run_at(log, start, :time)
-    + run_at(log, field_due(log, start, :temperature), :temperature)
-    + run_at(log, field_due(log, start, :pressure), :pressure)
-    + run_at(log, field_due(log, start, :wind), :wind)
+  stray_run_at(log, start, :time)
+    + stray_run_at(log, field_due(log, start, :temperature), :temperature)
+    + stray_run_at(log, field_due(log, start, :pressure), :pressure)
+    + stray_run_at(log, field_due(log, start, :wind), :wind)
 }
 
 // The runs after each of its fields. The last is the next record's.
-spec fn runs_after_fields(log: [u8], start: Int) -> [Int] {
-  run_at(log, field_due(log, start, :temperature), :temperature)
-    + run_at(log, field_due(log, start, :pressure), :pressure)
-    + run_at(log, field_due(log, start, :wind), :wind)
-    + run_at(log, record_end(log, start), :time)
+spec fn stray_runs_after_fields(log: [u8], start: Int) -> [Int] {
+  stray_run_at(log, field_due(log, start, :temperature), :temperature)
+    + stray_run_at(log, field_due(log, start, :pressure), :pressure)
+    + stray_run_at(log, field_due(log, start, :wind), :wind)
+    + stray_run_at(log, record_end(log, start), :time)
 }
 
-spec fn run_at(log: [u8], due: Int, field: Field) -> [Int] {
+spec fn stray_run_at(log: [u8], due: Int, field: Field) -> [Int] {
   if past_strays(log, due, field) == due { [] } else { [due] }
 }
 
 proof fn row_strays_are_true(log: [u8], row: Int) {
   require 0 <= row <= log.size <= 1 << 48
   claim row_strays(log, row).map(stray => Int(stray.offset))
-    == record_runs(log, row_start(log, row))
+    == stray_runs_in_record(log, row_start(log, row))
   claim every stray in row_strays(log, row) {
     stray.row == row
       and stray.offset < record_end(log, row_start(log, row))
@@ -60,41 +60,41 @@ proof fn row_strays_are_true(log: [u8], row: Int) {
   }
 }
 
-proof fn runs_in_record(log: [u8], start: Int) {
+proof fn record_passes_stray_runs(log: [u8], start: Int) {
   require 0 <= start <= log.size
   claim stray_runs(log, record_end(log, start))
-    == stray_runs(log, start) + runs_after_fields(log, start)
+    == stray_runs(log, start) + stray_runs_after_fields(log, start)
 
-  runs_in_field(log, start, :time)
-  runs_in_field(log, field_due(log, start, :temperature), :temperature)
-  runs_in_field(log, field_due(log, start, :pressure), :pressure)
-  runs_in_field(log, field_due(log, start, :wind), :wind)
+  field_passes_stray_run(log, start, :time)
+  field_passes_stray_run(log, field_due(log, start, :temperature), :temperature)
+  field_passes_stray_run(log, field_due(log, start, :pressure), :pressure)
+  field_passes_stray_run(log, field_due(log, start, :wind), :wind)
 }
 
 spec fn field_after(field: Field) -> Field { nth_field((Int(field) + 1) % 4) }
 
 // Stepping over a field passes just the run that follows it, if there is one.
-proof fn runs_in_field(log: [u8], due: Int, field: Field) {
+proof fn field_passes_stray_run(log: [u8], due: Int, field: Field) {
   require 0 <= due <= log.size
 
   start = past_strays(log, due, field)
   end = field_end(log, start, field)
-  claim stray_runs(log, end) == stray_runs(log, due) + run_at(log, end, field_after(field))
+  claim stray_runs(log, end) == stray_runs(log, due) + stray_run_at(log, end, field_after(field))
 
   // A damaged field takes in any bytes that would otherwise be stray after it.
   prove is_sound(log, start, field) or past_strays(log, end, field_after(field)) == end by {
     unfold field_end(log, start, field)
   }
 
-  no_runs_between(log, due, start)
+  no_stray_runs_between(log, due, start)
   if is_sound(log, start, field) {
-    no_runs_between(log, start + 1, end)
+    no_stray_runs_between(log, start + 1, end)
   } else {
-    no_runs_between(log, start, end)
+    no_stray_runs_between(log, start, end)
   }
 }
 
-proof fn no_runs_between(log: [u8], start: Int, end: Int) {
+proof fn no_stray_runs_between(log: [u8], start: Int, end: Int) {
   require 0 <= start <= end, every at in start..end { not is_any_sound(log, at) }
   claim stray_runs(log, end) == stray_runs(log, start)
 }

@@ -54,7 +54,7 @@ test "any wrong byte, anywhere in a record, costs only its own field" {
   }
 }
 
-test "a run of wrong bytes costs only the fields that it touches" (
+test "several wrong bytes in a row cost only the fields that they touch" (
   start: u16,
   length: u8,
   byte: u8,
@@ -62,7 +62,7 @@ test "a run of wrong bytes costs only the fields that it touches" (
   records = some_records(24)
   var log = write(records), expected = rows_for(records), damage = List<Damage>()
 
-  // A run of digits or signs can leave a well-formed field with another value.
+  // Digits or signs can leave a well-formed field with another value.
   if byte.is_digit() or byte == '+' or byte == '-' { return }
   first = start % 512
   for offset in first..first + length {

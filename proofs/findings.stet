@@ -1,4 +1,4 @@
-// Which reports a section's runs and stray bytes stand for.
+// Which reports a section's streaks and stray bytes stand for.
 
 part of weatherlog
 
@@ -17,32 +17,34 @@ spec fn record_reports(wrong_at: [u8; 4], row: Int, start: Int, fields: Int) -> 
     + place_reports(wrong_at[fields - 1], row, start, nth_field(fields - 1))
 }
 
-// The reports on a run's first `count` records, if its section begins at row `first`.
-spec fn run_reports(run: Run, first: Int, count: Int) -> [Damage] {
+// The reports on a streak's first `count` records, if its section begins at row `first`.
+spec fn streak_reports(streak: Streak, first: Int, count: Int) -> [Damage] {
   decreases max(count, 0)
-  claim result.size == max(count, 0) * run.wrong_at.count(at => at != nowhere)
+  claim result.size == max(count, 0) * streak.wrong_at.count(at => at != nowhere)
 
   if count <= 0 { return [] }
   k = count - 1
-  run_reports(run, first, k)
-    + record_reports(run.wrong_at, first + run.row + k, run.start + k * run.size, 4)
+  streak_reports(streak, first, k)
+    + record_reports(streak.wrong_at, first + streak.row + k, streak.start + k * streak.size, 4)
 }
 
-spec fn reports_in(runs: [Run], first: Int) -> [Damage] {
+spec fn reports_in(streaks: [Streak], first: Int) -> [Damage] {
   opaque
 
-  claim result.size == runs.sum(run => run.count * run.wrong_at.count(at => at != nowhere))
+  claim result.size
+    == streaks.sum(streak => streak.count * streak.wrong_at.count(at => at != nowhere))
 
-  last = runs.last() else return []
-  reports_in(runs[..runs.size - 1], first) + run_reports(last, first, last.count)
+  last = streaks.last() else return []
+  reports_in(streaks[..streaks.size - 1], first) + streak_reports(last, first, last.count)
 }
 
-// The runs have just the damage in `rows` rows, from row `first` on.
-spec fn lists_damage(runs: [Run], log: [u8], first: Int, rows: Int) -> Bool {
+// The streaks have just the damage in `rows` rows, from row `first` on.
+spec fn lists_damage(streaks: [Streak], log: [u8], first: Int, rows: Int) -> Bool {
   opaque
-  reports_in(runs, first) == reports(log, first, first + rows) and every run in runs {
-    run.row + run.count <= rows
-      and run.start + run.count * run.size == row_start(log, first + run.row + run.count)
+  reports_in(streaks, first) == reports(log, first, first + rows) and every streak in streaks {
+    streak.row + streak.count <= rows
+      and streak.start + streak.count * streak.size
+        == row_start(log, first + streak.row + streak.count)
   }
 }
 
@@ -65,51 +67,59 @@ proof fn record_is_row(record: Record, log: [u8], row: Int) {
   unfold record_reports(record.wrong_at, row, row_start(log, row), 4) 5
 }
 
-proof fn no_runs_yet(log: [u8], first: Int) {
+proof fn no_streaks_yet(log: [u8], first: Int) {
   claim lists_damage([], log, first, 0) and lists_strays([], log, first, 0)
 }
 
-proof fn sound_rows_need_no_run(runs: [Run], log: [u8], first: Int, rows: Int, count: Int) {
-  require 0 <= rows, 0 <= count, lists_damage(runs, log, first, rows)
+proof fn sound_rows_need_no_streak(
+  streaks: [Streak],
+  log: [u8],
+  first: Int,
+  rows: Int,
+  count: Int,
+) {
+  require 0 <= rows, 0 <= count, lists_damage(streaks, log, first, rows)
   require reports(log, first + rows, first + rows + count) == []
-  claim lists_damage(runs, log, first, rows + count)
+  claim lists_damage(streaks, log, first, rows + count)
 }
 
-// `after` is `before` with `count` more records in its last run.
-spec fn is_lengthened(before: [Run], after: [Run], count: Int) -> Bool {
+// `after` is `before` with `count` more records in its last streak.
+spec fn is_lengthened(before: [Streak], after: [Streak], count: Int) -> Bool {
   last = before.size - 1
   0 <= last
     and after.size == before.size
     and after[..last] == before[..last]
     and after[last].count == before[last].count + count
-    and after[last] == Run { ..before[last], count: after[last].count }
+    and after[last] == Streak { ..before[last], count: after[last].count }
 }
 
-// The last run ends just before `row`, and has records like this one.
-spec fn ends_with_run_of(runs: [Run], record: Record, row: Int) -> Bool {
-  runs.last() is some(run)
-    and run.row + run.count == row
-    and run.size == record.size
-    and run.wrong_at == record.wrong_at
+// The last streak ends just before `row`, and has records like this one.
+spec fn ends_with_streak_of(streaks: [Streak], record: Record, row: Int) -> Bool {
+  streaks.last() is some(streak)
+    and streak.row + streak.count == row
+    and streak.size == record.size
+    and streak.wrong_at == record.wrong_at
 }
 
-// What `add_to_runs` does.
-spec fn is_added(before: [Run], after: [Run], record: Record, row: Int, start: Int) -> Bool {
-  run = after.last() else return false
-  if ends_with_run_of(before, record, row) { return is_lengthened(before, after, 1) }
-  after == before + [run] and run.row == row and run.start == start and run.count == 1
+// What `add_to_streaks` does.
+spec fn is_added(before: [Streak], after: [Streak], record: Record, row: Int, start: Int) -> Bool {
+  streak = after.last() else return false
+  if ends_with_streak_of(before, record, row) { return is_lengthened(before, after, 1) }
+  after == before + [streak] and streak.row == row and streak.start == start and streak.count == 1
 }
 
-proof fn run_is_lengthened(
-  before: [Run],
-  after: [Run],
+proof fn streak_is_lengthened(
+  before: [Streak],
+  after: [Streak],
   record: Record,
   log: [u8],
   first: Int,
   rows: Int,
   count: Int,
 ) {
-  require 0 <= count, lists_damage(before, log, first, rows), ends_with_run_of(before, record, rows)
+  require 0 <= count,
+    lists_damage(before, log, first, rows),
+    ends_with_streak_of(before, record, rows)
   require is_lengthened(before, after, count)
   require are_rows_like(log, first + rows, first + rows + count, record.size, record.wrong_at)
   claim lists_damage(after, log, first, rows + count)
@@ -117,27 +127,27 @@ proof fn run_is_lengthened(
   unfold lists_damage(before, log, first, rows)
   unfold lists_damage(after, log, first, rows + count)
   (short, long) = (before[before.size - 1], after[after.size - 1])
-  run_goes_on(long, log, first, short.count, count)
+  streak_goes_on(long, log, first, short.count, count)
   reports_join(log, first, first + rows, first + rows + count)
 }
 
-proof fn run_goes_on(run: Run, log: [u8], first: Int, done: Int, count: Int) {
-  row = first + run.row + done
+proof fn streak_goes_on(streak: Streak, log: [u8], first: Int, done: Int, count: Int) {
+  row = first + streak.row + done
 
-  require 0 <= done, 0 <= count, run.start + done * run.size == row_start(log, row)
-  require are_rows_like(log, row, row + count, run.size, run.wrong_at)
+  require 0 <= done, 0 <= count, streak.start + done * streak.size == row_start(log, row)
+  require are_rows_like(log, row, row + count, streak.size, streak.wrong_at)
   decreases count
 
-  claim run.start + (done + count) * run.size == row_start(log, row + count)
-  claim run_reports(run, first, done + count)
-    == run_reports(run, first, done) + reports(log, row, row + count)
+  claim streak.start + (done + count) * streak.size == row_start(log, row + count)
+  claim streak_reports(streak, first, done + count)
+    == streak_reports(streak, first, done) + reports(log, row, row + count)
 
-  if count > 0 { run_goes_on(run, log, first, done, count - 1) }
+  if count > 0 { streak_goes_on(streak, log, first, done, count - 1) }
 }
 
 proof fn record_is_added(
-  before: [Run],
-  after: [Run],
+  before: [Streak],
+  after: [Streak],
   record: Record,
   log: [u8],
   first: Int,
@@ -146,28 +156,29 @@ proof fn record_is_added(
   require 0 <= rows, lists_damage(before, log, first, rows)
   require is_row_like(log, first + rows, record.size, record.wrong_at)
   require is_added(before, after, record, rows, row_start(log, first + rows))
-  require ends_with_run_of(after, record, rows + 1)
+  require ends_with_streak_of(after, record, rows + 1)
   claim lists_damage(after, log, first, rows + 1)
 
-  if ends_with_run_of(before, record, rows) {
-    run_is_lengthened(before, after, record, log, first, rows, 1)
+  if ends_with_streak_of(before, record, rows) {
+    streak_is_lengthened(before, after, record, log, first, rows, 1)
   } else {
-    run_goes_on(after[before.size], log, first, 0, 1)
+    streak_goes_on(after[before.size], log, first, 0, 1)
   }
 }
 
-proof fn reports_in_grow(runs: [Run], first: Int, count: Int) {
-  require 0 <= count <= runs.size
-  decreases runs.size
-  claim reports_in(runs[..count], first).size <= reports_in(runs, first).size
+proof fn reports_in_grow(streaks: [Streak], first: Int, count: Int) {
+  require 0 <= count <= streaks.size
+  decreases streaks.size
+  claim reports_in(streaks[..count], first).size <= reports_in(streaks, first).size
 
-  if count < runs.size { reports_in_grow(runs[..runs.size - 1], first, count) }
+  if count < streaks.size { reports_in_grow(streaks[..streaks.size - 1], first, count) }
 }
 
-// No row or offset of these runs is too large for a report.
-spec fn are_in_range(runs: [Run], first: Int) -> Bool {
-  every run in runs {
-    first + run.row + run.count <= 1 << 48 and run.start + run.count * run.size <= 1 << 48
+// No row or offset of these streaks is too large for a report.
+spec fn are_in_range(streaks: [Streak], first: Int) -> Bool {
+  every streak in streaks {
+    first + streak.row + streak.count <= 1 << 48
+      and streak.start + streak.count * streak.size <= 1 << 48
   }
 }
 
@@ -228,6 +239,6 @@ proof fn sound_rows_add_nothing(findings: Findings, log: [u8], first: Int, from:
     strays_in(log, first + from, first + to) == []
   claim findings.are_of(log, first, to)
 
-  sound_rows_need_no_run(findings.runs, log, first, from, to - from)
+  sound_rows_need_no_streak(findings.streaks, log, first, from, to - from)
   rows_add_no_strays(findings.strays, log, first, from, to - from)
 }
