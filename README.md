@@ -51,10 +51,10 @@ One to six bytes between two sound records, or before the first, are stray too, 
 If other bytes are lost or added, the parser gets back in step at the next sound field. That can split a record over two rows. NOTES.md has the finer rules.
 
 ### Limits
-- **A row's readings can be later than its time.** A record that lost bytes keeps its other fields. So if one gap in the log swallows the end of a record and the start of a later one, what's left can look like one record, with the later readings under the earlier time.
-- Such a gap can leave just the bytes that a stray run does, and the parser doesn't try to tell the two apart. That row has all four values, and its report of stray bytes is the only warning.
+- **A row's readings can be later than its time.** A record that lost bytes keeps its other fields. So if one loss of bytes takes the end of a record and the start of a later one, what's left can look like one record, with the later readings under the earlier time.
+- Such a loss can leave just the bytes that a stray run does, and the parser doesn't try to tell the two apart. That row has all four values, and its report of stray bytes is the only warning.
 - **Stray bytes can change a value.** `T+T-0562,` is read as two stray bytes and -5.62 °C, but it may have been `T+0562,`. There too, the report is the only warning.
-- There's no checksum, since the logger writes none. So the parser can't notice a digit that turned into another digit, or a gap of a whole number of lines' bytes, which can join `T-02` of one record to `07,` of another. Neither is reported.
+- There's no checksum, since the logger writes none. So the parser can't notice a digit that turned into another digit, or the loss of a whole number of lines' bytes, which can join `T-02` of one record to `07,` of another. Neither is reported.
 - Going on from a cut-off is safe only from a settled result, as below.
 
 ## A clock that goes back
@@ -68,7 +68,7 @@ Parse from where you got to, and ask `readings.is_settled()`.
 - If it's true, those rows are final. Next time, go on from `cut_off_at`, or from the end if that's none. Rows and offsets count from the start of the bytes that you passed.
 - If it's false, the last row is damaged, and where it ends can depend on bytes that are yet to come. Next time, parse from the same place, and replace these rows. Going on regardless could lose a sound field, or add an empty row or a report of stray bytes.
 
-While a sensor is dead, every row is damaged. So each look then reads that whole stretch again.
+While a sensor is dead, every row is damaged. So each look then reads all those rows again.
 
 If the file is replaced, start again from its first byte. [The example below](#keeping-a-growing-logs-summary-up-to-date) shows how to tell.
 

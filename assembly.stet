@@ -7,7 +7,7 @@ data Sizes {
   // About how many bytes a core reads at a time.
   section: Size where it > 0 = 1 << 20,
 
-  // The survey counts a stretch of up to this many records, if it's in doubt, and halves a longer
+  // The survey counts a piece of up to this many records, if it's in doubt, and halves a longer
   // one.
   leap: Size where it > 0 = 128,
 }

@@ -2,7 +2,8 @@
 
 part of weatherlog
 
-// Stands in a column for a damaged field. No field is wide enough to spell it.
+// Stands in a column for a damaged field, which is called a gap. No field is wide enough to spell
+// it.
 pub const missing: i32 = -2_147_483_648
 
 // A damaged field. `row` is its index in the columns, and `offset` is where its first wrong byte
@@ -10,8 +11,8 @@ pub const missing: i32 = -2_147_483_648
 pub data Damage { row: Size, field: Field, offset: Size }
 
 // A run of one to six stray bytes before a sound field of a row. `offset` is where its first byte
-// is in the log. A gap across records can leave the same bytes, and then the readings after them
-// can be later than the row's time.
+// is in the log. Losing the end of one record and the start of another can leave the same bytes,
+// and then the readings after them can be later than the row's time.
 pub data Stray { row: Size, offset: Size }
 
 // A log's numbers, with a row for each record and a column for each field.

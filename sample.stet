@@ -27,10 +27,10 @@ pub fn make(record_count: RecordCount, garbled_count: Size, seed: Int = 0) -> Sa
     for field in Field.all { write_field(edit log, field, true_value(row, field)) }
   }
 
-  // Each equal stretch of the log gets one, so that no record is picked twice.
-  for stretch in 0..garbled_count {
-    first_row = stretch * record_count / garbled_count
-    row = first_row + rng.below((stretch + 1) * record_count / garbled_count - first_row)
+  // Each equal share of the log gets one, so that no record is picked twice.
+  for share in 0..garbled_count {
+    first_row = share * record_count / garbled_count
+    row = first_row + rng.below((share + 1) * record_count / garbled_count - first_row)
     column = rng.below(record_size)
     offset = row * record_size + column
     log[offset] = wrong_byte(edit rng, log[offset])

@@ -1,9 +1,8 @@
-// Reads a stretch of the log straight into its place in the columns.
+// Reads a section of the log straight into its place in the columns.
 
 part of weatherlog
 
-// A stretch of the log that begins where a record does, and ends where one does or at the log's
-// end.
+// A piece of the log that begins where a record does, and ends where one does or at the log's end.
 type Section {
   start: Size,
   end: Size,
@@ -22,7 +21,7 @@ type Section {
 }
 
 // The section lies in the log, and begins where a row does.
-spec fn is_stretch_of(section: Section, log: [u8]) -> Bool {
+spec fn is_placed_in(section: Section, log: [u8]) -> Bool {
   section.start <= section.end <= log.size and begins_row(log, section.start)
 }
 
@@ -60,7 +59,7 @@ simd fn Section.read_into(
   spec first = rows_before(log, old @start)
   spec last = rows_before(log, old @end)
   spec room = old times.size
-  proved require is_stretch_of(self, log)
+  proved require is_placed_in(self, log)
   claim @start == old @start
     and @end == old @end
     and @room == old @room

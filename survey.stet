@@ -3,7 +3,7 @@
 
 part of weatherlog
 
-// Returns at least one section. Each stretch of `sizes.section` bytes begins one after its first
+// Returns at least one section. Each piece of `sizes.section` bytes begins one after its first
 // record with a sound time, or is part of an earlier one if it has none.
 fn survey(log: [u8], sizes: Sizes) -> List<Section> {
   claim cover(result, log, log.size)
@@ -16,14 +16,14 @@ fn survey(log: [u8], sizes: Sizes) -> List<Section> {
   }
 
   var sections = parallel.filled_by(log.size.ceil_div(size), k => {
-    end_of_stretch = min((k + 1) * size, log.size)
-    time = if k == 0 { 0 } else { find_time(log, k * size, end_of_stretch) }
-    if k > 0 and time == end_of_stretch { return Section { start: time, end: time, room: 0 } }
+    end_of_piece = min((k + 1) * size, log.size)
+    time = if k == 0 { 0 } else { find_time(log, k * size, end_of_piece) }
+    if k > 0 and time == end_of_piece { return Section { start: time, end: time, room: 0 } }
 
     start = if k == 0 { 0 } else { end_of_record(log, time) }
-    end = end_of_record(log, find_time(log, end_of_stretch, log.size))
+    end = end_of_record(log, find_time(log, end_of_piece, log.size))
     proof if k > 0 {
-      records_end_in_order(log, time, next_sure_time(log, end_of_stretch))
+      records_end_in_order(log, time, next_sure_time(log, end_of_piece))
     }
 
     Section { start, end, room: guess_rows(log, start, end, sizes.leap) }
@@ -75,7 +75,7 @@ simd fn guess_rows(log: [u8], start: Size, end: Size, leap: Size) -> Size {
   guess_by_halves(log, start, end, leap, if is_steady { pace } else { none })
 }
 
-// Halves a stretch until each piece has likely lost no bytes, or is short enough to count. It's a
+// Halves a piece until each part has likely lost no bytes, or is short enough to count. It's a
 // loop, since a recursion can't be proved not to panic.
 inline fn guess_by_halves(log: [u8], start: Size, end: Size, leap: Size, pace: Int?) -> Size {
   require start <= end <= log.size, leap > 0
@@ -116,8 +116,8 @@ inline fn guess_by_halves(log: [u8], start: Size, end: Size, leap: Size, pace: I
   }
 }
 
-// A stretch that's a whole number of records long has probably lost no bytes, but two tears can add
-// up to a record. So a steady clock has to agree too, and with no steady `pace`, the stretch has to
+// A piece that's a whole number of records long has probably lost no bytes, but two tears can add
+// up to a record. So a steady clock has to agree too, and with no steady `pace`, the piece has to
 // be short.
 inline fn is_likely_whole(log: [u8], start: Size, end: Size, leap: Size, pace: Int?) -> Bool {
   if (end - start) % record_size != 0 { return false }

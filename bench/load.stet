@@ -5,7 +5,7 @@ import random
 import sample
 import weatherlog { record_size }
 
-// The log to parse. `worn` has 300 garbled fields and 200 torn records in ten million, a stretch
+// The log to parse. `worn` has 300 garbled fields and 200 torn records in ten million, a spell
 // with a dead wind sensor, and a cut-off end. The rest are unusual ones.
 type Kind = worn | sound | garbled | torn | flickering | uneven | crlf | strays | blank | noise
 

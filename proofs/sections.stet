@@ -29,10 +29,11 @@ proof fn records_end_in_order(log: [u8], time: Int, later: Int) {
   if later < log.size { record_stops_at_time(log, time, later) }
 }
 
-// The sections follow each other with no gap or overlap, and none has more room than bytes.
+// The sections follow each other with no byte left out or shared, and none has more room than
+// bytes.
 spec fn are_adjacent(sections: [Section], log: [u8]) -> Bool {
   (every section in sections {
-    is_stretch_of(section, log) and section.room <= section.end - section.start
+    is_placed_in(section, log) and section.room <= section.end - section.start
   }) and every k in 1..sections.size { sections[k - 1].end == sections[k].start }
 }
 
@@ -44,7 +45,7 @@ spec fn cover(sections: [Section], log: [u8], end: Int) -> Bool {
     and are_adjacent(sections, log)
 }
 
-// What the survey makes of the stretch `from..to`. It's empty if no time surely begins there.
+// What the survey makes of the bytes in `from..to`. It's empty if no time surely begins there.
 spec fn is_section_for(section: Section, log: [u8], from: Int, to: Int) -> Bool {
   time = next_sure_time(log, from)
   if from > 0 and time >= to { return section.start == section.end }

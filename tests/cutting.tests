@@ -45,7 +45,7 @@ test "a cut-off changes no reading of a mangled log's earlier lines" (
   check_cutting(log[..max(log.size - cut, 0)] + "\n".bytes)
 }
 
-test "nor of a line that lost any stretch of its bytes" {
+test "nor of a line that lost any part of itself" {
   sound = write(some_records(2))
   from = each(32..63)
   for to in from..64 { check_cutting(sound[..from] + sound[to..]) }

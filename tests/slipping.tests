@@ -95,12 +95,12 @@ test "seven stray bytes between two fields split their record over two rows" {
   expect rows_in(readings) == expected and readings.damage.size == 4
 }
 
-test "a gap loses the fields that it touches, keeps the rest and invents none" {
+test "lost bytes cost the fields that they touch, leave the rest and invent none" {
   records = some_records(6)
   sound = write(records)
   first = each(32..64)
   for length in 1..70 {
-    // Such a gap leaves a well-formed log, with nothing to show that it's there.
+    // Losing that many leaves a well-formed log, with nothing to show for it.
     if length % 32 == 0 { continue }
     readings = parse_both(sound[..first] + sound[first + length..])
 

@@ -116,7 +116,7 @@ test "up to six bytes between records, or at either end, make no row" (
   expect readings.cut_off_at == if run_between(last).is_empty() { none } else { log.size }
 }
 
-test "a gap across records can pass for stray bytes, and put later readings under an earlier time" {
+test "a loss across records can pass for stray bytes, and put later readings under an earlier time" {
   log = "@00000100 T-0215,P101325;W00340\n@00000101 T-0214,P101326;W00341\n"
   readings = parse_both(log[..14] + log[42..])
   row: Row = [100, -214, 101_326, 341]
