@@ -3,6 +3,21 @@
 
 part of weatherlog
 
+// A byte of the log, or 0 outside it.
+spec fn byte_at(log: [u8], at: Int) -> u8 {
+  if 0 <= at < log.size { log[at] } else { 0 }
+}
+
+// The field that has this place in a record's order, counting from 0.
+spec fn nth_field(index: Int) -> Field {
+  match index {
+    0 => :time
+    1 => :temperature
+    2 => :pressure
+    else => :wind
+  }
+}
+
 // How wide a field is if its line ends in a line feed alone.
 pub spec fn width(field: Field) -> Int {
   match field {

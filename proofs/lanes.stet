@@ -2,19 +2,6 @@
 
 part of weatherlog
 
-spec fn nth_field(index: Int) -> Field {
-  match index {
-    0 => :time
-    1 => :temperature
-    2 => :pressure
-    else => :wind
-  }
-}
-
-spec fn byte_at(log: [u8], at: Int) -> u8 {
-  if 0 <= at < log.size { log[at] } else { 0 }
-}
-
 spec fn is_field_letter(byte: u8) -> Bool {
   byte == '@' or byte == 'T' or byte == 'P' or byte == 'W'
 }

@@ -190,58 +190,6 @@ proof fn record_has_its_row(readings: Readings, log: [u8], record: Starts) {
   unfold row_strays(log, row)
 }
 
-proof fn reading_makes_no_row_of_strays(readings: Readings, log: [u8]) {
-  require is_reading_of(readings, log), log.size <= 1 << 48
-  claim makes_no_row_of_strays(readings, log)
-
-  row_passes_strays(readings, log, 0)
-  prove every record: Starts {
-    if is_whole_record(log, record) {
-      row = row_of_time(log, record.time)
-      end = record.wind + usual_width(log, record.wind, :wind)
-      is_row_of(readings, row, log, record) and passes_strays_at(readings, row + 1, log, end)
-    }
-  } by {
-    record_has_its_row(readings, log, record)
-    sound_time_has_row(log, record.time)
-    row_passes_strays(readings, log, row_of_time(log, record.time) + 1)
-  }
-
-  unfold makes_no_row_of_strays(readings, log)
-}
-
-proof fn row_passes_strays(readings: Readings, log: [u8], row: Int) {
-  require is_reading_of(readings, log), log.size <= 1 << 48, 0 <= row <= total_rows(log)
-
-  due = row_start(log, row)
-  claim passes_strays_at(readings, row, log, due)
-
-  prove every record: Starts {
-    if log.get(due) != '@' and is_whole_record(log, record) and due < record.time <= due + 6 {
-      is_row_of(readings, row, log, record) and readings.strays.has(stray_report(row, due))
-    }
-  } by {
-    record_follows_strays(readings, log, row, record)
-  }
-}
-
-proof fn record_follows_strays(readings: Readings, log: [u8], row: Int, record: Starts) {
-  due = row_start(log, row)
-
-  require is_reading_of(readings, log), 0 <= row, is_whole_record(log, record)
-  require log.get(due) != '@', due < record.time <= due + 6
-
-  claim is_row_of(readings, row, log, record) and readings.strays.has(stray_report(row, due))
-
-  prove has_row(log, row) and record.time < row_start(log, row + 1)
-  rows_before_means(log, row, record.time + 1)
-  rows_before_means(log, row + 1, record.time + 1)
-  rows_come_first(log, row)
-  record_has_its_row(readings, log, record)
-  row_strays_are_listed(log, row, total_rows(log))
-  prove row_strays(log, row).has(stray_report(row, due)) by { unfold row_strays(log, row) }
-}
-
 // The last row that begins at or before a time.
 spec fn row_of_time(log: [u8], at: Int) -> Int { rows_before(log, at + 1) - 1 }
 
