@@ -33,13 +33,7 @@ pub fn Summary.combine(self, other: Summary) -> Summary fails CombineError {
     ranges: @ranges,
     rows,
     periods: merge_periods(@periods, other.periods),
-    undated: Undated {
-      rows: @undated.rows + other.undated.rows,
-      rows_with_strays: @undated.rows_with_strays + other.undated.rows_with_strays,
-      temperatures: @undated.temperatures + other.undated.temperatures,
-      pressures: @undated.pressures + other.undated.pressures,
-      winds: @undated.winds + other.undated.winds,
-    },
+    undated: @undated.plus(other.undated),
   }
 }
 

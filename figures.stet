@@ -111,9 +111,6 @@ inline fn Figures.within(values: [i32], times: [i32], range: Range) -> Figures {
   Figures { ..believed, gaps: sound.gaps, outliers: sound.count - believed.count }
 }
 
-// The most that a `Size` can count.
-const max_rows = 1 << 56
-
 // Returns the figures for the readings of both.
 fn Figures.plus(self, other: Figures) -> Figures {
   require @count + @gaps + @outliers + other.count + other.gaps + other.outliers <= max_rows

@@ -15,6 +15,23 @@ pub data Period {
   wind: Figures = Figures {},
 }
 
+// Returns the same period, with the rows of both. Shuffled rows each need a call, so it's inline.
+inline fn Period.plus(self, other: Period) -> Period {
+  proved require has_whole_rows(self) and has_whole_rows(other) and @rows + other.rows <= max_rows
+  claim is_sum_of_periods(result, self, other)
+  claim never panics
+
+  Period {
+    start: @start,
+    end: @end,
+    rows: @rows + other.rows,
+    rows_with_strays: @rows_with_strays + other.rows_with_strays,
+    temperature: @temperature.plus(other.temperature),
+    pressure: @pressure.plus(other.pressure),
+    wind: @wind.plus(other.wind),
+  }
+}
+
 // How many rows have a damaged time, and so no period, how many of those have stray bytes, and how
 // many sound readings they hold.
 pub data Undated {
@@ -24,6 +41,20 @@ pub data Undated {
   pressures: Size = 0,
   winds: Size = 0,
 }
+
+// Returns the counts for the rows of both.
+fn Undated.plus(self, other: Undated) -> Undated {
+  Undated {
+    rows: @rows + other.rows,
+    rows_with_strays: @rows_with_strays + other.rows_with_strays,
+    temperatures: @temperatures + other.temperatures,
+    pressures: @pressures + other.pressures,
+    winds: @winds + other.winds,
+  }
+}
+
+// The most rows that a summary can have, which is the most that a `Size` can count.
+const max_rows = 1 << 56
 
 pub type Summary {
   calendar: Calendar,
@@ -251,23 +282,6 @@ fn Readings.figures_in(self, stretch: Stretch, field: Field, range: Range) -> Fi
     @column(:time)[stretch.from..stretch.to],
     range,
   )
-}
-
-// Returns the same period, with the rows of both. Shuffled rows each need a call, so it's inline.
-inline fn Period.plus(self, other: Period) -> Period {
-  proved require has_whole_rows(self) and has_whole_rows(other) and @rows + other.rows <= max_rows
-  claim is_sum_of_periods(result, self, other)
-  claim never panics
-
-  Period {
-    start: @start,
-    end: @end,
-    rows: @rows + other.rows,
-    rows_with_strays: @rows_with_strays + other.rows_with_strays,
-    temperature: @temperature.plus(other.temperature),
-    pressure: @pressure.plus(other.pressure),
-    wind: @wind.plus(other.wind),
-  }
 }
 
 fn Readings.count_undated(self, has_strays: [Bool]) -> Undated {
