@@ -105,7 +105,7 @@ pub fn Readings.summarize(
     group_has_its_rows(group, stretches, found, rows_of(self), calendar)
   }
 
-  has_strays = @mark_strays()
+  summarizer = Summarizer(self, calendar, ranges)
 
   // `parallel.map` would hold the periods twice over, since Figures has a claim.
   var periods = List.filled(groups.size, Period { start: 0, end: 0 })
@@ -114,22 +114,11 @@ pub fn Readings.summarize(
       is_period_numbered(periods[done], groups[done][0].period, rows_of(self), calendar, ranges)
     }
 
-    period = @summarize_period(groups[k], has_strays, calendar, ranges)
+    period = summarizer.summarize_period(groups[k])
   })
 
   proof groups_make_periods(periods, groups, stretches, found, self, calendar, ranges)
-  Summary { calendar, ranges, rows: @rows, periods, undated: @count_undated(has_strays) }
-}
-
-// Returns whether each row has stray bytes.
-fn Readings.mark_strays(self) -> List<Bool> {
-  claim marks_strays(result, rows_of(self))
-  claim never panics
-
-  var has_strays = List.filled(@rows, false)
-  for stray in @strays { has_strays[stray.row] = true }
-
-  has_strays
+  Summary { calendar, ranges, rows: @rows, periods, undated: summarizer.count_undated() }
 }
 
 // The rows in `from..to`, which are all in one period. A log in time order has few stretches, so
@@ -167,140 +156,4 @@ fn Readings.find_stretches(self, calendar: Calendar) -> List<Stretch> {
   }
 
   stretches
-}
-
-// How many of a period's stretches a core takes at a time.
-const batch_size = 64
-
-// Summarizes one period, given all of its stretches. A stuck clock can put a whole log in one
-// period, so the cores share those that are large.
-fn Readings.summarize_period(
-  self,
-  stretches: [Stretch],
-  has_strays: [Bool],
-  calendar: Calendar,
-  ranges: Ranges,
-) -> Period {
-  spec rows = rows_of(self)
-  proved require is_group_of(stretches, rows, calendar) and marks_strays(has_strays, rows)
-  claim is_period_numbered(result, stretches[0].period, rows, calendar, ranges) by {
-    period_ignores_order(
-      result,
-      stretch_rows(stretches, rows),
-      calendar.rows_in(stretches[0].period, rows),
-      ranges,
-    )
-  }
-
-  claim never panics
-
-  number = stretches[0].period
-  (start, end) = (calendar.start_of(number), calendar.start_of(number + 1))
-  if stretches.size <= batch_size { return @add_up(stretches, start, end, has_strays, ranges) }
-
-  batches = parallel.filled_by(stretches.size.ceil_div(batch_size), k => {
-    (from, to) = (k * batch_size, min((k + 1) * batch_size, stretches.size))
-    proof batch_is_added(stretches, rows, k)
-    @add_up(stretches[from..to], start, end, has_strays, ranges)
-  })
-
-  var period = Period { start, end }
-  for _done, batch in batches {
-    spec earlier = stretch_rows(stretches[..batch_start(stretches, _done)], rows)
-
-    invariant period.start == start and period.end == end and holds_rows(period, earlier, ranges)
-
-    proof batch_is_added(stretches, rows, _done)
-    spec before = period
-    period = period.plus(batch)
-    proof periods_join(period, before, batch, earlier, batch_rows(stretches, rows, _done), ranges)
-  }
-
-  period
-}
-
-// Summarizes some stretches of the period from `start` to `end`.
-fn Readings.add_up(
-  self,
-  stretches: [Stretch],
-  start: Int,
-  end: Int,
-  has_strays: [Bool],
-  ranges: Ranges,
-) -> Period {
-  spec rows = rows_of(self)
-  proved require every stretch in stretches { lies_within(stretch, rows) }
-  proved require stretch_rows(stretches, rows).size <= rows.size and marks_strays(has_strays, rows)
-  claim result.start == start and result.end == end
-  claim holds_rows(result, stretch_rows(stretches, rows), ranges)
-  claim never panics
-
-  var period = Period { start, end }
-  for _done, stretch in stretches {
-    spec earlier = stretch_rows(stretches[.._done], rows)
-
-    invariant period.start == start and period.end == end and holds_rows(period, earlier, ranges)
-
-    more = Period {
-      start,
-      end,
-      rows: stretch.to - stretch.from,
-      rows_with_strays: has_strays[stretch.from..stretch.to].count(is_marked => is_marked),
-      temperature: @figures_in(stretch, :temperature, ranges.temperature),
-      pressure: @figures_in(stretch, :pressure, ranges.pressure),
-      wind: @figures_in(stretch, :wind, ranges.wind),
-    }
-
-    prove stretch_rows(stretches[.._done + 1], rows) == earlier + own_rows(stretch, rows)
-    prove stretch_rows(stretches[.._done + 1], rows).size <= stretch_rows(stretches, rows).size
-    spec before = period
-    period = period.plus(more)
-    proof periods_join(period, before, more, earlier, own_rows(stretch, rows), ranges)
-  }
-
-  period
-}
-
-fn Readings.figures_in(self, stretch: Stretch, field: Field, range: Range) -> Figures {
-  spec rows = own_rows(stretch, rows_of(self))
-  proved require lies_within(stretch, rows_of(self))
-  claim are_figures_within(result, rows, field, range) by {
-    columns_are_rows(
-      result,
-      @column(field)[stretch.from..stretch.to],
-      @column(:time)[stretch.from..stretch.to],
-      rows,
-      field,
-      range,
-    )
-  }
-
-  claim never panics
-
-  Figures.within(
-    @column(field)[stretch.from..stretch.to],
-    @column(:time)[stretch.from..stretch.to],
-    range,
-  )
-}
-
-fn Readings.count_undated(self, has_strays: [Bool]) -> Undated {
-  proved require marks_strays(has_strays, rows_of(self))
-  claim counts_undated(result, rows_of(self))
-  claim is_countable(result, @rows)
-  claim never panics
-
-  var undated = Undated {}
-  for row, time in @column(:time) {
-    invariant counts_undated(undated, rows_of(self)[..row])
-
-    if time != missing { continue }
-    undated.rows += 1
-    undated.rows_with_strays += Int(has_strays[row])
-    undated.temperatures += Int(@column(:temperature)[row] != missing)
-    undated.pressures += Int(@column(:pressure)[row] != missing)
-    undated.winds += Int(@column(:wind)[row] != missing)
-  }
-
-  undated
 }

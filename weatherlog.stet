@@ -8,7 +8,7 @@ import parallel
 
 part layout, meaning, model, promises, readings, plain
 part vector, record, cursor, outage, findings, section, survey, assembly
-part calendar, ranges, figures, summary, combining, summary_promises
+part calendar, ranges, figures, summary, summarizer, combining, summary_promises
 part proofs/values, proofs/reports, proofs/strays, proofs/places, proofs/following
 part proofs/lanes, proofs/blocks, proofs/findings, proofs/repeats, proofs/sections
 part proofs/periods, proofs/figures, proofs/stretches, proofs/merging

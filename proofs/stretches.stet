@@ -69,18 +69,23 @@ proof fn stretch_is_added(stretches: [Stretch], next: Stretch, rows: [Row], cale
   }
 }
 
-spec fn batch_start(stretches: [Stretch], k: Int) -> Int {
-  min(max(k, 0) * batch_size, stretches.size)
+// Where the kth batch of `size` stretches begins.
+spec fn batch_start(stretches: [Stretch], size: Size, k: Int) -> Int {
+  min(max(k, 0) * size, stretches.size)
 }
 
-spec fn batch_rows(stretches: [Stretch], rows: [Row], k: Int) -> [Row] {
-  stretch_rows(stretches[batch_start(stretches, k)..batch_start(stretches, k + 1)], rows)
+spec fn batch_rows(stretches: [Stretch], size: Size, rows: [Row], k: Int) -> [Row] {
+  stretch_rows(
+    stretches[batch_start(stretches, size, k)..batch_start(stretches, size, k + 1)],
+    rows,
+  )
 }
 
-proof fn batch_is_added(stretches: [Stretch], rows: [Row], k: Int) {
-  so_far = stretch_rows(stretches[..batch_start(stretches, k + 1)], rows)
+proof fn batch_is_added(stretches: [Stretch], size: Size, rows: [Row], k: Int) {
+  so_far = stretch_rows(stretches[..batch_start(stretches, size, k + 1)], rows)
   claim so_far
-    == stretch_rows(stretches[..batch_start(stretches, k)], rows) + batch_rows(stretches, rows, k)
+    == stretch_rows(stretches[..batch_start(stretches, size, k)], rows)
+      + batch_rows(stretches, size, rows, k)
   claim so_far.size <= stretch_rows(stretches, rows).size
 }
 
