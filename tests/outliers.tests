@@ -2,13 +2,13 @@
 
 import weatherlog { Field, Range, RangeError, Ranges, Undated, parse }
 import ./helpers/logs { Record, write }
+import ./helpers/samples { glitched_log }
 import ./helpers/summaries { PlainFigures, outline, plain }
 
-const glitched = "@00000060 T+0210,P101325;W00340\n@00000061 T+8500,P101326;W00350\n@00000062 T+0215,P101327;W00360\n"
 const earthly = Ranges { temperature: Range { lowest: -4000, highest: 5000 } }
 
 test "an outlier stays out of its field's figures, and the rest of its row counts" {
-  summary = parse(glitched).summarize(:minutes(60), ranges: earthly)
+  summary = parse(glitched_log).summarize(:minutes(60), ranges: earthly)
   expect outline(summary) == [(60, 120, 3)]
 
   hour = summary.periods[0]
@@ -26,7 +26,7 @@ test "an outlier stays out of its field's figures, and the rest of its row count
 }
 
 test "with no range, every sound reading is believed" {
-  summary = parse(glitched).summarize(:minutes(60))
+  summary = parse(glitched_log).summarize(:minutes(60))
   expect plain(summary.periods[0].temperature) == PlainFigures {
     count: 3,
     gaps: 0,
@@ -89,7 +89,7 @@ fn for_every_field(range: Range) -> Ranges {
 }
 
 test "a period with nothing but outliers is listed" {
-  summary = parse(glitched).summarize(:minutes(60), 0, for_every_field(Range { highest: 0 }))
+  summary = parse(glitched_log).summarize(:minutes(60), 0, for_every_field(Range { highest: 0 }))
   expect outline(summary) == [(60, 120, 3)]
 
   hour = summary.periods[0]
@@ -98,7 +98,7 @@ test "a period with nothing but outliers is listed" {
 }
 
 test "a backward range is refused, even for an empty log, and a range of one value isn't" {
-  readings = parse(each("", glitched))
+  readings = parse(each([], glitched_log))
   backward = Range { lowest: 1, highest: 0 }
   (field, ranges) = each(
     (Field.temperature, Ranges { temperature: backward }),
