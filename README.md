@@ -152,6 +152,8 @@ Keep a summary of just the settled rows. Show it combined with the rest, but kee
 The file may be replaced. Take it as new if it's shorter than at the last look, or if any of the first 32 bytes that it had then has changed. Then keep all that you last showed, settled or not, and read the new file from its start.
 
 ```stet
+// Keeps a growing log's summary up to date, even if the file is replaced.
+
 import home/weatherlog { Summary }
 
 type Follower {

@@ -1,7 +1,6 @@
-// Summaries of several logs, and of a growing one.
+// Summaries of several logs.
 
 import weatherlog { PeriodLength, Range, Ranges, Summary, parse }
-import ./helpers/logs { Mishap, mangled_log }
 import ./helpers/summaries {
   Jotting, Length, Picks, PlainFigures, Shift, check_summary, jotted_log, log_at, outline,
   period_length, picked_ranges, plain,
@@ -104,20 +103,4 @@ test "three logs combine to the summary of all their rows, in any order" (
   expect whole == parts[2].combine(parts[0].combine(parts[1]))
   expect whole == parts[1].combine(parts[2]).combine(parts[0])
   expect whole == parse(logs[2] + logs[0] + logs[1]).summarize(period_length(length), shift, ranges)
-}
-
-// This follows a log as README.md says to.
-test "a growing log's summary counts no row twice" (mishaps: List<Mishap>, steps: List<u8>) {
-  log = mangled_log(mishaps)
-  var settled = empty(:years), from = 0, size = 0
-  for step in steps {
-    size = min(size + step, log.size)
-    readings = parse(log[from..size])
-    latest = settled.combine(readings.summarize(:years))
-    expect latest == parse(log[..size]).summarize(:years)
-    if readings.is_settled() {
-      settled = latest
-      from += readings.cut_off_at else size - from
-    }
-  }
 }

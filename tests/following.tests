@@ -1,9 +1,9 @@
-// Logs that are read while they grow.
+// Logs that are read while they grow. A file that's replaced is left to examples/follower.tests.
 
 import weatherlog { Damage, Stray }
 import ./helpers/logs { Mishap, Row, mangled_log, parse_both, rows_in, some_records, write }
 
-// Follows a log as README.md says to, looking at it when it has each of these sizes.
+// Looks at a log when it has each of these sizes, and goes on from each settled result.
 fn check_following(log: [u8], sizes: [Int]) {
   var from = 0, kept_rows = List<Row>(), kept_damage = List<Damage>(), kept_strays = List<Stray>()
   for size in sizes {
