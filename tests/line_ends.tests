@@ -1,7 +1,8 @@
 // Logs whose lines end in a carriage return and a line feed, or in a mix of that and a line feed.
 
 import weatherlog { Damage }
-import ./helpers/logs { Record, Row, field_at, parse_both, rows_for, rows_in, write }
+import ./helpers/lines { Line, noise_byte, write_line }
+import ./helpers/logs { Row, field_at, parse_both, rows_for, rows_in }
 import ./helpers/samples { record_a, record_b, record_c, row_c }
 
 const first: Row = [100, -215, 101_325, 340]
@@ -44,39 +45,44 @@ test "a space or a second carriage return before the line feed costs the wind sp
     == [Damage { row: 0, field: :wind, offset: 31 }, Damage { row: 1, field: :wind, offset: 64 }]
 }
 
-// A record, how its line ends, and which of its digits are garbled into what.
-data Line { record: Record, has_return: Bool, garbles: List<(u8, u8)> }
+// A line, and which of its digits are garbled into what.
+data GarbledLine { line: Line, garbles: List<(u8, u16)> }
 
 const digit_columns = List
   .filled_by(32, column => column)
   .filter(column => "@00000000 T+0000,P000000;W00000\n"[column] == '0')
 
-// Half of all noise is a byte that means something to the parser.
-fn noise(column: Int, drawn: u8) -> u8 {
-  telling = "\r\n\r\n@TPW ,;-"
-  byte = if drawn % 2 == 0 { telling[drawn / 2 % telling.size] } else { drawn }
+fn wrong_digit(column: Int, drawn: u16) -> u8 {
+  byte = noise_byte(drawn)
 
   // Only a time's first two digits have room after them to spell a field.
   if byte.is_digit() or (column <= 2 and "TPW".bytes.has(byte)) { '?' } else { byte }
 }
 
 // Returns a line's bytes, and the columns that were garbled, in order.
-fn garble(line: Line) -> (List<u8>, List<Int>) {
-  var bytes = write([line.record]), columns = List<Int>()
-  for (place, drawn) in line.garbles {
+fn garble(garbled: GarbledLine) -> (List<u8>, List<Int>) {
+  var bytes = write_line(garbled.line), columns = List<Int>()
+  for (place, drawn) in garbled.garbles {
     column = digit_columns[place % digit_columns.size]
-    bytes[column] = noise(column, drawn)
+    bytes[column] = wrong_digit(column, drawn)
     columns.push(column)
   }
 
-  if line.has_return { bytes.insert(31, '\r') }
   (bytes, columns.sorted())
 }
 
-fn log_of(lines: [Line]) -> List<u8> { lines.flat_map(line => garble(line).0) }
+fn without_return(garbled: GarbledLine) -> GarbledLine {
+  GarbledLine { ..garbled, line: Line { ..garbled.line, has_return: false } }
+}
 
-test "however its lines end, a garbled log loses just its garbled fields" (lines: List<Line>) {
-  var log = List<u8>(), expected = rows_for(lines.map(line => line.record)), damage = List<Damage>()
+fn log_of(lines: [GarbledLine]) -> List<u8> { lines.flat_map(line => garble(line).0) }
+
+test "however its lines end, a garbled log loses just its garbled fields" (
+  lines: List<GarbledLine>,
+) {
+  var log = List<u8>()
+  var expected = rows_for(lines.map(garbled => garbled.line.record))
+  var damage = List<Damage>()
   for row, line in lines {
     (bytes, columns) = garble(line)
     for column in columns {
@@ -95,11 +101,11 @@ test "however its lines end, a garbled log loses just its garbled fields" (lines
 }
 
 test "and it has the rows that it would with line feeds, wherever its last record is cut off" (
-  lines: List<Line>,
-  last: Line,
+  lines: List<GarbledLine>,
+  last: GarbledLine,
 ) {
   ended = log_of(lines)
-  plain = log_of(lines.map(line => Line { ..line, has_return: false }))
+  plain = log_of(lines.map(without_return))
   (cut, _) = garble(last)
   for size in 0..cut.size {
     expect rows_in(parse_both(ended + cut[..size]))

@@ -1,10 +1,7 @@
-// Logs that have lost or gained bytes, which moves everything after them.
+// Logs that have lost bytes, or gained them inside a field, which moves everything after them.
 
 import weatherlog { Damage, Field, Readings, Stray }
-import ./helpers/logs { Row, field_at, parse_both, rows_for, rows_in, some_records, write }
-
-// Where each field of a record begins, and then where the record ends.
-const bounds = [0, 10, 17, 25, 32]
+import ./helpers/logs { Row, bounds, field_at, parse_both, rows_for, rows_in, some_records, write }
 
 fn values_in(readings: Readings, field: Field) -> List<Int> {
   rows_in(readings).filter_map(row => row[Int(field)])
@@ -69,30 +66,6 @@ test "a record that was torn by a power cut doesn't spoil the next one" {
   // Each field that was lost is reported where the next record breaks in.
   lost = Field.all.filter(field => expected[3][Int(field)] is none)
   expect readings.damage == lost.map(field => Damage { row: 3, field, offset: 3 * 32 + kept })
-}
-
-test "seven or more bytes between records make rows with no values" {
-  records = some_records(18)
-  sound = write(records)
-  count = each(7..80)
-  readings = parse_both(sound[..64] + List.filled(count, u8(0)) + sound[64..])
-  empty: Row = [none, none, none, none]
-  expect rows_in(readings).filter(row => row != empty) == rows_for(records)
-  expect readings.damage[0] == Damage { row: 2, field: :time, offset: 64 }
-  expect readings.damage.size == 4 * (readings.row_count() - records.size)
-}
-
-test "seven stray bytes between two fields split their record over two rows" {
-  records = some_records(3)
-  sound = write(records)
-  index = each(1..4)
-  at = 32 + bounds[index]
-  var expected = rows_for(records)
-  expected.insert(1, copy expected[1])
-  expected[1][index..].fill(none)
-  expected[2][..index].fill(none)
-  readings = parse_both(concat([sound[..at], "???????", sound[at..]]))
-  expect rows_in(readings) == expected and readings.damage.size == 4
 }
 
 test "lost bytes cost the fields that they touch, leave the rest and invent none" {

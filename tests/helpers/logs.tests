@@ -61,6 +61,9 @@ pub fn rows_in(readings: Readings) -> List<Row> {
   })
 }
 
+// Where each field of a record begins, and then where the record ends.
+pub const bounds = [0, 10, 17, 25, 32]
+
 // The field that a byte of an undamaged log belongs to.
 pub table field_at(column: Int) -> Field {
   0..=9   => :time

@@ -1,7 +1,10 @@
 // Logs with stray bytes between their fields.
 
 import weatherlog { Damage, Stray }
-import ./helpers/logs { Mishap, Record, Row, mangled_log, parse_both, rows_for, rows_in, write }
+import ./helpers/lines { LineWithStrays, add_line }
+import ./helpers/logs {
+  Mishap, Row, bounds, mangled_log, parse_both, rows_for, rows_in, some_records, write,
+}
 
 const whole: Row = [100, -215, 101_325, 340]
 
@@ -30,6 +33,19 @@ test "seven are a damaged field, and do" {
   ]
 }
 
+test "seven stray bytes between two fields split their record over two rows" {
+  records = some_records(3)
+  sound = write(records)
+  index = each(1..4)
+  at = 32 + bounds[index]
+  var expected = rows_for(records)
+  expected.insert(1, copy expected[1])
+  expected[1][index..].fill(none)
+  expected[2][..index].fill(none)
+  readings = parse_both(concat([sound[..at], "???????", sound[at..]]))
+  expect rows_in(readings) == expected and readings.damage.size == 4
+}
+
 test "a byte beside a damaged field is part of that field" {
   readings = parse_both("@00000100 T-0x15,?P101325;W00340\n")
   row: Row = [100, none, 101_325, 340]
@@ -37,39 +53,22 @@ test "a byte beside a damaged field is part of that field" {
   expect readings.damage == [Damage { row: 0, field: :temperature, offset: 13 }]
 }
 
-// A record, how its line ends, and the bytes before each of its three readings.
-data Line { record: Record, has_return: Bool, before: [List<u8>; 3] }
-
-// Most stray bytes are ones that mean something to the parser.
-fn stray_run(drawn: [u8]) -> List<u8> {
-  telling = "\r\n@TPW ,;-0"
-  drawn[..drawn.size % 7].map(byte => if byte < 192 { telling[byte % telling.size] } else { byte })
-}
-
-// Returns the reports that the line should get, if it's in this row.
-fn add_line(edit log: List<u8>, line: Line, row: Size) -> List<Stray> {
-  sound = write([line.record])
-  var strays = List<Stray>()
-  log.extend(sound[..10])
-  for k, (from, to) in [(10, 17), (17, 25), (25, 31)] {
-    run = stray_run(line.before[k])
-    if not run.is_empty() { strays.push(Stray { row, offset: log.size }) }
-    log.extend(run + sound[from..to])
-  }
-
-  log.extend(if line.has_return { "\r\n" } else { "\n" })
-  strays
-}
-
-test "up to six stray bytes between any fields cost nothing, and are reported" (lines: List<Line>) {
+test "up to six stray bytes between any fields cost nothing, and are reported" (
+  lines: List<LineWithStrays>,
+) {
   var log = List<u8>(), strays = List<Stray>()
-  for row, line in lines { strays.append(add_line(edit log, line, row)) }
+  for row, drawn in lines { strays.append(add_line(edit log, drawn, row)) }
   readings = parse_both(log)
-  expect rows_in(readings) == rows_for(lines.map(line => line.record)) and readings.strays == strays
+  expect rows_in(readings) == rows_for(lines.map(drawn => drawn.line.record))
+    and readings.strays == strays
   expect readings.damage.is_empty() and readings.cut_off_at is none
 }
 
-test "whatever has happened to the log before them" (mishaps: List<Mishap>, cut: u8, line: Line) {
+test "whatever has happened to the log before them" (
+  mishaps: List<Mishap>,
+  cut: u8,
+  drawn: LineWithStrays,
+) {
   var log = mangled_log(mishaps)
   log.truncate(max(log.size - cut, 0))
 
@@ -84,36 +83,13 @@ test "whatever has happened to the log before them" (mishaps: List<Mishap>, cut:
     strays.push(Stray { row: 0, offset })
   }
 
-  strays.append(add_line(edit log, line, 0))
+  strays.append(add_line(edit log, drawn, 0))
   readings = parse_both(log)
-  expect rows_in(readings).last() == rows_for([line.record])[0] and readings.is_settled()
+  expect rows_in(readings).last() == rows_for([drawn.line.record])[0] and readings.is_settled()
 
   row = readings.row_count() - 1
   expect readings.strays.filter(stray => stray.row == row)
     == strays.map(stray => Stray { ..stray, row })
-}
-
-// A run that's between records can't begin with @.
-fn run_between(drawn: [u8]) -> List<u8> {
-  run = stray_run(drawn)
-  if run.first() == '@' { [] } else { run }
-}
-
-test "up to six bytes between records, or at either end, make no row" (
-  lines: List<(List<u8>, Line)>,
-  last: List<u8>,
-) {
-  var log = List<u8>(), strays = List<Stray>()
-  for row, (before, line) in lines {
-    if not run_between(before).is_empty() { strays.push(Stray { row, offset: log.size }) }
-    log.extend(run_between(before))
-    strays.append(add_line(edit log, line, row))
-  }
-
-  readings = parse_both(log + run_between(last))
-  expect rows_in(readings) == rows_for(lines.map(((_, line)) => line.record))
-  expect readings.strays == strays and readings.damage.is_empty()
-  expect readings.cut_off_at == if run_between(last).is_empty() { none } else { log.size }
 }
 
 test "a loss across records can pass for stray bytes, and put later readings under an earlier time" {

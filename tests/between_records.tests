@@ -1,7 +1,8 @@
-// Logs with a few bytes between their records, or at either end.
+// Logs with bytes between their records, or at either end.
 
 import weatherlog { Damage, Field, Stray }
-import ./helpers/logs { Row, parse_both, rows_in }
+import ./helpers/lines { LineWithStrays, add_line, stray_run }
+import ./helpers/logs { Row, parse_both, rows_for, rows_in, some_records, write }
 import ./helpers/samples { record_a, record_b, row_a, row_b }
 
 test "a byte order mark and blank lines make no row" {
@@ -14,6 +15,29 @@ test "a byte order mark and blank lines make no row" {
   summary = readings.summarize(:months)
   expect summary.periods.map(period => (period.rows, period.rows_with_strays)) == [(2, 2)]
   expect summary.undated.rows == 0
+}
+
+// A run that's between records can't begin with @.
+fn run_between(drawn: [u16]) -> List<u8> {
+  run = stray_run(drawn)
+  if run.first() == '@' { [] } else { run }
+}
+
+test "up to six bytes between records, or at either end, make no row" (
+  lines: List<(List<u16>, LineWithStrays)>,
+  last: List<u16>,
+) {
+  var log = List<u8>(), strays = List<Stray>()
+  for row, (before, drawn) in lines {
+    if not run_between(before).is_empty() { strays.push(Stray { row, offset: log.size }) }
+    log.extend(run_between(before))
+    strays.append(add_line(edit log, drawn, row))
+  }
+
+  readings = parse_both(log + run_between(last))
+  expect rows_in(readings) == rows_for(lines.map(((_, drawn)) => drawn.line.record))
+  expect readings.strays == strays and readings.damage.is_empty()
+  expect readings.cut_off_at == if run_between(last).is_empty() { none } else { log.size }
 }
 
 test "a log of just a line feed is cut off" {
@@ -38,6 +62,17 @@ test "seven line feeds make a row" {
   })
 
   expect parse_both(record_a + "\n".repeat(7)).row_count() == 2
+}
+
+test "seven or more bytes between records make rows with no values" {
+  records = some_records(18)
+  sound = write(records)
+  count = each(7..80)
+  readings = parse_both(sound[..64] + List.filled(count, u8(0)) + sound[64..])
+  empty: Row = [none, none, none, none]
+  expect rows_in(readings).filter(row => row != empty) == rows_for(records)
+  expect readings.damage[0] == Damage { row: 2, field: :time, offset: 64 }
+  expect readings.damage.size == 4 * (readings.row_count() - records.size)
 }
 
 test "a byte between records is part of a damaged field that's beside it" {
