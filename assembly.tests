@@ -27,7 +27,7 @@ test "a section can begin at any distance from a tear, from noise and from a cut
   }
 }
 
-test "and from bytes between records" {
+test "a section can begin at any distance from bytes between records" {
   between = each("\n", "??????", "???????", "@", "?@")
   log = concat([between, write(some_records(6)).replace("\n", "\n{between}")])
   expected = parse_plain(log)
@@ -36,7 +36,7 @@ test "and from bytes between records" {
   }
 }
 
-test "wrong guesses are noticed even if they add up to the right total" {
+test "wrong guesses at sections' rows are noticed even if they add up to the right total" {
   var log = write(uneven_records(100))
   for row in reverse 70..78 {
     log.replace_range(row * 32 + 5, row * 32 + 5, copy "????".bytes)

@@ -7,13 +7,13 @@ fn torn_log(records: [logs.Record], tears: [(Int, Int)]) -> List<u8> {
   log
 }
 
-test "the guess is right for a log with tears that are far apart, or a cut-off end" {
+test "the rows are guessed rightly in a log with tears that are far apart, or a cut-off end" {
   (kept, cut) = (each(1..32), each(0, 13))
   log = torn_log(each(some_records(100), uneven_records(100)), [(20, kept), (70, 32 - kept)])
   expect guess_rows(log[..log.size - cut], 0, log.size - cut, 8) == if cut == 0 { 100 } else { 99 }
 }
 
-test "and for one with a blank line anywhere" {
+test "the rows are guessed rightly in a log with a blank line anywhere" {
   (sound, at) = (write(some_records(100)), each(0..=100) * 32)
   log = concat([sound[..at], "\n", sound[at..]])
   expect guess_rows(log, 0, log.size, 8) == 100

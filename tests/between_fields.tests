@@ -14,14 +14,14 @@ test "a stray byte between two fields doesn't split their record" {
   expect readings.damage.is_empty() and readings.cut_off_at is none
 }
 
-test "nor do six, or a field's own letter" {
+test "six stray bytes, or a field's own letter, don't split a record" {
   readings = parse_both("@00000100 T-0215,??????P101325;WW00340\r\n@0")
   expect rows_in(readings) == [whole] and readings.damage.is_empty()
   expect readings.strays == [Stray { row: 0, offset: 17 }, Stray { row: 0, offset: 31 }]
   expect readings.cut_off_at == 40 and readings.is_settled()
 }
 
-test "seven are a damaged field, and do" {
+test "seven bytes between two fields are reported as a damaged field, and split their record" {
   readings = parse_both("@00000100 ???????T-0215,P101325;W00340\n")
   halves: List<Row> = [[100, none, none, none], [none, -215, 101_325, 340]]
   expect rows_in(readings) == halves and readings.strays.is_empty() and readings.cut_off_at is none
@@ -64,7 +64,7 @@ test "up to six stray bytes between any fields cost nothing, and are reported" (
   expect readings.damage.is_empty() and readings.cut_off_at is none
 }
 
-test "whatever has happened to the log before them" (
+test "stray bytes cost a record nothing, whatever has happened to the log before it" (
   mishaps: List<Mishap>,
   cut: u8,
   drawn: LineWithStrays,

@@ -52,7 +52,7 @@ test "bytes that begin with @ are a torn record, however few they are" {
     and parse_both(record_a + "@\n").cut_off_at is none
 }
 
-test "seven line feeds make a row" {
+test "seven line feeds after a record make a row" {
   readings = parse_both(record_a + "\n".repeat(7) + record_b)
   expect readings.row_count() == 3 and readings.strays.is_empty()
   expect readings.damage == Field.all.map(field => Damage {

@@ -22,9 +22,11 @@ test "rows whose time doesn't go forward are listed, and are neither damage nor 
   expect parse_both(concat([record_a, record_b, record_c])).rows_not_going_forward().is_empty()
 }
 
-fn listed(times: [Int]) -> List<Size> { parse(log_at(times)).rows_not_going_forward() }
+fn rows_not_going_forward(times: [Int]) -> List<Size> {
+  parse(log_at(times)).rows_not_going_forward()
+}
 
-test listed {
+test rows_not_going_forward {
   []                    => []
   [0]                   => []
   [0, 0, 0]             => [1, 2]
@@ -33,7 +35,9 @@ test listed {
   [1, 2, 99_999_999]    => []
 }
 
-test "just those rows are listed, whatever the clock does" (jottings: List<Jotting>) {
+test "just the rows whose time doesn't go forward are listed, whatever the clock does" (
+  jottings: List<Jotting>,
+) {
   readings = parse(jotted_log(jottings))
   dated = List
     .filled_by(readings.row_count(), row => row)

@@ -39,18 +39,18 @@ test "a row with stray bytes is counted once as such, however its log is divided
   expect a.combine(b) == whole == b.combine(a)
 }
 
-test "an empty log's summary changes nothing" {
+test "combining with an empty log's summary changes nothing" {
   summary = parse(log_at([5, 70]) + "@0000006x T-9000,P10x325;W00500\n".bytes).summarize(:months)
   expect summary.combine(empty(:months)) == summary == empty(:months).combine(summary)
 }
 
-test "summaries that weren't asked for alike are refused, even if they're empty" {
+test "summaries with different periods or shifts can't be combined, even if they're empty" {
   expect empty(:minutes(60)).combine(empty(:minutes(1440))) fails :different_periods
   expect empty(:months).combine(empty(:years)) fails :different_periods
   expect empty(:minutes(60), 0).combine(empty(:minutes(60), 60)) fails :different_periods
 }
 
-test "so are summaries with different ranges, either way round" {
+test "summaries with different ranges can't be combined, either way round" {
   range = Range { lowest: 0, highest: 9 }
   other = each(
     Range {},
@@ -80,7 +80,7 @@ test "doubling a summary over and over stays exact, until it's refused" {
   expect summary.combine(summary) fails :too_many_rows
 }
 
-test "so does doubling its outliers" {
+test "doubling a summary's outliers over and over stays exact, until it's refused" {
   ranges = Ranges { wind: Range { highest: 25_000 } }
   var summary = parse("@99999999 T-9999,P999999;W99999\n").summarize(:years, 0, ranges)
   for _ in 0..56 { summary = summary.combine(summary) }

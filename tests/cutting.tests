@@ -12,7 +12,7 @@ test "a record that lost bytes is still read if the next one is cut off" {
   expect readings.cut_off_at == short.size
 }
 
-test "so are the readings that seven stray bytes put in a row of their own" {
+test "a record that seven stray bytes split is still read if the next one is cut off" {
   readings = parse_both("@29980800 ???????T-0215,P101325;W00340\n@2998")
   expect rows_in(readings).flat_map(row => row.filter_map(value => value))
     == [29_980_800, -215, 101_325, 340]
@@ -45,7 +45,7 @@ test "a cut-off changes no reading of a mangled log's earlier lines" (
   check_cutting(log[..max(log.size - cut, 0)] + "\n".bytes)
 }
 
-test "nor of a line that lost any part of itself" {
+test "a cut-off changes no reading of an earlier line that lost any part of itself" {
   sound = write(some_records(2))
   from = each(32..63)
   for to in from..64 { check_cutting(sound[..from] + sound[to..]) }

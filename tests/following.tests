@@ -37,19 +37,19 @@ test "following a mangled log gives what one parse does" (mishaps: List<Mishap>,
   check_following(log, sizes + [log.size])
 }
 
-test "so does following it a byte at a time, past a tear, a stray byte or a carriage return" {
+test "following a log past a tear, a stray byte or a carriage return gives what one parse does" {
   sound = write(some_records(5))
   log = concat([sound[..each(32, 45, 59, 63)], each("", "?", "\r\n", "x\n"), sound[64..]])
   check_following(log, List.filled_by(log.size + 1, size => size))
 }
 
-test "and past stray bytes between fields, however the lines end" {
+test "following a log past stray bytes between fields gives what one parse does" {
   sound = write(some_records(3)).replace("\n", each("\n", "\r\n"))
   log = sound.replace("P", each("?P", "\nP", "PPPPPPP")).replace("W", each("W", "\r\nW"))
   check_following(log, List.filled_by(log.size + 1, size => size))
 }
 
-test "and past bytes between records, and at either end" {
+test "following a log past bytes between records, or at either end, gives what one parse does" {
   between = each("\n", "\r\n", "?????\n", "??????\n", "@\n", "?@")
   log = concat([between, write(some_records(3)).replace("\n", "\n{between}")])
   check_following(log, List.filled_by(log.size + 1, size => size))

@@ -100,7 +100,7 @@ test "however its lines end, a garbled log loses just its garbled fields" (
   expect readings.damage == damage and readings.cut_off_at is none
 }
 
-test "and it has the rows that it would with line feeds, wherever its last record is cut off" (
+test "line ends change no row of a garbled log, wherever its last record is cut off" (
   lines: List<GarbledLine>,
   last: GarbledLine,
 ) {

@@ -83,11 +83,11 @@ test "a mangled log yields just its well-formed fields" (mishaps: List<Mishap>, 
   check(log[..max(log.size - cut, 0)])
 }
 
-test "so do any bytes at all" (log: List<u8>) { check(log) }
+test "any bytes at all yield just their well-formed fields" (log: List<u8>) { check(log) }
 
 // Short scraps put sound fields, and the beginnings of fields, at every distance from a damaged one
 // and from both ends of the log.
-test "so does a log that's pieced together from scraps of records" (scraps: List<(u8, u8)>) {
+test "a log of scraps of records yields just its well-formed fields" (scraps: List<(u8, u8)>) {
   sound = write(some_records(10)).replace("\n", each("\n", "\r\n"))
   log = scraps.flat_map(((from, count)) => copy sound[from..].first_items(count % 20))
   check(log)

@@ -112,7 +112,7 @@ test "a backward range is refused, even for an empty log, and a range of one val
   expect summary.rows == readings.row_count()
 }
 
-test "of several things that are wrong, the first is refused" {
+test "of several wrong arguments to summarize, the first is refused" {
   ranges = for_every_field(Range { lowest: 1, highest: 0 })
   expect parse("").summarize(:minutes(0), 0, ranges) fails :bad_length
   expect parse("").summarize(:years, 1441, ranges) fails :bad_shift

@@ -111,7 +111,7 @@ fn check(log: [u8], length: Length, shift: Shift, ranges: Ranges) {
   check_summary(summary, [readings], period_length(length), shift, ranges)
 }
 
-test "a summary follows the rules" (
+test "a summary is what the slow model says" (
   jottings: List<Jotting>,
   length: Length,
   shift: Shift,
@@ -120,11 +120,16 @@ test "a summary follows the rules" (
   check(jotted_log(jottings), length, shift, each(Ranges {}, picked_ranges(picks)))
 }
 
-test "so does a mangled log's" (mishaps: List<Mishap>, length: Length, shift: Shift, picks: Picks) {
+test "a mangled log's summary is what the slow model says" (
+  mishaps: List<Mishap>,
+  length: Length,
+  shift: Shift,
+  picks: Picks,
+) {
   check(mangled_log(mishaps), length, shift, each(Ranges {}, picked_ranges(picks)))
 }
 
-test "so does that of a period with too many rows to take at once" {
+test "a period with too many rows for one stretch is summarized as the slow model says" {
   jottings = List.filled_by(9000, n => Jotting {
     near: 2,
     minutes: u8(200 - n / 50),
@@ -141,7 +146,7 @@ test "so does that of a period with too many rows to take at once" {
   })
 }
 
-test "and that of a period that the cores share" {
+test "a period that the cores share is summarized as the slow model says" {
   // Two years take turns, so each has a stretch for each of its rows.
   count = each(127, 128, 129, 130, 256, 258, 600)
   jottings = List.filled_by(count, n => Jotting {
