@@ -43,6 +43,8 @@ inline fn Cursor.block(self, log: [u8]) -> [u8] {
 
 // Passes the next block's records, as far as the first that's damaged or isn't just 32 bytes.
 inline fn Cursor.pass_block(edit self, log: [u8]) {
+  proved require @has_block() and @end <= log.size
+
   prefetch_block(log, @at)
   block = @block(log)
   if is_sound_block(block) {
