@@ -190,7 +190,7 @@ fn list_damage(sections: [Section], _log: [u8]) -> List<Damage> {
   proved require every section in sections { is_read(section, _log, section.rows) }
   claim result == reports_before(_log, _log.size)
 
-  if sections.all(section => section.streaks.is_empty()) {
+  if sections.all(section => section.findings.streaks.is_empty()) {
     proof no_streaks_no_damage(sections, _log, sections.size)
     return []
   }
@@ -200,13 +200,13 @@ fn list_damage(sections: [Section], _log: [u8]) -> List<Damage> {
     invariant are_edges(bounds, first_rows, sections, _log, k)
 
     proof damage_is_listed(sections, _log, k)
-    bounds.push(bounds[k] + section.damage_count())
+    bounds.push(bounds[k] + section.findings.damage_count())
     first_rows.push(first_rows[k] + section.rows)
   }
 
   spec whole = reports_before(_log, _log.size)
   prove every k in 0..sections.size {
-    is_part_of(whole, bounds[k], bounds[k + 1], sections[k].streaks, first_rows[k])
+    is_part_of(whole, bounds[k], bounds[k + 1], sections[k].findings.streaks, first_rows[k])
   } by {
     damage_is_listed(sections, _log, k)
   }
@@ -224,7 +224,7 @@ fn write_all_damage(
   proved require bounds.size == first_rows.size == sections.size + 1
   proved require bounds[0] == 0 and bounds[sections.size] == whole.size
   proved require every k in 0..sections.size {
-    is_part_of(whole, bounds[k], bounds[k + 1], sections[k].streaks, first_rows[k])
+    is_part_of(whole, bounds[k], bounds[k + 1], sections[k].findings.streaks, first_rows[k])
   }
 
   claim result == whole
@@ -235,7 +235,7 @@ fn write_all_damage(
     // The earlier sections have written theirs.
     invariant damage.size == whole.size and damage[..bounds[k]] == whole[..bounds[k]]
 
-    sections[k].write_damage(first_rows[k], edit part)
+    sections[k].findings.write_damage(first_rows[k], edit part)
   })
 
   damage
@@ -253,9 +253,9 @@ fn list_strays(sections: [Section], _log: [u8]) -> List<Stray> {
 
     proof strays_are_listed(sections, _log, _done)
     spec earlier = strays
-    for _count, stray in section.strays {
+    for _count, stray in section.findings.strays {
       invariant strays
-        == earlier + section.strays[.._count].map(own => moved_stray(own, first_row, 0))
+        == earlier + section.findings.strays[.._count].map(own => moved_stray(own, first_row, 0))
 
       strays.push(Stray { ..stray, row: first_row + stray.row })
     }

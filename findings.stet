@@ -2,13 +2,13 @@
 
 part of weatherlog
 
-// Its rows count from the start of the section. It's kept apart from the cursor, since a record
-// with a growing list in it can't stay in registers.
-type Findings { streaks: List<Streak> = [], strays: List<Stray> = [] }
-
 // Consecutive damaged records that have the same size and are wrong in the same places. `row`
 // counts from the start of the section. A dead sensor makes just one of these.
 type Streak { row: Size, start: Size, count: Size, size: u8, wrong_at: [u8; 4] }
+
+// The rows of these count from the start of the section too. They're kept apart from the cursor,
+// since a record with a growing list in it can't stay in registers.
+type Findings { streaks: List<Streak> = [], strays: List<Stray> = [] }
 
 // They're just those of `rows` rows, from row `first` on.
 spec fn Findings.are_of(self, log: [u8], first: Int, rows: Int) -> Bool {
@@ -75,5 +75,52 @@ inline fn add_strays(edit strays: List<Stray>, record: Record, row: Size, start:
   for field in 0..4 {
     distance = record.stray_at[field]
     if distance != nowhere { strays.push(Stray { row, offset: start + distance }) }
+  }
+}
+
+fn Findings.damage_count(self) -> Int {
+  proved require reports_in(@streaks, 0).size <= 1 << 50
+  claim result == reports_in(@streaks, 0).size
+  claim never panics
+
+  var total = 0
+  for _done, streak in @streaks {
+    invariant total == reports_in(@streaks[.._done], 0).size
+
+    total += streak.count * streak.wrong_at.count(at => at != nowhere)
+  }
+
+  total
+}
+
+// Writes a report for each damaged field, given the row at which the section begins.
+fn Findings.write_damage(self, first_row: Size, edit damage: [Damage]) {
+  proved require are_in_range(@streaks, first_row)
+    and damage.size == reports_in(@streaks, first_row).size
+  claim damage == reports_in(@streaks, first_row)
+
+  var written: Size = 0
+  for _done, streak in @streaks {
+    // The earlier streaks' reports have been written.
+    invariant written <= damage.size
+      and damage[..written] == reports_in(@streaks[.._done], first_row)
+
+    spec earlier = reports_in(@streaks[.._done], first_row)
+    proof reports_in_grow(@streaks, first_row, _done + 1)
+    for k in 0..streak.count {
+      invariant written <= damage.size
+        and damage[..written] == earlier + streak_reports(streak, first_row, k)
+
+      (row, start) = (first_row + streak.row + k, streak.start + k * streak.size)
+      spec so_far = earlier + streak_reports(streak, first_row, k)
+      for index, field in Field.all {
+        invariant written <= damage.size
+          and damage[..written] == so_far + record_reports(streak.wrong_at, row, start, index)
+
+        if streak.wrong_at[index] == nowhere { continue }
+        damage[written] = Damage { row, field, offset: start + streak.wrong_at[index] }
+        written += 1
+      }
+    }
   }
 }

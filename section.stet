@@ -14,10 +14,7 @@ type Section {
   // last of them ends.
   rows: Size = 0,
   rows_end: Size = 0,
-  streaks: List<Streak> = [],
-
-  // Their rows count from the start of the section.
-  strays: List<Stray> = [],
+  findings: Findings = Findings {},
 }
 
 // The section lies in the log, and begins where a row does.
@@ -30,10 +27,7 @@ spec fn is_read(section: Section, log: [u8], room: Int) -> Bool {
   (first, last) = (rows_before(log, section.start), rows_before(log, section.end))
   section.rows == last - first
     and section.rows_end == row_start(log, last)
-    and if section.rows <= room {
-      lists_damage(section.streaks, log, first, section.rows)
-        and lists_strays(section.strays, log, first, section.rows)
-    }
+    and if section.rows <= room { section.findings.are_of(log, first, section.rows) }
 }
 
 // Four columns, in a record's order, start with the cells of `count` rows from row `first` on.
@@ -45,7 +39,8 @@ spec fn has_cells(columns: [[i32]; 4], log: [u8], first: Int, count: Int) -> Boo
 }
 
 // Reads as many records as there's room for, and counts the rest. It takes sound blocks while it
-// can, then one record whatever it's like, and then blocks of the same if a sensor is dead.
+// can, then one record whatever it's like, and then blocks of the same if a sensor is dead. Those
+// three steps return their cells to be stored here, so that the columns needn't go any further.
 simd fn Section.read_into(
   edit self,
   log: [u8],
@@ -110,8 +105,7 @@ simd fn Section.read_into(
 
   proof rows_before_a_row(log, first + cursor.rows, @end)
   (rows_left, rows_end) = count_rows(log, cursor.at, @end)
-  (@rows, @rows_end) = (cursor.rows + rows_left, rows_end)
-  (@streaks, @strays) = (findings.streaks, findings.strays)
+  (@rows, @rows_end, @findings) = (cursor.rows + rows_left, rows_end, findings)
 }
 
 inline fn store_block(
@@ -126,51 +120,4 @@ inline fn store_block(
   temperatures[row..row + block_records].copy_from(columns[1])
   pressures[row..row + block_records].copy_from(columns[2])
   winds[row..row + block_records].copy_from(columns[3])
-}
-
-fn Section.damage_count(self) -> Int {
-  proved require reports_in(@streaks, 0).size <= 1 << 50
-  claim result == reports_in(@streaks, 0).size
-  claim never panics
-
-  var total = 0
-  for _done, streak in @streaks {
-    invariant total == reports_in(@streaks[.._done], 0).size
-
-    total += streak.count * streak.wrong_at.count(at => at != nowhere)
-  }
-
-  total
-}
-
-// Writes a report for each damaged field, given the row at which the section begins.
-fn Section.write_damage(self, first_row: Size, edit damage: [Damage]) {
-  proved require are_in_range(@streaks, first_row)
-    and damage.size == reports_in(@streaks, first_row).size
-  claim damage == reports_in(@streaks, first_row)
-
-  var written: Size = 0
-  for _done, streak in @streaks {
-    // The earlier streaks' reports have been written.
-    invariant written <= damage.size
-      and damage[..written] == reports_in(@streaks[.._done], first_row)
-
-    spec earlier = reports_in(@streaks[.._done], first_row)
-    proof reports_in_grow(@streaks, first_row, _done + 1)
-    for k in 0..streak.count {
-      invariant written <= damage.size
-        and damage[..written] == earlier + streak_reports(streak, first_row, k)
-
-      (row, start) = (first_row + streak.row + k, streak.start + k * streak.size)
-      spec so_far = earlier + streak_reports(streak, first_row, k)
-      for index, field in Field.all {
-        invariant written <= damage.size
-          and damage[..written] == so_far + record_reports(streak.wrong_at, row, start, index)
-
-        if streak.wrong_at[index] == nowhere { continue }
-        damage[written] = Damage { row, field, offset: start + streak.wrong_at[index] }
-        written += 1
-      }
-    }
-  }
 }

@@ -12,7 +12,7 @@ test "a dead sensor's records make one streak, and pass the check for a block of
   var section = Section { start: 0, end: log.size, room: 32 }
   var a = [i32(0); 32], b = copy a, c = copy a, d = copy a
   section.read_into(log, edit a, edit b, edit c, edit d)
-  expect section.streaks == [
+  expect section.findings.streaks == [
     Streak { row: 3, start: 96, count: 20, size: 32, wrong_at: [nowhere, nowhere, nowhere, 26] },
   ]
   expect is_repeated(log, 96) and all_have_faults(log[128..416], faults_of(digits_at(log, 96)))

@@ -172,8 +172,8 @@ proof fn damage_is_listed(sections: [Section], log: [u8], k: Int) {
 
   (first, last) = (rows_before(log, edge(sections, k)), rows_before(log, edge(sections, k + 1)))
   (from, to) = (reports(log, 0, first).size, reports(log, 0, last).size)
-  claim first + section.rows == last and from + reports_in(section.streaks, 0).size == to
-  claim is_part_of(reports_before(log, log.size), from, to, section.streaks, first)
+  claim first + section.rows == last and from + reports_in(section.findings.streaks, 0).size == to
+  claim is_part_of(reports_before(log, log.size), from, to, section.findings.streaks, first)
 
   reports_join(log, 0, first, last)
   reports_join(log, 0, last, total_rows(log))
@@ -189,9 +189,9 @@ proof fn strays_are_listed(sections: [Section], log: [u8], k: Int) {
 
   (first, last) = (rows_before(log, edge(sections, k)), rows_before(log, edge(sections, k + 1)))
   claim first + section.rows == last <= 1 << 48
-  claim every stray in section.strays { stray.row < section.rows }
+  claim every stray in section.findings.strays { stray.row < section.rows }
   claim strays_in(log, 0, last)
-    == strays_in(log, 0, first) + section.strays.map(stray => moved_stray(stray, first, 0))
+    == strays_in(log, 0, first) + section.findings.strays.map(stray => moved_stray(stray, first, 0))
 
   strays_join(log, 0, first, last)
 }
@@ -199,7 +199,7 @@ proof fn strays_are_listed(sections: [Section], log: [u8], k: Int) {
 proof fn no_streaks_no_damage(sections: [Section], log: [u8], count: Int) {
   require cover(sections, log, log.size), 0 <= count <= sections.size, log.size <= 1 << 48
   require every section in sections {
-    is_read(section, log, section.rows) and section.streaks.is_empty()
+    is_read(section, log, section.rows) and section.findings.streaks.is_empty()
   }
 
   decreases count
