@@ -39,5 +39,5 @@ None.
 ### Summaries
 - If several of a summary's arguments are wrong, the length is refused first, then the shift, and then the first backward range in a record's order.
 - Combining compares what was asked for, and not what came of it. It fails with `:different_periods` even for two shifts that give the same periods, as 0 and 60 do for hours. Failing that, it fails with `:different_ranges` even if neither summary has an outlier, since rule 12 couldn't hold otherwise.
-- Combining fails with `:too_many_rows` if the rows would number over 2^56, and so not fit a `Size`. Only combining the same rows over and over can reach that.
+- Combining more than 2^56 rows, which wouldn't fit a `Size`, fails with `:too_many_rows`. Only combining the same rows over and over can reach that.
 - A daily summary of ten million rows in time order, with or without ranges and even if the clock is stuck, takes at most about three times as long as parsing them with plain line feeds. Rows in any order, even with a period each, take seconds at worst.

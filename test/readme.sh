@@ -21,14 +21,22 @@ compare() {
   echo "passed: $1"
 }
 
+for example in "$folder"/blocks/*.sh; do
+  sh "$example" > "$folder/printed"
+  compare "$(basename "$example" .sh)" "${example%.sh}.text" "$folder/printed"
+done
+
+compare "the log is examples/station.log" examples/station.log "$folder"/blocks/*.log
+
 mkdir "$folder/user"
 cd "$folder/user"
 stet new . tool empty > /dev/null
 stet add "$package" home/weatherlog > /dev/null
+cp "$package/examples/station.log" .
 for example in "$folder"/blocks/*.stet; do
   cp "$example" src/main.stet
-  stet build src/main.stet --dev --quiet -o "$folder/example"
-  "$folder/example" > "$folder/printed"
+  stet needs --fix > /dev/null
+  stet run > "$folder/printed"
   compare "$(basename "$example" .stet)" "${example%.stet}.text" "$folder/printed"
 done
 
