@@ -84,13 +84,11 @@ simd fn count_rows(log: [u8], start: Size, end: Size) -> (Size, Size) {
 
   var cursor = Cursor { start, end, at: start }
   loop {
-    invariant cursor.start == start and cursor.end == end
     invariant cursor.rows <= cursor.at - start and cursor.rows <= max(end - start, 0)
     invariant if starts_at_row { cursor.is_at_row(log) }
     decreases max(end - cursor.at, 0)
 
     while cursor.has_block() {
-      invariant cursor.start == start and cursor.end == end
       invariant if starts_at_row { cursor.is_at_row(log) }
       decreases end - cursor.at + Int(not cursor.is_near_damage)
 

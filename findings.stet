@@ -31,8 +31,6 @@ inline fn Findings.add_record(edit self, record: Record, cursor: Cursor, _log: [
   if record.is_damaged() {
     add_to_streaks(edit @streaks, record, cursor.rows, cursor.at)
     proof record_is_added(old @streaks, @streaks, record, _log, first, cursor.rows)
-  } else {
-    proof sound_rows_need_no_streak(@streaks, _log, first, cursor.rows, 1)
   }
 }
 

@@ -62,18 +62,14 @@ simd fn Section.read_into(
   claim has_cells([times, temperatures, pressures, winds], log, first, min(@rows, room))
 
   var cursor = Cursor { start: @start, end: @end, at: @start }, findings = Findings {}
-  proof rows_before_grows(log, @start, @end)
-  proof no_streaks_yet(log, first)
   loop {
     invariant cursor.is_in(self, log) and findings.are_of(log, first, cursor.rows)
     invariant has_cells([times, temperatures, pressures, winds], log, first, cursor.rows)
     decreases last - cursor.rows
 
-    spec rows_so_far = cursor.rows
     while cursor.has_block() and cursor.rows + block_records <= times.size {
       invariant cursor.is_in(self, log) and findings.are_of(log, first, cursor.rows)
       invariant has_cells([times, temperatures, pressures, winds], log, first, cursor.rows)
-      invariant rows_so_far <= cursor.rows
       decreases @end - cursor.at + Int(not cursor.is_near_damage)
 
       // Whatever is written for a damaged record, or for those after it, is written again later.

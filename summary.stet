@@ -109,13 +109,7 @@ pub fn Readings.summarize(
 
   // `parallel.map` would hold the periods twice over, since Figures has a claim.
   var periods = List.filled(groups.size, Period { start: 0, end: 0 })
-  periods.parallel_each((k, edit period) => {
-    invariant periods.size == groups.size and every done in 0..k {
-      is_period_numbered(periods[done], groups[done][0].period, rows_of(self), calendar, ranges)
-    }
-
-    period = summarizer.summarize_period(groups[k])
-  })
+  periods.parallel_each((k, edit period) => { period = summarizer.summarize_period(groups[k]) })
 
   proof groups_make_periods(periods, groups, stretches, found, self, calendar, ranges)
   Summary { calendar, ranges, rows: @rows, periods, undated: summarizer.count_undated() }

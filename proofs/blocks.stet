@@ -9,11 +9,6 @@ proof fn rows_before_means(log: [u8], row: Int, end: Int) {
   claim (row < rows_before(log, end)) == (has_row(log, row) and row_start(log, row) < end)
 }
 
-proof fn rows_before_grows(log: [u8], start: Int, end: Int) {
-  require start <= end
-  claim rows_before(log, start) <= rows_before(log, end)
-}
-
 proof fn rows_before_a_row(log: [u8], row: Int, end: Int) {
   require 0 <= row <= rows_before(log, end)
   claim rows_before(log, row_start(log, row)) == row

@@ -67,10 +67,6 @@ proof fn record_is_row(record: Record, log: [u8], row: Int) {
   unfold record_reports(record.wrong_at, row, row_start(log, row), 4) 5
 }
 
-proof fn no_streaks_yet(log: [u8], first: Int) {
-  claim lists_damage([], log, first, 0) and lists_strays([], log, first, 0)
-}
-
 proof fn sound_rows_need_no_streak(
   streaks: [Streak],
   log: [u8],
