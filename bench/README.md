@@ -16,9 +16,9 @@ It parses a worn log of that size 100 times over. It has 300 garbled fields, 200
 | Worn, or sound | `worn`, `sound` | 15 ms | 52 ms |
 | One record in a hundred torn | `torn` | 30 ms | 105 ms |
 | An unsteady clock, and tears that hide each other | `uneven` | 32 ms | 115 ms |
-| A stray byte in one record in ten | `strays` | 72 ms | 225 ms |
-| A blank line after one record in ten | `blank` | 75 ms | 235 ms |
-| CRLF line ends, which are read a record at a time | `crlf` | 130 ms | 470 ms |
+| A stray byte in one record in ten | `strays` | 49 ms | 160 ms |
+| A blank line after one record in ten | `blank` | 53 ms | 190 ms |
+| CRLF line ends, which are read a record at a time | `crlf` | 78 ms | 220 ms |
 | Pure noise | `noise` | 1100 ms | 1250 ms |
 
 ## Summaries
